@@ -1,0 +1,42 @@
+// Rules for all of a game's pieces. Both sides' pieces of one letter follow the same rules.
+import arrays
+import ./board { Board, Kind, Move, Piece, kind_count }
+import ./catalog { Rule }
+
+pub data RuleSet { by_kind: [List<Rule>; kind_count] }
+pub data BadRule { line: Int, text: Text }
+
+pub fn RuleSet.empty() -> RuleSet {
+  RuleSet { by_kind: arrays.map([0; kind_count], _ => List<Rule>()) }
+}
+
+// A move is explained if any one of its piece's rules permits it.
+pub fn RuleSet.explains(self, position: Board, move: Move) -> Bool {
+  position.at(move.from) is some(mover) and any_permits(@by_kind[mover.kind], position, move)
+}
+
+pub fn any_permits(rules: [Rule], position: Board, move: Move) -> Bool {
+  rules.any(rule => rule.permits(position, move))
+}
+
+// Writes a rule as a line that `parse` can read.
+pub fn rule_line(kind: Kind, rule: Rule) -> Text { "{board.letter(kind)}: {rule.description()}" }
+
+// Reads a rule from each line, such as "R: slides orthogonally, never capturing".
+pub fn RuleSet.parse(text: Str) -> RuleSet {
+  var rules = RuleSet.empty()
+  for index, line in text.lines() {
+    content = line.cut('#').0.trim()
+    if content.is_empty() { continue }
+    (kind, rule) = parse_line(content) else fail BadRule { line: index + 1, text: content }
+    rules.by_kind[kind].push_unique(rule)
+  }
+
+  rules
+}
+
+fn parse_line(line: Str) -> (Kind, Rule)? {
+  (name, some(description)) = line.cut(':') else return none
+  [letter] = name.bytes else return none
+  ((try Piece.of_letter(letter)).kind, try Rule.parse(description.trim()))
+}
