@@ -1,5 +1,6 @@
 // What the tests of several modules share.
-import ./board { Board, Move }
+import random { Rng }
+import ./board { Board, Move, Piece, Shape, Side, Square }
 import ./catalog { Rule }
 import ./notation
 import ./records { Reader, Records }
@@ -12,4 +13,46 @@ pub fn records_of(text: Str) -> Records {
   var reader = Reader.new()
   for line in text.lines() { reader.add_line(line) }
   reader.finish()
+}
+
+// Scatters pieces of the kinds A and B, thinly or thickly.
+pub fn random_board(edit rng: Rng, shape: Shape) -> Board {
+  var position = Board.empty(shape)
+  density = 0.1 + 0.6 * rng.float()
+  for square in shape.squares() {
+    if rng.chance(density) {
+      position.put(square, Piece { kind: u8(rng.below(2)), side: Side.all[rng.below(2)] })
+    }
+  }
+
+  position
+}
+
+fn square_near(edit rng: Rng, shape: Shape, square: Square, reach: Int) -> Square {
+  shape.offset(square, rng.between(-reach, reach), rng.between(-reach, reach)) else square
+}
+
+// Makes up a move with no regard for any rule, but leans toward those that one might permit.
+pub fn random_move(edit rng: Rng, position: Board) -> Move {
+  shape = position.shape
+  squares = shape.squares()
+  from = rng.choice(squares.filter(square => position.at(square) is not none)) else squares[0]
+  in_line = squares.filter(square => {
+    files = Int(square.file) - from.file
+    ranks = Int(square.rank) - from.rank
+    files == 0 or ranks == 0 or files.abs() == ranks.abs()
+  })
+
+  to = if rng.chance(0.5) {
+    in_line[rng.below(in_line.size)]
+  } else {
+    square_near(edit rng, shape, from, 3)
+  }
+
+  var taken = List<Square>()
+  while rng.chance(0.35) {
+    taken.push(square_near(edit rng, shape, if rng.chance(0.7) { to } else { from }, 1))
+  }
+
+  Move { from, to, taken }
 }

@@ -1,0 +1,143 @@
+// Tests a move against the whole catalog at once.
+//
+// A rule permits a move if each of its four parts does. So one word can hold all of the rules that
+// survive a move, with a bit for each heading, gait, capture and zone.
+import ./bitboard { Occupancy, Path }
+import ./board { Board, Move, Shape, Side, Square, max_side }
+import ./catalog { Rule }
+import ./movement { Capture, Gait, Heading, Stride, Zone }
+
+// The parts that survive a move. Moves with the same profile are permitted by the same rules.
+pub data Profile { bits: u64 }
+
+// No rule permits a move that has this profile.
+pub const hopeless = Profile { bits: 0 }
+
+const first_gait = Heading.all.size
+const first_capture = first_gait + Gait.all.size
+const first_zone = first_capture + Capture.all.size
+
+fn heading_bit(heading: Heading) -> u64 { u64(1) << Int(heading) }
+fn gait_bit(gait: Gait) -> u64 { u64(1) << (first_gait + Int(gait)) }
+fn capture_bit(capture: Capture) -> u64 { u64(1) << (first_capture + Int(capture)) }
+fn zone_bit(zone: Zone) -> u64 { u64(1) << (first_zone + Int(zone)) }
+
+// Returns the profile in which only this rule survives.
+pub fn Profile.of_rule(rule: Rule) -> Profile {
+  Profile {
+    bits: heading_bit(rule.heading)
+      | gait_bit(rule.gait)
+      | capture_bit(rule.capture)
+      | zone_bit(rule.zone),
+  }
+}
+
+pub inline fn Profile.includes(self, other: Profile) -> Bool { @bits & other.bits == other.bits }
+
+// Returns the bits of the parts that pass a test.
+inline fn bits_where<T: Copy>(parts: [T], bit: fn(T) -> u64, passes: fn(T) -> Bool) -> u64 {
+  var bits: u64 = 0
+  for part in parts {
+    if passes(part) { bits |= bit(part) }
+  }
+
+  bits
+}
+
+const stride_span = 2 * max_side - 1
+
+// These are the south side's, by files and then ranks. The north side's run the other way.
+const headings_by_stride: List<u64> = List.filled_by(stride_span * stride_span, i => {
+  stride = Stride {
+    files: i / stride_span - (max_side - 1),
+    ranks: i % stride_span - (max_side - 1),
+  }
+
+  bits_where(Heading.all, heading_bit, heading => heading.allows(:south, stride))
+})
+
+inline fn headings(side: Side, stride: Stride) -> u64 {
+  offset = stride.files * stride_span + stride.ranks
+  headings_by_stride[headings_by_stride.size / 2 + if side == :south { offset } else { -offset }]
+}
+
+// Says whether any rule goes this way, in some position.
+pub fn is_catalogued(stride: Stride) -> Bool { headings(:south, stride) != 0 }
+
+table survives(gait: Gait, path: Path, distance: Int) -> Bool {
+  :step          | _                                     | 1     => true
+  :slide         | :clear                                | _     => true
+  :slide_to_2    | :clear                                | 1..=2 => true
+  :slide_to_3    | :clear                                | 1..=3 => true
+  :slide_to_4    | :clear                                | 1..=4 => true
+  :slide_2       | :clear                                | 2     => true
+  :slide_3       | :clear                                | 3     => true
+  :leap_2        | _                                     | 2     => true
+  :leap_3        | _                                     | 3     => true
+  :short_hop     | :one_piece_last                       | 2     => true
+  :hop_just_past | :one_piece_last                       | _     => true
+  :long_hop      | :one_piece_last or :one_piece_earlier | _     => true
+  _              | _                                     | _     => false
+}
+
+const gaits_by_path: List<u64> = List.filled_by(Path.all.size * max_side, i => {
+  bits_where(Gait.all, gait_bit, gait => survives(gait, Path.all[i / max_side], i % max_side))
+})
+
+inline fn gaits(shape: Shape, occupied: Occupancy, move: Move, stride: Stride) -> u64 {
+  if occupied.path(move.from, move.to) is some(path) {
+    return gaits_by_path[Int(path) * max_side + stride.distance()]
+  }
+
+  is_blocked = stride.leg(shape, move.from) is some(leg) and occupied.has(leg)
+  gait_bit(:leap) | (if is_blocked { 0 } else { gait_bit(:lame_leap) })
+}
+
+const quiet_captures = bits_where(Capture.all, capture_bit, capture => capture.may_just_move)
+const landing_captures = bits_where(Capture.all, capture_bit, capture => capture.style == :landing)
+
+inline fn captures(position: Board, occupied: Occupancy, side: Side, move: Move) -> u64 {
+  if move.taken.is_empty() {
+    return if occupied.has(move.to) { landing_captures } else { quiet_captures }
+  }
+
+  bits_where(Capture.all, capture_bit, capture => capture.allows(position, side, move))
+}
+
+// The zones in which a move may start and end on one square.
+data Zones { starts: u64, ends: u64 }
+
+// A sieve is for one shape of board.
+pub type Sieve { zones: List<Zones> }
+
+inline fn zone_index(side: Side, square: Square) -> Int {
+  (Int(side) * max_side + square.rank) * max_side + square.file
+}
+
+pub fn Sieve.new(shape: Shape) -> Sieve {
+  var zones = List.filled(2 * max_side * max_side, Zones { starts: 0, ends: 0 })
+  for side in Side.all {
+    for square in shape.squares() {
+      zones[zone_index(side, square)] = Zones {
+        starts: bits_where(Zone.all, zone_bit, zone => zone.allows_start(shape, side, square)),
+        ends: bits_where(Zone.all, zone_bit, zone => zone.allows_end(shape, side, square)),
+      }
+    }
+  }
+
+  Sieve { zones }
+}
+
+// `occupied` has to be that of the position.
+pub fn Sieve.profile(self, position: Board, occupied: Occupancy, move: Move) -> Profile {
+  side = position.at(move.from)?.side else return hopeless
+  if position.fault(move) is not none { return hopeless }
+  stride = Stride.between(move.from, move.to)
+  heading_bits = headings(side, stride)
+  gait_bits = gaits(position.shape, occupied, move, stride)
+  if heading_bits == 0 or gait_bits == 0 { return hopeless }
+  capture_bits = captures(position, occupied, side, move)
+  if capture_bits == 0 { return hopeless }
+  zone_bits = @zones[zone_index(side, move.from)].starts & @zones[zone_index(side, move.to)].ends
+  Profile { bits: heading_bits | gait_bits | capture_bits | zone_bits }
+}
