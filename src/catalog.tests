@@ -93,6 +93,7 @@ test "no style reaches these" {
   expect captures(:step, "Abb", "a1xb1xc1") == []          // This lands on one and takes another.
   expect captures(:step, "bA.b", "b1-c1xa1xd1") == []      // This mixes two styles.
   expect captures(:step, "A.b.b", "a1-b1xe1") == []        // The row is broken.
+  expect captures(:step, "A.bb", "a1-b1xd1") == []         // This spares the nearer one.
   expect captures(:step, "..A/.b./.A.", "b1-a1xb2") == []  // Flanking isn't diagonal.
   expect captures(:step, ".a/.b/A.", "a1-b1xb2") == []     // An enemy is no help in flanking.
   expect captures(:short_hop, "AB.", "a1-c1xb1") == []

@@ -172,8 +172,24 @@ fn Style.reaches(self, position: Board, side: Side, move: Move, victim: Square) 
     :landing => false
     :hopping => is_passed_over(position.shape, move, victim)
     :flanking => is_flanked(position, side, move, victim)
-    :approach => is_in_row(position, side, move.to, stride, victim)
-    :withdrawal => is_in_row(position, side, move.from, Stride.between(move.to, move.from), victim)
+    :approach => is_in_row(position.shape, move, move.to, stride, victim)
+    :withdrawal =>
+      is_in_row(position.shape, move, move.from, Stride.between(move.to, move.from), victim)
+  }
+}
+
+// Visits each square on which some style could capture a lone enemy, besides the one landed on.
+pub inline fn each_exposed_square(shape: Shape, from: Square, to: Square, visit: fn(Square)) {
+  for (files, ranks) in [(0, 1), (1, 0), (-1, 0), (0, -1)] {
+    if shape.offset(to, files, ranks) is some(square) and square != from { visit(square) }
+  }
+
+  stride = Stride.between(from, to)
+  if not Heading.any_line.allows(:south, stride) { return }
+  for steps in -1..=stride.distance() + 1 {
+    square = stride.along(shape, from, steps) else continue
+    gap = Stride.between(to, square)
+    if steps != 0 and gap.files.abs() + gap.ranks.abs() > 1 { visit(square) }
   }
 }
 
@@ -192,11 +208,11 @@ fn is_flanked(position: Board, side: Side, move: Move, victim: Square) -> Bool {
     and position.has_friend(beyond, side)
 }
 
-// The victim is in the unbroken row of enemies that leads on from the start.
-fn is_in_row(position: Board, side: Side, start: Square, toward: Stride, victim: Square) -> Bool {
+// The victim is in an unbroken row of the move's victims that leads on from the start.
+fn is_in_row(shape: Shape, move: Move, start: Square, toward: Stride, victim: Square) -> Bool {
   for steps in 1..board.max_side {
-    square = toward.along(position.shape, start, steps) else break
-    if not position.has_enemy(square, side) { break }
+    square = toward.along(shape, start, steps) else break
+    if not move.taken.has(square) { break }
     if square == victim { return true }
   }
 

@@ -61,9 +61,6 @@ inline fn headings(side: Side, stride: Stride) -> u64 {
   headings_by_stride[headings_by_stride.size / 2 + if side == :south { offset } else { -offset }]
 }
 
-// Says whether any rule goes this way, in some position.
-pub fn is_catalogued(stride: Stride) -> Bool { headings(:south, stride) != 0 }
-
 table survives(gait: Gait, path: Path, distance: Int) -> Bool {
   :step          | _                                     | 1     => true
   :slide         | :clear                                | _     => true
@@ -140,4 +137,17 @@ pub fn Sieve.profile(self, position: Board, occupied: Occupancy, move: Move) -> 
   if capture_bits == 0 { return hopeless }
   zone_bits = @zones[zone_index(side, move.from)].starts & @zones[zone_index(side, move.to)].ends
   Profile { bits: heading_bits | gait_bits | capture_bits | zone_bits }
+}
+
+// Returns the strides by which some rule could move a piece on this shape of board.
+pub fn strides(shape: Shape) -> List<Stride> {
+  var found = List<Stride>()
+  for ranks in reverse 1 - shape.height..shape.height {
+    for files in reverse 1 - shape.width..shape.width {
+      stride = Stride { files, ranks }
+      if headings(:south, stride) != 0 { found.push(stride) }
+    }
+  }
+
+  found
 }

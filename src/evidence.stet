@@ -1,0 +1,122 @@
+// Boils the records down to what each kind of piece did, and what it had the chance to do.
+//
+// The moves that were played eliminate rules, and every one of them is sifted. The chances only
+// rank the rules that survive: a rule that permits many moves that nobody played is unlikely.
+import parallel
+import random { Rng }
+import ./bitboard { Occupancy }
+import ./board { Board, Kind, Move, Piece, Shape, Square, kind_count }
+import ./movement { Stride }
+import ./records { Records }
+import ./sieve { Profile, Sieve, hopeless }
+
+// How many of a piece's turns are searched for its chances.
+const sample_size = 2048
+
+pub data Tally { profile: Profile, count: Int }
+
+pub data PieceEvidence {
+  kind: Kind,
+  played: List<Tally>,   // The commonest come first.
+  chances: List<Tally>,  // These are counted in a sample of the piece's turns.
+  turns_per_sample: F64,
+}
+
+pub data Evidence {
+  pieces: List<PieceEvidence>,  // These are the kinds that made a move which some rule permits.
+  hopeless_moves: Int,
+}
+
+// A position in which a piece was about to be moved.
+data Turn { position: Board, mover: Piece }
+
+type Collector {
+  kind: Kind,
+  played: Map<Profile, Int> = Map(),
+  turns: Int = 0,
+  sample: List<Turn> = [],
+}
+
+pub fn gather(records: Records) -> Evidence {
+  sifter = Sieve.new(records.shape)
+  var collectors = List.filled_by(kind_count, kind => Collector { kind: u8(kind) })
+  var hopeless_moves = 0
+  var rng = random.new(0)  // The seed is fixed, so that the same records give the same report.
+  for game in records.games {
+    var position: Board = game.start
+    var occupied = Occupancy.of(position)
+    for move in game.moves {
+      profile = sifter.profile(position, occupied, move)
+      if profile != hopeless and position.at(move.from) is some(mover) {
+        collectors[mover.kind].add(profile, position, mover, edit rng)
+      } else {
+        hopeless_moves += 1
+      }
+
+      position.play(move)
+      occupied.follow(position, move)
+    }
+  }
+
+  collectors.retain(collector => collector.turns > 0)
+  strides = sieve.strides(records.shape)
+  Evidence {
+    pieces: parallel.map(collectors, collector => collector.finish(sifter, strides)),
+    hopeless_moves,
+  }
+}
+
+fn Collector.add(edit self, profile: Profile, position: Board, mover: Piece, edit rng: Rng) {
+  @played.increment(profile)
+  @turns += 1
+
+  // This is reservoir sampling, which gives every turn the same chance of being kept.
+  if @sample.size < sample_size {
+    @sample.push(Turn { position, mover })
+  } else {
+    slot = rng.below(@turns)
+    if slot < sample_size { @sample[slot] = Turn { position, mover } }
+  }
+}
+
+fn Collector.finish(self, sifter: Sieve, strides: [Stride]) -> PieceEvidence {
+  var chances = Map<Profile, Int>()
+  for turn in @sample { turn.count_chances(sifter, strides, edit chances) }
+  PieceEvidence {
+    kind: @kind,
+    played: tallies(@played),
+    chances: tallies(chances),
+    turns_per_sample: F64(@turns) / F64(@sample.size),
+  }
+}
+
+// Counts the moves that any rule would permit to any of the side's pieces of this kind. A capture
+// of several pieces is left out, since each of its victims is counted alone.
+fn Turn.count_chances(self, sifter: Sieve, strides: [Stride], edit chances: Map<Profile, Int>) {
+  shape = @position.shape
+  occupied = Occupancy.of(@position)
+  for from in shape.squares() {
+    if @position.at(from) != @mover { continue }
+    for stride in strides {
+      to = shape.offset(from, stride.files, stride.ranks) else continue
+      profile = sifter.profile(@position, occupied, Move { from, to })
+      if profile == hopeless { continue }
+      chances.increment(profile)
+      if occupied.has(to) { continue }
+      movement.each_exposed_square(shape, from, to, victim => {
+        if not @position.has_enemy(victim, @mover.side) { return }
+        capture = sifter.profile(@position, occupied, Move { from, to, taken: [victim] })
+        if capture != hopeless { chances.increment(capture) }
+      })
+    }
+  }
+}
+
+fn tallies(counts: Map<Profile, Int>) -> List<Tally> {
+  counts.map((profile, count) => Tally { profile, count }).sorted_by(tally => -tally.count)
+}
+
+// Counts the moves that a rule permits, given its own profile.
+pub fn count_permitted(tallies: [Tally], rule: Profile) -> Int {
+  tallies.sum(tally => if tally.profile.includes(rule) { tally.count } else { 0 })
+}

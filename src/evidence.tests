@@ -1,0 +1,56 @@
+import ./catalog { Rule, all_rules }
+import ./helpers { random_board, records_of, rule_of }
+
+fn count(counted: [Tally], rule: Str) -> Int {
+  count_permitted(counted, Profile.of_rule(rule_of(rule)))
+}
+
+test "each move is counted for its piece, or as hopeless" {
+  found = gather(records_of("setup A..b../5C\ngame\na2-b2 d2-f2 b2-e2 a1-a2 f1-a2"))
+  expect found.hopeless_moves == 2
+  [a, b] = found.pieces else panic("expected two pieces")
+  expect a.kind == 0 and b.kind == 1
+  expect count(a.played, "steps sideways, never capturing") == 1
+  expect count(a.played, "slides sideways, never capturing") == 2
+  expect count(a.chances, "slides sideways, never capturing") == 2 + 4
+  expect count(b.chances, "slides sideways, moving or capturing by landing") == 4
+}
+
+test "long records are sampled from end to end" {
+  shut_in = "setup A.B.\n" + "game\na1-b1\n".repeat(2 * sample_size)
+  free = "setup A...\n" + "game\na1-b1\n".repeat(2 * sample_size)
+  piece = gather(records_of(shut_in + free)).pieces[0]
+  expect count(piece.played, "steps sideways, never capturing") == 4 * sample_size
+  expect piece.turns_per_sample == 4.0
+  per_turn = F64(count(piece.chances, "slides sideways, never capturing")) / F64(sample_size)
+  expect 1.9 < per_turn < 2.1
+}
+
+// Tries every move that takes one piece at most.
+fn plain_chances(turn: Turn, rule: Rule) -> Int {
+  squares = turn.position.shape.squares()
+  var total = 0
+  for from in squares.filter(square => turn.position.at(square) == turn.mover) {
+    for to in squares {
+      total += Int(rule.permits(turn.position, Move { from, to }))
+      total += squares.count(victim => rule.permits(turn.position, Move {
+        from,
+        to,
+        taken: [victim],
+      }))
+    }
+  }
+
+  total
+}
+
+test "a turn's chances are the moves that each rule permits" (seed: u32, side: board.Side) {
+  var rng = random.new(seed)
+  shape = Shape { width: rng.between(1, 6), height: rng.between(1, 6) }
+  turn = Turn { position: random_board(edit rng, shape), mover: Piece { kind: 0, side } }
+  var chances = Map<Profile, Int>()
+  turn.count_chances(Sieve.new(shape), sieve.strides(shape), edit chances)
+  for rule in rng.sample(all_rules, 40) {
+    expect count_permitted(tallies(chances), Profile.of_rule(rule)) == plain_chances(turn, rule)
+  }
+}
