@@ -18,7 +18,8 @@ pub fn Problem.cover_of(self, chosen: [Int]) -> Cover {
   open = @left_open(chosen)
   var errors = 0
   for group in open.iter() { errors += @groups[group].moves }
-  Cover { chosen: chosen.sorted(), cost: chosen.sum(index => @candidates[index].cost), errors }
+  in_order = chosen.sorted()  // The same choice always adds up to exactly the same cost.
+  Cover { chosen: in_order, cost: in_order.sum(index => @candidates[index].cost), errors }
 }
 
 fn Problem.left_open(self, chosen: [Int]) -> BitSet {
@@ -66,7 +67,7 @@ pub data Found { cover: Cover, is_cut_short: Bool }
 pub fn Problem.cheapest(self, error_price: F64, start: Cover, effort: Int) -> Found {
   live = @distinct_candidates()
   stakes = @stakes(live, error_price)
-  var search = Search { stakes, error_price, best: start, effort }
+  var search = Search { stakes, error_price, best: @polish(start, error_price), effort }
   root = Node {
     chosen: [],
     open: @left_open([]),
@@ -75,7 +76,36 @@ pub fn Problem.cheapest(self, error_price: F64, start: Cover, effort: Int) -> Fo
   }
 
   search.explore(self, root, live)
-  Found { cover: search.best, is_cut_short: search.effort < 0 }
+  Found { cover: @polish(search.best, error_price), is_cut_short: search.effort < 0 }
+}
+
+// Drops, swaps or adds one candidate at a time, for as long as that lowers the total. It gives the
+// search a good cover to beat, and tidies what it leaves if it's cut short.
+fn Problem.polish(self, start: Cover, error_price: F64) -> Cover {
+  var best = start
+  loop {
+    before = best.total(error_price)
+    for slot in reverse 0..=best.chosen.size {
+      @each_change(copy best, slot, changed => {
+        if changed.total(error_price) < best.total(error_price) { best = changed }
+      })
+    }
+
+    if best.total(error_price) == before { return best }
+  }
+}
+
+// Visits the covers that lack the candidate in this slot, or have another that's of some use in its
+// place. The slot after the last one is empty.
+pub inline fn Problem.each_change(self, cover: Cover, slot: Int, visit: fn(Cover)) {
+  var kept = copy cover.chosen
+  if slot < kept.size { _ = kept.remove(slot) }
+  if kept.size == @max_chosen { return }
+  visit(@cover_of(kept))
+  open = @left_open(kept)
+  for index, candidate in @candidates {
+    if candidate.covers.has_any(open) { visit(@cover_of(copy kept + [index])) }
+  }
 }
 
 // A group costs its penalty if it's left open, and at least its floor whatever is done with it.
@@ -131,7 +161,7 @@ type Search { stakes: List<Stake>, error_price: F64, best: Cover, effort: Int }
 data Node { chosen: List<Int>, open: BitSet, total: F64, bound: F64 }
 
 // What choosing one more candidate would take off a node's total, and add to its bound.
-data Step { index: Int, gain: F64, waste: F64, price_ratio: F64 }
+data Step { index: Int, gain: F64, waste: F64 }
 
 fn Search.is_promising(self, bound: F64) -> Bool { bound < @best.total(@error_price) }
 
@@ -154,7 +184,7 @@ fn Search.explore(edit self, problem: Problem, node: Node, live: [Int]) {
     var open = copy node.open
     open.remove_all(problem.candidates[step.index].covers)
     child = Node {
-      chosen: node.chosen + [step.index],
+      chosen: copy node.chosen + [step.index],
       open,
       total: node.total - step.gain,
       bound: node.bound + step.waste,
@@ -165,7 +195,7 @@ fn Search.explore(edit self, problem: Problem, node: Node, live: [Int]) {
 }
 
 // A candidate's gain only falls as others are chosen, and its waste only rises, so one that's
-// dropped here is no use further down. The best value for money comes first.
+// dropped here is no use further down. Those that waste least for their gain come first.
 fn Search.useful_steps(self, problem: Problem, node: Node, live: [Int]) -> List<Step> {
   var steps = List<Step>()
   for index in live {
@@ -173,12 +203,10 @@ fn Search.useful_steps(self, problem: Problem, node: Node, live: [Int]) -> List<
     saved = at_stake(@stakes, candidate.covers, node.open)
     gain = saved.penalty - candidate.cost
     waste = candidate.cost - saved.floor
-    if gain > 0.0 and @is_promising(node.bound + waste) {
-      steps.push(Step { index, gain, waste, price_ratio: candidate.cost / saved.penalty })
-    }
+    if gain > 0.0 and @is_promising(node.bound + waste) { steps.push(Step { index, gain, waste }) }
   }
 
-  steps.sort_by(step => (step.price_ratio, -step.gain))
+  steps.sort_by(step => (step.waste + 1.0) / step.gain)
   steps
 }
 

@@ -18,8 +18,7 @@ pub data Tally { profile: Profile, count: Int }
 pub data PieceEvidence {
   kind: Kind,
   played: List<Tally>,   // The commonest come first.
-  chances: List<Tally>,  // These are counted in a sample of the piece's turns.
-  turns_per_sample: F64,
+  chances: List<Tally>,  // These are estimated from a sample of the piece's turns.
 }
 
 pub data Evidence {
@@ -82,12 +81,15 @@ fn Collector.add(edit self, profile: Profile, position: Board, mover: Piece, edi
 fn Collector.finish(self, sifter: Sieve, strides: [Stride]) -> PieceEvidence {
   var chances = Map<Profile, Int>()
   for turn in @sample { turn.count_chances(sifter, strides, edit chances) }
-  PieceEvidence {
-    kind: @kind,
-    played: tallies(@played),
-    chances: tallies(chances),
-    turns_per_sample: F64(@turns) / F64(@sample.size),
+  for _, edit count in chances { count = count * @turns / @sample.size }
+
+  // The sample can miss a rare kind of move. It was played, so its chances weren't really 0, and a
+  // rule that's made up to fit it shouldn't come free.
+  for profile, _ in @played {
+    chances.get_or_insert(profile, 0) += @turns / @sample.size - 1
   }
+
+  PieceEvidence { kind: @kind, played: tallies(@played), chances: tallies(chances) }
 }
 
 // Counts the moves that any rule would permit to any of the side's pieces of this kind. A capture

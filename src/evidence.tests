@@ -21,8 +21,7 @@ test "long records are sampled from end to end" {
   free = "setup A...\n" + "game\na1-b1\n".repeat(2 * sample_size)
   piece = gather(records_of(shut_in + free)).pieces[0]
   expect count(piece.played, "steps sideways, never capturing") == 4 * sample_size
-  expect piece.turns_per_sample == 4.0
-  per_turn = F64(count(piece.chances, "slides sideways, never capturing")) / F64(sample_size)
+  per_turn = F64(count(piece.chances, "slides sideways, never capturing")) / F64(4 * sample_size)
   expect 1.9 < per_turn < 2.1
 }
 

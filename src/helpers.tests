@@ -3,7 +3,7 @@ import random { Rng }
 import ./board { Board, Move, Piece, Shape, Side, Square }
 import ./catalog { Rule }
 import ./notation
-import ./records { Reader, Records }
+import ./records { Game, Reader, Records }
 
 pub fn board_of(text: Str) -> Board { notation.parse_board(text) else panic("a bad board") }
 pub fn move_of(text: Str) -> Move { notation.parse_move(text) else panic("a bad move") }
@@ -55,4 +55,37 @@ pub fn random_move(edit rng: Rng, position: Board) -> Move {
   }
 
   Move { from, to, taken }
+}
+
+// A few short games on a small board. Some of their moves are sound, and follow no pattern.
+pub fn random_records(edit rng: Rng) -> Records {
+  shape = Shape { width: rng.between(2, 5), height: rng.between(2, 5) }
+  games = List.filled_by(rng.between(1, 3), line => {
+    start = random_board(edit rng, shape)
+    var position = copy start, moves = List<Move>()
+    for _ in 0..rng.between(1, 12) {
+      move = random_move(edit rng, position)
+      if position.fault(move) is not none and rng.chance(0.95) { continue }
+      position.play(move)
+      moves.push(move)
+    }
+
+    Game { line, start: Frozen.of(start), moves }
+  })
+
+  Records { shape, games }
+}
+
+// Lists every move of the records, with the position that it was played in.
+pub fn turns_of(played: Records) -> List<(Board, Move)> {
+  var turns = List<(Board, Move)>()
+  for game in played.games {
+    var position: Board = game.start
+    for move in game.moves {
+      turns.push((position, move))
+      position.play(move)
+    }
+  }
+
+  turns
 }

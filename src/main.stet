@@ -1,3 +1,4 @@
+// oldrules infer [RECORDS]
 // oldrules check RULES [RECORDS]
 //
 // Exits with 0 if the rules fit the records, 1 if they don't, 2 if the input or the command line
@@ -6,21 +7,31 @@ import cli
 import io
 import system
 import ./audit
+import ./infer { Allowance }
 import ./records { Records }
 import ./report
 import ./rule_set { RuleSet }
 
 // Works out how a board game's pieces move from records of its play.
 type Command =
+  | infer(records: cli.File?, Infer)                   // print the likely rules
   | check(rules: cli.File, records: cli.File?, Check)  // test a file of rules against the records
 
 type Count = Int where it >= 0, "can't be negative"
+
+type Positive = Int where it >= 1, "has to be at least 1"
+
+data Infer {
+  errors: Count = 0,    // how many moves may be copying errors
+  rules: Positive = 4,  // how many rules one piece may have
+}
 
 data Check {
   errors: Count = 0,  // how many moves may be copying errors
 }
 
 Command is cli.Cli
+Infer is cli.Cli { errors as "-e --errors N", rules as "--rules N" }
 Check is cli.Cli { errors as "-e --errors N" }
 
 data Answer { text: Text, is_fit: Bool }
@@ -51,6 +62,15 @@ fn read_rules(file: cli.File) -> RuleSet {
   }
 }
 
+fn infer_rules(played: Records, options: Infer) -> Answer {
+  allowance = Allowance { errors: options.errors, rules_per_piece: options.rules }
+  found = infer.propose(played, allowance)
+  Answer {
+    text: report.proposal(played, found, allowance),
+    is_fit: found.misses.size <= options.errors,
+  }
+}
+
 fn check(rules: RuleSet, played: Records, options: Check) -> Answer {
   misses = audit.misses(rules, played.games)
   is_fit = misses.size <= options.errors
@@ -59,6 +79,7 @@ fn check(rules: RuleSet, played: Records, options: Check) -> Answer {
 
 fn run(command: Command) -> Answer {
   match command {
+    :infer(file, options) => infer_rules(read_records(file), options)
     :check(rules, file, options) => check(read_rules(rules), read_records(file), options)
   }
 }

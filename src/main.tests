@@ -1,5 +1,5 @@
 // These tests run the real main on a simulated machine.
-import server/scenarios { CommandResult, run_command, start_command }
+import server/scenarios { CommandResult, run_command, start_command, write_file }
 
 const rook_rules = "# Just one piece\n\nR: slides orthogonally, moving or capturing by landing\n"
 const clean = "setup 2r/3/R2\ngame\na1-a3 c3-c1 a3-b3\n"
@@ -34,6 +34,34 @@ test "check lists the errors, and rejects the rules if there are too many" with 
   })
 }
 
+test "infer prints rules that check accepts" with scenarios {
+  with_tool(() => {
+    inferred = run_command("infer clean")
+    expect inferred.exit_code == 0
+    expect inferred.stdout.starts_with("Likely rules for 3 moves in 1 game, with 0 errors.\n")
+    write_file(
+      "inferred",
+      inferred.stdout.lines().filter(line => line.starts_with("R:")).join("\n"),
+    )
+    expect run_command("check inferred clean").exit_code == 0
+  })
+}
+
+test "infer says how many errors it would take" with scenarios {
+  with_tool(() => {
+    refusal = run_command("infer slipped --rules 2")
+    expect refusal.exit_code == 1
+    expect refusal.stdout.starts_with(
+      "No rule set fits with 0 errors allowed. With up to 2 rules for each piece, it takes 1.\n"
+    )
+    allowed = run_command("infer slipped -e 1")
+    expect allowed.exit_code == 0
+    expect allowed.stdout.ends_with(
+      "\nErrors\n  game 2 (line 4), move 3, a2-a3: there's no piece to move\n"
+    )
+  })
+}
+
 fn refused(message: Str) -> CommandResult {
   CommandResult { exit_code: 2, stderr: "oldrules: {message}\n" }
 }
@@ -50,6 +78,7 @@ test "input that can't be read is refused" with scenarios {
       "clean:1: expected a letter, a colon and a rule from the catalog, but found `setup 2r/3/R2`"
     )
     expect run_command("check rook clean -e -1").exit_code == 2
+    expect run_command("infer clean --rules 0").exit_code == 2
   })
 }
 

@@ -7,7 +7,7 @@ import ./board { Board, Move, Shape, Side, Square }
 
 // Which way a piece goes, as its own side sees it. Left and right are always alike.
 pub table Heading     | phrase: Str                      | price: Int | is_line: Bool {
-  any_line            | "in all eight directions"        | 0          | true
+  any_line            | "in all eight directions"        | 1          | true
   orthogonal          | "orthogonally"                   | 0          | true
   diagonal            | "diagonally"                     | 0          | true
   forward             | "straight forward"               | 1          | true

@@ -1,0 +1,105 @@
+// Proposes rules for all of the pieces, which share one allowance of errors.
+import parallel
+import ./audit { Miss }
+import ./cover { Cover, Found }
+import ./evidence
+import ./readings { Dossier, error_price }
+import ./records { Records }
+import ./rule_set { RuleSet }
+
+pub data Allowance { errors: Int, rules_per_piece: Int }
+
+pub data Finding { dossier: Dossier, reading: Cover, is_cut_short: Bool }
+
+// No rule set has fewer errors than `fewest_errors`. If that's more than were allowed, these are
+// the likeliest rules when there's no limit on errors.
+pub data Proposal {
+  rules: RuleSet,
+  misses: List<Miss>,
+  findings: List<Finding>,
+  fewest_errors: Int,
+}
+
+// The readings of one piece that have been found, from the likeliest to one with the fewest errors.
+data Ladder { dossier: Dossier, fewest: Cover, rungs: List<Found> }
+
+pub fn propose(records: Records, allowance: Allowance) -> Proposal {
+  gathered = evidence.gather(records)
+  var ladders = parallel.map(
+    gathered.pieces,
+    piece => Ladder.new(Dossier.new(piece, allowance.rules_per_piece)),
+  )
+
+  fewest_errors = gathered.hopeless_moves + ladders.sum(ladder => ladder.fewest.errors)
+  limit = if fewest_errors <= allowance.errors { allowance.errors } else { records.move_count() }
+  spare = limit - gathered.hopeless_moves
+  if ladders.sum(ladder => ladder.rungs[0].cover.errors) > spare {
+    ladders.parallel_each((_, edit ladder) => ladder.extend())
+  }
+
+  picks = share_errors(ladders.map(ladder => ladder.rungs.map(rung => rung.cover)), spare)
+  var rules = RuleSet.empty(), findings = List<Finding>()
+  for at, ladder in ladders {
+    rung = ladder.rungs[picks[at]]
+    rules.by_kind[ladder.dossier.kind] =
+      ladder.dossier.rules_of(rung.cover).map(survivor => survivor.rule)
+    findings.push(Finding {
+      dossier: ladder.dossier,
+      reading: rung.cover,
+      is_cut_short: rung.is_cut_short,
+    })
+  }
+
+  misses = audit.misses(rules, records.games)
+  if misses.size != gathered.hopeless_moves + findings.sum(finding => finding.reading.errors) {
+    panic("the sieve and the replay disagree")
+  }
+
+  Proposal { rules, misses, findings, fewest_errors }
+}
+
+fn Ladder.new(take dossier: Dossier) -> Ladder {
+  fewest = dossier.fewest_errors()
+  likeliest = dossier.likeliest(error_price, fewest)
+  Ladder { dossier, fewest, rungs: [likeliest] }
+}
+
+// Raises the price of an error until the reading has as few as it can. That must happen by the time
+// that one error costs more than all of `fewest`'s rules, since each search starts from it.
+fn Ladder.extend(edit self) {
+  var price = error_price
+  while @rungs[@rungs.size - 1].cover.errors > @fewest.errors {
+    price *= 4.0
+    @rungs.push(@dossier.likeliest(price, @fewest))
+  }
+}
+
+data Share { picks: List<Int>, errors: Int, total: F64 }
+
+// Picks one of each piece's readings, for the lowest total within the allowance. There has to be a
+// way to keep within it.
+fn share_errors(choices: [List<Cover>], allowed: Int) -> List<Int> {
+  var shares: List<Share> = [Share { picks: [], errors: 0, total: 0.0 }]
+  for readings in choices {
+    var longer = List<Share>()
+    for share in shares {
+      for pick, reading in readings {
+        errors = share.errors + reading.errors
+        total = share.total + reading.total(error_price)
+        if errors <= allowed {
+          longer.push(Share { picks: share.picks + [pick], errors, total })
+        }
+      }
+    }
+
+    // A share is only worth its errors if it's cheaper than all that have fewer.
+    longer.sort_by(share => (share.errors, share.total))
+    shares.clear()
+    for share in take longer {
+      if shares.last() is some(last) and last.total <= share.total { continue }
+      shares.push(share)
+    }
+  }
+
+  shares.last()?.picks else panic("the allowance is below the fewest errors")
+}

@@ -1,0 +1,86 @@
+import random
+import ./board { Board, Kind, Move }
+import ./catalog { all_rules }
+import ./helpers { random_records, records_of, turns_of }
+
+// Returns the fewest errors that one or two rules for each piece can leave, by trying them all.
+fn plain_fewest_errors(turns: [(Board, Move)], rules_per_piece: Int) -> Int {
+  var errors = turns.size
+  for kind in 0..2 {
+    own = turns.filter(((position, move)) => position.at(move.from)?.kind == u8(kind))
+    var explained = Set.of([u64(0)])
+    for rule in all_rules {
+      var bits: u64 = 0
+      for at, (position, move) in own { bits |= u64(rule.permits(position, move)) << at }
+      explained.add(bits)
+    }
+
+    var most = 0
+    for first in explained {
+      for second in explained {
+        most = max(most, (if rules_per_piece == 1 { first } else { first | second }).count_ones())
+      }
+    }
+
+    errors -= most
+  }
+
+  errors
+}
+
+test "a rule set is found whenever there is one, and its errors are what it leaves out" (
+  seed: u64,
+) {
+  set_time_limit(120s)
+  var rng = random.new(seed)
+  played = random_records(edit rng)
+  turns = turns_of(played)
+  rules_per_piece = rng.between(1, 2)
+  fewest = plain_fewest_errors(turns, rules_per_piece)
+  errors = max(fewest + rng.between(-1, 2), 0)
+  found = propose(played, Allowance { errors, rules_per_piece })
+  expect found.fewest_errors == fewest
+  expect (found.misses.size <= errors) == (fewest <= errors)
+  expect found.rules.by_kind.all(rules => rules.size <= rules_per_piece)
+  expect found.misses.map(miss => played.games[miss.game].moves[miss.move])
+    == turns
+      .filter(((position, move)) => not found.rules.explains(position, move))
+      .map(turn => turn.1)
+}
+
+test "more records never need fewer errors" (seed: u64) {
+  set_time_limit(120s)
+  var rng = random.new(seed)
+  longer = random_records(edit rng)
+  var shorter = copy longer
+  for edit game in shorter.games { game.moves.truncate(rng.between(0, game.moves.size)) }
+  allowance = Allowance { errors: 0, rules_per_piece: rng.between(1, 3) }
+  expect propose(shorter, allowance).fewest_errors <= propose(longer, allowance).fewest_errors
+}
+
+fn rule_lines(text: Str, errors: Int) -> List<Text> {
+  found = propose(records_of(text), Allowance { errors, rules_per_piece: 4 })
+  var lines = List<Text>()
+  for kind, rules in found.rules.by_kind {
+    for rule in rules { lines.push(rule_set.rule_line(u8(kind), rule)) }
+  }
+
+  lines
+}
+
+test "an odd move is an error if one is allowed, and otherwise gets a rule" {
+  text = "setup 5/5/2W2/5/5\n" + "game\nc3-c4 c4-d4 d4-d3 d3-c3\n".repeat(20) + "game\nc3-a1"
+  expect rule_lines(text, 1) == ["W: steps orthogonally, moving or capturing by landing"]
+  expect rule_lines(text, 0).size == 2
+}
+
+fn option(errors: Int, cost: F64) -> Cover { Cover { chosen: [], cost, errors } }
+
+test "scarce errors go to the piece that needs them most" {
+  choices = [[option(2, 10.0), option(0, 100.0)], [option(1, 10.0), option(0, 500.0)]].map(
+    pair => copy pair[..]
+  )
+  expect share_errors(choices, 3) == [0, 0]
+  expect share_errors(choices, each(1, 2)) == [1, 0]
+  expect share_errors(choices, 0) == [1, 1]
+}
