@@ -84,3 +84,53 @@ test "scarce errors go to the piece that needs them most" {
   expect share_errors(choices, each(1, 2)) == [1, 0]
   expect share_errors(choices, 0) == [1, 1]
 }
+
+// The examples were played by a separate program, which shares no code with this one.
+const chess: Str = embed "../examples/chess.txt"
+const xiangqi: Str = embed "../examples/xiangqi.txt"
+const tablut: Str = embed "../examples/tablut.txt"
+const draughts: Str = embed "../examples/draughts.txt"
+
+test "it recovers chess" {
+  expect rule_lines(chess, each(0, 10)) == [
+    "B: slides diagonally, moving or capturing by landing",
+    "K: steps in all eight directions, moving or capturing by landing",
+    "N: leaps 1 by 2, moving or capturing by landing",
+    "P: steps straight forward, never capturing",
+    "P: slides exactly 2 straight forward, never capturing, from its rank 2",
+    "P: steps diagonally forward, only capturing by landing",
+    "Q: slides in all eight directions, moving or capturing by landing",
+    "R: slides orthogonally, moving or capturing by landing",
+  ]
+}
+
+test "it recovers xiangqi" {
+  expect rule_lines(xiangqi, 0) == [
+    "A: steps diagonally, moving or capturing by landing, within its palace",
+    "C: slides orthogonally, never capturing",
+    "C: hops any distance over one piece orthogonally, only capturing by landing",
+    "E: slides exactly 2 diagonally, moving or capturing by landing, within its own half",
+    "H: leaps unless blocked 1 by 2, moving or capturing by landing",
+    "K: steps orthogonally, moving or capturing by landing, within its palace",
+    "P: steps straight forward, moving or capturing by landing",
+    "P: steps sideways, moving or capturing by landing, from the far half",
+    "R: slides orthogonally, moving or capturing by landing",
+  ]
+}
+
+test "it recovers tablut" {
+  expect rule_lines(tablut, 0) == [
+    "K: slides orthogonally, moving or capturing by flanking",
+    "S: slides orthogonally, moving or capturing by flanking, not onto the center",
+  ]
+}
+
+// One slip leaves a man on g5, which a king later steps onto. As written, that's a capture.
+test "it recovers draughts, but for what a copying error makes plausible" {
+  expect rule_lines(draughts, 20) == [
+    "K: steps diagonally, moving or capturing by landing",
+    "K: hops over a neighbor diagonally, only capturing by hopping",
+    "M: steps diagonally forward, never capturing",
+    "M: hops over a neighbor diagonally forward, only capturing by hopping",
+  ]
+}
