@@ -15,8 +15,10 @@ pub type Occupancy {
 // All that any gait needs to know about the squares between a move's ends.
 pub type Path = clear | one_piece_last | one_piece_earlier | crowded
 
+pub fn Occupancy.empty() -> Occupancy { Occupancy {} }
+
 pub fn Occupancy.of(position: Board) -> Occupancy {
-  var occupied = Occupancy {}
+  var occupied = Occupancy.empty()
   for square in position.shape.squares() { occupied.refresh(position, square) }
   occupied
 }
@@ -28,7 +30,8 @@ pub fn Occupancy.follow(edit self, position: Board, move: Move) {
   for square in move.taken { @refresh(position, square) }
 }
 
-inline fn Occupancy.refresh(edit self, position: Board, square: Square) {
+// Catches up with one square of the position.
+pub inline fn Occupancy.refresh(edit self, position: Board, square: Square) {
   is_occupied = position.at(square) is not none
   set_bit(edit @ranks[square.rank], square.file, is_occupied)
   set_bit(edit @files[square.file], square.rank, is_occupied)

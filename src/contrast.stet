@@ -1,0 +1,137 @@
+// Makes up positions that tell two readings of a piece apart.
+//
+// A move is only ever affected by a few squares: what it passes, lands on and captures. So a few
+// thousand bare positions are enough to show every way in which two readings can differ.
+import ./bitboard { Occupancy }
+import ./board { Board, Kind, Move, Piece, Shape, Side, Square }
+import ./catalog { Rule }
+import ./movement { Heading, Stride }
+import ./rule_set { any_permits }
+import ./sieve { Profile, Sieve, hopeless }
+
+// A move by the south side, and the other pieces that are on the board.
+pub data Scene { move: Move, others: List<(Square, Side)> }
+
+// A position and a move to try in it.
+pub data Trial { position: Board, move: Move }
+
+// Returns a trial whose move one reading permits and the other forbids.
+pub fn distinguish(trials: [Trial], first: [Rule], second: [Rule]) -> Trial? {
+  claim if result is some(trial) {
+    any_permits(first, trial.position, trial.move)
+      != any_permits(second, trial.position, trial.move)
+  }
+
+  claim if result is none {
+    every trial in trials {
+      any_permits(first, trial.position, trial.move)
+        == any_permits(second, trial.position, trial.move)
+    }
+  }
+
+  for trial in trials {
+    if any_permits(first, trial.position, trial.move)
+        != any_permits(second, trial.position, trial.move) {
+      return trial
+    }
+  }
+
+  none
+}
+
+pub fn Scene.stage(self, shape: Shape, mover: Kind, bystander: Kind) -> Trial {
+  var position = Board.empty(shape)
+  position.put(@move.from, Piece { kind: mover, side: :south })
+  for (square, side) in @others { position.put(square, Piece { kind: bystander, side }) }
+  Trial { position, move: @move }
+}
+
+// Returns one scene for each profile that it finds, with the emptiest first.
+pub fn scenes(shape: Shape) -> List<Scene> {
+  sifter = Sieve.new(shape)
+  var emptiest = Map<Profile, Scene>()
+  for move in distinct_moves(shape, sifter) {
+    for scene in scenes_of(shape, move) {
+      profile = scene.profile(shape, sifter)
+      if emptiest.get(profile) is some(kept) and kept.others.size <= scene.others.size { continue }
+      if profile != hopeless { emptiest[profile] = scene }
+    }
+  }
+
+  emptiest.values().sorted_by(scene => scene.others.size)
+}
+
+fn Scene.profile(self, shape: Shape, sifter: Sieve) -> Profile {
+  position = @stage(shape, 0, 0).position
+  var occupied = Occupancy.empty()
+  occupied.refresh(position, @move.from)
+  for (square, _) in @others { occupied.refresh(position, square) }
+  sifter.profile(position, occupied, @move)
+}
+
+// Two moves are alike if they have the same profile on an empty board, and the same room around
+// them for captures. Of those, this keeps the one that starts nearest to the middle.
+fn distinct_moves(shape: Shape, sifter: Sieve) -> List<Move> {
+  strides = sieve.strides(shape).sorted_by(stride => stride.distance())
+  middle = Square { file: u8((shape.width - 1) / 2), rank: u8((shape.height - 1) / 2) }
+  var seen = Set<(Profile, [Bool; 6])>(), moves = List<Move>()
+  for from in shape.squares().sorted_by(square => Stride.between(middle, square).distance()) {
+    for stride in strides {
+      to = shape.offset(from, stride.files, stride.ranks) else continue
+      room = [
+        stride.along(shape, from, -1) is not none,
+        stride.along(shape, to, 1) is not none,
+        to.file >= 2,
+        to.file + 2 < shape.width,
+        to.rank >= 2,
+        to.rank + 2 < shape.height,
+      ]
+
+      move = Move { from, to }
+      if seen.add((Scene { move, others: [] }.profile(shape, sifter), room)) { moves.push(move) }
+    }
+  }
+
+  moves
+}
+
+// Combines each way to obstruct a move with each way to capture by it. Some of them are nonsense.
+fn scenes_of(shape: Shape, move: Move) -> List<Scene> {
+  var found = List<Scene>()
+  for blockers in obstructions(shape, move) {
+    others = blockers.map(square => (square, Side.south))
+    found.push(Scene { move, others })
+    found.push(Scene {
+      move: Move { ..move, is_marked_capture: true },
+      others: copy others + [(move.to, :north)],
+    })
+
+    movement.each_exposed_square(shape, move.from, move.to, victim => {
+      capture = Scene {
+        move: Move { ..move, taken: [victim] },
+        others: others.filter(other => other.0 != victim) + [(victim, :north)],
+      }
+
+      found.push(capture)
+      if Stride.between(move.to, victim).along(shape, victim, 1) is some(partner)
+          and partner != move.from {
+        found.push(Scene { ..capture, others: copy capture.others + [(partner, :south)] })
+      }
+    })
+  }
+
+  found
+}
+
+// Returns a set of squares for each kind of path that the move can have.
+fn obstructions(shape: Shape, move: Move) -> List<List<Square>> {
+  stride = Stride.between(move.from, move.to)
+  if stride.distance() == 1 { return [[]] }
+  if not Heading.any_line.allows(:south, stride) {
+    return [[], [stride.leg(shape, move.from) else panic("a leg is between two squares")]]
+  }
+
+  first = stride.along(shape, move.from, 1) else panic("a path is between two squares")
+  last = stride.along(shape, move.to, -1) else panic("a path is between two squares")
+  if first == last { [[], [first]] } else { [[], [first], [last], [first, last]] }
+}
