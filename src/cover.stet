@@ -67,7 +67,13 @@ pub data Found { cover: Cover, is_cut_short: Bool }
 pub fn Problem.cheapest(self, error_price: F64, start: Cover, effort: Int) -> Found {
   live = @distinct_candidates()
   stakes = @stakes(live, error_price)
-  var search = Search { stakes, error_price, best: @polish(start, error_price), effort }
+  var search = Search {
+    stakes,
+    error_price,
+    best: @polish(start, error_price, Int.max_value()),
+    effort,
+  }
+
   root = Node {
     chosen: [],
     open: @left_open([]),
@@ -76,17 +82,22 @@ pub fn Problem.cheapest(self, error_price: F64, start: Cover, effort: Int) -> Fo
   }
 
   search.explore(self, root, live)
-  Found { cover: @polish(search.best, error_price), is_cut_short: search.effort < 0 }
+  Found {
+    cover: @polish(search.best, error_price, Int.max_value()),
+    is_cut_short: search.effort < 0,
+  }
 }
 
-// Drops, swaps or adds one candidate at a time, for as long as that lowers the total. It gives the
-// search a good cover to beat, and tidies what it leaves if it's cut short.
-fn Problem.polish(self, start: Cover, error_price: F64) -> Cover {
+// Drops, swaps or adds one candidate at a time, for as long as that lowers the total and keeps
+// within max_errors. It gives the search a good cover to beat, and tidies what it leaves if it's
+// cut short.
+pub fn Problem.polish(self, start: Cover, error_price: F64, max_errors: Int) -> Cover {
   var best = start
   loop {
     before = best.total(error_price)
     for slot in reverse 0..=best.chosen.size {
       @each_change(copy best, slot, changed => {
+        if changed.errors > max_errors { return }
         if changed.total(error_price) < best.total(error_price) { best = changed }
       })
     }

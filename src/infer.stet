@@ -18,6 +18,7 @@ pub data Proposal {
   misses: List<Miss>,
   findings: List<Finding>,
   fewest_errors: Int,
+  spare_errors: Int,  // This many more would still be within the limit.
 }
 
 // The readings of one piece that have been found, from the likeliest to one with the fewest errors.
@@ -37,25 +38,19 @@ pub fn propose(records: Records, allowance: Allowance) -> Proposal {
     ladders.parallel_each((_, edit ladder) => ladder.extend())
   }
 
-  picks = share_errors(ladders.map(ladder => ladder.rungs.map(rung => rung.cover)), spare)
-  var rules = RuleSet.empty(), findings = List<Finding>()
-  for at, ladder in ladders {
-    rung = ladder.rungs[picks[at]]
-    rules.by_kind[ladder.dossier.kind] =
-      ladder.dossier.rules_of(rung.cover).map(survivor => survivor.rule)
-    findings.push(Finding {
-      dossier: ladder.dossier,
-      reading: rung.cover,
-      is_cut_short: rung.is_cut_short,
-    })
+  var findings = choose(ladders, spare)
+  spend_spare_errors(edit findings, spare)
+  var rules = RuleSet.empty()
+  for finding in findings {
+    rules.by_kind[finding.dossier.kind] = finding.dossier.rules_of(finding.reading)
   }
 
   misses = audit.misses(rules, records.games)
-  if misses.size != gathered.hopeless_moves + findings.sum(finding => finding.reading.errors) {
+  if misses.size != gathered.hopeless_moves + error_count(findings) {
     panic("the sieve and the replay disagree")
   }
 
-  Proposal { rules, misses, findings, fewest_errors }
+  Proposal { rules, misses, findings, fewest_errors, spare_errors: limit - misses.size }
 }
 
 fn Ladder.new(take dossier: Dossier) -> Ladder {
@@ -73,6 +68,38 @@ fn Ladder.extend(edit self) {
     @rungs.push(@dossier.likeliest(price, @fewest))
   }
 }
+
+fn choose(take ladders: List<Ladder>, allowed: Int) -> List<Finding> {
+  picks = share_errors(ladders.map(ladder => ladder.rungs.map(rung => rung.cover)), allowed)
+  var findings = List<Finding>()
+  for at, ladder in take ladders {
+    rung = copy ladder.rungs[picks[at]]
+    findings.push(Finding {
+      dossier: take ladder.dossier,
+      reading: rung.cover,
+      is_cut_short: rung.is_cut_short,
+    })
+  }
+
+  findings
+}
+
+// A ladder has gaps, so some errors may be left over that would buy a piece a likelier reading.
+fn spend_spare_errors(edit findings: [Finding], allowed: Int) {
+  var spare = allowed - error_count(findings), is_settled = false
+  while not is_settled {
+    is_settled = true
+    for edit finding in findings {
+      polished = finding.dossier.polish(finding.reading, finding.reading.errors + spare)
+      if polished == finding.reading { continue }
+      spare -= polished.errors - finding.reading.errors
+      finding.reading = polished
+      is_settled = false
+    }
+  }
+}
+
+fn error_count(findings: [Finding]) -> Int { findings.sum(finding => finding.reading.errors) }
 
 data Share { picks: List<Int>, errors: Int, total: F64 }
 

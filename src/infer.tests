@@ -1,5 +1,5 @@
 import random
-import ./board { Board, Kind, Move }
+import ./board { Board, Move }
 import ./catalog { all_rules }
 import ./helpers { random_records, records_of, turns_of }
 

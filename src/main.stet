@@ -10,6 +10,7 @@ import ./audit
 import ./infer { Allowance }
 import ./records { Records }
 import ./report
+import ./rivals
 import ./rule_set { RuleSet }
 
 // Works out how a board game's pieces move from records of its play.
@@ -24,6 +25,7 @@ type Positive = Int where it >= 1, "has to be at least 1"
 data Infer {
   errors: Count = 0,    // how many moves may be copying errors
   rules: Positive = 4,  // how many rules one piece may have
+  rivals: Count = 1,    // how many rival readings to show for each piece
 }
 
 data Check {
@@ -31,7 +33,11 @@ data Check {
 }
 
 Command is cli.Cli
-Infer is cli.Cli { errors as "-e --errors N", rules as "--rules N" }
+
+Infer is cli.Cli {
+  errors as "-e --errors N", rules as "--rules N", rivals as "--rivals N"
+}
+
 Check is cli.Cli { errors as "-e --errors N" }
 
 data Answer { text: Text, is_fit: Bool }
@@ -66,7 +72,7 @@ fn infer_rules(played: Records, options: Infer) -> Answer {
   allowance = Allowance { errors: options.errors, rules_per_piece: options.rules }
   found = infer.propose(played, allowance)
   Answer {
-    text: report.proposal(played, found, allowance),
+    text: report.proposal(played, found, rivals.find(played, found, options.rivals), allowance),
     is_fit: found.misses.size <= options.errors,
   }
 }

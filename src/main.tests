@@ -22,7 +22,7 @@ test "check lists the errors, and rejects the rules if there are too many" with 
   errors = """
     4 moves in 2 games, with 2 errors.
 
-    Errors
+    Errors, in 1 game. One slip can spoil later moves, so start with a game's first.
       game 2 (line 4), move 1, a1-b2: no rule for R permits it
       game 2 (line 4), move 3, a2-a3: there's no piece to move
 
@@ -54,11 +54,46 @@ test "infer says how many errors it would take" with scenarios {
     expect refusal.stdout.starts_with(
       "No rule set fits with 0 errors allowed. With up to 2 rules for each piece, it takes 1.\n"
     )
-    allowed = run_command("infer slipped -e 1")
+    allowed = run_command("infer slipped -e 1 --rivals 0")
     expect allowed.exit_code == 0
     expect allowed.stdout.ends_with(
-      "\nErrors\n  game 2 (line 4), move 3, a2-a3: there's no piece to move\n"
+      "first.\n  game 2 (line 4), move 3, a2-a3: there's no piece to move\n"
     )
+  })
+}
+
+test "infer prints the rules, the errors, and a position for each rival" with scenarios {
+  steps = "setup 3/3/W2\n" + "game\na1-a2 a2-b2 b2-b1 b1-a1\n".repeat(8) + "game\na1-c2\n"
+  expected = """
+    Likely rules for 33 moves in 9 games, with 1 error.
+
+    W made 33 moves. Of 13,040 rules, 1,372 fit some of them, and 0 fit all.
+    W: steps orthogonally, moving or capturing by landing, within its own half  # 32 moves
+
+    Errors, in 1 game. One slip can spoil later moves, so start with a game's first.
+      game 9 (line 18), move 1, a1-c2: no rule for W permits it
+
+    Rival for W, 0.1 bits less likely
+      adds:  leaps 1 by 2 forward, moving or capturing by landing, within its own half
+      explains: game 9 (line 18), move 1, a1-c2
+      Unlike the likeliest reading, it permits a1-c2 here:
+         3  . . .
+         2  . . .
+         1  W . .
+            a b c
+
+    Rival for W, 1.0 bits less likely
+      drops: steps orthogonally, moving or capturing by landing, within its own half
+      adds:  steps orthogonally, never capturing, within its own half
+      Unlike the likeliest reading, it forbids b2xc2 here:
+         3  . . .
+         2  . W w
+         1  . . .
+            a b c
+
+    """
+  with_tool(() => {
+    expect run_command("infer -e 1 --rivals 2", input: steps) == CommandResult { stdout: expected }
   })
 }
 

@@ -80,8 +80,12 @@ fn rate_of_play(survivors: [Survivor]) -> F64 {
 }
 
 // The rule that explains most comes first.
-pub fn Dossier.rules_of(self, reading: Cover) -> List<Survivor> {
+pub fn Dossier.survivors_in(self, reading: Cover) -> List<Survivor> {
   reading.chosen.map(index => @survivors[index]).sorted_by(survivor => -survivor.played)
+}
+
+pub fn Dossier.rules_of(self, reading: Cover) -> List<Rule> {
+  @survivors_in(reading).map(survivor => survivor.rule)
 }
 
 pub fn Dossier.move_count(self) -> Int { @problem.groups.sum(group => group.moves) }
@@ -98,4 +102,22 @@ pub fn Dossier.fewest_errors(self) -> Cover { @problem.fewest_errors() }
 // Returns the likeliest reading, if errors had this price.
 pub fn Dossier.likeliest(self, price: F64, start: Cover) -> cover.Found {
   @problem.cheapest(price, start, effort)
+}
+
+// Returns a reading that's at least as likely, and that no change of one rule improves.
+pub fn Dossier.polish(self, reading: Cover, max_errors: Int) -> Cover {
+  @problem.polish(reading, error_price, max_errors)
+}
+
+// Returns the readings that differ from this one in one rule, with the likeliest first.
+pub fn Dossier.alternatives(self, reading: Cover, max_errors: Int) -> List<Cover> {
+  var found = List<Cover>()
+  for slot in 0..=reading.chosen.size {
+    @problem.each_change(reading, slot, changed => {
+      if changed.errors <= max_errors and changed.chosen != reading.chosen { found.push(changed) }
+    })
+  }
+
+  found.sort_by(changed => changed.total(error_price))
+  found
 }

@@ -1,9 +1,10 @@
 // Puts the findings into words.
 import ./audit { Miss }
-import ./board
+import ./board { Board }
 import ./catalog { all_rules }
 import ./infer { Allowance, Finding, Proposal }
 import ./records { Records }
+import ./rivals { Rival }
 import ./rule_set { rule_line }
 
 pub fn verdict(records: Records, misses: [Miss], is_accepted: Bool) -> Text {
@@ -13,7 +14,7 @@ pub fn verdict(records: Records, misses: [Miss], is_accepted: Bool) -> Text {
   text
 }
 
-pub fn proposal(records: Records, found: Proposal, allowance: Allowance) -> Text {
+pub fn proposal(records: Records, found: Proposal, rivals: [Rival], allowance: Allowance) -> Text {
   var text = ""
   if found.misses.size <= allowance.errors {
     text.add("Likely rules for {tally(records, found.misses)}.\n")
@@ -26,6 +27,7 @@ pub fn proposal(records: Records, found: Proposal, allowance: Allowance) -> Text
 
   for finding in found.findings { add_finding(edit text, finding) }
   add_errors(edit text, records, found.misses)
+  for rival in rivals { add_rival(edit text, records, rival, found.misses) }
   text
 }
 
@@ -42,9 +44,42 @@ fn add_finding(edit text: Text, finding: Finding) {
     text.add("It has no rules, and all of its moves are errors.\n")
   }
 
-  for survivor in dossier.rules_of(finding.reading) {
+  for survivor in dossier.survivors_in(finding.reading) {
     text.add("{rule_line(dossier.kind, survivor.rule)}  # {counted(survivor.played, "move")}\n")
   }
+}
+
+// Says how the rival differs from the likeliest reading, in its rules and in its errors.
+fn add_rival(edit text: Text, records: Records, rival: Rival, likeliest_misses: [Miss]) {
+  text.add(
+    "\nRival for {board.letter(rival.kind)}, {rival.bits_behind.to_fixed(1)} bits less likely\n"
+  )
+  for rule in rival.likeliest {
+    if not rival.rules.has(rule) { text.add("  drops: {rule.description()}\n") }
+  }
+
+  for rule in rival.rules {
+    if not rival.likeliest.has(rule) { text.add("  adds:  {rule.description()}\n") }
+  }
+
+  own = Set.of(rival.misses)
+  shared = Set.of(likeliest_misses.filter(miss => miss.kind == rival.kind))
+  for miss in own.difference(shared) { text.add("  takes for an error: {cite(records, miss)}\n") }
+  for miss in shared.difference(own) { text.add("  explains: {cite(records, miss)}\n") }
+
+  stance = if rival.permits_trial { "permits" } else { "forbids" }
+  text.add("  Unlike the likeliest reading, it {stance} {rival.trial.move.notation()} here:\n")
+  add_diagram(edit text, rival.trial.position)
+}
+
+fn add_diagram(edit text: Text, position: Board) {
+  for down, row in position.rows() {
+    rank = "{position.shape.height - down}"
+    text.add("{rank.pad_start(6)}  {row.char_list().map(symbol => "{symbol}").join(" ")}\n")
+  }
+
+  files = List.filled_by(position.shape.width, file => "{Char('a' + u8(file))}")
+  text.add("        {files.join(" ")}\n")
 }
 
 fn tally(records: Records, misses: [Miss]) -> Text {
@@ -55,14 +90,14 @@ fn tally(records: Records, misses: [Miss]) -> Text {
 
 fn add_errors(edit text: Text, records: Records, misses: [Miss]) {
   if misses.is_empty() { return }
-  text.add("\nErrors\n")
-  for miss in misses { text.add("  {error_line(records, miss)}\n") }
+  games = counted(Set.of(misses.map(miss => miss.game)).size, "game")
+  text.add("\nErrors, in {games}. One slip can spoil later moves, so start with a game's first.\n")
+  for miss in misses { text.add("  {cite(records, miss)}: {reason(miss)}\n") }
 }
 
-fn error_line(records: Records, miss: Miss) -> Text {
+fn cite(records: Records, miss: Miss) -> Text {
   game = records.games[miss.game]
-  place = "game {miss.game + 1} (line {game.line}), move {miss.move + 1}"
-  "{place}, {game.moves[miss.move].notation()}: {reason(miss)}"
+  "game {miss.game + 1} (line {game.line}), move {miss.move + 1}, {game.moves[miss.move].notation()}"
 }
 
 fn reason(miss: Miss) -> Text {

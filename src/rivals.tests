@@ -1,0 +1,34 @@
+import random
+import ./helpers { random_records, records_of, rule_of }
+import ./infer { Allowance, propose }
+
+test "each rival fits the records, and differs from the likeliest on its trial" (seed: u64) {
+  set_time_limit(120s)
+  var rng = random.new(seed)
+  played = random_records(edit rng)
+  allowance = Allowance { errors: rng.between(0, 12), rules_per_piece: rng.between(1, 4) }
+  proposal = propose(played, allowance)
+  for rival in find(played, proposal, 3) {
+    var rules = copy proposal.rules
+    rules.by_kind[rival.kind] = rival.rules
+    misses = audit.misses(rules, played.games)
+    expect rival.misses == misses.filter(miss => miss.kind == rival.kind)
+    expect misses.size <= allowance.errors or proposal.fewest_errors > allowance.errors
+    expect rival.rules.size <= allowance.rules_per_piece
+    expect rival.bits_behind >= 0.0
+
+    trial = rival.trial
+    expect trial.position.shape == played.shape
+    expect rules.explains(trial.position, trial.move) == rival.permits_trial
+    expect proposal.rules.explains(trial.position, trial.move) != rival.permits_trial
+  }
+}
+
+const draughts: Str = embed "../examples/draughts.txt"
+
+test "where a copying error misleads it, the true rule is a close rival" {
+  played = records_of(draughts)
+  proposal = propose(played, Allowance { errors: 20, rules_per_piece: 4 })
+  true_rule = rule_of("steps diagonally, never capturing")
+  expect find(played, proposal, 5).any(rival => rival.rules.has(true_rule))
+}
