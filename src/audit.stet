@@ -8,14 +8,60 @@ import ./rule_set { RuleSet }
 pub data Miss { game: Int, move: Int, kind: Kind?, fault: Fault? }
 
 pub fn misses(rules: RuleSet, games: [Game]) -> List<Miss> {
+  // Each move is either explained or listed.
+  claim every index, game in games {
+    every at in 0..game.moves.size {
+      is_explained(rules, game, at) or any miss in result { miss.game == index and miss.move == at }
+    }
+  }
+
+  // Nothing else is listed, and nothing is listed twice.
+  claim every miss in result { is_real(miss, rules, games) }
+  claim is_in_order(result)
+
   var found = List<Miss>()
-  for index, game in games { found.append(misses_in(rules, game, index)) }
+  for index, game in games {
+    invariant every miss in found { miss.game < index and is_real(miss, rules, games) }
+    invariant is_in_order(found)
+    invariant every done in 0..index {
+      every at in 0..games[done].moves.size {
+        is_explained(rules, games[done], at)
+          or any miss in found { miss.game == done and miss.move == at }
+      }
+    }
+
+    found.append(misses_in(rules, game, index))
+  }
+
   found
 }
 
 fn misses_in(rules: RuleSet, game: Game, index: Int) -> List<Miss> {
+  claim every at in 0..game.moves.size {
+    is_explained(rules, game, at) or any miss in result { miss.move == at }
+  }
+
+  claim every miss in result {
+    miss.game == index
+      and 0 <= miss.move < game.moves.size
+      and not is_explained(rules, game, miss.move)
+  }
+
+  claim is_in_order(result)
+
   var found = List<Miss>(), position: Board = game.start
   for at, move in game.moves {
+    invariant position == replayed(game.start, game.moves[..at])
+    invariant every done in 0..at {
+      is_explained(rules, game, done) or any miss in found { miss.move == done }
+    }
+
+    invariant every miss in found {
+      miss.game == index and 0 <= miss.move < at and not is_explained(rules, game, miss.move)
+    }
+
+    invariant is_in_order(found)
+
     if not rules.explains(position, move) {
       found.push(Miss {
         game: index,
@@ -29,4 +75,47 @@ fn misses_in(rules: RuleSet, game: Game, index: Int) -> List<Miss> {
   }
 
   found
+}
+
+// With no errors allowed, adding games or moves never revives a rejected rule set.
+pub proof fn rejection_is_final(rules: RuleSet, games: [Game], more: [Game]) {
+  require every game in games {
+    any longer in more { goes_on_from(longer, game) }
+  }
+
+  claim if misses(rules, games).size > 0 { misses(rules, more).size > 0 }
+}
+
+spec fn goes_on_from(longer: Game, game: Game) -> Bool {
+  longer.start == game.start
+    and game.moves.size <= longer.moves.size
+    and longer.moves[..game.moves.size] == game.moves
+}
+
+spec fn is_explained(rules: RuleSet, game: Game, at: Int) -> Bool {
+  0 <= at < game.moves.size
+    and rules.explains(replayed(game.start, game.moves[..at]), game.moves[at])
+}
+
+spec fn is_real(miss: Miss, rules: RuleSet, games: [Game]) -> Bool {
+  0 <= miss.game < games.size
+    and 0 <= miss.move < games[miss.game].moves.size
+    and not is_explained(rules, games[miss.game], miss.move)
+}
+
+spec fn is_in_order(found: [Miss]) -> Bool {
+  every i in 1..found.size {
+    found[i - 1].game < found[i].game
+      or (found[i - 1].game == found[i].game and found[i - 1].move < found[i].move)
+  }
+}
+
+spec fn replayed(start: Board, moves: [Move]) -> Board {
+  last = moves.last() else return start
+  after_move(replayed(start, moves[..moves.size - 1]), last)
+}
+
+fn after_move(take position: Board, move: Move) -> Board {
+  position.play(move)
+  position
 }

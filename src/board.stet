@@ -116,6 +116,24 @@ pub fn Board.fault(self, move: Move) -> Fault? {
 // Makes the move as it's written, even if it has a fault, since the fault may lie in an earlier
 // move. Nothing changes if there's no piece to move, or a square is off the board.
 pub fn Board.play(edit self, move: Move) {
+  claim @shape == old @shape
+  claim if not (old self).has_squares_of(move) or (old self).at(move.from) is none {
+    self == old self
+  }
+
+  claim if (old self).has_squares_of(move) and (old self).at(move.from) is some(mover) {
+    every square: Square {
+      @at(square)
+        == if square == move.to {
+          Piece { kind: move.promotion else mover.kind, side: mover.side }
+        } else if square == move.from or move.taken.has(square) {
+          none
+        } else {
+          (old self).at(square)
+        }
+    }
+  }
+
   if not @has_squares_of(move) { return }
   mover = @at(move.from) else return
   for square in move.taken { @put(square, none) }

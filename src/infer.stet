@@ -16,6 +16,7 @@ pub data Finding { dossier: Dossier, reading: Cover, is_cut_short: Bool }
 pub data Proposal {
   rules: RuleSet,
   misses: List<Miss>,
+  is_fit: Bool,
   findings: List<Finding>,
   fewest_errors: Int,
   spare_errors: Int,  // This many more would still be within the limit.
@@ -25,6 +26,10 @@ pub data Proposal {
 data Ladder { dossier: Dossier, fewest: Cover, rungs: List<Found> }
 
 pub fn propose(records: Records, allowance: Allowance) -> Proposal {
+  // However the search goes, the errors are those of a plain replay.
+  claim result.misses == audit.misses(result.rules, records.games)
+  claim result.is_fit == (result.misses.size <= allowance.errors)
+
   gathered = evidence.gather(records)
   var ladders = parallel.map(
     gathered.pieces,
@@ -50,7 +55,14 @@ pub fn propose(records: Records, allowance: Allowance) -> Proposal {
     panic("the sieve and the replay disagree")
   }
 
-  Proposal { rules, misses, findings, fewest_errors, spare_errors: limit - misses.size }
+  Proposal {
+    rules,
+    misses,
+    is_fit: misses.size <= allowance.errors,
+    findings,
+    fewest_errors,
+    spare_errors: limit - misses.size,
+  }
 }
 
 fn Ladder.new(take dossier: Dossier) -> Ladder {

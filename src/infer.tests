@@ -40,7 +40,7 @@ test "a rule set is found whenever there is one, and its errors are what it leav
   errors = max(fewest + rng.between(-1, 2), 0)
   found = propose(played, Allowance { errors, rules_per_piece })
   expect found.fewest_errors == fewest
-  expect (found.misses.size <= errors) == (fewest <= errors)
+  expect found.is_fit == (fewest <= errors)
   expect found.rules.by_kind.all(rules => rules.size <= rules_per_piece)
   expect found.misses.map(miss => played.games[miss.game].moves[miss.move])
     == turns

@@ -73,7 +73,7 @@ fn infer_rules(played: Records, options: Infer) -> Answer {
   found = infer.propose(played, allowance)
   Answer {
     text: report.proposal(played, found, rivals.find(played, found, options.rivals), allowance),
-    is_fit: found.misses.size <= options.errors,
+    is_fit: found.is_fit,
   }
 }
 

@@ -7,6 +7,8 @@ const digits = ascii_set("0123456789")
 // square, and a number is that many. Returns none unless they make a rectangle that has names for
 // all of its squares.
 pub fn parse_board(text: [u8]) -> Board? {
+  claim never panics
+
   var rows = List<List<Piece?>>()
   for row in text.split('/') {
     if rows.size == max_side { return none }
@@ -46,6 +48,8 @@ fn parse_row(text: [u8]) -> List<Piece?>? {
 
 // Reads a move such as e2-e4, e4xd5, c3-e5xd4 or a7-a8=Q.
 pub fn parse_move(text: [u8]) -> Move? {
+  claim never panics
+
   var at: Size = 0
   from = try parse_square(text, edit at)
   separator = try text.get(at)

@@ -16,7 +16,7 @@ pub fn verdict(records: Records, misses: [Miss], is_accepted: Bool) -> Text {
 
 pub fn proposal(records: Records, found: Proposal, rivals: [Rival], allowance: Allowance) -> Text {
   var text = ""
-  if found.misses.size <= allowance.errors {
+  if found.is_fit {
     text.add("Likely rules for {tally(records, found.misses)}.\n")
   } else {
     rules = counted(allowance.rules_per_piece, "rule")
