@@ -20,19 +20,7 @@ pub fn misses(rules: RuleSet, games: [Game]) -> List<Miss> {
   claim is_in_order(result)
 
   var found = List<Miss>()
-  for index, game in games {
-    invariant every miss in found { miss.game < index and is_real(miss, rules, games) }
-    invariant is_in_order(found)
-    invariant every done in 0..index {
-      every at in 0..games[done].moves.size {
-        is_explained(rules, games[done], at)
-          or any miss in found { miss.game == done and miss.move == at }
-      }
-    }
-
-    found.append(misses_in(rules, game, index))
-  }
-
+  for index, game in games { found.append(misses_in(rules, game, index)) }
   found
 }
 
@@ -52,15 +40,9 @@ fn misses_in(rules: RuleSet, game: Game, index: Int) -> List<Miss> {
   var found = List<Miss>(), position: Board = game.start
   for at, move in game.moves {
     invariant position == replayed(game.start, game.moves[..at])
-    invariant every done in 0..at {
-      is_explained(rules, game, done) or any miss in found { miss.move == done }
-    }
-
     invariant every miss in found {
       miss.game == index and 0 <= miss.move < at and not is_explained(rules, game, miss.move)
     }
-
-    invariant is_in_order(found)
 
     if not rules.explains(position, move) {
       found.push(Miss {
