@@ -109,7 +109,10 @@ pub fn Board.fault(self, move: Move) -> Fault? {
   if move.from == move.to { return :stays_put }
   if @has_friend(move.to, mover.side) { return :on_friend }
   if move.is_marked_capture and @at(move.to) is none { return :no_victim }
-  if not move.taken.all(square => @has_enemy(square, mover.side)) { return :no_victim }
+  for at, square in move.taken {
+    if not @has_enemy(square, mover.side) or move.taken[..at].has(square) { return :no_victim }
+  }
+
   none
 }
 

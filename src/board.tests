@@ -32,5 +32,5 @@ test "each fault is found" {
   expect fault_of("c1-a1") == :no_piece
   expect fault_of("a1-a1") == :stays_put
   expect fault_of("a1-b1") == :on_friend
-  expect fault_of(each("a1xc1", "a1-c1xb1", "a1-c1xc1")) == :no_victim
+  expect fault_of(each("a1xc1", "a1-c1xb1", "a1-c1xc1", "a1-c1xd1xd1")) == :no_victim
 }
