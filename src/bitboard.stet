@@ -19,7 +19,13 @@ pub fn Occupancy.empty() -> Occupancy { Occupancy {} }
 
 pub fn Occupancy.of(position: Board) -> Occupancy {
   var occupied = Occupancy.empty()
-  for square in position.shape.squares() { occupied.refresh(position, square) }
+  for rank in 0..position.shape.height {
+    for file in 0..position.shape.width {
+      square = Square { file: u8(file), rank: u8(rank) }
+      if position.at(square) is not none { occupied.refresh(position, square) }
+    }
+  }
+
   occupied
 }
 
