@@ -55,6 +55,21 @@ pub inline fn Occupancy.has(self, square: Square) -> Bool {
   (@ranks[square.rank] >> square.file) & 1 == 1
 }
 
+// Hashes the occupied squares along with a move.
+pub fn Occupancy.fingerprint(self, move: Move) -> u64 {
+  var hash: u64 = 0
+  for square in [move.from, move.to] {
+    hash = hash << 10 | u64(square.file) << 5 | u64(square.rank)
+  }
+
+  for at in 0..max_side by 2 {
+    hash = (hash *% 0x9e37_79b9_7f4a_7c15).rotate_left(29)
+      ^ (u64(@ranks[at]) << 32 | u64(@ranks[at + 1]))
+  }
+
+  hash
+}
+
 // Returns none unless the squares are on one line. They have to differ.
 pub inline fn Occupancy.path(self, from: Square, to: Square) -> Path? {
   if from.file == to.file { return path_along(@files[from.file], from.rank, to.rank) }

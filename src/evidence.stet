@@ -1,7 +1,9 @@
 // Boils the records down to what each kind of piece did, and what it had the chance to do.
 //
 // The moves that were played eliminate rules, and every one of them is sifted. The chances only
-// rank the rules that survive: a rule that permits many moves that nobody played is unlikely.
+// rank the rules that survive: a rule that permits many moves that nobody played is unlikely. For
+// that, a turn only counts once, since a game that was copied twice or a stock opening is no fresh
+// sign that a move was avoided.
 import parallel
 import random { Rng }
 import ./bitboard { Occupancy }
@@ -17,8 +19,9 @@ pub data Tally { profile: Profile, count: Int }
 
 pub data PieceEvidence {
   kind: Kind,
-  played: List<Tally>,   // The commonest come first.
-  chances: List<Tally>,  // These are estimated from a sample of the piece's turns.
+  played: List<Tally>,    // The commonest come first.
+  distinct: List<Tally>,  // These are the same moves, without the repeated turns.
+  chances: List<Tally>,   // These are estimated from a sample of the distinct turns.
 }
 
 pub data Evidence {
@@ -32,7 +35,8 @@ data Turn { position: Board, mover: Piece }
 type Collector {
   kind: Kind,
   played: Map<Profile, Int> = Map(),
-  turns: Int = 0,
+  distinct: Map<Profile, Int> = Map(),
+  fingerprints: Set<u64> = Set(),
   sample: List<Turn> = [],
 }
 
@@ -47,7 +51,7 @@ pub fn gather(records: Records) -> Evidence {
     for move in game.moves {
       profile = sifter.profile(position, occupied, move)
       if profile != hopeless and position.at(move.from) is some(mover) {
-        collectors[mover.kind].add(profile, position, mover, edit rng)
+        collectors[mover.kind].add(profile, occupied.fingerprint(move), position, mover, edit rng)
       } else {
         hopeless_moves += 1
       }
@@ -57,7 +61,7 @@ pub fn gather(records: Records) -> Evidence {
     }
   }
 
-  collectors.retain(collector => collector.turns > 0)
+  collectors.retain(collector => not collector.played.is_empty())
   strides = sieve.strides(records.shape)
   Evidence {
     pieces: parallel.map(collectors, collector => collector.finish(sifter, strides)),
@@ -65,15 +69,23 @@ pub fn gather(records: Records) -> Evidence {
   }
 }
 
-fn Collector.add(edit self, profile: Profile, position: Board, mover: Piece, edit rng: Rng) {
+fn Collector.add(
+  edit self,
+  profile: Profile,
+  fingerprint: u64,
+  position: Board,
+  mover: Piece,
+  edit rng: Rng,
+) {
   @played.increment(profile)
-  @turns += 1
+  if not @fingerprints.add(fingerprint ^ profile.bits) { return }
+  @distinct.increment(profile)
 
   // This is reservoir sampling, which gives every turn the same chance of being kept.
   if @sample.size < sample_size {
     @sample.push(Turn { position, mover })
   } else {
-    slot = rng.below(@turns)
+    slot = rng.below(@fingerprints.size)
     if slot < sample_size { @sample[slot] = Turn { position, mover } }
   }
 }
@@ -81,15 +93,20 @@ fn Collector.add(edit self, profile: Profile, position: Board, mover: Piece, edi
 fn Collector.finish(self, sifter: Sieve, strides: [Stride]) -> PieceEvidence {
   var chances = Map<Profile, Int>()
   for turn in @sample { turn.count_chances(sifter, strides, edit chances) }
-  for _, edit count in chances { count = count * @turns / @sample.size }
+  for _, edit count in chances { count = count * @fingerprints.size / @sample.size }
 
   // The sample can miss a rare kind of move. It was played, so its chances weren't really 0, and a
   // rule that's made up to fit it shouldn't come free.
   for profile, _ in @played {
-    chances.get_or_insert(profile, 0) += @turns / @sample.size - 1
+    chances.get_or_insert(profile, 0) += @fingerprints.size / @sample.size - 1
   }
 
-  PieceEvidence { kind: @kind, played: tallies(@played), chances: tallies(chances) }
+  PieceEvidence {
+    kind: @kind,
+    played: tallies(@played),
+    distinct: tallies(@distinct),
+    chances: tallies(chances),
+  }
 }
 
 // Counts the moves that any rule would permit to any of the side's pieces of this kind. A capture

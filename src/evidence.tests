@@ -16,9 +16,27 @@ test "each move is counted for its piece, or as hopeless" {
   expect count(b.chances, "slides sideways, moving or capturing by landing") == 4
 }
 
+test "a repeated turn is played each time, but is only one chance" {
+  piece = gather(records_of("setup A..\n" + "game\na1-b1 b1-a1 a1-c1\n".repeat(5))).pieces[0]
+  rule = "slides sideways, never capturing"
+  expect count(piece.played, rule) == 15
+  expect count(piece.distinct, rule) == 3
+  expect count(piece.chances, rule) == 6
+}
+
+// Makes games of one move, which only differ in some pieces that are out of the way.
+fn different_games(first_rank: Str, count: Int) -> Text {
+  List
+    .filled_by(count, n => {
+      bystanders = n.to_radix(2, 16).replace("0", ".").replace("1", "C")
+      "setup {bystanders}/{first_rank}C11\ngame\na1-b1\n"
+    })
+    .join("")
+}
+
 test "long records are sampled from end to end" {
-  shut_in = "setup A.B.\n" + "game\na1-b1\n".repeat(2 * sample_size)
-  free = "setup A...\n" + "game\na1-b1\n".repeat(2 * sample_size)
+  shut_in = different_games("A.B.", 2 * sample_size)
+  free = different_games("A...", 2 * sample_size)
   piece = gather(records_of(shut_in + free)).pieces[0]
   expect count(piece.played, "steps sideways, never capturing") == 4 * sample_size
   per_turn = F64(count(piece.chances, "slides sideways, never capturing")) / F64(4 * sample_size)

@@ -68,12 +68,6 @@ fn rule_lines(text: Str, errors: Int) -> List<Text> {
   lines
 }
 
-test "an odd move is an error if one is allowed, and otherwise gets a rule" {
-  text = "setup 5/5/2W2/5/5\n" + "game\nc3-c4 c4-d4 d4-d3 d3-c3\n".repeat(20) + "game\nc3-a1"
-  expect rule_lines(text, 1) == ["W: steps orthogonally, moving or capturing by landing"]
-  expect rule_lines(text, 0).size == 2
-}
-
 fn option(errors: Int, cost: F64) -> Cover { Cover { chosen: [], cost, errors } }
 
 test "scarce errors go to the piece that needs them most" {
@@ -133,4 +127,14 @@ test "it recovers draughts, but for what a copying error makes plausible" {
     "M: steps diagonally forward, never capturing",
     "M: hops over a neighbor diagonally forward, only capturing by hopping",
   ]
+}
+
+test "an odd move is an error if one is allowed, and otherwise gets a rule" {
+  text = chess + "game\na1-b3"
+  expect rule_lines(text, 1) == rule_lines(chess, 0)
+  expect rule_lines(text, 0).size == rule_lines(chess, 0).size + 1
+}
+
+test "copies of the same games don't make a narrower reading likelier" {
+  expect rule_lines(chess.repeat(30), 0) == rule_lines(chess, 0)
 }

@@ -63,37 +63,57 @@ test "infer says how many errors it would take" with scenarios {
 }
 
 test "infer prints the rules, the errors, and a position for each rival" with scenarios {
-  steps = "setup 3/3/W2\n" + "game\na1-a2 a2-b2 b2-b1 b1-a1\n".repeat(8) + "game\na1-c2\n"
+  steps = """
+    setup 4/4/4/W3
+    game
+    a1-a2 a2-a3 a3-a4 a4-b4 b4-b3 b3-b2 b2-b1 b1-c1 c1-c2 c2-c3 c3-c4 c4-d4 d4-d3 d3-d2 d2-d1
+    game
+    a1-b1 b1-b2 b2-c2 c2-d2 d2-d3 d3-c3 c3-b3 b3-a3 a3-a2 a2-b2 b2-b3 b3-c3 c3-c2 c2-c1 c1-d1
+    game
+    a1-d3
+    """
   expected = """
-    Likely rules for 33 moves in 9 games, with 1 error.
+    Likely rules for 31 moves in 3 games, with 1 error.
 
-    W made 33 moves. Of 13,040 rules, 1,372 fit some of them, and 0 fit all.
-    W: steps orthogonally, moving or capturing by landing, within its own half  # 32 moves
+    W made 31 moves. Of 13,040 rules, 1,955 fit some of them, and 0 fit all.
+    W: steps orthogonally, moving or capturing by landing  # 30 moves
 
     Errors, in 1 game. One slip can spoil later moves, so start with a game's first.
-      game 9 (line 18), move 1, a1-c2: no rule for W permits it
-
-    Rival for W, 0.1 bits less likely
-      adds:  leaps 1 by 2 forward, moving or capturing by landing, within its own half
-      explains: game 9 (line 18), move 1, a1-c2
-      Unlike the likeliest reading, it permits a1-c2 here:
-         3  . . .
-         2  . . .
-         1  W . .
-            a b c
+      game 3 (line 6), move 1, a1-d3: no rule for W permits it
 
     Rival for W, 1.0 bits less likely
-      drops: steps orthogonally, moving or capturing by landing, within its own half
-      adds:  steps orthogonally, never capturing, within its own half
-      Unlike the likeliest reading, it forbids b2xc2 here:
-         3  . . .
-         2  . W w
-         1  . . .
-            a b c
+      drops: steps orthogonally, moving or capturing by landing
+      adds:  steps orthogonally, never capturing
+      Unlike the likeliest reading, it forbids b2xb3 here:
+         4  . . . .
+         3  . w . .
+         2  . W . .
+         1  . . . .
+            a b c d
+
+    Rival for W, 2.3 bits less likely
+      adds:  leaps 2 by 3, moving or capturing by landing, within its palace
+      explains: game 3 (line 6), move 1, a1-d3
+      Unlike the likeliest reading, it permits a1-d3 here:
+         4  . . . .
+         3  . . . .
+         2  . . . .
+         1  W . . .
+            a b c d
+
+    Rival for W, 3.0 bits less likely
+      drops: steps orthogonally, moving or capturing by landing
+      adds:  steps orthogonally, moving or capturing by flanking
+      Unlike the likeliest reading, it forbids b2xb3 here:
+         4  . . . .
+         3  . w . .
+         2  . W . .
+         1  . . . .
+            a b c d
 
     """
   with_tool(() => {
-    expect run_command("infer -e 1 --rivals 2", input: steps) == CommandResult { stdout: expected }
+    expect run_command("infer -e 1 --rivals 3", input: steps) == CommandResult { stdout: expected }
   })
 }
 

@@ -13,7 +13,7 @@ import ./sieve { Profile }
 
 // It's about what a plain rule costs that's used once. So one odd move is taken for an error,
 // unless the piece seldom had the chance to make it.
-pub const error_price = 20.0
+pub const error_price = 16.0
 
 // How many candidates one search for the cheapest reading may weigh. This never affects whether a
 // reading is found.
@@ -23,7 +23,7 @@ const effort = 2_000_000
 pub type Dossier { pub readonly kind: Kind, survivors: List<Survivor>, problem: Problem }
 
 // A rule that permits some of the piece's moves.
-pub data Survivor { rule: Rule, covers: BitSet, played: Int, chances: Int }
+pub data Survivor { rule: Rule, covers: BitSet, played: Int, distinct: Int, chances: Int }
 
 pub fn Dossier.new(piece: PieceEvidence, max_rules: Int) -> Dossier {
   survivors = surviving_rules(piece)
@@ -38,7 +38,7 @@ pub fn Dossier.new(piece: PieceEvidence, max_rules: Int) -> Dossier {
   })
 
   // Long records hold more coincidences, so a rule has to do more to earn its place.
-  surcharge = F64(groups.sum(group => group.moves)).log2() / 2.0
+  surcharge = F64(piece.distinct.sum(tally => tally.count)).log2() / 2.0
   candidates = survivors.map(survivor => Candidate {
     covers: survivor.covers,
     cost: F64(survivor.rule.price()) + surcharge + bits_per_chance * F64(survivor.chances),
@@ -60,7 +60,13 @@ fn surviving_rules(piece: PieceEvidence) -> List<Survivor> {
     }
 
     if played == 0 { return none }
-    Survivor { rule, covers, played, chances: count_permitted(piece.chances, profile) }
+    Survivor {
+      rule,
+      covers,
+      played,
+      distinct: count_permitted(piece.distinct, profile),
+      chances: count_permitted(piece.chances, profile),
+    }
   })
 }
 
@@ -68,11 +74,11 @@ fn surviving_rules(piece: PieceEvidence) -> List<Survivor> {
 // explain a good share of its moves. A few chances are added, so that a lone move isn't taken as
 // proof that it had no others.
 fn rate_of_play(survivors: [Survivor]) -> F64 {
-  most = survivors.map(survivor => survivor.played).max() else 0
+  most = survivors.map(survivor => survivor.distinct).max() else 0
   var rate = 0.0
   for survivor in survivors {
-    if 4 * survivor.played >= 3 * most {
-      rate = max(rate, F64(survivor.played) / F64(max(survivor.chances, survivor.played) + 8))
+    if 4 * survivor.distinct >= 3 * most {
+      rate = max(rate, F64(survivor.distinct) / F64(max(survivor.chances, survivor.distinct) + 8))
     }
   }
 
