@@ -7,6 +7,9 @@
 - **Is a copying error one slip of the pen, or one move that doesn't fit?** Here it's a move that
   doesn't fit, since SPEC.md says that every unexplained move is listed. A slip that leaves a piece
   on the wrong square can spoil later moves of its game, and each of those counts too.
+- **Does a move that nobody plays count against a rule?** Records only show what's allowed, so here
+  it makes the rule less likely, and never rejects it. A legal move that players always avoid can
+  therefore look forbidden.
 
 ## Rules that must always hold
 1. A proposed rule set explains every recorded move, except those that it lists as errors.
@@ -15,3 +18,25 @@
 4. Each distinguishing position has a move that one reading permits and the other forbids.
 5. I'm never told that no rule set fits when the catalog has one that's small enough.
 6. No rule explains nonsense, such as a move from an empty square or the capture of one's own piece.
+
+## Other rules
+- A move is replayed as it's written, even if it's an error. It changes nothing if it has no piece to
+  move, or names a square that's off the board.
+- Landing on an enemy captures it, with or without an x. An x with no enemy there is an error, and so
+  is capturing one piece twice.
+- A word that isn't a move stops the run, and so do records with no moves. Neither is a copying error.
+- Turn order, promotion, check and compulsory capture aren't inferred. Write a chain of jumps or a
+  castling as separate moves. Capture en passant isn't in the catalog, so it's an error.
+- A move captures in one style, and needn't take every enemy that the style reaches. A capture by
+  approach or withdrawal can't skip one.
+- The palace is the middle 3 files of a side's first 3 ranks, and the center is the middle square.
+  Each is one wider along an even side. A middle rank is in both sides' own halves.
+- A piece gets no entry in the report unless it made a move that some rule permits.
+- All pieces share the allowance of errors, and it's only used where an error is likelier than a rule.
+- Every move is used to eliminate rules. The ranking counts a repeated turn once, and estimates the
+  moves that were passed up from 2,048 turns of each piece. The same records give the same report.
+- The search for the likeliest reading has a limit on its work, and the report says if it was reached.
+  When errors are scarce, they may not be shared out in the very likeliest way. Neither affects
+  whether a rule set is found.
+- A rival differs from the likeliest reading in one rule, and keeps within the same limit on errors.
+- A distinguishing position shows the piece as a capital, and may not be reachable in play.
