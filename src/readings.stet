@@ -11,7 +11,7 @@ import ./cover { Candidate, Cover, Group, Problem }
 import ./evidence { PieceEvidence, count_permitted }
 import ./sieve { Profile }
 
-// It's about what a plain rule costs that's used once. So one odd move is taken for an error,
+// It's a little more than a typical rule takes to describe. So one odd move is taken for an error,
 // unless the piece seldom had the chance to make it.
 pub const error_price = 16.0
 

@@ -1,13 +1,12 @@
 // Rules for all of a game's pieces. Both sides' pieces of one letter follow the same rules.
-import arrays
 import ./board { Board, Kind, Move, Piece, kind_count }
 import ./catalog { Rule }
 
-pub data RuleSet { by_kind: [List<Rule>; kind_count] }
+pub data RuleSet { by_kind: List<List<Rule>> } where by_kind.size == kind_count
 pub data BadRule { line: Int, text: Text }
 
 pub fn RuleSet.empty() -> RuleSet {
-  RuleSet { by_kind: arrays.map([0; kind_count], _ => List<Rule>()) }
+  RuleSet { by_kind: List.filled_by(kind_count, _ => List<Rule>()) }
 }
 
 // A move is explained if any one of its piece's rules permits it.
