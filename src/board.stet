@@ -53,6 +53,12 @@ pub fn Piece.letter(self) -> Char {
 
 pub fn Square.name(self) -> Text { "{Char('a' + @file)}{@rank + 1}" }
 
+// Returns a move for others to be read into, which saves an allocation for each.
+pub fn Move.blank() -> Move {
+  corner = Square { file: 0, rank: 0 }
+  Move { from: corner, to: corner }
+}
+
 pub fn Move.notation(self) -> Text {
   var text = @from.name() + (if @is_marked_capture { "x" } else { "-" }) + @to.name()
   for square in @taken { text.add("x{square.name()}") }
@@ -71,10 +77,15 @@ pub fn Shape.offset(self, square: Square, files: Int, ranks: Int) -> Square? {
 }
 
 pub fn Shape.squares(self) -> List<Square> {
-  List.filled_by(@width * @height, i => Square { file: u8(i % @width), rank: u8(i / @width) })
+  List.filled_by(@width * @height, index => @square(index))
 }
 
-fn Shape.index(self, square: Square) -> Int { square.rank * @width + square.file }
+// Squares are numbered from a1, along each rank in turn.
+pub fn Shape.index(self, square: Square) -> Int { square.rank * @width + square.file }
+
+pub fn Shape.square(self, index: Int) -> Square {
+  Square { file: u8(index % @width), rank: u8(index / @width) }
+}
 
 pub fn Board.empty(shape: Shape) -> Board {
   Board { shape, cells: List<Piece?>.filled(shape.width * shape.height, none) }

@@ -45,8 +45,8 @@ pub fn gather(records: Records) -> Evidence {
   var collectors = List.filled_by(kind_count, kind => Collector { kind: u8(kind) })
   var hopeless_moves = 0
   var rng = random.new(0)  // The seed is fixed, so that the same records give the same report.
-  for game in records.games {
-    var position: Board = game.start
+  for game in records.games() {
+    var position: Board = copy game.start
     var occupied = Occupancy.of(position)
     for move in game.moves {
       profile = sifter.profile(position, occupied, move)

@@ -3,7 +3,9 @@ import random { Rng }
 import ./board { Board, Move, Piece, Shape, Side, Square }
 import ./catalog { Rule }
 import ./notation
-import ./records { Game, Reader, Records }
+import ./parser { Reader }
+import ./records { Game, Heading, Records, Volume }
+import ./tape
 
 pub fn board_of(text: Str) -> Board { notation.parse_board(text) else panic("a bad board") }
 pub fn move_of(text: Str) -> Move { notation.parse_move(text) else panic("a bad move") }
@@ -13,6 +15,19 @@ pub fn records_of(text: Str) -> Records {
   var reader = Reader.new()
   for line in text.lines() { reader.add_line(line) }
   reader.finish()
+}
+
+pub fn packed(games: [Game]) -> Records {
+  shape = games[0].start.shape
+  var volumes = List<Volume>()
+  for game in games {
+    if volumes.last()?.start != game.start { volumes.push(Volume { start: game.start }) }
+    edit volume = volumes[volumes.size - 1]
+    volume.headings.push(Heading { line: game.line, first_word: volume.words.size })
+    for move in game.moves { tape.push_move(edit volume.words, shape, move) }
+  }
+
+  Records.new(shape, volumes)
 }
 
 // Scatters pieces of the kinds A and B, thinly or thickly.
@@ -73,14 +88,14 @@ pub fn random_records(edit rng: Rng) -> Records {
     Game { line, start: Frozen.of(start), moves }
   })
 
-  Records { shape, games }
+  packed(games)
 }
 
 // Lists every move of the records, with the position that it was played in.
 pub fn turns_of(played: Records) -> List<(Board, Move)> {
   var turns = List<(Board, Move)>()
-  for game in played.games {
-    var position: Board = game.start
+  for game in played.games() {
+    var position: Board = copy game.start
     for move in game.moves {
       turns.push((position, move))
       position.play(move)

@@ -27,7 +27,7 @@ data Ladder { dossier: Dossier, fewest: Cover, rungs: List<Found> }
 
 pub fn propose(records: Records, allowance: Allowance) -> Proposal {
   // However the search goes, the errors are those of a plain replay.
-  claim result.misses == audit.misses(result.rules, records.games)
+  claim result.misses == audit.misses(result.rules, records.games())
   claim result.is_fit == (result.misses.size <= allowance.errors)
 
   gathered = evidence.gather(records)
@@ -50,7 +50,7 @@ pub fn propose(records: Records, allowance: Allowance) -> Proposal {
     rules.by_kind[finding.dossier.kind] = finding.dossier.rules_of(finding.reading)
   }
 
-  misses = audit.misses(rules, records.games)
+  misses = audit.misses(rules, records.games())
   if misses.size != gathered.hopeless_moves + error_count(findings) {
     panic("the sieve and the replay disagree")
   }

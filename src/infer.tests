@@ -1,7 +1,7 @@
 import random
 import ./board { Board, Move }
 import ./catalog { all_rules }
-import ./helpers { random_records, records_of, turns_of }
+import ./helpers { packed, random_records, records_of, turns_of }
 
 // Returns the fewest errors that one or two rules for each piece can leave, by trying them all.
 fn plain_fewest_errors(turns: [(Board, Move)], rules_per_piece: Int) -> Int {
@@ -42,7 +42,7 @@ test "a rule set is found whenever there is one, and its errors are what it leav
   expect found.fewest_errors == fewest
   expect found.is_fit == (fewest <= errors)
   expect found.rules.by_kind.all(rules => rules.size <= rules_per_piece)
-  expect found.misses.map(miss => played.games[miss.game].moves[miss.move])
+  expect found.misses.map(miss => played.games()[miss.game].moves[miss.move])
     == turns
       .filter(((position, move)) => not found.rules.explains(position, move))
       .map(turn => turn.1)
@@ -52,8 +52,9 @@ test "more records never need fewer errors" (seed: u64) {
   set_time_limit(120s)
   var rng = random.new(seed)
   longer = random_records(edit rng)
-  var shorter = copy longer
-  for edit game in shorter.games { game.moves.truncate(rng.between(0, game.moves.size)) }
+  var games = longer.games()
+  for edit game in games { game.moves.truncate(rng.between(0, game.moves.size)) }
+  shorter = packed(games)
   allowance = Allowance { errors: 0, rules_per_piece: rng.between(1, 3) }
   expect propose(shorter, allowance).fewest_errors <= propose(longer, allowance).fewest_errors
 }

@@ -8,6 +8,7 @@ import io
 import system
 import ./audit
 import ./infer { Allowance }
+import ./parser
 import ./records { Records }
 import ./report
 import ./rivals
@@ -46,12 +47,12 @@ data BadInput { message: Text }
 // Reads standard input if there's no file.
 fn read_records(file: cli.File?) -> Records {
   name = file?.text() else "standard input"
-  var reader = records.Reader.new()
+  var reader = parser.Reader.new()
   io.reader_or_stdin(file?.path()).each_line(line => reader.add_line(line)) catch e {
     fail BadInput {
       message: match e {
         io.Error(error) => error.unquoted()
-        records.BadLine(bad) => "{name}:{bad.line}: {bad.problem.message}, but found `{bad.word}`"
+        parser.BadLine(bad) => "{name}:{bad.line}: {bad.problem.message}, but found `{bad.word}`"
       },
     }
   }
@@ -78,7 +79,7 @@ fn infer_rules(played: Records, options: Infer) -> Answer {
 }
 
 fn check(rules: RuleSet, played: Records, options: Check) -> Answer {
-  misses = audit.misses(rules, played.games)
+  misses = audit.misses(rules, played.games())
   is_fit = misses.size <= options.errors
   Answer { text: report.verdict(played, misses, is_fit), is_fit }
 }

@@ -1,80 +1,50 @@
-// Reads a file of game records.
+// The games that were read, with their moves packed.
 import ./board { Board, Move, Shape }
-import ./notation
+import ./tape
 
-// Games that begin with the same setup line share one start.
+// A game with its moves unpacked, as the plain definitions take it.
 pub data Game { line: Int, start: Frozen<Board>, moves: List<Move> }
-pub data Records { shape: Shape, games: List<Game> }
 
-pub table Problem | message: Str {
-  bad_setup       | "expected a rectangle of up to 26 by 26, as in `setup k2/.p./2K`"
-  other_shape     | "this board isn't the same size as the first one"
-  no_setup        | "expected a `setup` line before the first game"
-  no_game         | "expected a `game` line between a setup and its moves"
-  bad_move        | "expected a move, such as e2-e4, e4xd5, c3-e5xd4 or a7-a8=Q"
+// Games in a row that start from one position. It's the unit of work that's dealt out to the cores.
+pub data Volume {
+  start: Frozen<Board>,
+  headings: List<Heading> = [],  // There's one for each game.
+  words: List<u16> = [],
 }
 
-pub data BadLine { line: Int, problem: Problem, word: Text }
-pub data NoRecords {}
+// The line that a game starts on, and its first word in the volume.
+pub data Heading { line: Int, first_word: Size }
 
-// Takes the file a line at a time, so that its text is never all in memory.
-pub type Reader {
-  line: Int = 0,
-  setup: Frozen<Board>? = none,
-  is_in_game: Bool = false,
-  games: List<Game> = [],
+pub type Records { pub readonly shape: Shape, pub readonly volumes: List<Volume> }
+
+pub fn Records.new(shape: Shape, take volumes: List<Volume>) -> Records {
+  Records { shape, volumes }
 }
 
-pub fn Reader.new() -> Reader { Reader {} }
+pub inline fn Volume.end_of(self, game: Int) -> Size {
+  @headings.get(game + 1)?.first_word else @words.size
+}
 
-pub fn Reader.add_line(edit self, line: [u8]) {
-  @line += 1
-  text = line.cut('#').0
-  keyword = text.words().first() else return
-  if keyword == "setup" {
-    @set_up(text.trim()[keyword.size..].trim())
-  } else if keyword == "game" {
-    start = @setup else fail @refusal(:no_setup, keyword)
-    @games.push(Game { line: @line, start, moves: [] })
-    @is_in_game = true
-  } else {
-    if not @is_in_game {
-      fail @refusal(if @setup is none { :no_setup } else { :no_game }, keyword)
-    }
+pub fn Volume.game(self, index: Int) -> Game {
+  heading = @headings[index]
+  moves = tape.moves_in(@words[heading.first_word..@end_of(index)], @start.shape)
+  Game { line: heading.line, start: @start, moves }
+}
 
-    @add_moves(text)
+pub fn Records.game(self, index: Int) -> Game {
+  var rest = index
+  for volume in @volumes {
+    if rest < volume.headings.size { return volume.game(rest) }
+    rest -= volume.headings.size
   }
+
+  panic("there's no such game")
 }
 
-pub fn Reader.finish(take self) -> Records {
-  shape = @setup?.shape else fail NoRecords {}
-  if @games.all(game => game.moves.is_empty()) { fail NoRecords {} }
-  Records { shape, games: take @games }
+pub fn Records.games(self) -> List<Game> {
+  @volumes.flat_map(volume => List.filled_by(volume.headings.size, index => volume.game(index)))
 }
 
-fn Reader.set_up(edit self, text: [u8]) {
-  start = notation.parse_board(text) else fail @refusal(:bad_setup, text)
-  if @setup is some(earlier) and earlier.shape != start.shape { fail @refusal(:other_shape, text) }
-  @setup = Frozen.of(start)
-  @is_in_game = false
-}
+pub fn Records.game_count(self) -> Int { @volumes.sum(volume => volume.headings.size) }
 
-fn Reader.add_moves(edit self, text: [u8]) {
-  for word in text.words() {
-    if notation.parse_move(word) is some(move) {
-      @games[@games.size - 1].moves.push(move)
-    } else if not is_move_number(word) {
-      fail @refusal(:bad_move, word)
-    }
-  }
-}
-
-fn Reader.refusal(self, problem: Problem, word: [u8]) -> BadLine {
-  BadLine { line: @line, problem, word: word.utf8_lossy() }
-}
-
-fn is_move_number(word: [u8]) -> Bool {
-  word.strip_suffix(".") is some(number) and number.parse_digits(10) is not none
-}
-
-pub fn Records.move_count(self) -> Int { @games.sum(game => game.moves.size) }
+pub fn Records.move_count(self) -> Int { @volumes.sum(volume => tape.move_count(volume.words)) }

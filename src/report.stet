@@ -84,7 +84,7 @@ fn add_diagram(edit text: Text, position: Board) {
 
 fn tally(records: Records, misses: [Miss]) -> Text {
   moves = counted(records.move_count(), "move")
-  games = counted(records.games.size, "game")
+  games = counted(records.game_count(), "game")
   "{moves} in {games}, with {counted(misses.size, "error")}"
 }
 
@@ -96,7 +96,7 @@ fn add_errors(edit text: Text, records: Records, misses: [Miss]) {
 }
 
 fn cite(records: Records, miss: Miss) -> Text {
-  game = records.games[miss.game]
+  game = records.game(miss.game)
   "game {miss.game + 1} (line {game.line}), move {miss.move + 1}, {game.moves[miss.move].notation()}"
 }
 

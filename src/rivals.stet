@@ -29,19 +29,20 @@ pub fn find(records: Records, proposal: Proposal, count: Int) -> List<Rival> {
   scenes = contrast.scenes(records.shape)
   var by_piece = parallel.map(proposal.findings, finding => {
     kind = finding.dossier.kind
-    bystander = commonest_kind(records.games[0].start) else kind
+    bystander = commonest_kind(records.volumes[0].start) else kind
     trials = scenes.map(scene => scene.stage(records.shape, kind, bystander))
     closest(finding, trials, proposal.spare_errors, count)
   })
 
   // Pieces don't affect each other's errors, so one replay does for a rival of each.
+  games = records.games()
   for place in 0..(by_piece.map(rivals => rivals.size).max() else 0) {
     var rules = copy proposal.rules
     for rivals in by_piece {
       if rivals.get(place) is some(rival) { rules.by_kind[rival.kind] = rival.rules }
     }
 
-    misses = audit.misses(rules, records.games)
+    misses = audit.misses(rules, games)
     for edit rivals in by_piece {
       if place < rivals.size {
         rivals[place].misses = misses.filter(miss => miss.kind == rivals[place].kind)

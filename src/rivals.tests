@@ -11,7 +11,7 @@ test "each rival fits the records, and differs from the likeliest on its trial" 
   for rival in find(played, proposal, 3) {
     var rules = copy proposal.rules
     rules.by_kind[rival.kind] = rival.rules
-    misses = audit.misses(rules, played.games)
+    misses = audit.misses(rules, played.games())
     expect rival.misses == misses.filter(miss => miss.kind == rival.kind)
     expect misses.size <= allowance.errors or proposal.fewest_errors > allowance.errors
     expect rival.rules.size <= allowance.rules_per_piece
