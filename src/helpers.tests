@@ -3,7 +3,7 @@ import random { Rng }
 import ./board { Board, Move, Piece, Shape, Side, Square }
 import ./catalog { Rule }
 import ./notation
-import ./parser { Reader }
+import ./parser { Parser }
 import ./records { Game, Heading, Records, Volume }
 import ./tape
 
@@ -12,9 +12,9 @@ pub fn move_of(text: Str) -> Move { notation.parse_move(text) else panic("a bad 
 pub fn rule_of(text: Str) -> Rule { Rule.parse(text) else panic("a bad rule") }
 
 pub fn records_of(text: Str) -> Records {
-  var reader = Reader.new()
-  for line in text.lines() { reader.add_line(line) }
-  reader.finish()
+  var parser = Parser.new()
+  parser.add_lines(text)
+  parser.finish()
 }
 
 pub fn packed(games: [Game]) -> Records {

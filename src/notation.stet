@@ -50,27 +50,33 @@ fn parse_row(text: [u8]) -> List<Piece?>? {
 pub fn parse_move(text: [u8]) -> Move? {
   claim never panics
 
-  var at: Size = 0
-  from = try parse_square(text, edit at)
+  var move = Move.blank()
+  if read_move(text, 0, edit move) == text.size { move } else { none }
+}
+
+// Overwrites `move` with the one that starts here, and returns where it ends.
+pub inline fn read_move(text: [u8], start: Size, edit move: Move) -> Size? {
+  var at = start
+  move.from = try parse_square(text, edit at)
   separator = try text.get(at)
   if separator != '-' and separator != 'x' { return none }
+  move.is_marked_capture = separator == 'x'
   at += 1
-  to = try parse_square(text, edit at)
+  move.to = try parse_square(text, edit at)
 
-  var taken = List<Square>()
+  move.taken.clear()
   while text.get(at) == 'x' {
     at += 1
-    taken.push(try parse_square(text, edit at))
+    move.taken.push(try parse_square(text, edit at))
   }
 
-  var promotion: Kind? = none
+  move.promotion = none
   if text.get(at) == '=' {
-    promotion = (try Piece.of_letter(try text.get(at + 1))).kind
+    move.promotion = (try Piece.of_letter(try text.get(at + 1))).kind
     at += 2
   }
 
-  if at != text.size { return none }
-  Move { from, to, is_marked_capture: separator == 'x', taken, promotion }
+  at
 }
 
 inline fn parse_square(text: [u8], edit at: Size) -> Square? {

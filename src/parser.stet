@@ -1,5 +1,7 @@
-// Reads a file of game records.
-import ./board { Board }
+// Reads the text of game records. The lexer packs the plain moves, and the other words are read
+// here one by one.
+import ./board { Board, Move }
+import ./lexer { Batch }
 import ./notation
 import ./records { Heading, Records, Volume }
 import ./tape
@@ -15,63 +17,152 @@ pub table Problem | message: Str {
 pub data BadLine { line: Int, problem: Problem, word: Text }
 pub data NoRecords {}
 
-// Takes the file a line at a time, so that its text is never all in memory.
-pub type Reader {
-  line: Int = 0,
+const word_ends = ascii_set(" \t\n\r\u{c}#")
+
+// Takes the text a piece at a time, so that it's never all in memory.
+pub type Parser {
+  volume_words: Size,  // A volume ends with the game that takes it to this size.
   setup: Frozen<Board>? = none,
-  is_in_game: Bool = false,
   volumes: List<Volume> = [],
+
+  // These are the volume that's being filled. There's no game to add moves to if it's empty.
+  headings: List<Heading> = [],
+  words: List<u16> = [],
+
+  // So many lines have ended before this offset in the latest piece.
+  lines: Int = 0,
+  counted: Size = 0,
+
+  move: Move = Move.blank(),
 }
 
-pub fn Reader.new() -> Reader { Reader {} }
+pub fn Parser.new(volume_words: Size = 60_000) -> Parser { Parser { volume_words } }
 
-pub fn Reader.add_line(edit self, line: [u8]) {
-  @line += 1
-  text = line.cut('#').0
-  keyword = text.words().first() else return
-  if keyword == "setup" {
-    @set_up(text.trim()[keyword.size..].trim())
-  } else if keyword == "game" {
-    start = @setup else fail @refusal(:no_setup, keyword)
-    if not @is_in_game { @volumes.push(Volume { start }) }
-    edit volume = @volumes[@volumes.size - 1]
-    volume.headings.push(Heading { line: @line, first_word: volume.words.size })
-    @is_in_game = true
-  } else {
-    if not @is_in_game {
-      fail @refusal(if @setup is none { :no_setup } else { :no_game }, keyword)
+// The text has to end with a line feed, unless it's the last piece.
+pub simd fn Parser.add_lines(edit self, text: [u8]) {
+  @counted = 0
+  var batch = Batch.new(), at: Size = 0
+  while at + lexer.margin <= text.size {
+    first = at
+    at += batch.scan(text[first..], is_mid_word(text, first), @setup?.shape)
+    var word: Size = 0
+    loop {
+      if not @headings.is_empty() {
+        moves = batch.moves_from(word)
+        @words.extend(moves)
+        word += moves.size
+      }
+
+      if word == batch.count { break }
+      end = @add_word(text, first + batch.start_of(word))
+      at = max(at, end)
+      word += 1
+      while word < batch.count and first + batch.start_of(word) < end { word += 1 }
     }
-
-    @add_moves(text)
   }
+
+  while at < text.size {
+    at = if text[at].is_space() or is_mid_word(text, at) { at + 1 } else { @add_word(text, at) }
+  }
+
+  _ = @line_at(text, text.size)
 }
 
-pub fn Reader.finish(take self) -> Records {
+inline fn is_mid_word(text: [u8], at: Size) -> Bool { at > 0 and not text[at - 1].is_space() }
+
+pub fn Parser.finish(take self) -> Records {
+  @end_volume()
   shape = @setup?.shape else fail NoRecords {}
   if @volumes.all(volume => volume.words.is_empty()) { fail NoRecords {} }
   Records.new(shape, take @volumes)
 }
 
-fn Reader.set_up(edit self, text: [u8]) {
-  start = notation.parse_board(text) else fail @refusal(:bad_setup, text)
-  if @setup is some(earlier) and earlier.shape != start.shape { fail @refusal(:other_shape, text) }
-  @setup = Frozen.of(start)
-  @is_in_game = false
-}
-
-fn Reader.add_moves(edit self, text: [u8]) {
-  for word in text.words() {
-    if notation.parse_move(word) is some(move) {
-      edit volume = @volumes[@volumes.size - 1]
-      tape.push_move(edit volume.words, volume.start.shape, move)
-    } else if not is_move_number(word) {
-      fail @refusal(:bad_move, word)
-    }
+// Reads the word that starts here, and returns where to go on from.
+inline fn Parser.add_word(edit self, text: [u8], at: Size) -> Size {
+  if notation.read_move(text, at, edit @move) is some(end)
+      and text.get(end) is some(next)
+      and next.is_space()
+      and not @headings.is_empty() {
+    @add_move()
+    return end
   }
+
+  @add_other_word(text, at)
 }
 
-fn Reader.refusal(self, problem: Problem, word: [u8]) -> BadLine {
-  BadLine { line: @line, problem, word: word.utf8_lossy() }
+inline fn Parser.add_move(edit self) {
+  shape = @setup?.shape else panic("a game has a setup")
+  tape.push_move(edit @words, shape, @move)
+}
+
+fn Parser.add_other_word(edit self, text: [u8], at: Size) -> Size {
+  end = at + text[at..].find_in_or_end(word_ends)
+  word = text[at..end]
+  if word == "game" and starts_line(text, at) {
+    if @setup is none { fail @refusal(text, at, :no_setup, word) }
+    if @words.size >= @volume_words { @end_volume() }
+    @headings.push(Heading { line: @line_at(text, at), first_word: @words.size })
+    return end_of_line(text, end)
+  }
+
+  if word == "setup" and starts_line(text, at) {
+    squares = text[end..end_of_line(text, end)].cut('#').0.trim()
+    start = notation.parse_board(squares) else fail @refusal(text, at, :bad_setup, squares)
+    if @setup is some(earlier) and earlier.shape != start.shape {
+      fail @refusal(text, at, :other_shape, squares)
+    }
+
+    @end_volume()
+    @setup = Frozen.of(start)
+    return end_of_line(text, end)
+  }
+
+  if word.is_empty() { return end_of_line(text, end) }
+  if @headings.is_empty() {
+    fail @refusal(text, at, if @setup is none { :no_setup } else { :no_game }, word)
+  }
+
+  if notation.read_move(word, 0, edit @move) == word.size {
+    @add_move()
+  } else if not is_move_number(word) {
+    fail @refusal(text, at, :bad_move, word)
+  }
+
+  if text.get(end) == '#' { end_of_line(text, end) } else { end }
+}
+
+fn Parser.end_volume(edit self) {
+  if @headings.is_empty() { return }
+  start = @setup else panic("a game has a setup")
+
+  // The copies have no spare room.
+  @volumes.push(Volume { start, headings: copy @headings[..], words: copy @words[..] })
+  @headings.clear()
+  @words.clear()
+}
+
+// The offsets have to be asked for in order.
+fn Parser.line_at(edit self, text: [u8], at: Size) -> Int {
+  @lines += lexer.count_lines(text[@counted..at])
+  @counted = at
+  @lines + 1
+}
+
+fn Parser.refusal(edit self, text: [u8], at: Size, problem: Problem, word: [u8]) -> BadLine {
+  BadLine { line: @line_at(text, at), problem, word: word.utf8_lossy() }
+}
+
+fn starts_line(text: [u8], at: Size) -> Bool {
+  for byte in reverse text[..at] {
+    if byte == '\n' { break }
+    if not byte.is_space() { return false }
+  }
+
+  true
+}
+
+inline fn end_of_line(text: [u8], at: Size) -> Size {
+  if text.get(at) == '\n' { at } else { at + text[at..].find_or_end('\n') }
 }
 
 fn is_move_number(word: [u8]) -> Bool {

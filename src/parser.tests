@@ -1,5 +1,7 @@
+import random { Rng }
 import ./board { Shape }
-import ./helpers { board_of, move_of, records_of }
+import ./records { Game }
+import ./helpers { board_of, move_of, random_board, random_move, records_of }
 
 test "each game begins from the latest setup" {
   records = records_of("""
@@ -36,4 +38,120 @@ test "a line that can't be read is named" {
 
 test "records need a move" {
   expect records_of(each("", "setup K.", "setup K.\ngame\n1.")) fails NoRecords {}
+}
+
+// This is the plain version, which reads a line at a time.
+fn plain_games(all: [u8]) -> List<Game> {
+  var games = List<Game>(), setup: Frozen<Board>? = none, is_in_game = false
+  for index, whole in all.lines() {
+    line = index + 1
+    text = whole.cut('#').0
+    keyword = text.words().first() else continue
+    if keyword == "setup" {
+      squares = text.trim()[keyword.size..].trim()
+      start = notation.parse_board(squares) else fail bad_line(line, :bad_setup, squares)
+      if setup is some(earlier) and earlier.shape != start.shape {
+        fail bad_line(line, :other_shape, squares)
+      }
+
+      (setup, is_in_game) = (Frozen.of(start), false)
+    } else if keyword == "game" {
+      games.push(Game {
+        line,
+        start: setup else fail bad_line(line, :no_setup, keyword),
+        moves: [],
+      })
+
+      is_in_game = true
+    } else if not is_in_game {
+      fail bad_line(line, if setup is none { :no_setup } else { :no_game }, keyword)
+    } else {
+      for word in text.words() {
+        if notation.parse_move(word) is some(move) {
+          games[games.size - 1].moves.push(move)
+        } else if not (word.strip_suffix(".") is some(n) and n.parse_digits(10) is not none) {
+          fail bad_line(line, :bad_move, word)
+        }
+      }
+    }
+  }
+
+  games
+}
+
+fn bad_line(line: Int, problem: Problem, word: [u8]) -> BadLine {
+  BadLine { line, problem, word: word.utf8_lossy() }
+}
+
+type Outcome = games(List<Game>) | refused(BadLine) | no_moves
+
+fn plain_outcome(text: [u8]) -> Outcome {
+  games = plain_games(text) catch bad { return :refused(bad) }
+  if games.all(game => game.moves.is_empty()) { :no_moves } else { :games(games) }
+}
+
+fn outcome(pieces: [[u8]], volume_words: Size) -> Outcome {
+  var parser = Parser.new(volume_words)
+  for piece in pieces {
+    parser.add_lines(piece) catch bad { return :refused(bad) }
+  }
+
+  :games((parser.finish() catch _ { return :no_moves }).games())
+}
+
+const gaps: List<Text> = [
+  "\n",
+  "\r\n",
+  "  ",
+  "\t",
+  "\u{c}",
+  "\n\n ",
+  " 12. ",
+  "#a1-a2 game\n",
+  " # \n",
+]
+
+fn random_text(edit rng: Rng) -> List<u8> {
+  side = if rng.chance(0.7) { 12 } else { 26 }
+  shape = Shape { width: rng.between(1, side), height: rng.between(1, side) }
+  positions = List.filled_by(2, _ => random_board(edit rng, shape))
+  moves = List.filled_by(30, _ => random_move(edit rng, positions[0]).notation())
+    + ["a1xb2", "z26-a1", "a1-a26", "b1xb2xb3=q"]
+  var text = ""
+  for game in 0..rng.between(1, 12) {
+    if game == 0 or rng.chance(0.3) {
+      text.add("setup {positions[rng.below(2)].rows().join("/")}{gaps[rng.below(2)]}")
+    }
+
+    text.add(["game\n", " game a1-a2 setup\n", "game#\n"][rng.below(3)])
+    for _ in 0..rng.below(if rng.chance(0.1) { 900 } else { 60 }) {
+      text.add(moves[rng.below(moves.size)])
+      text.add(if rng.chance(0.8) { " " } else { gaps[rng.below(gaps.size)] })
+    }
+
+    text.add("\n")
+  }
+
+  text.into_bytes()
+}
+
+test "it reads what the plain version does, however the text is cut or damaged" (seed: u64) {
+  var rng = random.new(seed)
+  var text = random_text(edit rng)
+  for _ in 0..4 {
+    cut = (text[..rng.below(text.size)].find_last('\n') else -1) + 1
+    expect outcome([text[..cut], text[cut..]], rng.below(200)) == plain_outcome(text)
+    text[rng.below(text.size)] = rng.choice("\n #-x01az=.\u{b}".bytes) else ' '
+  }
+}
+
+test "any byte in a move is read as the plain version reads it" {
+  move = each("b2-c3 ", "b10xc10 ")
+  for at in 0..move.size {
+    for byte in 0..256 {
+      var text = concat(["setup 11", "/11".repeat(10), "\ngame\n", move, "a1-a2 ".repeat(24)])
+      text[text.size - 24 * 6 - move.size + at] = u8(byte)
+      expect outcome([text[..]], 100) == plain_outcome(text)
+    }
+  }
 }
