@@ -12,9 +12,9 @@ pub fn move_of(text: Str) -> Move { notation.parse_move(text) else panic("a bad 
 pub fn rule_of(text: Str) -> Rule { Rule.parse(text) else panic("a bad rule") }
 
 pub fn records_of(text: Str) -> Records {
-  var parser = Parser.new()
-  parser.add_lines(text)
-  parser.finish()
+  var reader = Parser.new()
+  reader.add_lines(text)
+  parser.join([reader.finish()])
 }
 
 pub fn packed(games: [Game]) -> Records {

@@ -8,6 +8,7 @@ import io
 import system
 import ./audit
 import ./infer { Allowance }
+import ./load
 import ./parser
 import ./records { Records }
 import ./report
@@ -47,32 +48,15 @@ data BadInput { message: Text }
 // Reads standard input if there's no file.
 fn read_records(file: cli.File?) -> Records {
   name = file?.text() else "standard input"
-  var reader = parser.Parser.new()
-  add_stream(edit reader, io.reader_or_stdin(file?.path())) catch e {
+  load.records(file?.path()) catch e {
     fail BadInput {
       message: match e {
         io.Error(error) => error.unquoted()
         parser.BadLine(bad) => "{name}:{bad.line}: {bad.problem.message}, but found `{bad.word}`"
+        parser.NoRecords(_) => "{name}: there are no moves"
       },
     }
   }
-
-  reader.finish() catch _ { fail BadInput { message: "{name}: there are no moves" } }
-}
-
-fn add_stream(edit reader: parser.Parser, take input: io.Reader) {
-  if input.fill(3) >= 3 and input.buffered().starts_with("\u{feff}") { input.skip(3) }
-  var wanted = 1 << 16
-  while input.fill(wanted) >= wanted {
-    if input.buffered().find_last('\n') is some(last) {
-      reader.add_lines(input.buffered()[..last + 1])
-      input.skip(last + 1)
-    } else {
-      wanted *= 2
-    }
-  }
-
-  reader.add_lines(input.buffered())
 }
 
 fn read_rules(file: cli.File) -> RuleSet {

@@ -1,6 +1,6 @@
 // Reads the text of game records. The lexer packs the plain moves, and the other words are read
 // here one by one.
-import ./board { Board, Move }
+import ./board { Board, Move, Shape }
 import ./lexer { Batch }
 import ./notation
 import ./records { Heading, Records, Volume }
@@ -24,6 +24,7 @@ pub type Parser {
   volume_words: Size,  // A volume ends with the game that takes it to this size.
   setup: Frozen<Board>? = none,
   volumes: List<Volume> = [],
+  first_own_volume: Size? = none,  // It's the first that comes after a setup in this text.
 
   // These are the volume that's being filled. There's no game to add moves to if it's empty.
   headings: List<Heading> = [],
@@ -37,6 +38,11 @@ pub type Parser {
 }
 
 pub fn Parser.new(volume_words: Size = 60_000) -> Parser { Parser { volume_words } }
+
+// Starts at a `game` line in the middle of a text. `join` fills in the setup that came before.
+pub fn Parser.resume(shape: Shape) -> Parser {
+  Parser { ..Parser.new(), setup: Frozen.of(Board.empty(shape)) }
+}
 
 // The text has to end with a line feed, unless it's the last piece.
 pub simd fn Parser.add_lines(edit self, text: [u8]) {
@@ -70,11 +76,65 @@ pub simd fn Parser.add_lines(edit self, text: [u8]) {
 
 inline fn is_mid_word(text: [u8], at: Size) -> Bool { at > 0 and not text[at - 1].is_space() }
 
-pub fn Parser.finish(take self) -> Records {
+// What one parser made of its share of a text. Its lines are counted from its own start.
+pub type Part {
+  volumes: List<Volume> = [],
+  inheriting: Size = 0,  // So many volumes start from an earlier part's setup.
+  last_setup: Frozen<Board>? = none,
+  lines: Int = 0,
+  refusal: BadLine? = none,
+}
+
+pub fn Part.refused(take bad: BadLine) -> Part { Part { refusal: bad } }
+
+pub fn Parser.finish(take self) -> Part {
   @end_volume()
-  shape = @setup?.shape else fail NoRecords {}
-  if @volumes.all(volume => volume.words.is_empty()) { fail NoRecords {} }
-  Records.new(shape, take @volumes)
+  Part {
+    inheriting: @first_own_volume else @volumes.size,
+    last_setup: if @first_own_volume is none { none } else { @setup },
+    lines: @lines,
+    volumes: take @volumes,
+  }
+}
+
+pub fn join(take parts: List<Part>) -> Records {
+  var volumes = List<Volume>(), setup: Frozen<Board>? = none, lines = 0
+  for edit part in parts {
+    if part.refusal is some(bad) { fail BadLine { ..bad, line: lines + bad.line } }
+    for at, edit volume in part.volumes {
+      if at < part.inheriting {
+        volume.start = setup else panic("the first part has a setup")
+      }
+
+      for edit heading in volume.headings { heading.line += lines }
+    }
+
+    setup = part.last_setup else setup
+    lines += part.lines
+    volumes.append(part.volumes.take())
+  }
+
+  if volumes.all(volume => volume.words.is_empty()) { fail NoRecords {} }
+  Records.new(volumes[0].start.shape, volumes)
+}
+
+// Returns the board's shape, if these lines are a sound beginning that has a setup.
+pub fn opening_shape(lines: [u8]) -> Shape? {
+  var parser = Parser.new()
+  parser.add_lines(lines) catch _ { return none }
+  parser.setup?.shape
+}
+
+// Returns where a `game` line starts. The first line is passed over, since it may be cut off.
+pub fn find_game(lines: [u8]) -> Size? {
+  var at = (try lines.find('\n')) + 1
+  while at < lines.size {
+    end = end_of_line(lines, at)
+    if lines[at..end].cut('#').0.words().first() == "game".bytes { return at }
+    at = end + 1
+  }
+
+  none
 }
 
 // Reads the word that starts here, and returns where to go on from.
@@ -113,6 +173,7 @@ fn Parser.add_other_word(edit self, text: [u8], at: Size) -> Size {
     }
 
     @end_volume()
+    @first_own_volume = @first_own_volume else @volumes.size
     @setup = Frozen.of(start)
     return end_of_line(text, end)
   }

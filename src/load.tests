@@ -1,0 +1,36 @@
+import system { FakeDisk }
+import ./helpers { records_of }
+
+const first = "# Two setups\nsetup A2/3\ngame\na2-b2\nb2-c2\ngame one\n\n  game\na2-a1 a1-b1=Q\n"
+const second = "setup 3/B2\ngame\na1-c1\ngame\na1-b1 b1-b2 b2-c2 c2-c1 c1-a1\ngame\na1-a2"
+
+with Fs, Disk, FileInfo, FileControl = FakeDisk.new()
+
+fn cut_up(text: Str, part_size: Size, piece_size: Size) -> Records {
+  Fs.files["records"] = copy text.bytes
+  from_file(io.open("records"), part_size, piece_size)
+}
+
+test "a file reads the same however it's cut up" {
+  text = first + second
+  loaded = cut_up(each("", byte_order_mark) + text, each(1, 7, 30, 64, 1000), each(1, 16, 1000))
+  expect loaded.games() == records_of(text).games()
+}
+
+test "the first bad line is named, whichever part it's in" {
+  part_size = each(1, 30, 1000)
+  expect cut_up(first + "oops\n" + second + " again", part_size, 16) fails BadLine {
+    line: 10,
+    problem: :bad_move,
+    word: "oops",
+  }
+
+  expect cut_up(first + second + "\nsetup 4", part_size, 16) fails BadLine {
+    line: 17,
+    problem: :other_shape,
+    ..,
+  }
+
+  expect cut_up("\ngame\n" + first, part_size, 16) fails BadLine { line: 2, problem: :no_setup, .. }
+  expect cut_up(each("", "setup 1\ngame\ngame\ngame"), part_size, 16) fails parser.NoRecords {}
+}
