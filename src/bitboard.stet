@@ -1,44 +1,141 @@
-// Which squares are occupied, as rotated bitboards: a word for each rank, file and diagonal. So
-// whichever way a piece goes, its whole path is a shift and a mask of one word.
-import ./board { Board, Coordinate, Move, Square, max_side }
+// Which squares are occupied, as bitboards, and so what's in a move's way.
+//
+// A small board fits in 128 bits, and a table has the squares that each move passes. A larger one
+// has rotated bitboards: a word for each rank, file and diagonal. So whichever way a piece goes,
+// its whole path is a shift and a mask of one word.
+import ./board { Coordinate, Move, Shape, Square, max_side }
+import ./movement { Stride }
+import ./position { Position }
+import ./tape { is_small, max_small_squares }
 
-const diagonal_count = 2 * max_side - 1
-
-// A square is bit `rank` in its file's word, and bit `file` in the other three.
-pub type Occupancy {
-  ranks: [u32; max_side] = [0; max_side],
-  files: [u32; max_side] = [0; max_side],
-  rising: [u32; diagonal_count] = [0; diagonal_count],
-  falling: [u32; diagonal_count] = [0; diagonal_count],
-}
-
-// All that any gait needs to know about the squares between a move's ends.
+// All that any gait needs to know about the squares between a move's ends. An oblique move passes
+// only its leg.
 pub type Path = clear | one_piece_last | one_piece_earlier | crowded
 
-pub fn Occupancy.empty() -> Occupancy { Occupancy {} }
+// Some of a small board's squares, by their numbers.
+pub data Bitboard { low: u64 = 0, high: u64 = 0 }
 
-pub fn Occupancy.of(position: Board) -> Occupancy {
-  var occupied = Occupancy.empty()
-  for rank in 0..position.shape.height {
-    for file in 0..position.shape.width {
-      square = Square { file: u8(file), rank: u8(rank) }
-      if position.at(square) is not none { occupied.refresh(position, square) }
-    }
+const lone_squares: [Bitboard; max_small_squares] = list_lone_squares()
+
+fn list_lone_squares() -> [Bitboard; max_small_squares] {
+  var lone = [Bitboard {}; max_small_squares]
+  for at in 0..64 {
+    lone[at].low = u64(1) << at
+    lone[64 + at].high = u64(1) << at
+  }
+
+  lone
+}
+
+pub inline fn Bitboard.plus(self, square: Int) -> Bitboard {
+  Bitboard { low: @low | lone_squares[square].low, high: @high | lone_squares[square].high }
+}
+
+pub inline fn Bitboard.minus(self, square: Int) -> Bitboard {
+  Bitboard { low: @low & ~lone_squares[square].low, high: @high & ~lone_squares[square].high }
+}
+
+// The squares that a move on a small board passes, and the last of them.
+pub data Way { passed: Bitboard = Bitboard {}, last: u8 = 0 }
+
+pub fn Way.between(shape: Shape, from: Square, to: Square) -> Way {
+  var way = Way {}
+  each_passed_square(shape, from, to, square => {
+    way = Way { passed: way.passed.plus(shape.index(square)), last: u8(shape.index(square)) }
+  })
+
+  way
+}
+
+pub inline fn Way.is_clear(self, occupied: Bitboard) -> Bool {
+  (occupied.low & @passed.low) | (occupied.high & @passed.high) == 0
+}
+
+pub inline fn Way.path(self, occupied: Bitboard) -> Path {
+  if @is_clear(occupied) { return :clear }
+  count = (occupied.low & @passed.low).count_ones() + (occupied.high & @passed.high).count_ones()
+  if count > 1 { return :crowded }
+  if @is_clear(occupied.minus(@last)) { :one_piece_last } else { :one_piece_earlier }
+}
+
+inline fn each_passed_square(shape: Shape, from: Square, to: Square, visit: fn(Square)) {
+  stride = Stride.between(from, to)
+  if not stride.is_line() {
+    visit(stride.leg(shape, from) else panic("a leg is between two squares"))
+    return
+  }
+
+  for steps in 1..stride.distance() {
+    visit(stride.along(shape, from, steps) else panic("a path is between two squares"))
+  }
+}
+
+// Finds a path a square at a time, for a position that isn't worth setting up bitboards for.
+pub fn walk(position: Position, from: Square, to: Square) -> Path {
+  var count = 0, is_last_occupied = false
+  each_passed_square(position.shape, from, to, square => {
+    is_last_occupied = position.at(square) != 0
+    count += Int(is_last_occupied)
+  })
+
+  match count {
+    0 => :clear
+    1 => if is_last_occupied { :one_piece_last } else { :one_piece_earlier }
+    else => :crowded
+  }
+}
+
+// Only the form that suits the board's size is filled in.
+pub type Occupancy { pub small: Bitboard = Bitboard {}, large: Rotated = Rotated {} }
+
+pub fn Occupancy.of(position: Position) -> Occupancy {
+  var occupied = Occupancy {}
+  for index in 0..position.shape.width * position.shape.height {
+    if position.cells[index] != 0 { occupied.refresh(position, position.shape.square(index)) }
   }
 
   occupied
 }
 
 // Catches up with a position in which the move has just been played.
-pub fn Occupancy.follow(edit self, position: Board, move: Move) {
+pub inline fn Occupancy.follow(edit self, position: Position, move: Move) {
   @refresh(position, move.from)
   @refresh(position, move.to)
   for square in move.taken { @refresh(position, square) }
 }
 
-// Catches up with one square of the position.
-pub inline fn Occupancy.refresh(edit self, position: Board, square: Square) {
-  is_occupied = position.at(square) is not none
+inline fn Occupancy.refresh(edit self, position: Position, square: Square) {
+  index = position.shape.index(square)
+  is_occupied = position.cells[index] != 0
+  if is_small(position.shape) {
+    @small = if is_occupied { @small.plus(index) } else { @small.minus(index) }
+  } else {
+    @large.set(square, is_occupied)
+  }
+}
+
+// The squares have to differ. `way` is only asked for on a small board.
+pub inline fn Occupancy.path(
+  self,
+  shape: Shape,
+  from: Square,
+  to: Square,
+  way: fn() -> Way,
+) -> Path {
+  if is_small(shape) { way().path(@small) } else { @large.path(shape, from, to) }
+}
+
+const diagonal_count = 2 * max_side - 1
+
+// A square is bit `rank` in its file's word, and bit `file` in the other three.
+type Rotated {
+  ranks: [u32; max_side] = [0; max_side],
+  files: [u32; max_side] = [0; max_side],
+  rising: [u32; diagonal_count] = [0; diagonal_count],
+  falling: [u32; diagonal_count] = [0; diagonal_count],
+}
+
+inline fn Rotated.set(edit self, square: Square, is_occupied: Bool) {
   set_bit(edit @ranks[square.rank], square.file, is_occupied)
   set_bit(edit @files[square.file], square.rank, is_occupied)
   set_bit(edit @rising[rising_index(square)], square.file, is_occupied)
@@ -51,27 +148,7 @@ inline fn set_bit(edit word: u32, at: Coordinate, is_set: Bool) {
   word = (word & ~(u32(1) << at)) | (u32(is_set) << at)
 }
 
-pub inline fn Occupancy.has(self, square: Square) -> Bool {
-  (@ranks[square.rank] >> square.file) & 1 == 1
-}
-
-// Hashes the occupied squares along with a move.
-pub fn Occupancy.fingerprint(self, move: Move) -> u64 {
-  var hash: u64 = 0
-  for square in [move.from, move.to] {
-    hash = hash << 10 | u64(square.file) << 5 | u64(square.rank)
-  }
-
-  for at in 0..max_side by 2 {
-    hash = (hash *% 0x9e37_79b9_7f4a_7c15).rotate_left(29)
-      ^ (u64(@ranks[at]) << 32 | u64(@ranks[at + 1]))
-  }
-
-  hash
-}
-
-// Returns none unless the squares are on one line. They have to differ.
-pub inline fn Occupancy.path(self, from: Square, to: Square) -> Path? {
+inline fn Rotated.path(self, shape: Shape, from: Square, to: Square) -> Path {
   if from.file == to.file { return path_along(@files[from.file], from.rank, to.rank) }
   line = if from.rank == to.rank {
     @ranks[from.rank]
@@ -80,7 +157,8 @@ pub inline fn Occupancy.path(self, from: Square, to: Square) -> Path? {
   } else if from.file + from.rank == to.file + to.rank {
     @falling[from.file + from.rank]
   } else {
-    return none
+    leg = Stride.between(from, to).leg(shape, from) else panic("a leg is between two squares")
+    return if (@ranks[leg.rank] >> leg.file) & 1 == 1 { :one_piece_last } else { :clear }
   }
 
   path_along(line, from.file, to.file)

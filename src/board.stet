@@ -68,6 +68,10 @@ pub fn Move.notation(self) -> Text {
 
 pub fn Shape.has(self, square: Square) -> Bool { square.file < @width and square.rank < @height }
 
+pub fn Shape.has_squares_of(self, move: Move) -> Bool {
+  @has(move.from) and @has(move.to) and move.taken.all(square => @has(square))
+}
+
 // Returns the square that's so many files and ranks away, or none if it's off the board.
 pub fn Shape.offset(self, square: Square, files: Int, ranks: Int) -> Square? {
   file = square.file + files
@@ -110,12 +114,8 @@ pub fn Board.has_enemy(self, square: Square, side: Side) -> Bool {
   @at(square) is some(piece) and piece.side != side
 }
 
-fn Board.has_squares_of(self, move: Move) -> Bool {
-  @shape.has(move.from) and @shape.has(move.to) and move.taken.all(square => @shape.has(square))
-}
-
 pub fn Board.fault(self, move: Move) -> Fault? {
-  if not @has_squares_of(move) { return :off_board }
+  if not @shape.has_squares_of(move) { return :off_board }
   mover = @at(move.from) else return :no_piece
   if move.from == move.to { return :stays_put }
   if @has_friend(move.to, mover.side) { return :on_friend }
@@ -131,11 +131,9 @@ pub fn Board.fault(self, move: Move) -> Fault? {
 // move. Nothing changes if there's no piece to move, or a square is off the board.
 pub fn Board.play(edit self, move: Move) {
   claim @shape == old @shape
-  claim if not (old self).has_squares_of(move) or (old self).at(move.from) is none {
-    self == old self
-  }
+  claim if not @shape.has_squares_of(move) or (old self).at(move.from) is none { self == old self }
 
-  claim if (old self).has_squares_of(move) and (old self).at(move.from) is some(mover) {
+  claim if @shape.has_squares_of(move) and (old self).at(move.from) is some(mover) {
     every square: Square {
       @at(square)
         == if square == move.to {
@@ -148,7 +146,7 @@ pub fn Board.play(edit self, move: Move) {
     }
   }
 
-  if not @has_squares_of(move) { return }
+  if not @shape.has_squares_of(move) { return }
   mover = @at(move.from) else return
   for square in move.taken { @put(square, none) }
   @put(move.from, none)

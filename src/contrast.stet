@@ -2,10 +2,10 @@
 //
 // A move is only ever affected by a few squares: what it passes, lands on and captures. So a few
 // thousand bare positions are enough to show every way in which two readings can differ.
-import ./bitboard { Occupancy }
 import ./board { Board, Kind, Move, Piece, Shape, Side, Square }
 import ./catalog { Rule }
 import ./movement { Heading, Stride }
+import ./position { Position, side_bit }
 import ./rule_set { any_permits }
 import ./sieve { Profile, Sieve, hopeless }
 
@@ -62,11 +62,10 @@ pub fn scenes(shape: Shape) -> List<Scene> {
 }
 
 fn Scene.profile(self, shape: Shape, sifter: Sieve) -> Profile {
-  position = @stage(shape, 0, 0).position
-  var occupied = Occupancy.empty()
-  occupied.refresh(position, @move.from)
-  for (square, _) in @others { occupied.refresh(position, square) }
-  sifter.profile(position, occupied, @move)
+  var position = Position { shape }
+  position.put(@move.from, side_bit(:south))
+  for (square, side) in @others { position.put(square, side_bit(side)) }
+  sifter.profile(position, @move)
 }
 
 // Two moves are alike if they have the same profile on an empty board, and the same room around

@@ -51,7 +51,7 @@ test "if any position distinguishes two readings, one is found" (seed: u64) {
     position = random_board(edit rng, shape)
     move = random_move(edit rng, position)
     rule = rng.choice(all_rules.filter(rule => rule.permits(position, move))) else continue
-    real = sifter.profile(position, Occupancy.of(position), move)
+    real = sifter.profile(Position.of(position), move)
     expect staged.any(profile => profile.includes(Profile.of_rule(rule)) and real.includes(profile))
   }
 }

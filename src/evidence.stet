@@ -6,9 +6,9 @@
 // sign that a move was avoided.
 import parallel
 import random { Rng }
-import ./bitboard { Occupancy }
-import ./board { Board, Kind, Move, Piece, Shape, Square, kind_count }
+import ./board { Kind, Move, kind_count }
 import ./movement { Stride }
+import ./position { Position, kind_of, side_bits }
 import ./records { Records }
 import ./sieve { Profile, Sieve, hopeless }
 
@@ -30,7 +30,7 @@ pub data Evidence {
 }
 
 // A position in which a piece was about to be moved.
-data Turn { position: Board, mover: Piece }
+data Turn { position: Position, mover: u8 }
 
 type Collector {
   kind: Kind,
@@ -46,18 +46,17 @@ pub fn gather(records: Records) -> Evidence {
   var hopeless_moves = 0
   var rng = random.new(0)  // The seed is fixed, so that the same records give the same report.
   for game in records.games() {
-    var position: Board = copy game.start
-    var occupied = Occupancy.of(position)
+    var position = Position.of(game.start)
     for move in game.moves {
-      profile = sifter.profile(position, occupied, move)
-      if profile != hopeless and position.at(move.from) is some(mover) {
-        collectors[mover.kind].add(profile, occupied.fingerprint(move), position, mover, edit rng)
+      profile = sifter.profile(position, move)
+      if profile != hopeless {
+        mover = position.mover(move)
+        collectors[kind_of(mover)].add(profile, position.key_of(move), position, mover, edit rng)
       } else {
         hopeless_moves += 1
       }
 
       position.play(move)
-      occupied.follow(position, move)
     }
   }
 
@@ -73,8 +72,8 @@ fn Collector.add(
   edit self,
   profile: Profile,
   fingerprint: u64,
-  position: Board,
-  mover: Piece,
+  position: Position,
+  mover: u8,
   edit rng: Rng,
 ) {
   @played.increment(profile)
@@ -113,18 +112,17 @@ fn Collector.finish(self, sifter: Sieve, strides: [Stride]) -> PieceEvidence {
 // of several pieces is left out, since each of its victims is counted alone.
 fn Turn.count_chances(self, sifter: Sieve, strides: [Stride], edit chances: Map<Profile, Int>) {
   shape = @position.shape
-  occupied = Occupancy.of(@position)
   for from in shape.squares() {
     if @position.at(from) != @mover { continue }
     for stride in strides {
       to = shape.offset(from, stride.files, stride.ranks) else continue
-      profile = sifter.profile(@position, occupied, Move { from, to })
+      profile = sifter.profile(@position, Move { from, to })
       if profile == hopeless { continue }
       chances.increment(profile)
-      if occupied.has(to) { continue }
+      if @position.at(to) != 0 { continue }
       movement.each_exposed_square(shape, from, to, victim => {
-        if not @position.has_enemy(victim, @mover.side) { return }
-        capture = sifter.profile(@position, occupied, Move { from, to, taken: [victim] })
+        if @position.at(victim) & side_bits & ~@mover == 0 { return }
+        capture = sifter.profile(@position, Move { from, to, taken: [victim] })
         if capture != hopeless { chances.increment(capture) }
       })
     }

@@ -1,3 +1,4 @@
+import ./board { Board, Piece, Shape }
 import ./catalog { Rule, all_rules }
 import ./helpers { random_board, records_of, rule_of }
 
@@ -44,17 +45,13 @@ test "long records are sampled from end to end" {
 }
 
 // Tries every move that takes one piece at most.
-fn plain_chances(turn: Turn, rule: Rule) -> Int {
-  squares = turn.position.shape.squares()
+fn plain_chances(position: Board, mover: Piece, rule: Rule) -> Int {
+  squares = position.shape.squares()
   var total = 0
-  for from in squares.filter(square => turn.position.at(square) == turn.mover) {
+  for from in squares.filter(square => position.at(square) == mover) {
     for to in squares {
-      total += Int(rule.permits(turn.position, Move { from, to }))
-      total += squares.count(victim => rule.permits(turn.position, Move {
-        from,
-        to,
-        taken: [victim],
-      }))
+      total += Int(rule.permits(position, Move { from, to }))
+      total += squares.count(victim => rule.permits(position, Move { from, to, taken: [victim] }))
     }
   }
 
@@ -64,10 +61,12 @@ fn plain_chances(turn: Turn, rule: Rule) -> Int {
 test "a turn's chances are the moves that each rule permits" (seed: u32, side: board.Side) {
   var rng = random.new(seed)
   shape = Shape { width: rng.between(1, 6), height: rng.between(1, 6) }
-  turn = Turn { position: random_board(edit rng, shape), mover: Piece { kind: 0, side } }
+  (plain, mover) = (random_board(edit rng, shape), Piece { kind: 0, side })
+  turn = Turn { position: Position.of(plain), mover: position.cell_of(mover) }
   var chances = Map<Profile, Int>()
   turn.count_chances(Sieve.new(shape), sieve.strides(shape), edit chances)
   for rule in rng.sample(all_rules, 40) {
-    expect count_permitted(tallies(chances), Profile.of_rule(rule)) == plain_chances(turn, rule)
+    expect count_permitted(tallies(chances), Profile.of_rule(rule))
+      == plain_chances(plain, mover, rule)
   }
 }

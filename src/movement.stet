@@ -84,6 +84,8 @@ pub fn Stride.between(from: Square, to: Square) -> Stride {
 
 pub fn Stride.distance(self) -> Int { max(@files.abs(), @ranks.abs()) }
 
+pub fn Stride.is_line(self) -> Bool { @files == 0 or @ranks == 0 or @files.abs() == @ranks.abs() }
+
 // Returns the square that's so many steps along a line in this direction, or back if it's negative.
 pub fn Stride.along(self, shape: Shape, start: Square, steps: Int) -> Square? {
   shape.offset(start, steps * @files.sign(), steps * @ranks.sign())

@@ -2,10 +2,11 @@
 //
 // A rule permits a move if each of its four parts does. So one word can hold all of the rules that
 // survive a move, with a bit for each heading, gait, capture and zone.
-import ./bitboard { Occupancy, Path }
-import ./board { Board, Move, Shape, Side, Square, max_side }
+import ./bitboard { Path }
+import ./board { Move, Shape, Side, Square, max_side }
 import ./catalog { Rule }
-import ./movement { Capture, Gait, Heading, Stride, Zone }
+import ./movement { Capture, Gait, Heading, Stride, Style, Zone }
+import ./position { Position, side_bit, side_of }
 
 // The parts that survive a move. Moves with the same profile are permitted by the same rules.
 pub data Profile { bits: u64 }
@@ -81,24 +82,70 @@ const gaits_by_path: List<u64> = List.filled_by(Path.all.size * max_side, i => {
   bits_where(Gait.all, gait_bit, gait => survives(gait, Path.all[i / max_side], i % max_side))
 })
 
-inline fn gaits(shape: Shape, occupied: Occupancy, move: Move, stride: Stride) -> u64 {
-  if occupied.path(move.from, move.to) is some(path) {
+inline fn gaits(stride: Stride, path: Path) -> u64 {
+  if stride.is_line() {
     return gaits_by_path[Int(path) * max_side + stride.distance()]
   }
 
-  is_blocked = stride.leg(shape, move.from) is some(leg) and occupied.has(leg)
-  gait_bit(:leap) | (if is_blocked { 0 } else { gait_bit(:lame_leap) })
+  gait_bit(:leap) | (if path == :clear { gait_bit(:lame_leap) } else { 0 })
 }
 
 const quiet_captures = bits_where(Capture.all, capture_bit, capture => capture.may_just_move)
-const landing_captures = bits_where(Capture.all, capture_bit, capture => capture.style == :landing)
+const landing_captures = captures_by(:landing)
+const hopping_captures = captures_by(:hopping)
+const flanking_captures = captures_by(:flanking)
+const approach_captures = captures_by(:approach)
+const withdrawal_captures = captures_by(:withdrawal)
 
-inline fn captures(position: Board, occupied: Occupancy, side: Side, move: Move) -> u64 {
-  if move.taken.is_empty() {
-    return if occupied.has(move.to) { landing_captures } else { quiet_captures }
+fn captures_by(style: Style) -> u64 {
+  bits_where(Capture.all, capture_bit, capture => capture.style == style)
+}
+
+inline fn captures(position: Position, side: Side, move: Move) -> u64 {
+  if position.at(move.to) != 0 {
+    return if move.taken.is_empty() { landing_captures } else { 0 }
   }
 
-  bits_where(Capture.all, capture_bit, capture => capture.allows(position, side, move))
+  if move.taken.is_empty() { return quiet_captures }
+  var bits = u64.max_value()
+  for victim in move.taken {
+    bits &= captures_of(position, side, move.from, move.to, victim, move.taken.size)
+  }
+
+  bits
+}
+
+// Returns the captures by which a move to an empty square reaches one of its victims. They all
+// differ, so they make an unbroken row if none is further along it than their count.
+inline fn captures_of(
+  position: Position,
+  side: Side,
+  from: Square,
+  to: Square,
+  victim: Square,
+  count: Int,
+) -> u64 {
+  stride = Stride.between(from, to)
+  behind = steps_along(stride, Stride.between(from, victim))
+  ahead = steps_along(stride, Stride.between(to, victim))
+  toward = Stride.between(to, victim)
+  is_flanked = toward.files.abs() + toward.ranks.abs() == 1
+    and position.shape.offset(victim, toward.files, toward.ranks) is some(beyond)
+    and beyond != from
+    and position.at(beyond) & side_bit(side) != 0
+  bits_if((0 < behind) & (behind < stride.distance()), hopping_captures)
+    | bits_if((0 < ahead) & (ahead <= count), approach_captures)
+    | bits_if((behind < 0) & (-count <= behind), withdrawal_captures)
+    | bits_if(is_flanked, flanking_captures)
+}
+
+inline fn bits_if(is_so: Bool, bits: u64) -> u64 { bits & (0 -% u64(is_so)) }
+
+// Returns how many steps in the stride's direction make up the gap, or 0 if no number does.
+inline fn steps_along(stride: Stride, gap: Stride) -> Int {
+  (files, ranks) = (stride.files.sign(), stride.ranks.sign())
+  steps = if files != 0 { gap.files * files } else { gap.ranks * ranks }
+  steps * Int((gap.files == steps * files) & (gap.ranks == steps * ranks))
 }
 
 // The zones in which a move may start and end on one square.
@@ -125,18 +172,26 @@ pub fn Sieve.new(shape: Shape) -> Sieve {
   Sieve { zones }
 }
 
-// `occupied` has to be that of the position.
-pub fn Sieve.profile(self, position: Board, occupied: Occupancy, move: Move) -> Profile {
-  side = position.at(move.from)?.side else return hopeless
-  if position.fault(move) is not none { return hopeless }
-  stride = Stride.between(move.from, move.to)
+// Returns the profile of a move but for its captures, or 0 if it's hopeless whatever it captures.
+pub inline fn Sieve.travel(self, side: Side, from: Square, to: Square, path: Path) -> u64 {
+  stride = Stride.between(from, to)
   heading_bits = headings(side, stride)
-  gait_bits = gaits(position.shape, occupied, move, stride)
-  if heading_bits == 0 or gait_bits == 0 { return hopeless }
-  capture_bits = captures(position, occupied, side, move)
-  if capture_bits == 0 { return hopeless }
-  zone_bits = @zones[zone_index(side, move.from)].starts & @zones[zone_index(side, move.to)].ends
-  Profile { bits: heading_bits | gait_bits | capture_bits | zone_bits }
+  gait_bits = gaits(stride, path)
+  zone_bits = @zones[zone_index(side, from)].starts & @zones[zone_index(side, to)].ends
+  bits_if((heading_bits != 0) & (gait_bits != 0), heading_bits | gait_bits | zone_bits)
+}
+
+// The move mustn't have a fault.
+pub inline fn Sieve.profile_by(self, position: Position, move: Move, path: Path) -> Profile {
+  side = side_of(position.at(move.from))
+  travel = @travel(side, move.from, move.to, path)
+  capture_bits = captures(position, side, move)
+  if travel == 0 or capture_bits == 0 { hopeless } else { Profile { bits: travel | capture_bits } }
+}
+
+pub fn Sieve.profile(self, position: Position, move: Move) -> Profile {
+  if position.fault(move) is not none { return hopeless }
+  @profile_by(position, move, bitboard.walk(position, move.from, move.to))
 }
 
 // Returns the strides by which some rule could move a piece on this shape of board.
