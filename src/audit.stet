@@ -1,5 +1,5 @@
-// Replays the records against a rule set, and lists the moves that it doesn't explain. Every list
-// of errors that the program prints comes from here.
+// Replays the records against a rule set, and lists the moves that it doesn't explain. This is the
+// plain definition, which the lists from misses.stet are tested against.
 import ./board { Board, Fault, Kind, Move }
 import ./records { Game }
 import ./rule_set { RuleSet }

@@ -88,6 +88,8 @@ pub fn walk(position: Position, from: Square, to: Square) -> Path {
 // Only the form that suits the board's size is filled in.
 pub type Occupancy { pub small: Bitboard = Bitboard {}, large: Rotated = Rotated {} }
 
+pub fn Occupancy.empty() -> Occupancy { Occupancy {} }
+
 pub fn Occupancy.of(position: Position) -> Occupancy {
   var occupied = Occupancy {}
   for index in 0..position.shape.width * position.shape.height {

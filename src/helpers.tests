@@ -17,14 +17,20 @@ pub fn records_of(text: Str) -> Records {
   parser.join([reader.finish()])
 }
 
+// A volume has up to three games.
 pub fn packed(games: [Game]) -> Records {
   shape = games[0].start.shape
   var volumes = List<Volume>()
-  for game in games {
-    if volumes.last()?.start != game.start { volumes.push(Volume { start: game.start }) }
-    edit volume = volumes[volumes.size - 1]
-    volume.headings.push(Heading { line: game.line, first_word: volume.words.size })
-    for move in game.moves { tape.push_move(edit volume.words, shape, move) }
+  for run in games.chunks_by(game => game.start) {
+    for few in run.chunks(3) {
+      var headings = List<Heading>(), words = List<u16>()
+      for game in few {
+        headings.push(Heading { line: game.line, first_word: words.size })
+        for move in game.moves { tape.push_move(edit words, shape, move) }
+      }
+
+      volumes.push(Volume.new(few[0].start, headings, words))
+    }
   }
 
   Records.new(shape, volumes)
@@ -87,6 +93,37 @@ pub fn random_records(edit rng: Rng) -> Records {
 
     Game { line, start: Frozen.of(start), moves }
   })
+
+  packed(games)
+}
+
+// Some hundreds of moves of every sort, on a board that may be large. Games often follow an earlier
+// one for a while, and moves are often taken back, so turns are repeated.
+pub fn long_records(edit rng: Rng) -> Records {
+  (low, high) = [(2, 4), (5, 11), (12, 14)][rng.below(3)]
+  shape = Shape { width: rng.between(low, high), height: rng.between(low, high) }
+  var games = List<Game>(), start = Frozen.of(random_board(edit rng, shape))
+  for line in 0..rng.between(1, 16) {
+    if rng.chance(0.2) { start = Frozen.of(random_board(edit rng, shape)) }
+    var moves = rng.choice(games)?.moves else [], position: Board = copy start
+    moves.truncate(rng.below(30))
+    for move in moves { position.play(move) }
+    for _ in 0..rng.below(20) {
+      var move = random_move(edit rng, position)
+      if rng.chance(0.2) and moves.last() is some(last) {
+        move = Move { from: last.to, to: last.from }
+      }
+
+      move.is_marked_capture = rng.chance(if position.at(move.to) is none { 0.05 } else { 0.7 })
+      if rng.chance(0.05) { move.promotion = u8(rng.below(3)) }
+      if rng.chance(0.02) { move.to.rank = u8(shape.height) }
+      if position.fault(move) is not none and rng.chance(0.7) { continue }
+      position.play(move)
+      moves.push(move)
+    }
+
+    games.push(Game { line, start, moves })
+  }
 
   packed(games)
 }

@@ -1,8 +1,10 @@
 // Proposes rules for all of the pieces, which share one allowance of errors.
 import parallel
-import ./audit { Miss }
+import ./audit
 import ./cover { Cover, Found }
 import ./evidence
+import ./ledger { Entry, Ledger }
+import ./misses
 import ./readings { Dossier, error_price }
 import ./records { Records }
 import ./rule_set { RuleSet }
@@ -15,7 +17,8 @@ pub data Finding { dossier: Dossier, reading: Cover, is_cut_short: Bool }
 // the likeliest rules when there's no limit on errors.
 pub data Proposal {
   rules: RuleSet,
-  misses: List<Miss>,
+  misses: List<Entry>,
+  ledgers: List<Ledger>,
   is_fit: Bool,
   findings: List<Finding>,
   fewest_errors: Int,
@@ -27,8 +30,11 @@ data Ladder { dossier: Dossier, fewest: Cover, rungs: List<Found> }
 
 pub fn propose(records: Records, allowance: Allowance) -> Proposal {
   // However the search goes, the errors are those of a plain replay.
-  claim result.misses == audit.misses(result.rules, records.games())
-  claim result.is_fit == (result.misses.size <= allowance.errors)
+  tested claim if records.is_sound() {
+    result.misses.map(entry => entry.miss()) == audit.misses(result.rules, records.games())
+  }
+
+  tested claim result.is_fit == (result.misses.size <= allowance.errors)
 
   gathered = evidence.gather(records)
   var ladders = parallel.map(
@@ -37,7 +43,7 @@ pub fn propose(records: Records, allowance: Allowance) -> Proposal {
   )
 
   fewest_errors = gathered.hopeless_moves + ladders.sum(ladder => ladder.fewest.errors)
-  limit = if fewest_errors <= allowance.errors { allowance.errors } else { records.move_count() }
+  limit = if fewest_errors <= allowance.errors { allowance.errors } else { records.move_count }
   spare = limit - gathered.hopeless_moves
   if ladders.sum(ladder => ladder.rungs[0].cover.errors) > spare {
     ladders.parallel_each((_, edit ladder) => ladder.extend())
@@ -50,18 +56,20 @@ pub fn propose(records: Records, allowance: Allowance) -> Proposal {
     rules.by_kind[finding.dossier.kind] = finding.dossier.rules_of(finding.reading)
   }
 
-  misses = audit.misses(rules, records.games())
-  if misses.size != gathered.hopeless_moves + error_count(findings) {
-    panic("the sieve and the replay disagree")
+  ledgers = ledger.ledgers(records)
+  errors = misses.unexplained(rules, records, ledgers)
+  if errors.size != gathered.hopeless_moves + error_count(findings) {
+    panic("the search and the ledgers disagree")
   }
 
   Proposal {
     rules,
-    misses,
-    is_fit: misses.size <= allowance.errors,
+    misses: errors,
+    ledgers,
+    is_fit: errors.size <= allowance.errors,
     findings,
     fewest_errors,
-    spare_errors: limit - misses.size,
+    spare_errors: limit - errors.size,
   }
 }
 

@@ -6,9 +6,9 @@
 import cli
 import io
 import system
-import ./audit
 import ./infer { Allowance }
 import ./load
+import ./misses
 import ./parser
 import ./records { Records }
 import ./report
@@ -78,9 +78,9 @@ fn infer_rules(played: Records, options: Infer) -> Answer {
 }
 
 fn check(rules: RuleSet, played: Records, options: Check) -> Answer {
-  misses = audit.misses(rules, played.games())
-  is_fit = misses.size <= options.errors
-  Answer { text: report.verdict(played, misses, is_fit), is_fit }
+  errors = misses.check(rules, played)
+  is_fit = errors.size <= options.errors
+  Answer { text: report.verdict(played, errors, is_fit), is_fit }
 }
 
 fn run(command: Command) -> Answer {

@@ -197,7 +197,7 @@ fn Parser.end_volume(edit self) {
   start = @setup else panic("a game has a setup")
 
   // The copies have no spare room.
-  @volumes.push(Volume { start, headings: copy @headings[..], words: copy @words[..] })
+  @volumes.push(Volume.new(start, @headings, @words))
   @headings.clear()
   @words.clear()
 }

@@ -17,7 +17,7 @@ test "each game begins from the latest setup" {
     a2xb1
     """)
   expect records.shape == Shape { width: 2, height: 2 }
-  expect records.move_count() == 4
+  expect records.move_count == 4
   expect records.games().map(game => game.line) == [3, 7, 9]
   expect records.games().map(game => game.start.rows().join("/")) == ["k./.K", "k./.K", "K./.k"]
   expect records.games()[0].moves == [move_of("b1-b2"), move_of("a2-a1"), move_of("b2-a2")]

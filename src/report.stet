@@ -1,13 +1,13 @@
 // Puts the findings into words.
-import ./audit { Miss }
 import ./board { Board }
 import ./catalog { all_rules }
 import ./infer { Allowance, Finding, Proposal }
+import ./ledger { Entry }
 import ./records { Records }
 import ./rivals { Rival }
 import ./rule_set { rule_line }
 
-pub fn verdict(records: Records, misses: [Miss], is_accepted: Bool) -> Text {
+pub fn verdict(records: Records, misses: [Entry], is_accepted: Bool) -> Text {
   var text = if is_accepted { "Accepted" } else { "Rejected" }
   text.add(": {tally(records, misses)}.\n")
   add_errors(edit text, records, misses)
@@ -27,7 +27,7 @@ pub fn proposal(records: Records, found: Proposal, rivals: [Rival], allowance: A
 
   for finding in found.findings { add_finding(edit text, finding) }
   add_errors(edit text, records, found.misses)
-  for rival in rivals { add_rival(edit text, records, rival, found.misses) }
+  for rival in rivals { add_rival(edit text, records, rival) }
   text
 }
 
@@ -50,7 +50,7 @@ fn add_finding(edit text: Text, finding: Finding) {
 }
 
 // Says how the rival differs from the likeliest reading, in its rules and in its errors.
-fn add_rival(edit text: Text, records: Records, rival: Rival, likeliest_misses: [Miss]) {
+fn add_rival(edit text: Text, records: Records, rival: Rival) {
   text.add(
     "\nRival for {board.letter(rival.kind)}, {rival.bits_behind.to_fixed(1)} bits less likely\n"
   )
@@ -62,10 +62,15 @@ fn add_rival(edit text: Text, records: Records, rival: Rival, likeliest_misses: 
     if not rival.likeliest.has(rule) { text.add("  adds:  {rule.description()}\n") }
   }
 
-  own = Set.of(rival.misses)
-  shared = Set.of(likeliest_misses.filter(miss => miss.kind == rival.kind))
-  for miss in own.difference(shared) { text.add("  takes for an error: {cite(records, miss)}\n") }
-  for miss in shared.difference(own) { text.add("  explains: {cite(records, miss)}\n") }
+  for entry in rival.disputed {
+    if not rival.explains(entry.verdict) {
+      text.add("  takes for an error: {cite(records, entry)}\n")
+    }
+  }
+
+  for entry in rival.disputed {
+    if rival.explains(entry.verdict) { text.add("  explains: {cite(records, entry)}\n") }
+  }
 
   stance = if rival.permits_trial { "permits" } else { "forbids" }
   text.add("  Unlike the likeliest reading, it {stance} {rival.trial.move.notation()} here:\n")
@@ -82,27 +87,28 @@ fn add_diagram(edit text: Text, position: Board) {
   text.add("        {files.join(" ")}\n")
 }
 
-fn tally(records: Records, misses: [Miss]) -> Text {
-  moves = counted(records.move_count(), "move")
-  games = counted(records.game_count(), "game")
+fn tally(records: Records, misses: [Entry]) -> Text {
+  moves = counted(records.move_count, "move")
+  games = counted(records.game_count, "game")
   "{moves} in {games}, with {counted(misses.size, "error")}"
 }
 
-fn add_errors(edit text: Text, records: Records, misses: [Miss]) {
+fn add_errors(edit text: Text, records: Records, misses: [Entry]) {
   if misses.is_empty() { return }
   games = counted(Set.of(misses.map(miss => miss.game)).size, "game")
   text.add("\nErrors, in {games}. One slip can spoil later moves, so start with a game's first.\n")
   for miss in misses { text.add("  {cite(records, miss)}: {reason(miss)}\n") }
 }
 
-fn cite(records: Records, miss: Miss) -> Text {
-  game = records.game(miss.game)
-  "game {miss.game + 1} (line {game.line}), move {miss.move + 1}, {game.moves[miss.move].notation()}"
+fn cite(records: Records, miss: Entry) -> Text {
+  line = records.line_of(miss.volume, miss.game)
+  move = records.move_at(miss.volume, miss.word)
+  "game {miss.game + 1} (line {line}), move {miss.move + 1}, {move.notation()}"
 }
 
-fn reason(miss: Miss) -> Text {
-  if miss.fault is some(fault) { return fault.message }
-  "no rule for {board.letter(miss.kind else panic("a sound move has a piece"))} permits it"
+fn reason(miss: Entry) -> Text {
+  if miss.verdict.fault is some(fault) { return fault.message }
+  "no rule for {board.letter(miss.verdict.kind else panic("a sound move has a piece"))} permits it"
 }
 
 fn counted(count: Int, noun: Str) -> Text {

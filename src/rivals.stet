@@ -1,10 +1,10 @@
 // Finds the readings that come closest to the likeliest, and how to tell them from it.
 import parallel
-import ./audit { Miss }
 import ./board { Board, Kind }
 import ./catalog { Rule }
 import ./contrast { Trial, distinguish }
 import ./infer { Finding, Proposal }
+import ./ledger { Entry, Verdict }
 import ./readings { error_price }
 import ./records { Records }
 import ./rule_set { any_permits }
@@ -16,7 +16,9 @@ pub type Rival {
   pub readonly bits_behind: F64,
   pub readonly trial: Trial,
   pub readonly permits_trial: Bool,
-  pub readonly misses: List<Miss> = [],  // These are just this piece's.
+
+  // These are the recorded moves that only one of the two readings explains.
+  pub readonly disputed: List<Entry> = [],
 }
   // One reading permits the trial's move, and the other forbids it.
   claim any_permits(@rules, @trial.position, @trial.move) == @permits_trial
@@ -27,31 +29,31 @@ pub type Rival {
 pub fn find(records: Records, proposal: Proposal, count: Int) -> List<Rival> {
   if count == 0 { return [] }
   scenes = contrast.scenes(records.shape)
-  var by_piece = parallel.map(proposal.findings, finding => {
+  by_piece = parallel.map(proposal.findings, finding => {
     kind = finding.dossier.kind
     bystander = commonest_kind(records.volumes[0].start) else kind
     trials = scenes.map(scene => scene.stage(records.shape, kind, bystander))
     closest(finding, trials, proposal.spare_errors, count)
   })
 
-  // Pieces don't affect each other's errors, so one replay does for a rival of each.
-  games = records.games()
-  for place in 0..(by_piece.map(rivals => rivals.size).max() else 0) {
-    var rules = copy proposal.rules
-    for rivals in by_piece {
-      if rivals.get(place) is some(rival) { rules.by_kind[rival.kind] = rival.rules }
-    }
+  var rivals = by_piece.flatten()
+  disputed = ledger.find(records, proposal.ledgers, verdict => {
+    rivals.any(rival => rival.disputes(verdict))
+  })
 
-    misses = audit.misses(rules, games)
-    for edit rivals in by_piece {
-      if place < rivals.size {
-        rivals[place].misses = misses.filter(miss => miss.kind == rivals[place].kind)
-      }
-    }
+  for edit rival in rivals {
+    rival.disputed = disputed.filter(entry => rival.disputes(entry.verdict))
   }
 
-  by_piece.flat_map(rivals => rivals)
+  rivals
 }
+
+fn Rival.disputes(self, verdict: Verdict) -> Bool {
+  verdict.kind == @kind and @explains(verdict) != verdict.profile.has_any(@likeliest)
+}
+
+// The verdict has to be on one of this piece's moves.
+pub fn Rival.explains(self, verdict: Verdict) -> Bool { verdict.profile.has_any(@rules) }
 
 // A reading is passed over if it permits just the same moves as a likelier one.
 fn closest(finding: Finding, trials: [Trial], spare_errors: Int, count: Int) -> List<Rival> {

@@ -1,4 +1,5 @@
 import random
+import ./audit
 import ./helpers { random_records, records_of, rule_of }
 import ./infer { Allowance, propose }
 
@@ -12,7 +13,14 @@ test "each rival fits the records, and differs from the likeliest on its trial" 
     var rules = copy proposal.rules
     rules.by_kind[rival.kind] = rival.rules
     misses = audit.misses(rules, played.games())
-    expect rival.misses == misses.filter(miss => miss.kind == rival.kind)
+    own = Set.of(misses)
+    shared = Set.of(audit.misses(proposal.rules, played.games()))
+    expect rival.disputed
+        .filter(entry => not rival.explains(entry.verdict))
+        .map(entry => entry.miss())
+      == own.difference(shared).keys()
+    expect rival.disputed.filter(entry => rival.explains(entry.verdict)).map(entry => entry.miss())
+      == shared.difference(own).keys()
     expect misses.size <= allowance.errors or proposal.fewest_errors > allowance.errors
     expect rival.rules.size <= allowance.rules_per_piece
     expect rival.bits_behind >= 0.0

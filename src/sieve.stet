@@ -35,6 +35,10 @@ pub fn Profile.of_rule(rule: Rule) -> Profile {
 
 pub inline fn Profile.includes(self, other: Profile) -> Bool { @bits & other.bits == other.bits }
 
+pub fn Profile.has_any(self, rules: [Rule]) -> Bool {
+  rules.any(rule => @includes(Profile.of_rule(rule)))
+}
+
 // Returns the bits of the parts that pass a test.
 inline fn bits_where<T: Copy>(parts: [T], bit: fn(T) -> u64, passes: fn(T) -> Bool) -> u64 {
   var bits: u64 = 0

@@ -7,7 +7,7 @@
 //     start      1 0 x 000 rrrrr fffff
 //     square     1 1 0 000 rrrrr fffff  first where it lands, and then each victim
 //     promotion  1 1 1 00000000 kkkkk
-import ./board { Move, Shape, Square }
+import ./board { Move, Shape, Square, max_side }
 
 pub const max_small_squares = 128
 
@@ -23,10 +23,9 @@ pub inline fn is_short(word: u16) -> Bool { word < first_start }
 
 pub inline fn starts_move(word: u16) -> Bool { word < first_square }
 
-// These take a short word apart. Its route is its two squares together.
+// These take a short word apart.
 pub inline fn from_of(word: u16) -> Int { Int(word >> 7) & 127 }
 pub inline fn to_of(word: u16) -> Int { Int(word) & 127 }
-pub inline fn route_of(word: u16) -> Int { Int(word) & 0x3fff }
 
 inline fn packed(square: Square) -> u16 { u16(square.rank) << 5 | square.file }
 
@@ -93,3 +92,20 @@ pub simd fn move_count(words: [u16]) -> Int {
   for word in words { count += Int(starts_move(word)) }
   count
 }
+
+// Says whether these are the words of whole moves.
+pub spec fn is_sound(words: [u16], shape: Shape) -> Bool {
+  every at, word in words {
+    if is_short(word) {
+      is_small(shape)
+        and from_of(word) != to_of(word)
+        and max(from_of(word), to_of(word)) < shape.width * shape.height
+    } else if starts_move(word) {
+      has_square(word) and at + 1 < words.size and first_square <= words[at + 1] < first_promotion
+    } else {
+      has_square(word) and at > 0 and first_start <= words[at - 1] < first_promotion
+    }
+  }
+}
+
+spec fn has_square(word: u16) -> Bool { word & 31 < max_side and (word >> 5) & 31 < max_side }
