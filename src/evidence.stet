@@ -7,10 +7,13 @@
 import parallel
 import random { Rng }
 import ./board { Kind, Move, kind_count }
+import ./ledger { Ledger, Tables }
 import ./movement { Stride }
 import ./position { Position, kind_of, side_bits }
 import ./records { Records }
+import ./repeats
 import ./sieve { Profile, Sieve, hopeless }
+import ./tape
 
 // How many of a piece's turns are searched for its chances.
 const sample_size = 2048
@@ -27,6 +30,7 @@ pub data PieceEvidence {
 pub data Evidence {
   pieces: List<PieceEvidence>,  // These are the kinds that made a move which some rule permits.
   hopeless_moves: Int,
+  ledgers: List<Ledger>,
 }
 
 // A position in which a piece was about to be moved.
@@ -36,55 +40,67 @@ type Collector {
   kind: Kind,
   played: Map<Profile, Int> = Map(),
   distinct: Map<Profile, Int> = Map(),
-  fingerprints: Set<u64> = Set(),
+  turns: Int = 0,
   sample: List<Turn> = [],
 }
 
 pub fn gather(records: Records) -> Evidence {
-  sifter = Sieve.new(records.shape)
+  tables = Tables.new(records.shape)
+  ledgers = repeats.marked_ledgers(records, tables)
   var collectors = List.filled_by(kind_count, kind => Collector { kind: u8(kind) })
   var hopeless_moves = 0
-  var rng = random.new(0)  // The seed is fixed, so that the same records give the same report.
-  for game in records.games() {
-    var position = Position.of(game.start)
-    for move in game.moves {
-      profile = sifter.profile(position, move)
-      if profile != hopeless {
-        mover = position.mover(move)
-        collectors[kind_of(mover)].add(profile, position.key_of(move), position, mover, edit rng)
+  for part in ledgers {
+    for class, verdict in part.verdicts {
+      if verdict.profile != hopeless and verdict.kind is some(kind) {
+        collectors[kind].add(verdict.profile, part.counts[class], part.repeats[class])
       } else {
-        hopeless_moves += 1
+        hopeless_moves += part.counts[class]
+      }
+    }
+  }
+
+  var rng = random.new(0)  // The seed is fixed, so that the same records give the same report.
+  for part in ledgers {
+    var word: Size = 0, move = Move.blank()
+    for volume in records.volumes_in(part.stretch) {
+      start = Position.of(volume.start)
+      for game, heading in volume.headings {
+        var position = copy start, at = heading.first_word
+        while at < volume.end_of(game) {
+          is_fresh = part.labels[word + at] < ledger.repeat_bit
+            and part.verdicts[part.class_at(word + at)].profile != hopeless
+          at = tape.read_move(volume.words, at, records.shape, edit move)
+          mover = position.mover(move)
+          if is_fresh { collectors[kind_of(mover)].offer(position, mover, edit rng) }
+          position.play(move)
+        }
       }
 
-      position.play(move)
+      word += volume.words.size
     }
   }
 
   collectors.retain(collector => not collector.played.is_empty())
   strides = sieve.strides(records.shape)
   Evidence {
-    pieces: parallel.map(collectors, collector => collector.finish(sifter, strides)),
+    pieces: parallel.map(collectors, collector => collector.finish(tables.sieve, strides)),
     hopeless_moves,
+    ledgers,
   }
 }
 
-fn Collector.add(
-  edit self,
-  profile: Profile,
-  fingerprint: u64,
-  position: Position,
-  mover: u8,
-  edit rng: Rng,
-) {
-  @played.increment(profile)
-  if not @fingerprints.add(fingerprint ^ profile.bits) { return }
-  @distinct.increment(profile)
+fn Collector.add(edit self, profile: Profile, moves: Int, repeated: Int) {
+  @played.get_or_insert(profile, 0) += moves
+  if moves > repeated { @distinct.get_or_insert(profile, 0) += moves - repeated }
+}
 
-  // This is reservoir sampling, which gives every turn the same chance of being kept.
+// This is reservoir sampling, which gives every turn the same chance of being kept.
+fn Collector.offer(edit self, position: Position, mover: u8, edit rng: Rng) {
+  @turns += 1
   if @sample.size < sample_size {
     @sample.push(Turn { position, mover })
   } else {
-    slot = rng.below(@fingerprints.size)
+    slot = rng.below(@turns)
     if slot < sample_size { @sample[slot] = Turn { position, mover } }
   }
 }
@@ -92,12 +108,12 @@ fn Collector.add(
 fn Collector.finish(self, sifter: Sieve, strides: [Stride]) -> PieceEvidence {
   var chances = Map<Profile, Int>()
   for turn in @sample { turn.count_chances(sifter, strides, edit chances) }
-  for _, edit count in chances { count = count * @fingerprints.size / @sample.size }
+  for _, edit count in chances { count = count * @turns / @sample.size }
 
   // The sample can miss a rare kind of move. It was played, so its chances weren't really 0, and a
   // rule that's made up to fit it shouldn't come free.
   for profile, _ in @played {
-    chances.get_or_insert(profile, 0) += @fingerprints.size / @sample.size - 1
+    chances.get_or_insert(profile, 0) += @turns / @sample.size - 1
   }
 
   PieceEvidence {

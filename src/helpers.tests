@@ -12,7 +12,7 @@ pub fn move_of(text: Str) -> Move { notation.parse_move(text) else panic("a bad 
 pub fn rule_of(text: Str) -> Rule { Rule.parse(text) else panic("a bad rule") }
 
 pub fn records_of(text: Str) -> Records {
-  var reader = Parser.new()
+  var reader = Parser.new(volume_words: 300)
   reader.add_lines(text)
   parser.join([reader.finish()])
 }

@@ -36,7 +36,7 @@ pub fn propose(records: Records, allowance: Allowance) -> Proposal {
 
   tested claim result.is_fit == (result.misses.size <= allowance.errors)
 
-  gathered = evidence.gather(records)
+  var gathered = evidence.gather(records)
   var ladders = parallel.map(
     gathered.pieces,
     piece => Ladder.new(Dossier.new(piece, allowance.rules_per_piece)),
@@ -56,7 +56,7 @@ pub fn propose(records: Records, allowance: Allowance) -> Proposal {
     rules.by_kind[finding.dossier.kind] = finding.dossier.rules_of(finding.reading)
   }
 
-  ledgers = ledger.ledgers(records)
+  ledgers = gathered.ledgers.take()
   errors = misses.unexplained(rules, records, ledgers)
   if errors.size != gathered.hopeless_moves + error_count(findings) {
     panic("the search and the ledgers disagree")

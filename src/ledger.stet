@@ -5,7 +5,7 @@ import ./audit { Miss }
 import ./bitboard { Occupancy, Path, Way }
 import ./board { Fault, Kind, Move, Shape }
 import ./position { Position, kind_of, shift, side_bits, turn_key }
-import ./records { Records, Stretch }
+import ./records { Records, Stretch, Volume }
 import ./sieve { Profile, Sieve, hopeless }
 import ./tape
 
@@ -17,14 +17,42 @@ pub const filler: u16 = 0    // This is for each word of a move but its first.
 pub const overflow: u16 = 1  // This is for a class whose number is too large for a label.
 pub const first_class = 2
 pub const max_labels = 1 << 15
+pub const repeat_bit: u16 = max_labels  // This is set if the turn has come up before.
 
 // The verdicts on one stretch of the records.
 pub data Ledger {
   stretch: Stretch,
   labels: List<u16>,          // There's one for each word.
   verdicts: List<Verdict>,    // The classes are in order of their first moves.
-  counts: List<Int>,          // These are the classes' moves.
+  counts: List<Int>,          // These are each class's moves,
+  repeats: List<Int>,         // and those of them that are marked as repeats.
   overflowed: Map<Int, Int>,  // These are the classes of the words that are labeled `overflow`.
+}
+
+// `labels` is memory to reuse.
+pub fn Ledger.blank(stretch: Stretch, take labels: List<u16>) -> Ledger {
+  labels.grow_to(stretch.words, filler)
+  labels.truncate(stretch.words)
+  Ledger {
+    stretch,
+    labels,
+    verdicts: List.filled(first_class, Verdict { kind: none, profile: hopeless, fault: none }),
+    counts: List.filled(first_class, 0),
+    repeats: List.filled(first_class, 0),
+    overflowed: Map(),
+  }
+}
+
+pub inline fn Ledger.mark_repeat(edit self, word: Size) {
+  @repeats[@class_at(word)] += 1
+  @labels[word] |= repeat_bit
+}
+
+pub fn Ledger.mark_repeats(edit self, words: [Size]) {
+  for at, word in words {
+    if words.get(at + 16) is some(later) { @labels.prefetch(later) }
+    @mark_repeat(word)
+  }
 }
 
 pub inline fn Ledger.class_at(self, word: Int) -> Int {
@@ -71,9 +99,10 @@ inline fn circumstances(word: u16, mover: u8, target: u8, path: Path) -> Int {
 
 const circumstance_count = 1 << 12
 
-type Clerk {
-  ledger: Ledger,
+// Fills in one ledger.
+pub type Clerk {
   label_count: Int,
+  base: Size = 0,  // So many of the stretch's words are in earlier volumes.
   classes: Map<u64, Int> = Map(),
 
   // `known` has a row of labels for each circumstance that has come up, by family. A label is
@@ -86,59 +115,40 @@ type Clerk {
   move: Move = Move.blank(),
 }
 
-// `labels` is memory to reuse. `visit` gets the place and the key of each move that has no fault,
-// and perhaps of some that have.
-pub inline fn sift(
-  records: Records,
-  stretch: Stretch,
-  tables: Tables,
-  take labels: List<u16>,
-  label_count: Int,
-  visit: fn(Int, u64),
-) -> Ledger {
-  labels.grow_to(stretch.words, 0)
-  labels.truncate(stretch.words)
-  nothing = Verdict { kind: none, profile: hopeless, fault: none }
-  var clerk = Clerk {
-    ledger: Ledger {
-      stretch,
-      labels,
-      verdicts: [nothing, nothing],
-      counts: [0, 0],
-      overflowed: Map(),
-    },
+pub fn Clerk.new(tables: Tables, label_count: Int) -> Clerk {
+  Clerk {
     label_count,
     known: List.filled(tables.families, filler),
-    position: Position { shape: records.shape },
+    position: Position { shape: tables.shape },
   }
+}
 
-  var base: Size = 0
-  for volume in records.volumes_in(stretch) {
-    start = Position.of(volume.start)
-    occupied = Occupancy.of(start)
-    for game, heading in volume.headings {
-      clerk.position = start
-      if tape.is_small(start.shape) {
-        clerk.occupied.small = occupied.small
-      } else {
-        clerk.occupied = occupied
-      }
-
-      words = volume.words[..volume.end_of(game)]
-      var at = heading.first_word
-      loop {
-        at = clerk.sift_known(tables, words, at, base, visit)
-        if at == words.size { break }
-        (next, key) = clerk.sift_one(tables, words, at, base)
-        if key is some(sound) { visit(base + at, sound) }
-        at = next
-      }
+// Sifts the stretch's next volume. `visit` gets the word and the key of each move that has no
+// fault, and perhaps of some that have.
+pub inline fn Clerk.sift(
+  edit self,
+  tables: Tables,
+  volume: Volume,
+  edit ledger: Ledger,
+  visit: fn(Size, u64),
+) {
+  start = Position.of(volume.start)
+  occupied = Occupancy.of(start)
+  for game, heading in volume.headings {
+    @position = start
+    if tape.is_small(start.shape) { @occupied.small = occupied.small } else { @occupied = occupied }
+    words = volume.words[..volume.end_of(game)]
+    var at = heading.first_word
+    loop {
+      at = @sift_known(tables, words, at, edit ledger, visit)
+      if at == words.size { break }
+      (next, key) = @sift_one(tables, words, at, edit ledger)
+      if key is some(sound) { visit(@base + at, sound) }
+      at = next
     }
-
-    base += volume.words.size
   }
 
-  take clerk.ledger
+  @base += volume.words.size
 }
 
 // Sifts short moves for as long as their labels are known, and returns where it stopped.
@@ -147,10 +157,11 @@ inline fn Clerk.sift_known(
   tables: Tables,
   words: [u16],
   first: Size,
-  base: Size,
-  visit: fn(Int, u64),
+  edit ledger: Ledger,
+  visit: fn(Size, u64),
 ) -> Size {
-  edit labels = @ledger.labels[base..base + words.size]
+  base = @base
+  edit labels = ledger.labels[base..base + words.size]
   var at = first, hash = @position.hash, occupied = @occupied.small
   while at < words.size {
     word = words[at]
@@ -162,7 +173,7 @@ inline fn Clerk.sift_known(
     label = @known[Int(row) + route.family]
     if label == filler { break }
     labels[at] = label
-    @ledger.counts[label] += 1
+    ledger.counts[label] += 1
     visit(base + at, turn_key(hash, from, to))
     hash = shift(edit @position.cells, hash, from, to)
     occupied = occupied.minus(from).plus(to)
@@ -175,8 +186,14 @@ inline fn Clerk.sift_known(
 }
 
 // Sifts any move. Returns where the next one starts, and this one's key if it has no fault.
-fn Clerk.sift_one(edit self, tables: Tables, words: [u16], at: Size, base: Size) -> (Size, u64?) {
-  shape = tables.shape
+fn Clerk.sift_one(
+  edit self,
+  tables: Tables,
+  words: [u16],
+  at: Size,
+  edit ledger: Ledger,
+) -> (Size, u64?) {
+  (shape, base) = (tables.shape, @base)
   next = tape.read_move(words, at, shape, edit @move)
   (from, to) = (@move.from, @move.to)
   mover = @position.mover(@move)
@@ -188,14 +205,18 @@ fn Clerk.sift_one(edit self, tables: Tables, words: [u16], at: Size, base: Size)
   }
 
   profile = if fault is none { tables.sieve.profile_by(@position, @move, path) } else { hopeless }
-  class =
-    @class_of(Verdict { kind: if mover == 0 { none } else { kind_of(mover) }, profile, fault })
-  @ledger.counts[class] += 1
+  class = @class_of(edit ledger, Verdict {
+    kind: if mover == 0 { none } else { kind_of(mover) },
+    profile,
+    fault,
+  })
+
+  ledger.counts[class] += 1
   label = if class < @label_count { u16(class) } else { overflow }
-  @ledger.labels[base + at] = label
-  for word in at + 1..next { @ledger.labels[base + word] = filler }
+  ledger.labels[base + at] = label
+  for word in at + 1..next { ledger.labels[base + word] = filler }
   if label == overflow {
-    @ledger.overflowed[base + at] = class
+    ledger.overflowed[base + at] = class
   } else if tape.is_short(words[at]) and mover != 0 {
     edit row = @rows[circumstances(words[at], mover, @position.at(to), path)]
     if row == 0 {
@@ -218,11 +239,12 @@ pub inline fn Verdict.number(self) -> u64 {
   @profile.bits << 8 | fault << 5 | kind
 }
 
-inline fn Clerk.class_of(edit self, verdict: Verdict) -> Int {
-  class = @classes.get_or_insert(verdict.number(), @ledger.verdicts.size)
-  if class == @ledger.verdicts.size {
-    @ledger.verdicts.push(verdict)
-    @ledger.counts.push(0)
+inline fn Clerk.class_of(edit self, edit ledger: Ledger, verdict: Verdict) -> Int {
+  class = @classes.get_or_insert(verdict.number(), ledger.verdicts.size)
+  if class == ledger.verdicts.size {
+    ledger.verdicts.push(verdict)
+    ledger.counts.push(0)
+    ledger.repeats.push(0)
   }
 
   class
@@ -235,7 +257,12 @@ pub fn ledgers(records: Records, label_count: Int = max_labels) -> List<Ledger> 
 }
 
 simd fn sift_alone(records: Records, stretch: Stretch, tables: Tables, label_count: Int) -> Ledger {
-  sift(records, stretch, tables, [], label_count, (_, _) => {})
+  var ledger = Ledger.blank(stretch, []), clerk = Clerk.new(tables, label_count)
+  for volume in records.volumes_in(stretch) {
+    clerk.sift(tables, volume, edit ledger, (_, _) => {})
+  }
+
+  ledger
 }
 
 // A move that was picked out by its verdict. Games and moves are counted from 0.
