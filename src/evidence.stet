@@ -5,13 +5,13 @@
 // that, a turn only counts once, since a game that was copied twice or a stock opening is no fresh
 // sign that a move was avoided.
 import parallel
-import random { Rng }
 import ./board { Kind, Move, kind_count }
 import ./ledger { Ledger, Tables }
 import ./movement { Stride }
 import ./position { Position, kind_of, side_bits }
-import ./records { Records }
+import ./records { Place, Records, Stretch }
 import ./repeats
+import ./sample
 import ./sieve { Profile, Sieve, hopeless }
 import ./tape
 
@@ -51,7 +51,7 @@ pub fn gather(records: Records) -> Evidence {
   var hopeless_moves = 0
   for part in ledgers {
     for class, verdict in part.verdicts {
-      if verdict.profile != hopeless and verdict.kind is some(kind) {
+      if verdict.explicable_kind() is some(kind) {
         collectors[kind].add(verdict.profile, part.counts[class], part.repeats[class])
       } else {
         hopeless_moves += part.counts[class]
@@ -59,25 +59,10 @@ pub fn gather(records: Records) -> Evidence {
     }
   }
 
-  var rng = random.new(0)  // The seed is fixed, so that the same records give the same report.
-  for part in ledgers {
-    var word: Size = 0, move = Move.blank()
-    for volume in records.volumes_in(part.stretch) {
-      start = Position.of(volume.start)
-      for game, heading in volume.headings {
-        var position = copy start, at = heading.first_word
-        while at < volume.end_of(game) {
-          is_fresh = part.labels[word + at] < ledger.repeat_bit
-            and part.verdicts[part.class_at(word + at)].profile != hopeless
-          at = tape.read_move(volume.words, at, records.shape, edit move)
-          mover = position.mover(move)
-          if is_fresh { collectors[kind_of(mover)].offer(position, mover, edit rng) }
-          position.play(move)
-        }
-      }
-
-      word += volume.words.size
-    }
+  for at, words in sample.pick(ledgers, sample_size) {
+    each_turn(records, ledgers[at].stretch, words, (position, mover) => {
+      collectors[kind_of(mover)].sample.push(Turn { position, mover })
+    })
   }
 
   collectors.retain(collector => not collector.played.is_empty())
@@ -91,18 +76,29 @@ pub fn gather(records: Records) -> Evidence {
 
 fn Collector.add(edit self, profile: Profile, moves: Int, repeated: Int) {
   @played.get_or_insert(profile, 0) += moves
+  @turns += moves - repeated
   if moves > repeated { @distinct.get_or_insert(profile, 0) += moves - repeated }
 }
 
-// This is reservoir sampling, which gives every turn the same chance of being kept.
-fn Collector.offer(edit self, position: Position, mover: u8, edit rng: Rng) {
-  @turns += 1
-  if @sample.size < sample_size {
-    @sample.push(Turn { position, mover })
-  } else {
-    slot = rng.below(@turns)
-    if slot < sample_size { @sample[slot] = Turn { position, mover } }
-  }
+// Replays the games as far as each of these words, and visits the position and the piece to move.
+inline fn each_turn(records: Records, stretch: Stretch, words: [Size], visit: fn(Position, u8)) {
+  var start = Position { shape: records.shape }, position = copy start, move = Move.blank()
+  var last: Place? = none
+  records.each_place(stretch, words, place => {
+    volume = records.volumes[place.volume]
+    if last?.volume != place.volume { start = Position.of(volume.start) }
+    var at = place.game_start
+    if last is some(earlier) and earlier.game == place.game {
+      at = earlier.word
+    } else {
+      position = copy start
+    }
+
+    position.replay(volume.words[at..place.word], edit move, _ => {})
+    _ = tape.read_move(volume.words, place.word, records.shape, edit move)
+    visit(position, position.mover(move))
+    last = place
+  })
 }
 
 fn Collector.finish(self, sifter: Sieve, strides: [Stride]) -> PieceEvidence {

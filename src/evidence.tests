@@ -1,3 +1,4 @@
+import random
 import ./board { Board, Piece, Shape }
 import ./catalog { Rule, all_rules }
 import ./helpers { random_board, records_of, rule_of }

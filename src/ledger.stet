@@ -12,6 +12,11 @@ import ./tape
 // There's no kind if there was no piece to move. A move that has a fault is hopeless.
 pub data Verdict { kind: Kind?, profile: Profile, fault: Fault? }
 
+// Returns the kind that moved, unless the move is hopeless.
+pub inline fn Verdict.explicable_kind(self) -> Kind? {
+  if @profile == hopeless { none } else { @kind }
+}
+
 // The moves that have one verdict make up a *class*, and a move's label is its class's number.
 pub const filler: u16 = 0    // This is for each word of a move but its first.
 pub const overflow: u16 = 1  // This is for a class whose number is too large for a label.

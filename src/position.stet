@@ -2,6 +2,7 @@
 // squares are occupied.
 import random
 import ./board { Board, Fault, Kind, Move, Piece, Shape, Side, Square, max_side }
+import ./tape
 
 pub const max_squares = max_side * max_side
 
@@ -98,4 +99,26 @@ pub inline fn Position.play(edit self, move: Move) -> ignorable Bool {
   @put(move.from, 0)
   @put(move.to, if move.promotion is some(kind) { (mover & side_bits) | kind } else { mover })
   true
+}
+
+// Plays these moves, and visits the key of each that has no fault, and perhaps of some that have.
+// `move` is only scratch space.
+pub inline fn Position.replay(edit self, words: [u16], edit move: Move, visit: fn(u64)) {
+  var at: Size = 0
+  while at < words.size {
+    var hash = @hash
+    while at < words.size and tape.is_short(words[at]) {
+      (from, to) = (tape.from_of(words[at]), tape.to_of(words[at]))
+      at += 1
+      if @cells[from] == 0 { continue }
+      visit(turn_key(hash, from, to))
+      hash = shift(edit @cells, hash, from, to)
+    }
+
+    if at == words.size { return }
+    @hash = hash
+    at = tape.read_move(words, at, @shape, edit move)
+    if @shape.has_squares_of(move) { visit(@key_of(move)) }
+    @play(move)
+  }
 }

@@ -4,9 +4,8 @@
 // A turn that's repeated leaves the same tag twice in one bucket. So do a few in a hundred that
 // aren't.
 import ./board { Move }
-import ./position { Position, shift, turn_key }
+import ./position { Position }
 import ./records { Records, Stretch }
-import ./tape
 
 // A bucket gets at most this many tags on average, from all of the stretches.
 const bucket_load = 2600
@@ -39,46 +38,21 @@ pub simd fn Tags.deal(records: Records, stretch: Stretch, buckets: Int) -> Tags 
     start = Position.of(volume.start)
     for game, heading in volume.headings {
       var position = copy start
-      each_key(
-        edit position,
-        volume.words[heading.first_word..volume.end_of(game)],
-        edit move,
-        key => {
-          bucket = bucket_of(key, buckets)
-          size = sizes[bucket]
-          if size < capacity {
-            slots[bucket * capacity + size] = tag_of(key)
-            sizes[bucket] = size + 1
-          } else {
-            spilled.push(key)
-          }
-        },
-      )
+      words = volume.words[heading.first_word..volume.end_of(game)]
+      position.replay(words, edit move, key => {
+        bucket = bucket_of(key, buckets)
+        size = sizes[bucket]
+        if size < capacity {
+          slots[bucket * capacity + size] = tag_of(key)
+          sizes[bucket] = size + 1
+        } else {
+          spilled.push(key)
+        }
+      })
     }
   }
 
   Tags { capacity, sizes, slots, spilled }
-}
-
-// Replays a game, and visits the key of each move that can be played.
-inline fn each_key(edit position: Position, words: [u16], edit move: Move, visit: fn(u64)) {
-  var at: Size = 0
-  while at < words.size {
-    var hash = position.hash
-    while at < words.size and tape.is_short(words[at]) {
-      (from, to) = (tape.from_of(words[at]), tape.to_of(words[at]))
-      at += 1
-      if position.cells[from] == 0 { continue }
-      visit(turn_key(hash, from, to))
-      hash = shift(edit position.cells, hash, from, to)
-    }
-
-    if at == words.size { return }
-    position.hash = hash
-    at = tape.read_move(words, at, position.shape, edit move)
-    if position.shape.has_squares_of(move) { visit(position.key_of(move)) }
-    position.play(move)
-  }
 }
 
 // Gives up the tags' memory, which is enough for the stretch's labels.

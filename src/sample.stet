@@ -1,0 +1,84 @@
+// Picks some of each kind's distinct turns by reservoir sampling, which gives every turn the same
+// chance of being kept.
+//
+// It's one sequence of draws from a fixed seed, so that the same records give the same report. The
+// ledgers' counts say where each stretch comes in that sequence, so all of them can draw at once.
+import parallel
+import ./board { kind_count }
+import ./dice { Dice }
+import ./ledger { Ledger, max_labels, overflow }
+
+// A stretch's writes to each kind's slots. A slot has a word plus 1, or 0 if it wasn't written.
+data Draw { slots: List<List<Int>>, redraws: Int }
+
+// Returns the words that were picked from each ledger, in order.
+pub fn pick(ledgers: [Ledger], size: Size) -> List<List<Size>> {
+  var turns: List<[u64; kind_count]> = [[0; kind_count]]
+  for part in ledgers { turns.push(with_turns_of(part, turns[turns.size - 1])) }
+  draws = chain(ledgers.size, (at, redraws) => draw(ledgers[at], turns[at], redraws, size))
+  parallel.filled_by(draws.size, at => {
+    var words = List<Size>()
+    for kind, slots in draws[at].slots {
+      for slot, word in slots {
+        if word != 0 and draws[at + 1..].all(later => (later.slots[kind].get(slot) else 0) == 0) {
+          words.push(word - 1)
+        }
+      }
+    }
+
+    words.sort_by_int(word => word)
+    words
+  })
+}
+
+// Makes each draw, given the redraws before it. There's about one of those in a million long runs,
+// so this guesses that there are none, and does over what it has to.
+inline fn chain(count: Size, make: pure fn(Int, Int) -> Draw) -> List<Draw> {
+  var draws = parallel.filled_by(count, at => make(at, 0)), redraws = 0
+  for at, edit made in draws {
+    if redraws != 0 { made = make(at, redraws) }
+    redraws += made.redraws
+  }
+
+  draws
+}
+
+fn with_turns_of(part: Ledger, take turns: [u64; kind_count]) -> [u64; kind_count] {
+  for class, verdict in part.verdicts {
+    if verdict.explicable_kind() is some(kind) {
+      turns[kind] += u64(part.counts[class] - part.repeats[class])
+    }
+  }
+
+  turns
+}
+
+// A label's entry in `kinds` is 0 if it's passed over, and otherwise its kind plus 1, or this.
+const look_up: u8 = 255
+
+simd fn draw(part: Ledger, before: [u64; kind_count], redraws: Int, size: Size) -> Draw {
+  var kinds = [u8(0); 2 * max_labels]
+  for class, verdict in part.verdicts.first_items(max_labels) {
+    if verdict.explicable_kind() is some(kind) { kinds[class] = kind + 1 }
+  }
+
+  kinds[overflow] = look_up
+  after = with_turns_of(part, before)
+  var slots = List.filled_by(kind_count, kind => List.filled(min(size, Int(after[kind])), 0))
+  var dice = Dice.after(redraws + before.sum(turns => max(Int(turns) - size, 0)))
+  var turns = copy before
+  for word, label in part.labels {
+    var kind = kinds[label] -% 1
+    if kind >= kind_count {
+      if kinds[label] != look_up { continue }
+      kind = part.verdicts[part.class_at(word)].explicable_kind() else continue
+    }
+
+    count = turns[kind] + 1
+    turns[kind] = count
+    slot = if count <= u64(size) { count - 1 } else { dice.below(count) }
+    if slot < u64(size) { slots[kind][Int(slot)] = word + 1 }
+  }
+
+  Draw { slots, redraws: dice.redraws }
+}
