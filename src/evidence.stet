@@ -144,8 +144,3 @@ fn Turn.count_chances(self, sifter: Sieve, strides: [Stride], edit chances: Map<
 fn tallies(counts: Map<Profile, Int>) -> List<Tally> {
   counts.map((profile, count) => Tally { profile, count }).sorted_by(tally => -tally.count)
 }
-
-// Counts the moves that a rule permits, given its own profile.
-pub fn count_permitted(tallies: [Tally], rule: Profile) -> Int {
-  tallies.sum(tally => if tally.profile.includes(rule) { tally.count } else { 0 })
-}

@@ -3,6 +3,11 @@ import ./board { Board, Piece, Shape }
 import ./catalog { Rule, all_rules }
 import ./helpers { random_board, records_of, rule_of }
 
+// Counts the moves that a rule permits, given its own profile.
+fn count_permitted(tallies: [Tally], rule: Profile) -> Int {
+  tallies.sum(tally => if tally.profile.includes(rule) { tally.count } else { 0 })
+}
+
 fn count(counted: [Tally], rule: Str) -> Int {
   count_permitted(counted, Profile.of_rule(rule_of(rule)))
 }

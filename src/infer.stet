@@ -1,13 +1,14 @@
 // Proposes rules for all of the pieces, which share one allowance of errors.
 import parallel
 import ./audit
-import ./cover { Cover, Found }
+import ./cover { Cover }
 import ./evidence
 import ./ledger { Entry, Ledger }
 import ./misses
 import ./readings { Dossier, error_price }
 import ./records { Records }
 import ./rule_set { RuleSet }
+import ./search { Found }
 
 pub data Allowance { errors: Int, rules_per_piece: Int }
 

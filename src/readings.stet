@@ -4,12 +4,12 @@
 // Everything is priced in bits, and the cheapest reading is the likeliest. A rule costs what it
 // takes to describe, plus a little for each move that it permitted in the recorded positions. Each
 // move that's put down to a copying error has a price too.
-import bitset { BitSet }
 import ./board { Kind }
 import ./catalog { Rule, all_rules }
-import ./cover { Candidate, Cover, Group, Problem }
-import ./evidence { PieceEvidence, count_permitted }
-import ./sieve { Profile }
+import ./cover { Cover, Group, Problem }
+import ./evidence { PieceEvidence, Tally }
+import ./search { Found }
+import ./sieve { Profile, part_count }
 
 // It's a little more than a typical rule takes to describe. So one odd move is taken for an error,
 // unless the piece seldom had the chance to make it.
@@ -19,61 +19,82 @@ pub const error_price = 16.0
 // reading is found.
 const effort = 2_000_000
 
-// All that's known of a piece. Its survivors are the problem's candidates, in the same order.
-pub type Dossier { pub readonly kind: Kind, survivors: List<Survivor>, problem: Problem }
+// All that's known of a piece. Its surviving rules are the problem's candidates, in the same order.
+pub type Dossier { pub readonly kind: Kind, rules: List<Rule>, problem: Problem }
 
 // A rule that permits some of the piece's moves.
-pub data Survivor { rule: Rule, covers: BitSet, played: Int, distinct: Int, chances: Int }
+pub data Survivor { rule: Rule, played: Int }
 
-pub fn Dossier.new(piece: PieceEvidence, max_rules: Int) -> Dossier {
-  survivors = surviving_rules(piece)
+// How many of the distinct turns and of the chances a rule permits.
+data Record { rule: Rule, distinct: Int, chances: Int }
+
+pub simd fn Dossier.new(piece: PieceEvidence, max_rules: Int) -> Dossier {
+  records = surviving_rules(piece)
 
   // If each chance is taken at this rate, a rule that offers n of them is e^(-rate * n) times as
   // likely to leave just these records.
-  bits_per_chance = rate_of_play(survivors) / 2.0.ln()
+  bits_per_chance = rate_of_play(records) / 2.0.ln()
   chances = Map.of(piece.chances, tally => (tally.profile, tally.count))
   groups = piece.played.map(tally => Group {
     moves: tally.count,
     floor: bits_per_chance * F64(chances.get(tally.profile) else 0),
   })
 
+  // For each part of a rule, these are the groups that it survives.
+  var problem = Problem.new(groups, max_rules)
+  width = problem.width
+  var by_part = List.filled(part_count * width, u64(0))
+  for group, tally in piece.played {
+    tally.profile.each_part(0, part_count, part => {
+      by_part[part * width + group / 64] |= u64(1) << (group % 64)
+    })
+  }
+
   // Long records hold more coincidences, so a rule has to do more to earn its place.
   surcharge = F64(piece.distinct.sum(tally => tally.count)).log2() / 2.0
-  candidates = survivors.map(survivor => Candidate {
-    covers: survivor.covers,
-    cost: F64(survivor.rule.price()) + surcharge + bits_per_chance * F64(survivor.chances),
-  })
+  var covers = List.filled(width, u64(0))
+  for record in records {
+    [a, b, c, d] = sieve.parts_of(record.rule)
+    for at, edit word in covers {
+      word = by_part[a * width + at]
+        & by_part[b * width + at]
+        & by_part[c * width + at]
+        & by_part[d * width + at]
+    }
 
-  problem = Problem { groups, candidates, max_chosen: max_rules }
-  Dossier { kind: piece.kind, survivors, problem }
+    problem.add(
+      covers,
+      F64(record.rule.price()) + surcharge + bits_per_chance * F64(record.chances),
+    )
+  }
+
+  Dossier { kind: piece.kind, rules: records.map(record => record.rule), problem }
 }
 
-fn surviving_rules(piece: PieceEvidence) -> List<Survivor> {
-  all_rules.filter_map(rule => {
-    profile = Profile.of_rule(rule)
-    var covers = BitSet.new(), played = 0
-    for group, tally in piece.played {
-      if tally.profile.includes(profile) {
-        covers.add(group)
-        played += tally.count
-      }
+fn surviving_rules(piece: PieceEvidence) -> List<Record> {
+  played = permitted_counts(piece.played)
+  distinct = permitted_counts(piece.distinct)
+  chances = permitted_counts(piece.chances)
+  var records = List<Record>()
+  for at, rule in all_rules {
+    if played[at] != 0 {
+      records.push(Record { rule, distinct: distinct[at], chances: chances[at] })
     }
+  }
 
-    if played == 0 { return none }
-    Survivor {
-      rule,
-      covers,
-      played,
-      distinct: count_permitted(piece.distinct, profile),
-      chances: count_permitted(piece.chances, profile),
-    }
-  })
+  records
+}
+
+fn permitted_counts(tallies: [Tally]) -> List<Int> {
+  var counter = sieve.RuleCounter.new()
+  for tally in tallies { counter.add(tally.profile, tally.count) }
+  all_rules.map(rule => counter.count(rule))
 }
 
 // Estimates how often the piece makes a move that's open to it, from the tightest of the rules that
 // explain a good share of its moves. A few chances are added, so that a lone move isn't taken as
 // proof that it had no others.
-fn rate_of_play(survivors: [Survivor]) -> F64 {
+fn rate_of_play(survivors: [Record]) -> F64 {
   most = survivors.map(survivor => survivor.distinct).max() else 0
   var rate = 0.0
   for survivor in survivors {
@@ -87,7 +108,13 @@ fn rate_of_play(survivors: [Survivor]) -> F64 {
 
 // The rule that explains most comes first.
 pub fn Dossier.survivors_in(self, reading: Cover) -> List<Survivor> {
-  reading.chosen.map(index => @survivors[index]).sorted_by(survivor => -survivor.played)
+  reading.chosen
+    .map(index => Survivor { rule: @rules[index], played: @played(index) })
+    .sorted_by(survivor => -survivor.played)
+}
+
+fn Dossier.played(self, index: Int) -> Int {
+  @problem.reaches[@problem.candidates[index].reach].moves
 }
 
 pub fn Dossier.rules_of(self, reading: Cover) -> List<Rule> {
@@ -98,16 +125,17 @@ pub fn Dossier.move_count(self) -> Int { @problem.groups.sum(group => group.move
 
 // Counts the rules that explain all of the piece's moves with no help from another.
 pub fn Dossier.sufficient_rule_count(self) -> Int {
-  @survivors.count(survivor => survivor.covers.count() == @problem.groups.size)
+  moves = @move_count()
+  @problem.candidates.count(candidate => @problem.reaches[candidate.reach].moves == moves)
 }
 
-pub fn Dossier.survivor_count(self) -> Int { @survivors.size }
+pub fn Dossier.survivor_count(self) -> Int { @rules.size }
 
-pub fn Dossier.fewest_errors(self) -> Cover { @problem.fewest_errors() }
+pub fn Dossier.fewest_errors(self) -> Cover { search.fewest_errors(@problem) }
 
 // Returns the likeliest reading, if errors had this price.
-pub fn Dossier.likeliest(self, price: F64, start: Cover) -> cover.Found {
-  @problem.cheapest(price, start, effort)
+pub fn Dossier.likeliest(self, price: F64, start: Cover) -> Found {
+  search.cheapest(@problem, price, start, effort)
 }
 
 // Returns a reading that's at least as likely, and that no change of one rule improves.
@@ -115,12 +143,43 @@ pub fn Dossier.polish(self, reading: Cover, max_errors: Int) -> Cover {
   @problem.polish(reading, error_price, max_errors)
 }
 
-// Returns the readings that differ from this one in one rule, with the likeliest first.
-pub fn Dossier.alternatives(self, reading: Cover, max_errors: Int) -> List<Cover> {
+// Visits the readings that differ from this one in one rule, with the likeliest first, until
+// `visit` returns false. Few are usually wanted, so it looks a little further each time.
+pub inline fn Dossier.each_alternative(
+  self,
+  reading: Cover,
+  max_errors: Int,
+  visit: fn(Cover) -> Bool,
+) {
+  dearest = @problem.candidates.map(candidate => candidate.cost).max() else 0.0
+  highest = cover.with_margin(reading.cost + dearest + F64(@move_count()) * error_price)
+  var floor = -F64.infinity(), gap = 16.0
+  while floor < highest {
+    ceiling = reading.total(error_price) + gap
+    for changed in @alternatives_between(reading, max_errors, floor, ceiling) {
+      if not visit(changed) { return }
+    }
+
+    (floor, gap) = (ceiling, 8.0 * gap)
+  }
+}
+
+simd fn Dossier.alternatives_between(
+  self,
+  reading: Cover,
+  max_errors: Int,
+  floor: F64,
+  ceiling: F64,
+) -> List<Cover> {
   var found = List<Cover>()
   for slot in 0..=reading.chosen.size {
-    @problem.each_change(reading, slot, changed => {
-      if changed.errors <= max_errors and changed.chosen != reading.chosen { found.push(changed) }
+    @problem.each_change(reading, slot, error_price, ceiling, changed => {
+      is_in_range = floor < changed.total(error_price) <= ceiling
+      if is_in_range and changed.errors <= max_errors and changed.chosen != reading.chosen {
+        found.push(changed)
+      }
+
+      ceiling
     })
   }
 

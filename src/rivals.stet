@@ -60,11 +60,11 @@ fn closest(finding: Finding, trials: [Trial], spare_errors: Int, count: Int) -> 
   dossier = finding.dossier
   likeliest = dossier.rules_of(finding.reading)
   var rivals = List<Rival>(), behaviors = Set<List<Bool>>()
-  for reading in dossier.alternatives(finding.reading, finding.reading.errors + spare_errors) {
+  dossier.each_alternative(finding.reading, finding.reading.errors + spare_errors, reading => {
     rules = dossier.rules_of(reading)
-    trial = distinguish(trials, likeliest, rules) else continue
+    trial = distinguish(trials, likeliest, rules) else return true
     if not behaviors.add(trials.map(other => any_permits(rules, other.position, other.move))) {
-      continue
+      return true
     }
 
     rivals.push(Rival {
@@ -76,8 +76,8 @@ fn closest(finding: Finding, trials: [Trial], spare_errors: Int, count: Int) -> 
       permits_trial: any_permits(rules, trial.position, trial.move),
     })
 
-    if rivals.size == count { break }
-  }
+    rivals.size < count
+  })
 
   rivals
 }

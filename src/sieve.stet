@@ -17,6 +17,7 @@ pub const hopeless = Profile { bits: 0 }
 const first_gait = Heading.all.size
 const first_capture = first_gait + Gait.all.size
 const first_zone = first_capture + Capture.all.size
+pub const part_count = first_zone + Zone.all.size
 
 fn heading_bit(heading: Heading) -> u64 { u64(1) << Int(heading) }
 fn gait_bit(gait: Gait) -> u64 { u64(1) << (first_gait + Int(gait)) }
@@ -31,6 +32,16 @@ pub fn Profile.of_rule(rule: Rule) -> Profile {
       | capture_bit(rule.capture)
       | zone_bit(rule.zone),
   }
+}
+
+// Returns the positions of the rule's four bits.
+pub inline fn parts_of(rule: Rule) -> [Int; 4] {
+  [
+    Int(rule.heading),
+    first_gait + Int(rule.gait),
+    first_capture + Int(rule.capture),
+    first_zone + Int(rule.zone),
+  ]
 }
 
 pub inline fn Profile.includes(self, other: Profile) -> Bool { @bits & other.bits == other.bits }
@@ -209,4 +220,47 @@ pub fn strides(shape: Shape) -> List<Stride> {
   }
 
   found
+}
+
+// Counts the moves that each rule permits. It has a row of headings for each zone, capture and
+// gait.
+pub type RuleCounter { rows: List<[Int; first_gait]> }
+
+pub fn RuleCounter.new() -> RuleCounter {
+  RuleCounter {
+    rows: List.filled(Zone.all.size * Capture.all.size * Gait.all.size, [0; first_gait]),
+  }
+}
+
+inline fn row_of(zone: Int, capture: Int, gait: Int) -> Int {
+  (zone * Capture.all.size + capture) * Gait.all.size + gait
+}
+
+pub simd fn RuleCounter.add(edit self, profile: Profile, moves: Int) {
+  var more = [0; first_gait]
+  for k in 0..first_gait {
+    more[k] = if (profile.bits >> k) & 1 == 1 { moves } else { 0 }
+  }
+
+  profile.each_part(first_zone, part_count, zone => {
+    profile.each_part(first_capture, first_zone, capture => {
+      profile.each_part(first_gait, first_capture, gait => {
+        edit row = @rows[row_of(zone, capture, gait)]
+        for k in 0..first_gait { row[k] += more[k] }
+      })
+    })
+  })
+}
+
+pub inline fn RuleCounter.count(self, rule: Rule) -> Int {
+  @rows[row_of(Int(rule.zone), Int(rule.capture), Int(rule.gait))][Int(rule.heading)]
+}
+
+// Visits the bits that are set in this range, counting from its start.
+pub inline fn Profile.each_part(self, first: Int, end: Int, visit: fn(Int)) {
+  var bits = (@bits & ((u64(1) << end) - 1)) >> first
+  while bits != 0 {
+    visit(bits.trailing_zeros())
+    bits &= bits - 1
+  }
 }

@@ -82,3 +82,13 @@ test "a slide can cross the largest board" (corner: Bool) {
     )
   )
 }
+
+test "each rule is counted for the profiles that include it" (profiles: [(u64, u16); 5]) {
+  var counter = RuleCounter.new()
+  for (bits, moves) in profiles { counter.add(Profile { bits: ~bits }, moves) }
+  for i, rule in all_rules {
+    expect counter.count(rule) == profiles.sum(((bits, moves)) => {
+      if bits & rule_profiles[i].bits == 0 { moves } else { 0 }
+    })
+  }
+}

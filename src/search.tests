@@ -1,10 +1,12 @@
+import bitset { BitSet }
 import random { Rng }
+import ./plain_cover as plain
 
 // Costs are whole numbers, so that totals are exact and ties are common.
-fn random_problem(edit rng: Rng) -> Problem {
+fn random_problem(edit rng: Rng, most_candidates: Int = 10) -> plain.Problem {
   size = if rng.chance(0.2) { 70 } else { rng.between(0, 9) }
   groups = List.filled_by(size, _ => Group { moves: rng.between(1, 5), floor: F64(rng.below(3)) })
-  candidates = List.filled_by(rng.below(10), _ => {
+  candidates = List.filled_by(rng.below(most_candidates), _ => {
     var covers = BitSet.new(), cost = F64(rng.below(8))
     for group in 0..size {
       if rng.chance(0.35) {
@@ -13,13 +15,24 @@ fn random_problem(edit rng: Rng) -> Problem {
       }
     }
 
-    Candidate { covers, cost }
+    plain.Candidate { covers, cost }
   })
 
-  Problem { groups, candidates, max_chosen: rng.between(1, 4) }
+  plain.Problem { groups, candidates, max_chosen: rng.between(1, 4) }
 }
 
-fn every_cover(problem: Problem) -> List<Cover> {
+fn fast(problem: plain.Problem) -> Problem {
+  var built = Problem.new(problem.groups, problem.max_chosen)
+  for candidate in problem.candidates {
+    var words = copy candidate.covers.key()
+    words.grow_to(built.width, 0)
+    built.add(words, candidate.cost)
+  }
+
+  built
+}
+
+fn every_cover(problem: plain.Problem) -> List<Cover> {
   var covers = List<Cover>()
   for subset in 0..(1 << problem.candidates.size) {
     var chosen = List<Int>(), cost = 0.0, errors = 0
@@ -45,7 +58,7 @@ test "no cover has fewer errors" (seed: u64) {
   var rng = random.new(seed)
   problem = random_problem(edit rng)
   covers = every_cover(problem)
-  found = problem.fewest_errors()
+  found = fewest_errors(fast(problem))
   expect covers.has(found)
   expect covers.all(cover => cover.errors >= found.errors)
 }
@@ -55,7 +68,7 @@ test "no cover has a lower total" (seed: u64) {
   problem = random_problem(edit rng)
   covers = every_cover(problem)
   for price in [1.0, 3.0, 1000.0] {
-    found = problem.cheapest(price, covers[rng.below(covers.size)], 1_000_000)
+    found = cheapest(fast(problem), price, covers[rng.below(covers.size)], 1_000_000)
     expect covers.has(found.cover) and not found.is_cut_short
     expect covers.all(cover => cover.total(price) >= found.cover.total(price))
   }
@@ -66,7 +79,23 @@ test "a search that's cut short says so, and is no worse than its start" (seed: 
   problem = random_problem(edit rng)
   covers = every_cover(problem)
   start = covers[rng.below(covers.size)]
-  found = problem.cheapest(3.0, start, rng.below(20))
+  found = cheapest(fast(problem), 3.0, start, rng.below(20))
   expect covers.has(found.cover) and found.cover.total(3.0) <= start.total(3.0)
   expect found.is_cut_short or covers.all(cover => cover.total(3.0) >= found.cover.total(3.0))
+}
+
+test "it finds what the plain version does, and is cut short when that is" (seed: u64) {
+  set_time_limit(120s)
+  var rng = random.new(seed)
+  var problem = random_problem(edit rng, 120)
+  if rng.chance(0.7) {
+    for edit candidate in problem.candidates { candidate.cost += F64(rng.below(4)) * 0.1 }
+  }
+
+  start = problem.cover_of([])
+  expect fewest_errors(fast(problem)) == problem.fewest_errors()
+  price = [1.0, 4.0, 16.0][rng.below(3)]
+  for effort in [rng.below(100), rng.below(1000), rng.below(10_000)] {
+    expect cheapest(fast(problem), price, start, effort) == problem.cheapest(price, start, effort)
+  }
 }

@@ -1,0 +1,289 @@
+// Finds the cheapest cover by branch and bound.
+//
+// Which covers it tries, and so whether it's cut short, is part of the report. So it takes just the
+// steps of the plain version in plain_cover.tests, and adds up the same floats in the same order.
+import parallel
+import ./cover { Cover, Group, Problem, each_shared, overlaps, remove_all, with_margin }
+
+// Returns a cover with as few errors as any can have, whatever it costs. This search is always
+// carried to its end, so it decides whether the records can be explained.
+pub simd fn fewest_errors(problem: Problem) -> Cover {
+  // A candidate is no use here if another covers all that it does.
+  var by_size = List.filled_by(problem.reaches.size, reach => reach)
+  by_size.sort_by_int(reach => -problem.set(reach).sum(word => word.count_ones()))
+  var widest = List<Int>(), beyond = List<List<u64>>()
+  for reach in by_size {
+    covers = problem.set(reach)
+    if beyond.all(outside => overlaps(covers, outside)) {
+      widest.push(reach)
+      beyond.push(covers.map(word => ~word))
+    }
+  }
+
+  groups = problem.groups.map(group => Group { moves: group.moves, floor: 0.0 })
+  var free = Problem.new(groups, problem.max_chosen)
+  for reach in widest { free.add(problem.set(reach), 0.0) }
+  found = cheapest(free, 1.0, free.cover_of([]), Int.max_value()).cover
+  problem.cover_of(found.chosen.map(index => problem.reaches[widest[index]].cheapest))
+}
+
+// If the search wasn't cut short, no cover has a lower total.
+pub data Found { cover: Cover, is_cut_short: Bool }
+
+// Looks for the cover with the lowest total, and returns `start` unless it finds a better one. It
+// stops after weighing about `effort` candidates.
+pub simd fn cheapest(problem: Problem, error_price: F64, start: Cover, effort: Int) -> Found {
+  terms = Terms { problem, stakes: stakes_of(problem, error_price), error_price }
+  var search = Search { best: problem.polish(start, error_price, Int.max_value()), effort }
+  root = Node {
+    chosen: [],
+    open: problem.left_open([]),
+    total: terms.stakes.sum(stake => stake.penalty),
+    bound: terms.stakes.sum(stake => stake.floor),
+  }
+
+  search.explore_root(terms, root)
+  Found {
+    cover: problem.polish(search.best, error_price, Int.max_value()),
+    is_cut_short: search.effort < 0,
+  }
+}
+
+// A group costs its penalty if it's left open, and at least its floor whatever is done with it.
+data Stake { penalty: F64, floor: F64 }
+
+// Raises each floor in turn, as far as the candidates' costs leave room for. This is dual ascent.
+simd fn stakes_of(problem: Problem, error_price: F64) -> List<Stake> {
+  var stakes = problem.groups.map(group => {
+    penalty = F64(group.moves) * error_price
+    Stake { penalty, floor: min(group.floor, penalty) }
+  })
+
+  // Each group has a column, with a bit for each reach that covers it.
+  height = problem.reaches.size.ceil_div(64)
+  var columns = List.filled(stakes.size * height, u64(0))
+  var room = List.filled_by(problem.reaches.size, reach => {
+    var floors = 0.0
+    each_shared(problem.set(reach), problem.set(reach), group => {
+      floors += stakes[group].floor
+      columns[group * height + reach / 64] |= u64(1) << (reach % 64)
+    })
+
+    problem.candidates[problem.reaches[reach].cheapest].cost - floors
+  })
+
+  for group in reverse 0..stakes.size {
+    column = columns.chunk(group, height)
+    var rise = stakes[group].penalty - stakes[group].floor
+    each_shared(column, column, reach => { rise = min(rise, room[reach]) })
+    if rise == 0.0 { continue }
+    stakes[group].floor += rise
+    each_shared(column, column, reach => { room[reach] -= rise })
+  }
+
+  stakes
+}
+
+// What stays the same throughout a search.
+data Terms { problem: read Problem, stakes: List<Stake>, error_price: F64 }
+
+// Adds up the stakes of the groups that are in both sets.
+inline fn Terms.at_stake(self, covers: [u64], open: [u64]) -> Stake {
+  var penalty = 0.0, floor = 0.0
+  each_shared(covers, open, group => {
+    penalty += @stakes[group].penalty
+    floor += @stakes[group].floor
+  })
+
+  Stake { penalty, floor }
+}
+
+// `total` is that of stopping here, and no cover that goes on from here is below `bound`.
+data Node { chosen: List<Int>, open: List<u64>, total: F64, bound: F64 }
+
+// What choosing a reach's cheapest candidate would take off a node's total, and add to its bound.
+// Steps that waste least for their gain have the lowest rank, and come first.
+data Step { reach: Int, gain: F64, waste: F64, rank: F64 }
+
+inline fn Terms.step(self, reach: Int, open: [u64]) -> Step {
+  cost = @problem.candidates[@problem.reaches[reach].cheapest].cost
+  saved = @at_stake(@problem.set(reach), open)
+  (gain, waste) = (saved.penalty - cost, cost - saved.floor)
+  Step { reach, gain, waste, rank: (waste + 1.0) / gain }
+}
+
+// A candidate's gain only falls as others are chosen, and its waste only rises, so one that isn't
+// useful at a node is no use further down.
+inline fn Step.is_useful(self, node: Node, to_beat: F64) -> Bool {
+  @gain > 0.0 and node.bound + @waste < to_beat
+}
+
+data Search { best: Cover, effort: Int }
+
+inline fn Search.to_beat(self, terms: Terms) -> F64 { @best.total(terms.error_price) }
+
+// Takes the node's own cover if it's the best yet, and returns how many more it may choose.
+inline fn Search.arrive(edit self, terms: Terms, node: Node) -> Int {
+  if node.total < @to_beat(terms) {
+    cover = terms.problem.cover_of(node.chosen)
+    if cover.total(terms.error_price) < @to_beat(terms) { @best = cover }
+  }
+
+  terms.problem.max_chosen - node.chosen.size
+}
+
+// So many of the root's branches are tried at once, each with this much effort at most.
+const wave_size = 32
+const trial_effort = 50_000
+
+// A branch that's tried ahead of its turn only counts if those before it left the best cover alone,
+// and left it enough effort.
+simd fn Search.explore_root(edit self, terms: Terms, root: Node) {
+  slots = @arrive(terms, root)
+  if slots == 0 { return }
+  @effort -= terms.problem.reaches.size
+  var steps = List<Step>()
+  for reach in 0..terms.problem.reaches.size {
+    step = terms.step(reach, root.open)
+    if step.is_useful(root, @to_beat(terms)) { steps.push(step) }
+  }
+
+  steps.sort_by(step => step.rank)
+  bounds = terms.suffix_bounds(root, steps, slots)
+  var at = 0
+  while at < steps.size and @effort >= 0 and bounds[at] < @to_beat(terms) {
+    (first, before) = (at, Search { best: copy @best, effort: min(@effort, trial_effort) })
+    promising = bounds[first..].first_items(wave_size).count(bound => bound < @to_beat(terms))
+    trials = parallel.filled_by(promising, k => {
+      var trial = copy before
+      trial.branch(terms, root, steps[first + k..])
+      trial
+    })
+
+    for trial in trials {
+      if @effort < 0 or @best != before.best or bounds[at] >= @to_beat(terms) { break }
+      spent = before.effort - trial.effort
+      if trial.effort >= 0 and spent <= @effort {
+        (@best, @effort) = (trial.best, @effort - spent)
+      } else {
+        @branch(terms, root, steps[at..])
+      }
+
+      at += 1
+    }
+  }
+}
+
+// Tries the covers that add the first of these steps to the parent's, and then some of the others.
+simd fn Search.branch(edit self, terms: Terms, parent: Node, choices: [Step]) {
+  (taken, live) = (choices[0], choices[1..])
+  if not (parent.bound + taken.waste < @to_beat(terms)) { return }
+  covers = terms.problem.set(taken.reach)
+  var open = copy parent.open
+  remove_all(edit open, covers)
+  node = Node {
+    chosen: copy parent.chosen + [terms.problem.reaches[taken.reach].cheapest],
+    open,
+    total: parent.total - taken.gain,
+    bound: parent.bound + taken.waste,
+  }
+
+  slots = @arrive(terms, node)
+  if slots == 0 { return }
+  @effort -= live.size
+  to_beat = @to_beat(terms)
+  if slots == 1 {
+    is_enough = live.any(step => {
+      node.total - step.gain < to_beat
+        and node.total - terms.step(step.reach, node.open).gain < to_beat
+    })
+
+    if not is_enough { return }
+  }
+
+  closed = List.filled_by(covers.size, at => covers[at] & parent.open[at])
+  steps = terms.useful_steps(node, closed, live, to_beat)
+  bounds = terms.suffix_bounds(node, steps, slots)
+  for at in 0..steps.size {
+    if @effort < 0 or not (bounds[at] < @to_beat(terms)) { return }
+    @branch(terms, node, steps[at..])
+  }
+}
+
+// Brings the parent's steps up to date, now that some more groups are closed. Those that cover none
+// of them are unchanged, and still in order.
+inline fn Terms.useful_steps(
+  self,
+  node: Node,
+  closed: [u64],
+  live: [Step],
+  to_beat: F64,
+) -> List<Step> {
+  var same = List<(Int, Step)>(), changed = List<(Int, Step)>()
+  same.reserve(live.size)
+  room = with_margin(to_beat) - node.bound
+  for at, step in live {
+    covers = @problem.set(step.reach)
+    if not overlaps(covers, closed) {
+      if step.is_useful(node, to_beat) { same.push((at, step)) }
+    } else if @may_stay_useful(step, covers[0] & closed[0], room) {
+      fresh = @step(step.reach, node.open)
+      if fresh.is_useful(node, to_beat) { changed.push((at, fresh)) }
+    }
+  }
+
+  changed.sort_by(((_, step)) => step.rank)
+  var steps = List<Step>(), next = 0
+  steps.reserve(same.size + changed.size)
+  for (at, step) in same {
+    while changed.get(next) is some((other_at, other))
+        and (other.rank, other_at) < (step.rank, at) {
+      steps.push(other)
+      next += 1
+    }
+
+    steps.push(step)
+  }
+
+  for (_, step) in changed[next..] { steps.push(step) }
+  steps
+}
+
+// Most steps that change lose so much by the commonest groups alone that they needn't be weighed.
+inline fn Terms.may_stay_useful(self, step: Step, take lost: u64, room: F64) -> Bool {
+  var gain = with_margin(step.gain), waste = step.waste
+  while lost != 0 {
+    stake = @stakes[lost.trailing_zeros()]
+    gain -= stake.penalty
+    waste += stake.floor
+    if (gain < 0.0) | (waste > room) { return false }
+    lost &= lost - 1
+  }
+
+  true
+}
+
+// For each position, returns a bound on the covers that only use the steps from there on. They
+// can't gain more than their best few do, and they pay in full for groups that none of them covers.
+inline fn Terms.suffix_bounds(self, node: Node, steps: [Step], slots: Int) -> List<F64> {
+  var bounds = List.filled(steps.size, 0.0), best_gains = List<F64>()
+  var unreached = copy node.open, bound = node.total, by_gains = node.total
+  for at, step in reverse steps {
+    covers = @problem.set(step.reach)
+    if overlaps(covers, unreached) {
+      reached = @at_stake(covers, unreached)
+      remove_all(edit unreached, covers)
+      bound -= reached.penalty - reached.floor
+    }
+
+    if best_gains.size < slots or step.gain > best_gains[slots - 1] {
+      best_gains.insert(best_gains.partition_point(gain => gain >= step.gain), step.gain)
+      best_gains.truncate(slots)
+      by_gains = node.total - best_gains.sum()
+    }
+
+    bounds[at] = max(bound, by_gains)
+  }
+
+  bounds
+}
