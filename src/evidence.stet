@@ -6,13 +6,13 @@
 // sign that a move was avoided.
 import parallel
 import ./board { Kind, Move, kind_count }
+import ./chances { Chances, Chart }
 import ./ledger { Ledger, Tables }
-import ./movement { Stride }
-import ./position { Position, kind_of, side_bits }
+import ./position { Position, kind_of }
 import ./records { Place, Records, Stretch }
 import ./repeats
 import ./sample
-import ./sieve { Profile, Sieve, hopeless }
+import ./sieve { Profile }
 import ./tape
 
 // How many of a piece's turns are searched for its chances.
@@ -33,19 +33,15 @@ pub data Evidence {
   ledgers: List<Ledger>,
 }
 
-// A position in which a piece was about to be moved.
-data Turn { position: Position, mover: u8 }
-
 type Collector {
   kind: Kind,
   played: Map<Profile, Int> = Map(),
   distinct: Map<Profile, Int> = Map(),
-  turns: Int = 0,
-  sample: List<Turn> = [],
 }
 
 pub fn gather(records: Records) -> Evidence {
   tables = Tables.new(records.shape)
+  chart = Chart.new(records.shape, tables.sieve)
   ledgers = repeats.marked_ledgers(records, tables)
   var collectors = List.filled_by(kind_count, kind => Collector { kind: u8(kind) })
   var hopeless_moves = 0
@@ -59,16 +55,19 @@ pub fn gather(records: Records) -> Evidence {
     }
   }
 
-  for at, words in sample.pick(ledgers, sample_size) {
-    each_turn(records, ledgers[at].stretch, words, (position, mover) => {
-      collectors[kind_of(mover)].sample.push(Turn { position, mover })
+  picked = sample.pick(ledgers, sample_size)
+  sampled = parallel.filled_by(ledgers.size, at => {
+    var by_kind = List.filled(kind_count, Chances.new())
+    each_turn(records, ledgers[at].stretch, picked[at], (position, mover) => {
+      by_kind[kind_of(mover)].add_turn(chart, position, mover)
     })
-  }
+
+    by_kind
+  })
 
   collectors.retain(collector => not collector.played.is_empty())
-  strides = sieve.strides(records.shape)
   Evidence {
-    pieces: parallel.map(collectors, collector => collector.finish(tables.sieve, strides)),
+    pieces: parallel.map(collectors, collector => collector.finish(chart, sampled)),
     hopeless_moves,
     ledgers,
   }
@@ -76,7 +75,6 @@ pub fn gather(records: Records) -> Evidence {
 
 fn Collector.add(edit self, profile: Profile, moves: Int, repeated: Int) {
   @played.get_or_insert(profile, 0) += moves
-  @turns += moves - repeated
   if moves > repeated { @distinct.get_or_insert(profile, 0) += moves - repeated }
 }
 
@@ -101,43 +99,22 @@ inline fn each_turn(records: Records, stretch: Stretch, words: [Size], visit: fn
   })
 }
 
-fn Collector.finish(self, sifter: Sieve, strides: [Stride]) -> PieceEvidence {
+fn Collector.finish(self, chart: Chart, sampled: [List<Chances>]) -> PieceEvidence {
+  turns = @distinct.values().sum()
+  in_sample = min(turns, sample_size)
   var chances = Map<Profile, Int>()
-  for turn in @sample { turn.count_chances(sifter, strides, edit chances) }
-  for _, edit count in chances { count = count * @turns / @sample.size }
+  for by_kind in sampled { by_kind[@kind].add_to(chart, edit chances) }
+  for _, edit count in chances { count = count * turns / in_sample }
 
   // The sample can miss a rare kind of move. It was played, so its chances weren't really 0, and a
   // rule that's made up to fit it shouldn't come free.
-  for profile, _ in @played {
-    chances.get_or_insert(profile, 0) += @turns / @sample.size - 1
-  }
+  for profile, _ in @played { chances.get_or_insert(profile, 0) += turns / in_sample - 1 }
 
   PieceEvidence {
     kind: @kind,
     played: tallies(@played),
     distinct: tallies(@distinct),
     chances: tallies(chances),
-  }
-}
-
-// Counts the moves that any rule would permit to any of the side's pieces of this kind. A capture
-// of several pieces is left out, since each of its victims is counted alone.
-fn Turn.count_chances(self, sifter: Sieve, strides: [Stride], edit chances: Map<Profile, Int>) {
-  shape = @position.shape
-  for from in shape.squares() {
-    if @position.at(from) != @mover { continue }
-    for stride in strides {
-      to = shape.offset(from, stride.files, stride.ranks) else continue
-      profile = sifter.profile(@position, Move { from, to })
-      if profile == hopeless { continue }
-      chances.increment(profile)
-      if @position.at(to) != 0 { continue }
-      movement.each_exposed_square(shape, from, to, victim => {
-        if @position.at(victim) & side_bits & ~@mover == 0 { return }
-        capture = sifter.profile(@position, Move { from, to, taken: [victim] })
-        if capture != hopeless { chances.increment(capture) }
-      })
-    }
   }
 }
 

@@ -1,7 +1,4 @@
-import random
-import ./board { Board, Piece, Shape }
-import ./catalog { Rule, all_rules }
-import ./helpers { random_board, records_of, rule_of }
+import ./helpers { records_of, rule_of }
 
 // Counts the moves that a rule permits, given its own profile.
 fn count_permitted(tallies: [Tally], rule: Profile) -> Int {
@@ -48,31 +45,4 @@ test "long records are sampled from end to end" {
   expect count(piece.played, "steps sideways, never capturing") == 4 * sample_size
   per_turn = F64(count(piece.chances, "slides sideways, never capturing")) / F64(4 * sample_size)
   expect 1.9 < per_turn < 2.1
-}
-
-// Tries every move that takes one piece at most.
-fn plain_chances(position: Board, mover: Piece, rule: Rule) -> Int {
-  squares = position.shape.squares()
-  var total = 0
-  for from in squares.filter(square => position.at(square) == mover) {
-    for to in squares {
-      total += Int(rule.permits(position, Move { from, to }))
-      total += squares.count(victim => rule.permits(position, Move { from, to, taken: [victim] }))
-    }
-  }
-
-  total
-}
-
-test "a turn's chances are the moves that each rule permits" (seed: u32, side: board.Side) {
-  var rng = random.new(seed)
-  shape = Shape { width: rng.between(1, 6), height: rng.between(1, 6) }
-  (plain, mover) = (random_board(edit rng, shape), Piece { kind: 0, side })
-  turn = Turn { position: Position.of(plain), mover: position.cell_of(mover) }
-  var chances = Map<Profile, Int>()
-  turn.count_chances(Sieve.new(shape), sieve.strides(shape), edit chances)
-  for rule in rng.sample(all_rules, 40) {
-    expect count_permitted(tallies(chances), Profile.of_rule(rule))
-      == plain_chances(plain, mover, rule)
-  }
 }

@@ -105,14 +105,14 @@ inline fn gaits(stride: Stride, path: Path) -> u64 {
   gait_bit(:leap) | (if path == :clear { gait_bit(:lame_leap) } else { 0 })
 }
 
-const quiet_captures = bits_where(Capture.all, capture_bit, capture => capture.may_just_move)
+pub const quiet_captures = bits_where(Capture.all, capture_bit, capture => capture.may_just_move)
 const landing_captures = captures_by(:landing)
 const hopping_captures = captures_by(:hopping)
 const flanking_captures = captures_by(:flanking)
 const approach_captures = captures_by(:approach)
 const withdrawal_captures = captures_by(:withdrawal)
 
-fn captures_by(style: Style) -> u64 {
+pub fn captures_by(style: Style) -> u64 {
   bits_where(Capture.all, capture_bit, capture => capture.style == style)
 }
 
