@@ -47,25 +47,29 @@ pub fn Scene.stage(self, shape: Shape, mover: Kind, bystander: Kind) -> Trial {
 }
 
 // Returns one scene for each profile that it finds, with the emptiest first.
-pub fn scenes(shape: Shape) -> List<Scene> {
+pub fn scenes(shape: Shape) -> List<(Profile, Scene)> {
   sifter = Sieve.new(shape)
-  var emptiest = Map<Profile, Scene>()
+  var emptiest = Map<Profile, Scene>(), position = Position { shape }
+  var scene = Scene { move: Move.blank(), others: [] }
   for move in distinct_moves(shape, sifter) {
-    for scene in scenes_of(shape, move) {
-      profile = scene.profile(shape, sifter)
-      if emptiest.get(profile) is some(kept) and kept.others.size <= scene.others.size { continue }
-      if profile != hopeless { emptiest[profile] = scene }
-    }
+    each_scene(shape, move, edit scene, staged => {
+      profile = staged.profile(edit position, sifter)
+      if emptiest.get(profile) is some(kept) and kept.others.size <= staged.others.size { return }
+      if profile != hopeless { emptiest[profile] = staged }
+    })
   }
 
-  emptiest.values().sorted_by(scene => scene.others.size)
+  emptiest.map((profile, kept) => (profile, copy kept)).sorted_by(((_, kept)) => kept.others.size)
 }
 
-fn Scene.profile(self, shape: Shape, sifter: Sieve) -> Profile {
-  var position = Position { shape }
+// The position has to be empty, and is left so.
+fn Scene.profile(self, edit position: Position, sifter: Sieve) -> Profile {
   position.put(@move.from, side_bit(:south))
   for (square, side) in @others { position.put(square, side_bit(side)) }
-  sifter.profile(position, @move)
+  profile = sifter.profile(position, @move)
+  position.put(@move.from, 0)
+  for (square, _) in @others { position.put(square, 0) }
+  profile
 }
 
 // Two moves are alike if they have the same profile on an empty board, and the same room around
@@ -73,7 +77,7 @@ fn Scene.profile(self, shape: Shape, sifter: Sieve) -> Profile {
 fn distinct_moves(shape: Shape, sifter: Sieve) -> List<Move> {
   strides = sieve.strides(shape).sorted_by(stride => stride.distance())
   middle = Square { file: u8((shape.width - 1) / 2), rank: u8((shape.height - 1) / 2) }
-  var seen = Set<(Profile, [Bool; 6])>(), moves = List<Move>()
+  var seen = Set<u64>(), moves = List<Move>()
   for from in shape.squares().sorted_by(square => Stride.between(middle, square).distance()) {
     for stride in strides {
       to = shape.offset(from, stride.files, stride.ranks) else continue
@@ -86,8 +90,9 @@ fn distinct_moves(shape: Shape, sifter: Sieve) -> List<Move> {
         to.rank + 2 < shape.height,
       ]
 
-      move = Move { from, to }
-      if seen.add((Scene { move, others: [] }.profile(shape, sifter), room)) { moves.push(move) }
+      var likeness = sifter.travel(:south, from, to, :clear)
+      for has_room in room { likeness = likeness << 1 | u64(has_room) }
+      if seen.add(likeness) { moves.push(Move { from, to }) }
     }
   }
 
@@ -95,31 +100,37 @@ fn distinct_moves(shape: Shape, sifter: Sieve) -> List<Move> {
 }
 
 // Combines each way to obstruct a move with each way to capture by it. Some of them are nonsense.
-fn scenes_of(shape: Shape, move: Move) -> List<Scene> {
-  var found = List<Scene>()
+// `scene` is only scratch space.
+inline fn each_scene(shape: Shape, move: Move, edit scene: Scene, visit: fn(Scene)) {
+  (scene.move.from, scene.move.to) = (move.from, move.to)
   for blockers in obstructions(shape, move) {
-    others = blockers.map(square => (square, Side.south))
-    found.push(Scene { move, others })
-    found.push(Scene {
-      move: Move { ..move, is_marked_capture: true },
-      others: copy others + [(move.to, :north)],
-    })
+    scene.move.taken.clear()
+    scene.others.clear()
+    for square in blockers { scene.others.push((square, :south)) }
+    visit(scene)
 
+    scene.move.is_marked_capture = true
+    scene.others.push((move.to, :north))
+    visit(scene)
+
+    scene.move.is_marked_capture = false
     movement.each_exposed_square(shape, move.from, move.to, victim => {
-      capture = Scene {
-        move: Move { ..move, taken: [victim] },
-        others: others.filter(other => other.0 != victim) + [(victim, :north)],
+      scene.move.taken.clear()
+      scene.move.taken.push(victim)
+      scene.others.clear()
+      for square in blockers {
+        if square != victim { scene.others.push((square, :south)) }
       }
 
-      found.push(capture)
+      scene.others.push((victim, :north))
+      visit(scene)
       if Stride.between(move.to, victim).along(shape, victim, 1) is some(partner)
           and partner != move.from {
-        found.push(Scene { ..capture, others: copy capture.others + [(partner, :south)] })
+        scene.others.push((partner, :south))
+        visit(scene)
       }
     })
   }
-
-  found
 }
 
 // Returns a set of squares for each kind of path that the move can have.

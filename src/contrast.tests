@@ -2,7 +2,9 @@ import random
 import ./catalog { all_rules }
 import ./helpers { random_board, random_move, rule_of }
 
-fn trials_on(shape: Shape) -> List<Trial> { scenes(shape).map(scene => scene.stage(shape, 0, 1)) }
+fn trials_on(shape: Shape) -> List<Trial> {
+  scenes(shape).map(((_, scene)) => scene.stage(shape, 0, 1))
+}
 
 // Shows how two readings of A differ on a 5 by 5 board. Each has its rules joined by " + ".
 fn difference(first: Str, second: Str) -> Text? {
@@ -46,7 +48,12 @@ test "if any position distinguishes two readings, one is found" (seed: u64) {
   var rng = random.new(seed)
   shape = Shape { width: rng.between(1, 7), height: rng.between(1, 7) }
   sifter = Sieve.new(shape)
-  staged = scenes(shape).map(scene => scene.profile(shape, sifter))
+  staged = scenes(shape).map(((_, scene)) => {
+    trial = scene.stage(shape, 0, 1)
+    sifter.profile(Position.of(trial.position), trial.move)
+  })
+
+  expect staged == scenes(shape).map(((profile, _)) => profile)
   for _ in 0..30 {
     position = random_board(edit rng, shape)
     move = random_move(edit rng, position)

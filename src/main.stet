@@ -5,7 +5,9 @@
 // can't be read, and 3 if output was lost.
 import cli
 import io
+import parallel
 import system
+import ./contrast
 import ./infer { Allowance }
 import ./load
 import ./misses
@@ -70,11 +72,13 @@ fn read_rules(file: cli.File) -> RuleSet {
 
 fn infer_rules(played: Records, options: Infer) -> Answer {
   allowance = Allowance { errors: options.errors, rules_per_piece: options.rules }
-  found = infer.propose(played, allowance)
-  Answer {
-    text: report.proposal(played, found, rivals.find(played, found, options.rivals), allowance),
-    is_fit: found.is_fit,
-  }
+  (found, scenes) = parallel.both_complete(
+    () => infer.propose(played, allowance),
+    () => if options.rivals == 0 { [] } else { contrast.scenes(played.shape) },
+  )
+
+  closest = rivals.find(played, found, scenes, options.rivals)
+  Answer { text: report.proposal(played, found, closest, allowance), is_fit: found.is_fit }
 }
 
 fn check(rules: RuleSet, played: Records, options: Check) -> Answer {

@@ -2,12 +2,13 @@
 import parallel
 import ./board { Board, Kind }
 import ./catalog { Rule }
-import ./contrast { Trial, distinguish }
+import ./contrast { Scene, Trial, distinguish }
 import ./infer { Finding, Proposal }
 import ./ledger { Entry, Verdict }
 import ./readings { error_price }
 import ./records { Records }
 import ./rule_set { any_permits }
+import ./sieve { Profile }
 
 pub type Rival {
   pub readonly kind: Kind,
@@ -25,15 +26,24 @@ pub type Rival {
   claim any_permits(@likeliest, @trial.position, @trial.move) != @permits_trial
 
 // Returns up to `count` rivals for each piece. Any one of them could take its piece's place in the
-// proposal, and keep within the limit on errors.
-pub fn find(records: Records, proposal: Proposal, count: Int) -> List<Rival> {
+// proposal, and keep within the limit on errors. `scenes` has to be those of the records' shape.
+pub fn find(
+  records: Records,
+  proposal: Proposal,
+  scenes: [(Profile, Scene)],
+  count: Int,
+) -> List<Rival> {
   if count == 0 { return [] }
-  scenes = contrast.scenes(records.shape)
+  bystander = commonest_kind(records.volumes[0].start)
   by_piece = parallel.map(proposal.findings, finding => {
     kind = finding.dossier.kind
-    bystander = commonest_kind(records.volumes[0].start) else kind
-    trials = scenes.map(scene => scene.stage(records.shape, kind, bystander))
-    closest(finding, trials, proposal.spare_errors, count)
+    closest(
+      finding,
+      scenes,
+      proposal.spare_errors,
+      count,
+      scene => scene.stage(records.shape, kind, bystander else kind),
+    )
   })
 
   var rivals = by_piece.flatten()
@@ -56,17 +66,25 @@ fn Rival.disputes(self, verdict: Verdict) -> Bool {
 pub fn Rival.explains(self, verdict: Verdict) -> Bool { verdict.profile.has_any(@rules) }
 
 // A reading is passed over if it permits just the same moves as a likelier one.
-fn closest(finding: Finding, trials: [Trial], spare_errors: Int, count: Int) -> List<Rival> {
+inline fn closest(
+  finding: Finding,
+  scenes: [(Profile, Scene)],
+  spare_errors: Int,
+  count: Int,
+  stage: fn(Scene) -> Trial,
+) -> List<Rival> {
   dossier = finding.dossier
   likeliest = dossier.rules_of(finding.reading)
-  var rivals = List<Rival>(), behaviors = Set<List<Bool>>()
+  profiles = scenes.map(((profile, _)) => profile)
+  usual = behavior(likeliest, profiles)
+  var rivals = List<Rival>(), behaviors = Set.of([usual])
   dossier.each_alternative(finding.reading, finding.reading.errors + spare_errors, reading => {
     rules = dossier.rules_of(reading)
-    trial = distinguish(trials, likeliest, rules) else return true
-    if not behaviors.add(trials.map(other => any_permits(rules, other.position, other.move))) {
-      return true
-    }
-
+    unusual = behavior(rules, profiles)
+    if not behaviors.add(unusual) { return true }
+    (_, scene) = scenes[usual.common_prefix(unusual).size]
+    trial =
+      distinguish([stage(scene)], likeliest, rules) else panic("the sieve and the rules disagree")
     rivals.push(Rival {
       kind: dossier.kind,
       likeliest,
@@ -80,6 +98,17 @@ fn closest(finding: Finding, trials: [Trial], spare_errors: Int, count: Int) -> 
   })
 
   rivals
+}
+
+// Has a 1 for each profile that the rules permit, and a 0 for each of the others.
+simd fn behavior(rules: [Rule], profiles: [Profile]) -> List<u8> {
+  var permitted = List.filled(profiles.size, u8(0))
+  for rule in rules {
+    own = Profile.of_rule(rule)
+    for at, profile in profiles { permitted[at] |= u8(profile.includes(own)) }
+  }
+
+  permitted
 }
 
 // A diagram's other pieces could be of any kind. The commonest looks most natural.

@@ -1,5 +1,6 @@
 import random
 import ./audit
+import ./contrast
 import ./helpers { random_records, records_of, rule_of }
 import ./infer { Allowance, propose }
 
@@ -9,7 +10,7 @@ test "each rival fits the records, and differs from the likeliest on its trial" 
   played = random_records(edit rng)
   allowance = Allowance { errors: rng.between(0, 12), rules_per_piece: rng.between(1, 4) }
   proposal = propose(played, allowance)
-  for rival in find(played, proposal, 3) {
+  for rival in find(played, proposal, contrast.scenes(played.shape), 3) {
     var rules = copy proposal.rules
     rules.by_kind[rival.kind] = rival.rules
     misses = audit.misses(rules, played.games())
@@ -38,5 +39,6 @@ test "where a copying error misleads it, the true rule is a close rival" {
   played = records_of(draughts)
   proposal = propose(played, Allowance { errors: 20, rules_per_piece: 4 })
   true_rule = rule_of("steps diagonally, never capturing")
-  expect find(played, proposal, 5).any(rival => rival.rules.has(true_rule))
+  expect find(played, proposal, contrast.scenes(played.shape), 5)
+    .any(rival => rival.rules.has(true_rule))
 }
