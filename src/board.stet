@@ -51,7 +51,17 @@ pub fn Piece.letter(self) -> Char {
   if @side == :south { letter(@kind) } else { letter(@kind).lower_ascii() }
 }
 
-pub fn Square.name(self) -> Text { "{Char('a' + @file)}{@rank + 1}" }
+pub fn Square.name(self) -> Text {
+  var text = ""
+  @add_name(edit text)
+  text
+}
+
+inline fn Square.add_name(self, edit text: Text) {
+  text.push('a' + @file)
+  if @rank >= 9 { text.push('0' + (@rank + 1) / 10) }
+  text.push('0' + (@rank + 1) % 10)
+}
 
 // Returns a move for others to be read into, which saves an allocation for each.
 pub fn Move.blank() -> Move {
@@ -60,10 +70,21 @@ pub fn Move.blank() -> Move {
 }
 
 pub fn Move.notation(self) -> Text {
-  var text = @from.name() + (if @is_marked_capture { "x" } else { "-" }) + @to.name()
-  for square in @taken { text.add("x{square.name()}") }
-  if @promotion is some(kind) { text.add("={letter(kind)}") }
+  var text = ""
+  @add_notation(edit text)
   text
+}
+
+pub fn Move.add_notation(self, edit text: Text) {
+  @from.add_name(edit text)
+  text.push(if @is_marked_capture { 'x' } else { '-' })
+  @to.add_name(edit text)
+  for square in @taken {
+    text.push('x')
+    square.add_name(edit text)
+  }
+
+  if @promotion is some(kind) { text.add("={letter(kind)}") }
 }
 
 pub fn Shape.has(self, square: Square) -> Bool { square.file < @width and square.rank < @height }

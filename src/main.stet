@@ -44,7 +44,7 @@ Infer is cli.Cli {
 
 Check is cli.Cli { errors as "-e --errors N" }
 
-data Answer { text: Text, is_fit: Bool }
+data Answer { pieces: List<Text>, is_fit: Bool }
 data BadInput { message: Text }
 
 // Reads standard input if there's no file.
@@ -78,13 +78,13 @@ fn infer_rules(played: Records, options: Infer) -> Answer {
   )
 
   closest = rivals.find(played, found, scenes, options.rivals)
-  Answer { text: report.proposal(played, found, closest, allowance), is_fit: found.is_fit }
+  Answer { pieces: report.proposal(played, found, closest, allowance), is_fit: found.is_fit }
 }
 
 fn check(rules: RuleSet, played: Records, options: Check) -> Answer {
   errors = misses.check(rules, played)
   is_fit = errors.size <= options.errors
-  Answer { text: report.verdict(played, errors, is_fit), is_fit }
+  Answer { pieces: report.verdict(played, errors, is_fit), is_fit }
 }
 
 fn run(command: Command) -> Answer {
@@ -100,7 +100,7 @@ fn main() -> u8 {
     return io.report(2, "oldrules: {system.unquoted_line(bad.message)}")
   }
 
-  io.with_stdout(add => add(answer.text)) catch e {
+  io.with_stdout(add => for piece in answer.pieces { add(piece) }) catch e {
     return io.report(3, "oldrules: output was lost: {e}")
   }
 

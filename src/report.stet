@@ -1,4 +1,6 @@
-// Puts the findings into words.
+// Puts the findings into words. A report comes in pieces, so that a long list of errors can be
+// written on all cores and is never copied.
+import parallel
 import ./board { Board }
 import ./catalog { all_rules }
 import ./infer { Allowance, Finding, Proposal }
@@ -7,14 +9,18 @@ import ./records { Records }
 import ./rivals { Rival }
 import ./rule_set { rule_line }
 
-pub fn verdict(records: Records, misses: [Entry], is_accepted: Bool) -> Text {
+pub fn verdict(records: Records, misses: [Entry], is_accepted: Bool) -> List<Text> {
   var text = if is_accepted { "Accepted" } else { "Rejected" }
   text.add(": {tally(records, misses)}.\n")
-  add_errors(edit text, records, misses)
-  text
+  with_errors(text, records, misses)
 }
 
-pub fn proposal(records: Records, found: Proposal, rivals: [Rival], allowance: Allowance) -> Text {
+pub fn proposal(
+  records: Records,
+  found: Proposal,
+  rivals: [Rival],
+  allowance: Allowance,
+) -> List<Text> {
   var text = ""
   if found.is_fit {
     text.add("Likely rules for {tally(records, found.misses)}.\n")
@@ -26,9 +32,9 @@ pub fn proposal(records: Records, found: Proposal, rivals: [Rival], allowance: A
   }
 
   for finding in found.findings { add_finding(edit text, finding) }
-  add_errors(edit text, records, found.misses)
-  for rival in rivals { add_rival(edit text, records, rival) }
-  text
+  var pieces = with_errors(text, records, found.misses)
+  for rival in rivals { pieces.push(describe_rival(records, rival)) }
+  pieces
 }
 
 fn add_finding(edit text: Text, finding: Finding) {
@@ -50,7 +56,8 @@ fn add_finding(edit text: Text, finding: Finding) {
 }
 
 // Says how the rival differs from the likeliest reading, in its rules and in its errors.
-fn add_rival(edit text: Text, records: Records, rival: Rival) {
+fn describe_rival(records: Records, rival: Rival) -> Text {
+  var text = ""
   text.add(
     "\nRival for {board.letter(rival.kind)}, {rival.bits_behind.to_fixed(1)} bits less likely\n"
   )
@@ -62,19 +69,19 @@ fn add_rival(edit text: Text, records: Records, rival: Rival) {
     if not rival.likeliest.has(rule) { text.add("  adds:  {rule.description()}\n") }
   }
 
-  for entry in rival.disputed {
-    if not rival.explains(entry.verdict) {
-      text.add("  takes for an error: {cite(records, entry)}\n")
+  for (is_explained, verb) in [(false, "takes for an error"), (true, "explains")] {
+    for entry in rival.disputed {
+      if rival.explains(entry.verdict) != is_explained { continue }
+      text.add("  {verb}: ")
+      add_citation(edit text, records, entry)
+      text.add("\n")
     }
-  }
-
-  for entry in rival.disputed {
-    if rival.explains(entry.verdict) { text.add("  explains: {cite(records, entry)}\n") }
   }
 
   stance = if rival.permits_trial { "permits" } else { "forbids" }
   text.add("  Unlike the likeliest reading, it {stance} {rival.trial.move.notation()} here:\n")
   add_diagram(edit text, rival.trial.position)
+  text
 }
 
 fn add_diagram(edit text: Text, position: Board) {
@@ -93,22 +100,45 @@ fn tally(records: Records, misses: [Entry]) -> Text {
   "{moves} in {games}, with {counted(misses.size, "error")}"
 }
 
-fn add_errors(edit text: Text, records: Records, misses: [Entry]) {
-  if misses.is_empty() { return }
-  games = counted(Set.of(misses.map(miss => miss.game)).size, "game")
-  text.add("\nErrors, in {games}. One slip can spoil later moves, so start with a game's first.\n")
-  for miss in misses { text.add("  {cite(records, miss)}: {reason(miss)}\n") }
+const errors_per_piece = 1024
+
+// Returns the opening text, and then the list of errors.
+fn with_errors(take opening: Text, records: Records, misses: [Entry]) -> List<Text> {
+  if misses.is_empty() { return [opening] }
+  var game_count = 1
+  for at in 1..misses.size { game_count += Int(misses[at].game != misses[at - 1].game) }
+  games = counted(game_count, "game")
+  opening.add(
+    "\nErrors, in {games}. One slip can spoil later moves, so start with a game's first.\n"
+  )
+  var pieces: List<Text> = [opening]
+  pieces.append(
+    parallel.map(misses.chunks(errors_per_piece).list(), few => list_errors(records, few))
+  )
+  pieces
 }
 
-fn cite(records: Records, miss: Entry) -> Text {
-  line = records.line_of(miss.volume, miss.game)
-  move = records.move_at(miss.volume, miss.word)
-  "game {miss.game + 1} (line {line}), move {miss.move + 1}, {move.notation()}"
+fn list_errors(records: Records, misses: [Entry]) -> Text {
+  var text = ""
+  text.reserve(misses.size * 76)  // That's a little more than a typical line.
+  for miss in misses {
+    text.add("  ")
+    add_citation(edit text, records, miss)
+    if miss.verdict.fault is some(fault) {
+      text.add(": {fault.message}\n")
+    } else {
+      kind = miss.verdict.kind else panic("a sound move has a piece")
+      text.add(": no rule for {board.letter(kind)} permits it\n")
+    }
+  }
+
+  text
 }
 
-fn reason(miss: Entry) -> Text {
-  if miss.verdict.fault is some(fault) { return fault.message }
-  "no rule for {board.letter(miss.verdict.kind else panic("a sound move has a piece"))} permits it"
+fn add_citation(edit text: Text, records: Records, entry: Entry) {
+  line = records.line_of(entry.volume, entry.game)
+  text.add("game {entry.game + 1} (line {line}), move {entry.move + 1}, ")
+  records.move_at(entry.volume, entry.word).add_notation(edit text)
 }
 
 fn counted(count: Int, noun: Str) -> Text {
