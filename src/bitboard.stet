@@ -5,7 +5,7 @@
 // its whole path is a shift and a mask of one word.
 import ./board { Coordinate, Move, Shape, Square, max_side }
 import ./movement { Stride }
-import ./position { Position }
+import ./position { Position, nowhere }
 import ./tape { is_small, max_small_squares }
 
 // All that any gait needs to know about the squares between a move's ends. An oblique move passes
@@ -35,27 +35,36 @@ pub inline fn Bitboard.minus(self, square: Int) -> Bitboard {
   Bitboard { low: @low & ~lone_squares[square].low, high: @high & ~lone_squares[square].high }
 }
 
-// The squares that a move on a small board passes, and the last of them.
-pub data Way { passed: Bitboard = Bitboard {}, last: u8 = 0 }
+pub inline fn Bitboard.common(self, other: Bitboard) -> Bitboard {
+  Bitboard { low: @low & other.low, high: @high & other.high }
+}
+
+pub inline fn Bitboard.is_empty(self) -> Bool { @low | @high == 0 }
+
+// The last square that a move on a small board passes, and those before it. If it passes none, the
+// last is a cell that's past the end of the board.
+pub data Way { earlier: Bitboard = Bitboard {}, last: u8 = nowhere }
 
 pub fn Way.between(shape: Shape, from: Square, to: Square) -> Way {
   var way = Way {}
   each_passed_square(shape, from, to, square => {
-    way = Way { passed: way.passed.plus(shape.index(square)), last: u8(shape.index(square)) }
+    if way.last != nowhere { way.earlier = way.earlier.plus(way.last) }
+    way.last = u8(shape.index(square))
   })
 
   way
 }
 
-pub inline fn Way.is_clear(self, occupied: Bitboard) -> Bool {
-  (occupied.low & @passed.low) | (occupied.high & @passed.high) == 0
-}
+// A leap's leg is often occupied, so this takes no branch on the last square.
+pub inline fn Way.path(self, occupied: Bitboard, position: Position) -> Path {
+  blockers = @earlier.common(occupied)
+  is_last_occupied = position.cells[@last] != 0
+  if blockers.is_empty() {
+    return if is_last_occupied { :one_piece_last } else { :clear }
+  }
 
-pub inline fn Way.path(self, occupied: Bitboard) -> Path {
-  if @is_clear(occupied) { return :clear }
-  count = (occupied.low & @passed.low).count_ones() + (occupied.high & @passed.high).count_ones()
-  if count > 1 { return :crowded }
-  if @is_clear(occupied.minus(@last)) { :one_piece_last } else { :one_piece_earlier }
+  count = blockers.low.count_ones() + blockers.high.count_ones() + Int(is_last_occupied)
+  if count == 1 { :one_piece_earlier } else { :crowded }
 }
 
 inline fn each_passed_square(shape: Shape, from: Square, to: Square, visit: fn(Square)) {
@@ -99,6 +108,10 @@ pub fn Occupancy.of(position: Position) -> Occupancy {
   occupied
 }
 
+pub inline fn Occupancy.restart(edit self, start: Occupancy, shape: Shape) {
+  if is_small(shape) { @small = start.small } else { @large = start.large }
+}
+
 // Catches up with a position in which the move has just been played.
 pub inline fn Occupancy.follow(edit self, position: Position, move: Move) {
   @refresh(position, move.from)
@@ -119,12 +132,13 @@ inline fn Occupancy.refresh(edit self, position: Position, square: Square) {
 // The squares have to differ. `way` is only asked for on a small board.
 pub inline fn Occupancy.path(
   self,
-  shape: Shape,
+  position: Position,
   from: Square,
   to: Square,
   way: fn() -> Way,
 ) -> Path {
-  if is_small(shape) { way().path(@small) } else { @large.path(shape, from, to) }
+  if not is_small(position.shape) { return @large.path(position.shape, from, to) }
+  way().path(@small, position)
 }
 
 const diagonal_count = 2 * max_side - 1

@@ -13,7 +13,7 @@ test "the bitboards keep up with the board, and find the path that a walk does" 
     move = random_move(edit rng, plain)
     (from, to) = (move.from, move.to)
     if from != to {
-      expect occupied.path(shape, from, to, () => Way.between(shape, from, to))
+      expect occupied.path(position, from, to, () => Way.between(shape, from, to))
         == walk(position, from, to)
     }
 

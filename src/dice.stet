@@ -16,8 +16,9 @@ fn split_mix(step: u64) -> u64 {
   z ^ z >> 31
 }
 
-inline fn Dice.next(edit self) -> u64 {
-  number = (@b *% 5).rotate_left(7) *% 9
+inline fn Dice.peek(self) -> u64 { (@b *% 5).rotate_left(7) *% 9 }
+
+pub inline fn Dice.advance(edit self) {
   shifted = @b <<% 17
   @c ^= @a
   @d ^= @b
@@ -25,6 +26,11 @@ inline fn Dice.next(edit self) -> u64 {
   @a ^= @d
   @c ^= shifted
   @d = @d.rotate_left(45)
+}
+
+inline fn Dice.next(edit self) -> u64 {
+  number = @peek()
+  @advance()
   number
 }
 
@@ -36,6 +42,12 @@ pub inline fn Dice.below(edit self, limit: u64) -> u64 {
     if rest >= limit or rest >= (0 -% limit) % limit { return number.mul_high(limit) }
     @redraws += 1
   }
+}
+
+// If this is true, `below(limit)` would advance once and return at least `least`.
+pub inline fn Dice.is_surely_at_least(self, least: u64, limit: u64) -> Bool {
+  number = @peek()
+  number.mul_high(limit) >= least and number *% limit >= limit
 }
 
 // A step is a linear map on the state's 256 bits. So by the Cayley-Hamilton theorem, n steps are a
@@ -60,7 +72,7 @@ pub fn Dice.after(draws: Int) -> Dice {
   var sum = [u64(0); 4]
   for term in 0..256 {
     add_if(edit sum, [dice.a, dice.b, dice.c, dice.d], power[term / 64] >> (term % 64))
-    _ = dice.next()
+    dice.advance()
   }
 
   Dice { a: sum[0], b: sum[1], c: sum[2], d: sum[3] }

@@ -5,15 +5,15 @@
 // that, a turn only counts once, since a game that was copied twice or a stock opening is no fresh
 // sign that a move was avoided.
 import parallel
-import ./board { Kind, Move, kind_count }
+import ./board { Kind, kind_count }
 import ./chances { Chances, Chart }
 import ./ledger { Ledger, Tables }
 import ./position { Position, kind_of }
 import ./records { Place, Records, Stretch }
 import ./repeats
+import ./replay { Replay, chunk_words }
 import ./sample
 import ./sieve { Profile }
-import ./tape
 
 // How many of a piece's turns are searched for its chances.
 const sample_size = 2048
@@ -80,7 +80,7 @@ fn Collector.add(edit self, profile: Profile, moves: Int, repeated: Int) {
 
 // Replays the games as far as each of these words, and visits the position and the piece to move.
 inline fn each_turn(records: Records, stretch: Stretch, words: [Size], visit: fn(Position, u8)) {
-  var start = Position { shape: records.shape }, position = copy start, move = Move.blank()
+  var start = Position { shape: records.shape }, replay = Replay.new(records.shape)
   var last: Place? = none
   records.each_place(stretch, words, place => {
     volume = records.volumes[place.volume]
@@ -89,12 +89,16 @@ inline fn each_turn(records: Records, stretch: Stretch, words: [Size], visit: fn
     if last is some(earlier) and earlier.game == place.game {
       at = earlier.word
     } else {
-      position = copy start
+      replay.position.restart(start)
     }
 
-    position.replay(volume.words[at..place.word], edit move, _ => {})
-    _ = tape.read_move(volume.words, place.word, records.shape, edit move)
-    visit(position, position.mover(move))
+    while at < place.word {
+      size = min(place.word - at, chunk_words)
+      replay.load(volume.words[at..], size)
+      at += replay.play(volume.words[at..], 0, size)
+    }
+
+    visit(replay.position, replay.position.mover(records.move_at(place.volume, place.word)))
     last = place
   })
 }

@@ -2,12 +2,13 @@
 // set's errors can be listed without another replay.
 import parallel
 import ./audit { Miss }
-import ./bitboard { Occupancy, Path, Way }
+import ./bitboard { Bitboard, Occupancy, Path, Way }
 import ./board { Fault, Kind, Move, Shape }
-import ./position { Position, kind_of, shift, side_bits, turn_key }
+import ./position { Position, hash_after, kind_of, turn_key }
 import ./records { Records, Stretch, Volume }
+import ./replay { Cursor, Replay, chunk_words, prefetch_ahead }
 import ./sieve { Profile, Sieve, hopeless }
-import ./tape
+import ./tape { max_small_squares }
 
 // There's no kind if there was no piece to move. A move that has a fault is hopeless.
 pub data Verdict { kind: Kind?, profile: Profile, fault: Fault? }
@@ -70,7 +71,13 @@ pub inline fn Ledger.class_at(self, word: Int) -> Int {
 data Route { way: Way = Way {}, family: u16 = 0 }
 
 // What all of the stretches share.
-pub type Tables { shape: Shape, pub readonly sieve: Sieve, routes: List<Route>, families: Size }
+pub type Tables {
+  shape: Shape,
+  pub readonly sieve: Sieve,
+  squares: u8,
+  routes: List<Route>,
+  families: Size,
+}
 
 pub fn Tables.new(shape: Shape) -> Tables {
   sifter = Sieve.new(shape)
@@ -81,160 +88,213 @@ pub fn Tables.new(shape: Shape) -> Tables {
     for to in squares {
       south = sifter.travel(:south, from, to, :clear)
       north = sifter.travel(:north, from, to, :clear)
-      family = families.get_or_insert((south, north), u16(families.size))
+      family = families.get_or_insert((south, north), u16(2 * families.size))
       way = if south == 0 { Way {} } else { Way.between(shape, from, to) }
       routes.push(Route { way, family })
     }
   }
 
-  Tables { shape, sieve: sifter, routes, families: families.size }
+  Tables { shape, sieve: sifter, squares: u8(squares.size), routes, families: families.size }
 }
 
-inline fn Tables.route(self, from: Int, to: Int) -> read Route {
-  @routes[from * (@shape.width * @shape.height) + to]
+inline fn Tables.route(self, from: Int, to: Int) -> read Route { @routes[from * @squares + to] }
+
+// Numbers the things besides its family and its mark that a short move's verdict depends on.
+inline fn circumstances(mover: u8, target: u8, path: Path) -> Int {
+  Int(path) * 2048 + Int(mover) * 8 + Int(target >> 5)
 }
 
-// Numbers the things besides its family that a short move's verdict depends on.
-inline fn circumstances(word: u16, mover: u8, target: u8, path: Path) -> Int {
-  Int(mover & 127)
-    | Int(word & tape.marked_short) >> 7
-    | Int(target & side_bits) << 3
-    | Int(path) << 10
-}
+const circumstance_count = 4 * 2048
 
-const circumstance_count = 1 << 12
-
-// Fills in one ledger.
+// Fills in one ledger, a chunk of words at a time.
 pub type Clerk {
   label_count: Int,
   base: Size = 0,  // So many of the stretch's words are in earlier volumes.
   classes: Map<u64, Int> = Map(),
 
-  // `known` has a row of labels for each circumstance that has come up, by family. A label is
-  // `filler` until it's known, and the first row is always so.
+  // `known` has a row of labels for each circumstance that has come up, by family and mark. A label
+  // is `filler` until it's known, and the first row is always so.
   rows: [u32; circumstance_count] = [0; circumstance_count],
   known: List<u16>,
 
-  position: Position,
+  replay: Replay,
   occupied: Occupancy = Occupancy.empty(),
-  move: Move = Move.blank(),
+
+  // These are by word of the chunk.
+  routes: [u32; chunk_words] = [0; chunk_words],
+  marks: [u8; chunk_words] = [0; chunk_words],
+  labels: [u16; chunk_words] = [0; chunk_words],
+
+  // These are by square. Having copies here leaves the inner loop its registers.
+  square_keys: [u64; 256],
+  lows: [u64; 256],
+  highs: [u64; 256],
 }
 
 pub fn Clerk.new(tables: Tables, label_count: Int) -> Clerk {
+  var square_keys = [u64(0); 256], lows = square_keys, highs = square_keys
+  for square in 0..max_small_squares {
+    square_keys[square] = position.square_keys[square]
+    Bitboard { low, high } = Bitboard {}.plus(square)
+    (lows[square], highs[square]) = (low, high)
+  }
+
   Clerk {
     label_count,
-    known: List.filled(tables.families, filler),
-    position: Position { shape: tables.shape },
+    known: List.filled(2 * tables.families, filler),
+    replay: Replay.new(tables.shape),
+    square_keys,
+    lows,
+    highs,
   }
 }
 
-// Sifts the stretch's next volume. `visit` gets the word and the key of each move that has no
-// fault, and perhaps of some that have.
+// Sifts the stretch's next volume. After each chunk, `visit` gets the ledger, the chunk's first
+// word and size, and the keys of its moves. Those of hopeless moves and of fillers mean nothing.
 pub inline fn Clerk.sift(
   edit self,
   tables: Tables,
   volume: Volume,
   edit ledger: Ledger,
-  visit: fn(Size, u64),
+  visit: fn(edit Ledger, Size, Size, [u64; chunk_words]),
 ) {
   start = Position.of(volume.start)
   occupied = Occupancy.of(start)
-  for game, heading in volume.headings {
-    @position = start
-    if tape.is_small(start.shape) { @occupied.small = occupied.small } else { @occupied = occupied }
-    words = volume.words[..volume.end_of(game)]
-    var at = heading.first_word
-    loop {
-      at = @sift_known(tables, words, at, edit ledger, visit)
-      if at == words.size { break }
-      (next, key) = @sift_one(tables, words, at, edit ledger)
-      if key is some(sound) { visit(@base + at, sound) }
-      at = next
+  var cursor = Cursor.new()
+  while cursor.word < volume.words.size {
+    first = cursor.word
+    size = min(chunk_words, volume.words.size - first)
+    @load(volume.words[first..], size, tables.squares)
+    while cursor.word < first + size {
+      if cursor.enter_game(volume) {
+        @replay.position.restart(start)
+        @occupied.restart(occupied, start.shape)
+        prefetch_ahead(ledger.labels, @base + cursor.word)
+      }
+
+      end = min(cursor.game_end - first, size)
+      var at = cursor.word - first
+      if tables.squares > 0 { at = @sift_known(tables.routes, at, end) }
+      cursor.word = if at == end {
+        first + at
+      } else {
+        @sift_one(tables, volume.words, first, at, edit ledger)
+      }
     }
+
+    edit labels = ledger.labels[@base + first..@base + cursor.word]
+    labels[..size].copy_from(@labels[..size])
+    labels[size..].fill(filler)
+    count_labels(@labels[..size], edit ledger.counts)
+    visit(edit ledger, @base + first, size, @replay.keys)
   }
 
+  ledger.counts[filler] = 0
+  ledger.counts[overflow] = 0
   @base += volume.words.size
 }
 
-// Sifts short moves for as long as their labels are known, and returns where it stopped.
-inline fn Clerk.sift_known(
-  edit self,
-  tables: Tables,
-  words: [u16],
-  first: Size,
-  edit ledger: Ledger,
-  visit: fn(Size, u64),
-) -> Size {
-  base = @base
-  edit labels = ledger.labels[base..base + words.size]
-  var at = first, hash = @position.hash, occupied = @occupied.small
-  while at < words.size {
-    word = words[at]
-    if not tape.is_short(word) { break }
-    (from, to) = (tape.from_of(word), tape.to_of(word))
-    route = tables.route(from, to)
-    path = route.way.path(occupied)
-    row = @rows[circumstances(word, @position.cells[from], @position.cells[to], path)]
-    label = @known[Int(row) + route.family]
+simd fn count_labels(labels: [u16], edit counts: [Int]) {
+  for label in labels { counts[label] += 1 }
+}
+
+simd fn Clerk.load(edit self, words: [u16], size: Size, squares: u8) {
+  require size <= chunk_words, size <= words.size
+
+  @replay.load(words, size)
+  for at, word in words[..size] {
+    route = u32(tape.from_of(word)) * squares + u32(tape.to_of(word))
+    @routes[at] = if tape.is_short(word) { route } else { 0 }
+    @marks[at] = u8(tape.is_marked(word))
+  }
+}
+
+// Sifts the chunk's short moves for as long as their labels are known, and returns where it
+// stopped.
+simd fn Clerk.sift_known(edit self, routes: [Route], first: Size, end: Size) -> Size {
+  require first <= end <= chunk_words
+
+  var at = first, hash = @replay.position.hash, occupied = @occupied.small
+  while at < end {
+    (from, to, route) = (@replay.starts[at], @replay.ends[at], routes[@routes[at]])
+    (mover, target) = (@replay.position.cells[from], @replay.position.cells[to])
+    situation = circumstances(mover, target, route.way.path(occupied, @replay.position))
+    label = @known[Int(@rows[situation]) + route.family + @marks[at]]
     if label == filler { break }
-    labels[at] = label
-    ledger.counts[label] += 1
-    visit(base + at, turn_key(hash, from, to))
-    hash = shift(edit @position.cells, hash, from, to)
-    occupied = occupied.minus(from).plus(to)
+    @labels[at] = label
+    @replay.position.cells[to] = mover
+    @replay.position.cells[from] = 0
+    (from_key, to_key) = (@square_keys[from], @square_keys[to])
+    @replay.keys[at] = turn_key(hash, from_key, to_key)
+    hash = hash_after(hash, from_key, to_key, target)
+    occupied = Bitboard {
+      low: (occupied.low ^ @lows[from]) | @lows[to],
+      high: (occupied.high ^ @highs[from]) | @highs[to],
+    }
+
     at += 1
   }
 
-  @position.hash = hash
+  @replay.position.hash = hash
   @occupied.small = occupied
   at
 }
 
-// Sifts any move. Returns where the next one starts, and this one's key if it has no fault.
-fn Clerk.sift_one(
+// Sifts any move, in the chunk that starts at `first`. Returns the word after it in the volume.
+simd fn Clerk.sift_one(
   edit self,
   tables: Tables,
   words: [u16],
+  first: Size,
   at: Size,
   edit ledger: Ledger,
-) -> (Size, u64?) {
-  (shape, base) = (tables.shape, @base)
-  next = tape.read_move(words, at, shape, edit @move)
-  (from, to) = (@move.from, @move.to)
-  mover = @position.mover(@move)
-  fault = @position.fault(@move)
-  path = if fault is none or tape.is_short(words[at]) {
-    @occupied.path(shape, from, to, () => tables.route(shape.index(from), shape.index(to)).way)
+) -> Size {
+  (shape, word) = (tables.shape, words[first + at])
+  next = tape.read_move(words, first + at, shape, edit @replay.move)
+  (from, to) = (@replay.move.from, @replay.move.to)
+  mover = @replay.position.mover(@replay.move)
+  fault = @replay.position.fault(@replay.move)
+  path = if fault is none or tape.is_short(word) {
+    @occupied.path(
+      @replay.position,
+      from,
+      to,
+      () => tables.route(shape.index(from), shape.index(to)).way,
+    )
   } else {
     Path.clear
   }
 
-  profile = if fault is none { tables.sieve.profile_by(@position, @move, path) } else { hopeless }
+  profile = if fault is none {
+    tables.sieve.profile_by(@replay.position, @replay.move, path)
+  } else {
+    hopeless
+  }
+
   class = @class_of(edit ledger, Verdict {
     kind: if mover == 0 { none } else { kind_of(mover) },
     profile,
     fault,
   })
 
-  ledger.counts[class] += 1
-  label = if class < @label_count { u16(class) } else { overflow }
-  ledger.labels[base + at] = label
-  for word in at + 1..next { ledger.labels[base + word] = filler }
-  if label == overflow {
-    ledger.overflowed[base + at] = class
-  } else if tape.is_short(words[at]) and mover != 0 {
-    edit row = @rows[circumstances(words[at], mover, @position.at(to), path)]
+  for later in at + 1..min(next - first, chunk_words) { @labels[later] = filler }
+  @labels[at] = if class < @label_count { u16(class) } else { overflow }
+  if class >= @label_count {
+    ledger.overflowed[@base + first + at] = class
+    ledger.counts[class] += 1
+  } else if tape.is_short(word) and mover != 0 {
+    edit row = @rows[circumstances(mover, @replay.position.at(to), path)]
     if row == 0 {
       row = u32(@known.size)
-      @known.grow_by(tables.families, filler)
+      @known.grow_by(2 * tables.families, filler)
     }
 
-    @known[Int(row) + tables.route(shape.index(from), shape.index(to)).family] = label
+    @known[Int(row) + tables.routes[@routes[at]].family + @marks[at]] = u16(class)
   }
 
-  key: u64? = if fault is none { @position.key_of(@move) } else { none }
-  if @position.play(@move) { @occupied.follow(@position, @move) }
-  (next, key)
+  if fault is none { @replay.keys[at] = @replay.position.key_of(@replay.move) }
+  if @replay.position.play(@replay.move) { @occupied.follow(@replay.position, @replay.move) }
+  next
 }
 
 // Each verdict has its own number.
@@ -261,10 +321,10 @@ pub fn ledgers(records: Records, label_count: Int = max_labels) -> List<Ledger> 
   parallel.map(records.stretches(), stretch => sift_alone(records, stretch, tables, label_count))
 }
 
-simd fn sift_alone(records: Records, stretch: Stretch, tables: Tables, label_count: Int) -> Ledger {
+fn sift_alone(records: Records, stretch: Stretch, tables: Tables, label_count: Int) -> Ledger {
   var ledger = Ledger.blank(stretch, []), clerk = Clerk.new(tables, label_count)
   for volume in records.volumes_in(stretch) {
-    clerk.sift(tables, volume, edit ledger, (_, _) => {})
+    clerk.sift(tables, volume, edit ledger, (edit _ledger, _, _, _) => {})
   }
 
   ledger

@@ -6,6 +6,9 @@ import ./tape
 
 pub const max_squares = max_side * max_side
 
+// This cell is past the end of a small board, and so is always empty there.
+pub const nowhere: u8 = 255
+
 // A cell is 0 if it's empty, and otherwise a side's bit and a kind.
 pub const side_bits: u8 = 0x60
 const kind_bits: u8 = 0x1f
@@ -31,17 +34,15 @@ fn draw_keys() -> [u64; max_squares] {
   keys
 }
 
-// Hashes the occupied squares along with the two squares of a move.
-pub inline fn turn_key(hash: u64, from: Int, to: Int) -> u64 {
-  hash +% 2 *% square_keys[from] +% 4 *% square_keys[to]
+// Hashes the occupied squares along with a move, given the keys of its two squares.
+pub inline fn turn_key(hash: u64, from_key: u64, to_key: u64) -> u64 {
+  hash +% 2 *% from_key +% 4 *% to_key
 }
 
-// Moves a piece to another square, and returns the new hash.
-pub inline fn shift(edit cells: [u8; max_squares], hash: u64, from: Int, to: Int) -> u64 {
-  arrival = square_keys[to] & (0 -% u64(cells[to] == 0))
-  cells[to] = cells[from]
-  cells[from] = 0
-  hash -% square_keys[from] +% arrival
+// Returns the hash after a piece has gone from one square to another.
+pub inline fn hash_after(hash: u64, from_key: u64, to_key: u64, target: u8) -> u64 {
+  lifted = hash -% from_key
+  if target == 0 { lifted +% to_key } else { lifted }
 }
 
 pub data Position { shape: Shape, cells: [u8; max_squares] = [0; max_squares], hash: u64 = 0 }
@@ -56,6 +57,16 @@ pub fn Position.of(start: Board) -> Position {
   }
 
   position
+}
+
+// The start has to have the same shape.
+pub inline fn Position.restart(edit self, start: Position) {
+  @hash = start.hash
+  if tape.is_small(@shape) {
+    for at in 0..tape.max_small_squares { @cells[at] = start.cells[at] }
+  } else {
+    @cells = start.cells
+  }
 }
 
 // The square has to be on the board.
@@ -73,7 +84,7 @@ pub inline fn Position.mover(self, move: Move) -> u8 {
 }
 
 pub inline fn Position.key_of(self, move: Move) -> u64 {
-  turn_key(@hash, @shape.index(move.from), @shape.index(move.to))
+  turn_key(@hash, square_keys[@shape.index(move.from)], square_keys[@shape.index(move.to)])
 }
 
 // This agrees with Board.fault.
@@ -99,26 +110,4 @@ pub inline fn Position.play(edit self, move: Move) -> ignorable Bool {
   @put(move.from, 0)
   @put(move.to, if move.promotion is some(kind) { (mover & side_bits) | kind } else { mover })
   true
-}
-
-// Plays these moves, and visits the key of each that has no fault, and perhaps of some that have.
-// `move` is only scratch space.
-pub inline fn Position.replay(edit self, words: [u16], edit move: Move, visit: fn(u64)) {
-  var at: Size = 0
-  while at < words.size {
-    var hash = @hash
-    while at < words.size and tape.is_short(words[at]) {
-      (from, to) = (tape.from_of(words[at]), tape.to_of(words[at]))
-      at += 1
-      if @cells[from] == 0 { continue }
-      visit(turn_key(hash, from, to))
-      hash = shift(edit @cells, hash, from, to)
-    }
-
-    if at == words.size { return }
-    @hash = hash
-    at = tape.read_move(words, at, @shape, edit move)
-    if @shape.has_squares_of(move) { visit(@key_of(move)) }
-    @play(move)
-  }
 }

@@ -13,7 +13,7 @@ import ./suspects { Suspects, Tags }
 const pile_bits = 6
 const recent_count = 1 << 14
 
-// A turn's key or fingerprint, and its word in its stretch.
+// A turn's fingerprint, and its word in its stretch.
 data Print { hash: u64, word: Size }
 
 data Sifted { ledger: Ledger, piles: List<List<Print>> }
@@ -44,37 +44,27 @@ pub fn marked_ledgers(
   ledgers
 }
 
-simd fn Sifted.sift(
-  edit self,
-  records: Records,
-  tables: Tables,
-  suspected: Suspects,
-  label_count: Int,
-) {
+fn Sifted.sift(edit self, records: Records, tables: Tables, suspected: Suspects, label_count: Int) {
   @piles = List.filled(1 << pile_bits, List<Print>())
-  var clerk = Clerk.new(tables, label_count), pending = List<Print>()
+  var clerk = Clerk.new(tables, label_count)
 
   // Most repeats are of stock openings, and are caught here. No slot starts with a print of its
   // own.
   var recent = List.filled_by(recent_count, slot => ~u64(slot))
   for volume in records.volumes_in(@ledger.stretch) {
-    pending.grow_to(volume.move_count + 1, Print { hash: 0, word: 0 })
-    var count: Size = 0
-    clerk.sift(tables, volume, edit @ledger, (word, key) => {
-      pending[count] = Print { hash: key, word }
-      count += Int(suspected.has(key))
+    clerk.sift(tables, volume, edit @ledger, (edit ledger, first, size, keys) => {
+      suspected.each_among(keys, size, at => {
+        word = first + at
+        verdict = ledger.verdicts[ledger.class_at(word)]
+        if verdict.profile == hopeless { return }
+        hash = keys[at] ^ scrambled(verdict.number())
+        if replace(edit recent[Int(hash % recent_count)], hash) == hash {
+          ledger.mark_repeat(word)
+        } else {
+          @piles[Int(hash >> (64 - pile_bits))].push(Print { hash, word })
+        }
+      })
     })
-
-    for turn in pending[..count] {
-      verdict = @ledger.verdicts[@ledger.class_at(turn.word)]
-      if verdict.profile == hopeless { continue }
-      hash = turn.hash ^ scrambled(verdict.number())
-      if replace(edit recent[Int(hash % recent_count)], hash) == hash {
-        @ledger.mark_repeat(turn.word)
-      } else {
-        @piles[Int(hash >> (64 - pile_bits))].push(Print { hash, word: turn.word })
-      }
-    }
   }
 }
 

@@ -53,32 +53,62 @@ fn with_turns_of(part: Ledger, take turns: [u64; kind_count]) -> [u64; kind_coun
   turns
 }
 
-// A label's entry in `kinds` is 0 if it's passed over, and otherwise its kind plus 1, or this.
+// These stand for the kinds of labels that are passed over, and of those that have to be looked up.
+const passed_over: u8 = 254
 const look_up: u8 = 255
 
-simd fn draw(part: Ledger, before: [u64; kind_count], redraws: Int, size: Size) -> Draw {
-  var kinds = [u8(0); 2 * max_labels]
-  for class, verdict in part.verdicts.first_items(max_labels) {
-    if verdict.explicable_kind() is some(kind) { kinds[class] = kind + 1 }
+type Drawer { size: u64, kinds: [u8; 2 * max_labels], turns: [u64; kind_count], dice: Dice }
+
+fn draw(part: Ledger, before: [u64; kind_count], redraws: Int, size: Size) -> Draw {
+  var drawer = Drawer {
+    size: u64(size),
+    kinds: [passed_over; 2 * max_labels],
+    turns: before,
+    dice: Dice.after(redraws + before.sum(turns => max(Int(turns) - size, 0))),
   }
 
-  kinds[overflow] = look_up
+  for class, verdict in part.verdicts.first_items(max_labels) {
+    drawer.kinds[class] = verdict.explicable_kind() else passed_over
+  }
+
+  drawer.kinds[overflow] = look_up
   after = with_turns_of(part, before)
   var slots = List.filled_by(kind_count, kind => List.filled(min(size, Int(after[kind])), 0))
-  var dice = Dice.after(redraws + before.sum(turns => max(Int(turns) - size, 0)))
-  var turns = copy before
-  for word, label in part.labels {
-    var kind = kinds[label] -% 1
-    if kind >= kind_count {
-      if kinds[label] != look_up { continue }
-      kind = part.verdicts[part.class_at(word)].explicable_kind() else continue
+  var word: Size = 0
+  loop {
+    word += drawer.pass_losers(part.labels[word..])
+    if word == part.labels.size { return Draw { slots, redraws: drawer.dice.redraws } }
+    if part.verdicts[part.class_at(word)].explicable_kind() is some(kind) {
+      drawer.turns[kind] += 1
+      count = drawer.turns[kind]
+      slot = if count <= drawer.size { count - 1 } else { drawer.dice.below(count) }
+      if slot < drawer.size { slots[kind][Int(slot)] = word + 1 }
     }
 
-    count = turns[kind] + 1
-    turns[kind] = count
-    slot = if count <= u64(size) { count - 1 } else { dice.below(count) }
-    if slot < u64(size) { slots[kind][Int(slot)] = word + 1 }
+    word += 1
+  }
+}
+
+// Draws for each turn until one might be kept, and returns how many labels it got through.
+simd fn Drawer.pass_losers(edit self, labels: [u16]) -> Size {
+  var dice = @dice, passed = labels.size
+  for at, label in labels {
+    kind = @kinds[label]
+    if kind >= kind_count {
+      if kind == passed_over { continue }
+    } else {
+      count = @turns[kind] + 1
+      if dice.is_surely_at_least(@size, count) {
+        @turns[kind] = count
+        dice.advance()
+        continue
+      }
+    }
+
+    passed = at
+    break
   }
 
-  Draw { slots, redraws: dice.redraws }
+  @dice = dice
+  passed
 }

@@ -3,68 +3,109 @@
 // A light replay deals each turn's key into a bucket, where 16 more of its bits are kept as a tag.
 // A turn that's repeated leaves the same tag twice in one bucket. So do a few in a hundred that
 // aren't.
-import ./board { Move }
+import masks
 import ./position { Position }
 import ./records { Records, Stretch }
+import ./replay { Cursor, Replay, chunk_words }
 
 // A bucket gets at most this many tags on average, from all of the stretches.
-const bucket_load = 2600
+const bucket_load = 3000
 
 pub fn bucket_count(records: Records) -> Int {
   var count = 1
-  while count * bucket_load < records.move_count { count *= 2 }
+  words = records.volumes.sum(volume => volume.words.size)
+  while count * bucket_load < words { count *= 2 }
   count
 }
 
-inline fn bucket_of(key: u64, buckets: Int) -> Int { Int(key >> 32) & (buckets - 1) }
-inline fn tag_of(key: u64) -> u16 { u16.wrap(key >> 16) }
+// A key's top bits are its bucket and then its tag.
+const tag_bits = 16
+
+inline fn shift_for(buckets: Int) -> Int { 64 - tag_bits - buckets.trailing_zeros() }
 
 // One stretch's share of each bucket.
 pub type Tags {
   capacity: Size,
   sizes: List<u32>,
   slots: List<u16>,
-  spilled: List<u64> = [],  // These keys found their buckets full, and are suspected for that.
+  spilled: List<Int> = [],  // These found their buckets full, and are suspected for that.
 }
 
-pub simd fn Tags.deal(records: Records, stretch: Stretch, buckets: Int) -> Tags {
-  volumes = records.volumes_in(stretch)
-  average = volumes.sum(volume => volume.move_count) / buckets
+pub fn Tags.deal(records: Records, stretch: Stretch, buckets: Int) -> Tags {
+  average = stretch.words / buckets
   capacity = average + average.isqrt() + 1
-  var sizes = List.filled(buckets, u32(0)), spilled = List<u64>()
-  var slots = List.filled(max(buckets * capacity, stretch.words), u16(0))
-  var move = Move.blank()
-  for volume in volumes {
+  var tags = Tags {
+    capacity,
+    sizes: List.filled(buckets, 0),
+    slots: List.filled(buckets * capacity, 0),
+  }
+
+  var replay = Replay.new(records.shape)
+  for volume in records.volumes_in(stretch) {
     start = Position.of(volume.start)
-    for game, heading in volume.headings {
-      var position = copy start
-      words = volume.words[heading.first_word..volume.end_of(game)]
-      position.replay(words, edit move, key => {
-        bucket = bucket_of(key, buckets)
-        size = sizes[bucket]
-        if size < capacity {
-          slots[bucket * capacity + size] = tag_of(key)
-          sizes[bucket] = size + 1
-        } else {
-          spilled.push(key)
-        }
-      })
+    var cursor = Cursor.new()
+    while cursor.word < volume.words.size {
+      (first, words) = (cursor.word, volume.words[cursor.word..])
+      size = min(chunk_words, words.size)
+      replay.load(words, size)
+      while cursor.word < first + size {
+        if cursor.enter_game(volume) { replay.position.restart(start) }
+        cursor.word =
+          first + replay.play(words, cursor.word - first, min(cursor.game_end - first, size))
+      }
+
+      tags.add(replay.keys[..size], shift_for(buckets))
     }
   }
 
-  Tags { capacity, sizes, slots, spilled }
+  tags
+}
+
+simd fn Tags.add(edit self, keys: [u64], shift: Int) {
+  require 1 <= shift < 64
+
+  capacity = u32(@capacity)
+  var at: Size = 0
+  loop {
+    at += add_while_room(keys[at..], shift, capacity, edit @sizes, edit @slots)
+    if at == keys.size { return }
+    @spilled.push(Int(keys[at] >> shift))
+    at += 1
+  }
+}
+
+inline fn add_while_room(
+  keys: [u64],
+  shift: Int,
+  capacity: u32,
+  edit sizes: [u32],
+  edit slots: [u16],
+) -> Size {
+  for at, key in keys {
+    place = key >> shift
+    bucket = Int(u32.wrap(place >> tag_bits))
+    size = sizes[bucket]
+    if size >= capacity { return at }
+    slot = Int(u64(bucket) * u64(capacity) + size)
+    slots[slot] = u16.wrap(place)
+    slots.prefetch(slot + 8)
+    sizes[bucket] = size + 1
+  }
+
+  keys.size
 }
 
 // Gives up the tags' memory, which is enough for the stretch's labels.
 pub fn Tags.recycle(edit self) -> List<u16> { @slots.take() }
 
 // A Bloom filter, which has every key that came up twice.
-pub type Suspects { buckets: Int, words: List<u64> }
+// A place is a bucket and a tag. Its high bits pick a word, and the others two of its bits.
+pub type Suspects { shift: Int where 1 <= it < 64, words: List<u64> }
 
-const words_per_bucket = 32
+const word_shift = 11
+const words_per_bucket = 1 << (tag_bits - word_shift)
 
-inline fn word_of(tag: u16) -> Int { Int(tag) % words_per_bucket }
-inline fn bits_of(tag: u16) -> u64 { u64(1) << (tag >> 10) | u64(1) << ((tag >> 5) & 63) }
+inline fn bits_of(place: u64) -> u64 { u64(1) << (place & 63) | u64(1) << ((place >> 5) & 63) }
 
 pub fn Suspects.among(all: [Tags], buckets: Int) -> Suspects {
   var words = List.filled(buckets * words_per_bucket, u64(0))
@@ -73,36 +114,54 @@ pub fn Suspects.among(all: [Tags], buckets: Int) -> Suspects {
   })
 
   for tags in all {
-    for key in tags.spilled {
-      tag = tag_of(key)
-      words[bucket_of(key, buckets) * words_per_bucket + word_of(tag)] |= bits_of(tag)
-    }
+    for place in tags.spilled { words[place >> word_shift] |= bits_of(u64(place)) }
   }
 
-  Suspects { buckets, words }
+  Suspects { shift: shift_for(buckets), words }
 }
 
 // Fills in the filter for some buckets in a row.
 simd fn mark_twins(all: [Tags], first_bucket: Int, edit words: [u64]) {
   var twins = List.filled(all.sum(tags => tags.capacity) + 1, u16(0))
+  var seen = [u8(0); 1 << tag_bits]  // Each has a stamp for the last bucket that it was in.
   for at in 0..words.size / words_per_bucket {
     bucket = first_bucket + at
-    var seen = [u32(0); 1 << 11], count: Size = 0
+    stamp = u8(at + 1)
+    var count: Size = 0
     for tags in all {
       start = bucket * tags.capacity
       for tag in tags.slots[start..start + tags.sizes[bucket]] {
-        before = seen[tag >> 5]
-        seen[tag >> 5] = before | u32(1) << (tag & 31)
         twins[count] = tag
-        count += (before >> (tag & 31)) & 1
+        count += Int(replace(edit seen[tag], stamp) == stamp)
       }
     }
 
-    for tag in twins[..count] { words[at * words_per_bucket + word_of(tag)] |= bits_of(tag) }
+    for tag in twins[..count] {
+      words[at * words_per_bucket + Int(tag >> word_shift)] |= bits_of(tag)
+    }
   }
 }
 
-pub inline fn Suspects.has(self, key: u64) -> Bool {
-  tag = tag_of(key)
-  bits_of(tag) & ~@words[bucket_of(key, @buckets) * words_per_bucket + word_of(tag)] == 0
+// Visits the positions of the keys that are suspected.
+pub inline fn Suspects.each_among(self, keys: [u64; chunk_words], count: Size, visit: fn(Size)) {
+  var found = [u64(0); chunk_words / 64]
+  @test(keys, edit found[..count.ceil_div(64)])
+  for block, bits in found {
+    var rest = bits
+    while rest != 0 {
+      at = 64 * block + rest.trailing_zeros()
+      if at < count { visit(at) }
+      rest &= rest - 1
+    }
+  }
+}
+
+// Sets a bit for each key that's suspected.
+simd fn Suspects.test(self, keys: [u64; chunk_words], edit found: [u64]) {
+  var words = [u64(0); chunk_words]
+  for at in 0..64 * found.size { words[at] = @words[Int(keys[at] >> @shift >> word_shift)] }
+  for block, edit bits in found {
+    (some_keys, some_words) = (keys[64 * block..][..64], words[64 * block..][..64])
+    bits = masks.bitmask_x64(k => bits_of(some_keys[k] >> @shift) & ~some_words[k] == 0)
+  }
 }

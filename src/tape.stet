@@ -25,6 +25,7 @@ pub inline fn starts_move(word: u16) -> Bool { word < first_square }
 
 // These take a short word apart.
 pub inline fn from_of(word: u16) -> Int { Int(word >> 7) & 127 }
+pub inline fn is_marked(word: u16) -> Bool { word & marked_short != 0 }
 pub inline fn to_of(word: u16) -> Int { Int(word) & 127 }
 
 inline fn packed(square: Square) -> u16 { u16(square.rank) << 5 | square.file }
@@ -56,7 +57,7 @@ pub inline fn read_move(words: [u16], at: Size, shape: Shape, edit move: Move) -
   if is_short(word) {
     move.from = shape.square(from_of(word))
     move.to = shape.square(to_of(word))
-    move.is_marked_capture = word & marked_short != 0
+    move.is_marked_capture = is_marked(word)
     return at + 1
   }
 
