@@ -3,11 +3,11 @@
 
 // A rule has to cost at least the sum of the floors of the groups that it covers. Floors of 0 will
 // do, but higher ones make the search quicker.
-pub data Group { moves: Int, floor: F64 }
+pub data Group { moves: Int where it >= 1, floor: F64 }
 
 // Many candidates cover the same groups, so they share a numbered *reach*.
 pub data Candidate { reach: Int, cost: F64 }
-pub data Reach { moves: Int, cheapest: Int }
+pub data Reach { moves: Int, cheapest: Int, first_member: Size, size: Size }
 
 // A set of groups has a bit for each, in a whole number of rows of this many words.
 const row_words = 8
@@ -18,7 +18,10 @@ pub type Problem {
   pub readonly width: Size,  // A set has this many words.
   pub readonly candidates: List<Candidate> = [],
   pub readonly reaches: List<Reach> = [],
-  sets: List<u64> = [],  // These are the reaches' groups.
+
+  // Each reach's groups are kept as a set, and as a list in order.
+  sets: List<u64> = [],
+  members: List<u32> = [],
   by_hash: Map<u64, Int> = Map(),
 }
 
@@ -41,7 +44,15 @@ pub simd fn Problem.add(edit self, covers: [u64], cost: F64) {
   }
 
   if reach == @reaches.size {
-    @reaches.push(Reach { moves: @moves_in(covers, covers), cheapest: @candidates.size })
+    var moves = 0
+    first_member = @members.size
+    each_in(covers, group => {
+      moves += @groups[group].moves
+      @members.push(u32(group))
+    })
+
+    size = @members.size - first_member
+    @reaches.push(Reach { moves, cheapest: @candidates.size, first_member, size })
     @sets.extend(covers)
   } else if cost < @candidates[@reaches[reach].cheapest].cost {
     @reaches[reach].cheapest = @candidates.size
@@ -52,13 +63,17 @@ pub simd fn Problem.add(edit self, covers: [u64], cost: F64) {
 
 pub inline fn Problem.set(self, reach: Int) -> [u64] { @sets[reach * @width..][..@width] }
 
-// Visits the groups that are in both sets, in order.
-pub inline fn each_shared(ours: [u64], theirs: [u64], visit: fn(Int)) {
-  for at, word in ours {
-    var both = word & theirs[at]
-    while both != 0 {
-      visit(64 * at + both.trailing_zeros())
-      both &= both - 1
+pub inline fn Problem.groups_of(self, reach: Int) -> [u32] {
+  @members[@reaches[reach].first_member..][..@reaches[reach].size]
+}
+
+// Visits the set bits in order.
+pub inline fn each_in(set: [u64], visit: fn(Int)) {
+  for at, word in set {
+    var rest = word
+    while rest != 0 {
+      visit(64 * at + rest.trailing_zeros())
+      rest &= rest - 1
     }
   }
 }
@@ -77,10 +92,9 @@ pub inline fn remove_all(edit ours: [u64], theirs: [u64]) {
   for at, edit word in ours { word &= ~theirs[at] }
 }
 
-inline fn Problem.moves_in(self, ours: [u64], theirs: [u64]) -> Int {
-  var moves = 0
-  each_shared(ours, theirs, group => { moves += @groups[group].moves })
-  moves
+// Returns each group's moves if it's in the set, and otherwise 0.
+fn Problem.moves_in(self, set: [u64]) -> List<Int> {
+  List.filled_by(@groups.size, at => @groups[at].moves * Int((set[at / 64] >> (at % 64)) & 1))
 }
 
 // `chosen` has positions in the problem's candidates. The cost is theirs alone, and the errors are
@@ -90,8 +104,7 @@ pub data Cover { chosen: List<Int>, cost: F64, errors: Int }
 pub fn Cover.total(self, error_price: F64) -> F64 { @cost + F64(@errors) * error_price }
 
 pub fn Problem.cover_of(self, chosen: [Int]) -> Cover {
-  open = @left_open(chosen)
-  @cover_with(chosen, @moves_in(open, open))
+  @cover_with(chosen, @moves_in(@left_open(chosen)).sum())
 }
 
 fn Problem.cover_with(self, take chosen: List<Int>, errors: Int) -> Cover {
@@ -148,16 +161,14 @@ pub inline fn Problem.each_change(
   var kept = copy cover.chosen
   if slot < kept.size { _ = kept.remove(slot) }
   if kept.size == @max_chosen { return }
-  open = @left_open(kept)
-  rest = @cover_with(kept, @moves_in(open, open))
+  open = @moves_in(@left_open(kept))
+  rest = @cover_with(kept, open.sum())
   var room = with_margin(min(first_ceiling, visit(rest))) - rest.cost
   for index, candidate in @candidates {
     fewest = max(rest.errors - @reaches[candidate.reach].moves, 0)
     if candidate.cost + F64(fewest) * error_price > room { continue }
-    covers = @set(candidate.reach)
-    if not overlaps(covers, open) { continue }
-    errors = rest.errors - @moves_in(covers, open)
-    if candidate.cost + F64(errors) * error_price > room { continue }
+    errors = rest.errors - @groups_of(candidate.reach).sum(group => open[group])
+    if errors == rest.errors or candidate.cost + F64(errors) * error_price > room { continue }
     room = with_margin(visit(@cover_with(copy kept + [index], errors))) - rest.cost
   }
 }

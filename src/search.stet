@@ -3,14 +3,14 @@
 // Which covers it tries, and so whether it's cut short, is part of the report. So it takes just the
 // steps of the plain version in plain_cover.tests, and adds up the same floats in the same order.
 import parallel
-import ./cover { Cover, Group, Problem, each_shared, overlaps, remove_all, with_margin }
+import ./cover { Cover, Group, Problem, each_in, overlaps, remove_all, with_margin }
 
 // Returns a cover with as few errors as any can have, whatever it costs. This search is always
 // carried to its end, so it decides whether the records can be explained.
 pub simd fn fewest_errors(problem: Problem) -> Cover {
   // A candidate is no use here if another covers all that it does.
   var by_size = List.filled_by(problem.reaches.size, reach => reach)
-  by_size.sort_by_int(reach => -problem.set(reach).sum(word => word.count_ones()))
+  by_size.sort_by_int(reach => -problem.reaches[reach].size)
   var widest = List<Int>(), beyond = List<List<u64>>()
   for reach in by_size {
     covers = problem.set(reach)
@@ -33,13 +33,15 @@ pub data Found { cover: Cover, is_cut_short: Bool }
 // Looks for the cover with the lowest total, and returns `start` unless it finds a better one. It
 // stops after weighing about `effort` candidates.
 pub simd fn cheapest(problem: Problem, error_price: F64, start: Cover, effort: Int) -> Found {
-  terms = Terms { problem, stakes: stakes_of(problem, error_price), error_price }
+  terms = Terms { problem, error_price }
   var search = Search { best: problem.polish(start, error_price, Int.max_value()), effort }
+  stakes = stakes_of(problem, error_price)
   root = Node {
     chosen: [],
     open: problem.left_open([]),
-    total: terms.stakes.sum(stake => stake.penalty),
-    bound: terms.stakes.sum(stake => stake.floor),
+    total: stakes.sum(stake => stake.penalty),
+    bound: stakes.sum(stake => stake.floor),
+    stakes,
   }
 
   search.explore_root(terms, root)
@@ -64,10 +66,10 @@ simd fn stakes_of(problem: Problem, error_price: F64) -> List<Stake> {
   var columns = List.filled(stakes.size * height, u64(0))
   var room = List.filled_by(problem.reaches.size, reach => {
     var floors = 0.0
-    each_shared(problem.set(reach), problem.set(reach), group => {
+    for group in problem.groups_of(reach) {
       floors += stakes[group].floor
       columns[group * height + reach / 64] |= u64(1) << (reach % 64)
-    })
+    }
 
     problem.candidates[problem.reaches[reach].cheapest].cost - floors
   })
@@ -75,39 +77,45 @@ simd fn stakes_of(problem: Problem, error_price: F64) -> List<Stake> {
   for group in reverse 0..stakes.size {
     column = columns.chunk(group, height)
     var rise = stakes[group].penalty - stakes[group].floor
-    each_shared(column, column, reach => { rise = min(rise, room[reach]) })
+    each_in(column, reach => { rise = min(rise, room[reach]) })
     if rise == 0.0 { continue }
     stakes[group].floor += rise
-    each_shared(column, column, reach => { room[reach] -= rise })
+    each_in(column, reach => { room[reach] -= rise })
   }
 
   stakes
 }
 
 // What stays the same throughout a search.
-data Terms { problem: read Problem, stakes: List<Stake>, error_price: F64 }
+data Terms { problem: read Problem, error_price: F64 }
 
-// Adds up the stakes of the groups that are in both sets.
-inline fn Terms.at_stake(self, covers: [u64], open: [u64]) -> Stake {
+// Adding a 0 changes nothing, and is quicker than skipping it.
+inline fn Terms.at_stake(self, reach: Int, stakes: [Stake]) -> Stake {
   var penalty = 0.0, floor = 0.0
-  each_shared(covers, open, group => {
-    penalty += @stakes[group].penalty
-    floor += @stakes[group].floor
-  })
+  for group in @problem.groups_of(reach) {
+    penalty += stakes[group].penalty
+    floor += stakes[group].floor
+  }
 
   Stake { penalty, floor }
 }
 
-// `total` is that of stopping here, and no cover that goes on from here is below `bound`.
-data Node { chosen: List<Int>, open: List<u64>, total: F64, bound: F64 }
+inline fn Terms.close(self, reach: Int, edit open: [u64], edit stakes: [Stake]) {
+  remove_all(edit open, @problem.set(reach))
+  for group in @problem.groups_of(reach) { stakes[group] = Stake { penalty: 0.0, floor: 0.0 } }
+}
+
+// `total` is that of stopping here, and no cover that goes on from here is below `bound`. A group's
+// stake is 0 once it's no longer open.
+data Node { chosen: List<Int>, open: List<u64>, stakes: List<Stake>, total: F64, bound: F64 }
 
 // What choosing a reach's cheapest candidate would take off a node's total, and add to its bound.
 // Steps that waste least for their gain have the lowest rank, and come first.
 data Step { reach: Int, gain: F64, waste: F64, rank: F64 }
 
-inline fn Terms.step(self, reach: Int, open: [u64]) -> Step {
+inline fn Terms.step(self, reach: Int, node: Node) -> Step {
   cost = @problem.candidates[@problem.reaches[reach].cheapest].cost
-  saved = @at_stake(@problem.set(reach), open)
+  saved = @at_stake(reach, node.stakes)
   (gain, waste) = (saved.penalty - cost, cost - saved.floor)
   Step { reach, gain, waste, rank: (waste + 1.0) / gain }
 }
@@ -118,7 +126,7 @@ inline fn Step.is_useful(self, node: Node, to_beat: F64) -> Bool {
   @gain > 0.0 and node.bound + @waste < to_beat
 }
 
-data Search { best: Cover, effort: Int }
+data Search { best: Cover, effort: Int, is_trial: Bool = false }
 
 inline fn Search.to_beat(self, terms: Terms) -> F64 { @best.total(terms.error_price) }
 
@@ -132,61 +140,72 @@ inline fn Search.arrive(edit self, terms: Terms, node: Node) -> Int {
   terms.problem.max_chosen - node.chosen.size
 }
 
-// So many of the root's branches are tried at once, each with this much effort at most.
-const wave_size = 32
-const trial_effort = 50_000
-
-// A branch that's tried ahead of its turn only counts if those before it left the best cover alone,
-// and left it enough effort.
 simd fn Search.explore_root(edit self, terms: Terms, root: Node) {
   slots = @arrive(terms, root)
   if slots == 0 { return }
   @effort -= terms.problem.reaches.size
   var steps = List<Step>()
   for reach in 0..terms.problem.reaches.size {
-    step = terms.step(reach, root.open)
+    step = terms.step(reach, root)
     if step.is_useful(root, @to_beat(terms)) { steps.push(step) }
   }
 
   steps.sort_by(step => step.rank)
-  bounds = terms.suffix_bounds(root, steps, slots)
+  @descend(terms, root, steps, slots)
+}
+
+// Tries each step in turn, for as long as there's hope and effort.
+simd fn Search.descend(edit self, terms: Terms, node: Node, steps: [Step], slots: Int) {
+  bounds = terms.suffix_bounds(node, steps, slots)
   var at = 0
   while at < steps.size and @effort >= 0 and bounds[at] < @to_beat(terms) {
-    (first, before) = (at, Search { best: copy @best, effort: min(@effort, trial_effort) })
-    promising = bounds[first..].first_items(wave_size).count(bound => bound < @to_beat(terms))
-    trials = parallel.filled_by(promising, k => {
-      var trial = copy before
-      trial.branch(terms, root, steps[first + k..])
-      trial
-    })
-
-    for trial in trials {
-      if @effort < 0 or @best != before.best or bounds[at] >= @to_beat(terms) { break }
-      spent = before.effort - trial.effort
-      if trial.effort >= 0 and spent <= @effort {
-        (@best, @effort) = (trial.best, @effort - spent)
-      } else {
-        @branch(terms, root, steps[at..])
-      }
-
+    if @is_trial or steps.size - at < min_wave_steps {
+      @branch(terms, node, steps[at..])
       at += 1
+    } else {
+      at += @branch_in_wave(terms, node, steps[at..], bounds[at..])
     }
   }
+}
+
+// So many branches are tried at once, each with this much effort at most, unless they're too small.
+const wave_size = 64
+const trial_effort = 20_000
+const min_wave_steps = 200
+
+// Tries some branches on all cores, and returns how many it settled. A trial only counts if those
+// before it left the best cover alone, and left it enough effort.
+fn Search.branch_in_wave(edit self, terms: Terms, node: Node, steps: [Step], bounds: [F64]) -> Int {
+  before = Search { best: copy @best, effort: min(@effort, trial_effort), is_trial: true }
+  promising = bounds.first_items(wave_size).count(bound => bound < @to_beat(terms))
+  trials = parallel.filled_by(promising, at => {
+    var trial = copy before
+    trial.branch(terms, node, steps[at..])
+    trial
+  })
+
+  for at, trial in trials {
+    if @effort < 0 or @best != before.best or not (bounds[at] < @to_beat(terms)) { return at }
+    spent = before.effort - trial.effort
+    if trial.effort >= 0 and spent <= @effort {
+      (@best, @effort) = (trial.best, @effort - spent)
+    } else {
+      @branch(terms, node, steps[at..])
+    }
+  }
+
+  trials.size
 }
 
 // Tries the covers that add the first of these steps to the parent's, and then some of the others.
 simd fn Search.branch(edit self, terms: Terms, parent: Node, choices: [Step]) {
   (taken, live) = (choices[0], choices[1..])
   if not (parent.bound + taken.waste < @to_beat(terms)) { return }
-  covers = terms.problem.set(taken.reach)
-  var open = copy parent.open
-  remove_all(edit open, covers)
-  node = Node {
-    chosen: copy parent.chosen + [terms.problem.reaches[taken.reach].cheapest],
-    open,
-    total: parent.total - taken.gain,
-    bound: parent.bound + taken.waste,
-  }
+  var node = copy parent
+  node.chosen.push(terms.problem.reaches[taken.reach].cheapest)
+  node.total -= taken.gain
+  node.bound += taken.waste
+  terms.close(taken.reach, edit node.open, edit node.stakes)
 
   slots = @arrive(terms, node)
   if slots == 0 { return }
@@ -194,40 +213,36 @@ simd fn Search.branch(edit self, terms: Terms, parent: Node, choices: [Step]) {
   to_beat = @to_beat(terms)
   if slots == 1 {
     is_enough = live.any(step => {
-      node.total - step.gain < to_beat
-        and node.total - terms.step(step.reach, node.open).gain < to_beat
+      node.total - step.gain < to_beat and node.total - terms.step(step.reach, node).gain < to_beat
     })
 
     if not is_enough { return }
   }
 
-  closed = List.filled_by(covers.size, at => covers[at] & parent.open[at])
-  steps = terms.useful_steps(node, closed, live, to_beat)
-  bounds = terms.suffix_bounds(node, steps, slots)
-  for at in 0..steps.size {
-    if @effort < 0 or not (bounds[at] < @to_beat(terms)) { return }
-    @branch(terms, node, steps[at..])
-  }
+  steps = terms.useful_steps(parent, node, live, to_beat)
+  @descend(terms, node, steps, slots)
 }
 
 // Brings the parent's steps up to date, now that some more groups are closed. Those that cover none
 // of them are unchanged, and still in order.
 inline fn Terms.useful_steps(
   self,
+  parent: Node,
   node: Node,
-  closed: [u64],
   live: [Step],
   to_beat: F64,
 ) -> List<Step> {
   var same = List<(Int, Step)>(), changed = List<(Int, Step)>()
   same.reserve(live.size)
+  var closed = copy parent.open
+  remove_all(edit closed, node.open)
   room = with_margin(to_beat) - node.bound
   for at, step in live {
     covers = @problem.set(step.reach)
     if not overlaps(covers, closed) {
       if step.is_useful(node, to_beat) { same.push((at, step)) }
-    } else if @may_stay_useful(step, covers[0] & closed[0], room) {
-      fresh = @step(step.reach, node.open)
+    } else if step.may_stay_useful(parent.stakes, covers[0] & closed[0], room) {
+      fresh = @step(step.reach, node)
       if fresh.is_useful(node, to_beat) { changed.push((at, fresh)) }
     }
   }
@@ -250,10 +265,10 @@ inline fn Terms.useful_steps(
 }
 
 // Most steps that change lose so much by the commonest groups alone that they needn't be weighed.
-inline fn Terms.may_stay_useful(self, step: Step, take lost: u64, room: F64) -> Bool {
-  var gain = with_margin(step.gain), waste = step.waste
+inline fn Step.may_stay_useful(self, stakes: [Stake], take lost: u64, room: F64) -> Bool {
+  var gain = with_margin(@gain), waste = @waste
   while lost != 0 {
-    stake = @stakes[lost.trailing_zeros()]
+    stake = stakes[lost.trailing_zeros()]
     gain -= stake.penalty
     waste += stake.floor
     if (gain < 0.0) | (waste > room) { return false }
@@ -267,12 +282,12 @@ inline fn Terms.may_stay_useful(self, step: Step, take lost: u64, room: F64) -> 
 // can't gain more than their best few do, and they pay in full for groups that none of them covers.
 inline fn Terms.suffix_bounds(self, node: Node, steps: [Step], slots: Int) -> List<F64> {
   var bounds = List.filled(steps.size, 0.0), best_gains = List<F64>()
-  var unreached = copy node.open, bound = node.total, by_gains = node.total
+  var unreached = copy node.open, stakes = copy node.stakes
+  var bound = node.total, by_gains = node.total
   for at, step in reverse steps {
-    covers = @problem.set(step.reach)
-    if overlaps(covers, unreached) {
-      reached = @at_stake(covers, unreached)
-      remove_all(edit unreached, covers)
+    if overlaps(@problem.set(step.reach), unreached) {
+      reached = @at_stake(step.reach, stakes)
+      @close(step.reach, edit unreached, edit stakes)
       bound -= reached.penalty - reached.floor
     }
 

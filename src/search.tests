@@ -87,7 +87,7 @@ test "a search that's cut short says so, and is no worse than its start" (seed: 
 test "it finds what the plain version does, and is cut short when that is" (seed: u64) {
   set_time_limit(120s)
   var rng = random.new(seed)
-  var problem = random_problem(edit rng, 120)
+  var problem = random_problem(edit rng, if rng.chance(0.5) { 120 } else { 400 })
   if rng.chance(0.7) {
     for edit candidate in problem.candidates { candidate.cost += F64(rng.below(4)) * 0.1 }
   }
@@ -98,4 +98,18 @@ test "it finds what the plain version does, and is cut short when that is" (seed
   for effort in [rng.below(100), rng.below(1000), rng.below(10_000)] {
     expect cheapest(fast(problem), price, start, effort) == problem.cheapest(price, start, effort)
   }
+}
+
+test "so it does when its branches are tried in waves" (seed: u64) {
+  set_time_limit(120s)
+  var rng = random.new(seed)
+  groups = List.filled_by(24, _ => Group { moves: rng.between(1, 9), floor: 0.0 })
+  candidates = List.filled_by(min_wave_steps + 60, _ => plain.Candidate {
+    covers: BitSet.of(List.filled_by(5, _ => rng.below(24))),
+    cost: 5.0 + 0.1 * F64(rng.below(30)),
+  })
+
+  problem = plain.Problem { groups, candidates, max_chosen: 4 }
+  (start, effort) = (problem.cover_of([]), rng.below(3 * trial_effort))
+  expect cheapest(fast(problem), 4.0, start, effort) == problem.cheapest(4.0, start, effort)
 }
