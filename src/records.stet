@@ -112,16 +112,21 @@ pub inline fn Records.volumes_in(self, stretch: Stretch) -> [Volume] {
 // of the volume.
 pub data Place { volume: Size, game: Int, game_start: Size, word: Size }
 
-// Visits some of a stretch's words, which have to be in order.
+// Visits some of a stretch's words, which have to be in order. Their games' words are fetched a
+// little ahead of time.
 pub inline fn Records.each_place(self, stretch: Stretch, words: [Size], visit: fn(Place)) {
   var index = stretch.first_volume, base = 0, game = 0
-  for word in words {
+  for at, word in words {
     while word >= base + @volumes[index].words.size {
       base += @volumes[index].words.size
       (index, game) = (index + 1, 0)
     }
 
     volume = @volumes[index]
+    if words.get(at + 8) is some(later) {
+      for line in 0..3 { volume.words.prefetch(later - base - 32 * line) }
+    }
+
     while word - base >= volume.end_of(game) { game += 1 }
     visit(Place {
       volume: index,

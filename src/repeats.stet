@@ -13,10 +13,41 @@ import ./suspects { Suspects, Tags }
 const pile_bits = 6
 const recent_count = 1 << 14
 
-// A turn's fingerprint, and its word in its stretch.
-data Print { hash: u64, word: Size }
+// A turn's fingerprint and its word in its stretch, in 12 bytes. The pile's bits of the fingerprint
+// are known, so the word's top bits take their place.
+data Print { low: u32, high: u32, word: u32 }
 
-data Sifted { ledger: Ledger, piles: List<List<Print>> }
+const hash_bits = 64 - pile_bits
+const hash_mask = (u64(1) << hash_bits) - 1
+
+inline fn Print.new(hash: u64, word: Size) -> Print {
+  both = (hash & hash_mask) | u64(word) >> 32 << hash_bits
+  Print { low: u32.wrap(both), high: u32(both >> 32), word: u32.wrap(word) }
+}
+
+inline fn Print.hash(self) -> u64 { (u64(@high) << 32 | @low) & hash_mask }
+inline fn Print.whole_word(self) -> Size { Int(@high >> (hash_bits - 32)) << 32 | @word }
+
+// It grows a block at a time, so that it's never copied and has little spare room.
+type Pile { full: List<List<Print>> = [], last: List<Print> = [] }
+
+const block_size = 256
+
+inline fn Pile.push(edit self, print: Print) {
+  if @last.size == block_size {
+    @full.push(@last.take())
+    @last.reserve_exact(block_size)
+  }
+
+  @last.push(print)
+}
+
+fn Pile.size(self) -> Int { @full.size * block_size + @last.size }
+
+data Sifted { ledger: Ledger, piles: List<Pile> }
+
+// The same pile from each stretch, and then the words of each that are repeats.
+data Stack { piles: List<Pile>, repeats: List<List<Size>> = [] }
 
 pub fn marked_ledgers(
   records: Records,
@@ -33,10 +64,14 @@ pub fn marked_ledgers(
   }
 
   sifted.parallel_each((_, edit part) => part.sift(records, tables, suspected, label_count))
-  repeats = parallel.filled_by(1 << pile_bits, pile => find_repeats(sifted, pile))
+  var stacks = List.filled_by(1 << pile_bits, _ => Stack { piles: [] })
+  for edit part in sifted {
+    for at, edit pile in part.piles { stacks[at].piles.push(replace(edit pile, Pile {})) }
+  }
+
+  stacks.parallel_each((_, edit stack) => { stack.repeats = find_repeats(stack.piles.take()) })
   sifted.parallel_each((at, edit part) => {
-    part.piles.clear()
-    for pile in repeats { part.ledger.mark_repeats(pile[at]) }
+    for stack in stacks { part.ledger.mark_repeats(stack.repeats[at]) }
   })
 
   var ledgers = List<Ledger>()
@@ -45,7 +80,7 @@ pub fn marked_ledgers(
 }
 
 fn Sifted.sift(edit self, records: Records, tables: Tables, suspected: Suspects, label_count: Int) {
-  @piles = List.filled(1 << pile_bits, List<Print>())
+  @piles = List.filled(1 << pile_bits, Pile {})
   var clerk = Clerk.new(tables, label_count)
 
   // Most repeats are of stock openings, and are caught here. No slot starts with a print of its
@@ -61,7 +96,7 @@ fn Sifted.sift(edit self, records: Records, tables: Tables, suspected: Suspects,
         if replace(edit recent[Int(hash % recent_count)], hash) == hash {
           ledger.mark_repeat(word)
         } else {
-          @piles[Int(hash >> (64 - pile_bits))].push(Print { hash, word })
+          @piles[Int(hash >> hash_bits)].push(Print.new(hash, word))
         }
       })
     })
@@ -70,22 +105,25 @@ fn Sifted.sift(edit self, records: Records, tables: Tables, suspected: Suspects,
 
 inline fn scrambled(number: u64) -> u64 { (number ^ number >> 32) *% 0x9e37_79b9_7f4a_7c15 }
 
-// Returns each stretch's words whose fingerprints, in this pile, came up earlier.
-fn find_repeats(sifted: [Sifted], pile: Int) -> List<List<Size>> {
+// Returns the words in each pile whose fingerprints came up earlier, in that pile or one before it.
+fn find_repeats(piles: [Pile]) -> List<List<Size>> {
   var size = 1
-  while size < 2 * sifted.sum(part => part.piles[pile].size) { size *= 2 }
-
-  // This belongs in another pile, so it can stand for an empty slot.
-  vacant = u64(pile ^ 1) << (64 - pile_bits)
-  var table = List.filled(size, vacant)
-  sifted.map(part => {
-    var words = List<Size>()
-    for print in part.piles[pile] {
-      var slot = Int(print.hash >> 8) & (size - 1)
-      while table[slot] != vacant and table[slot] != print.hash { slot = (slot + 1) & (size - 1) }
-      if replace(edit table[slot], print.hash) != vacant { words.push(print.word) }
+  while size < 2 * piles.sum(pile => pile.size()) { size *= 2 }
+  vacant = u64.max_value()
+  var table = List.filled(size, vacant), words = List<Size>()
+  piles.map(pile => {
+    var count: Size = 0
+    words.grow_to(pile.size(), 0)
+    for block in 0..=pile.full.size {
+      for print in pile.full.get(block) else pile.last {
+        hash = print.hash()
+        var slot = Int(hash >> 8) & (size - 1)
+        while (table[slot] != vacant) & (table[slot] != hash) { slot = (slot + 1) & (size - 1) }
+        words[count] = print.whole_word()
+        count += Int(replace(edit table[slot], hash) == hash)
+      }
     }
 
-    words
+    copy words[..count]
   })
 }

@@ -42,3 +42,15 @@ test "a turn is the same however it's written, but not if another kind makes it"
   played = records_of("setup Ab\ngame\na1xb1\ngame\na1-b1=Q\nsetup Cb\ngame\na1xb1")
   expect repeats_in(played, ledger.max_labels) == [false, true, false]
 }
+
+test "a print keeps its fingerprint and its word" (hash: u64, word: u32) {
+  far = Int(word) * 64 + 63
+  expect Print.new(hash, far).hash() == hash & hash_mask
+  expect Print.new(hash, far).whole_word() == far
+}
+
+test "a pile keeps its prints in order, through several blocks" {
+  var pile = Pile {}
+  for word in 0..3 * block_size { pile.push(Print.new(u64(word % 700) << 8, word)) }
+  expect find_repeats([pile, Pile {}]) == [List.filled_by(3 * block_size - 700, at => 700 + at), []]
+}

@@ -121,7 +121,11 @@ fn with_errors(take opening: Text, records: Records, misses: [Entry]) -> List<Te
 fn list_errors(records: Records, misses: [Entry]) -> Text {
   var text = ""
   text.reserve(misses.size * 76)  // That's a little more than a typical line.
-  for miss in misses {
+  for at, miss in misses {
+    if misses.get(at + 8) is some(later) {
+      records.volumes[later.volume].words.prefetch(later.word)
+    }
+
     text.add("  ")
     add_citation(edit text, records, miss)
     if miss.verdict.fault is some(fault) {
