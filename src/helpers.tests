@@ -14,7 +14,7 @@ pub fn rule_of(text: Str) -> Rule { Rule.parse(text) else panic("a bad rule") }
 pub fn records_of(text: Str) -> Records {
   var reader = Parser.new(volume_words: 300)
   reader.add_lines(text)
-  parser.join([reader.finish()])
+  parser.join([reader.finish()], 4)
 }
 
 // A volume has up to three games.
@@ -33,7 +33,7 @@ pub fn packed(games: [Game]) -> Records {
     }
   }
 
-  Records.new(shape, volumes)
+  Records.new(shape, volumes, 1 + games.size % 5)
 }
 
 // Scatters pieces of the kinds A and B, thinly or thickly.

@@ -34,7 +34,7 @@ fn from_stream(take input: io.Reader) -> Records {
   }
 
   reader.add_lines(input.buffered())
-  parser.join([reader.finish()])
+  parser.join([reader.finish()], cores.count())
 }
 
 fn whole_lines(text: [u8]) -> Size { (text.find_last('\n') else -1) + 1 }
@@ -52,10 +52,12 @@ fn from_file(file: io.File, part_size: Size, piece_size: Size) -> Records {
   }
 
   cuts.push(size)
-  parser.join(cores.map(List.filled_by(cuts.size - 1, at => at), at => {
+  parts = cores.map(List.filled_by(cuts.size - 1, at => at), at => {
     reader = if at > 0 and shape is some(known) { Parser.resume(known) } else { Parser.new() }
     read_part(file, cuts[at], cuts[at + 1], piece_size, reader)
-  }))
+  })
+
+  parser.join(parts, cores.count())
 }
 
 fn peek(file: io.File, at: Size, file_size: Size) -> List<u8> {

@@ -97,7 +97,7 @@ pub fn Parser.finish(take self) -> Part {
   }
 }
 
-pub fn join(take parts: List<Part>) -> Records {
+pub fn join(take parts: List<Part>, stretch_count: Int) -> Records {
   var volumes = List<Volume>(), setup: Frozen<Board>? = none, lines = 0
   for edit part in parts {
     if part.refusal is some(bad) { fail BadLine { ..bad, line: lines + bad.line } }
@@ -115,7 +115,7 @@ pub fn join(take parts: List<Part>) -> Records {
   }
 
   if volumes.all(volume => volume.words.is_empty()) { fail NoRecords {} }
-  Records.new(volumes[0].start.shape, volumes)
+  Records.new(volumes[0].start.shape, volumes, stretch_count)
 }
 
 // Returns the board's shape, if these lines are a sound beginning that has a setup.

@@ -96,7 +96,7 @@ fn outcome(pieces: [[u8]], volume_words: Size) -> Outcome {
     parser.add_lines(piece) catch bad { return :refused(bad) }
   }
 
-  :games((join([parser.finish()]) catch _ { return :no_moves }).games())
+  :games((join([parser.finish()], 4) catch _ { return :no_moves }).games())
 }
 
 const gaps: List<Text> = [

@@ -21,12 +21,14 @@ pub type Records {
   pub readonly volumes: List<Volume>,
   pub readonly game_count: Int,
   pub readonly move_count: Int,
+  stretch_count: Int,
   first_games: List<Int>,  // These are the numbers of the volumes' first games.
 }
 
 // The parser only makes records that are sound.
 pub spec fn Records.is_sound(self) -> Bool {
-  self == Records.new(@shape, @volumes) and every volume in @volumes { is_whole(volume, @shape) }
+  self == Records.new(@shape, @volumes, @stretch_count)
+    and every volume in @volumes { is_whole(volume, @shape) }
 }
 
 spec fn is_whole(volume: Volume, shape: Shape) -> Bool {
@@ -39,7 +41,8 @@ spec fn is_whole(volume: Volume, shape: Shape) -> Bool {
     }
 }
 
-pub fn Records.new(shape: Shape, take volumes: List<Volume>) -> Records {
+// The work is cut into about `stretch_count` stretches. No answer depends on that.
+pub fn Records.new(shape: Shape, take volumes: List<Volume>, stretch_count: Int) -> Records {
   var first_games = List<Int>(), game_count = 0
   for volume in volumes {
     first_games.push(game_count)
@@ -47,7 +50,7 @@ pub fn Records.new(shape: Shape, take volumes: List<Volume>) -> Records {
   }
 
   move_count = volumes.sum(volume => volume.move_count)
-  Records { shape, volumes, game_count, move_count, first_games }
+  Records { shape, volumes, game_count, move_count, stretch_count, first_games }
 }
 
 pub fn Volume.new(start: Frozen<Board>, headings: [Heading], words: [u16]) -> Volume {
@@ -81,9 +84,6 @@ pub fn Records.move_at(self, volume: Int, word: Size) -> Move {
 // Some volumes in a row, for one core to work through. Their words are numbered straight through.
 pub data Stretch { first_volume: Size, end_volume: Size, words: Size }
 
-// No answer depends on this.
-const stretch_count = 4
-
 // Cuts the records into stretches of about one size.
 pub fn Records.stretches(self) -> List<Stretch> {
   total = @volumes.sum(volume => volume.words.size)
@@ -93,7 +93,7 @@ pub fn Records.stretches(self) -> List<Stretch> {
     done += volume.words.size
     next = @volumes.get(at + 1)?.words.size
     if next is some(size)
-        and (2 * done + size) * stretch_count <= 2 * total * (stretches.size + 1) {
+        and (2 * done + size) * @stretch_count <= 2 * total * (stretches.size + 1) {
       continue
     }
 

@@ -4,8 +4,8 @@
 // squares, the move's two squares, and its kind and profile. Fingerprints are only kept for the
 // turns that suspects.stet couldn't clear.
 import parallel
-import ./ledger { Clerk, Ledger, Tables }
-import ./records { Records, Stretch }
+import ./ledger { Clerk, Ledger, Tables, Verdict }
+import ./records { Records }
 import ./sieve { hopeless }
 import ./suspects { Suspects, Tags }
 
@@ -81,29 +81,37 @@ pub fn marked_ledgers(
 
 fn Sifted.sift(edit self, records: Records, tables: Tables, suspected: Suspects, label_count: Int) {
   @piles = List.filled(1 << pile_bits, Pile {})
-  var clerk = Clerk.new(tables, label_count)
+  var clerk = Clerk.new(tables, label_count), salts = List<u64?>(), found = List<(u64, Size)>()
 
   // Most repeats are of stock openings, and are caught here. No slot starts with a print of its
   // own.
   var recent = List.filled_by(recent_count, slot => ~u64(slot))
   for volume in records.volumes_in(@ledger.stretch) {
     clerk.sift(tables, volume, edit @ledger, (edit ledger, first, size, keys) => {
+      for verdict in ledger.verdicts[salts.size..] { salts.push(salt_of(verdict)) }
+      found.clear()
       suspected.each_among(keys, size, at => {
-        word = first + at
-        verdict = ledger.verdicts[ledger.class_at(word)]
-        if verdict.profile == hopeless { return }
-        hash = keys[at] ^ scrambled(verdict.number())
+        salt = salts[ledger.class_at(first + at)] else return
+        recent.prefetch(Int((keys[at] ^ salt) % recent_count))
+        found.push((keys[at] ^ salt, first + at))
+      })
+
+      for (hash, word) in found {
         if replace(edit recent[Int(hash % recent_count)], hash) == hash {
           ledger.mark_repeat(word)
         } else {
           @piles[Int(hash >> hash_bits)].push(Print.new(hash, word))
         }
-      })
+      }
     })
   }
 }
 
-inline fn scrambled(number: u64) -> u64 { (number ^ number >> 32) *% 0x9e37_79b9_7f4a_7c15 }
+// This turns a key into a fingerprint. A hopeless move has none.
+fn salt_of(verdict: Verdict) -> u64? {
+  if verdict.profile == hopeless { return none }
+  (verdict.number() ^ verdict.number() >> 32) *% 0x9e37_79b9_7f4a_7c15
+}
 
 // Returns the words in each pile whose fingerprints came up earlier, in that pile or one before it.
 fn find_repeats(piles: [Pile]) -> List<List<Size>> {
