@@ -29,6 +29,9 @@ pub type Tags {
   sizes: List<u32>,
   slots: List<u16>,
   spilled: List<Int> = [],  // These found their buckets full, and are suspected for that.
+
+  // Copies of a game would spill the same places over and over.
+  just_spilled: [Int; 4096] = [-1; 4096],
 }
 
 pub fn Tags.deal(records: Records, stretch: Stretch, buckets: Int) -> Tags {
@@ -69,7 +72,8 @@ simd fn Tags.add(edit self, keys: [u64], shift: Int) {
   loop {
     at += add_while_room(keys[at..], shift, capacity, edit @sizes, edit @slots)
     if at == keys.size { return }
-    @spilled.push(Int(keys[at] >> shift))
+    place = Int(keys[at] >> shift)
+    if replace(edit @just_spilled[place % 4096], place) != place { @spilled.push(place) }
     at += 1
   }
 }
