@@ -26,7 +26,7 @@ inline fn shift_for(buckets: Int) -> Int { 64 - tag_bits - buckets.trailing_zero
 // One stretch's share of each bucket.
 pub type Tags {
   capacity: Size,
-  sizes: List<u32>,
+  sizes: List<u16>,
   slots: List<u16>,
   spilled: List<Int> = [],  // These found their buckets full, and are suspected for that.
 
@@ -67,7 +67,7 @@ pub fn Tags.deal(records: Records, stretch: Stretch, buckets: Int) -> Tags {
 simd fn Tags.add(edit self, keys: [u64], shift: Int) {
   require 1 <= shift < 64
 
-  capacity = u32(@capacity)
+  capacity = u16(@capacity)
   var at: Size = 0
   loop {
     at += add_while_room(keys[at..], shift, capacity, edit @sizes, edit @slots)
@@ -81,8 +81,8 @@ simd fn Tags.add(edit self, keys: [u64], shift: Int) {
 inline fn add_while_room(
   keys: [u64],
   shift: Int,
-  capacity: u32,
-  edit sizes: [u32],
+  capacity: u16,
+  edit sizes: [u16],
   edit slots: [u16],
 ) -> Size {
   for at, key in keys {
@@ -90,7 +90,7 @@ inline fn add_while_room(
     bucket = Int(u32.wrap(place >> tag_bits))
     size = sizes[bucket]
     if size >= capacity { return at }
-    slot = Int(u64(bucket) * u64(capacity) + size)
+    slot = bucket * capacity + size
     slots[slot] = u16.wrap(place)
     slots.prefetch(slot + 8)
     sizes[bucket] = size + 1
