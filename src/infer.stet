@@ -35,7 +35,7 @@ pub fn propose(records: Records, allowance: Allowance) -> Proposal {
     result.misses.map(entry => entry.miss()) == audit.misses(result.rules, records.games())
   }
 
-  tested claim result.is_fit == (result.misses.size <= allowance.errors)
+  claim result.is_fit == (result.misses.size <= allowance.errors)
 
   var gathered = evidence.gather(records)
   var ladders = parallel.map(
