@@ -78,14 +78,32 @@ pub inline fn each_in(set: [u64], visit: fn(Int)) {
   }
 }
 
-pub inline fn overlaps(ours: [u64], theirs: [u64]) -> Bool {
-  var both: u64 = 0
-  for at in 0..ours.size by row_words {
-    (our_row, their_row) = (ours[at..at + row_words], theirs[at..at + row_words])
-    for k in 0..row_words { both |= our_row[k] & their_row[k] }
+// Has a bit for each word of a row in which both sets have a group.
+inline fn shared_words(ours: [u64], theirs: [u64], at: Size) -> u8 {
+  (our_row, their_row) = (ours[at..at + row_words], theirs[at..at + row_words])
+  var found: u8 = 0
+  for k in 0..row_words {
+    found |= if our_row[k] & their_row[k] != 0 { u8(1) << k } else { 0 }
   }
 
-  both != 0
+  found
+}
+
+pub inline fn overlaps(ours: [u64], theirs: [u64]) -> Bool {
+  var found: u8 = 0
+  for at in 0..ours.size by row_words { found |= shared_words(ours, theirs, at) }
+  found != 0
+}
+
+// Moves `theirs` out of `ours`, and visits the groups that were in both, in order.
+pub inline fn take_shared(edit ours: [u64], theirs: [u64], visit: fn(Int)) {
+  for row in 0..ours.size by row_words {
+    each_in([shared_words(ours, theirs, row)], k => {
+      each_in([ours[row + k] & theirs[row + k]], bit => visit(64 * (row + k) + bit))
+    })
+  }
+
+  remove_all(edit ours, theirs)
 }
 
 pub inline fn remove_all(edit ours: [u64], theirs: [u64]) {

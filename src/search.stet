@@ -3,7 +3,7 @@
 // Which covers it tries, and so whether it's cut short, is part of the report. So it takes just the
 // steps of the plain version in plain_cover.tests, and adds up the same floats in the same order.
 import parallel
-import ./cover { Cover, Group, Problem, each_in, overlaps, remove_all, with_margin }
+import ./cover { Cover, Group, Problem, each_in, overlaps, remove_all, take_shared, with_margin }
 
 // Returns a cover with as few errors as any can have, whatever it costs. This search is always
 // carried to its end, so it decides whether the records can be explained.
@@ -157,27 +157,32 @@ simd fn Search.explore_root(edit self, terms: Terms, root: Node) {
 // Tries each step in turn, for as long as there's hope and effort.
 simd fn Search.descend(edit self, terms: Terms, node: Node, steps: [Step], slots: Int) {
   bounds = terms.suffix_bounds(node, steps, slots)
-  var at = 0
+  var at = 0, width = 1
   while at < steps.size and @effort >= 0 and bounds[at] < @to_beat(terms) {
-    if @is_trial or steps.size - at < min_wave_steps {
+    (first, effort, to_beat) = (at, @effort, @to_beat(terms))
+    if width == 1 or @is_trial or steps.size - at < min_wave_steps {
       @branch(terms, node, steps[at..])
       at += 1
     } else {
-      at += @branch_in_wave(terms, node, steps[at..], bounds[at..])
+      at += @branch_in_wave(terms, node, steps[at..], bounds[at..].first_items(width))
     }
+
+    // Trials are wasted while better covers are still turning up, or branches are too large for
+    // them.
+    is_calm = @to_beat(terms) == to_beat and effort - @effort < (at - first) * trial_effort / 2
+    width = if is_calm { min(4 * width, max_wave_width) } else { 1 }
   }
 }
 
-// So many branches are tried at once, each with this much effort at most, unless they're too small.
-const wave_size = 64
-const trial_effort = 20_000
-const min_wave_steps = 200
+const max_wave_width = 256
+const min_wave_steps = 100   // A branch with fewer steps isn't worth another core.
+const trial_effort = 20_000  // A larger branch is done over, with waves of its own.
 
 // Tries some branches on all cores, and returns how many it settled. A trial only counts if those
 // before it left the best cover alone, and left it enough effort.
 fn Search.branch_in_wave(edit self, terms: Terms, node: Node, steps: [Step], bounds: [F64]) -> Int {
   before = Search { best: copy @best, effort: min(@effort, trial_effort), is_trial: true }
-  promising = bounds.first_items(wave_size).count(bound => bound < @to_beat(terms))
+  promising = bounds.count(bound => bound < @to_beat(terms))
   trials = parallel.filled_by(promising, at => {
     var trial = copy before
     trial.branch(terms, node, steps[at..])
@@ -282,13 +287,17 @@ inline fn Step.may_stay_useful(self, stakes: [Stake], take lost: u64, room: F64)
 // can't gain more than their best few do, and they pay in full for groups that none of them covers.
 inline fn Terms.suffix_bounds(self, node: Node, steps: [Step], slots: Int) -> List<F64> {
   var bounds = List.filled(steps.size, 0.0), best_gains = List<F64>()
-  var unreached = copy node.open, stakes = copy node.stakes
+  var unreached = copy node.open
   var bound = node.total, by_gains = node.total
   for at, step in reverse steps {
     if overlaps(@problem.set(step.reach), unreached) {
-      reached = @at_stake(step.reach, stakes)
-      @close(step.reach, edit unreached, edit stakes)
-      bound -= reached.penalty - reached.floor
+      var penalty = 0.0, floor = 0.0
+      take_shared(edit unreached, @problem.set(step.reach), group => {
+        penalty += node.stakes[group].penalty
+        floor += node.stakes[group].floor
+      })
+
+      bound -= penalty - floor
     }
 
     if best_gains.size < slots or step.gain > best_gains[slots - 1] {

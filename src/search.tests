@@ -104,7 +104,7 @@ test "so it does when its branches are tried in waves" (seed: u64) {
   set_time_limit(120s)
   var rng = random.new(seed)
   groups = List.filled_by(24, _ => Group { moves: rng.between(1, 9), floor: 0.0 })
-  candidates = List.filled_by(min_wave_steps + 60, _ => plain.Candidate {
+  candidates = List.filled_by(2 * min_wave_steps + 60, _ => plain.Candidate {
     covers: BitSet.of(List.filled_by(5, _ => rng.below(24))),
     cost: 5.0 + 0.1 * F64(rng.below(30)),
   })
