@@ -1,6 +1,7 @@
 // Proposes rules for all of the pieces, which share one allowance of errors.
 import parallel
 import ./audit
+import ./contrast { Scene }
 import ./cover { Cover }
 import ./evidence
 import ./ledger { Entry, Ledger }
@@ -9,8 +10,9 @@ import ./readings { Dossier, error_price }
 import ./records { Records }
 import ./rule_set { RuleSet }
 import ./search { Found }
+import ./sieve { Profile }
 
-pub data Allowance { errors: Int, rules_per_piece: Int }
+pub data Allowance { errors: Int, rules_per_piece: Int, rivals_per_piece: Int = 0 }
 
 pub data Finding { dossier: Dossier, reading: Cover, is_cut_short: Bool }
 
@@ -24,6 +26,10 @@ pub data Proposal {
   findings: List<Finding>,
   fewest_errors: Int,
   spare_errors: Int,  // This many more would still be within the limit.
+
+  // These are for finding rivals. There are no scenes if none are wanted.
+  rivals_per_piece: Int,
+  scenes: List<(Profile, Scene)>,
 }
 
 // The readings of one piece that have been found, from the likeliest to one with the fewest errors.
@@ -38,11 +44,17 @@ pub fn propose(records: Records, allowance: Allowance) -> Proposal {
   claim result.is_fit == (result.misses.size <= allowance.errors)
 
   var gathered = evidence.gather(records)
-  var ladders = parallel.map(
-    gathered.pieces,
-    piece => Ladder.new(Dossier.new(piece, allowance.rules_per_piece)),
+
+  // The searches seldom keep every core busy, so this is the time to make the scenes.
+  (climbed, scenes) = parallel.both_complete(
+    () => parallel.map(
+      gathered.pieces,
+      piece => Ladder.new(Dossier.new(piece, allowance.rules_per_piece)),
+    ),
+    () => if allowance.rivals_per_piece == 0 { [] } else { contrast.scenes(records.shape) },
   )
 
+  var ladders = climbed
   fewest_errors = gathered.hopeless_moves + ladders.sum(ladder => ladder.fewest.errors)
   limit = if fewest_errors <= allowance.errors { allowance.errors } else { records.move_count }
   spare = limit - gathered.hopeless_moves
@@ -71,6 +83,8 @@ pub fn propose(records: Records, allowance: Allowance) -> Proposal {
     findings,
     fewest_errors,
     spare_errors: limit - errors.size,
+    rivals_per_piece: allowance.rivals_per_piece,
+    scenes,
   }
 }
 

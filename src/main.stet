@@ -5,9 +5,7 @@
 // can't be read, and 3 if output was lost.
 import cli
 import io
-import parallel
 import system
-import ./contrast
 import ./infer { Allowance }
 import ./load
 import ./misses
@@ -71,14 +69,17 @@ fn read_rules(file: cli.File) -> RuleSet {
 }
 
 fn infer_rules(played: Records, options: Infer) -> Answer {
-  allowance = Allowance { errors: options.errors, rules_per_piece: options.rules }
-  (found, scenes) = parallel.both_complete(
-    () => infer.propose(played, allowance),
-    () => if options.rivals == 0 { [] } else { contrast.scenes(played.shape) },
-  )
+  allowance = Allowance {
+    errors: options.errors,
+    rules_per_piece: options.rules,
+    rivals_per_piece: options.rivals,
+  }
 
-  closest = rivals.find(played, found, scenes, options.rivals)
-  Answer { pieces: report.proposal(played, found, closest, allowance), is_fit: found.is_fit }
+  found = infer.propose(played, allowance)
+  Answer {
+    pieces: report.proposal(played, found, rivals.find(played, found), allowance),
+    is_fit: found.is_fit,
+  }
 }
 
 fn check(rules: RuleSet, played: Records, options: Check) -> Answer {

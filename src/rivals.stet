@@ -25,14 +25,10 @@ pub type Rival {
   claim any_permits(@rules, @trial.position, @trial.move) == @permits_trial
   claim any_permits(@likeliest, @trial.position, @trial.move) != @permits_trial
 
-// Returns up to `count` rivals for each piece. Any one of them could take its piece's place in the
-// proposal, and keep within the limit on errors. `scenes` has to be those of the records' shape.
-pub fn find(
-  records: Records,
-  proposal: Proposal,
-  scenes: [(Profile, Scene)],
-  count: Int,
-) -> List<Rival> {
+// Returns as many rivals for each piece as the proposal asks for, if there are that many. Any one
+// of them could take its piece's place in the proposal, and keep within the limit on errors.
+pub fn find(records: Records, proposal: Proposal) -> List<Rival> {
+  (scenes, count) = (proposal.scenes[..], proposal.rivals_per_piece)
   if count == 0 { return [] }
   bystander = commonest_kind(records.volumes[0].start)
   by_piece = parallel.map(proposal.findings, finding => {

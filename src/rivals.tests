@@ -1,6 +1,5 @@
 import random
 import ./audit
-import ./contrast
 import ./helpers { random_records, records_of, rule_of }
 import ./infer { Allowance, propose }
 
@@ -8,9 +7,14 @@ test "each rival fits the records, and differs from the likeliest on its trial" 
   set_time_limit(120s)
   var rng = random.new(seed)
   played = random_records(edit rng)
-  allowance = Allowance { errors: rng.between(0, 12), rules_per_piece: rng.between(1, 4) }
+  allowance = Allowance {
+    errors: rng.between(0, 12),
+    rules_per_piece: rng.between(1, 4),
+    rivals_per_piece: 3,
+  }
+
   proposal = propose(played, allowance)
-  for rival in find(played, proposal, contrast.scenes(played.shape), 3) {
+  for rival in find(played, proposal) {
     var rules = copy proposal.rules
     rules.by_kind[rival.kind] = rival.rules
     misses = audit.misses(rules, played.games())
@@ -37,8 +41,7 @@ const draughts: Str = embed "../examples/draughts.txt"
 
 test "where a copying error misleads it, the true rule is a close rival" {
   played = records_of(draughts)
-  proposal = propose(played, Allowance { errors: 20, rules_per_piece: 4 })
+  proposal = propose(played, Allowance { errors: 20, rules_per_piece: 4, rivals_per_piece: 5 })
   true_rule = rule_of("steps diagonally, never capturing")
-  expect find(played, proposal, contrast.scenes(played.shape), 5)
-    .any(rival => rival.rules.has(true_rule))
+  expect find(played, proposal).any(rival => rival.rules.has(true_rule))
 }
