@@ -8,15 +8,16 @@ import ./records { Records }
 const part_bytes = 2 << 20
 const piece_bytes = 128 << 10  // This much is read at once, so that it's parsed from the cache.
 const peek_bytes = 4 << 10     // This much is searched for a place to cut.
+const huge_bytes = 32 << 20    // From here on, huge pages save more than they waste.
 const byte_order_mark = "\u{feff}"
 
 // Reads standard input if there's no path.
 pub fn records(path: Path?) -> Records {
   if path is some(name) {
     is_long = io.stat(name) is some(stat) and stat.kind is :file and stat.size > part_bytes
-    if is_long { return from_file(io.open(name), part_bytes, piece_bytes) }
+    if is_long { return from_file(io.open(name)) }
   } else if io.open_stdin() is some(file) {
-    return from_file(file, part_bytes, piece_bytes)
+    return from_file(file)
   }
 
   from_stream(io.reader_or_stdin(path))
@@ -39,8 +40,13 @@ fn from_stream(take input: io.Reader) -> Records {
 
 fn whole_lines(text: [u8]) -> Size { (text.find_last('\n') else -1) + 1 }
 
-fn from_file(file: io.File, part_size: Size, piece_size: Size) -> Records {
+fn from_file(
+  file: io.File,
+  part_size: Size = part_bytes,
+  piece_size: Size = piece_bytes,
+) -> Records {
   size = file.size()
+  if size >= huge_bytes { cores.use_huge_pages() }
   head = peek(file, 0, size)
   start = if head.starts_with(byte_order_mark) { byte_order_mark.size } else { 0 }
   shape = parser.opening_shape(head[start..max(start, whole_lines(head))])

@@ -106,10 +106,10 @@ pub fn Tags.recycle(edit self) -> List<u16> { @slots.take() }
 // A place is a bucket and a tag. Its high bits pick a word, and the others two of its bits.
 pub type Suspects { shift: Int where 1 <= it < 64, words: List<u64> }
 
-const word_shift = 11
+const word_shift = 12
 const words_per_bucket = 1 << (tag_bits - word_shift)
 
-inline fn bits_of(place: u64) -> u64 { u64(1) << (place & 63) | u64(1) << ((place >> 5) & 63) }
+inline fn bits_of(place: u64) -> u64 { u64(1) << (place & 63) | u64(1) << ((place >> 6) & 63) }
 
 pub fn Suspects.among(all: [Tags], buckets: Int) -> Suspects {
   var words = List.filled(buckets * words_per_bucket, u64(0))
