@@ -62,3 +62,41 @@ test "if any position distinguishes two readings, one is found" (seed: u64) {
     expect staged.any(profile => profile.includes(Profile.of_rule(rule)) and real.includes(profile))
   }
 }
+
+// This is the plain version, which makes each scene afresh.
+fn plain_scenes_of(shape: Shape, move: Move) -> List<Scene> {
+  var found = List<Scene>()
+  for blockers in obstructions(shape, move) {
+    others = blockers.map(square => (square, Side.south))
+    found.push(Scene { move, others })
+    found.push(Scene {
+      move: Move { ..move, is_marked_capture: true },
+      others: copy others + [(move.to, :north)],
+    })
+
+    movement.each_exposed_square(shape, move.from, move.to, victim => {
+      capture = Scene {
+        move: Move { ..move, taken: [victim] },
+        others: others.filter(other => other.0 != victim) + [(victim, :north)],
+      }
+
+      found.push(capture)
+      if Stride.between(move.to, victim).along(shape, victim, 1) is some(partner)
+          and partner != move.from {
+        found.push(Scene { ..capture, others: copy capture.others + [(partner, :south)] })
+      }
+    })
+  }
+
+  found
+}
+
+test "a move's scenes are the plain version's" {
+  shape = Shape { width: 5, height: 4 }
+  var scratch = Scene { move: Move.blank(), others: [] }
+  for move in distinct_moves(shape, Sieve.new(shape)) {
+    var found = List<Scene>()
+    each_scene(shape, move, edit scratch, scene => found.push(scene))
+    expect found == plain_scenes_of(shape, move)
+  }
+}

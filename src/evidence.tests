@@ -1,4 +1,5 @@
-import ./helpers { records_of, rule_of }
+import random
+import ./helpers { long_records, turns_of, records_of, rule_of }
 
 // Counts the moves that a rule permits, given its own profile.
 fn count_permitted(tallies: [Tally], rule: Profile) -> Int {
@@ -45,4 +46,47 @@ test "long records are sampled from end to end" {
   expect count(piece.played, "steps sideways, never capturing") == 4 * sample_size
   per_turn = F64(count(piece.chances, "slides sideways, never capturing")) / F64(4 * sample_size)
   expect 1.9 < per_turn < 2.1
+}
+
+test "the moves are tallied in the order of a plain replay" (seed: u64) {
+  var rng = random.new(seed)
+  played = long_records(edit rng)
+  sifter = sieve.Sieve.new(played.shape)
+  var by_kind = List.filled(kind_count, Map<Profile, Int>()), hopeless_moves = 0
+  for (plain, move) in turns_of(played) {
+    profile = sifter.profile(Position.of(plain), move)
+    if profile != sieve.hopeless and plain.at(move.from) is some(mover) {
+      by_kind[mover.kind].increment(profile)
+    } else {
+      hopeless_moves += 1
+    }
+  }
+
+  found = gather(played)
+  expect found.hopeless_moves == hopeless_moves
+  expect found.pieces.map(piece => piece.played)
+    == by_kind.filter(counts => not counts.is_empty()).map(counts => tallies(counts))
+}
+
+test "a sampled turn is visited in the position that it was played in" (seed: u64) {
+  var rng = random.new(seed)
+  played = long_records(edit rng)
+  var visited = List<Position>(), expected = List<Position>(), turn = 0
+  turns = turns_of(played)
+  for part in ledger.ledgers(played) {
+    var words = List<Size>()
+    for word, label in part.labels {
+      if label == ledger.filler { continue }
+      if rng.chance(0.2) {
+        words.push(word)
+        expected.push(Position.of(turns[turn].0))
+      }
+
+      turn += 1
+    }
+
+    each_turn(played, part.stretch, words, (position, _) => visited.push(position))
+  }
+
+  expect visited == expected
 }

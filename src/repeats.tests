@@ -1,6 +1,7 @@
 import random
 import ./helpers { long_records, records_of, turns_of }
 import ./position { Position }
+import ./replay
 import ./sieve
 
 // This is the plain version, which keeps every turn whole.
@@ -28,6 +29,13 @@ test "the repeats are those of the plain version" (seed: u64) {
   plain = plain_repeats(played)
   expect repeats_in(played, ledger.max_labels) == plain
   expect repeats_in(played, rng.between(2, 20)) == plain
+}
+
+test "a long game is followed across chunks, wherever they cut its moves" {
+  lap = "a1-b1=R b1-c1xc2 c1-a1 a1-b1 b1-a1 "
+  played = records_of("setup 2r/R2\ngame\n" + "a1-b1 b1-a1 ".repeat(each(0..5)) + lap.repeat(300))
+  expect played.volumes[0].words.size > 2 * replay.chunk_words
+  expect repeats_in(played, ledger.max_labels) == plain_repeats(played)
 }
 
 const xiangqi: Str = embed "../examples/xiangqi.txt"

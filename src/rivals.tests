@@ -37,6 +37,42 @@ test "each rival fits the records, and differs from the likeliest on its trial" 
   }
 }
 
+// This is the plain version, which stages every scene and asks the rules themselves.
+fn plain_closest(
+  finding: Finding,
+  trials: [Trial],
+  spare_errors: Int,
+) -> List<(List<Rule>, Trial)> {
+  (dossier, reading) = (finding.dossier, finding.reading)
+  var found = List<(List<Rule>, Trial)>(), behaviors = Set<List<Bool>>()
+  dossier.each_alternative(reading, reading.errors + spare_errors, other => {
+    rules = dossier.rules_of(other)
+    trial = distinguish(trials, dossier.rules_of(reading), rules) else return true
+    if behaviors.add(trials.map(one => any_permits(rules, one.position, one.move))) {
+      found.push((rules, trial))
+    }
+
+    found.size < 3
+  })
+
+  found
+}
+
+test "the rivals and their trials are the plain version's" (seed: u64) {
+  set_time_limit(120s)
+  var rng = random.new(seed)
+  played = random_records(edit rng)
+  proposal = propose(played, Allowance { errors: 5, rules_per_piece: 2, rivals_per_piece: 3 })
+  bystander = commonest_kind(played.volumes[0].start)
+  expect find(played, proposal).map(rival => (rival.rules, rival.trial))
+    == proposal.findings.flat_map(finding => {
+      kind = finding.dossier.kind
+      trials =
+        proposal.scenes.map(((_, scene)) => scene.stage(played.shape, kind, bystander else kind))
+      plain_closest(finding, trials, proposal.spare_errors)
+    })
+}
+
 const draughts: Str = embed "../examples/draughts.txt"
 
 test "where a copying error misleads it, the true rule is a close rival" {
