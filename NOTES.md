@@ -34,7 +34,12 @@
 - A piece gets no entry in the report unless it made a move that some rule permits.
 - All pieces share the allowance of errors, and it's only used where an error is likelier than a rule.
 - Every move is used to eliminate rules. The ranking counts a repeated turn once, and estimates the
-  moves that were passed up from 2,048 turns of each piece. The same records give the same report.
+  moves that were passed up from 2,048 turns of each piece. The same records give the same report,
+  on any number of cores.
+- A turn is repeated if the same kind of piece makes the same move, with the same squares occupied
+  and the same rules permitting it. Turns are compared by a 64-bit hash, so a run of ten million moves
+  has a chance of a few in a million of counting two different turns as one. That only affects the
+  ranking.
 - The search for the likeliest reading has a limit on its work, and the report says if it was reached.
   When errors are scarce, they may not be shared out in the very likeliest way. Neither affects
   whether a rule set is found.

@@ -2,7 +2,8 @@
 
 Works out how an unknown board game's pieces move, from records of its play. It tests 13,040
 candidate rules against every recorded move, picks a few for each piece, and prints positions that
-would settle what's still in doubt. A million moves of chess take under a second and about 90 MB.
+would settle what's still in doubt. Ten million moves of chess take about 75 ms on four cores,
+and 75 MB.
 
     stet build                                           # writes tmp/main
     tmp/main infer examples/xiangqi.txt
@@ -79,33 +80,63 @@ A rule is written `GAIT HEADING, CAPTURE` or `GAIT HEADING, CAPTURE, ZONE`.
 
 ## How it works
 
-1. src/sieve.stet tests a move against the whole catalog at once, by rotated bitboards. The rules
-   that survive it fit in one word.
-2. src/evidence.stet groups each piece's moves by that word, and samples the moves that it passed up.
-3. src/readings.stet keeps a bitset of groups for each surviving rule, and prices it. src/cover.stet
-   searches for the cheapest few that cover the groups.
-4. src/audit.stet replays the records with the plain definitions of src/movement.stet, to list the
-   errors. src/rivals.stet and src/contrast.stet find the rivals and their positions.
+1. src/load.stet reads the parts of a long file on all cores. src/lexer.stet and src/parser.stet pack
+   most moves into two bytes (src/tape.stet).
+2. src/sieve.stet tests a move against the whole catalog at once, by bitboards. The rules that survive
+   it fit in one word. src/ledger.stet replays the games, and labels each move with that verdict.
+3. src/suspects.stet and src/repeats.stet mark the turns that have come up before. src/sample.stet
+   picks some of the others, and src/chances.stet counts the moves that were passed up in them.
+   src/evidence.stet adds all that up for each piece.
+4. src/readings.stet keeps a bitset of profiles for each surviving rule, and prices it.
+   src/search.stet looks for the cheapest few that cover the piece's moves.
+5. src/misses.stet lists the errors from the labels. src/rivals.stet and src/contrast.stet find the
+   rivals and their positions.
+
+src/movement.stet, src/catalog.stet and src/audit.stet have the plain definitions of a rule and of an
+error, which the fast code is tested against.
+
+## Speed
+
+    stet build && stet build bench/play.stet -o tmp/play
+    tmp/play chess 125000 > tmp/chess.txt            # or xiangqi, or tablut
+    tmp/main infer tmp/chess.txt --errors 1000000 --rivals 3 > tmp/report
+
+| Ten million moves, on four cores | Time | Memory |
+|-|-|-|
+| Chess | 60 to 75 ms | 73 MB |
+| Xiangqi | 65 to 80 ms | 73 MB |
+| Tablut | 75 to 90 ms | 75 MB |
+
+Those are the best and the median times on a shared machine.
+
+A board of more than 128 squares takes a few times as long. A pipe is read on one core, and a game is
+replayed on one. `STET_CORES` limits the cores, and doesn't change the report.
 
 ## What's proved
 
-- A proposed or checked rule set explains every move that isn't on its list of errors. The list has
-  no other move, and none twice. `infer` only counts a rule set as fitting if the list is within the
-  allowance.
+- `infer` only counts a rule set as fitting if its list of errors is within the allowance.
+- In each distinguishing position, one reading permits the move and the other forbids it.
+- No text can crash the routines that read one position or one move.
+
+These are proved of the plain definitions. The command runs faster code in their place, and that the
+two agree is only tested.
+
+- A rule set explains every move that isn't on its list of errors. The list has no other move, and
+  none twice.
 - With no errors allowed, a rule set that's rejected stays rejected when games are added, or moves
   are added to the end of a game.
-- In each distinguishing position, one reading permits the move and the other forbids it.
 - No rule permits a move that starts on an empty square, stays put, lands off the board or on a
   friend, or names a victim that isn't an enemy.
 - A replayed move carries its piece, removes its victims and changes nothing else.
-- No text can crash the parsing of a position or a move.
 
 ## What's only tested
 
+- That the errors which `infer` and `check` print are those of the plain definitions. That takes in
+  the packed moves, the fast replay and the sieve.
 - That each rule permits what its words say. The proofs above take that definition as given.
-- Reading the files, and printing the findings.
-- That the sieve agrees with the plain definitions. Each run also checks that they count the same
-  number of errors.
+- Reading the files, including the vector code that reads most moves, and printing the findings.
+- That the repeated turns, the sample, the chances, the search and the rivals are those of the plain
+  versions in the tests.
 - That a rule set is found whenever the catalog has one, which is compared with trying them all.
 - The ranking. It recovers chess, xiangqi and tablut from the random games in examples/, and draughts
   but for one rule that a copying error disguises.

@@ -56,6 +56,8 @@ pub fn parse_move(text: [u8]) -> Move? {
 
 // Overwrites `move` with the one that starts here, and returns where it ends.
 pub inline fn read_move(text: [u8], start: Size, edit move: Move) -> Size? {
+  claim never panics
+
   var at = start
   move.from = try parse_square(text, edit at)
   separator = try text.get(at)

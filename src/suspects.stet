@@ -102,10 +102,11 @@ inline fn add_while_room(
 // Gives up the tags' memory, which is enough for the stretch's labels.
 pub fn Tags.recycle(edit self) -> List<u16> { @slots.take() }
 
-// A Bloom filter, which has every key that came up twice.
-// A place is a bucket and a tag. Its high bits pick a word, and the others two of its bits.
+// A Bloom filter, which has every key that came up twice. A key's *place* is its bucket and its
+// tag. The place's high bits pick a word, and the others pick two of that word's bits.
 pub type Suspects { shift: Int where 1 <= it < 64, words: List<u64> }
 
+const buckets_per_pass = 64  // Each of a pass's buckets needs its own stamp, which is a byte.
 const word_shift = 12
 const words_per_bucket = 1 << (tag_bits - word_shift)
 
@@ -113,7 +114,7 @@ inline fn bits_of(place: u64) -> u64 { u64(1) << (place & 63) | u64(1) << ((plac
 
 pub fn Suspects.among(all: [Tags], buckets: Int) -> Suspects {
   var words = List.filled(buckets * words_per_bucket, u64(0))
-  words.parallel_chunks(64 * words_per_bucket, (first, edit part) => {
+  words.parallel_chunks(buckets_per_pass * words_per_bucket, (first, edit part) => {
     mark_twins(all, first / words_per_bucket, edit part)
   })
 
