@@ -92,12 +92,7 @@ spec fn is_in_order(found: [Miss]) -> Bool {
   }
 }
 
-spec fn replayed(start: Board, moves: [Move]) -> Board {
+pub spec fn replayed(start: Board, moves: [Move]) -> Board {
   last = moves.last() else return start
-  after_move(replayed(start, moves[..moves.size - 1]), last)
-}
-
-fn after_move(take position: Board, move: Move) -> Board {
-  position.play(move)
-  position
+  board.after_move(replayed(start, moves[..moves.size - 1]), last)
 }

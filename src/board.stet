@@ -112,6 +112,20 @@ pub fn Shape.square(self, index: Int) -> Square {
   Square { file: u8(index % @width), rank: u8(index / @width) }
 }
 
+// Each square has a number of its own.
+pub proof fn squares_are_numbered(shape: Shape) {
+  claim every square: Square {
+    if shape.has(square) {
+      0 <= shape.index(square) < shape.width * shape.height
+        and shape.square(shape.index(square)) == square
+    }
+  }
+
+  claim every index in 0..shape.width * shape.height {
+    shape.has(shape.square(index)) and shape.index(shape.square(index)) == index
+  }
+}
+
 pub fn Board.empty(shape: Shape) -> Board {
   Board { shape, cells: List<Piece?>.filled(shape.width * shape.height, none) }
 }
@@ -135,7 +149,23 @@ pub fn Board.has_enemy(self, square: Square, side: Side) -> Bool {
   @at(square) is some(piece) and piece.side != side
 }
 
+// Each victim is an enemy, and none is named twice.
+pub spec fn Board.has_victims(self, taken: [Square], side: Side) -> Bool {
+  every at, square in taken { @has_enemy(square, side) and not taken[..at].has(square) }
+}
+
+pub spec fn Board.fault_in(self, move: Move) -> Fault? {
+  if not @shape.has_squares_of(move) { return :off_board }
+  mover = @at(move.from) else return :no_piece
+  if move.from == move.to { return :stays_put }
+  if @has_friend(move.to, mover.side) { return :on_friend }
+  if move.is_marked_capture and @at(move.to) is none { return :no_victim }
+  if @has_victims(move.taken, mover.side) { none } else { :no_victim }
+}
+
 pub fn Board.fault(self, move: Move) -> Fault? {
+  claim result == @fault_in(move)
+
   if not @shape.has_squares_of(move) { return :off_board }
   mover = @at(move.from) else return :no_piece
   if move.from == move.to { return :stays_put }
@@ -172,6 +202,14 @@ pub fn Board.play(edit self, move: Move) {
   for square in move.taken { @put(square, none) }
   @put(move.from, none)
   @put(move.to, Piece { kind: move.promotion else mover.kind, side: mover.side })
+}
+
+pub fn after_move(take position: Board, move: Move) -> Board {
+  claim never panics
+  claim terminates
+
+  position.play(move)
+  position
 }
 
 // Returns the ranks from the top down, with a period for each empty square.

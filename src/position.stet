@@ -47,10 +47,59 @@ pub inline fn hash_after(hash: u64, from_key: u64, to_key: u64, target: u8) -> u
 
 pub data Position { shape: Shape, cells: [u8; max_squares] = [0; max_squares], hash: u64 = 0 }
 
+pub spec fn cell_for(piece: Piece?) -> u8 {
+  if piece is some(found) {
+    (if found.side == :south { 0x20 } else { 0x40 }) + found.kind
+  } else {
+    0
+  }
+}
+
+// What the bits of a piece's cell say.
+pub proof fn cells_decode() {
+  claim every piece: Piece {
+    cell_for(piece) != 0
+      and cell_of(piece) == cell_for(piece)
+      and side_of(cell_for(piece)) == piece.side
+      and kind_of(cell_for(piece)) == piece.kind
+      and cell_for(piece) & side_bits == side_bit(piece.side)
+      and side_bits ^ side_bit(piece.side)
+        == side_bit(if piece.side == :south { :north } else { :south })
+  }
+
+  claim every piece: Piece? {
+    every side: Side {
+      (cell_for(piece) & side_bit(side) != 0) == (piece?.side == side)
+    }
+  }
+}
+
+// Says whether this has the same pieces as a plain board.
+pub spec fn Position.shows(self, plain: Board) -> Bool {
+  @is_for(plain.shape) and every square: Square {
+    if @shape.has(square) { @at(square) == cell_for(plain.at(square)) }
+  }
+}
+
 pub fn Position.of(start: Board) -> Position {
+  claim result.shows(start)
+
   var position = Position { shape: start.shape }
   for rank in 0..start.shape.height {
     for file in 0..start.shape.width {
+      invariant position.shape == start.shape
+      invariant not tape.is_small(start.shape) or position.cells[nowhere] == 0
+      invariant every other: Square {
+        if start.shape.has(other) {
+          position.at(other)
+            == if other.rank < rank or (other.rank == rank and other.file < file) {
+              cell_for(start.at(other))
+            } else {
+              0
+            }
+        }
+      }
+
       square = Square { file: u8(file), rank: u8(rank) }
       if start.at(square) is some(piece) { position.put(square, cell_of(piece)) }
     }
@@ -59,8 +108,16 @@ pub fn Position.of(start: Board) -> Position {
   position
 }
 
+pub spec fn Position.is_for(self, shape: Shape) -> Bool {
+  @shape == shape and (not tape.is_small(shape) or @cells[nowhere] == 0)
+}
+
 // The start has to have the same shape.
 pub inline fn Position.restart(edit self, start: Position) {
+  claim every plain: Board {
+    if start.shows(plain) and (old self).is_for(plain.shape) { @shows(plain) }
+  }
+
   @hash = start.hash
   if tape.is_small(@shape) {
     for at in 0..tape.max_small_squares { @cells[at] = start.cells[at] }
@@ -73,6 +130,16 @@ pub inline fn Position.restart(edit self, start: Position) {
 pub inline fn Position.at(self, square: Square) -> u8 { @cells[@shape.index(square)] }
 
 pub inline fn Position.put(edit self, square: Square, cell: u8) {
+  claim @shape == old @shape
+  claim if @shape.has(square) {
+    (not (old self).is_for(@shape) or @is_for(@shape)) and every other: Square {
+      if @shape.has(other) {
+        @at(other) == if other == square { cell } else { (old self).at(other) }
+      }
+    }
+  }
+
+  proof board.squares_are_numbered(@shape)
   index = @shape.index(square)
   @hash = @hash +% square_keys[index] *% (u64(cell != 0) -% u64(@cells[index] != 0))
   @cells[index] = cell
@@ -87,26 +154,67 @@ pub inline fn Position.key_of(self, move: Move) -> u64 {
   turn_key(@hash, square_keys[@shape.index(move.from)], square_keys[@shape.index(move.to)])
 }
 
-// This agrees with Board.fault.
 pub inline fn Position.fault(self, move: Move) -> Fault? {
+  claim every plain: Board {
+    if @shows(plain) { result == plain.fault_in(move) }
+  }
+
   if not @shape.has_squares_of(move) { return :off_board }
+  proof cells_decode()
   own = @at(move.from) & side_bits
   if own == 0 { return :no_piece }
   if move.from == move.to { return :stays_put }
   if @at(move.to) & own != 0 { return :on_friend }
   if move.is_marked_capture and @at(move.to) == 0 { return :no_victim }
   for at, square in move.taken {
+    invariant every plain: Board {
+      if @shows(plain) { plain.has_victims(move.taken[..at], side_of(@at(move.from))) }
+    }
+
+    prove @shape.has(square)
+    prove every plain: Board {
+      if @shows(plain) {
+        plain.has_enemy(square, side_of(@at(move.from))) == (@at(square) & (side_bits ^ own) != 0)
+      }
+    }
+
     if @at(square) & (side_bits ^ own) == 0 or move.taken[..at].has(square) { return :no_victim }
   }
 
   none
 }
 
-// This agrees with Board.play, and returns false if there was nothing to play.
+// Returns false if there was nothing to play.
 pub inline fn Position.play(edit self, move: Move) -> ignorable Bool {
+  claim every plain: Board {
+    if (old self).shows(plain) { @shows(board.after_move(plain, move)) }
+  }
+
+  claim if result { @shape.has_squares_of(move) } else { self == old self }
+  claim @shape == old @shape
+  claim every square: Square {
+    if @shape.has(square)
+        and square != move.from
+        and square != move.to
+        and not move.taken.has(square) {
+      @at(square) == (old self).at(square)
+    }
+  }
+
+  proof cells_decode()
   if not @shape.has_squares_of(move) or @at(move.from) == 0 { return false }
   mover = @at(move.from)
-  for square in move.taken { @put(square, 0) }
+  for at, square in move.taken {
+    invariant @shape == old @shape and (not (old self).is_for(@shape) or @is_for(@shape))
+    invariant every other: Square {
+      if @shape.has(other) {
+        @at(other) == if move.taken[..at].has(other) { 0 } else { (old self).at(other) }
+      }
+    }
+
+    @put(square, 0)
+  }
+
   @put(move.from, 0)
   @put(move.to, if move.promotion is some(kind) { (mover & side_bits) | kind } else { mover })
   true
