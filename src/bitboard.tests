@@ -13,8 +13,8 @@ test "the bitboards keep up with the board, and find the path that a walk does" 
     move = random_move(edit rng, plain)
     (from, to) = (move.from, move.to)
     if from != to {
-      expect occupied.path(position, from, to, () => Way.between(shape, from, to))
-        == walk(position, from, to)
+      way = if is_small(shape) { Way.between(shape, from, to) } else { Way {} }
+      expect occupied.path(position, from, to, way) == walk(position, from, to)
     }
 
     plain.play(move)

@@ -3,7 +3,7 @@
 import parallel
 import ./audit { Miss }
 import ./bitboard { Bitboard, Occupancy, Path, Way }
-import ./board { Fault, Kind, Move, Shape }
+import ./board { Fault, Kind, Move, Shape, Square }
 import ./position { Position, hash_after, kind_of, turn_key }
 import ./records { Records, Stretch, Volume }
 import ./replay { Cursor, Replay, chunk_words, prefetch_ahead }
@@ -97,7 +97,14 @@ pub fn Tables.new(shape: Shape) -> Tables {
   Tables { shape, sieve: sifter, squares: u8(squares.size), routes, families: families.size }
 }
 
-inline fn Tables.route(self, from: Int, to: Int) -> read Route { @routes[from * @squares + to] }
+// A large board has no ways.
+inline fn Tables.way(self, from: Square, to: Square) -> Way {
+  if @squares == 0 {
+    Way {}
+  } else {
+    @routes[@shape.index(from) * @squares + @shape.index(to)].way
+  }
+}
 
 // Numbers the things besides its family and its mark that a short move's verdict depends on.
 inline fn circumstances(mover: u8, target: u8, path: Path) -> Int {
@@ -255,12 +262,7 @@ simd fn Clerk.sift_one(
   mover = @replay.position.mover(@replay.move)
   fault = @replay.position.fault(@replay.move)
   path = if fault is none or tape.is_short(word) {
-    @occupied.path(
-      @replay.position,
-      from,
-      to,
-      () => tables.route(shape.index(from), shape.index(to)).way,
-    )
+    @occupied.path(@replay.position, from, to, tables.way(from, to))
   } else {
     Path.clear
   }

@@ -91,6 +91,15 @@ pub fn Stride.along(self, shape: Shape, start: Square, steps: Int) -> Square? {
   shape.offset(start, steps * @files.sign(), steps * @ranks.sign())
 }
 
+// A line between two squares stays on the board, and each step goes one further.
+pub proof fn line_is_on_board(shape: Shape, from: Square, to: Square, steps: Int) {
+  require shape.has(from), shape.has(to), Stride.between(from, to).is_line()
+  require 0 <= steps <= Stride.between(from, to).distance()
+  claim Stride.between(from, to).along(shape, from, steps) is some(square)
+    and shape.has(square)
+    and Stride.between(from, square).distance() == steps
+}
+
 // Returns where a piece blocks a lame leap: one square straight out, along the leap's longer side.
 pub fn Stride.leg(self, shape: Shape, from: Square) -> Square? {
   if @files.abs() > @ranks.abs() {
@@ -127,6 +136,12 @@ pub fn Heading.allows(self, side: Side, stride: Stride) -> Bool {
   }
 }
 
+// Says whether there's a piece so many steps along the line from one square toward another.
+pub spec fn is_blocked(position: Board, from: Square, to: Square, steps: Int) -> Bool {
+  0 < steps < Stride.between(from, to).distance()
+    and is_occupied(position, Stride.between(from, to).along(position.shape, from, steps))
+}
+
 // The move has to suit one of this gait's headings.
 pub fn Gait.allows(self, position: Board, move: Move) -> Bool {
   stride = Stride.between(move.from, move.to)
@@ -155,7 +170,7 @@ pub fn Gait.allows(self, position: Board, move: Move) -> Bool {
   }
 }
 
-fn is_occupied(position: Board, square: Square?) -> Bool {
+pub fn is_occupied(position: Board, square: Square?) -> Bool {
   square is some(found) and position.at(found) is not none
 }
 

@@ -191,15 +191,7 @@ pub inline fn Position.play(edit self, move: Move) -> ignorable Bool {
   }
 
   claim if result { @shape.has_squares_of(move) } else { self == old self }
-  claim @shape == old @shape
-  claim every square: Square {
-    if @shape.has(square)
-        and square != move.from
-        and square != move.to
-        and not move.taken.has(square) {
-      @at(square) == (old self).at(square)
-    }
-  }
+  claim @differs_only_by(old self, move)
 
   proof cells_decode()
   if not @shape.has_squares_of(move) or @at(move.from) == 0 { return false }
@@ -218,4 +210,12 @@ pub inline fn Position.play(edit self, move: Move) -> ignorable Bool {
   @put(move.from, 0)
   @put(move.to, if move.promotion is some(kind) { (mover & side_bits) | kind } else { mover })
   true
+}
+
+// Says whether two positions are the same on all squares that the move doesn't name.
+pub spec fn Position.differs_only_by(self, other: Position, move: Move) -> Bool {
+  @shape == other.shape and every square: Square {
+    is_named = square == move.from or square == move.to or move.taken.has(square)
+    if @shape.has(square) and not is_named { @at(square) == other.at(square) }
+  }
 }
