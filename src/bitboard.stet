@@ -6,7 +6,7 @@
 part proofs/bitboard
 
 import ./board { Board, Coordinate, Move, Shape, Square, max_side }
-import ./movement { Stride, is_blocked, is_occupied }
+import ./movement { Stride, blockers, is_blocked, is_occupied }
 import ./position { Position, cells_decode, nowhere }
 import ./tape { is_small, max_small_squares }
 
@@ -27,14 +27,6 @@ pub spec fn path_of(plain: Board, from: Square, to: Square) -> Path {
     blockers(plain, from, to, stride.distance() - 1),
     is_blocked(plain, from, to, stride.distance() - 1),
   )
-}
-
-// Counts the pieces that are fewer than so many steps along a line.
-pub spec fn blockers(plain: Board, from: Square, to: Square, steps: Int) -> Int {
-  claim result >= 0
-
-  if steps <= 1 { return 0 }
-  blockers(plain, from, to, steps - 1) + Int(is_blocked(plain, from, to, steps - 1))
 }
 
 pub spec fn path_with(earlier: Int, is_last_occupied: Bool) -> Path {

@@ -5,6 +5,7 @@ import ./movement { Capture, Gait, Heading, Stride, Zone }
 const base_price = 6
 
 pub data Rule { gait: Gait, heading: Heading, capture: Capture, zone: Zone }
+  where gait.is_line == heading.is_line
 
 pub const all_rules: List<Rule> = list_rules()
 
@@ -14,6 +15,7 @@ fn list_rules() -> List<Rule> {
     for capture in Capture.all {
       for gait in Gait.all {
         for heading in Heading.all {
+          if gait.is_line != heading.is_line { continue }
           rule = Rule { gait, heading, capture, zone }
           if rule.is_sensible() { rules.push(rule) }
         }
@@ -25,7 +27,7 @@ fn list_rules() -> List<Rule> {
 }
 
 fn Rule.is_sensible(self) -> Bool {
-  @gait.is_line == @heading.is_line and match @capture.style {
+  match @capture.style {
     some(:hopping) => @gait.is_hop
     some(:approach | :withdrawal) => @gait.is_line
     some(:landing | :flanking) | none => true

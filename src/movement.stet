@@ -142,15 +142,33 @@ pub spec fn is_blocked(position: Board, from: Square, to: Square, steps: Int) ->
     and is_occupied(position, Stride.between(from, to).along(position.shape, from, steps))
 }
 
+// Counts the pieces that are fewer than so many steps along a line.
+pub spec fn blockers(plain: Board, from: Square, to: Square, steps: Int) -> Int {
+  claim result >= 0
+
+  if steps <= 1 { return 0 }
+  blockers(plain, from, to, steps - 1) + Int(is_blocked(plain, from, to, steps - 1))
+}
+
+pub fn pieces_passed(position: Board, from: Square, to: Square) -> Int {
+  claim result == blockers(position, from, to, Stride.between(from, to).distance())
+
+  stride = Stride.between(from, to)
+  var passed = 0
+  for steps in 1..stride.distance() {
+    invariant passed == blockers(position, from, to, steps)
+
+    if is_occupied(position, stride.along(position.shape, from, steps)) { passed += 1 }
+  }
+
+  passed
+}
+
 // The move has to suit one of this gait's headings.
 pub fn Gait.allows(self, position: Board, move: Move) -> Bool {
   stride = Stride.between(move.from, move.to)
   distance = stride.distance()
-  var passed = 0
-  for steps in 1..distance {
-    if is_occupied(position, stride.along(position.shape, move.from, steps)) { passed += 1 }
-  }
-
+  passed = pieces_passed(position, move.from, move.to)
   match self {
     :step => distance == 1
     :slide => passed == 0
@@ -183,7 +201,7 @@ pub fn Capture.allows(self, position: Board, side: Side, move: Move) -> Bool {
 }
 
 // Says whether a move to an empty square can capture the enemy on another.
-fn Style.reaches(self, position: Board, side: Side, move: Move, victim: Square) -> Bool {
+pub fn Style.reaches(self, position: Board, side: Side, move: Move, victim: Square) -> Bool {
   stride = Stride.between(move.from, move.to)
   match self {
     :landing => false
@@ -226,14 +244,30 @@ fn is_flanked(position: Board, side: Side, move: Move, victim: Square) -> Bool {
 }
 
 // The victim is in an unbroken row of the move's victims that leads on from the start.
-fn is_in_row(shape: Shape, move: Move, start: Square, toward: Stride, victim: Square) -> Bool {
+pub fn is_in_row(shape: Shape, move: Move, start: Square, toward: Stride, victim: Square) -> Bool {
+  claim result == any steps in 1..board.max_side {
+    toward.along(shape, start, steps) == victim and takes_row(shape, move, start, toward, steps)
+  }
+
   for steps in 1..board.max_side {
+    invariant takes_row(shape, move, start, toward, steps - 1)
+    invariant every nearer in 1..steps { toward.along(shape, start, nearer) != victim }
+
     square = toward.along(shape, start, steps) else break
     if not move.taken.has(square) { break }
     if square == victim { return true }
   }
 
   false
+}
+
+// Says whether the move takes each of the first so many squares that lead on from the start.
+pub spec fn takes_row(shape: Shape, move: Move, start: Square, toward: Stride, count: Int) -> Bool {
+  every steps in 1..board.max_side {
+    if steps <= count {
+      toward.along(shape, start, steps) is some(square) and move.taken.has(square)
+    }
+  }
 }
 
 pub fn Zone.allows_start(self, shape: Shape, side: Side, square: Square) -> Bool {

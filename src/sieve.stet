@@ -2,11 +2,13 @@
 //
 // A rule permits a move if each of its four parts does. So one word can hold all of the rules that
 // survive a move, with a bit for each heading, gait, capture and zone.
-import ./bitboard { Path }
-import ./board { Move, Shape, Side, Square, max_side }
+part proofs/sieve
+
+import ./bitboard { Path, path_of }
+import ./board { Board, Move, Shape, Side, Square, max_side }
 import ./catalog { Rule }
 import ./movement { Capture, Gait, Heading, Stride, Style, Zone }
-import ./position { Position, side_bit, side_of }
+import ./position { Position, cells_decode, side_bit, side_of }
 
 // The parts that survive a move. Moves with the same profile are permitted by the same rules.
 pub data Profile { bits: u64 }
@@ -18,6 +20,28 @@ const first_gait = Heading.all.size
 const first_capture = first_gait + Gait.all.size
 const first_zone = first_capture + Capture.all.size
 pub const part_count = first_zone + Zone.all.size
+
+// A rule survives a move just if it permits it.
+pub proof fn survivors_permit(plain: Board, move: Move, rule: Rule) {
+  claim profile_of(plain, move).admits(rule) == rule.permits(plain, move)
+
+  if plain.fault_in(move) is none and plain.at(move.from) is some(mover) {
+    stride = Stride.between(move.from, move.to)
+    path = path_of(plain, move.from, move.to)
+    headings_allow(mover.side, stride, rule.heading)
+    gaits_allow(plain, move, rule.gait)
+    captures_allow(plain, mover.side, move, rule.capture)
+    parts_are_apart(
+      headings(mover.side, stride),
+      gaits(stride, path),
+      captures_in(plain, mover.side, move),
+      zones_on(plain.shape, mover.side, move.from).starts,
+      zones_on(plain.shape, mover.side, move.to).ends,
+      rule,
+    )
+    unfold profile_of(plain, move)
+  }
+}
 
 fn heading_bit(heading: Heading) -> u64 { u64(1) << Int(heading) }
 fn gait_bit(gait: Gait) -> u64 { u64(1) << (first_gait + Int(gait)) }
@@ -46,14 +70,31 @@ pub inline fn parts_of(rule: Rule) -> [Int; 4] {
 
 pub inline fn Profile.includes(self, other: Profile) -> Bool { @bits & other.bits == other.bits }
 
+// Says whether the rule survives.
+pub spec fn Profile.admits(self, rule: Rule) -> Bool {
+  opaque
+
+  @includes(Profile.of_rule(rule))
+}
+
+pub spec fn Profile.admits_any(self, rules: [Rule]) -> Bool {
+  any rule in rules { @admits(rule) }
+}
+
 pub fn Profile.has_any(self, rules: [Rule]) -> Bool {
+  claim result == @admits_any(rules)
+
   rules.any(rule => @includes(Profile.of_rule(rule)))
 }
 
 // Returns the bits of the parts that pass a test.
 inline fn bits_where<T: Copy>(parts: [T], bit: fn(T) -> u64, passes: fn(T) -> Bool) -> u64 {
   var bits: u64 = 0
-  for part in parts {
+  for at, part in parts {
+    invariant every k in 0..64 {
+      has_bit(bits, k) == any i in 0..at { passes(parts[i]) and has_bit(bit(parts[i]), k) }
+    }
+
     if passes(part) { bits |= bit(part) }
   }
 
@@ -63,18 +104,31 @@ inline fn bits_where<T: Copy>(parts: [T], bit: fn(T) -> u64, passes: fn(T) -> Bo
 const stride_span = 2 * max_side - 1
 
 // These are the south side's, by files and then ranks. The north side's run the other way.
-const headings_by_stride: List<u64> = List.filled_by(stride_span * stride_span, i => {
-  stride = Stride {
-    files: i / stride_span - (max_side - 1),
-    ranks: i % stride_span - (max_side - 1),
+type Compass { by_stride: List<u64> }
+  claim @by_stride.size == stride_span * stride_span
+  claim every i, bits in @by_stride { are_headings(bits, :south, stride_numbered(i)) }
+
+const compass = Compass.new()
+
+fn Compass.new() -> Compass {
+  Compass {
+    by_stride: List.filled_by(stride_span * stride_span, i => south_headings(stride_numbered(i))),
   }
+}
+
+fn stride_numbered(i: Int) -> Stride {
+  Stride { files: i / stride_span - (max_side - 1), ranks: i % stride_span - (max_side - 1) }
+}
+
+fn south_headings(stride: Stride) -> u64 {
+  claim are_headings(result, :south, stride)
 
   bits_where(Heading.all, heading_bit, heading => heading.allows(:south, stride))
-})
+}
 
 inline fn headings(side: Side, stride: Stride) -> u64 {
   offset = stride.files * stride_span + stride.ranks
-  headings_by_stride[headings_by_stride.size / 2 + if side == :south { offset } else { -offset }]
+  compass.by_stride[compass.by_stride.size / 2 + if side == :south { offset } else { -offset }]
 }
 
 table survives(gait: Gait, path: Path, distance: Int) -> Bool {
@@ -117,13 +171,26 @@ pub fn captures_by(style: Style) -> u64 {
 }
 
 inline fn captures(position: Position, side: Side, move: Move) -> u64 {
+  claim every plain: Board {
+    if position.shows(plain) and plain.shape.has_squares_of(move) {
+      result == captures_in(plain, side, move)
+    }
+  }
+
+  proof cells_decode()
   if position.at(move.to) != 0 {
     return if move.taken.is_empty() { landing_captures } else { 0 }
   }
 
   if move.taken.is_empty() { return quiet_captures }
   var bits = u64.max_value()
-  for victim in move.taken {
+  for at, victim in move.taken {
+    invariant every plain: Board {
+      if position.shows(plain) {
+        bits == captures_reaching(plain, side, move, move.taken[..at])
+      }
+    }
+
     bits &= captures_of(position, side, move.from, move.to, victim, move.taken.size)
   }
 
@@ -140,6 +207,13 @@ inline fn captures_of(
   victim: Square,
   count: Int,
 ) -> u64 {
+  claim every plain: Board {
+    if position.shows(plain) {
+      result == captures_of_victim(plain, side, from, to, victim, count)
+    }
+  }
+
+  proof cells_decode()
   stride = Stride.between(from, to)
   behind = steps_along(stride, Stride.between(from, victim))
   ahead = steps_along(stride, Stride.between(to, victim))
@@ -154,7 +228,11 @@ inline fn captures_of(
     | bits_if(is_flanked, flanking_captures)
 }
 
-inline fn bits_if(is_so: Bool, bits: u64) -> u64 { bits & (0 -% u64(is_so)) }
+inline fn bits_if(is_so: Bool, bits: u64) -> u64 {
+  claim result == if is_so { bits } else { 0 }
+
+  bits & (0 -% u64(is_so))
+}
 
 // Returns how many steps in the stride's direction make up the gap, or 0 if no number does.
 inline fn steps_along(stride: Stride, gap: Stride) -> Int {
@@ -167,37 +245,75 @@ inline fn steps_along(stride: Stride, gap: Stride) -> Int {
 data Zones { starts: u64, ends: u64 }
 
 // A sieve is for one shape of board.
-pub type Sieve { zones: List<Zones> }
+pub type Sieve { pub readonly shape: Shape, zones: List<Zones> }
+  claim @zones.size == 2 * max_side * max_side
+  claim every side: Side {
+    every square: Square {
+      if @shape.has(square) {
+        @zones[zone_index(side, square)] == zones_on(@shape, side, square)
+      }
+    }
+  }
 
 inline fn zone_index(side: Side, square: Square) -> Int {
   (Int(side) * max_side + square.rank) * max_side + square.file
 }
 
-pub fn Sieve.new(shape: Shape) -> Sieve {
-  var zones = List.filled(2 * max_side * max_side, Zones { starts: 0, ends: 0 })
-  for side in Side.all {
-    for square in shape.squares() {
-      zones[zone_index(side, square)] = Zones {
-        starts: bits_where(Zone.all, zone_bit, zone => zone.allows_start(shape, side, square)),
-        ends: bits_where(Zone.all, zone_bit, zone => zone.allows_end(shape, side, square)),
-      }
-    }
+fn zones_on(shape: Shape, side: Side, square: Square) -> Zones {
+  claim never panics
+  claim terminates
+  claim is_within(result.starts, first_zone, part_count)
+    and is_within(result.ends, first_zone, part_count)
+  claim every zone: Zone {
+    has_bit(result.starts, first_zone + Int(zone)) == zone.allows_start(shape, side, square)
+      and has_bit(result.ends, first_zone + Int(zone)) == zone.allows_end(shape, side, square)
   }
 
-  Sieve { zones }
+  Zones {
+    starts: bits_where(Zone.all, zone_bit, zone => zone.allows_start(shape, side, square)),
+    ends: bits_where(Zone.all, zone_bit, zone => zone.allows_end(shape, side, square)),
+  }
+}
+
+pub fn Sieve.new(shape: Shape) -> Sieve {
+  claim result.shape == shape
+
+  zones = List.filled_by(2 * max_side * max_side, i => {
+    side = if i < max_side * max_side { Side.south } else { Side.north }
+    square = Square { file: u8(i % max_side), rank: u8(i / max_side % max_side) }
+    if shape.has(square) { zones_on(shape, side, square) } else { Zones { starts: 0, ends: 0 } }
+  })
+
+  Sieve { shape, zones }
 }
 
 // Returns the profile of a move but for its captures, or 0 if it's hopeless whatever it captures.
 pub inline fn Sieve.travel(self, side: Side, from: Square, to: Square, path: Path) -> u64 {
+  claim if @shape.has(from) and @shape.has(to) { result == travel_of(@shape, side, from, to, path) }
+
   stride = Stride.between(from, to)
   heading_bits = headings(side, stride)
   gait_bits = gaits(stride, path)
   zone_bits = @zones[zone_index(side, from)].starts & @zones[zone_index(side, to)].ends
+  prove if @shape.has(from) and @shape.has(to) {
+    zone_bits == zones_on(@shape, side, from).starts & zones_on(@shape, side, to).ends
+  }
+
   bits_if((heading_bits != 0) & (gait_bits != 0), heading_bits | gait_bits | zone_bits)
 }
 
 // The move mustn't have a fault.
 pub inline fn Sieve.profile_by(self, position: Position, move: Move, path: Path) -> Profile {
+  claim every plain: Board {
+    if position.shows(plain) and plain.shape == @shape and plain.fault_in(move) is none {
+      if path == path_of(plain, move.from, move.to) or is_astray(@shape, move.from, move.to) {
+        result == profile_of(plain, move)
+      }
+    }
+  }
+
+  proof cells_decode()
+  proof astray_is_hopeless(@shape, move.from, move.to)
   side = side_of(position.at(move.from))
   travel = @travel(side, move.from, move.to, path)
   capture_bits = captures(position, side, move)
