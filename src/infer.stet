@@ -37,9 +37,8 @@ data Ladder { dossier: Dossier, fewest: Cover, rungs: List<Found> }
 
 pub fn propose(records: Records, allowance: Allowance) -> Proposal {
   // However the search goes, the errors are those of a plain replay.
-  tested claim if records.is_sound() {
-    result.misses.map(entry => entry.miss()) == audit.misses(result.rules, records.games())
-  }
+  tested claim result.misses.map(entry => entry.miss())
+    == audit.misses(result.rules, records.games())
 
   claim result.is_fit == (result.misses.size <= allowance.errors)
 

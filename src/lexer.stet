@@ -24,12 +24,30 @@ pub type Batch {
 
 pub fn Batch.new() -> Batch { Batch {} }
 
+// Says whether each word that's packed is a move on this shape of board.
+pub spec fn Batch.suits(self, shape: Shape?) -> Bool {
+  @packed[@count] == other and every word in 0..@count { is_packed_for(@packed[word], shape) }
+}
+
+spec fn is_packed_for(word: u16, shape: Shape?) -> Bool {
+  word == other or (shape is some(known) and tape.is_short_move(word, known))
+}
+
 pub inline fn Batch.start_of(self, word: Int) -> Size { @starts[word] }
 
 // Returns the short moves in a row that begin with this word.
 pub inline fn Batch.moves_from(self, first: Size) -> [u16] {
+  claim every shape: Shape? {
+    if @suits(shape) and first <= @count {
+      first + result.size <= @count
+        and every word in result { shape is some(known) and tape.is_short_move(word, known) }
+    }
+  }
+
   var end = first
   loop {
+    invariant first <= end and every word in first..end { word < room and @packed[word] != other }
+
     row = @packed[end..end + 32]
     others = masks.bitmask_x32(k => row[k] == other)
     if others != 0 { return @packed[first..end + others.trailing_zeros()] }
@@ -40,6 +58,8 @@ pub inline fn Batch.moves_from(self, first: Size) -> [u16] {
 // Scans from the start of the text, and returns how many bytes it covered. With no shape, or one
 // that isn't small, no word is a short move.
 pub simd fn Batch.scan(edit self, text: [u8], is_mid_word: Bool, shape: Shape?) -> Size {
+  claim @suits(shape)
+
   blocks = min(blocks_per_batch, (text.size - 8) / block_bytes)
   var count: Size = 0, carry = u64(is_mid_word)
   for block in 0..blocks {
@@ -69,21 +89,35 @@ pub simd fn Batch.scan(edit self, text: [u8], is_mid_word: Bool, shape: Shape?) 
     count += found
   }
 
+  @count = count
+  @pack_words(shape)
+  blocks * block_bytes
+}
+
+inline fn Batch.pack_words(edit self, shape: Shape?) {
+  claim @suits(shape)
+
   (width, height) = if shape is some(known) and tape.is_small(known) {
     (u16(known.width), u16(known.height))
   } else {
     (u16(0), u16(0))
   }
 
-  for at in 0..count by 32 {
-    heads = @heads[at..at + 32]
-    edit packed = @packed[at..at + 32]
-    for k in 0..32 { packed[k] = pack(heads[k], width, height) }
+  var at: Size = 0
+  while at < @count {
+    invariant at <= room and every word in 0..at { is_packed_for(@packed[word], shape) }
+
+    pack_row(@heads[at..at + 32], width, height, edit @packed[at..at + 32])
+    at += 32
   }
 
-  @packed[count] = other
-  @count = count
-  blocks * block_bytes
+  @packed[@count] = other
+}
+
+inline fn pack_row(heads: [u64], width: u16, height: u16, edit packed: [u16]) {
+  claim every k in 0..32 { packed[k] == pack(heads[k], width, height) }
+
+  for k in 0..32 { packed[k] = pack(heads[k], width, height) }
 }
 
 inline fn is_blank(byte: u8) -> Bool { (byte == ' ') | ((byte -% '\t' <= 4) & (byte != 11)) }
@@ -93,6 +127,8 @@ inline fn is_blank(byte: u8) -> Bool { (byte == ' ') | ((byte -% '\t' <= 4) & (b
 data Name { index: u16, is_on_board: Bool, has_two_digits: Bool, next: u16 }
 
 inline fn read_name(bytes: u32, width: u16, height: u16) -> Name {
+  claim if result.is_on_board and width <= 26 and height <= 26 { result.index < width * height }
+
   (low, high) = (u16.wrap(bytes), u16(bytes >> 16))
   file = (low & 255) -% 'a'
   first = (low >> 8) -% '1'
@@ -109,6 +145,12 @@ inline fn read_name(bytes: u32, width: u16, height: u16) -> Name {
 
 // Returns the short move that these bytes begin with, or `other`. It has no branches.
 inline fn pack(head: u64, width: u16, height: u16) -> u16 {
+  claim if width <= 26 and height <= 26 and width * height <= 128 and result != other {
+    tape.is_short(result)
+      and tape.from_of(result) != tape.to_of(result)
+      and max(tape.from_of(result), tape.to_of(result)) < width * height
+  }
+
   (low, high) = (u32.wrap(head), u32(head >> 32))
   from = read_name(low, width, height)
   rest = if (low >> 16 & 255) -% '0' < 10 { high } else { low >> 24 | high <<% 8 }
@@ -118,8 +160,19 @@ inline fn pack(head: u64, width: u16, height: u16) -> u16 {
     & (from.index != to.index)
     & ((from.next == '-') | (from.next == 'x'))
     & is_blank(u8.wrap(to.next))
-  mark = if from.next == 'x' { tape.marked_short } else { 0 }
-  if is_move { mark | from.index <<% 7 | to.index } else { other }
+  word = joined(from.index, to.index, from.next == 'x')
+  if is_move { word } else { other }
+}
+
+inline fn joined(from: u16, to: u16, has_mark: Bool) -> u16 {
+  claim if from < 128 and to < 128 {
+    tape.is_short(result)
+      and tape.from_of(result) == from
+      and tape.to_of(result) == to
+      and tape.is_marked(result) == has_mark
+  }
+
+  (if has_mark { tape.marked_short } else { 0 }) | from <<% 7 | to
 }
 
 // Counts the line feeds.

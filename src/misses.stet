@@ -13,9 +13,7 @@ pub fn unexplained(rules: RuleSet, records: Records, ledgers: [Ledger]) -> List<
 
 // Tests a rule set against the records.
 pub fn check(rules: RuleSet, records: Records) -> List<Entry> {
-  tested claim if records.is_sound() {
-    result.map(entry => entry.miss()) == audit.misses(rules, records.games())
-  }
+  tested claim result.map(entry => entry.miss()) == audit.misses(rules, records.games())
 
   unexplained(rules, records, ledger.ledgers(records))
 }

@@ -36,6 +36,12 @@ pub type Parser {
 
   move: Move = Move.blank(),
 }
+  claim records.divide(@headings, @words)
+  claim if @setup is some(start) {
+    tape.is_sound(@words, start.shape)
+  } else {
+    @headings.is_empty()
+  }
 
 pub fn Parser.new(volume_words: Size = 60_000) -> Parser { Parser { volume_words } }
 
@@ -53,9 +59,11 @@ pub simd fn Parser.add_lines(edit self, text: [u8]) {
     at += batch.scan(text[first..], is_mid_word(text, first), @setup?.shape)
     var word: Size = 0
     loop {
+      invariant batch.suits(@setup?.shape) and word <= batch.count
+
       if not @headings.is_empty() {
         moves = batch.moves_from(word)
-        @words.extend(moves)
+        @add_short_moves(moves)
         word += moves.size
       }
 
@@ -75,6 +83,14 @@ pub simd fn Parser.add_lines(edit self, text: [u8]) {
 }
 
 inline fn is_mid_word(text: [u8], at: Size) -> Bool { at > 0 and not text[at - 1].is_space() }
+
+inline fn Parser.add_short_moves(edit self, moves: [u16]) {
+  proved require @headings.size > 0
+  proved require @setup is some(start)
+    and every word in moves { tape.is_short_move(word, start.shape) }
+
+  @words.extend(moves)
+}
 
 // What one parser made of its share of a text. Its lines are counted from its own start.
 pub type Part {
@@ -103,10 +119,10 @@ pub fn join(take parts: List<Part>, stretch_count: Int) -> Records {
     if part.refusal is some(bad) { fail BadLine { ..bad, line: lines + bad.line } }
     for at, edit volume in part.volumes {
       if at < part.inheriting {
-        volume.start = setup else panic("the first part has a setup")
+        volume.start_from(setup else panic("the first part has a setup"))
       }
 
-      for edit heading in volume.headings { heading.line += lines }
+      volume.shift_lines(lines)
     }
 
     setup = part.last_setup else setup
@@ -139,6 +155,8 @@ pub fn find_game(lines: [u8]) -> Size? {
 
 // Reads the word that starts here, and returns where to go on from.
 inline fn Parser.add_word(edit self, text: [u8], at: Size) -> Size {
+  claim if old @setup is some(earlier) { @setup?.shape == earlier.shape }
+
   if notation.read_move(text, at, edit @move) is some(end)
       and text.get(end) is some(next)
       and next.is_space()
@@ -151,17 +169,22 @@ inline fn Parser.add_word(edit self, text: [u8], at: Size) -> Size {
 }
 
 inline fn Parser.add_move(edit self) {
+  proved require @headings.size > 0
+
   shape = @setup?.shape else panic("a game has a setup")
   tape.push_move(edit @words, shape, @move)
 }
 
 fn Parser.add_other_word(edit self, text: [u8], at: Size) -> Size {
+  claim if old @setup is some(earlier) { @setup?.shape == earlier.shape }
+
   end = at + text[at..].find_in_or_end(word_ends)
   word = text[at..end]
   if word == "game" and starts_line(text, at) {
     if @setup is none { fail @refusal(text, at, :no_setup, word) }
     if @words.size >= @volume_words { @end_volume() }
-    @headings.push(Heading { line: @line_at(text, at), first_word: @words.size })
+    line = @line_at(text, at)
+    @headings.push(Heading { line, first_word: @words.size })
     return end_of_line(text, end)
   }
 
@@ -193,6 +216,8 @@ fn Parser.add_other_word(edit self, text: [u8], at: Size) -> Size {
 }
 
 fn Parser.end_volume(edit self) {
+  claim @headings.is_empty()
+
   if @headings.is_empty() { return }
   start = @setup else panic("a game has a setup")
 

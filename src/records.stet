@@ -6,12 +6,15 @@ import ./tape
 pub data Game { line: Int, start: Frozen<Board>, moves: List<Move> }
 
 // Some games in a row that start from one position.
-pub data Volume {
-  start: Frozen<Board>,
-  headings: List<Heading>,  // There's one for each game.
-  words: List<u16>,
-  move_count: Int,
+pub type Volume {
+  pub readonly start: Frozen<Board>,
+  pub readonly headings: List<Heading>,  // There's one for each game.
+  pub readonly words: List<u16>,
+  pub readonly move_count: Int,
 }
+  claim tape.is_sound(@words, @start.shape)
+  claim @headings.size > 0 and divide(@headings, @words)
+  claim @move_count == @words.count(word => tape.starts_move(word))
 
 // The line that a game starts on, and its first word in the volume.
 pub data Heading { line: Int, first_word: Size }
@@ -24,27 +27,33 @@ pub type Records {
   stretch_count: Int,
   first_games: List<Int>,  // These are the numbers of the volumes' first games.
 }
+  claim every volume in @volumes { volume.start.shape == @shape }
+  claim @first_games.size == @volumes.size
+  claim every at, first in @first_games { first == games_in(@volumes[..at]) }
+  claim @game_count == games_in(@volumes)
+  claim @move_count == @volumes.sum(volume => volume.move_count)
 
-// The parser only makes records that are sound.
-pub spec fn Records.is_sound(self) -> Bool {
-  self == Records.new(@shape, @volumes, @stretch_count)
-    and every volume in @volumes { is_whole(volume, @shape) }
-}
-
-spec fn is_whole(volume: Volume, shape: Shape) -> Bool {
-  volume.start.shape == shape
-    and volume.move_count == tape.move_count(volume.words)
-    and volume.headings.first()?.first_word == 0
-    and every game, heading in volume.headings {
-      heading.first_word <= volume.end_of(game) <= volume.words.size
-        and tape.is_sound(volume.words[heading.first_word..volume.end_of(game)], shape)
+// Says whether the headings divide all of the words into games, without splitting a move.
+pub spec fn divide(headings: [Heading], words: [u16]) -> Bool {
+  (if headings.first() is some(first) { first.first_word == 0 } else { words.is_empty() })
+    and every later, heading in headings {
+      tape.is_cut(words, heading.first_word)
+        and every earlier in 0..later { headings[earlier].first_word <= heading.first_word }
     }
 }
 
+pub spec fn games_in(volumes: [Volume]) -> Int { volumes.sum(volume => volume.headings.size) }
+
 // The work is cut into about `stretch_count` stretches. No answer depends on that.
 pub fn Records.new(shape: Shape, take volumes: List<Volume>, stretch_count: Int) -> Records {
+  require every volume in volumes { volume.start.shape == shape }
+  claim result.shape == shape and result.volumes == old volumes
+
   var first_games = List<Int>(), game_count = 0
-  for volume in volumes {
+  for at, volume in volumes {
+    invariant game_count == games_in(volumes[..at]) and first_games.size == at
+    invariant every k, first in first_games { first == games_in(volumes[..k]) }
+
     first_games.push(game_count)
     game_count += volume.headings.size
   }
@@ -54,7 +63,26 @@ pub fn Records.new(shape: Shape, take volumes: List<Volume>, stretch_count: Int)
 }
 
 pub fn Volume.new(start: Frozen<Board>, headings: [Heading], words: [u16]) -> Volume {
+  proved require tape.is_sound(words, start.shape), headings.size > 0, divide(headings, words)
+
   Volume { start, headings, words, move_count: tape.move_count(words) }
+}
+
+pub fn Volume.start_from(edit self, start: Frozen<Board>) {
+  require start.shape == @start.shape
+
+  @start = start
+}
+
+pub fn Volume.shift_lines(edit self, lines: Int) {
+  for edit heading in @headings {
+    invariant @headings.size == old @headings.size
+    invariant every k in 0..@headings.size {
+      @headings[k].first_word == (old @headings)[k].first_word
+    }
+
+    heading.line += lines
+  }
 }
 
 pub inline fn Volume.end_of(self, game: Int) -> Size {
