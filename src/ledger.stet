@@ -1,10 +1,13 @@
 // Replays the records once, and labels each move with the sieve's verdict on it. After that, a rule
 // set's errors can be listed without another replay.
+part proofs/ledger
+
 import parallel
 import ./audit { Miss }
 import ./bitboard { Bitboard, Occupancy, Path, Way }
-import ./board { Fault, Kind, Move, Shape, Square }
-import ./position { Position, hash_after, kind_of, turn_key }
+import ./board { Board, Fault, Kind, Move, Piece, Shape, Square }
+import ./memo { Memo }
+import ./position { Position, cell_for, cells_decode, hash_after, kind_of, nowhere, turn_key }
 import ./records { Records, Stretch, Volume }
 import ./replay { Cursor, Replay, chunk_words, prefetch_ahead }
 import ./sieve { Profile, Sieve, hopeless }
@@ -26,17 +29,30 @@ pub const max_labels = 1 << 15
 pub const repeat_bit: u16 = max_labels  // This is set if the turn has come up before.
 
 // The verdicts on one stretch of the records.
-pub data Ledger {
-  stretch: Stretch,
-  labels: List<u16>,          // There's one for each word.
-  verdicts: List<Verdict>,    // The classes are in order of their first moves.
-  counts: List<Int>,          // These are each class's moves,
-  repeats: List<Int>,         // and those of them that are marked as repeats.
-  overflowed: Map<Int, Int>,  // These are the classes of the words that are labeled `overflow`.
+pub type Ledger {
+  pub readonly stretch: Stretch,
+  pub readonly labels: List<u16>,        // There's one for each word.
+  pub readonly verdicts: List<Verdict>,  // The classes are in order of their first moves.
+  pub readonly counts: List<Int>,        // These are each class's moves,
+  pub readonly repeats: List<Int>,       // and those of them that are marked as repeats.
+  done: Size = 0,                        // So many words have their labels.
+  overflowed: Map<Int, Int> = Map(),     // These are the classes of the words labeled `overflow`.
+  by_number: Map<u64, Int> = Map(),      // These are the classes, by their verdicts' numbers.
 }
+  claim @done <= @labels.size and @labels.size == @stretch.words
+  claim first_class <= @verdicts.size and @counts.size == @verdicts.size
+  claim every class in classes_of(@labels, @overflowed, @done) { 0 <= class < @verdicts.size }
+  claim every class in first_class..@counts.size {
+    @counts[class] == classes_of(@labels, @overflowed, @done).count_of(class)
+  }
+  claim every number, class in @by_number {
+    first_class <= class < @verdicts.size and number_of(@verdicts[class]) == number
+  }
 
 // `labels` is memory to reuse.
 pub fn Ledger.blank(stretch: Stretch, take labels: List<u16>) -> Ledger {
+  claim result.stretch == stretch and result.is_blank()
+
   labels.grow_to(stretch.words, filler)
   labels.truncate(stretch.words)
   Ledger {
@@ -45,25 +61,125 @@ pub fn Ledger.blank(stretch: Stretch, take labels: List<u16>) -> Ledger {
     verdicts: List.filled(first_class, Verdict { kind: none, profile: hopeless, fault: none }),
     counts: List.filled(first_class, 0),
     repeats: List.filled(first_class, 0),
-    overflowed: Map(),
   }
 }
 
 pub inline fn Ledger.mark_repeat(edit self, word: Size) {
+  claim @says_the_same_as(old self)
+
   @repeats[@class_at(word)] += 1
+  prove (@labels[word] | repeat_bit) % max_labels == @labels[word] % max_labels by bits
   @labels[word] |= repeat_bit
+  prove @classes() == (old self).classes()
 }
 
 pub fn Ledger.mark_repeats(edit self, words: [Size]) {
+  claim @says_the_same_as(old self)
+
   for at, word in words {
+    invariant @says_the_same_as(old self)
+
     if words.get(at + 16) is some(later) { @labels.prefetch(later) }
     @mark_repeat(word)
   }
 }
 
 pub inline fn Ledger.class_at(self, word: Int) -> Int {
+  claim result == class_for(@overflowed, word, @labels[word])
+
   label = @labels[word] % max_labels
   if label != overflow { label } else { @overflowed.get(word) else panic("its class was kept") }
+}
+
+// Each verdict has its own number.
+pub inline fn Verdict.number(self) -> u64 {
+  claim result == number_of(self)
+
+  kind = if @kind is some(known) { u64(known) + 1 } else { 0 }
+  fault = if @fault is some(found) { u64(Int(found)) + 1 } else { 0 }
+  256 * @profile.bits + 32 * fault + kind
+}
+
+// Returns the label for a word that's still to be added.
+inline fn Ledger.label_for(edit self, word: Size, verdict: Verdict, label_count: Int) -> u16 {
+  proved require word >= @done, label_count <= max_labels
+  claim @reads(word, result, verdict) and @goes_on_from(old self, word)
+  claim result == overflow
+    or (first_class <= result < @verdicts.size and @verdicts[result] == verdict)
+
+  class = copy @by_number.get_or_insert(verdict.number(), @verdicts.size)
+  if class == @verdicts.size {
+    @verdicts.push(verdict)
+    @counts.push(0)
+    @repeats.push(0)
+  }
+
+  proof numbers_differ(@verdicts[class], verdict)
+  if class >= label_count { @overflowed[word] = class }
+  prove classes_of(@labels, @overflowed, @done) == (old self).classes()
+  if class < label_count { u16(class) } else { overflow }
+}
+
+// Adds the labels of the next so many words. Those past the end of `labels` are fillers.
+inline fn Ledger.add(edit self, labels: [u16], size: Size, verdicts: ProofOnly<List<Verdict?>>) {
+  proved require labels.size <= size, verdicts.size == size
+  proved require every k in 0..size { @reads(@done + k, labels.get(k) else filler, verdicts[k]) }
+  claim @contents() == (old self).contents() + verdicts and @done == old @done + size
+  claim @stretch == old @stretch and @verdicts == old @verdicts
+
+  edit added = @labels[@done..@done + size]
+  added[..labels.size].copy_from(labels)
+  added[labels.size..].fill(filler)
+  spec fresh = range_list(0, labels.size).map(k => class_for(@overflowed, @done + k, labels[k]))
+  spec padding = range_list(labels.size, size).map(_ => 0)
+  count_classes(labels, @done, @overflowed, edit @counts)
+  @done += size
+  prove classes_of(@labels, @overflowed, @done) == (old self).classes() + fresh + padding
+  prove every class in first_class..@counts.size { padding.count_of(class) == 0 }
+  prove every k in 0..size {
+    @verdict_of(classes_of(@labels, @overflowed, @done)[old @done + k]) == verdicts[k]
+  }
+}
+
+// The labels are those of the words from `first` on.
+simd fn count_classes(labels: [u16], first: Size, overflowed: Map<Int, Int>, edit counts: [Int]) {
+  proved require every label in labels { label < max_labels }
+  spec classes = range_list(0, labels.size).map(k => class_for(overflowed, first + k, labels[k]))
+  claim every class in first_class..counts.size {
+    counts[class] == (old counts)[class] + classes.count_of(class)
+  }
+
+  for at, label in labels {
+    invariant every class in 0..counts.size {
+      counts[class] == (old counts)[class] + labels[..at].count(one => one == class)
+    }
+
+    counts[label] += 1
+  }
+
+  (counts[filler], counts[overflow]) = (0, 0)
+  if overflowed.is_empty() {
+    prove every class in first_class..counts.size {
+      classes.count_of(class) == labels.count(one => one == class)
+    } by {
+      only_overflow_differs(labels, classes, class)
+    }
+
+    return
+  }
+
+  for at, label in labels {
+    invariant every class in first_class..counts.size {
+      counts[class]
+        == (old counts)[class]
+          + classes[..at].count_of(class)
+          + labels[at..].count(one => one == class)
+    }
+
+    if label == overflow {
+      counts[overflowed.get(first + at) else panic("its class was kept")] += 1
+    }
+  }
 }
 
 // Short moves in one *family* have the same verdict if they agree on the piece, the path and what
@@ -72,38 +188,90 @@ data Route { way: Way = Way {}, family: u16 = 0 }
 
 // What all of the stretches share.
 pub type Tables {
-  shape: Shape,
+  pub readonly shape: Shape,
   pub readonly sieve: Sieve,
   squares: u8,
   routes: List<Route>,
-  families: Size,
+  families: Map<(u64, u64), u16>,  // These are by each side's travel on an empty board.
 }
-
-pub fn Tables.new(shape: Shape) -> Tables {
-  sifter = Sieve.new(shape)
-  squares = if tape.is_small(shape) { shape.squares() } else { [] }
-  var routes = List<Route>(), families = Map<(u64, u64), u16>()
-  routes.reserve_exact(squares.size * squares.size)
-  for from in squares {
-    for to in squares {
-      south = sifter.travel(:south, from, to, :clear)
-      north = sifter.travel(:north, from, to, :clear)
-      family = families.get_or_insert((south, north), u16(2 * families.size))
-      way = if south == 0 { Way {} } else { Way.between(shape, from, to) }
-      routes.push(Route { way, family })
+  claim @sieve.shape == @shape
+  claim @squares == if tape.is_small(@shape) { @shape.width * @shape.height } else { 0 }
+  claim are_numbered(@families) and @routes.size == @squares * @squares
+  claim every from in 0..@squares {
+    every to in 0..@squares {
+      is_route(@routes.get(from * @squares + to), @shape, @families, from, to)
     }
   }
 
-  Tables { shape, sieve: sifter, squares: u8(squares.size), routes, families: families.size }
+pub fn Tables.new(shape: Shape) -> Tables {
+  claim result.shape == shape
+
+  sifter = Sieve.new(shape)
+  squares = if tape.is_small(shape) { shape.width * shape.height } else { 0 }
+  named = shape.squares()
+  var routes = List<Route>(), families = Map<(u64, u64), u16>()
+  routes.reserve_exact(squares * squares)
+  proof board.squares_are_numbered(shape)
+  for from in 0..squares {
+    invariant are_numbered(families) and routes.size == from * squares
+    invariant every start in 0..from {
+      every end in 0..squares {
+        is_route(routes.get(start * squares + end), shape, families, start, end)
+      }
+    }
+
+    for to in 0..squares {
+      invariant are_numbered(families) and routes.size == from * squares + to
+      invariant every start in 0..from {
+        every end in 0..squares {
+          is_route(routes.get(start * squares + end), shape, families, start, end)
+        }
+      }
+
+      invariant every end in 0..to {
+        is_route(routes.get(from * squares + end), shape, families, from, end)
+      }
+
+      routes.push(Route.new(sifter, named[from], named[to], edit families))
+    }
+  }
+
+  Tables { shape, sieve: sifter, squares: u8(squares), routes, families }
+}
+
+inline fn Route.new(
+  sifter: Sieve,
+  from: Square,
+  to: Square,
+  edit families: Map<(u64, u64), u16>,
+) -> Route {
+  proved require tape.is_small(sifter.shape), sifter.shape.has(from), sifter.shape.has(to)
+  proved require are_numbered(families)
+  claim are_numbered(families) and families.get(family_key(sifter.shape, from, to)) == result.family
+  claim every key, family in old families { families.get(key) == family }
+  claim sieve.is_astray(sifter.shape, from, to)
+    or result.way == bitboard.way_of(sifter.shape, from, to)
+
+  south = sifter.travel(:south, from, to, :clear)
+  north = sifter.travel(:north, from, to, :clear)
+  family = families.get_or_insert((south, north), u16(2 * families.size))
+  Route { way: if south == 0 { Way {} } else { Way.between(sifter.shape, from, to) }, family }
 }
 
 // A large board has no ways.
 inline fn Tables.way(self, from: Square, to: Square) -> Way {
-  if @squares == 0 {
-    Way {}
-  } else {
-    @routes[@shape.index(from) * @squares + @shape.index(to)].way
+  claim if tape.is_small(@shape) and @shape.has(from) and @shape.has(to) {
+    sieve.is_astray(@shape, from, to) or result == bitboard.way_of(@shape, from, to)
   }
+
+  proof board.squares_are_numbered(@shape)
+  if @squares == 0 { return Way {} }
+  (start, end) = (@shape.index(from), @shape.index(to))
+  prove if @shape.has(from) and @shape.has(to) {
+    is_route(@routes.get(start * @squares + end), @shape, @families, start, end)
+  }
+
+  @routes[start * @squares + end].way
 }
 
 // Numbers the things besides its family and its mark that a short move's verdict depends on.
@@ -111,18 +279,12 @@ inline fn circumstances(mover: u8, target: u8, path: Path) -> Int {
   Int(path) * 2048 + Int(mover) * 8 + Int(target >> 5)
 }
 
-const circumstance_count = 4 * 2048
-
 // Fills in one ledger, a chunk of words at a time.
 pub type Clerk {
   label_count: Int,
-  base: Size = 0,  // So many of the stretch's words are in earlier volumes.
-  classes: Map<u64, Int> = Map(),
 
-  // `known` has a row of labels for each circumstance that has come up, by family and mark. A label
-  // is `filler` until it's known, and the first row is always so.
-  rows: [u32; circumstance_count] = [0; circumstance_count],
-  known: List<u16>,
+  // These are the labels that have come up, by circumstances and then by family and mark.
+  known: Memo,
 
   replay: Replay,
   occupied: Occupancy = Occupancy.empty(),
@@ -137,10 +299,21 @@ pub type Clerk {
   lows: [u64; 256],
   highs: [u64; 256],
 }
+  claim @label_count <= max_labels
+  claim every square in 0..max_small_squares {
+    Bitboard { low: @lows[square], high: @highs[square] } == bitboard.lone(square)
+  }
 
 pub fn Clerk.new(tables: Tables, label_count: Int) -> Clerk {
+  require label_count <= max_labels
+  claim every ledger: Ledger { result.is_ready(tables, ledger) }
+
   var square_keys = [u64(0); 256], lows = square_keys, highs = square_keys
   for square in 0..max_small_squares {
+    invariant every k in 0..square {
+      Bitboard { low: lows[k], high: highs[k] } == bitboard.lone(k)
+    }
+
     square_keys[square] = position.square_keys[square]
     Bitboard { low, high } = Bitboard {}.plus(square)
     (lows[square], highs[square]) = (low, high)
@@ -148,7 +321,7 @@ pub fn Clerk.new(tables: Tables, label_count: Int) -> Clerk {
 
   Clerk {
     label_count,
-    known: List.filled(2 * tables.families, filler),
+    known: Memo.new(2 * tables.families.size),
     replay: Replay.new(tables.shape),
     square_keys,
     lows,
@@ -165,51 +338,110 @@ pub inline fn Clerk.sift(
   edit ledger: Ledger,
   visit: fn(edit Ledger, Size, Size, [u64; chunk_words]),
 ) {
+  proved require volume.start.shape == tables.shape, @is_ready(tables, ledger)
+  claim ledger.contents() == (old ledger).contents() + verdicts_in(volume)
+  claim @is_ready(tables, ledger) and ledger.stretch == old ledger.stretch
+
   start = Position.of(volume.start)
   occupied = Occupancy.of(start)
   var cursor = Cursor.new()
   while cursor.word < volume.words.size {
-    first = cursor.word
-    size = min(chunk_words, volume.words.size - first)
-    @load(volume.words[first..], size, tables.squares)
-    while cursor.word < first + size {
-      if cursor.enter_game(volume) {
-        @replay.position.restart(start)
-        @occupied.restart(occupied, start.shape)
-        prefetch_ahead(ledger.labels, @base + cursor.word)
-      }
+    invariant @is_ready(tables, ledger)
+      and @follows(volume, cursor)
+      and ledger.stretch == old ledger.stretch
+    invariant ledger.contents() == (old ledger).contents() + verdicts_in(volume)[..cursor.word]
 
-      end = min(cursor.game_end - first, size)
-      var at = cursor.word - first
-      if tables.squares > 0 { at = @sift_known(tables.routes, at, end) }
-      cursor.word = if at == end {
-        first + at
-      } else {
-        @sift_one(tables, volume.words, first, at, edit ledger)
-      }
-    }
-
-    edit labels = ledger.labels[@base + first..@base + cursor.word]
-    labels[..size].copy_from(@labels[..size])
-    labels[size..].fill(filler)
-    count_labels(@labels[..size], edit ledger.counts)
-    visit(edit ledger, @base + first, size, @replay.keys)
+    (first, size) = (ledger.done, min(chunk_words, volume.words.size - cursor.word))
+    @sift_chunk(tables, volume, start, occupied, edit cursor, edit ledger)
+    spec sifted = ledger
+    visit(edit ledger, first, size, @replay.keys)
+    prove ledger.says_the_same_as(sifted)
   }
-
-  ledger.counts[filler] = 0
-  ledger.counts[overflow] = 0
-  @base += volume.words.size
 }
 
-simd fn count_labels(labels: [u16], edit counts: [Int]) {
-  for label in labels { counts[label] += 1 }
+// Sifts the moves that start in the next chunk. The last may end beyond it.
+inline fn Clerk.sift_chunk(
+  edit self,
+  tables: Tables,
+  volume: Volume,
+  start: Position,
+  occupied: Occupancy,
+  edit cursor: Cursor,
+  edit ledger: Ledger,
+) {
+  proved require volume.start.shape == tables.shape,
+    start.shows(volume.start),
+    occupied.shows(start)
+  proved require @is_ready(tables, ledger), @follows(volume, cursor)
+  claim @is_ready(tables, ledger)
+    and @follows(volume, cursor)
+    and ledger.stretch == old ledger.stretch
+  claim old cursor.word <= cursor.word
+    and ledger.contents()
+      == (old ledger).contents() + verdicts_in(volume)[old cursor.word..cursor.word]
+
+  first = cursor.word
+  size = min(chunk_words, volume.words.size - first)
+  @load(volume.words[first..], size, tables.squares)
+  spec chunk = Chunk { volume, first, size }
+  while cursor.word < first + size {
+    invariant first <= cursor.word and @is_ready(tables, ledger) and @follows(volume, cursor)
+    invariant @has_loaded(tables, chunk) and has_labels(@labels, ledger, chunk, cursor.word - first)
+    invariant ledger.contents() == (old ledger).contents() and ledger.stretch == old ledger.stretch
+
+    if cursor.enter_game(volume) {
+      @replay.position.restart(start)
+      @occupied.restart(occupied, start.shape)
+      prefetch_ahead(ledger.labels, ledger.done + cursor.word - first)
+      proof volume.starts_afresh(cursor.game())
+      prove @occupied.shows(start) and @replay.position.shows(volume.start)
+      prove @occupied.shows(@replay.position)
+    }
+
+    end = min(cursor.game_end - first, size)
+    var at = cursor.word - first
+    if tables.squares > 0 {
+      at = @sift_known(
+        tables.routes,
+        at,
+        end,
+        proof_only(Job { tables, ledger, chunk, game: cursor.game() }),
+      )
+    }
+
+    cursor.word = if at == end {
+      first + at
+    } else {
+      @sift_one(
+        tables,
+        volume.words,
+        first,
+        at,
+        edit ledger,
+        proof_only(chunk),
+        proof_only(cursor.game()),
+      )
+    }
+  }
+
+  ledger.add(
+    @labels[..size],
+    cursor.word - first,
+    proof_only(verdicts_in(volume)[first..cursor.word]),
+  )
 }
 
 simd fn Clerk.load(edit self, words: [u16], size: Size, squares: u8) {
   require size <= chunk_words, size <= words.size
+  claim every at in 0..size { @has_word(at, words[at], squares) }
+  claim @replay.position == old @replay.position
 
   @replay.load(words, size)
   for at, word in words[..size] {
+    invariant every k in 0..at {
+      @routes[k] == route_of(words[k], squares) and @marks[k] == Int(tape.is_marked(words[k]))
+    }
+
     route = u32(tape.from_of(word)) * squares + u32(tape.to_of(word))
     @routes[at] = if tape.is_short(word) { route } else { 0 }
     @marks[at] = u8(tape.is_marked(word))
@@ -218,32 +450,55 @@ simd fn Clerk.load(edit self, words: [u16], size: Size, squares: u8) {
 
 // Sifts the chunk's short moves for as long as their labels are known, and returns where it
 // stopped.
-simd fn Clerk.sift_known(edit self, routes: [Route], first: Size, end: Size) -> Size {
+simd fn Clerk.sift_known(
+  edit self,
+  routes: [Route],
+  first: Size,
+  end: Size,
+  job: ProofOnly<Job>,
+) -> Size {
   require first <= end <= chunk_words
+  proved require routes == job.tables.routes, job.tables.squares > 0, job.has_room(end)
+  proved require @is_ready(job.tables, job.ledger), @has_loaded(job.tables, job.chunk)
+  proved require job.is_at(@replay.position, @labels, first), @occupied.shows(@replay.position)
+  claim first <= result <= end and job.is_at(@replay.position, @labels, result)
+  claim @occupied.shows(@replay.position)
+  claim @is_ready(job.tables, job.ledger) and @has_loaded(job.tables, job.chunk)
 
+  proof bitboard.small_occupancy(@occupied, @replay.position)
   var at = first, hash = @replay.position.hash, occupied = @occupied.small
   while at < end {
+    invariant first <= at <= end and job.is_at(@replay.position, @labels, at)
+    invariant occupied.shows(@replay.position)
+
     (from, to, route) = (@replay.starts[at], @replay.ends[at], routes[@routes[at]])
     (mover, target) = (@replay.position.cells[from], @replay.position.cells[to])
     situation = circumstances(mover, target, route.way.path(occupied, @replay.position))
-    label = @known[Int(@rows[situation]) + route.family + @marks[at]]
+    spec word = job.chunk.volume.words[job.chunk.first + at]
+    prove @has_word(at, word, job.tables.squares)
+    proof memo_is_right(job, @known, @replay.position, occupied, @labels, at)
+    label = @known.get(situation, Int(route.family) + @marks[at])
     if label == filler { break }
+    spec (before, labeled) = (@replay.position, @labels)
     @labels[at] = label
     @replay.position.cells[to] = mover
     @replay.position.cells[from] = 0
     (from_key, to_key) = (@square_keys[from], @square_keys[to])
     @replay.keys[at] = turn_key(hash, from_key, to_key)
     hash = hash_after(hash, from_key, to_key, target)
+    proof carries_a_bit(occupied, from, to)
     occupied = Bitboard {
       low: (occupied.low ^ @lows[from]) | @lows[to],
       high: (occupied.high ^ @highs[from]) | @highs[to],
     }
 
+    proof takes_a_short_step(job, before, @replay.position, labeled, @labels, at)
     at += 1
   }
 
   @replay.position.hash = hash
   @occupied.small = occupied
+  proof bitboard.small_occupancy(@occupied, @replay.position)
   at
 }
 
@@ -255,66 +510,86 @@ simd fn Clerk.sift_one(
   first: Size,
   at: Size,
   edit ledger: Ledger,
+  chunk: ProofOnly<Chunk>,
+  game: ProofOnly<Int>,
 ) -> Size {
-  (shape, word) = (tables.shape, words[first + at])
-  next = tape.read_move(words, first + at, shape, edit @replay.move)
-  (from, to) = (@replay.move.from, @replay.move.to)
-  mover = @replay.position.mover(@replay.move)
-  fault = @replay.position.fault(@replay.move)
-  path = if fault is none or tape.is_short(word) {
-    @occupied.path(@replay.position, from, to, tables.way(from, to))
-  } else {
-    Path.clear
+  spec job = Job { tables, ledger: old ledger, chunk, game }
+  proved require words == chunk.volume.words, first == chunk.first, job.has_room(at + 1)
+  proved require @is_ready(tables, ledger), @has_loaded(tables, chunk)
+  proved require job.is_at(@replay.position, @labels, at), @occupied.shows(@replay.position)
+  claim first + at < result
+    and Job { ..job, ledger }.is_at(@replay.position, @labels, result - first)
+  claim @occupied.shows(@replay.position)
+    and @is_ready(tables, ledger)
+    and @has_loaded(tables, chunk)
+  claim ledger.contents() == (old ledger).contents() and ledger.stretch == old ledger.stretch
+
+  word = words[first + at]
+  spec plain = chunk.volume.board_at(game, first + at)
+  proof chunk.volume.plays_on(game, first + at)
+  proof verdict_is_plain(chunk.volume, game, first + at)
+  proof if tape.is_short(word) {
+    tape.short_word_is_whole(words, first + at, tables.shape)
+    board.squares_are_numbered(tables.shape)
   }
 
-  profile = if fault is none {
-    tables.sieve.profile_by(@replay.position, @replay.move, path)
-  } else {
-    hopeless
-  }
-
-  class = @class_of(edit ledger, Verdict {
-    kind: if mover == 0 { none } else { kind_of(mover) },
-    profile,
-    fault,
-  })
-
-  for later in at + 1..min(next - first, chunk_words) { @labels[later] = filler }
-  @labels[at] = if class < @label_count { u16(class) } else { overflow }
-  if class >= @label_count {
-    ledger.overflowed[@base + first + at] = class
-    ledger.counts[class] += 1
-  } else if tape.is_short(word) and mover != 0 {
-    edit row = @rows[circumstances(mover, @replay.position.at(to), path)]
-    if row == 0 {
-      row = u32(@known.size)
-      @known.grow_by(2 * tables.families, filler)
+  next = tape.read_move(words, first + at, tables.shape, edit @replay.move)
+  (verdict, path) =
+    tables.judge(@replay.position, @occupied, @replay.move, tape.is_short(word), proof_only(plain))
+  label = ledger.label_for(ledger.done + at, verdict, @label_count)
+  proof memo_stays_right(@known, tables, (old ledger).verdicts, ledger.verdicts)
+  for later in at + 1..min(next - first, chunk_words) {
+    invariant every k in 0..later {
+      k == at or @labels[k] == if k < at { (old @labels)[k] } else { filler }
     }
 
-    @known[Int(row) + tables.routes[@routes[at]].family + @marks[at]] = u16(class)
+    @labels[later] = filler
   }
 
-  if fault is none { @replay.keys[at] = @replay.position.key_of(@replay.move) }
+  @labels[at] = label
+  proof labels_one_more(old @labels, @labels, old ledger, ledger, chunk, at, next - first)
+  if label != overflow and tape.is_short(word) and verdict.kind is not none {
+    prove @has_word(at, word, tables.squares)
+    situation = circumstances(
+      @replay.position.at(@replay.move.from),
+      @replay.position.at(@replay.move.to),
+      path,
+    )
+    spec known = @known
+    @known.put(situation, Int(tables.routes[@routes[at]].family) + @marks[at], label)
+    proof memo_learns(known, @known, tables, ledger.verdicts, plain, word, path, label)
+  }
+
+  if verdict.fault is none { @replay.keys[at] = @replay.position.key_of(@replay.move) }
   if @replay.position.play(@replay.move) { @occupied.follow(@replay.position, @replay.move) }
   next
 }
 
-// Each verdict has its own number.
-pub inline fn Verdict.number(self) -> u64 {
-  kind = if @kind is some(known) { u64(known) + 1 } else { 0 }
-  fault = if @fault is some(found) { u64(Int(found)) + 1 } else { 0 }
-  @profile.bits << 8 | fault << 5 | kind
-}
+// Returns the move's path too, if it's short or has no fault.
+inline fn Tables.judge(
+  self,
+  position: Position,
+  occupied: Occupancy,
+  move: Move,
+  is_short: Bool,
+  plain: ProofOnly<Board>,
+) -> (Verdict, Path) {
+  proved require position.shows(plain), occupied.shows(position), plain.shape == @shape
+  proved require not is_short or @shape.has_squares_of(move)
+  claim result.0 == verdict_on(plain, move)
+  claim if is_short { is_path(result.1, plain, move) }
 
-inline fn Clerk.class_of(edit self, edit ledger: Ledger, verdict: Verdict) -> Int {
-  class = @classes.get_or_insert(verdict.number(), ledger.verdicts.size)
-  if class == ledger.verdicts.size {
-    ledger.verdicts.push(verdict)
-    ledger.counts.push(0)
-    ledger.repeats.push(0)
+  proof cells_decode()
+  mover = position.mover(move)
+  fault = position.fault(move)
+  path = if fault is none or is_short {
+    occupied.path(position, move.from, move.to, @way(move.from, move.to))
+  } else {
+    Path.clear
   }
 
-  class
+  profile = if fault is none { @sieve.profile_by(position, move, path) } else { hopeless }
+  (Verdict { kind: if mover == 0 { none } else { kind_of(mover) }, profile, fault }, path)
 }
 
 // Labels all of the records.
@@ -324,8 +599,14 @@ pub fn ledgers(records: Records, label_count: Int = max_labels) -> List<Ledger> 
 }
 
 fn sift_alone(records: Records, stretch: Stretch, tables: Tables, label_count: Int) -> Ledger {
+  require tables.shape == records.shape
+  claim result.stretch == stretch and result.is_true_to(records)
+
   var ledger = Ledger.blank(stretch, []), clerk = Clerk.new(tables, label_count)
-  for volume in records.volumes_in(stretch) {
+  for at, volume in records.volumes_in(stretch) {
+    invariant clerk.is_ready(tables, ledger) and ledger.stretch == stretch
+    invariant ledger.contents() == verdicts_of(records.volumes_in(stretch)[..at])
+
     clerk.sift(tables, volume, edit ledger, (edit _ledger, _, _, _) => {})
   }
 

@@ -1,4 +1,7 @@
 // The games that were read, with their moves packed.
+part proofs/records
+
+import ./audit
 import ./board { Board, Move, Shape }
 import ./tape
 

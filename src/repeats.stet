@@ -4,7 +4,7 @@
 // squares, the move's two squares, and its kind and profile. Fingerprints are only kept for the
 // turns that suspects.stet couldn't clear.
 import parallel
-import ./ledger { Clerk, Ledger, Tables, Verdict }
+import ./ledger { Clerk, Ledger, Tables, Verdict, verdicts_of }
 import ./records { Records }
 import ./sieve { hopeless }
 import ./suspects { Suspects, Tags }
@@ -54,6 +54,8 @@ pub fn marked_ledgers(
   tables: Tables,
   label_count: Int = ledger.max_labels,
 ) -> List<Ledger> {
+  require tables.shape == records.shape
+
   stretches = records.stretches()
   buckets = suspects.bucket_count(records)
   var tags = parallel.map(stretches, stretch => Tags.deal(records, stretch, buckets))
@@ -63,7 +65,12 @@ pub fn marked_ledgers(
     sifted.push(Sifted { ledger: Ledger.blank(stretches[at], used.recycle()), piles: [] })
   }
 
-  sifted.parallel_each((_, edit part) => part.sift(records, tables, suspected, label_count))
+  sifted.parallel_each((at, edit part) => {
+    invariant every k in at..sifted.size { sifted[k].ledger.is_blank() }
+
+    part.sift(records, tables, suspected, label_count)
+  })
+
   var stacks = List.filled_by(1 << pile_bits, _ => Stack { piles: [] })
   for edit part in sifted {
     for at, edit pile in part.piles { stacks[at].piles.push(replace(edit pile, Pile {})) }
@@ -80,13 +87,20 @@ pub fn marked_ledgers(
 }
 
 fn Sifted.sift(edit self, records: Records, tables: Tables, suspected: Suspects, label_count: Int) {
+  proved require tables.shape == records.shape, @ledger.is_blank()
+  claim @ledger.stretch == old @ledger.stretch and @ledger.is_true_to(records)
+
   @piles = List.filled(1 << pile_bits, Pile {})
   var clerk = Clerk.new(tables, label_count), salts = List<u64?>(), found = List<(u64, Size)>()
 
   // Most repeats are of stock openings, and are caught here. No slot starts with a print of its
   // own.
   var recent = List.filled_by(recent_count, slot => ~u64(slot))
-  for volume in records.volumes_in(@ledger.stretch) {
+  volumes = records.volumes_in(@ledger.stretch)
+  for index, volume in volumes {
+    invariant clerk.is_ready(tables, @ledger) and @ledger.stretch == old @ledger.stretch
+    invariant @ledger.contents() == verdicts_of(volumes[..index])
+
     clerk.sift(tables, volume, edit @ledger, (edit ledger, first, size, keys) => {
       for verdict in ledger.verdicts[salts.size..] { salts.push(salt_of(verdict)) }
       found.clear()
@@ -96,7 +110,10 @@ fn Sifted.sift(edit self, records: Records, tables: Tables, suspected: Suspects,
         found.push((keys[at] ^ salt, first + at))
       })
 
+      spec sifted = ledger
       for (hash, word) in found {
+        invariant ledger.says_the_same_as(sifted)
+
         if replace(edit recent[Int(hash % recent_count)], hash) == hash {
           ledger.mark_repeat(word)
         } else {

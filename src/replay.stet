@@ -19,10 +19,17 @@ pub data Replay {
 
 pub fn Replay.new(shape: Shape) -> Replay { Replay { position: Position { shape } } }
 
+pub spec fn Replay.has_word(self, at: Int, word: u16) -> Bool {
+  0 <= at < chunk_words
+    and @starts[at] == (if tape.is_short(word) { tape.from_of(word) } else { nowhere })
+    and @ends[at] == tape.to_of(word)
+}
+
 // Begins a chunk, which has so many of these words. One that isn't short starts from nowhere, so a
 // loop that stops at a move with no piece stops there too.
 pub simd fn Replay.load(edit self, words: [u16], size: Size) {
   require size <= chunk_words, size <= words.size
+  claim every at in 0..size { @has_word(at, words[at]) }
 
   for at, word in words[..size] {
     @starts[at] = if tape.is_short(word) { u8(tape.from_of(word)) } else { nowhere }
@@ -78,10 +85,35 @@ pub type Cursor { pub word: Size = 0, games_begun: Size = 0, pub readonly game_e
 
 pub fn Cursor.new() -> Cursor { Cursor {} }
 
+pub spec fn Cursor.game(self) -> Int { @games_begun - 1 }
+
+// Says whether it's between two moves of its game, or hasn't begun.
+pub spec fn Cursor.is_in(self, volume: Volume) -> Bool {
+  tape.is_cut(volume.words, @word)
+    and if @games_begun == 0 {
+      @word == 0 and @game_end == 0
+    } else {
+      volume.is_in(@game(), @word) and @game_end == volume.end_of(@game())
+    }
+}
+
 // Goes on to the game that has the next word, and says whether that's a new one.
 pub inline fn Cursor.enter_game(edit self, volume: Volume) -> Bool {
+  claim @word == old @word and (result or self == old self)
+  claim if (old self).is_in(volume) and @word < volume.words.size {
+    @is_in(volume)
+      and @word < @game_end
+      and (not result or @word == volume.headings[@game()].first_word)
+  }
+
   if @word < @game_end { return false }
   while @word == @game_end {
+    invariant if (old self).is_in(volume) and @word < volume.words.size {
+      @is_in(volume)
+        and (self == old self
+          or (@games_begun > 0 and @word == volume.headings[@game()].first_word))
+    }
+
     @game_end = volume.end_of(@games_begun)
     @games_begun += 1
   }

@@ -160,7 +160,7 @@ inline fn gaits(stride: Stride, path: Path) -> u64 {
 }
 
 pub const quiet_captures = bits_where(Capture.all, capture_bit, capture => capture.may_just_move)
-const landing_captures = captures_by(:landing)
+pub const landing_captures = captures_by(:landing)
 const hopping_captures = captures_by(:hopping)
 const flanking_captures = captures_by(:flanking)
 const approach_captures = captures_by(:approach)
