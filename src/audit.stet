@@ -1,5 +1,5 @@
 // Replays the records against a rule set, and lists the moves that it doesn't explain. This is the
-// plain definition, which the lists from misses.stet are tested against.
+// plain definition of the lists that misses.stet makes.
 import ./board { Board, Fault, Kind, Move }
 import ./records { Game }
 import ./rule_set { RuleSet }
@@ -18,10 +18,45 @@ pub fn misses(rules: RuleSet, games: [Game]) -> List<Miss> {
   // Nothing else is listed, and nothing is listed twice.
   claim every miss in result { is_real(miss, rules, games) }
   claim is_in_order(result)
+  claim are_misses(result, unexplained(rules, turns_of(games)))
 
   var found = List<Miss>()
-  for index, game in games { found.append(misses_in(rules, game, index)) }
+  for index, game in games {
+    invariant are_misses(found, unexplained(rules, turns_of(games[..index])))
+
+    prove games[..index + 1][..index] == games[..index]
+    found.append(misses_in(rules, game, index))
+  }
+
   found
+}
+
+// A recorded move, in the position that a plain replay reaches. It's counted as a Miss is.
+pub spec data Turn { game: Int, move: Int, position: Board, played: Move }
+
+pub spec fn turns_of(games: [Game]) -> [Turn] {
+  last = games.last() else return []
+  turns_of(games[..games.size - 1]) + turns_in(games.size - 1, last.start, last.moves)
+}
+
+pub spec fn turns_in(game: Int, start: Board, moves: [Move]) -> [Turn] {
+  played = moves.last() else return []
+  earlier = moves[..moves.size - 1]
+  turns_in(game, start, earlier)
+    + [Turn { game, move: earlier.size, position: replayed(start, earlier), played }]
+}
+
+pub spec fn unexplained(rules: RuleSet, turns: [Turn]) -> [Turn] {
+  turns.filter(turn => not rules.explains(turn.position, turn.played))
+}
+
+pub spec fn are_misses(found: [Miss], turns: [Turn]) -> Bool {
+  found.size == turns.size and every at, turn in turns {
+    found[at].game == turn.game
+      and found[at].move == turn.move
+      and found[at].kind == turn.position.at(turn.played.from)?.kind
+      and found[at].fault == turn.position.fault_in(turn.played)
+  }
 }
 
 fn misses_in(rules: RuleSet, game: Game, index: Int) -> List<Miss> {
@@ -36,9 +71,11 @@ fn misses_in(rules: RuleSet, game: Game, index: Int) -> List<Miss> {
   }
 
   claim is_in_order(result)
+  claim are_misses(result, unexplained(rules, turns_in(index, game.start, game.moves)))
 
   var found = List<Miss>(), position: Board = game.start
   for at, move in game.moves {
+    invariant are_misses(found, unexplained(rules, turns_in(index, game.start, game.moves[..at])))
     invariant position == replayed(game.start, game.moves[..at])
     invariant every miss in found {
       miss.game == index and 0 <= miss.move < at and not is_explained(rules, game, miss.move)

@@ -1,7 +1,7 @@
 // The games that were read, with their moves packed.
 part proofs/records
 
-import ./audit
+import ./audit { Turn }
 import ./board { Board, Move, Shape }
 import ./tape
 
@@ -93,13 +93,43 @@ pub inline fn Volume.end_of(self, game: Int) -> Size {
 }
 
 pub fn Volume.game(self, index: Int) -> Game {
+  claim result.start == @start and result.moves == @moves_before(index, @end_of(index))
+
   heading = @headings[index]
+  proof @starts_afresh(index)
+  proof tape.cuts_keep_it_sound(@words, heading.first_word, @end_of(index), @start.shape)
   moves = tape.moves_in(@words[heading.first_word..@end_of(index)], @start.shape)
   Game { line: heading.line, start: @start, moves }
 }
 
 pub fn Records.games(self) -> List<Game> {
-  @volumes.flat_map(volume => List.filled_by(volume.headings.size, index => volume.game(index)))
+  claim audit.turns_of(result) == @turns()
+
+  var games = List<Game>()
+  for at, volume in @volumes {
+    invariant games.size == games_in(@volumes[..at])
+    invariant audit.turns_of(games) == turns_among(@turns_by_word(0, at))
+
+    spec earlier = audit.turns_of(games)
+    for index in 0..volume.headings.size {
+      invariant games.size == @first_games[at] + index
+      invariant audit.turns_of(games)
+        == earlier + turns_among(volume.turns_by_word(@first_games[at], volume.end_of(index - 1)))
+
+      spec before = games
+      games.push(volume.game(index))
+      prove games[..before.size] == before
+      proof volume.starts_afresh(index)
+      proof volume.has_the_games_turns(@first_games[at], index, volume.headings[index].first_word)
+    }
+
+    proof turns_among_both(
+      @turns_by_word(0, at),
+      volume.turns_by_word(@first_games[at], volume.words.size),
+    )
+  }
+
+  games
 }
 
 pub fn Records.line_of(self, volume: Int, game: Int) -> Int {

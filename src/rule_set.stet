@@ -11,6 +11,9 @@ pub fn RuleSet.empty() -> RuleSet {
 
 // A move is explained if any one of its piece's rules permits it.
 pub fn RuleSet.explains(self, position: Board, move: Move) -> Bool {
+  claim never panics
+  claim terminates
+
   position.at(move.from) is some(mover) and any_permits(@by_kind[mover.kind], position, move)
 }
 

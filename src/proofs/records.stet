@@ -52,3 +52,93 @@ pub proof fn Volume.plays_on(self, game: Int, word: Int) {
   unfold @board_at(game, next)
   unfold @board_at(game, word)
 }
+
+// All of the records' moves, in order.
+pub spec fn Records.turns(self) -> [Turn] { turns_among(@turns_by_word(0, @volumes.size)) }
+
+pub spec fn turns_among(by_word: [Turn?]) -> [Turn] {
+  last = by_word.last() else return []
+  turns_among(by_word[..by_word.size - 1]) + if last is some(turn) { [turn] } else { [] }
+}
+
+pub proof fn turns_among_both(first: [Turn?], second: [Turn?]) {
+  decreases second.size
+  claim turns_among(first + second) == turns_among(first) + turns_among(second)
+
+  if second.size > 0 {
+    turns_among_both(first, second[..second.size - 1])
+    prove (first + second)[..first.size + second.size - 1] == first + second[..second.size - 1]
+  }
+}
+
+// Has an item for each word of some volumes in a row.
+pub spec fn Records.turns_by_word(self, first: Int, end: Int) -> [Turn?] {
+  decreases end
+
+  if not (0 <= first < end <= @volumes.size) { return [] }
+  volume = @volumes[end - 1]
+  @turns_by_word(first, end - 1) + volume.turns_by_word(@first_games[end - 1], volume.words.size)
+}
+
+// Has an item for each of the first so many words.
+pub spec fn Volume.turns_by_word(self, first_game: Int, count: Int) -> [Turn?] {
+  claim result.size == max(count, 0)
+  claim every word, turn in result { turn == @turn_at(first_game, word) }
+
+  if count <= 0 {
+    []
+  } else {
+    @turns_by_word(first_game, count - 1) + [@turn_at(first_game, count - 1)]
+  }
+}
+
+// There's none unless the word starts a move.
+pub spec fn Volume.turn_at(self, first_game: Int, word: Int) -> Turn? {
+  opaque
+
+  if not (0 <= word < @words.size and tape.starts_move(@words[word])) { return none }
+  game = @game_of(word)
+  Turn {
+    game: first_game + game,
+    move: @moves_before(game, word).size,
+    position: @board_at(game, word),
+    played: @move_at(word),
+  }
+}
+
+// From this word to its game's end, the words have the turns that the game's moves do.
+proof fn Volume.has_the_games_turns(self, first_game: Int, game: Int, word: Int) {
+  require @is_in(game, word), tape.is_cut(@words, word)
+
+  spec earlier = turns_among(@turns_by_word(first_game, @headings[game].first_word))
+
+  require turns_among(@turns_by_word(first_game, word))
+    == earlier + audit.turns_in(first_game + game, @start, @moves_before(game, word))
+  decreases @words.size - word
+
+  claim turns_among(@turns_by_word(first_game, @end_of(game)))
+    == earlier + audit.turns_in(first_game + game, @start, @moves_before(game, @end_of(game)))
+
+  if word < @end_of(game) {
+    next = tape.end_of_move(@words, word)
+    @plays_on(game, word)
+    @has_one_turn(first_game, word, next)
+    prove @moves_before(game, next)[..@moves_before(game, word).size] == @moves_before(game, word)
+    unfold @turn_at(first_game, word)
+    unfold @board_at(game, word)
+    @has_the_games_turns(first_game, game, next)
+  }
+}
+
+proof fn Volume.has_one_turn(self, first_game: Int, word: Int, end: Int) {
+  require 0 <= word < end <= @words.size, tape.starts_move(@words[word])
+  require every later in word + 1..end { not tape.starts_move(@words[later]) }
+  decreases end
+  claim @turn_at(first_game, word) is some(turn)
+    and turns_among(@turns_by_word(first_game, end))
+      == turns_among(@turns_by_word(first_game, word)) + [turn]
+
+  unfold @turn_at(first_game, end - 1)
+  prove @turns_by_word(first_game, end)[..end - 1] == @turns_by_word(first_game, end - 1)
+  if end > word + 1 { @has_one_turn(first_game, word, end - 1) }
+}

@@ -38,3 +38,11 @@ pub proof fn moves_are_counted(words: [u16], shape: Shape) {
     prove words[start + 1..].count(word => starts_move(word)) == 0
   }
 }
+
+pub proof fn cuts_keep_it_sound(words: [u16], first: Int, end: Int, shape: Shape) {
+  require is_sound(words, shape),
+    0 <= first <= end <= words.size,
+    is_cut(words, first),
+    is_cut(words, end)
+  claim is_sound(words[first..end], shape)
+}
