@@ -9,7 +9,7 @@ import ./board { Kind, kind_count }
 import ./chances { Chances, Chart }
 import ./ledger { Ledger, Tables }
 import ./position { Position, kind_of }
-import ./records { Place, Records, Stretch }
+import ./records { Bookmark, Place, Records, Stretch }
 import ./repeats
 import ./replay { Replay, chunk_words }
 import ./sample
@@ -40,6 +40,8 @@ type Collector {
 }
 
 pub fn gather(records: Records) -> Evidence {
+  claim ledger.are_true_to(result.ledgers, records)
+
   tables = Tables.new(records.shape)
   chart = Chart.new(records.shape, tables.sieve)
   ledgers = repeats.marked_ledgers(records, tables)
@@ -81,8 +83,9 @@ fn Collector.add(edit self, profile: Profile, moves: Int, repeated: Int) {
 // Replays the games as far as each of these words, and visits the position and the piece to move.
 inline fn each_turn(records: Records, stretch: Stretch, words: [Size], visit: fn(Position, u8)) {
   var start = Position { shape: records.shape }, replay = Replay.new(records.shape)
-  var last: Place? = none
-  records.each_place(stretch, words, place => {
+  var last: Place? = none, bookmark = Bookmark.new(stretch)
+  for index in 0..words.size {
+    place = records.place_of(words, index, edit bookmark)
     volume = records.volumes[place.volume]
     if last?.volume != place.volume { start = Position.of(volume.start) }
     var at = place.game_start
@@ -100,7 +103,7 @@ inline fn each_turn(records: Records, stretch: Stretch, words: [Size], visit: fn
 
     visit(replay.position, replay.position.mover(records.move_at(place.volume, place.word)))
     last = place
-  })
+  }
 }
 
 fn Collector.finish(self, chart: Chart, sampled: [List<Chances>]) -> PieceEvidence {

@@ -37,8 +37,8 @@ data Ladder { dossier: Dossier, fewest: Cover, rungs: List<Found> }
 
 pub fn propose(records: Records, allowance: Allowance) -> Proposal {
   // However the search goes, the errors are those of a plain replay.
-  tested claim result.misses.map(entry => entry.miss())
-    == audit.misses(result.rules, records.games())
+  claim result.misses.map(entry => entry.miss()) == audit.misses(result.rules, records.games())
+  claim ledger.are_true_to(result.ledgers, records)
 
   claim result.is_fit == (result.misses.size <= allowance.errors)
 

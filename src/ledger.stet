@@ -3,12 +3,12 @@
 part proofs/ledger
 
 import parallel
-import ./audit { Miss }
+import ./audit { Miss, Turn }
 import ./bitboard { Bitboard, Occupancy, Path, Way }
 import ./board { Board, Fault, Kind, Move, Piece, Shape, Square }
 import ./memo { Memo }
 import ./position { Position, cell_for, cells_decode, hash_after, kind_of, nowhere, turn_key }
-import ./records { Records, Stretch, Volume }
+import ./records { Bookmark, Records, Stretch, Volume, turns_among }
 import ./replay { Cursor, Replay, chunk_words, prefetch_ahead }
 import ./sieve { Profile, Sieve, hopeless }
 import ./tape { max_small_squares }
@@ -594,8 +594,13 @@ inline fn Tables.judge(
 
 // Labels all of the records.
 pub fn ledgers(records: Records, label_count: Int = max_labels) -> List<Ledger> {
+  claim are_true_to(result, records)
+
   tables = Tables.new(records.shape)
-  parallel.map(records.stretches(), stretch => sift_alone(records, stretch, tables, label_count))
+  stretches = records.stretches()
+  all = parallel.map(stretches, stretch => sift_alone(records, stretch, tables, label_count))
+  prove all.map(ledger => ledger.stretch) == stretches
+  all
 }
 
 fn sift_alone(records: Records, stretch: Stretch, tables: Tables, label_count: Int) -> Ledger {
@@ -616,6 +621,20 @@ fn sift_alone(records: Records, stretch: Stretch, tables: Tables, label_count: I
 // A move that was picked out by its verdict. Games and moves are counted from 0.
 pub data Entry { game: Int, move: Int, verdict: Verdict, volume: Int, word: Size }
 
+// Says whether all that this says of a recorded move is so.
+pub spec fn Entry.is_for(self, records: Records, recorded: Turn?) -> Bool {
+  recorded is some(turn)
+    and records.turn_at(@volume, @word) == turn
+    and @game == turn.game
+    and @move == turn.move
+    and @verdict == verdict_for(turn)
+}
+
+// Says whether there's one entry for each of the turns, in order.
+pub spec fn lists(entries: [Entry], records: Records, turns: [Turn]) -> Bool {
+  entries.size == turns.size and every at, entry in entries { entry.is_for(records, turns[at]) }
+}
+
 pub fn Entry.miss(self) -> Miss {
   Miss { game: @game, move: @move, kind: @verdict.kind, fault: @verdict.fault }
 }
@@ -626,21 +645,48 @@ pub inline fn find(
   all: [Ledger],
   is_wanted: pure fn(Verdict) -> Bool,
 ) -> List<Entry> {
-  parallel
-    .map(all, ledger => {
-      wanted = List.filled_by(ledger.verdicts.size, class => {
-        class >= first_class and is_wanted(ledger.verdicts[class])
-      })
+  proved require are_true_to(all, records)
+  claim lists(result, records, records.turns().filter(turn => is_wanted(verdict_for(turn))))
 
-      ledger.entries(records, ledger.places(wanted))
-    })
-    .flatten()
+  found = parallel.map(all, ledger => ledger.find(records, is_wanted))
+  proof lists_join(found, all, records, is_wanted, all.size)
+  proof ledgers_have_all_turns(all, records, all.size)
+  found.flatten()
+}
+
+inline fn Ledger.find(self, records: Records, is_wanted: pure fn(Verdict) -> Bool) -> List<Entry> {
+  claim if @is_true_to(records) {
+    lists(result, records, @turns(records).filter(turn => is_wanted(verdict_for(turn))))
+  }
+
+  wanted =
+    List.filled_by(@verdicts.size, class => class >= first_class and is_wanted(@verdicts[class]))
+  places = @places(wanted)
+  proof if @is_true_to(records) {
+    labels_follow_turns(self, records)
+    places_have_the_turns(self, records, wanted, @done)
+    wanted_turns_pass(self, records, wanted, is_wanted, @done)
+    prove every at, word in places { word == @wanted_words(wanted, @done)[at] }
+    prove @has_moves_at(records, places)
+  }
+
+  @entries(records, places)
 }
 
 // Returns the words whose classes are wanted.
 simd fn Ledger.places(self, wanted: [Bool]) -> List<Size> {
+  claim if @can_want(wanted) {
+    result.map(word => Int(word)) == @wanted_words(wanted, @done)
+  }
+
   var may_be_wanted = [u8(0); 2 * max_labels], total = 0
   for class, is_wanted in wanted {
+    invariant if @can_want(wanted) { total == wanted_below(@classes(), wanted, class) }
+    invariant every earlier in 0..class {
+      not wanted[earlier] or lets_through(may_be_wanted, earlier)
+    }
+
+    proof one_more_class(@classes(), wanted, class)
     if not is_wanted { continue }
     total += @counts[class]
     for label in [overflow, u16(min(class, max_labels - 1))] {
@@ -649,19 +695,31 @@ simd fn Ledger.places(self, wanted: [Bool]) -> List<Size> {
     }
   }
 
+  proof if @can_want(wanted) { wanted_words_are_counted(self, wanted, @done) }
+  prove every word in 0..@done {
+    if @wants(wanted, word) { may_be_wanted[@labels[word]] != 0 }
+  } by {
+    prove lets_through(may_be_wanted, @classes()[word])
+  }
+
   var found = List<Size>(), at: Size = 0
   while found.size < total {
-    if at + 16 <= @labels.size {
-      var any: u8 = 0
-      for label in @labels[at..at + 16] { any |= may_be_wanted[label] }
-      if any == 0 {
-        at += 16
-        continue
+    invariant at <= @done
+    invariant if @can_want(wanted) { found.map(word => Int(word)) == @wanted_words(wanted, at) }
+
+    if at + 16 <= @done and is_all_zero(may_be_wanted, @labels[at..at + 16]) {
+      prove if @can_want(wanted) {
+        every word in at..at + 17 { @wanted_words(wanted, word) == @wanted_words(wanted, at) }
       }
+
+      at += 16
+      continue
     }
 
-    end = min(at + 16, @labels.size)
+    end = min(at + 16, @done)
     for word in at..end {
+      invariant if @can_want(wanted) { found.map(one => Int(one)) == @wanted_words(wanted, word) }
+
       if may_be_wanted[@labels[word]] != 0 and wanted[@class_at(word)] { found.push(word) }
     }
 
@@ -669,33 +727,71 @@ simd fn Ledger.places(self, wanted: [Bool]) -> List<Size> {
     at = end
   }
 
+  proof wanted_words_grow(self, wanted, at, @done)
   found
 }
 
+inline fn is_all_zero(flags: [u8; 2 * max_labels], labels: [u16]) -> Bool {
+  claim if result {
+    every label in labels { flags[label] == 0 }
+  }
+
+  var found: u8 = 0
+  for at, label in labels {
+    invariant if found == 0 {
+      every earlier in labels[..at] { flags[earlier] == 0 }
+    }
+
+    found |= flags[label]
+  }
+
+  found == 0
+}
+
 fn Ledger.entries(self, records: Records, places: [Size]) -> List<Entry> {
-  var entries = List<Entry>()
+  spec is_sound = @is_true_to(records) and @has_moves_at(records, places)
+  claim result.size == places.size
+  claim if is_sound {
+    every at, entry in result { entry.is_for(records, @turn_at(records, places[at])) }
+  }
+
+  var entries = List<Entry>(), bookmark = Bookmark.new(@stretch)
   entries.reserve_exact(places.size)
-  var last: Entry? = none
-  records.each_place(@stretch, places, place => {
+  for at, word in places {
+    invariant entries.size == at
+    invariant if is_sound {
+      bookmark.is_before(records, @stretch, if at == 0 { 0 } else { places[at - 1] })
+        and every k, entry in entries { entry.is_for(records, @turn_at(records, places[k])) }
+    }
+
+    place = records.place_of(places, at, edit bookmark)
+    proof if is_sound {
+      labels_follow_turns(self, records)
+      records.place_has_turn(@stretch, word, place)
+    }
+
     words = records.volumes[place.volume].words
-    earlier = if last is some(entry) and entry.game == place.game {
-      entry.move + tape.move_count(words[entry.word..place.word])
+    earlier = if entries.last() is some(last)
+        and last.volume == place.volume
+        and last.game == place.game {
+      proof if is_sound {
+        prove last.is_for(records, @turn_at(records, places[at - 1]))
+        records.counts_on(place, last.word)
+      }
+
+      last.move + tape.move_count(words[last.word..place.word])
     } else {
       tape.move_count(words[place.game_start..place.word])
     }
 
-    verdict = @verdicts[@class_at(places[entries.size])]
-    entry = Entry {
+    entries.push(Entry {
       game: place.game,
       move: earlier,
-      verdict,
+      verdict: @verdicts[@class_at(word)],
       volume: place.volume,
       word: place.word,
-    }
-
-    entries.push(entry)
-    last = entry
-  })
+    })
+  }
 
   entries
 }

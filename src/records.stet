@@ -137,6 +137,8 @@ pub fn Records.line_of(self, volume: Int, game: Int) -> Int {
 }
 
 pub fn Records.move_at(self, volume: Int, word: Size) -> Move {
+  claim if @turn_at(volume, word) is some(turn) { result == turn.played }
+
   var move = Move.blank()
   _ = tape.read_move(@volumes[volume].words, word, @shape, edit move)
   move
@@ -145,11 +147,23 @@ pub fn Records.move_at(self, volume: Int, word: Size) -> Move {
 // Some volumes in a row, for one core to work through. Their words are numbered straight through.
 pub data Stretch { first_volume: Size, end_volume: Size, words: Size }
 
+// Says whether the stretches follow each other from the first volume up to this one.
+pub spec fn reach(stretches: [Stretch], end: Int) -> Bool {
+  end == (stretches.last()?.end_volume else 0) and every at, stretch in stretches {
+    stretch.first_volume == if at == 0 { 0 } else { stretches[at - 1].end_volume }
+  }
+}
+
 // Cuts the records into stretches of about one size.
 pub fn Records.stretches(self) -> List<Stretch> {
+  claim reach(result, @volumes.size)
+
   total = @volumes.sum(volume => volume.words.size)
   var stretches = List<Stretch>(), first_volume: Size = 0, words: Size = 0, done = 0
   for at, volume in @volumes {
+    invariant reach(stretches, first_volume) and first_volume <= at
+    invariant at < @volumes.size or first_volume == at
+
     words += volume.words.size
     done += volume.words.size
     next = @volumes.get(at + 1)?.words.size
@@ -173,27 +187,52 @@ pub inline fn Records.volumes_in(self, stretch: Stretch) -> [Volume] {
 // of the volume.
 pub data Place { volume: Size, game: Int, game_start: Size, word: Size }
 
-// Visits some of a stretch's words, which have to be in order. Their games' words are fetched a
-// little ahead of time.
-pub inline fn Records.each_place(self, stretch: Stretch, words: [Size], visit: fn(Place)) {
-  var index = stretch.first_volume, base = 0, game = 0
-  for at, word in words {
-    while word >= base + @volumes[index].words.size {
-      base += @volumes[index].words.size
-      (index, game) = (index + 1, 0)
+// How far a pass through a stretch has got. So many of its words are in earlier volumes.
+pub type Bookmark { first_volume: Size, volume: Size, base: Int = 0, game: Int = 0 }
+
+pub fn Bookmark.new(stretch: Stretch) -> Bookmark {
+  claim every records: Records { result.is_before(records, stretch, 0) }
+
+  Bookmark { first_volume: stretch.first_volume, volume: stretch.first_volume }
+}
+
+// Finds the next of some of a stretch's words, which have to be in order. Their games' words are
+// fetched a little ahead of time.
+pub inline fn Records.place_of(self, words: [Size], at: Size, edit bookmark: Bookmark) -> Place {
+  claim every stretch: Stretch {
+    if (old bookmark).is_before(self, stretch, words[at]) {
+      bookmark.is_before(self, stretch, words[at]) and result.is_of(self, stretch, words[at])
+    }
+  }
+
+  word = words[at]
+  while word >= bookmark.base + @volumes[bookmark.volume].words.size {
+    invariant every stretch: Stretch {
+      if (old bookmark).is_before(self, stretch, word) { bookmark.is_before(self, stretch, word) }
     }
 
-    volume = @volumes[index]
-    if words.get(at + 8) is some(later) {
-      for line in 0..3 { volume.words.prefetch(later - base - 32 * line) }
-    }
+    bookmark.base += @volumes[bookmark.volume].words.size
+    (bookmark.volume, bookmark.game) = (bookmark.volume + 1, 0)
+  }
 
-    while word - base >= volume.end_of(game) { game += 1 }
-    visit(Place {
-      volume: index,
-      game: @first_games[index] + game,
-      game_start: volume.headings[game].first_word,
-      word: word - base,
-    })
+  volume = @volumes[bookmark.volume]
+  if words.get(at + 8) is some(later) {
+    for line in 0..3 { volume.words.prefetch(later - bookmark.base - 32 * line) }
+  }
+
+  var game = bookmark.game
+  while word - bookmark.base >= volume.end_of(game) {
+    invariant bookmark.game <= game
+    invariant game == bookmark.game or volume.end_of(game - 1) <= word - bookmark.base
+
+    game += 1
+  }
+
+  bookmark.game = game
+  Place {
+    volume: bookmark.volume,
+    game: @first_games[bookmark.volume] + game,
+    game_start: volume.headings[game].first_word,
+    word: word - bookmark.base,
   }
 }

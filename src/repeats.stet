@@ -55,6 +55,7 @@ pub fn marked_ledgers(
   label_count: Int = ledger.max_labels,
 ) -> List<Ledger> {
   require tables.shape == records.shape
+  claim ledger.are_true_to(result, records)
 
   stretches = records.stretches()
   buckets = suspects.bucket_count(records)
@@ -62,28 +63,51 @@ pub fn marked_ledgers(
   suspected = Suspects.among(tags, buckets)
   var sifted = List<Sifted>()
   for at, edit used in tags {
+    invariant sifted.size == at
+    invariant every k, part in sifted {
+      part.ledger.is_blank() and part.ledger.stretch == stretches[k]
+    }
+
     sifted.push(Sifted { ledger: Ledger.blank(stretches[at], used.recycle()), piles: [] })
   }
 
   sifted.parallel_each((at, edit part) => {
     invariant every k in at..sifted.size { sifted[k].ledger.is_blank() }
+    invariant every k in 0..sifted.size { sifted[k].ledger.stretch == stretches[k] }
+    invariant every k in 0..at { sifted[k].ledger.is_true_to(records) }
 
     part.sift(records, tables, suspected, label_count)
   })
 
   var stacks = List.filled_by(1 << pile_bits, _ => Stack { piles: [] })
-  for edit part in sifted {
-    for at, edit pile in part.piles { stacks[at].piles.push(replace(edit pile, Pile {})) }
+  var ledgers = List<Ledger>()
+  spec parts = sifted
+  for index, part in take sifted {
+    invariant ledgers.size == index and every k, one in ledgers { identical(one, parts[k].ledger) }
+
+    for at, pile in take part.piles { stacks[at].piles.push(pile) }
+    ledgers.push(take part.ledger)
   }
 
   stacks.parallel_each((_, edit stack) => { stack.repeats = find_repeats(stack.piles.take()) })
-  sifted.parallel_each((at, edit part) => {
-    for stack in stacks { part.ledger.mark_repeats(stack.repeats[at]) }
+  ledgers.parallel_each((at, edit one) => {
+    invariant every k in 0..ledgers.size { ledgers[k].says_the_same_as(parts[k].ledger) }
+
+    mark_stacks(edit one, stacks, at)
   })
 
-  var ledgers = List<Ledger>()
-  for part in take sifted { ledgers.push(take part.ledger) }
+  prove ledgers.map(one => one.stretch) == stretches
   ledgers
+}
+
+fn mark_stacks(edit part: Ledger, stacks: [Stack], stretch: Int) {
+  claim part.says_the_same_as(old part)
+
+  for stack in stacks {
+    invariant part.says_the_same_as(old part)
+
+    part.mark_repeats(stack.repeats[stretch])
+  }
 }
 
 fn Sifted.sift(edit self, records: Records, tables: Tables, suspected: Suspects, label_count: Int) {

@@ -28,6 +28,8 @@ pub type Rival {
 // Returns as many rivals for each piece as the proposal asks for, if there are that many. Any one
 // of them could take its piece's place in the proposal, and keep within the limit on errors.
 pub fn find(records: Records, proposal: Proposal) -> List<Rival> {
+  proved require ledger.are_true_to(proposal.ledgers, records)
+
   (scenes, count) = (proposal.scenes[..], proposal.rivals_per_piece)
   if count == 0 { return [] }
   bystander = commonest_kind(records.volumes[0].start)

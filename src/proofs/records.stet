@@ -142,3 +142,99 @@ proof fn Volume.has_one_turn(self, first_game: Int, word: Int, end: Int) {
   prove @turns_by_word(first_game, end)[..end - 1] == @turns_by_word(first_game, end - 1)
   if end > word + 1 { @has_one_turn(first_game, word, end - 1) }
 }
+
+pub spec fn Records.turn_at(self, volume: Int, word: Int) -> Turn? {
+  if 0 <= volume < @volumes.size {
+    @volumes[volume].turn_at(@first_games[volume], word)
+  } else {
+    none
+  }
+}
+
+pub proof fn Records.one_more_volume(self, first: Int, end: Int) {
+  require 0 <= first < end <= @volumes.size
+
+  spec earlier = @turns_by_word(first, end - 1)
+  claim earlier.is_prefix_of(@turns_by_word(first, end))
+  claim @turns_by_word(first, end).size == earlier.size + @volumes[end - 1].words.size
+  claim every at in earlier.size..@turns_by_word(first, end).size {
+    @turns_by_word(first, end)[at] == @turn_at(end - 1, at - earlier.size)
+  }
+}
+
+pub proof fn Records.turns_join(self, first: Int, middle: Int, end: Int) {
+  require 0 <= first <= middle <= end <= @volumes.size
+  decreases end
+  claim @turns_by_word(first, end) == @turns_by_word(first, middle) + @turns_by_word(middle, end)
+
+  if middle < end { @turns_join(first, middle, end - 1) }
+}
+
+pub spec fn Bookmark.is_before(self, records: Records, stretch: Stretch, word: Int) -> Bool {
+  @first_volume == stretch.first_volume
+    and @first_volume <= @volume
+    and (@volume >= records.volumes.size
+      or (@base == records.turns_by_word(@first_volume, @volume).size
+        and 0 <= @game < records.volumes[@volume].headings.size
+        and @base + records.volumes[@volume].headings[@game].first_word <= word))
+}
+
+// Says whether this is where one of the stretch's words is.
+pub spec fn Place.is_of(self, records: Records, stretch: Stretch, word: Int) -> Bool {
+  stretch.first_volume <= @volume
+    and @is_in(records)
+    and word == records.turns_by_word(stretch.first_volume, @volume).size + @word
+}
+
+pub spec fn Place.is_in(self, records: Records) -> Bool {
+  if @volume >= records.volumes.size { return false }
+  (volume, game) = (records.volumes[@volume], @game - records.first_games[@volume])
+  0 <= game < volume.headings.size
+    and @game_start == volume.headings[game].first_word
+    and @game_start <= @word < volume.end_of(game)
+}
+
+pub proof fn Records.place_has_turn(self, stretch: Stretch, word: Int, place: Place) {
+  spec by_word = @turns_by_word(stretch.first_volume, stretch.end_volume)
+
+  require place.is_of(self, stretch, word), word < by_word.size
+
+  claim by_word[word] == @turn_at(place.volume, place.word)
+  claim if @turn_at(place.volume, place.word) is some(turn) {
+    turn.game == place.game
+      and turn.move == @volumes[place.volume].words[place.game_start..place.word].count(
+        one => tape.starts_move(one)
+      )
+  }
+
+  if place.volume < stretch.end_volume {
+    @turns_join(stretch.first_volume, place.volume + 1, stretch.end_volume)
+    @one_more_volume(stretch.first_volume, place.volume + 1)
+  } else {
+    @turns_join(stretch.first_volume, stretch.end_volume, place.volume)
+  }
+
+  volume = @volumes[place.volume]
+  game = place.game - @first_games[place.volume]
+  volume.starts_afresh(game)
+  unfold volume.turn_at(@first_games[place.volume], place.word)
+  if tape.starts_move(volume.words[place.word]) { volume.plays_on(game, place.word) }
+  tape.moves_are_counted(volume.words[place.game_start..place.word], volume.start.shape)
+}
+
+// A move's number follows from that of an earlier move in its game.
+pub proof fn Records.counts_on(self, place: Place, word: Int) {
+  require place.is_in(self), @turn_at(place.volume, word)?.game == place.game
+
+  spec words = @volumes[place.volume].words
+  claim if word <= place.word and @turn_at(place.volume, word) is some(turn) {
+    turn.move + words[word..place.word].count(one => tape.starts_move(one))
+      == words[place.game_start..place.word].count(one => tape.starts_move(one))
+  }
+
+  volume = @volumes[place.volume]
+  volume.starts_afresh(volume.game_of(word))
+  unfold volume.turn_at(@first_games[place.volume], word)
+  prove place.game_start <= word
+  tape.moves_are_counted(words[place.game_start..word], volume.start.shape)
+}
