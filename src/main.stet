@@ -6,7 +6,9 @@
 import cli
 import io
 import system
+import ./audit
 import ./infer { Allowance }
+import ./ledger
 import ./load
 import ./misses
 import ./parser
@@ -83,6 +85,17 @@ fn infer_rules(played: Records, options: Infer) -> Answer {
 }
 
 fn check(rules: RuleSet, played: Records, options: Check) -> Answer {
+  // The rules are accepted just if a plain replay finds no more errors than are allowed.
+  claim result.is_fit == (audit.misses(rules, played.games()).size <= options.errors)
+
+  // The report is given that verdict, and those errors.
+  claim report.verdict called
+  claim before report.verdict(records, listed, is_accepted) {
+    identical(records, played)
+      and ledger.lists(listed, played, audit.unexplained(rules, played.turns()))
+      and is_accepted == (listed.size <= options.errors)
+  }
+
   errors = misses.check(rules, played)
   is_fit = errors.size <= options.errors
   Answer { pieces: report.verdict(played, errors, is_fit), is_fit }
@@ -96,6 +109,11 @@ fn run(command: Command) -> Answer {
 }
 
 fn main() -> u8 {
+  // It exits with 0 only if the rules fit, and with 1 only if they don't. `--help` runs nothing.
+  claim if run called and result <= 1 {
+    last run returned answer and answer.is_fit == (result == 0)
+  }
+
   command = cli.read<Command>("oldrules") catch e { return cli.report(e) }
   answer = run(command) catch bad {
     return io.report(2, "oldrules: {system.unquoted_line(bad.message)}")

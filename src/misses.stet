@@ -48,8 +48,9 @@ pub proof fn verdicts_decide(rules: RuleSet, turns: [Turn]) {
 
 // Tests a rule set against the records.
 pub fn check(rules: RuleSet, records: Records) -> List<Entry> {
-  // The errors are those of a plain replay.
+  // The errors are those of a plain replay, and each cites the move that it's about.
   claim result.map(entry => entry.miss()) == audit.misses(rules, records.games())
+  claim ledger.lists(result, records, audit.unexplained(rules, records.turns()))
 
   unexplained(rules, records, ledger.ledgers(records))
 }
