@@ -98,11 +98,47 @@ fn misses_in(rules: RuleSet, game: Game, index: Int) -> List<Miss> {
 
 // With no errors allowed, adding games or moves never revives a rejected rule set.
 pub proof fn rejection_is_final(rules: RuleSet, games: [Game], more: [Game]) {
-  require every game in games {
-    any longer in more { goes_on_from(longer, game) }
+  require are_among(games, more)
+  claim if misses(rules, games).size > 0 { misses(rules, more).size > 0 }
+}
+
+// This is the same, in terms of turns.
+pub proof fn errors_stay(rules: RuleSet, games: [Game], more: [Game]) {
+  require are_among(games, more)
+  claim if unexplained(rules, turns_of(games)).size > 0 {
+    unexplained(rules, turns_of(more)).size > 0
   }
 
-  claim if misses(rules, games).size > 0 { misses(rules, more).size > 0 }
+  has_an_error(rules, games)
+  has_an_error(rules, more)
+}
+
+proof fn has_an_error(rules: RuleSet, games: [Game]) {
+  decreases games.size
+  claim (unexplained(rules, turns_of(games)).size > 0) == any game in games {
+    any at in 0..game.moves.size { not is_explained(rules, game, at) }
+  }
+
+  if games.last() is some(last) {
+    has_an_error(rules, games[..games.size - 1])
+    game_has_an_error(rules, last, games.size - 1, last.moves.size)
+  }
+}
+
+proof fn game_has_an_error(rules: RuleSet, game: Game, index: Int, count: Int) {
+  require 0 <= count <= game.moves.size
+  decreases count
+  claim (unexplained(rules, turns_in(index, game.start, game.moves[..count])).size > 0)
+    == any at in 0..count { not is_explained(rules, game, at) }
+
+  if count > 0 { game_has_an_error(rules, game, index, count - 1) }
+}
+
+// Says whether each game is among some others, perhaps with more moves at its end.
+pub spec fn are_among(games: [Game], more: [Game]) -> Bool {
+  every game in games {
+    any longer in more { goes_on_from(longer, game) }
+  }
 }
 
 spec fn goes_on_from(longer: Game, game: Game) -> Bool {

@@ -9,12 +9,23 @@ pub data Rule { gait: Gait, heading: Heading, capture: Capture, zone: Zone }
 
 pub const all_rules: List<Rule> = list_rules()
 
-fn list_rules() -> List<Rule> {
+pub fn list_rules() -> List<Rule> {
+  // The catalog is just the sensible rules.
+  claim every rule: Rule { result.has(rule) == rule.is_sensible() }
+
   var rules = List<Rule>()
-  for zone in Zone.all {
-    for capture in Capture.all {
-      for gait in Gait.all {
-        for heading in Heading.all {
+  for z, zone in Zone.all {
+    invariant has_those_before(rules, z, 0, 0, 0)
+
+    for c, capture in Capture.all {
+      invariant has_those_before(rules, z, c, 0, 0)
+
+      for g, gait in Gait.all {
+        invariant has_those_before(rules, z, c, g, 0)
+
+        for h, heading in Heading.all {
+          invariant has_those_before(rules, z, c, g, h)
+
           if gait.is_line != heading.is_line { continue }
           rule = Rule { gait, heading, capture, zone }
           if rule.is_sensible() { rules.push(rule) }
@@ -26,7 +37,14 @@ fn list_rules() -> List<Rule> {
   rules
 }
 
-fn Rule.is_sensible(self) -> Bool {
+spec fn has_those_before(rules: [Rule], zone: Int, capture: Int, gait: Int, heading: Int) -> Bool {
+  every rule: Rule {
+    place = (Int(rule.zone), Int(rule.capture), Int(rule.gait), Int(rule.heading))
+    rules.has(rule) == (rule.is_sensible() and place < (zone, capture, gait, heading))
+  }
+}
+
+pub fn Rule.is_sensible(self) -> Bool {
   match @capture.style {
     some(:hopping) => @gait.is_hop
     some(:approach | :withdrawal) => @gait.is_line

@@ -81,7 +81,13 @@ pub fn random_move(edit rng: Rng, position: Board) -> Move {
 // A few short games on a small board. Some of their moves are sound, and follow no pattern.
 pub fn random_records(edit rng: Rng) -> Records {
   shape = Shape { width: rng.between(2, 5), height: rng.between(2, 5) }
-  games = List.filled_by(rng.between(1, 3), line => {
+  count = rng.between(1, 3)
+  random_games(edit rng, shape, count)
+}
+
+// Each has up to 12 moves.
+pub fn random_games(edit rng: Rng, shape: Shape, count: Int) -> Records {
+  games = List.filled_by(count, line => {
     start = random_board(edit rng, shape)
     var position = copy start, moves = List<Move>()
     for _ in 0..rng.between(1, 12) {

@@ -1,9 +1,11 @@
 // Proposes rules for all of the pieces, which share one allowance of errors.
 import parallel
 import ./audit
+import ./board { kind_count }
 import ./contrast { Scene }
 import ./cover { Cover }
 import ./evidence
+import ./floor
 import ./ledger { Entry, Ledger }
 import ./misses
 import ./readings { Dossier, error_price }
@@ -38,9 +40,17 @@ data Ladder { dossier: Dossier, fewest: Cover, rungs: List<Found> }
 pub fn propose(records: Records, allowance: Allowance) -> Proposal {
   // However the search goes, the errors are those of a plain replay.
   claim result.misses.map(entry => entry.miss()) == audit.misses(result.rules, records.games())
+  claim ledger.lists(result.misses, records, audit.unexplained(result.rules, records.turns()))
   claim ledger.are_true_to(result.ledgers, records)
 
   claim result.is_fit == (result.misses.size <= allowance.errors)
+
+  // These hold because of the checks at the end. The rules are from the catalog and few enough, and
+  // they only fail to fit if no such rules do.
+  claim result.rules.is_within(allowance.rules_per_piece)
+  claim result.is_fit
+    or (result.fewest_errors > allowance.errors
+      and floor.is_floor(result.fewest_errors, records.turns(), allowance.rules_per_piece))
 
   var gathered = evidence.gather(records)
 
@@ -61,6 +71,8 @@ pub fn propose(records: Records, allowance: Allowance) -> Proposal {
     ladders.parallel_each((_, edit ladder) => ladder.extend())
   }
 
+  var fewest_by_kind = [0; kind_count]
+  for ladder in ladders { fewest_by_kind[ladder.dossier.kind] = ladder.fewest.errors }
   var findings = choose(ladders, spare)
   spend_spare_errors(edit findings, spare)
   var rules = RuleSet.empty()
@@ -74,16 +86,51 @@ pub fn propose(records: Records, allowance: Allowance) -> Proposal {
     panic("the search and the ledgers disagree")
   }
 
+  is_fit = errors.size <= allowance.errors
+  if is_fit != (fewest_errors <= allowance.errors)
+      or not rules.is_within(allowance.rules_per_piece) {
+    panic("the readings don't keep within the allowance")
+  }
+
+  if not is_fit
+      and floor.confirm(records, ledgers, fewest_by_kind, allowance.rules_per_piece)
+        != fewest_errors {
+    panic("the search missed a rule set that has fewer errors")
+  }
+
   Proposal {
     rules,
     misses: errors,
     ledgers,
-    is_fit: errors.size <= allowance.errors,
+    is_fit,
     findings,
     fewest_errors,
     spare_errors: limit - errors.size,
     rivals_per_piece: allowance.rivals_per_piece,
     scenes,
+  }
+}
+
+// "No rule set fits" is only said if a plain replay rejects every rule set that's small enough.
+pub proof fn refusal_is_true(records: Records, allowance: Allowance, rules: RuleSet) {
+  require rules.is_within(allowance.rules_per_piece)
+  claim if propose(records, allowance) returns found and not found.is_fit {
+    audit.unexplained(rules, records.turns()).size >= found.fewest_errors > allowance.errors
+  }
+}
+
+// With no errors allowed, it's still said when games are added, or moves at the end of a game.
+pub proof fn refusal_is_final(records: Records, more: Records, allowance: Allowance) {
+  require allowance.errors == 0
+  require records.games() returns _, more.games() returns _
+  require audit.are_among(records.games(), more.games())
+  claim if propose(records, allowance) returns found and propose(more, allowance) returns later {
+    found.is_fit or not later.is_fit
+  }
+
+  if propose(more, allowance) returns later {
+    refusal_is_true(records, allowance, later.rules)
+    audit.errors_stay(later.rules, records.games(), more.games())
   }
 }
 

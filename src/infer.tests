@@ -1,9 +1,9 @@
 import random
-import ./board { Board, Move }
+import ./board { Board, Move, Shape }
 import ./catalog { all_rules }
-import ./helpers { packed, random_records, records_of, turns_of }
+import ./helpers { packed, random_games, random_records, records_of, turns_of }
 
-// Returns the fewest errors that one or two rules for each piece can leave, by trying them all.
+// Returns the fewest errors that so many rules for each piece can leave, by trying them all.
 fn plain_fewest_errors(turns: [(Board, Move)], rules_per_piece: Int) -> Int {
   var errors = turns.size
   for kind in 0..2 {
@@ -15,14 +15,16 @@ fn plain_fewest_errors(turns: [(Board, Move)], rules_per_piece: Int) -> Int {
       explained.add(bits)
     }
 
-    var most = 0
-    for first in explained {
-      for second in explained {
-        most = max(most, (if rules_per_piece == 1 { first } else { first | second }).count_ones())
+    // A rule is no use if another explains all that it does.
+    widest = explained.filter(bits => explained.all(other => other == bits or other & bits != bits))
+    var unions = Set.of([u64(0)])
+    for _ in 0..rules_per_piece {
+      for earlier in unions.keys() {
+        for bits in widest { unions.add(earlier | bits) }
       }
     }
 
-    errors -= most
+    errors -= unions.map(bits => bits.count_ones()).max() else 0
   }
 
   errors
@@ -34,10 +36,25 @@ test "a rule set is found whenever there is one, and its errors are what it leav
   set_time_limit(120s)
   var rng = random.new(seed)
   played = random_records(edit rng)
-  turns = turns_of(played)
   rules_per_piece = rng.between(1, 2)
+  expect_the_fewest_errors(played, rules_per_piece, rng.between(-1, 2))
+}
+
+test "so it is with up to five rules a piece, on boards of both sizes" (seed: u64) {
+  set_time_limit(120s)
+  var rng = random.new(seed)
+  (low, high) = [(6, 11), (12, 14)][rng.below(2)]
+  shape = Shape { width: rng.between(low, high), height: rng.between(low, high) }
+  played = random_games(edit rng, shape, 5)
+  rules_per_piece = [3, 4, 4, 5][rng.below(4)]
+  expect_the_fewest_errors(played, rules_per_piece, rng.between(-1, 0))
+}
+
+// It allows so many more errors than the fewest.
+fn expect_the_fewest_errors(played: Records, rules_per_piece: Int, spare: Int) {
+  turns = turns_of(played)
   fewest = plain_fewest_errors(turns, rules_per_piece)
-  errors = max(fewest + rng.between(-1, 2), 0)
+  errors = max(fewest + spare, 0)
   found = propose(played, Allowance { errors, rules_per_piece })
   expect found.fewest_errors == fewest
   expect found.is_fit == (fewest <= errors)

@@ -9,6 +9,17 @@ pub fn RuleSet.empty() -> RuleSet {
   RuleSet { by_kind: List.filled_by(kind_count, _ => List<Rule>()) }
 }
 
+// Says whether its rules are from the catalog, and no piece has more than so many.
+pub fn RuleSet.is_within(self, rules_per_piece: Int) -> Bool {
+  claim never panics
+  claim terminates
+  claim result == every rules in @by_kind {
+    rules.size <= rules_per_piece and every rule in rules { rule.is_sensible() }
+  }
+
+  @by_kind.all(rules => rules.size <= rules_per_piece and rules.all(rule => rule.is_sensible()))
+}
+
 // A move is explained if any one of its piece's rules permits it.
 pub fn RuleSet.explains(self, position: Board, move: Move) -> Bool {
   claim never panics

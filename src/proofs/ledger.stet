@@ -795,3 +795,37 @@ proof fn lists_append(
   require lists(entries, records, turns), lists(more, records, later)
   claim lists(entries + more, records, turns + later)
 }
+
+// Counting moves
+
+// Adds up the counts of the classes below a limit whose verdicts pass a test.
+pub spec fn Ledger.moves_where(self, passes: fn(Verdict) -> Bool, limit: Int) -> Int {
+  if not (first_class < limit <= @verdicts.size) { return 0 }
+  @moves_where(passes, limit - 1)
+    + if passes(@verdicts[limit - 1]) { @counts[limit - 1] } else { 0 }
+}
+
+pub proof fn classes_count_turns(ledger: Ledger, records: Records, passes: fn(Verdict) -> Bool) {
+  require ledger.is_true_to(records)
+  claim ledger.moves_where(passes, ledger.verdicts.size)
+    == ledger.turns(records).count(turn => passes(verdict_for(turn)))
+
+  wanted = range_list(0, ledger.verdicts.size)
+    .map(class => class >= first_class and passes(ledger.verdicts[class]))
+  labels_follow_turns(ledger, records)
+  counts_add_up(ledger, wanted, passes, wanted.size)
+  wanted_words_are_counted(ledger, wanted, ledger.done)
+  places_have_the_turns(ledger, records, wanted, ledger.done)
+  wanted_turns_pass(ledger, records, wanted, passes, ledger.done)
+}
+
+proof fn counts_add_up(ledger: Ledger, wanted: [Bool], passes: fn(Verdict) -> Bool, limit: Int) {
+  require ledger.wants_just(wanted, passes), 0 <= limit <= wanted.size
+  decreases limit
+  claim ledger.moves_where(passes, limit) == wanted_below(ledger.classes(), wanted, limit)
+
+  if limit > 0 {
+    counts_add_up(ledger, wanted, passes, limit - 1)
+    one_more_class(ledger.classes(), wanted, limit - 1)
+  }
+}
