@@ -30,7 +30,7 @@ pub data Proposal {
   spare_errors: Int,  // This many more would still be within the limit.
 
   // These are for finding rivals. There are no scenes if none are wanted.
-  rivals_per_piece: Int,
+  allowance: Allowance,
   scenes: List<(Profile, Scene)>,
 }
 
@@ -44,6 +44,8 @@ pub fn propose(records: Records, allowance: Allowance) -> Proposal {
   claim ledger.are_true_to(result.ledgers, records)
 
   claim result.is_fit == (result.misses.size <= allowance.errors)
+  claim result.allowance == allowance and are_the_rules_of(result.rules, result.findings)
+  claim not result.is_fit or result.misses.size + result.spare_errors == allowance.errors
 
   // These hold because of the checks at the end. The rules are from the catalog and few enough, and
   // they only fail to fit if no such rules do.
@@ -75,11 +77,7 @@ pub fn propose(records: Records, allowance: Allowance) -> Proposal {
   for ladder in ladders { fewest_by_kind[ladder.dossier.kind] = ladder.fewest.errors }
   var findings = choose(ladders, spare)
   spend_spare_errors(edit findings, spare)
-  var rules = RuleSet.empty()
-  for finding in findings {
-    rules.by_kind[finding.dossier.kind] = finding.dossier.rules_of(finding.reading)
-  }
-
+  rules = rules_of(findings)
   ledgers = gathered.ledgers.take()
   errors = misses.unexplained(rules, records, ledgers)
   if errors.size != gathered.hopeless_moves + error_count(findings) {
@@ -106,9 +104,36 @@ pub fn propose(records: Records, allowance: Allowance) -> Proposal {
     findings,
     fewest_errors,
     spare_errors: limit - errors.size,
-    rivals_per_piece: allowance.rivals_per_piece,
+    allowance,
     scenes,
   }
+}
+
+// A report prints the findings' rules, so those have to be the very rules that were audited.
+pub spec fn are_the_rules_of(rules: RuleSet, findings: [Finding]) -> Bool {
+  (every finding in findings {
+    rules.by_kind[finding.dossier.kind] == finding.dossier.rules_of(finding.reading)
+  })
+    and every kind, own in rules.by_kind {
+      own.is_empty() or any finding in findings { finding.dossier.kind == kind }
+    }
+}
+
+fn rules_of(findings: [Finding]) -> RuleSet {
+  require every later, finding in findings {
+    every earlier in 0..later { findings[earlier].dossier.kind != finding.dossier.kind }
+  }
+
+  claim are_the_rules_of(result, findings)
+
+  var rules = RuleSet.empty()
+  for at, finding in findings {
+    invariant are_the_rules_of(rules, findings[..at])
+
+    rules.by_kind[finding.dossier.kind] = finding.dossier.rules_of(finding.reading)
+  }
+
+  rules
 }
 
 // "No rule set fits" is only said if a plain replay rejects every rule set that's small enough.

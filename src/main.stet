@@ -71,6 +71,27 @@ fn read_rules(file: cli.File) -> RuleSet {
 }
 
 fn infer_rules(played: Records, options: Infer) -> Answer {
+  // The answer is yes just if the catalog has a rule set that's small enough, and that a plain
+  // replay finds few enough errors in.
+  claim result.is_fit == any rules: RuleSet {
+    rules.is_within(options.rules)
+      and audit.unexplained(rules, played.turns()).size <= options.errors
+  }
+
+  // The report is given the proposal, and rivals that keep within the same options.
+  claim report.proposal called
+  claim before report.proposal(records, found, others, _) {
+    identical(records, played)
+      and infer.are_the_rules_of(found.rules, found.findings)
+      and ledger.lists(found.misses, played, audit.unexplained(found.rules, played.turns()))
+      and found.is_fit == (found.misses.size <= options.errors)
+      and every rival in others {
+        rival.is_true_to(played, found.rules)
+          and rule_set.are_within(rival.rules, options.rules)
+          and (not found.is_fit or rival.error_count(played, found.rules) <= options.errors)
+      }
+  }
+
   allowance = Allowance {
     errors: options.errors,
     rules_per_piece: options.rules,

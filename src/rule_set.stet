@@ -13,11 +13,17 @@ pub fn RuleSet.empty() -> RuleSet {
 pub fn RuleSet.is_within(self, rules_per_piece: Int) -> Bool {
   claim never panics
   claim terminates
-  claim result == every rules in @by_kind {
-    rules.size <= rules_per_piece and every rule in rules { rule.is_sensible() }
-  }
+  claim result == every rules in @by_kind { are_within(rules, rules_per_piece) }
 
-  @by_kind.all(rules => rules.size <= rules_per_piece and rules.all(rule => rule.is_sensible()))
+  @by_kind.all(rules => are_within(rules, rules_per_piece))
+}
+
+pub fn are_within(rules: [Rule], limit: Int) -> Bool {
+  claim never panics
+  claim terminates
+  claim result == (rules.size <= limit and every rule in rules { rule.is_sensible() })
+
+  rules.size <= limit and rules.all(rule => rule.is_sensible())
 }
 
 // A move is explained if any one of its piece's rules permits it.
