@@ -1,6 +1,9 @@
 // Finds the words in a stretch of text, and packs the plain moves among them many at a time.
+part proofs/lexer
+
 import masks
 import ./board { Shape }
+import ./notation
 import ./tape
 
 const block_bytes = 64
@@ -37,6 +40,7 @@ pub inline fn Batch.start_of(self, word: Int) -> Size { @starts[word] }
 
 // Returns the short moves in a row that begin with this word.
 pub inline fn Batch.moves_from(self, first: Size) -> [u16] {
+  claim every k, word in result { word == @word(first + k) and word != other }
   claim every shape: Shape? {
     if @suits(shape) and first <= @count {
       first + result.size <= @count
@@ -55,35 +59,78 @@ pub inline fn Batch.moves_from(self, first: Size) -> [u16] {
   }
 }
 
-// Scans from the start of the text, and returns how many bytes it covered. With no shape, or one
-// that isn't small, no word is a short move.
-pub simd fn Batch.scan(edit self, text: [u8], is_mid_word: Bool, shape: Shape?) -> Size {
-  claim @suits(shape)
+pub inline fn is_mid_word(text: [u8], at: Size) -> Bool { at > 0 and not text[at - 1].is_space() }
 
-  blocks = min(blocks_per_batch, (text.size - 8) / block_bytes)
-  var count: Size = 0, carry = u64(is_mid_word)
+pub spec fn starts_word(text: [u8], at: Int) -> Bool {
+  0 <= at < text.size and not text[at].is_space() and (at == 0 or text[at - 1].is_space())
+}
+
+// Counts the words that start in this range.
+pub spec fn words_in(text: [u8], first: Int, end: Int) -> Int {
+  decreases end - first
+  claim result >= 0
+
+  if end <= first {
+    0
+  } else {
+    words_in(text, first, end - 1) + Int(starts_word(text, end - 1))
+  }
+}
+
+// Says whether it has just the words that start in this range, in order, and each one that's packed
+// is the move that's written there.
+pub spec fn Batch.has_words_of(self, text: [u8], first: Int, end: Int, shape: Shape?) -> Bool {
+  @count == words_in(text, first, end) and every word in 0..@count {
+    at = first + @starts[word]
+    at < end
+      and starts_word(text, at)
+      and words_in(text, first, at) == word
+      and is_packed_from(@packed[word], text, at, shape)
+  }
+}
+
+pub spec fn is_packed_from(word: u16, text: [u8], at: Int, shape: Shape?) -> Bool {
+  word == other
+    or (shape is some(known)
+      and notation.move_at(text, at) is some(written)
+      and written.move == tape.short_move(word, known)
+      and text.get(written.end) is some(next)
+      and next.is_space())
+}
+
+pub spec fn Batch.word(self, word: Int) -> u16 { @packed.get(word) else other }
+
+// Scans the text from `first` on, and returns where it stopped. With no shape, or one that isn't
+// small, no word is a short move.
+pub simd fn Batch.scan(edit self, text: [u8], first: Size, shape: Shape?) -> Size {
+  require first + margin <= text.size
+  claim first < result <= text.size and @has_words_of(text, first, result, shape) and @suits(shape)
+
+  blocks = min(blocks_per_batch, (text.size - first - 8) / block_bytes)
+  var count: Size = 0, carry = u64(is_mid_word(text, first))
   for block in 0..blocks {
+    invariant count == words_in(text, first, first + block * block_bytes) and count <= room
+    invariant carry == Int(is_mid_word(text, first + block * block_bytes))
+    invariant every word in 0..count {
+      is_word(text, first, first + block * block_bytes, word, @starts[word], @heads[word])
+    }
+
     at = block * block_bytes
-    bytes = text[at..at + margin]
-    filled = masks.bitmask_x64(k => not is_blank(bytes[k]))
-    var firsts = filled & ~(filled <<% 1 | carry)
-    carry = filled >> 63
-
-    // A block of moves has about 11 words, and it's quicker to take 12 than to look for the last.
-    found = firsts.count_ones()
-    var done = 0
-    loop {
-      edit starts = @starts[count + done..count + done + 12]
-      edit heads = @heads[count + done..count + done + 12]
-      for k in 0..12 {
-        offset = masks.first_set_bit(firsts)
-        starts[k] = u16(at + offset)
-        heads[k] = bytes.load_le64(offset)
-        firsts = masks.clear_first_set_bit(firsts)
-      }
-
-      done += 12
-      if done >= found { break }
+    bytes = text[first + at..][..margin]
+    firsts = first_bytes(bytes, edit carry)
+    prove every k in 0..64 { has_bit(firsts, k) == starts_word(text, first + at + k) }
+    found = take_words(bytes, at, firsts, edit @starts[count..], edit @heads[count..])
+    proof block_is_counted(text, first, first + at, firsts)
+    prove every word in count..count + found {
+      is_word(text, first, first + at + block_bytes, word, @starts[word], @heads[word])
+    } by {
+      nth_word(text, first, first + at, firsts, word - count)
+      loads_same(
+        bytes,
+        nth_bit(firsts, word - count),
+        text,
+        first + at + nth_bit(firsts, word - count),
+      )
     }
 
     count += found
@@ -91,11 +138,104 @@ pub simd fn Batch.scan(edit self, text: [u8], is_mid_word: Bool, shape: Shape?) 
 
   @count = count
   @pack_words(shape)
-  blocks * block_bytes
+  prove every word in 0..count {
+    is_packed_from(@packed[word], text, first + @starts[word], shape)
+  } by {
+    if shape is some(known) and @packed[word] != other {
+      packs_what_is_written(text, first + @starts[word], known)
+    }
+  }
+
+  first + blocks * block_bytes
+}
+
+// Has a bit for each byte of a block that starts a word. `carry` is 1 after a byte of a word.
+inline fn first_bytes(bytes: [u8], edit carry: u64) -> u64 {
+  proved require bytes.size == margin, carry <= 1
+  claim carry == Int(not bytes[63].is_space())
+  claim every k in 0..64 {
+    has_bit(result, k)
+      == (not bytes[k].is_space() and if k == 0 { old carry == 0 } else { bytes[k - 1].is_space() })
+  }
+
+  filled = masks.bitmask_x64(k => not is_blank(bytes[k]))
+  prove every k in 0..64 { has_bit(filled, k) == not bytes[k].is_space() }
+  firsts = filled & ~(filled <<% 1 | carry)
+  prove every k in 0..64 {
+    has_bit(firsts, k)
+      == (has_bit(filled, k) and if k == 0 { carry == 0 } else { not has_bit(filled, k - 1) })
+  } by bits
+
+  carry = filled >> 63
+  firsts
+}
+
+// Notes the words of a block that's so far into the batch, and returns how many there are. A block
+// of moves has about 11, and it's quicker to take 12 than to look for the last.
+inline fn take_words(
+  bytes: [u8],
+  at: Size,
+  firsts: u64,
+  edit starts: [u16],
+  edit heads: [u64],
+) -> Size {
+  proved require bytes.size == margin
+  claim result == firsts.count_ones() and result <= starts.size and result <= heads.size
+  claim every k in 0..result { is_noted(bytes, at, nth_bit(firsts, k), starts[k], heads[k]) }
+
+  found = firsts.count_ones()
+  var done: Size = 0, left = firsts
+  loop {
+    invariant left == without_bits(firsts, done) and done <= starts.size and done <= heads.size
+    invariant every k in 0..done { is_noted(bytes, at, nth_bit(firsts, k), starts[k], heads[k]) }
+
+    take_row(
+      bytes,
+      at,
+      edit left,
+      edit starts[done..done + 12],
+      edit heads[done..done + 12],
+      proof_only((firsts, done)),
+    )
+    done += 12
+    if done >= found { return found }
+  }
+}
+
+// So many bits of the mask have been taken before.
+inline fn take_row(
+  bytes: [u8],
+  at: Size,
+  edit left: u64,
+  edit starts: [u16],
+  edit heads: [u64],
+  taken: ProofOnly<(u64, Size)>,
+) {
+  proved require bytes.size == margin,
+    starts.size == 12,
+    heads.size == 12,
+    left == without_bits(taken.0, taken.1)
+  claim left == without_bits(taken.0, taken.1 + 12)
+  claim every k in 0..12 {
+    is_noted(bytes, at, nth_bit(taken.0, taken.1 + k), starts[k], heads[k])
+  }
+
+  for k in 0..12 {
+    invariant left == without_bits(taken.0, taken.1 + k)
+    invariant every i in 0..k {
+      is_noted(bytes, at, nth_bit(taken.0, taken.1 + i), starts[i], heads[i])
+    }
+
+    offset = masks.first_set_bit(left)
+    starts[k] = u16(at + offset)
+    heads[k] = bytes.load_le64(offset)
+    left = masks.clear_first_set_bit(left)
+  }
 }
 
 inline fn Batch.pack_words(edit self, shape: Shape?) {
   claim @suits(shape)
+  claim every word in 0..@count { @packed[word] == packed_for(@heads[word], shape) }
 
   (width, height) = if shape is some(known) and tape.is_small(known) {
     (u16(known.width), u16(known.height))
@@ -106,6 +246,7 @@ inline fn Batch.pack_words(edit self, shape: Shape?) {
   var at: Size = 0
   while at < @count {
     invariant at <= room and every word in 0..at { is_packed_for(@packed[word], shape) }
+    invariant every word in 0..at { @packed[word] == packed_for(@heads[word], shape) }
 
     pack_row(@heads[at..at + 32], width, height, edit @packed[at..at + 32])
     at += 32

@@ -54,10 +54,84 @@ pub fn parse_move(text: [u8]) -> Move? {
   if read_move(text, 0, edit move) == text.size { move } else { none }
 }
 
+// Something that's written in a text, and where it ends.
+pub spec data WrittenMove { move: Move, end: Int }
+pub spec data WrittenSquare { square: Square, end: Int }
+spec data WrittenVictims { squares: List<Square>, end: Int }
+
+// The plain definition of the move that's written here.
+pub spec fn move_at(text: [u8], at: Int) -> WrittenMove? {
+  opaque
+
+  claim if result is some(found) {
+    0 <= at < found.end <= text.size and is_solid(text, at, found.end)
+  }
+
+  from = try square_at(text, at)
+  separator = try text.get(from.end)
+  if separator != '-' and separator != 'x' { return none }
+  to = try square_at(text, from.end + 1)
+  taken = try victims_at(text, to.end)
+  if taken.squares.size > 1 << 48 { return none }
+  move = Move {
+    from: from.square,
+    to: to.square,
+    is_marked_capture: separator == 'x',
+    taken: taken.squares,
+  }
+
+  if text.get(taken.end) != '=' { return WrittenMove { move, end: taken.end } }
+  piece = try Piece.of_letter(try text.get(taken.end + 1))
+  WrittenMove { move: Move { ..move, promotion: piece.kind }, end: taken.end + 2 }
+}
+
+// It's a letter, and then a number from 1 to 26.
+pub spec fn square_at(text: [u8], at: Int) -> WrittenSquare? {
+  claim if result is some(found) {
+    0 <= at < found.end <= text.size and is_solid(text, at, found.end)
+  }
+
+  (letter, first) = (try text.get(at), try text.get(at + 1))
+  if not ('a' <= letter <= 'z' and '1' <= first <= '9') { return none }
+  (number, end) = if text.get(at + 2) is some(second) and second.is_digit() {
+    (10 * (first - '0') + (second - '0'), at + 3)
+  } else {
+    (first - '0', at + 2)
+  }
+
+  if number > 26 { return none }
+  WrittenSquare { square: Square { file: u8(letter - 'a'), rank: u8(number - 1) }, end }
+}
+
+spec fn victims_at(text: [u8], at: Int) -> WrittenVictims? {
+  decreases text.size - at
+  claim if result is some(found) {
+    at <= found.end <= max(at, text.size) and is_solid(text, at, found.end)
+  }
+
+  if text.get(at) != 'x' { return WrittenVictims { squares: [], end: at } }
+  first = try square_at(text, at + 1)
+  others = try victims_at(text, first.end)
+  WrittenVictims { squares: [first.square] + others.squares, end: others.end }
+}
+
+// Says whether these bytes are all part of one word.
+pub spec fn is_solid(text: [u8], start: Int, end: Int) -> Bool {
+  every at in start..end {
+    text.get(at) is some(byte) and not byte.is_space() and byte != '#'
+  }
+}
+
 // Overwrites `move` with the one that starts here, and returns where it ends.
 pub inline fn read_move(text: [u8], start: Size, edit move: Move) -> Size? {
   claim never panics
+  claim if result is some(end) {
+    move_at(text, start) == WrittenMove { move, end }
+  } else {
+    move_at(text, start) is none
+  }
 
+  proof unfold move_at(text, start)
   var at = start
   move.from = try parse_square(text, edit at)
   separator = try text.get(at)
@@ -67,7 +141,15 @@ pub inline fn read_move(text: [u8], start: Size, edit move: Move) -> Size? {
   move.to = try parse_square(text, edit at)
 
   move.taken.clear()
+  spec first = at
   while text.get(at) == 'x' {
+    invariant if victims_at(text, at) is some(others) {
+      victims_at(text, first)
+        == WrittenVictims { squares: move.taken + others.squares, end: others.end }
+    } else {
+      victims_at(text, first) is none
+    }
+
     at += 1
     move.taken.push(try parse_square(text, edit at))
   }
@@ -82,6 +164,12 @@ pub inline fn read_move(text: [u8], start: Size, edit move: Move) -> Size? {
 }
 
 inline fn parse_square(text: [u8], edit at: Size) -> Square? {
+  claim if result is some(square) {
+    square_at(text, old at) == WrittenSquare { square, end: at }
+  } else {
+    square_at(text, old at) is none
+  }
+
   file = try Coordinate.of(Int(try text.get(at)) - 'a')
   var number = Int(try text.get(at + 1)) - '0'
   if not (1 <= number <= 9) { return none }

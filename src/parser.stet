@@ -1,7 +1,7 @@
 // Reads the text of game records. The lexer packs the plain moves, and the other words are read
 // here one by one.
 import ./board { Board, Move, Shape }
-import ./lexer { Batch }
+import ./lexer { Batch, is_mid_word }
 import ./notation
 import ./records { Heading, Records, Volume }
 import ./tape
@@ -56,7 +56,7 @@ pub simd fn Parser.add_lines(edit self, text: [u8]) {
   var batch = Batch.new(), at: Size = 0
   while at + lexer.margin <= text.size {
     first = at
-    at += batch.scan(text[first..], is_mid_word(text, first), @setup?.shape)
+    at = batch.scan(text, first, @setup?.shape)
     var word: Size = 0
     loop {
       invariant batch.suits(@setup?.shape) and word <= batch.count
@@ -81,8 +81,6 @@ pub simd fn Parser.add_lines(edit self, text: [u8]) {
 
   _ = @line_at(text, text.size)
 }
-
-inline fn is_mid_word(text: [u8], at: Size) -> Bool { at > 0 and not text[at - 1].is_space() }
 
 inline fn Parser.add_short_moves(edit self, moves: [u16]) {
   proved require @headings.size > 0
