@@ -1,9 +1,11 @@
 // Reads the text of game records. The lexer packs the plain moves, and the other words are read
 // here one by one.
+part proofs/parser
+
 import ./board { Board, Move, Shape }
 import ./lexer { Batch, is_mid_word }
 import ./notation
-import ./records { Heading, Records, Volume }
+import ./records { Cue, Heading, Records, Volume, cues_for, script_in }
 import ./tape
 
 pub table Problem | message: Str {
@@ -18,6 +20,50 @@ pub data BadLine { line: Int, problem: Problem, word: Text }
 pub data NoRecords {}
 
 const word_ends = ascii_set(" \t\n\r\u{c}#")
+
+// The plain definition of the games and moves that are written in a text, from here on.
+pub spec fn written(text: [u8], at: Int) -> [Cue] {
+  opaque
+
+  decreases text.size - at
+
+  if not (0 <= at < text.size) { return [] }
+  if not lexer.starts_word(text, at) { return written(text, at + 1) }
+  cues_at(text, at) + written(text, max(after_word(text, at), at + 1))
+}
+
+// Any other word is a setup, a comment or a move's number, or else is refused.
+spec fn cues_at(text: [u8], at: Int) -> [Cue] {
+  if is_keyword(text, at, "game") { return [Cue.game] }
+  if notation.move_at(text, at) is some(found) and found.end == end_of_word(text, at) {
+    [Cue.move(found.move)]
+  } else {
+    []
+  }
+}
+
+// A title, a setup and a comment each take the rest of their line.
+spec fn after_word(text: [u8], at: Int) -> Int {
+  end = end_of_word(text, at)
+  takes_line = is_keyword(text, at, "game") or is_keyword(text, at, "setup") or text.get(end) == '#'
+  if takes_line and 0 <= end <= text.size { end + text[end..].find_or_end('\n') } else { end }
+}
+
+spec fn end_of_word(text: [u8], at: Int) -> Int {
+  if 0 <= at <= text.size { at + text[at..].find_in_or_end(word_ends) } else { at }
+}
+
+spec fn is_keyword(text: [u8], at: Int, keyword: [u8]) -> Bool {
+  0 <= at <= text.size and text[at..end_of_word(text, at)] == keyword and is_first_on_line(text, at)
+}
+
+spec fn is_first_on_line(text: [u8], at: Int) -> Bool {
+  decreases at
+
+  not (0 < at <= text.size)
+    or text[at - 1] == '\n'
+    or (text[at - 1].is_space() and is_first_on_line(text, at - 1))
+}
 
 // Takes the text a piece at a time, so that it's never all in memory.
 pub type Parser {
@@ -43,43 +89,89 @@ pub type Parser {
     @headings.is_empty()
   }
 
-pub fn Parser.new(volume_words: Size = 60_000) -> Parser { Parser { volume_words } }
+// All of the games and moves that it has read.
+pub spec fn Parser.script(self) -> [Cue] {
+  script_in(@volumes)
+    + if @setup is some(start) { records.packed_script(@headings, @words, start.shape) } else { [] }
+}
+
+pub fn Parser.new(volume_words: Size = 60_000) -> Parser {
+  claim result.script() == []
+
+  Parser { volume_words }
+}
 
 // Starts at a `game` line in the middle of a text. `join` fills in the setup that came before.
 pub fn Parser.resume(shape: Shape) -> Parser {
+  claim result.script() == []
+
   Parser { ..Parser.new(), setup: Frozen.of(Board.empty(shape)) }
 }
 
 // The text has to end with a line feed, unless it's the last piece.
 pub simd fn Parser.add_lines(edit self, text: [u8]) {
+  // Unless it refuses the text, it adds just the games and moves that are written there, in order.
+  claim if succeeds { @script() == (old self).script() + written(text, 0) }
+
   @counted = 0
   var batch = Batch.new(), at: Size = 0
   while at + lexer.margin <= text.size {
-    first = at
-    at = batch.scan(text, first, @setup?.shape)
-    var word: Size = 0
-    loop {
-      invariant batch.suits(@setup?.shape) and word <= batch.count
+    invariant @script() + written(text, at) == (old self).script() + written(text, 0)
 
-      if not @headings.is_empty() {
-        moves = batch.moves_from(word)
-        @add_short_moves(moves)
-        word += moves.size
-      }
-
-      if word == batch.count { break }
-      end = @add_word(text, first + batch.start_of(word))
-      at = max(at, end)
-      word += 1
-      while word < batch.count and first + batch.start_of(word) < end { word += 1 }
-    }
+    stop = batch.scan(text, at, @setup?.shape)
+    at = @add_batch(text, batch, at, stop)
   }
 
   while at < text.size {
+    invariant @script() + written(text, at) == (old self).script() + written(text, 0)
+
+    proof unfold written(text, at)
     at = if text[at].is_space() or is_mid_word(text, at) { at + 1 } else { @add_word(text, at) }
   }
 
+  proof unfold written(text, at)
   _ = @line_at(text, text.size)
+}
+
+// Adds the words from `first` up to `stop`, and returns where to go on from.
+inline fn Parser.add_batch(edit self, text: [u8], batch: Batch, first: Size, stop: Size) -> Size {
+  proved require first <= stop,
+    batch.has_words_of(text, first, stop, @setup?.shape),
+    batch.suits(@setup?.shape)
+  claim if succeeds {
+    @script() + written(text, result) == (old self).script() + written(text, first)
+  }
+
+  var word: Size = 0, at = stop
+  proof skips_to(text, first, first, place_of(batch, first, 0, stop))
+  loop {
+    invariant batch.suits(@setup?.shape) and batch.has_words_of(text, first, stop, @setup?.shape)
+    invariant word <= batch.count and (at == stop or word == batch.count)
+    invariant @script() + written(text, place_of(batch, first, word, at))
+      == (old self).script() + written(text, first)
+
+    if not @headings.is_empty() {
+      moves = batch.moves_from(word)
+      proof if @setup is some(start) and word < batch.count {
+        short_moves_are_written(text, batch, first, stop, start.shape, word, moves)
+      }
+
+      @add_short_moves(moves)
+      word += moves.size
+    }
+
+    if word == batch.count { return at }
+    end = @add_word(text, first + batch.start_of(word))
+    at = max(at, end)
+    word += 1
+    while word < batch.count and first + batch.start_of(word) < end {
+      invariant 0 < word <= batch.count and place_of(batch, first, word - 1, stop) < end
+
+      word += 1
+    }
+
+    proof goes_on_at(text, batch, first, stop, @setup?.shape, word, end)
+  }
 }
 
 inline fn Parser.add_short_moves(edit self, moves: [u16]) {
@@ -87,7 +179,21 @@ inline fn Parser.add_short_moves(edit self, moves: [u16]) {
   proved require @setup is some(start)
     and every word in moves { tape.is_short_move(word, start.shape) }
 
+  claim @setup is some(start)
+    and @script()
+      == (old self).script() + cues_for(moves.map(word => tape.short_move(word, start.shape)))
+
   @words.extend(moves)
+  proof if @setup is some(start) {
+    tape.adds_short_moves(old @words, moves, start.shape)
+    records.script_goes_on(
+      @headings,
+      old @words,
+      @words,
+      start.shape,
+      moves.map(word => tape.short_move(word, start.shape)),
+    )
+  }
 }
 
 // What one parser made of its share of a text. Its lines are counted from its own start.
@@ -101,7 +207,11 @@ pub type Part {
 
 pub fn Part.refused(take bad: BadLine) -> Part { Part { refusal: bad } }
 
+pub spec fn Part.script(self) -> [Cue] { script_in(@volumes) }
+
 pub fn Parser.finish(take self) -> Part {
+  claim result.script() == (old self).script()
+
   @end_volume()
   Part {
     inheriting: @first_own_volume else @volumes.size,
@@ -112,20 +222,30 @@ pub fn Parser.finish(take self) -> Part {
 }
 
 pub fn join(take parts: List<Part>, stretch_count: Int) -> Records {
+  claim if succeeds {
+    script_in(result.volumes) == (old parts).flat_map(part => part.script())
+  }
+
   var volumes = List<Volume>(), setup: Frozen<Board>? = none, lines = 0
-  for edit part in parts {
+  for index, part in take parts {
+    invariant script_in(volumes) == (old parts)[..index].flat_map(one => one.script())
+
     if part.refusal is some(bad) { fail BadLine { ..bad, line: lines + bad.line } }
-    for at, edit volume in part.volumes {
+    spec (earlier, own) = (volumes, part.volumes)
+    for at, volume in take part.volumes {
+      invariant script_in(volumes) == script_in(earlier) + script_in(own[..at])
+
+      var placed = volume
       if at < part.inheriting {
-        volume.start_from(setup else panic("the first part has a setup"))
+        placed.start_from(setup else panic("the first part has a setup"))
       }
 
-      volume.shift_lines(lines)
+      placed.shift_lines(lines)
+      volumes.push(placed)
     }
 
     setup = part.last_setup else setup
     lines += part.lines
-    volumes.append(part.volumes.take())
   }
 
   if volumes.all(volume => volume.words.is_empty()) { fail NoRecords {} }
@@ -153,6 +273,11 @@ pub fn find_game(lines: [u8]) -> Size? {
 
 // Reads the word that starts here, and returns where to go on from.
 inline fn Parser.add_word(edit self, text: [u8], at: Size) -> Size {
+  proved require lexer.starts_word(text, at)
+  claim if succeeds {
+    at < result and @script() + written(text, result) == (old self).script() + written(text, at)
+  }
+
   claim if old @setup is some(earlier) { @setup?.shape == earlier.shape }
 
   if notation.read_move(text, at, edit @move) is some(end)
@@ -160,29 +285,40 @@ inline fn Parser.add_word(edit self, text: [u8], at: Size) -> Size {
       and next.is_space()
       and not @headings.is_empty() {
     @add_move()
+    proof move_is_written(text, at)
     return end
   }
 
+  proof unfold written(text, at)
   @add_other_word(text, at)
 }
 
 inline fn Parser.add_move(edit self) {
   proved require @headings.size > 0
+  claim @script() == (old self).script() + [Cue.move(@move)]
 
   shape = @setup?.shape else panic("a game has a setup")
   tape.push_move(edit @words, shape, @move)
+  proof records.script_goes_on(@headings, old @words, @words, shape, [@move])
 }
 
 fn Parser.add_other_word(edit self, text: [u8], at: Size) -> Size {
+  proved require lexer.starts_word(text, at)
+  claim if succeeds {
+    at < result
+      and result == after_word(text, at)
+      and @script() == (old self).script() + cues_at(text, at)
+  }
+
   claim if old @setup is some(earlier) { @setup?.shape == earlier.shape }
 
   end = at + text[at..].find_in_or_end(word_ends)
   word = text[at..end]
+  proof word_ends_there(text, at)
   if word == "game" and starts_line(text, at) {
     if @setup is none { fail @refusal(text, at, :no_setup, word) }
-    if @words.size >= @volume_words { @end_volume() }
     line = @line_at(text, at)
-    @headings.push(Heading { line, first_word: @words.size })
+    @add_game(line)
     return end_of_line(text, end)
   }
 
@@ -204,7 +340,7 @@ fn Parser.add_other_word(edit self, text: [u8], at: Size) -> Size {
     fail @refusal(text, at, if @setup is none { :no_setup } else { :no_game }, word)
   }
 
-  if notation.read_move(word, 0, edit @move) == word.size {
+  if notation.read_move(text, at, edit @move) == end {
     @add_move()
   } else if not is_move_number(word) {
     fail @refusal(text, at, :bad_move, word)
@@ -213,8 +349,18 @@ fn Parser.add_other_word(edit self, text: [u8], at: Size) -> Size {
   if text.get(end) == '#' { end_of_line(text, end) } else { end }
 }
 
+inline fn Parser.add_game(edit self, line: Int) {
+  proved require @setup is not none
+  claim @script() == (old self).script() + [Cue.game]
+
+  if @words.size >= @volume_words { @end_volume() }
+  spec earlier = @headings
+  @headings.push(Heading { line, first_word: @words.size })
+  prove @headings[..earlier.size] == earlier
+}
+
 fn Parser.end_volume(edit self) {
-  claim @headings.is_empty()
+  claim @headings.is_empty() and @script() == (old self).script()
 
   if @headings.is_empty() { return }
   start = @setup else panic("a game has a setup")
@@ -237,7 +383,11 @@ fn Parser.refusal(edit self, text: [u8], at: Size, problem: Problem, word: [u8])
 }
 
 fn starts_line(text: [u8], at: Size) -> Bool {
-  for byte in reverse text[..at] {
+  claim result == is_first_on_line(text, at)
+
+  for done, byte in reverse text[..at] {
+    invariant is_first_on_line(text, at) == is_first_on_line(text, done)
+
     if byte == '\n' { break }
     if not byte.is_space() { return false }
   }

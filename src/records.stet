@@ -8,6 +8,16 @@ import ./tape
 // A game with its moves unpacked, as the plain definitions take it.
 pub data Game { line: Int, start: Frozen<Board>, moves: List<Move> }
 
+// A *script* has a mark for the start of each game, and then that game's moves.
+pub spec type Cue = game | move(Move)
+
+pub spec fn cues_for(moves: [Move]) -> [Cue] { moves.map(move => Cue.move(move)) }
+
+pub spec fn script_of(games: [Game]) -> [Cue] {
+  last = games.last() else return []
+  script_of(games[..games.size - 1]) + [Cue.game] + cues_for(last.moves)
+}
+
 // Some games in a row that start from one position.
 pub type Volume {
   pub readonly start: Frozen<Board>,
@@ -68,16 +78,21 @@ pub fn Records.new(shape: Shape, take volumes: List<Volume>, stretch_count: Int)
 pub fn Volume.new(start: Frozen<Board>, headings: [Heading], words: [u16]) -> Volume {
   proved require tape.is_sound(words, start.shape), headings.size > 0, divide(headings, words)
 
+  claim result.script() == packed_script(headings, words, start.shape)
+
   Volume { start, headings, words, move_count: tape.move_count(words) }
 }
 
 pub fn Volume.start_from(edit self, start: Frozen<Board>) {
   require start.shape == @start.shape
+  claim @script() == (old self).script()
 
   @start = start
 }
 
 pub fn Volume.shift_lines(edit self, lines: Int) {
+  claim @script() == (old self).script()
+
   for edit heading in @headings {
     invariant @headings.size == old @headings.size
     invariant every k in 0..@headings.size {
@@ -86,6 +101,8 @@ pub fn Volume.shift_lines(edit self, lines: Int) {
 
     heading.line += lines
   }
+
+  proof lines_dont_matter(old @headings, @headings, @words, @start.shape)
 }
 
 pub inline fn Volume.end_of(self, game: Int) -> Size {
@@ -103,15 +120,18 @@ pub fn Volume.game(self, index: Int) -> Game {
 }
 
 pub fn Records.games(self) -> List<Game> {
-  claim audit.turns_of(result) == @turns()
+  claim audit.turns_of(result) == @turns() and script_of(result) == script_in(@volumes)
 
   var games = List<Game>()
   for at, volume in @volumes {
     invariant games.size == games_in(@volumes[..at])
     invariant audit.turns_of(games) == turns_among(@turns_by_word(0, at))
 
+    invariant script_of(games) == script_in(@volumes[..at])
+
     spec earlier = audit.turns_of(games)
     for index in 0..volume.headings.size {
+      invariant script_of(games) == script_in(@volumes[..at]) + volume.script_before(index)
       invariant games.size == @first_games[at] + index
       invariant audit.turns_of(games)
         == earlier + turns_among(volume.turns_by_word(@first_games[at], volume.end_of(index - 1)))
@@ -120,6 +140,7 @@ pub fn Records.games(self) -> List<Game> {
       games.push(volume.game(index))
       prove games[..before.size] == before
       proof volume.starts_afresh(index)
+      proof volume.one_more_game(index)
       proof volume.has_the_games_turns(@first_games[at], index, volume.headings[index].first_word)
     }
 

@@ -29,7 +29,7 @@ proof fn clears_one_bit(mask: u64) {
   }
 }
 
-proof fn no_words_between(text: [u8], first: Int, start: Int, end: Int) {
+pub proof fn no_words_between(text: [u8], first: Int, start: Int, end: Int) {
   require first <= start <= end, every at in start..end { not starts_word(text, at) }
   decreases end - start
   claim words_in(text, first, end) == words_in(text, first, start)

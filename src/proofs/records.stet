@@ -238,3 +238,75 @@ pub proof fn Records.counts_on(self, place: Place, word: Int) {
   prove place.game_start <= word
   tape.moves_are_counted(words[place.game_start..word], volume.start.shape)
 }
+
+pub spec fn packed_script(headings: [Heading], words: [u16], shape: Shape) -> [Cue] {
+  decreases headings.size
+
+  last = headings.last() else return []
+  if last.first_word > words.size { return [] }
+  packed_script(headings[..headings.size - 1], words[..last.first_word], shape)
+    + [Cue.game]
+    + cues_for(tape.moves_of(words[last.first_word..], shape))
+}
+
+pub spec fn Volume.script(self) -> [Cue] { packed_script(@headings, @words, @start.shape) }
+
+pub spec fn script_in(volumes: [Volume]) -> [Cue] { volumes.flat_map(volume => volume.script()) }
+
+spec fn Volume.script_before(self, game: Int) -> [Cue] {
+  if 0 < game <= @headings.size and @end_of(game - 1) <= @words.size {
+    packed_script(@headings[..game], @words[..@end_of(game - 1)], @start.shape)
+  } else {
+    []
+  }
+}
+
+proof fn Volume.one_more_game(self, game: Int) {
+  require 0 <= game < @headings.size
+  claim @script_before(game + 1)
+    == @script_before(game) + [Cue.game] + cues_for(@moves_before(game, @end_of(game)))
+
+  @starts_afresh(game)
+  (first, end) = (@headings[game].first_word, @end_of(game))
+  prove @headings[..game + 1][..game] == @headings[..game]
+  prove @words[..end][..first] == @words[..first] and @words[..end][first..] == @words[first..end]
+}
+
+proof fn lines_dont_matter(headings: [Heading], others: [Heading], words: [u16], shape: Shape) {
+  require headings.size == others.size,
+    every at, heading in headings { others[at].first_word == heading.first_word }
+  decreases headings.size
+  claim packed_script(headings, words, shape) == packed_script(others, words, shape)
+
+  if headings.last() is some(last) and last.first_word <= words.size {
+    lines_dont_matter(
+      headings[..headings.size - 1],
+      others[..others.size - 1],
+      words[..last.first_word],
+      shape,
+    )
+  }
+}
+
+// Moves that are added to the words go to the last game.
+pub proof fn script_goes_on(
+  headings: [Heading],
+  words: [u16],
+  more: [u16],
+  shape: Shape,
+  moves: [Move],
+) {
+  require headings.size > 0,
+    divide(headings, words),
+    divide(headings, more),
+    words.is_prefix_of(more)
+  require tape.moves_of(more, shape) == tape.moves_of(words, shape) + moves
+  claim packed_script(headings, more, shape)
+    == packed_script(headings, words, shape) + cues_for(moves)
+
+  cut = headings[headings.size - 1].first_word
+  tape.moves_join(words, cut, shape)
+  tape.moves_join(more, cut, shape)
+  prove more[..cut] == words[..cut]
+  prove tape.moves_of(more[cut..], shape) == tape.moves_of(words[cut..], shape) + moves
+}

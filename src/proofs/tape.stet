@@ -46,3 +46,33 @@ pub proof fn cuts_keep_it_sound(words: [u16], first: Int, end: Int, shape: Shape
     is_cut(words, end)
   claim is_sound(words[first..end], shape)
 }
+
+pub proof fn moves_join(words: [u16], cut: Int, shape: Shape) {
+  require is_cut(words, cut)
+  decreases words.size
+  claim moves_of(words, shape) == moves_of(words[..cut], shape) + moves_of(words[cut..], shape)
+
+  if cut < words.size and words.find_last_where(word => starts_move(word)) is some(start) {
+    adds_a_move(words, start, shape)
+    adds_a_move(words[cut..], start - cut, shape)
+    moves_join(words[..start], cut, shape)
+    prove words[cut..][..start - cut] == words[..start][cut..]
+      and words[cut..][start - cut..] == words[start..]
+    prove words[..start][..cut] == words[..cut]
+  } else {
+    unfold moves_of(words[cut..], shape)
+  }
+}
+
+pub proof fn adds_short_moves(words: [u16], more: [u16], shape: Shape) {
+  require every word in more { is_short(word) }
+  decreases more.size
+  claim moves_of(words + more, shape)
+    == moves_of(words, shape) + more.map(word => short_move(word, shape))
+
+  if more.size > 0 {
+    adds_short_moves(words, more[..more.size - 1], shape)
+    adds_a_move(words + more, words.size + more.size - 1, shape)
+    prove (words + more)[..words.size + more.size - 1] == words + more[..more.size - 1]
+  }
+}

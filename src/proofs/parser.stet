@@ -1,0 +1,135 @@
+// Why the parser's games have the moves that are written in its text.
+part of parser
+
+proof fn word_ends_there(text: [u8], at: Int) {
+  require 0 <= at <= text.size
+
+  spec end = end_of_word(text, at)
+  claim at <= end <= text.size and notation.is_solid(text, at, end)
+  claim end == text.size or text[end].is_space() or text[end] == '#'
+  claim if notation.move_at(text, at) is not none {
+    at < end and text[at..end] != "game" and text[at..end] != "setup"
+  }
+
+  prove every byte: u8 { word_ends.has(byte) == (byte.is_space() or byte == '#') }
+  unfold notation.move_at(text, at)
+}
+
+// A move that's followed by a space is the whole of its word.
+proof fn move_is_written(text: [u8], at: Int) {
+  require lexer.starts_word(text, at)
+  claim if notation.move_at(text, at) is some(found)
+      and text.get(found.end) is some(next)
+      and next.is_space() {
+    written(text, at) == [Cue.move(found.move)] + written(text, found.end)
+  }
+
+  word_ends_there(text, at)
+  unfold written(text, at)
+}
+
+proof fn words_only_add_up(text: [u8], first: Int, start: Int, end: Int) {
+  require start <= end
+  decreases end - start
+  claim lexer.words_in(text, first, start) <= lexer.words_in(text, first, end)
+
+  if start < end { words_only_add_up(text, first, start, end - 1) }
+}
+
+// Nothing is written between two words.
+proof fn skips_to(text: [u8], first: Int, start: Int, end: Int) {
+  require 0 <= first <= start <= end,
+    lexer.words_in(text, first, start) == lexer.words_in(text, first, end)
+  decreases end - start
+  claim written(text, start) == written(text, end)
+
+  if start < end {
+    words_only_add_up(text, first, start, end - 1)
+    skips_to(text, first, start, end - 1)
+    unfold written(text, end - 1)
+    unfold written(text, end)
+  }
+}
+
+// Where one of a batch's words starts, or else where to go on from after the last.
+spec fn place_of(batch: Batch, first: Int, word: Int, after: Int) -> Int {
+  if 0 <= word < batch.count { first + batch.start_of(word) } else { after }
+}
+
+// After reading as far as `end`, this is the next word.
+proof fn goes_on_at(
+  text: [u8],
+  batch: Batch,
+  first: Int,
+  stop: Int,
+  shape: Shape?,
+  word: Int,
+  end: Int,
+) {
+  require 0 <= first, batch.has_words_of(text, first, stop, shape), 0 < word <= batch.count
+  require place_of(batch, first, word - 1, stop) < end,
+    word == batch.count or end <= place_of(batch, first, word, stop)
+  claim written(text, end) == written(text, place_of(batch, first, word, max(stop, end)))
+  claim word == batch.count or end < stop
+
+  (last, next) = (place_of(batch, first, word - 1, stop), place_of(batch, first, word, stop))
+  if end <= next {
+    prove lexer.words_in(text, first, last + 1) == word
+      and lexer.words_in(text, first, next) == word
+    words_only_add_up(text, first, last + 1, end)
+    words_only_add_up(text, first, end, next)
+    skips_to(text, first, end, next)
+  }
+}
+
+proof fn short_moves_are_written(
+  text: [u8],
+  batch: Batch,
+  first: Int,
+  stop: Int,
+  shape: Shape,
+  word: Int,
+  moves: [u16],
+) {
+  require 0 <= first,
+    batch.has_words_of(text, first, stop, shape),
+    0 <= word,
+    word + moves.size <= batch.count
+  require every k, packed in moves { packed == batch.word(word + k) and tape.is_short(packed) }
+  decreases moves.size
+  claim written(text, place_of(batch, first, word, stop))
+    == cues_for(moves.map(packed => tape.short_move(packed, shape)))
+      + written(text, place_of(batch, first, word + moves.size, stop))
+
+  if moves.size > 0 {
+    short_moves_are_written(text, batch, first, stop, shape, word, moves[..moves.size - 1])
+    short_move_is_written(text, batch, first, stop, shape, word + moves.size - 1)
+  }
+}
+
+proof fn short_move_is_written(
+  text: [u8],
+  batch: Batch,
+  first: Int,
+  stop: Int,
+  shape: Shape,
+  word: Int,
+) {
+  require 0 <= first,
+    batch.has_words_of(text, first, stop, shape),
+    0 <= word < batch.count,
+    tape.is_short(batch.word(word))
+  claim written(text, place_of(batch, first, word, stop))
+    == [Cue.move(tape.short_move(batch.word(word), shape))]
+      + written(text, place_of(batch, first, word + 1, stop))
+
+  (at, next) = (place_of(batch, first, word, stop), place_of(batch, first, word + 1, stop))
+  prove lexer.is_packed_from(batch.word(word), text, at, shape)
+  move_is_written(text, at)
+  if next <= at { words_only_add_up(text, first, next, at) }
+  goes_on_at(text, batch, first, stop, shape, word + 1, at + 1)
+  if notation.move_at(text, at) is some(found) {
+    lexer.no_words_between(text, first, at + 1, found.end)
+    skips_to(text, first, at + 1, found.end)
+  }
+}
