@@ -7,6 +7,7 @@ import cli
 import io
 import system
 import ./audit
+import ./floor
 import ./infer { Allowance }
 import ./ledger
 import ./load
@@ -80,8 +81,11 @@ fn infer_rules(played: Records, options: Infer) -> Answer {
 
   // The report is given the proposal, and rivals that keep within the same options.
   claim report.proposal called
-  claim before report.proposal(records, found, others, _) {
+  claim before report.proposal(records, found, others, allowed) {
     identical(records, played)
+      and (allowed.errors, allowed.rules_per_piece) == (options.errors, options.rules)
+      and found.rules.is_within(options.rules)
+      and (found.is_fit or floor.is_floor(found.fewest_errors, played.turns(), options.rules))
       and infer.are_the_rules_of(found.rules, found.findings)
       and ledger.lists(found.misses, played, audit.unexplained(found.rules, played.turns()))
       and found.is_fit == (found.misses.size <= options.errors)

@@ -1,5 +1,6 @@
 // Lists the moves that a rule set doesn't explain, from the ledgers.
 import ./audit { Turn }
+import ./board { Board, Move }
 import ./ledger { Entry, Ledger, Verdict }
 import ./records { Records }
 import ./rule_set { RuleSet }
@@ -10,8 +11,29 @@ pub fn unexplained(rules: RuleSet, records: Records, ledgers: [Ledger]) -> List<
   proved require ledger.are_true_to(ledgers, records)
   claim ledger.lists(result, records, audit.unexplained(rules, records.turns()))
 
+  // Whatever the rules are, nonsense is never let through.
+  claim every turn in records.turns() {
+    if is_nonsense(turn.position, turn.played) {
+      any entry in result { entry.is_for(records, turn) }
+    }
+  }
+
   proof verdicts_decide(rules, records.turns())
+  prove every turn in records.turns() {
+    if is_nonsense(turn.position, turn.played) {
+      audit.unexplained(rules, records.turns()).has(turn)
+    }
+  }
+
   ledger.find(records, ledgers, verdict => not explains(rules, verdict))
+}
+
+spec fn is_nonsense(position: Board, move: Move) -> Bool {
+  mover = position.at(move.from) else return true
+  move.to == move.from
+    or not position.shape.has(move.to)
+    or position.at(move.to)?.side == mover.side
+    or any victim in move.taken { (position.at(victim)?.side else mover.side) == mover.side }
 }
 
 pub fn explains(rules: RuleSet, verdict: Verdict) -> Bool {
