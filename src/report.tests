@@ -1,0 +1,78 @@
+// The proofs stop at what the report is given. These read its text back, as a user would.
+import random
+import ./audit { Miss }
+import ./helpers { board_of, move_of, random_records }
+import ./misses
+import ./rule_set { RuleSet }
+
+fn printed_rules(text: Str) -> RuleSet {
+  RuleSet.parse(text.lines().filter(line => line.get(1) == ':').join("\n"))
+}
+
+fn citation(played: Records, miss: Miss) -> Text {
+  game = played.games()[miss.game]
+  "game {miss.game + 1} (line {game.line}), move {miss.move + 1}, {game.moves[miss.move].notation()}"
+}
+
+// Returns the rest of each line that has this start, up to any reason that it gives.
+fn after(text: Str, start: Str) -> List<Text> {
+  text.lines().filter_map(line => "{(try line.strip_prefix(start)).cut(':').0}")
+}
+
+fn printed_errors(text: Str) -> List<Text> { after(text, "  game ").map(rest => "game {rest}") }
+
+fn plain_errors(rules: RuleSet, played: Records) -> List<Text> {
+  audit.misses(rules, played.games()).map(miss => citation(played, miss))
+}
+
+// Makes the changes that a rival's section lists, and replays the records and its diagram.
+fn expect_true_rival(section: Str, proposed: RuleSet, played: Records) {
+  kind = section[0] - 'A'
+  var rules = copy proposed
+  rules.by_kind[kind].retain(rule => not after(section, "  drops: ").has(rule.description()))
+  for added in after(section, "  adds:  ") { rules.by_kind[kind].push(helpers.rule_of(added)) }
+  (usual, own) = (plain_errors(proposed, played), plain_errors(rules, played))
+  expect after(section, "  takes for an error: ") == own.filter(error => not usual.has(error))
+  expect after(section, "  explains: ") == usual.filter(error => not own.has(error))
+
+  [stance, written, _] =
+    after(section, "  Unlike the likeliest reading, it ")[0].words().list() else panic("a bad line")
+  ranks = section.lines().last_items(played.shape.height + 1).first_items(played.shape.height)
+  position = board_of(ranks.map(rank => rank[8..].replace(" ", "")).join("/"))
+  expect rules.explains(position, move_of(written)) == (stance == "permits")
+  expect proposed.explains(position, move_of(written)) == (stance == "forbids")
+}
+
+test "the printed rules have just the printed errors, and each printed rival is true" (seed: u64) {
+  set_time_limit(120s)
+  var rng = random.new(seed)
+  played = random_records(edit rng)
+  allowance = Allowance {
+    errors: rng.between(0, 8),
+    rules_per_piece: rng.between(1, 4),
+    rivals_per_piece: 2,
+  }
+
+  found = infer.propose(played, allowance)
+  sections = proposal(played, found, rivals.find(played, found), allowance)
+    .join("")
+    .split_text("\nRival for ")
+    .map(part => "{part}")
+  rules = printed_rules(sections[0])
+  errors = plain_errors(rules, played)
+  expect printed_errors(sections[0]) == errors
+  expect sections[0].starts_with(
+    if errors.size <= allowance.errors { "Likely rules" } else { "No rule set fits" }
+  )
+  for section in sections[1..] { expect_true_rival(section, rules, played) }
+}
+
+test "a list of errors that's written in several pieces has each of them once" {
+  played =
+    helpers.records_of("setup R1\n" + "game\na1-b1 b1-a1 b1-a1\n".repeat(errors_per_piece - 1))
+  pieces = verdict(played, misses.check(RuleSet.empty(), played), false)
+  expect pieces.size == 4
+  expect printed_errors(pieces.join("")) == List.filled_by(played.move_count, at => {
+    "game {at / 3 + 1} (line {at / 3 * 2 + 2}), move {at % 3 + 1}, {if at % 3 == 0 { "a1-b1" } else { "b1-a1" }}"
+  })
+}
