@@ -21,12 +21,7 @@ pub fn misses(rules: RuleSet, games: [Game]) -> List<Miss> {
   claim are_misses(result, unexplained(rules, turns_of(games)))
 
   var found = List<Miss>()
-  for index, game in games {
-    invariant are_misses(found, unexplained(rules, turns_of(games[..index])))
-
-    prove games[..index + 1][..index] == games[..index]
-    found.append(misses_in(rules, game, index))
-  }
+  for index, game in games { found.append(misses_in(rules, game, index)) }
 
   found
 }
@@ -77,9 +72,6 @@ fn misses_in(rules: RuleSet, game: Game, index: Int) -> List<Miss> {
   for at, move in game.moves {
     invariant are_misses(found, unexplained(rules, turns_in(index, game.start, game.moves[..at])))
     invariant position == replayed(game.start, game.moves[..at])
-    invariant every miss in found {
-      miss.game == index and 0 <= miss.move < at and not is_explained(rules, game, miss.move)
-    }
 
     if not rules.explains(position, move) {
       found.push(Miss {

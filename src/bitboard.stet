@@ -196,7 +196,6 @@ pub fn Occupancy.of(position: Position) -> Occupancy {
   claim result.shows(position)
 
   var occupied = Occupancy {}
-  proof board.squares_are_numbered(position.shape)
   for index in 0..position.shape.width * position.shape.height {
     invariant every square: Square {
       if position.shape.has(square) {
@@ -258,7 +257,6 @@ inline fn Occupancy.refresh(edit self, position: Position, square: Square) {
     }
   }
 
-  proof board.squares_are_numbered(position.shape)
   index = position.shape.index(square)
   has_piece = position.cells[index] != 0
   if is_small(position.shape) {

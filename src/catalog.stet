@@ -15,14 +15,10 @@ pub fn list_rules() -> List<Rule> {
 
   var rules = List<Rule>()
   for z, zone in Zone.all {
-    invariant has_those_before(rules, z, 0, 0, 0)
-
     for c, capture in Capture.all {
       invariant has_those_before(rules, z, c, 0, 0)
 
       for g, gait in Gait.all {
-        invariant has_those_before(rules, z, c, g, 0)
-
         for h, heading in Heading.all {
           invariant has_those_before(rules, z, c, g, h)
 

@@ -40,12 +40,7 @@ pub fn confirm(
   if confirmed.has(false) { return none }
   hopeless = groups_of(records, ledgers, none)
   errors = move_count(hopeless) + by_kind.sum()
-  prove every kind in 0..kind_count {
-    confirmed[kind] and is_kinds_floor(by_kind[kind], records.turns(), u8(kind), rules_per_piece)
-  }
 
-  prove missed(hopeless, Picks { rules: [] })
-    == missed_turns(records.turns(), none, Picks { rules: [] })
   prove every rules: RuleSet {
     if rules.is_within(rules_per_piece) { audit.unexplained(rules, records.turns()).size >= errors }
   } by {
@@ -65,11 +60,6 @@ fn confirm_kind(records: Records, ledgers: [Ledger], kind: Kind, errors: Int, sl
   groups = groups_of(records, ledgers, kind)
   rules = catalog.list_rules()
   is_confirmed = must_miss(groups, rules, slots, errors)
-  prove every picks: Picks {
-    if is_confirmed and picks.is_from_catalog(slots) {
-      picks.is_from(rules, slots) and missed(groups, picks) >= errors
-    }
-  }
 
   is_confirmed
 }
@@ -175,8 +165,6 @@ fn must_miss(open: [Group], rules: [Rule], slots: Int, errors: Int) -> Bool {
     }
   }
 
-  prove all_miss(open, rest[rest.size..], slots, errors)
-  proof widest_will_do(open, rules, rest, slots, errors)
   true
 }
 
@@ -202,9 +190,7 @@ fn Step.new(open: [Group], rule: Rule) -> Step {
 
   own = Profile.of_rule(rule)
   var gain = 0
-  for at, group in open {
-    invariant gain >= 0 and gain == gain_of(open[..at], rule)
-
+  for group in open {
     if group.profile.includes(own) { gain += group.moves }
   }
 
@@ -220,7 +206,6 @@ simd fn Span.new(profiles: [Profile], rule: Rule) -> Span {
   own = Profile.of_rule(rule)
   var size = 0, common = u64.max_value()
   for at, profile in profiles {
-    invariant 0 <= size <= at
     invariant Span { rule, size, common: Profile { bits: common } }.is_true_to(profiles[..at])
 
     size += Int(profile.includes(own))
@@ -269,8 +254,6 @@ fn steps_among(open: [Group], rules: [Rule]) -> List<Step> {
 
   wide = widest(open, rules)
   var steps = wide.map(rule => Step.new(open, rule))
-  spec unsorted = steps
   steps.sort_by_int(step => -step.gain)
-  prove every at, rule in wide { steps.has(unsorted[at]) and unsorted[at].rule == rule }
   steps
 }

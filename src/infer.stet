@@ -127,9 +127,7 @@ fn rules_of(findings: [Finding]) -> RuleSet {
   claim are_the_rules_of(result, findings)
 
   var rules = RuleSet.empty()
-  for at, finding in findings {
-    invariant are_the_rules_of(rules, findings[..at])
-
+  for finding in findings {
     rules.by_kind[finding.dossier.kind] = finding.dossier.rules_of(finding.reading)
   }
 
@@ -154,6 +152,7 @@ pub proof fn refusal_is_final(records: Records, more: Records, allowance: Allowa
   }
 
   if propose(more, allowance) returns later {
+    // The later rules have an error in the earlier records, and so they have one in the later.
     refusal_is_true(records, allowance, later.rules)
     audit.errors_stay(later.rules, records.games(), more.games())
   }

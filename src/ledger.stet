@@ -68,7 +68,6 @@ pub inline fn Ledger.mark_repeat(edit self, word: Size) {
   claim @says_the_same_as(old self)
 
   @repeats[@class_at(word)] += 1
-  prove (@labels[word] | repeat_bit) % max_labels == @labels[word] % max_labels by bits
   @labels[word] |= repeat_bit
   prove @classes() == (old self).classes()
 }
@@ -77,8 +76,6 @@ pub fn Ledger.mark_repeats(edit self, words: [Size]) {
   claim @says_the_same_as(old self)
 
   for at, word in words {
-    invariant @says_the_same_as(old self)
-
     if words.get(at + 16) is some(later) { @labels.prefetch(later) }
     @mark_repeat(word)
   }
@@ -135,10 +132,6 @@ inline fn Ledger.add(edit self, labels: [u16], size: Size, verdicts: ProofOnly<L
   count_classes(labels, @done, @overflowed, edit @counts)
   @done += size
   prove classes_of(@labels, @overflowed, @done) == (old self).classes() + fresh + padding
-  prove every class in first_class..@counts.size { padding.count_of(class) == 0 }
-  prove every k in 0..size {
-    @verdict_of(classes_of(@labels, @overflowed, @done)[old @done + k]) == verdicts[k]
-  }
 }
 
 // The labels are those of the words from `first` on.
@@ -211,7 +204,6 @@ pub fn Tables.new(shape: Shape) -> Tables {
   named = shape.squares()
   var routes = List<Route>(), families = Map<(u64, u64), u16>()
   routes.reserve_exact(squares * squares)
-  proof board.squares_are_numbered(shape)
   for from in 0..squares {
     invariant are_numbered(families) and routes.size == from * squares
     invariant every start in 0..from {
@@ -264,7 +256,6 @@ inline fn Tables.way(self, from: Square, to: Square) -> Way {
     sieve.is_astray(@shape, from, to) or result == bitboard.way_of(@shape, from, to)
   }
 
-  proof board.squares_are_numbered(@shape)
   if @squares == 0 { return Way {} }
   (start, end) = (@shape.index(from), @shape.index(to))
   prove if @shape.has(from) and @shape.has(to) {
@@ -310,10 +301,6 @@ pub fn Clerk.new(tables: Tables, label_count: Int) -> Clerk {
 
   var square_keys = [u64(0); 256], lows = square_keys, highs = square_keys
   for square in 0..max_small_squares {
-    invariant every k in 0..square {
-      Bitboard { low: lows[k], high: highs[k] } == bitboard.lone(k)
-    }
-
     square_keys[square] = position.square_keys[square]
     Bitboard { low, high } = Bitboard {}.plus(square)
     (lows[square], highs[square]) = (low, high)
@@ -387,7 +374,6 @@ inline fn Clerk.sift_chunk(
   while cursor.word < first + size {
     invariant first <= cursor.word and @is_ready(tables, ledger) and @follows(volume, cursor)
     invariant @has_loaded(tables, chunk) and has_labels(@labels, ledger, chunk, cursor.word - first)
-    invariant ledger.contents() == (old ledger).contents() and ledger.stretch == old ledger.stretch
 
     if cursor.enter_game(volume) {
       @replay.position.restart(start)
@@ -438,10 +424,6 @@ simd fn Clerk.load(edit self, words: [u16], size: Size, squares: u8) {
 
   @replay.load(words, size)
   for at, word in words[..size] {
-    invariant every k in 0..at {
-      @routes[k] == route_of(words[k], squares) and @marks[k] == Int(tape.is_marked(words[k]))
-    }
-
     route = u32(tape.from_of(word)) * squares + u32(tape.to_of(word))
     @routes[at] = if tape.is_short(word) { route } else { 0 }
     @marks[at] = u8(tape.is_marked(word))
@@ -468,7 +450,6 @@ simd fn Clerk.sift_known(
   proof bitboard.small_occupancy(@occupied, @replay.position)
   var at = first, hash = @replay.position.hash, occupied = @occupied.small
   while at < end {
-    invariant first <= at <= end and job.is_at(@replay.position, @labels, at)
     invariant occupied.shows(@replay.position)
 
     (from, to, route) = (@replay.starts[at], @replay.ends[at], routes[@routes[at]])
@@ -498,7 +479,6 @@ simd fn Clerk.sift_known(
 
   @replay.position.hash = hash
   @occupied.small = occupied
-  proof bitboard.small_occupancy(@occupied, @replay.position)
   at
 }
 
@@ -609,7 +589,6 @@ fn sift_alone(records: Records, stretch: Stretch, tables: Tables, label_count: I
 
   var ledger = Ledger.blank(stretch, []), clerk = Clerk.new(tables, label_count)
   for at, volume in records.volumes_in(stretch) {
-    invariant clerk.is_ready(tables, ledger) and ledger.stretch == stretch
     invariant ledger.contents() == verdicts_of(records.volumes_in(stretch)[..at])
 
     clerk.sift(tables, volume, edit ledger, (edit _ledger, _, _, _) => {})
@@ -667,7 +646,6 @@ inline fn Ledger.find(self, records: Records, is_wanted: pure fn(Verdict) -> Boo
     places_have_the_turns(self, records, wanted, @done)
     wanted_turns_pass(self, records, wanted, is_wanted, @done)
     prove every at, word in places { word == @wanted_words(wanted, @done)[at] }
-    prove @has_moves_at(records, places)
   }
 
   @entries(records, places)
@@ -698,13 +676,10 @@ simd fn Ledger.places(self, wanted: [Bool]) -> List<Size> {
   proof if @can_want(wanted) { wanted_words_are_counted(self, wanted, @done) }
   prove every word in 0..@done {
     if @wants(wanted, word) { may_be_wanted[@labels[word]] != 0 }
-  } by {
-    prove lets_through(may_be_wanted, @classes()[word])
   }
 
   var found = List<Size>(), at: Size = 0
   while found.size < total {
-    invariant at <= @done
     invariant if @can_want(wanted) { found.map(word => Int(word)) == @wanted_words(wanted, at) }
 
     if at + 16 <= @done and is_all_zero(may_be_wanted, @labels[at..at + 16]) {
@@ -737,13 +712,7 @@ inline fn is_all_zero(flags: [u8; 2 * max_labels], labels: [u16]) -> Bool {
   }
 
   var found: u8 = 0
-  for at, label in labels {
-    invariant if found == 0 {
-      every earlier in labels[..at] { flags[earlier] == 0 }
-    }
-
-    found |= flags[label]
-  }
+  for label in labels { found |= flags[label] }
 
   found == 0
 }
@@ -758,7 +727,6 @@ fn Ledger.entries(self, records: Records, places: [Size]) -> List<Entry> {
   var entries = List<Entry>(), bookmark = Bookmark.new(@stretch)
   entries.reserve_exact(places.size)
   for at, word in places {
-    invariant entries.size == at
     invariant if is_sound {
       bookmark.is_before(records, @stretch, if at == 0 { 0 } else { places[at - 1] })
         and every k, entry in entries { entry.is_for(records, @turn_at(records, places[k])) }

@@ -50,8 +50,6 @@ pub inline fn Batch.moves_from(self, first: Size) -> [u16] {
 
   var end = first
   loop {
-    invariant first <= end and every word in first..end { word < room and @packed[word] != other }
-
     row = @packed[end..end + 32]
     others = masks.bitmask_x32(k => row[k] == other)
     if others != 0 { return @packed[first..end + others.trailing_zeros()] }
@@ -118,7 +116,6 @@ pub simd fn Batch.scan(edit self, text: [u8], first: Size, shape: Shape?) -> Siz
     at = block * block_bytes
     bytes = text[first + at..][..margin]
     firsts = first_bytes(bytes, edit carry)
-    prove every k in 0..64 { has_bit(firsts, k) == starts_word(text, first + at + k) }
     found = take_words(bytes, at, firsts, edit @starts[count..], edit @heads[count..])
     proof block_is_counted(text, first, first + at, firsts)
     prove every word in count..count + found {
@@ -159,12 +156,7 @@ inline fn first_bytes(bytes: [u8], edit carry: u64) -> u64 {
   }
 
   filled = masks.bitmask_x64(k => not is_blank(bytes[k]))
-  prove every k in 0..64 { has_bit(filled, k) == not bytes[k].is_space() }
   firsts = filled & ~(filled <<% 1 | carry)
-  prove every k in 0..64 {
-    has_bit(firsts, k)
-      == (has_bit(filled, k) and if k == 0 { carry == 0 } else { not has_bit(filled, k - 1) })
-  } by bits
 
   carry = filled >> 63
   firsts
@@ -186,7 +178,6 @@ inline fn take_words(
   found = firsts.count_ones()
   var done: Size = 0, left = firsts
   loop {
-    invariant left == without_bits(firsts, done) and done <= starts.size and done <= heads.size
     invariant every k in 0..done { is_noted(bytes, at, nth_bit(firsts, k), starts[k], heads[k]) }
 
     take_row(
@@ -222,9 +213,6 @@ inline fn take_row(
 
   for k in 0..12 {
     invariant left == without_bits(taken.0, taken.1 + k)
-    invariant every i in 0..k {
-      is_noted(bytes, at, nth_bit(taken.0, taken.1 + i), starts[i], heads[i])
-    }
 
     offset = masks.first_set_bit(left)
     starts[k] = u16(at + offset)
@@ -245,9 +233,6 @@ inline fn Batch.pack_words(edit self, shape: Shape?) {
 
   var at: Size = 0
   while at < @count {
-    invariant at <= room and every word in 0..at { is_packed_for(@packed[word], shape) }
-    invariant every word in 0..at { @packed[word] == packed_for(@heads[word], shape) }
-
     pack_row(@heads[at..at + 32], width, height, edit @packed[at..at + 32])
     at += 32
   }

@@ -156,8 +156,6 @@ pub fn pieces_passed(position: Board, from: Square, to: Square) -> Int {
   stride = Stride.between(from, to)
   var passed = 0
   for steps in 1..stride.distance() {
-    invariant passed == blockers(position, from, to, steps)
-
     if is_occupied(position, stride.along(position.shape, from, steps)) { passed += 1 }
   }
 
@@ -250,9 +248,6 @@ pub fn is_in_row(shape: Shape, move: Move, start: Square, toward: Stride, victim
   }
 
   for steps in 1..board.max_side {
-    invariant takes_row(shape, move, start, toward, steps - 1)
-    invariant every nearer in 1..steps { toward.along(shape, start, nearer) != victim }
-
     square = toward.along(shape, start, steps) else break
     if not move.taken.has(square) { break }
     if square == victim { return true }

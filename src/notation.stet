@@ -131,7 +131,6 @@ pub inline fn read_move(text: [u8], start: Size, edit move: Move) -> Size? {
     move_at(text, start) is none
   }
 
-  proof unfold move_at(text, start)
   var at = start
   move.from = try parse_square(text, edit at)
   separator = try text.get(at)

@@ -125,11 +125,9 @@ pub simd fn Parser.add_lines(edit self, text: [u8]) {
   while at < text.size {
     invariant @script() + written(text, at) == (old self).script() + written(text, 0)
 
-    proof unfold written(text, at)
     at = if text[at].is_space() or is_mid_word(text, at) { at + 1 } else { @add_word(text, at) }
   }
 
-  proof unfold written(text, at)
   _ = @line_at(text, text.size)
 }
 
@@ -164,11 +162,7 @@ inline fn Parser.add_batch(edit self, text: [u8], batch: Batch, first: Size, sto
     end = @add_word(text, first + batch.start_of(word))
     at = max(at, end)
     word += 1
-    while word < batch.count and first + batch.start_of(word) < end {
-      invariant 0 < word <= batch.count and place_of(batch, first, word - 1, stop) < end
-
-      word += 1
-    }
+    while word < batch.count and first + batch.start_of(word) < end { word += 1 }
 
     proof goes_on_at(text, batch, first, stop, @setup?.shape, word, end)
   }
@@ -227,9 +221,7 @@ pub fn join(take parts: List<Part>, stretch_count: Int) -> Records {
   }
 
   var volumes = List<Volume>(), setup: Frozen<Board>? = none, lines = 0
-  for index, part in take parts {
-    invariant script_in(volumes) == (old parts)[..index].flat_map(one => one.script())
-
+  for part in take parts {
     if part.refusal is some(bad) { fail BadLine { ..bad, line: lines + bad.line } }
     spec (earlier, own) = (volumes, part.volumes)
     for at, volume in take part.volumes {
@@ -289,7 +281,6 @@ inline fn Parser.add_word(edit self, text: [u8], at: Size) -> Size {
     return end
   }
 
-  proof unfold written(text, at)
   @add_other_word(text, at)
 }
 
@@ -385,9 +376,7 @@ fn Parser.refusal(edit self, text: [u8], at: Size, problem: Problem, word: [u8])
 fn starts_line(text: [u8], at: Size) -> Bool {
   claim result == is_first_on_line(text, at)
 
-  for done, byte in reverse text[..at] {
-    invariant is_first_on_line(text, at) == is_first_on_line(text, done)
-
+  for byte in reverse text[..at] {
     if byte == '\n' { break }
     if not byte.is_space() { return false }
   }

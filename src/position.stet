@@ -87,8 +87,6 @@ pub fn Position.of(start: Board) -> Position {
   var position = Position { shape: start.shape }
   for rank in 0..start.shape.height {
     for file in 0..start.shape.width {
-      invariant position.shape == start.shape
-      invariant not tape.is_small(start.shape) or position.cells[nowhere] == 0
       invariant every other: Square {
         if start.shape.has(other) {
           position.at(other)
@@ -139,7 +137,6 @@ pub inline fn Position.put(edit self, square: Square, cell: u8) {
     }
   }
 
-  proof board.squares_are_numbered(@shape)
   index = @shape.index(square)
   @hash = @hash +% square_keys[index] *% (u64(cell != 0) -% u64(@cells[index] != 0))
   @cells[index] = cell
@@ -167,16 +164,7 @@ pub inline fn Position.fault(self, move: Move) -> Fault? {
   if @at(move.to) & own != 0 { return :on_friend }
   if move.is_marked_capture and @at(move.to) == 0 { return :no_victim }
   for at, square in move.taken {
-    invariant every plain: Board {
-      if @shows(plain) { plain.has_victims(move.taken[..at], side_of(@at(move.from))) }
-    }
-
     prove @shape.has(square)
-    prove every plain: Board {
-      if @shows(plain) {
-        plain.has_enemy(square, side_of(@at(move.from))) == (@at(square) & (side_bits ^ own) != 0)
-      }
-    }
 
     if @at(square) & (side_bits ^ own) == 0 or move.taken[..at].has(square) { return :no_victim }
   }

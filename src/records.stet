@@ -65,7 +65,6 @@ pub fn Records.new(shape: Shape, take volumes: List<Volume>, stretch_count: Int)
   var first_games = List<Int>(), game_count = 0
   for at, volume in volumes {
     invariant game_count == games_in(volumes[..at]) and first_games.size == at
-    invariant every k, first in first_games { first == games_in(volumes[..k]) }
 
     first_games.push(game_count)
     game_count += volume.headings.size
@@ -93,14 +92,7 @@ pub fn Volume.start_from(edit self, start: Frozen<Board>) {
 pub fn Volume.shift_lines(edit self, lines: Int) {
   claim @script() == (old self).script()
 
-  for edit heading in @headings {
-    invariant @headings.size == old @headings.size
-    invariant every k in 0..@headings.size {
-      @headings[k].first_word == (old @headings)[k].first_word
-    }
-
-    heading.line += lines
-  }
+  for edit heading in @headings { heading.line += lines }
 
   proof lines_dont_matter(old @headings, @headings, @words, @start.shape)
 }
@@ -113,8 +105,6 @@ pub fn Volume.game(self, index: Int) -> Game {
   claim result.start == @start and result.moves == @moves_before(index, @end_of(index))
 
   heading = @headings[index]
-  proof @starts_afresh(index)
-  proof tape.cuts_keep_it_sound(@words, heading.first_word, @end_of(index), @start.shape)
   moves = tape.moves_in(@words[heading.first_word..@end_of(index)], @start.shape)
   Game { line: heading.line, start: @start, moves }
 }
@@ -132,7 +122,6 @@ pub fn Records.games(self) -> List<Game> {
     spec earlier = audit.turns_of(games)
     for index in 0..volume.headings.size {
       invariant script_of(games) == script_in(@volumes[..at]) + volume.script_before(index)
-      invariant games.size == @first_games[at] + index
       invariant audit.turns_of(games)
         == earlier + turns_among(volume.turns_by_word(@first_games[at], volume.end_of(index - 1)))
 
@@ -242,12 +231,7 @@ pub inline fn Records.place_of(self, words: [Size], at: Size, edit bookmark: Boo
   }
 
   var game = bookmark.game
-  while word - bookmark.base >= volume.end_of(game) {
-    invariant bookmark.game <= game
-    invariant game == bookmark.game or volume.end_of(game - 1) <= word - bookmark.base
-
-    game += 1
-  }
+  while word - bookmark.base >= volume.end_of(game) { game += 1 }
 
   bookmark.game = game
   Place {

@@ -72,7 +72,6 @@ pub fn marked_ledgers(
   }
 
   sifted.parallel_each((at, edit part) => {
-    invariant every k in at..sifted.size { sifted[k].ledger.is_blank() }
     invariant every k in 0..sifted.size { sifted[k].ledger.stretch == stretches[k] }
     invariant every k in 0..at { sifted[k].ledger.is_true_to(records) }
 
@@ -103,11 +102,7 @@ pub fn marked_ledgers(
 fn mark_stacks(edit part: Ledger, stacks: [Stack], stretch: Int) {
   claim part.says_the_same_as(old part)
 
-  for stack in stacks {
-    invariant part.says_the_same_as(old part)
-
-    part.mark_repeats(stack.repeats[stretch])
-  }
+  for stack in stacks { part.mark_repeats(stack.repeats[stretch]) }
 }
 
 fn Sifted.sift(edit self, records: Records, tables: Tables, suspected: Suspects, label_count: Int) {

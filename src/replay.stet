@@ -108,12 +108,6 @@ pub inline fn Cursor.enter_game(edit self, volume: Volume) -> Bool {
 
   if @word < @game_end { return false }
   while @word == @game_end {
-    invariant if (old self).is_in(volume) and @word < volume.words.size {
-      @is_in(volume)
-        and (self == old self
-          or (@games_begun > 0 and @word == volume.headings[@game()].first_word))
-    }
-
     @game_end = volume.end_of(@games_begun)
     @games_begun += 1
   }

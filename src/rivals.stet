@@ -84,10 +84,6 @@ pub fn find(records: Records, proposal: Proposal) -> List<Rival> {
   disputed = ledger.find(records, proposal.ledgers, verdict => any_disputes(drafts, verdict))
   var rivals = List<Rival>()
   for draft in drafts {
-    invariant every rival in rivals {
-      rival.is_true_to(records, proposal.rules) and rival.keeps_within(records, proposal)
-    }
-
     proof has_its_share(draft, drafts, records.turns())
     rivals.push(
       draft.finish(

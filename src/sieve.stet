@@ -177,20 +177,13 @@ inline fn captures(position: Position, side: Side, move: Move) -> u64 {
     }
   }
 
-  proof cells_decode()
   if position.at(move.to) != 0 {
     return if move.taken.is_empty() { landing_captures } else { 0 }
   }
 
   if move.taken.is_empty() { return quiet_captures }
   var bits = u64.max_value()
-  for at, victim in move.taken {
-    invariant every plain: Board {
-      if position.shows(plain) {
-        bits == captures_reaching(plain, side, move, move.taken[..at])
-      }
-    }
-
+  for victim in move.taken {
     bits &= captures_of(position, side, move.from, move.to, victim, move.taken.size)
   }
 
@@ -295,9 +288,6 @@ pub inline fn Sieve.travel(self, side: Side, from: Square, to: Square, path: Pat
   heading_bits = headings(side, stride)
   gait_bits = gaits(stride, path)
   zone_bits = @zones[zone_index(side, from)].starts & @zones[zone_index(side, to)].ends
-  prove if @shape.has(from) and @shape.has(to) {
-    zone_bits == zones_on(@shape, side, from).starts & zones_on(@shape, side, to).ends
-  }
 
   bits_if((heading_bits != 0) & (gait_bits != 0), heading_bits | gait_bits | zone_bits)
 }

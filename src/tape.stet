@@ -124,7 +124,6 @@ pub inline fn read_move(words: [u16], at: Size, shape: Shape, edit move: Move) -
   move.is_marked_capture = word & marked_start != 0
   var next: Size = at + 2
   while next < words.size and not starts_move(words[next]) {
-    invariant at + 2 <= next <= words.size
     invariant every k in at + 2..next { not starts_move(words[k]) }
     invariant if is_sound(words, shape) and starts_move(word) {
       move.promotion == promotion_in(words[next - 1])
@@ -139,10 +138,6 @@ pub inline fn read_move(words: [u16], at: Size, shape: Shape, edit move: Move) -
     }
 
     next += 1
-  }
-
-  prove if is_sound(words, shape) and starts_move(word) {
-    next == end_of_move(words, at) and move.taken == lone_move(words[at..next], shape).taken
   }
 
   next

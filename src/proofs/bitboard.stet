@@ -42,7 +42,6 @@ pub proof fn way_gives_path(
   claim way_of(plain.shape, from, to).path_in(occupied, position) == path_of(plain, from, to)
 
   board.squares_are_numbered(plain.shape)
-  cells_decode()
   if Stride.between(from, to).is_line() {
     way_counts_blockers(plain, position, occupied, from, to, Stride.between(from, to).distance())
   }
@@ -99,16 +98,13 @@ proof fn counts_one_more(some_squares: Bitboard, occupied: Bitboard, square: Int
 proof fn counts_one_more_bit(word: u64, mask: u64, at: Int) {
   require 0 <= at < 64, (word >> at) & 1 == 0
   claim ((word | u64(1) << at) & mask).count_ones()
-      == (word & mask).count_ones() + Int((mask >> at) & 1 == 1) by {
-    cases at
-  }
+    == (word & mask).count_ones() + Int((mask >> at) & 1 == 1)
 }
 
 pub proof fn small_occupancy(occupied: Occupancy, position: Position) {
   require is_small(position.shape)
   claim occupied.shows(position) == occupied.small.shows(position)
 
-  board.squares_are_numbered(position.shape)
   if occupied.shows(position) {
     prove every index in 0..position.shape.width * position.shape.height {
       occupied.marks(
@@ -170,15 +166,6 @@ proof fn line_gives_path(rotated: Rotated, plain: Board, from: Square, to: Squar
   (line, start, end) = rotated.line(from, to)
   distance = Stride.between(from, to).distance()
   prove distance == (Int(start) - end).abs()
-  prove every steps in 1..distance {
-    is_blocked(plain, from, to, steps)
-      == has_bit(line, if start < end { start + steps } else { start - steps })
-  } by {
-    movement.line_is_on_board(plain.shape, from, to, steps)
-    if Stride.between(from, to).along(plain.shape, from, steps) is some(square) {
-      prove rotated.marks(square, plain.at(square) is not none)
-    }
-  }
 
   bits_count_blockers(plain, from, to, line, start, end, distance - 1)
 }

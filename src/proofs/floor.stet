@@ -47,11 +47,7 @@ proof fn floors_add_up(
   decreases limit
   claim errors_below(rules, turns, limit) >= floors[..limit].sum()
 
-  if limit > 0 {
-    floors_add_up(rules, turns, floors, slots, limit - 1)
-    prove Picks { rules: rules.by_kind[limit - 1] }.is_from_catalog(slots)
-    prove is_kinds_floor(floors[limit - 1], turns, u8(limit - 1), slots)
-  }
+  if limit > 0 { floors_add_up(rules, turns, floors, slots, limit - 1) }
 }
 
 proof fn kinds_share_the_errors(rules: RuleSet, turns: [Turn]) {
@@ -64,8 +60,6 @@ proof fn kinds_share_the_errors(rules: RuleSet, turns: [Turn]) {
     one_more_turn(rules, turns, kind_count)
     misses.verdict_decides(rules, last)
     prove every rule: Rule { not sieve.hopeless.admits(rule) }
-  } else {
-    prove every limit in 0..kind_count + 1 { errors_below(rules, turns, limit) == 0 }
   }
 }
 
@@ -186,12 +180,7 @@ proof fn with_or_without(
   prove every picks: Picks {
     if picks.is_from(rules, slots) { missed(open, picks) >= errors }
   } by {
-    if picks.rules.has(rules[0]) {
-      one_of_the_picks(open, picks, rules[0])
-      prove picks.less(rules[0]).is_from(rules[1..], slots - 1)
-    } else {
-      prove picks.is_from(rules[1..], slots)
-    }
+    if picks.rules.has(rules[0]) { one_of_the_picks(open, picks, rules[0]) }
   }
 }
 
@@ -200,14 +189,6 @@ spec fn best_gains(steps: [Step], slots: Int) -> Int {
   claim result == steps[..max(min(slots, steps.size), 0)].sum(step => step.gain)
 
   if slots <= 0 or steps.size == 0 { 0 } else { steps[0].gain + best_gains(steps[1..], slots - 1) }
-}
-
-proof fn best_gains_fall(steps: [Step], slots: Int) {
-  require steps.size > 0, are_in_order(steps), every step in steps { step.gain >= 0 }
-  decreases steps.size
-  claim best_gains(steps[1..], slots) <= best_gains(steps, slots)
-
-  if steps.size > 1 { best_gains_fall(steps[1..], slots - 1) }
 }
 
 spec fn are_steps(open: [Group], steps: [Step], rules: [Rule]) -> Bool {
@@ -233,15 +214,11 @@ proof fn picks_gain_no_more(open: [Group], steps: [Step], rules: [Rule], slots: 
   decreases steps.size
   claim missed(open, picks) >= missed(open, Picks { rules: [] }) - best_gains(steps, slots)
 
-  if steps.size == 0 {
-    prove picks.rules.size == 0 or rules.has(picks.rules[0])
-    prove picks == Picks { rules: [] }
-  } else if picks.rules.has(rules[0]) {
+  if steps.size > 0 and picks.rules.has(rules[0]) {
     one_of_the_picks(open, picks, rules[0])
     picks_gain_no_more(open, steps[1..], rules[1..], slots - 1, picks.less(rules[0]))
-  } else {
+  } else if steps.size > 0 {
     picks_gain_no_more(open, steps[1..], rules[1..], slots, picks)
-    best_gains_fall(steps, slots)
   }
 }
 
@@ -258,16 +235,10 @@ proof fn widest_will_do(open: [Group], rules: [Rule], wide: [Rule], slots: Int, 
     if picks.is_from(rules, slots) { missed(open, picks) >= errors }
   } by {
     wider = Picks { rules: picks.rules.map(rule => widened(open, wide, rule)) }
-    prove every at, rule in picks.rules {
-      wide.has(wider.rules[at]) and covers(open, wider.rules[at], rule)
-    }
 
-    prove wider.is_from(wide, slots)
     prove every group in open {
       not group.profile.admits_any(picks.rules) or group.profile.admits_any(wider.rules)
     }
-
-    prove missed(open, wider) <= missed(open, picks)
   }
 }
 

@@ -240,10 +240,7 @@ proof fn case_decides(plain: Board, case: Case) {
 
   claim case.verdict(plain.shape) == verdict_on(plain, move)
 
-  board.squares_are_numbered(plain.shape)
   sieve.astray_is_hopeless(plain.shape, move.from, move.to)
-  unfold case.verdict(plain.shape)
-  unfold sieve.profile_of(plain, move)
 }
 
 proof fn one_slot_has_one_verdict(tables: Tables, case: Case, other: Case) {
@@ -260,8 +257,6 @@ proof fn one_slot_has_one_verdict(tables: Tables, case: Case, other: Case) {
   prove tables.route_for(case.word).family == tables.route_for(other.word).family
   prove family_key(tables.shape, a.from, a.to) == family_key(tables.shape, b.from, b.to)
   sieve.travels_stay_alike(tables.shape, case.mover.side, a.from, a.to, b.from, b.to, case.path)
-  unfold case.verdict(tables.shape)
-  unfold other.verdict(tables.shape)
 }
 
 spec fn knows(known: Memo, tables: Tables, verdicts: [Verdict], case: Case) -> Bool {
@@ -285,13 +280,6 @@ spec fn is_right(known: Memo, tables: Tables, verdicts: [Verdict]) -> Bool {
 proof fn memo_stays_right(known: Memo, tables: Tables, verdicts: [Verdict], more: [Verdict]) {
   require is_right(known, tables, verdicts), verdicts.is_prefix_of(more)
   claim is_right(known, tables, more) and known.width == 2 * tables.families.size
-
-  unfold is_right(known, tables, verdicts)
-  prove every case: Case { knows(known, tables, more, case) } by {
-    prove knows(known, tables, verdicts, case)
-  }
-
-  unfold is_right(known, tables, more)
 }
 
 proof fn memo_learns(
@@ -316,14 +304,11 @@ proof fn memo_learns(
 
   claim is_right(after, tables, verdicts)
 
-  unfold is_right(known, tables, verdicts)
   if plain.at(move.from) is some(mover) {
     learned = Case { word, mover, target: plain.at(move.to), path }
     case_decides(plain, learned)
     prove every case: Case { knows(after, tables, verdicts, case) } by {
-      prove knows(known, tables, verdicts, case)
       if tape.is_short_move(case.word, tables.shape) {
-        word_has_a_route(tables, case.word)
         if case.row() == row and tables.column_of(case.word) == tables.column_of(word) {
           one_slot_has_one_verdict(tables, case, learned)
         }
@@ -332,8 +317,6 @@ proof fn memo_learns(
 
     prove row % 2048 >= 8
   }
-
-  unfold is_right(after, tables, verdicts)
 }
 
 // The clerk
@@ -416,9 +399,7 @@ proof fn labels_one_more(
 
   claim has_labels(more, later, chunk, end)
 
-  prove every k in at + 1..end { verdict_at(chunk.volume, chunk.first + k) is none } by {
-    unfold verdict_at(chunk.volume, chunk.first + k)
-  }
+  prove every k in at + 1..end { verdict_at(chunk.volume, chunk.first + k) is none }
 }
 
 proof fn memo_is_right(
@@ -453,13 +434,9 @@ proof fn memo_is_right(
   (volume, shape) = (job.chunk.volume, job.tables.shape)
   plain = volume.board_at(job.game, job.chunk.first + at)
   word_has_a_route(job.tables, word)
-  unfold is_right(known, job.tables, job.ledger.verdicts)
-  if mover == 0 {
-    prove circumstances(mover, position.cells[tape.to_of(word)], path) % 2048 < 8
-  } else {
+  if mover != 0 {
     tape.short_word_is_whole(volume.words, job.chunk.first + at, shape)
     move = tape.short_move(word, shape)
-    board.squares_are_numbered(shape)
     prove position.at(move.from) == mover
       and position.at(move.to) == position.cells[tape.to_of(word)]
     prove mover == cell_for(plain.at(move.from))
@@ -522,7 +499,6 @@ proof fn takes_a_short_step(
   claim job.is_at(after, more, at + 1)
 
   (volume, shape) = (job.chunk.volume, job.tables.shape)
-  tape.short_word_is_whole(volume.words, job.chunk.first + at, shape)
   volume.plays_on(job.game, job.chunk.first + at)
   plays_a_short_move(volume.board_at(job.game, job.chunk.first + at), position, after, word)
 }
@@ -542,11 +518,6 @@ proof fn plays_a_short_move(plain: Board, position: Position, after: Position, w
   }
 
   claim after.shows(board.after_move(plain, tape.short_move(word, plain.shape)))
-
-  move = tape.short_move(word, plain.shape)
-  board.squares_are_numbered(plain.shape)
-  prove position.at(move.from) == position.cells[tape.from_of(word)]
-    and plain.at(move.from) is not none
 }
 
 // Finding moves
@@ -585,7 +556,6 @@ proof fn verdicts_follow_turns(records: Records, first: Int, end: Int) {
   if first < end {
     verdicts_follow_turns(records, first, end - 1)
     records.one_more_volume(first, end)
-    prove records.volumes[first..end][..end - first - 1] == records.volumes[first..end - 1]
     prove every word in 0..records.volumes[end - 1].words.size {
       verdict_at(records.volumes[end - 1], word) == verdict_if(records.turn_at(end - 1, word))
     }
@@ -600,9 +570,6 @@ proof fn labels_follow_turns(ledger: Ledger, records: Records) {
   }
 
   verdicts_follow_turns(records, ledger.stretch.first_volume, ledger.stretch.end_volume)
-  prove every word in 0..ledger.done {
-    ledger.contents()[word] == ledger.verdict_of(ledger.classes()[word])
-  }
 }
 
 spec fn Ledger.can_want(self, wanted: [Bool]) -> Bool {
@@ -691,8 +658,6 @@ proof fn places_have_the_turns(ledger: Ledger, records: Records, wanted: [Bool],
   if count > 0 {
     places_have_the_turns(ledger, records, wanted, count - 1)
     labels_follow_turns(ledger, records)
-    prove ledger.verdict_of(ledger.classes()[count - 1])
-      == verdict_if(ledger.turn_at(records, count - 1))
   }
 }
 
@@ -744,7 +709,6 @@ pub proof fn ledgers_have_all_turns(all: [Ledger], played: Records, count: Int) 
 
   if count > 0 {
     stretch = all[count - 1].stretch
-    prove all.map(ledger => ledger.stretch)[count - 1] == stretch
     ledgers_have_all_turns(all, played, count - 1)
     played.turns_join(0, stretch.first_volume, stretch.end_volume)
     records.turns_among_both(
@@ -773,27 +737,7 @@ proof fn lists_join(
     turns_through(all, records, count).filter(turn => is_wanted(verdict_for(turn))),
   )
 
-  if count > 0 {
-    lists_join(found, all, records, is_wanted, count - 1)
-    lists_append(
-      records,
-      found[..count - 1].flat_map(list => list),
-      turns_through(all, records, count - 1).filter(turn => is_wanted(verdict_for(turn))),
-      found[count - 1],
-      all[count - 1].turns(records).filter(turn => is_wanted(verdict_for(turn))),
-    )
-  }
-}
-
-proof fn lists_append(
-  records: Records,
-  entries: [Entry],
-  turns: [Turn],
-  more: [Entry],
-  later: [Turn],
-) {
-  require lists(entries, records, turns), lists(more, records, later)
-  claim lists(entries + more, records, turns + later)
+  if count > 0 { lists_join(found, all, records, is_wanted, count - 1) }
 }
 
 // Counting moves

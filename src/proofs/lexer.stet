@@ -24,9 +24,7 @@ spec fn is_word(text: [u8], first: Int, end: Int, word: Int, start: u16, head: u
 
 proof fn clears_one_bit(mask: u64) {
   require mask != 0
-  claim masks.clear_first_set_bit(mask).count_ones() == mask.count_ones() - 1 by {
-    cases masks.first_set_bit(mask)
-  }
+  claim masks.clear_first_set_bit(mask).count_ones() == mask.count_ones() - 1
 }
 
 pub proof fn no_words_between(text: [u8], first: Int, start: Int, end: Int) {
@@ -90,17 +88,6 @@ spec fn has_bytes(bytes: u32, text: [u8], at: Int) -> Bool {
     and bytes >> 24 == text[at + 3]
 }
 
-proof fn head_has_bytes(text: [u8], at: Int) {
-  require 0 <= at <= text.size - 8
-
-  spec low = u32.wrap(text.load_le64(at))
-  spec high = u32(text.load_le64(at) >> 32)
-  claim has_bytes(low, text, at) and has_bytes(high, text, at + 4)
-  claim has_bytes(low >> 24 | high <<% 8, text, at + 3)
-
-  loads_64(text, at)
-}
-
 proof fn name_is_written(text: [u8], at: Int, bytes: u32, shape: Shape) {
   require has_bytes(bytes, text, at)
 
@@ -113,12 +100,6 @@ proof fn name_is_written(text: [u8], at: Int, bytes: u32, shape: Shape) {
       and written.end == at + 2 + Int(name.has_two_digits)
       and name.next == text[written.end]
   }
-
-  (low, high) = (u16.wrap(bytes), u16(bytes >> 16))
-  prove low & 255 == text[at]
-    and low >> 8 == text[at + 1]
-    and high & 255 == text[at + 2]
-    and high >> 8 == text[at + 3]
 }
 
 proof fn packs_what_is_written(text: [u8], at: Int, shape: Shape) {
@@ -126,7 +107,6 @@ proof fn packs_what_is_written(text: [u8], at: Int, shape: Shape) {
   claim is_packed_from(packed_for(text.load_le64(at), shape), text, at, shape)
 
   (low, high) = (u32.wrap(text.load_le64(at)), u32(text.load_le64(at) >> 32))
-  head_has_bytes(text, at)
   name_is_written(text, at, low, shape)
   if (low >> 16 & 255) -% '0' < 10 {
     name_is_written(text, at + 4, high, shape)
@@ -135,5 +115,4 @@ proof fn packs_what_is_written(text: [u8], at: Int, shape: Shape) {
   }
 
   board.squares_are_numbered(shape)
-  unfold notation.move_at(text, at)
 }

@@ -10,9 +10,6 @@ proof fn word_ends_there(text: [u8], at: Int) {
   claim if notation.move_at(text, at) is not none {
     at < end and text[at..end] != "game" and text[at..end] != "setup"
   }
-
-  prove every byte: u8 { word_ends.has(byte) == (byte.is_space() or byte == '#') }
-  unfold notation.move_at(text, at)
 }
 
 // A move that's followed by a space is the whole of its word.
@@ -23,9 +20,6 @@ proof fn move_is_written(text: [u8], at: Int) {
       and next.is_space() {
     written(text, at) == [Cue.move(found.move)] + written(text, found.end)
   }
-
-  word_ends_there(text, at)
-  unfold written(text, at)
 }
 
 proof fn words_only_add_up(text: [u8], first: Int, start: Int, end: Int) {
@@ -43,12 +37,7 @@ proof fn skips_to(text: [u8], first: Int, start: Int, end: Int) {
   decreases end - start
   claim written(text, start) == written(text, end)
 
-  if start < end {
-    words_only_add_up(text, first, start, end - 1)
-    skips_to(text, first, start, end - 1)
-    unfold written(text, end - 1)
-    unfold written(text, end)
-  }
+  if start < end { skips_to(text, first, start, end - 1) }
 }
 
 // Where one of a batch's words starts, or else where to go on from after the last.
@@ -78,7 +67,6 @@ proof fn goes_on_at(
       and lexer.words_in(text, first, next) == word
     words_only_add_up(text, first, last + 1, end)
     words_only_add_up(text, first, end, next)
-    skips_to(text, first, end, next)
   }
 }
 
@@ -126,7 +114,6 @@ proof fn short_move_is_written(
   (at, next) = (place_of(batch, first, word, stop), place_of(batch, first, word + 1, stop))
   prove lexer.is_packed_from(batch.word(word), text, at, shape)
   move_is_written(text, at)
-  if next <= at { words_only_add_up(text, first, next, at) }
   goes_on_at(text, batch, first, stop, shape, word + 1, at + 1)
   if notation.move_at(text, at) is some(found) {
     lexer.no_words_between(text, first, at + 1, found.end)

@@ -46,11 +46,7 @@ pub proof fn Volume.plays_on(self, game: Int, word: Int) {
   claim @moves_before(game, next) == @moves_before(game, word) + [@move_at(word)]
   claim @board_at(game, next) == board.after_move(@board_at(game, word), @move_at(word))
 
-  @starts_afresh(game)
   tape.one_more_move(@words, @headings[game].first_word, word, @start.shape)
-  prove @moves_before(game, next)[..@moves_before(game, word).size] == @moves_before(game, word)
-  unfold @board_at(game, next)
-  unfold @board_at(game, word)
 }
 
 // All of the records' moves, in order.
@@ -65,10 +61,7 @@ pub proof fn turns_among_both(first: [Turn?], second: [Turn?]) {
   decreases second.size
   claim turns_among(first + second) == turns_among(first) + turns_among(second)
 
-  if second.size > 0 {
-    turns_among_both(first, second[..second.size - 1])
-    prove (first + second)[..first.size + second.size - 1] == first + second[..second.size - 1]
-  }
+  if second.size > 0 { turns_among_both(first, second[..second.size - 1]) }
 }
 
 // Has an item for each word of some volumes in a row.
@@ -123,9 +116,6 @@ proof fn Volume.has_the_games_turns(self, first_game: Int, game: Int, word: Int)
     next = tape.end_of_move(@words, word)
     @plays_on(game, word)
     @has_one_turn(first_game, word, next)
-    prove @moves_before(game, next)[..@moves_before(game, word).size] == @moves_before(game, word)
-    unfold @turn_at(first_game, word)
-    unfold @board_at(game, word)
     @has_the_games_turns(first_game, game, next)
   }
 }
@@ -138,8 +128,6 @@ proof fn Volume.has_one_turn(self, first_game: Int, word: Int, end: Int) {
     and turns_among(@turns_by_word(first_game, end))
       == turns_among(@turns_by_word(first_game, word)) + [turn]
 
-  unfold @turn_at(first_game, end - 1)
-  prove @turns_by_word(first_game, end)[..end - 1] == @turns_by_word(first_game, end - 1)
   if end > word + 1 { @has_one_turn(first_game, word, end - 1) }
 }
 
@@ -209,16 +197,11 @@ pub proof fn Records.place_has_turn(self, stretch: Stretch, word: Int, place: Pl
 
   if place.volume < stretch.end_volume {
     @turns_join(stretch.first_volume, place.volume + 1, stretch.end_volume)
-    @one_more_volume(stretch.first_volume, place.volume + 1)
   } else {
     @turns_join(stretch.first_volume, stretch.end_volume, place.volume)
   }
 
   volume = @volumes[place.volume]
-  game = place.game - @first_games[place.volume]
-  volume.starts_afresh(game)
-  unfold volume.turn_at(@first_games[place.volume], place.word)
-  if tape.starts_move(volume.words[place.word]) { volume.plays_on(game, place.word) }
   tape.moves_are_counted(volume.words[place.game_start..place.word], volume.start.shape)
 }
 
@@ -233,9 +216,6 @@ pub proof fn Records.counts_on(self, place: Place, word: Int) {
   }
 
   volume = @volumes[place.volume]
-  volume.starts_afresh(volume.game_of(word))
-  unfold volume.turn_at(@first_games[place.volume], word)
-  prove place.game_start <= word
   tape.moves_are_counted(words[place.game_start..word], volume.start.shape)
 }
 
@@ -265,11 +245,6 @@ proof fn Volume.one_more_game(self, game: Int) {
   require 0 <= game < @headings.size
   claim @script_before(game + 1)
     == @script_before(game) + [Cue.game] + cues_for(@moves_before(game, @end_of(game)))
-
-  @starts_afresh(game)
-  (first, end) = (@headings[game].first_word, @end_of(game))
-  prove @headings[..game + 1][..game] == @headings[..game]
-  prove @words[..end][..first] == @words[..first] and @words[..end][first..] == @words[first..end]
 }
 
 proof fn lines_dont_matter(headings: [Heading], others: [Heading], words: [u16], shape: Shape) {
@@ -306,7 +281,4 @@ pub proof fn script_goes_on(
 
   cut = headings[headings.size - 1].first_word
   tape.moves_join(words, cut, shape)
-  tape.moves_join(more, cut, shape)
-  prove more[..cut] == words[..cut]
-  prove tape.moves_of(more[cut..], shape) == tape.moves_of(words[cut..], shape) + moves
 }

@@ -84,7 +84,6 @@ proof fn headings_allow(side: Side, stride: Stride, heading: Heading) {
   seen = if side == :south { stride } else { Stride { files: -stride.files, ranks: -stride.ranks } }
   at = compass.by_stride.size / 2 + seen.files * stride_span + seen.ranks
   prove stride_numbered(at) == seen
-  prove are_headings(compass.by_stride[at], :south, seen)
 }
 
 // Gaits
@@ -223,13 +222,7 @@ proof fn victim_by_style(
   claim has_bit(
     captures_of_victim(plain, side, from, to, victim, count),
     first_capture + Int(capture),
-  )
-      == (capture.style is some(style)
-        and is_reached(plain, side, from, to, victim, count, style)) by {
-    cases capture
-  }
-
-  unfold captures_of_victim(plain, side, from, to, victim, count)
+  ) == (capture.style is some(style) and is_reached(plain, side, from, to, victim, count, style))
 }
 
 proof fn captures_allow(plain: Board, side: Side, move: Move, capture: Capture) {
@@ -239,14 +232,6 @@ proof fn captures_allow(plain: Board, side: Side, move: Move, capture: Capture) 
   claim is_within(captures_in(plain, side, move), first_capture, first_zone)
   claim has_bit(captures_in(plain, side, move), first_capture + Int(capture))
     == capture.allows(plain, side, move)
-
-  prove has_bit(quiet_captures, first_capture + Int(capture)) == capture.may_just_move by {
-    cases capture
-  }
-
-  prove has_bit(landing_captures, first_capture + Int(capture)) == (capture.style == :landing) by {
-    cases capture
-  }
 
   if move.taken.size > 0 {
     reaching_by_style(plain, side, move, move.taken, capture)
@@ -266,30 +251,7 @@ proof fn styles_reach(plain: Board, side: Side, move: Move, style: Style) {
     row_is_unbroken(plain.shape, move, move.to, Stride.between(move.from, move.to))
   } else if style == :withdrawal {
     row_is_unbroken(plain.shape, move, move.from, Stride.between(move.to, move.from))
-    prove every victim in move.taken {
-      steps_along(Stride.between(move.to, move.from), Stride.between(move.from, victim))
-        == -steps_along(Stride.between(move.from, move.to), Stride.between(move.from, victim))
-    }
-  } else {
-    prove every victim in move.taken {
-      is_reached(plain, side, move.from, move.to, victim, move.taken.size, style)
-        == style.reaches(plain, side, move, victim)
-    } by {
-      lone_victim_is_reached(plain, side, move, style, victim)
-    }
   }
-}
-
-proof fn lone_victim_is_reached(
-  plain: Board,
-  side: Side,
-  move: Move,
-  style: Style,
-  victim: Square,
-) {
-  require style != :approach, style != :withdrawal, plain.shape.has(victim), move.from != move.to
-  claim is_reached(plain, side, move.from, move.to, victim, move.taken.size, style)
-    == style.reaches(plain, side, move, victim)
 }
 
 spec fn steps_to(start: Square, toward: Stride, victim: Square) -> Int {
@@ -304,22 +266,6 @@ spec fn is_direction(toward: Stride) -> Bool {
     and (toward.files != 0 or toward.ranks != 0)
 }
 
-proof fn steps_lead_there(shape: Shape, start: Square, toward: Stride) {
-  require is_direction(toward)
-  claim every victim: Square {
-    steps_to(start, toward, victim) < max_side
-      and steps_to(start, toward, victim) == steps_along(toward, Stride.between(start, victim))
-  }
-
-  claim every victim: Square {
-    every steps in 1..max_side {
-      if shape.has(victim) {
-        (toward.along(shape, start, steps) == victim) == (steps_to(start, toward, victim) == steps)
-      }
-    }
-  }
-}
-
 // Different victims make an unbroken row just if none is further along it than their count.
 proof fn row_is_unbroken(shape: Shape, move: Move, start: Square, toward: Stride) {
   require is_direction(toward)
@@ -328,7 +274,6 @@ proof fn row_is_unbroken(shape: Shape, move: Move, start: Square, toward: Stride
     0 < steps_along(toward, Stride.between(start, victim)) <= move.taken.size
   }) == every victim in move.taken { movement.is_in_row(shape, move, start, toward, victim) }
 
-  steps_lead_there(shape, start, toward)
   if every victim in move.taken { 0 < steps_to(start, toward, victim) <= move.taken.size } {
     prove every victim in move.taken {
       toward.along(shape, start, steps_to(start, toward, victim)) == victim
@@ -341,9 +286,6 @@ proof fn row_is_unbroken(shape: Shape, move: Move, start: Square, toward: Stride
       move.taken.size + 1,
     )
     prove movement.takes_row(shape, move, start, toward, move.taken.size)
-    prove every victim in move.taken {
-      movement.takes_row(shape, move, start, toward, steps_to(start, toward, victim))
-    }
   }
 
   prove every count in 1..max_side {
@@ -359,14 +301,9 @@ proof fn row_is_short(shape: Shape, move: Move, start: Square, toward: Stride, c
     movement.takes_row(shape, move, start, toward, count)
   claim count <= move.taken.size
 
-  steps_lead_there(shape, start, toward)
   prove every steps in 1..count + 1 {
     0 <= victim_at(move, start, toward, steps) < move.taken.size
       and steps_to(start, toward, move.taken[victim_at(move, start, toward, steps)]) == steps
-  } by {
-    prove toward.along(shape, start, steps) is some(square)
-      and move.taken.has(square)
-      and shape.has(square)
   }
 
   pigeonhole_in_range(
@@ -398,8 +335,6 @@ pub proof fn travels_stay_alike(
   claim travel_of(shape, side, from, to, path) == travel_of(shape, side, other_from, other_to, path)
 
   (stride, other) = (Stride.between(from, to), Stride.between(other_from, other_to))
-  headings_allow(side, stride, :any_line)
-  headings_allow(side, other, :any_line)
   gaits_survive(stride, :clear, if stride.is_line() { :slide } else { :leap })
   gaits_survive(other, :clear, if other.is_line() { :slide } else { :leap })
   if headings(side, stride) != 0 {
@@ -456,24 +391,16 @@ pub proof fn astray_is_hopeless(shape: Shape, from: Square, to: Square) {
   }
 
   stride = Stride.between(from, to)
-  gaits_survive(stride, :clear, if stride.is_line() { :slide } else { :leap })
   if is_astray(shape, from, to) {
     prove every heading: Heading { not heading.allows(:south, stride) } by {
       headings_allow(:south, stride, heading)
     }
 
-    prove not Heading.any_line.allows(:south, stride)
-      and not Heading.knight.allows(:south, stride)
-      and not Heading.camel.allows(:south, stride)
-      and not Heading.zebra.allows(:south, stride)
     prove every heading: Heading { not has_bit(headings(:north, stride), Int(heading)) } by {
       headings_allow(:north, stride, heading)
     }
 
-    headings_allow(:north, stride, :any_line)
-    prove every k in 0..64 { not has_bit(headings(:north, stride), k) } by {
-      if k < 16 { prove Int(Heading.all[k]) == k }
-    }
+    prove every k in 0..64 { not has_bit(headings(:north, stride), k) }
 
     prove headings(:north, stride) == 0
   }

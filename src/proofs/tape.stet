@@ -6,20 +6,12 @@ proof fn adds_a_move(words: [u16], at: Int, shape: Shape) {
     starts_move(words[at]),
     every k in at + 1..words.size { not starts_move(words[k]) }
   claim moves_of(words, shape) == moves_of(words[..at], shape) + [lone_move(words[at..], shape)]
-
-  prove words.find_last_where(word => starts_move(word)) == at
-
-  unfold moves_of(words, shape)
 }
 
 pub proof fn one_more_move(words: [u16], first: Int, at: Int, shape: Shape) {
   require 0 <= first <= at < words.size, starts_move(words[at])
   claim moves_of(words[first..end_of_move(words, at)], shape)
     == moves_of(words[first..at], shape) + [move_at(words, at, shape)]
-
-  adds_a_move(words[first..end_of_move(words, at)], at - first, shape)
-  prove words[first..end_of_move(words, at)][..at - first] == words[first..at]
-  prove words[first..end_of_move(words, at)][at - first..] == words[at..end_of_move(words, at)]
 }
 
 pub proof fn short_word_is_whole(words: [u16], at: Int, shape: Shape) {
@@ -32,10 +24,8 @@ pub proof fn moves_are_counted(words: [u16], shape: Shape) {
   decreases words.size
   claim moves_of(words, shape).size == words.count(word => starts_move(word))
 
-  unfold moves_of(words, shape)
   if words.find_last_where(word => starts_move(word)) is some(start) {
     moves_are_counted(words[..start], shape)
-    prove words[start + 1..].count(word => starts_move(word)) == 0
   }
 }
 
@@ -53,14 +43,7 @@ pub proof fn moves_join(words: [u16], cut: Int, shape: Shape) {
   claim moves_of(words, shape) == moves_of(words[..cut], shape) + moves_of(words[cut..], shape)
 
   if cut < words.size and words.find_last_where(word => starts_move(word)) is some(start) {
-    adds_a_move(words, start, shape)
-    adds_a_move(words[cut..], start - cut, shape)
     moves_join(words[..start], cut, shape)
-    prove words[cut..][..start - cut] == words[..start][cut..]
-      and words[cut..][start - cut..] == words[start..]
-    prove words[..start][..cut] == words[..cut]
-  } else {
-    unfold moves_of(words[cut..], shape)
   }
 }
 
@@ -73,6 +56,5 @@ pub proof fn adds_short_moves(words: [u16], more: [u16], shape: Shape) {
   if more.size > 0 {
     adds_short_moves(words, more[..more.size - 1], shape)
     adds_a_move(words + more, words.size + more.size - 1, shape)
-    prove (words + more)[..words.size + more.size - 1] == words + more[..more.size - 1]
   }
 }
