@@ -1,5 +1,7 @@
 // Replays the records against a rule set, and lists the moves that it doesn't explain. This is the
 // plain definition of the lists that misses.stet makes.
+part proofs/audit
+
 import ./board { Board, Fault, Kind, Move }
 import ./records { Game }
 import ./rule_set { RuleSet }
@@ -103,27 +105,6 @@ pub proof fn errors_stay(rules: RuleSet, games: [Game], more: [Game]) {
 
   has_an_error(rules, games)
   has_an_error(rules, more)
-}
-
-proof fn has_an_error(rules: RuleSet, games: [Game]) {
-  decreases games.size
-  claim (unexplained(rules, turns_of(games)).size > 0) == any game in games {
-    any at in 0..game.moves.size { not is_explained(rules, game, at) }
-  }
-
-  if games.last() is some(last) {
-    has_an_error(rules, games[..games.size - 1])
-    game_has_an_error(rules, last, games.size - 1, last.moves.size)
-  }
-}
-
-proof fn game_has_an_error(rules: RuleSet, game: Game, index: Int, count: Int) {
-  require 0 <= count <= game.moves.size
-  decreases count
-  claim (unexplained(rules, turns_in(index, game.start, game.moves[..count])).size > 0)
-    == any at in 0..count { not is_explained(rules, game, at) }
-
-  if count > 0 { game_has_an_error(rules, game, index, count - 1) }
 }
 
 // Says whether each game is among some others, perhaps with more moves at its end.
