@@ -134,9 +134,12 @@ fn run(command: Command) -> Answer {
 }
 
 fn main() -> u8 {
-  // It exits with 0 only if the rules fit, and with 1 only if they don't. `--help` runs nothing.
-  claim if run called and result <= 1 {
-    last run returned answer and answer.is_fit == (result == 0)
+  // A command that's read is run. Unless its input is bad or its output is lost, it exits with 0 if
+  // the rules fit, and with 1 if they don't.
+  claim after cli.read(_, _, _, _, _) returned _ { run called }
+  claim if run failed _ { result == 2 }
+  claim every run returned answer {
+    result == 3 or result == if answer.is_fit { 0 } else { 1 }
   }
 
   command = cli.read<Command>("oldrules") catch e { return cli.report(e) }
