@@ -83,7 +83,8 @@ A rule is written `GAIT HEADING, CAPTURE` or `GAIT HEADING, CAPTURE, ZONE`.
 1. src/load.stet reads the parts of a long file on all cores. src/lexer.stet and src/parser.stet pack
    most moves into two bytes (src/tape.stet).
 2. src/sieve.stet tests a move against the whole catalog at once, by bitboards. The rules that survive
-   it fit in one word. src/ledger.stet replays the games, and labels each move with that verdict.
+   it fit in one word. src/clerk.stet replays the games, and labels each move with that verdict
+   (src/ledger.stet).
 3. src/suspects.stet and src/repeats.stet mark the turns that have come up before. src/sample.stet
    picks some of the others, and src/chances.stet counts the moves that were passed up in them.
    src/evidence.stet adds all that up for each piece.
@@ -91,9 +92,11 @@ A rule is written `GAIT HEADING, CAPTURE` or `GAIT HEADING, CAPTURE, ZONE`.
    src/search.stet looks for the cheapest few that cover the piece's moves.
 5. src/misses.stet lists the errors from the labels. src/rivals.stet and src/contrast.stet find the
    rivals and their positions.
+6. Before `infer` says that no rule set fits, src/floor.stet confirms it by a second search.
 
-src/movement.stet, src/catalog.stet and src/audit.stet have the plain definitions of a rule and of an
-error, which the fast code is tested against.
+src/board.stet, src/movement.stet, src/catalog.stet and src/audit.stet have the plain definitions of
+a replay, a rule and an error. The claims about the commands are in src/main.stet, src/infer.stet,
+src/misses.stet, src/rivals.stet and src/parser.stet, and the longer proofs are in src/proofs/.
 
 ## Speed
 
@@ -107,37 +110,61 @@ error, which the fast code is tested against.
 | Xiangqi | 65 to 80 ms | 73 MB |
 | Tablut | 75 to 90 ms | 75 MB |
 
-Those are the best and the median times on a shared machine.
+Those are the best and the median times on a shared machine. Confirming that no rule set fits takes
+up to 5 ms more.
 
 A board of more than 128 squares takes a few times as long. A pipe is read on one core, and a game is
 replayed on one. `STET_CORES` limits the cores, and doesn't change the report.
 
 ## What's proved
 
-- `infer` only counts a rule set as fitting if its list of errors is within the allowance.
-- In each distinguishing position, one reading permits the move and the other forbids it.
-- No text can crash the routines that read one position or one move.
+These are proved of the code that the commands run, for every run that comes to an answer. They start
+from the text that the parser is given, and stop at the findings that the report is given.
 
-These are proved of the plain definitions. The command runs faster code in their place, and that the
-two agree is only tested.
-
-- A rule set explains every move that isn't on its list of errors. The list has no other move, and
-  none twice.
+- The games and moves that are judged are those written in that text, in order. None is lost, added
+  or changed by the vector code, the packing or the joining of parts.
+- The errors that `infer` and `check` list are just the moves that a plain replay can't explain by the
+  rules, in order, and none twice. Each has the right game, number, move, piece and fault. For
+  `infer`, the rules are those of its findings.
+- A move that starts on an empty square, stays put, lands off the board or on a friend, or names a
+  victim that isn't an enemy is always listed, whatever the rules are.
+- Both commands count the rules as fitting just if that list is within the allowance. They then exit
+  with 0, and otherwise with 1, unless output is lost.
 - With no errors allowed, a rule set that's rejected stays rejected when games are added, or moves
   are added to the end of a game.
-- No rule permits a move that starts on an empty square, stays put, lands off the board or on a
-  friend, or names a victim that isn't an enemy.
+- A rival's disputed moves are just those that only one of the two readings explains, each on the
+  right side. In its position, one reading permits the move and the other forbids it.
 - A replayed move carries its piece, removes its victims and changes nothing else.
+- No text can crash the routines that read one position or one move.
+
+## What's checked on every run
+
+The searches for readings and rivals aren't proved. Their answers are checked, and it's proved that
+one which passes the checks keeps these rules. If one didn't pass, the run would stop with a panic
+and exit with 101, without printing a report.
+
+- "No rule set fits" is only said if every rule set from the catalog that's within `--rules` has too
+  many errors. None has fewer than the number that it gives.
+- So with no errors allowed and the same options, `infer` never finds a fit after games or moves are
+  added to records that had none.
+- The proposed rules and each rival's are from the catalog, and within `--rules`.
+- If the proposed rules fit, so does each rival when it's put in their place.
+- A rival is set against the very rules that were proposed for its piece.
 
 ## What's only tested
 
-- That the errors which `infer` and `check` print are those of the plain definitions. That takes in
-  the packed moves, the fast replay and the sieve.
-- That each rule permits what its words say. The proofs above take that definition as given.
-- Reading the files, including the vector code that reads most moves, and printing the findings.
+- That each rule permits what its words say, and that the notation means what it says above. The
+  proofs take those definitions as given.
+- Reading the options and a file of rules. Reading the records, and cutting them into pieces at the
+  ends of lines.
+- Which setup a game starts from, how a setup is read, and the numbers of lines.
+- That good records are accepted, and that a word which isn't a move or a move's number is refused.
+- The report's text. A test reads its rules, errors, rivals and diagrams back, and replays them.
+- That a run ends, and passes the checks above. So it's only tested that a rule set is found whenever
+  the catalog has one, and that the number of errors which it would take can really be reached. Both
+  are compared with trying every rule set, for up to 5 rules a piece on boards of up to 14 by 14.
 - That the repeated turns, the sample, the chances, the search and the rivals are those of the plain
   versions in the tests.
-- That a rule set is found whenever the catalog has one, which is compared with trying them all.
 - The ranking. It recovers chess, xiangqi and tablut from the random games in examples/, and draughts
   but for one rule that a copying error disguises.
-- A rival's own errors, and that a distinguishing position is found whenever there is one.
+- That any rivals are found, and that a distinguishing position is found whenever there is one.
