@@ -133,7 +133,7 @@ from the text that the parser is given, and stop at the findings that the report
 - With no errors allowed, a rule set that's rejected stays rejected when games are added, or moves
   are added to the end of a game.
 - A rival's disputed moves are just those that only one of the two readings explains, each on the
-  right side. In its position, one reading permits the move and the other forbids it.
+  right side.
 - A replayed move carries its piece, removes its victims and changes nothing else.
 - No text can crash the routines that read one position or one move.
 
@@ -149,7 +149,8 @@ and exit with 101, without printing a report.
   added to records that had none.
 - The proposed rules and each rival's are from the catalog, and within `--rules`.
 - If the proposed rules fit, so does each rival when it's put in their place.
-- A rival is set against the very rules that were proposed for its piece.
+- A rival is set against the very rules that were proposed for its piece. In its position, one of the
+  two readings permits the move and the other forbids it.
 
 ## What's only tested
 

@@ -127,6 +127,15 @@ fn check(rules: RuleSet, played: Records, options: Check) -> Answer {
 }
 
 fn run(command: Command) -> Answer {
+  // The answer is that of the command that was asked for, with its options.
+  claim if succeeds and command is :infer(_, options) {
+    any infer_rules(_, given) returned answer { given == options and answer == result }
+  }
+
+  claim if succeeds and command is :check(_, _, options) {
+    any check(_, _, given) returned answer { given == options and answer == result }
+  }
+
   match command {
     :infer(file, options) => infer_rules(read_records(file), options)
     :check(rules, file, options) => check(read_rules(rules), read_records(file), options)
