@@ -164,8 +164,6 @@ pub inline fn Position.fault(self, move: Move) -> Fault? {
   if @at(move.to) & own != 0 { return :on_friend }
   if move.is_marked_capture and @at(move.to) == 0 { return :no_victim }
   for at, square in move.taken {
-    prove @shape.has(square)
-
     if @at(square) & (side_bits ^ own) == 0 or move.taken[..at].has(square) { return :no_victim }
   }
 

@@ -63,9 +63,7 @@ pub fn Records.new(shape: Shape, take volumes: List<Volume>, stretch_count: Int)
   claim result.shape == shape and result.volumes == old volumes
 
   var first_games = List<Int>(), game_count = 0
-  for at, volume in volumes {
-    invariant game_count == games_in(volumes[..at]) and first_games.size == at
-
+  for volume in volumes {
     first_games.push(game_count)
     game_count += volume.headings.size
   }

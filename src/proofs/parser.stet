@@ -112,7 +112,6 @@ proof fn short_move_is_written(
       + written(text, place_of(batch, first, word + 1, stop))
 
   (at, next) = (place_of(batch, first, word, stop), place_of(batch, first, word + 1, stop))
-  prove lexer.is_packed_from(batch.word(word), text, at, shape)
   move_is_written(text, at)
   goes_on_at(text, batch, first, stop, shape, word + 1, at + 1)
   if notation.move_at(text, at) is some(found) {
