@@ -117,6 +117,22 @@ test "infer prints the rules, the errors, and a position for each rival" with sc
   })
 }
 
+test "check finds a bad move in a game whose lines end in carriage returns" with scenarios {
+  with_tool(() => {
+    verdict = run_command("check rook", input: clean + "# An old file\rgame\ra1-b2\r")
+    expect verdict.stdout.starts_with("Rejected: 4 moves in 2 games, with 1 error.\n")
+    expect verdict.stdout.ends_with("game 2 (line 5), move 1, a1-b2: no rule for R permits it\n")
+  })
+}
+
+test "check reads rules whose lines end in carriage returns" with scenarios {
+  with_tool(() => {
+    write_file("old", rook_rules.replace("\n", "\r"))
+    expect run_command("check old clean")
+      == CommandResult { stdout: "Accepted: 3 moves in 1 game, with 0 errors.\n" }
+  })
+}
+
 fn refused(message: Str) -> CommandResult {
   CommandResult { exit_code: 2, stderr: "oldrules: {message}\n" }
 }
