@@ -17,6 +17,13 @@ test "a file reads the same however it's cut up" {
   expect loaded.games() == records_of(text).games()
 }
 
+test "a file reads the same however its lines end" {
+  (one, other) = (each("\n", "\r\n", "\r"), each("\n", "\r\n", "\r"))
+  text = first.replace("\n", one) + second.replace("\n", other)
+  loaded = cut_up(text, each(1, 7, 30, 1000), each(1, 16, 1000))
+  expect loaded.games() == records_of(first + second).games()
+}
+
 test "the first bad line is named, whichever part it's in" {
   part_size = each(1, 30, 1000)
   expect cut_up(first + "oops\n" + second + " again", part_size, 16) fails BadLine {

@@ -20,6 +20,7 @@ pub data BadLine { line: Int, problem: Problem, word: Text }
 pub data NoRecords {}
 
 const word_ends = ascii_set(" \t\n\r\u{c}#")
+const line_ends = ascii_set("\n\r")
 
 // The plain definition of the games and moves that are written in a text, from here on.
 pub spec fn written(text: [u8], at: Int) -> [Cue] {
@@ -46,7 +47,11 @@ spec fn cues_at(text: [u8], at: Int) -> [Cue] {
 spec fn after_word(text: [u8], at: Int) -> Int {
   end = end_of_word(text, at)
   takes_line = is_keyword(text, at, "game") or is_keyword(text, at, "setup") or text.get(end) == '#'
-  if takes_line and 0 <= end <= text.size { end + text[end..].find_or_end('\n') } else { end }
+  if takes_line and 0 <= end <= text.size {
+    end + text[end..].find_in_or_end(line_ends)
+  } else {
+    end
+  }
 }
 
 spec fn end_of_word(text: [u8], at: Int) -> Int {
@@ -61,7 +66,7 @@ spec fn is_first_on_line(text: [u8], at: Int) -> Bool {
   decreases at
 
   not (0 < at <= text.size)
-    or text[at - 1] == '\n'
+    or line_ends.has(text[at - 1])
     or (text[at - 1].is_space() and is_first_on_line(text, at - 1))
 }
 

@@ -43,7 +43,7 @@ test "records need a move" {
 // This is the plain version, which reads a line at a time.
 fn plain_games(all: [u8]) -> List<Game> {
   var games = List<Game>(), setup: Frozen<Board>? = none, is_in_game = false
-  for index, whole in all.lines() {
+  for index, whole in all.replace("\r\n", "\n").replace("\r", "\n").lines() {
     line = index + 1
     text = whole.cut('#').0
     keyword = text.words().first() else continue
@@ -102,6 +102,7 @@ fn outcome(pieces: [[u8]], volume_words: Size) -> Outcome {
 const gaps: List<Text> = [
   "\n",
   "\r\n",
+  "\r",
   "  ",
   "\t",
   "\u{c}",
@@ -109,6 +110,7 @@ const gaps: List<Text> = [
   " 12. ",
   "#a1-a2 game\n",
   " # \n",
+  " # \r",
 ]
 
 fn random_text(edit rng: Rng) -> List<u8> {
@@ -120,16 +122,16 @@ fn random_text(edit rng: Rng) -> List<u8> {
   var text = ""
   for game in 0..rng.between(1, 12) {
     if game == 0 or rng.chance(0.3) {
-      text.add("setup {positions[rng.below(2)].rows().join("/")}{gaps[rng.below(2)]}")
+      text.add("setup {positions[rng.below(2)].rows().join("/")}{gaps[rng.below(3)]}")
     }
 
-    text.add(["game\n", " game a1-a2 setup\n", "game#\n"][rng.below(3)])
+    text.add(["game", " game a1-a2 setup", "game#"][rng.below(3)] + gaps[rng.below(3)])
     for _ in 0..rng.below(if rng.chance(0.1) { 900 } else { 60 }) {
       text.add(moves[rng.below(moves.size)])
       text.add(if rng.chance(0.8) { " " } else { gaps[rng.below(gaps.size)] })
     }
 
-    text.add("\n")
+    text.add(gaps[rng.below(3)])
   }
 
   text.into_bytes()
@@ -141,7 +143,7 @@ test "it reads what the plain version does, however the text is cut or damaged" 
   for _ in 0..4 {
     cut = (text[..rng.below(text.size)].find_last('\n') else -1) + 1
     expect outcome([text[..cut], text[cut..]], rng.below(200)) == plain_outcome(text)
-    text[rng.below(text.size)] = rng.choice("\n #-x01az=.\u{b}".bytes) else ' '
+    text[rng.below(text.size)] = rng.choice("\n\r #-x01az=.\u{b}".bytes) else ' '
   }
 }
 

@@ -10,6 +10,15 @@ test "a move needs one rule, of its own piece" {
   expect not rules.explains(board_of(each("A...", "C...", "....")), move_of("a1-d1"))
 }
 
+fn line_end() -> Text { each("\n", "\r\n", "\r") }
+
+test "rules read the same however their lines end" {
+  (a, b) = ("A: steps sideways, never capturing", "B: slides sideways, never capturing")
+  text = "# Two rules{line_end()}{a}  # A comment{line_end()}{b}{line_end()}"
+  expect RuleSet.parse(text) == RuleSet.parse("{a}\n{b}")
+  expect RuleSet.parse(text + "oops") fails BadRule { line: 4, text: "oops" }
+}
+
 test "a line that isn't a rule is refused" {
   rule = "steps sideways, never capturing"
   expect RuleSet.parse(
