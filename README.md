@@ -63,6 +63,8 @@ Input that can't be read gives 2, and lost output 3.
 - `game` starts again from the latest setup. Move numbers are optional.
 - `e2-e4` is a move, and `e4xd5` captures by landing. `c3-e5xd4` captures on another square, and may
   name several. `a7-a8=Q` promotes.
+- A title or a comment takes the rest of its line, so moves that are written there aren't read. Here
+  and in a file of rules, a line may end in LF, CR LF or CR.
 
 ## Rules
 
@@ -113,8 +115,9 @@ src/misses.stet, src/rivals.stet and src/parser.stet, and the longer proofs are 
 Those are the best and the median times on a shared machine. Confirming that no rule set fits takes
 up to 5 ms more.
 
-A board of more than 128 squares takes a few times as long. A pipe is read on one core, and a game is
-replayed on one. `STET_CORES` limits the cores, and doesn't change the report.
+A board of more than 128 squares takes a few times as long. A pipe is read on one core, and so is a
+file whose lines all end in CR. A game is replayed on one. `STET_CORES` limits the cores, and doesn't
+change the report.
 
 ## What's proved
 

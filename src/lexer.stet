@@ -301,15 +301,31 @@ inline fn joined(from: u16, to: u16, has_mark: Bool) -> u16 {
   (if has_mark { tape.marked_short } else { 0 }) | from <<% 7 | to
 }
 
-// Counts the line feeds.
+// Counts the lines that end in the text, which mustn't be cut between a CR and its LF.
 pub simd fn count_lines(text: [u8]) -> Int {
-  if text.size < 64 { return text.count(byte => byte == '\n') }
-  var count = 0, at: Size = 0
-  while at + 64 <= text.size {
-    count += masks.bitmask_x64(k => text[at + k] == '\n').count_ones()
+  last = text.last() else return 0
+  size = text.size - 1  // So many bytes have another after them.
+  var count = Int(ends_line(last, 0)), at: Size = 0
+  if size < 64 {
+    for k in 0..size { count += Int(ends_line(text[k], text[k + 1])) }
+    return count
+  }
+
+  while at + 64 <= size {
+    count += line_ends_in(text[at..at + 65]).count_ones()
     at += 64
   }
 
-  last = text[text.size - 64..]
-  count + (masks.bitmask_x64(k => last[k] == '\n') >> 1 >> (63 - (text.size - at))).count_ones()
+  count + (line_ends_in(text[size - 64..]) >> 1 >> (63 - (size - at))).count_ones()
+}
+
+// Has a bit for each of the first 64 bytes that ends a line.
+inline fn line_ends_in(bytes: [u8]) -> u64 {
+  require bytes.size == 65
+
+  masks.bitmask_x64(k => ends_line(bytes[k], bytes[k + 1]))
+}
+
+inline fn ends_line(byte: u8, next: u8) -> Bool {
+  (byte == '\n') | ((byte == '\r') & (next != '\n'))
 }

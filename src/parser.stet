@@ -382,7 +382,7 @@ fn starts_line(text: [u8], at: Size) -> Bool {
   claim result == is_first_on_line(text, at)
 
   for byte in reverse text[..at] {
-    if byte == '\n' { break }
+    if line_ends.has(byte) { break }
     if not byte.is_space() { return false }
   }
 
@@ -390,7 +390,7 @@ fn starts_line(text: [u8], at: Size) -> Bool {
 }
 
 inline fn end_of_line(text: [u8], at: Size) -> Size {
-  if text.get(at) == '\n' { at } else { at + text[at..].find_or_end('\n') }
+  if text.get(at) == '\n' { at } else { at + text[at..].find_in_or_end(line_ends) }
 }
 
 fn is_move_number(word: [u8]) -> Bool {

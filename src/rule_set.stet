@@ -44,7 +44,7 @@ pub fn rule_line(kind: Kind, rule: Rule) -> Text { "{board.letter(kind)}: {rule.
 // Reads a rule from each line, such as "R: slides orthogonally, never capturing".
 pub fn RuleSet.parse(text: Str) -> RuleSet {
   var rules = RuleSet.empty()
-  for index, line in text.lines() {
+  for index, line in text.replace("\r\n", "\n").replace("\r", "\n").lines() {
     content = line.cut('#').0.trim()
     if content.is_empty() { continue }
     (kind, rule) = parse_line(content) else fail BadRule { line: index + 1, text: content }
