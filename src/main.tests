@@ -117,6 +117,23 @@ test "infer prints the rules, the errors, and a position for each rival" with sc
   })
 }
 
+test "no rule is said to fit all of a piece's moves if none permits one of them" with scenarios {
+  with_tool(() => {
+    leaps = "setup 5/5/5/5/N4\ngame\na1-b3 b3-d4 d4-b3 b3-a1 a1-b5\n"
+    expect run_command("infer -e 1", input: leaps).stdout.lines()[2]
+      == "N made 5 moves. Of 13,040 rules, 114 fit some of them, and 0 fit all."
+  })
+}
+
+test "a piece has no entry if its only move captures in a style that its gait can't"
+    with scenarios {
+  with_tool(() => {
+    played = each("setup 2/1p/N1\ngame\na1-b3xb2", "setup Npp1\ngame\na1-d1xb1xc1")
+    inferred = run_command("infer -e 1", input: played)
+    expect inferred.exit_code == 0 and not inferred.stdout.contains("N made")
+  })
+}
+
 test "check finds a bad move in a game whose lines end in carriage returns" with scenarios {
   with_tool(() => {
     verdict = run_command("check rook", input: clean + "# An old file\rgame\ra1-b2\r")
