@@ -1,7 +1,7 @@
 // The proofs stop at what the report is given. These read its text back, as a user would.
 import random
 import ./audit { Miss }
-import ./helpers { board_of, move_of, random_records }
+import ./helpers { board_of, move_of, random_records, turns_of }
 import ./misses
 import ./rule_set { RuleSet }
 
@@ -65,6 +65,36 @@ test "the printed rules have just the printed errors, and each printed rival is 
     if errors.size <= allowance.errors { "Likely rules" } else { "No rule set fits" }
   )
   for section in sections[1..] { expect_true_rival(section, rules, played) }
+}
+
+// Returns the lines of a piece's entry that have counts, by asking each rule about each move.
+fn plain_counts(kind: board.Kind, rules: RuleSet, played: Records) -> List<Text> {
+  own = turns_of(played).filter(((position, move)) => position.at(move.from)?.kind == kind)
+  fitted = all_rules.map(rule => own.count(((position, move)) => rule.permits(position, move)))
+  (fit_some, fit_all) = (fitted.count(moves => moves > 0), fitted.count(moves => moves == own.size))
+  if fit_some == 0 { return [] }
+  var lines: List<Text> = [
+    "{board.letter(kind)} made {counted(own.size, "move")}. Of 13,040 rules, "
+      + "{fit_some.with_commas()} fit some of them, and {fit_all.with_commas()} fit all.",
+  ]
+
+  for rule in rules.by_kind[kind] {
+    moves = own.count(((position, move)) => rule.permits(position, move))
+    lines.push("{rule_line(kind, rule)}  # {counted(moves, "move")}")
+  }
+
+  lines
+}
+
+test "each piece's counts are those of all the moves that it made" (seed: u64) {
+  set_time_limit(120s)
+  var rng = random.new(seed)
+  played = random_records(edit rng)
+  allowance = Allowance { errors: rng.between(0, 8), rules_per_piece: rng.between(1, 4) }
+  text = proposal(played, infer.propose(played, allowance), [], allowance).join("")
+  rules = printed_rules(text)
+  expect text.lines().filter(line => line.contains(" made ") or line.contains("  # ")).join("\n")
+    == (plain_counts(0, rules, played) + plain_counts(1, rules, played)).join("\n")
 }
 
 test "a list of errors that's written in several pieces has each of them once" {
