@@ -31,7 +31,8 @@
   approach or withdrawal can't skip one.
 - The palace is the middle 3 files of a side's first 3 ranks, and the center is the middle square.
   Each is one wider along an even side. A middle rank is in both sides' own halves.
-- A piece gets no entry in the report unless it made a move that some rule permits.
+- A piece gets no entry in the report unless it made a move that some rule permits. Its entry counts
+  every move that starts on its square, errors included.
 - All pieces share the allowance of errors, and it's only used where an error is likelier than a rule.
 - Every move is used to eliminate rules. The ranking counts a repeated turn once, and estimates the
   moves that were passed up from 2,048 turns of each piece. The same records give the same report,

@@ -22,19 +22,21 @@ pub data Tally { profile: Profile, count: Int }
 
 pub data PieceEvidence {
   kind: Kind,
+  move_count: Int,        // This includes its hopeless moves, which the tallies leave out.
   played: List<Tally>,    // The commonest come first.
   distinct: List<Tally>,  // These are the same moves, without the repeated turns.
   chances: List<Tally>,   // These are estimated from a sample of the distinct turns.
 }
 
 pub data Evidence {
-  pieces: List<PieceEvidence>,  // These are the kinds that made a move which some rule permits.
+  pieces: List<PieceEvidence>,  // These are the kinds that made a move which isn't hopeless.
   hopeless_moves: Int,
   ledgers: List<Ledger>,
 }
 
 type Collector {
   kind: Kind,
+  move_count: Int = 0,
   played: Map<Profile, Int> = Map(),
   distinct: Map<Profile, Int> = Map(),
 }
@@ -49,6 +51,7 @@ pub fn gather(records: Records) -> Evidence {
   var hopeless_moves = 0
   for part in ledgers {
     for class, verdict in part.verdicts {
+      if verdict.kind is some(kind) { collectors[kind].move_count += part.counts[class] }
       if verdict.explicable_kind() is some(kind) {
         collectors[kind].add(verdict.profile, part.counts[class], part.repeats[class])
       } else {
@@ -119,6 +122,7 @@ fn Collector.finish(self, chart: Chart, sampled: [List<Chances>]) -> PieceEviden
 
   PieceEvidence {
     kind: @kind,
+    move_count: @move_count,
     played: tallies(@played),
     distinct: tallies(@distinct),
     chances: tallies(chances),

@@ -20,7 +20,12 @@ pub const error_price = 16.0
 const effort = 2_000_000
 
 // All that's known of a piece. Its surviving rules are the problem's candidates, in the same order.
-pub type Dossier { pub readonly kind: Kind, rules: List<Rule>, problem: Problem }
+pub type Dossier {
+  pub readonly kind: Kind,
+  pub readonly move_count: Int,  // This includes its hopeless moves, which aren't in the problem.
+  rules: List<Rule>,
+  problem: Problem,
+}
 
 // A rule that permits some of the piece's moves.
 pub data Survivor { rule: Rule, played: Int }
@@ -68,7 +73,12 @@ pub simd fn Dossier.new(piece: PieceEvidence, max_rules: Int) -> Dossier {
     )
   }
 
-  Dossier { kind: piece.kind, rules: records.map(record => record.rule), problem }
+  Dossier {
+    kind: piece.kind,
+    move_count: piece.move_count,
+    rules: records.map(record => record.rule),
+    problem,
+  }
 }
 
 fn surviving_rules(piece: PieceEvidence) -> List<Record> {
@@ -121,12 +131,9 @@ pub fn Dossier.rules_of(self, reading: Cover) -> List<Rule> {
   @survivors_in(reading).map(survivor => survivor.rule)
 }
 
-pub fn Dossier.move_count(self) -> Int { @problem.groups.sum(group => group.moves) }
-
 // Counts the rules that explain all of the piece's moves with no help from another.
 pub fn Dossier.sufficient_rule_count(self) -> Int {
-  moves = @move_count()
-  @problem.candidates.count(candidate => @problem.reaches[candidate.reach].moves == moves)
+  @problem.candidates.count(candidate => @problem.reaches[candidate.reach].moves == @move_count)
 }
 
 pub fn Dossier.survivor_count(self) -> Int { @rules.size }
@@ -152,7 +159,7 @@ pub inline fn Dossier.each_alternative(
   visit: fn(Cover) -> Bool,
 ) {
   dearest = @problem.candidates.map(candidate => candidate.cost).max() else 0.0
-  highest = cover.with_margin(reading.cost + dearest + F64(@move_count()) * error_price)
+  highest = cover.with_margin(reading.cost + dearest + F64(@move_count) * error_price)
   var floor = -F64.infinity(), gap = 16.0
   while floor < highest {
     ceiling = reading.total(error_price) + gap

@@ -57,8 +57,9 @@ fn compare(piece: PieceEvidence, max_rules: Int, spare_errors: Int) {
   dossier = Dossier.new(piece, max_rules)
   (rules, problem) = plain_dossier(piece, max_rules)
   expect dossier.rules == rules and dossier.problem.groups == problem.groups
-  expect dossier.sufficient_rule_count()
-    == problem.candidates.count(candidate => candidate.covers.count() == problem.groups.size)
+  expect dossier.sufficient_rule_count() == problem.candidates.count(candidate => {
+    candidate.covers.iter().list().sum(group => problem.groups[group].moves) == piece.move_count
+  })
 
   fewest = dossier.fewest_errors()
   expect fewest == problem.fewest_errors()

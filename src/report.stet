@@ -39,7 +39,8 @@ pub fn proposal(
 
 fn add_finding(edit text: Text, finding: Finding) {
   dossier = finding.dossier
-  text.add("\n{board.letter(dossier.kind)} made {counted(dossier.move_count(), "move")}. ")
+  if dossier.survivor_count() == 0 { return }
+  text.add("\n{board.letter(dossier.kind)} made {counted(dossier.move_count, "move")}. ")
   text.add("Of {counted(all_rules.size, "rule")}, {dossier.survivor_count().with_commas()} ")
   text.add("fit some of them, and {dossier.sufficient_rule_count().with_commas()} fit all.\n")
   if finding.is_cut_short {

@@ -13,7 +13,8 @@ import ./position { Position, cells_decode, side_bit, side_of }
 // The parts that survive a move. Moves with the same profile are permitted by the same rules.
 pub data Profile { bits: u64 }
 
-// No rule permits a move that has this profile.
+// No rule permits a move that has this profile. A few others have no rule in the catalog either,
+// since none of their gaits goes with any of their captures.
 pub const hopeless = Profile { bits: 0 }
 
 const first_gait = Heading.all.size
