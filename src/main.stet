@@ -148,7 +148,7 @@ fn main() -> u8 {
   claim after cli.read(_, _, _, _, _) returned _ { run called }
   claim if run failed _ { result == 2 }
   claim every run returned answer {
-    result == 3 or result == if answer.is_fit { 0 } else { 1 }
+    result == if io.with_stdout failed _ { 3 } else if answer.is_fit { 0 } else { 1 }
   }
 
   command = cli.read<Command>("oldrules") catch e { return cli.report(e) }
