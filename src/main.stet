@@ -127,13 +127,22 @@ fn check(rules: RuleSet, played: Records, options: Check) -> Answer {
 }
 
 fn run(command: Command) -> Answer {
-  // The answer is that of the command that was asked for, with its options.
+  // The answer is that of the command that was asked for, with its options and what it read.
   claim if succeeds and command is :infer(_, options) {
-    any infer_rules(_, given) returned answer { given == options and answer == result }
+    any infer_rules(played, given) returned answer {
+      given == options
+        and answer == result
+        and any read_records(_) returned loaded { identical(loaded, played) }
+    }
   }
 
   claim if succeeds and command is :check(_, _, options) {
-    any check(_, _, given) returned answer { given == options and answer == result }
+    any check(rules, played, given) returned answer {
+      given == options
+        and answer == result
+        and (any read_rules(_) returned loaded { loaded == rules })
+        and any read_records(_) returned loaded { identical(loaded, played) }
+    }
   }
 
   match command {
