@@ -10,10 +10,18 @@
 - **Does a move that nobody plays count against a rule?** Records only show what's allowed, so here
   it makes the rule less likely, and never rejects it. A legal move that players always avoid can
   therefore look forbidden.
+- **Should the moves after a slip count as evidence?** Here they do. A slip can leave the wrong kind
+  of piece on a square, which is then credited with another's moves. In a million moves of xiangqi
+  with one in a thousand miscopied (`tmp/play xiangqi 12500`), that adds 8 false rules to the 9 true
+  ones, even with errors to spare. Each explains only 4 to 41 moves. The alternative is to give
+  a game less weight after its first error.
+- **Should a move on a `game` line be refused?** Here `game e2-e4 e7-e5` is a game with a title and
+  no moves, and there's no warning. Refusing it would also refuse a title that names an opening.
 
 ## Rules that must always hold
 1. A proposed rule set explains every recorded move, except those that it lists as errors.
-2. It never lists more errors than I allowed, or a move that it does explain.
+2. It never lists a move that it does explain. Nor does it list more errors than I allowed, unless
+   the report begins by saying that no rule set fits.
 3. With no errors allowed, adding records never revives a rejected rule set.
 4. Each distinguishing position has a move that one reading permits and the other forbids.
 5. I'm never told that no rule set fits when the catalog has one that's small enough.
@@ -31,6 +39,10 @@
   approach or withdrawal can't skip one.
 - The palace is the middle 3 files of a side's first 3 ranks, and the center is the middle square.
   Each is one wider along an even side. A middle rank is in both sides' own halves.
+- An error is cited by the line of its `game`, and its place among that game's moves. Both sides'
+  moves are counted, and the move numbers that are written in the records are ignored.
+- If no rule set fits, the report goes on to the rules and rivals that are likeliest with no limit on
+  errors.
 - A piece gets no entry in the report unless it made a move that some rule permits. Its entry counts
   every move that starts on its square, errors included.
 - All pieces share the allowance of errors, and it's only used where an error is likelier than a rule.

@@ -121,18 +121,18 @@ change the report.
 
 ## What's proved
 
-These are proved of the code that the commands run, for every run that comes to an answer. They start
-from the text that the parser is given, and stop at the findings that the report is given.
+These hold for every run that comes to an answer. They cover the work between reading the input and
+wording the report, both of which are only tested.
 
-- The games and moves that are judged are those written in that text, in order. None is lost, added
-  or changed by the vector code, the packing or the joining of parts.
+- The games and moves that are judged are those written in the records, in order, outside titles and
+  comments. None is lost, added or changed.
 - The errors that `infer` and `check` list are just the moves that a plain replay can't explain by the
   rules, in order, and none twice. Each has the right game, number, move, piece and fault. For
   `infer`, the rules are those of its findings.
 - A move that starts on an empty square, stays put, lands off the board or on a friend, or names a
   victim that isn't an enemy is always listed, whatever the rules are.
 - Both commands count the rules as fitting just if that list is within the allowance. They then exit
-  with 0, and otherwise with 1, unless output is lost.
+  with 0, and otherwise with 1. If output is lost, they exit with 3 instead.
 - With no errors allowed, a rule set that's rejected stays rejected when games are added, or moves
   are added to the end of a game.
 - A rival's disputed moves are just those that only one of the two readings explains, each on the
@@ -159,16 +159,18 @@ and exit with 101, without printing a report.
 
 - That each rule permits what its words say, and that the notation means what it says above. The
   proofs take those definitions as given.
-- Reading the options and a file of rules. Reading the records, and cutting them into pieces at the
-  ends of lines.
+- Reading the options and a file of rules. Reading the records, cutting them into pieces at the ends
+  of lines, and handing on every piece in order.
 - Which setup a game starts from, how a setup is read, and the numbers of lines.
 - That good records are accepted, and that a word which isn't a move or a move's number is refused.
-- The report's text. A test reads its rules, errors, rivals and diagrams back, and replays them.
+- The report's text and its counts, and that a diagram has the right piece on the right size of board.
+  Tests read the rules, counts, errors, rivals and diagrams back, and replay them.
 - That a run ends, and passes the checks above. So it's only tested that a rule set is found whenever
   the catalog has one, and that the number of errors which it would take can really be reached. Both
   are compared with trying every rule set, for up to 5 rules a piece on boards of up to 14 by 14.
 - That the repeated turns, the sample, the chances, the search and the rivals are those of the plain
   versions in the tests.
 - The ranking. It recovers chess, xiangqi and tablut from the random games in examples/, and draughts
-  but for one rule that a copying error disguises.
+  but for one rule that a copying error disguises. Long records with many slips can gain false rules,
+  so doubt one that explains very few moves.
 - That any rivals are found, and that a distinguishing position is found whenever there is one.
