@@ -170,6 +170,49 @@ test "input that can't be read is refused" with scenarios {
   })
 }
 
+const knight_rules = "N: leaps 1 by 2, moving or capturing by landing\n"
+
+const no_moves_in_title =
+  "expected a title with no moves in it (put them on the next line, or after a #)"
+
+test "a move on a game line is refused" with scenarios {
+  with_tool(() => {
+    write_file("knight", knight_rules)
+    write_file("games.txt", "setup 4/4/4/N3\ngame\na1-b3 b3-d4\ngame 1. a1-a4 2. a4-d4\n")
+    expect run_command(each("check knight games.txt", "infer games.txt"))
+      == refused("games.txt:4: {no_moves_in_title}, but found `a1-a4`")
+  })
+}
+
+test "a title's first move is named, even if it's off the board or runs into a comment"
+    with scenarios {
+  with_tool(() => {
+    off_board = "setup 4/4/4/N3\ngame Paris 1858 z9xz10xy9=Q a1-b3\nb3-d4 oops\n"
+    expect run_command("infer", input: off_board)
+      == refused("standard input:2: {no_moves_in_title}, but found `z9xz10xy9=Q`")
+    write_file("knight", knight_rules)
+    commented = "setup 4/4/4/N3\rgame one\ra1-b3\r  game\ta1-c2# two\r"
+    expect run_command("check knight", input: commented)
+      == refused("standard input:4: {no_moves_in_title}, but found `a1-c2`")
+  })
+}
+
+test "a title may have any other word, and its comment may have moves" with scenarios {
+  played = """
+    setup 4/4/4/N3
+    game 12. Paris 1-0 (a1-b3) a1-b3, A1-B3 a27-a1 # opens a1-a4
+    a1-b3 b3-d4
+    game#a1-a4 a4-d4
+    a1-c2
+
+    """
+  with_tool(() => {
+    write_file("knight", knight_rules)
+    expect run_command("check knight", input: played)
+      == CommandResult { stdout: "Accepted: 3 moves in 2 games, with 0 errors.\n" }
+  })
+}
+
 test "a reader that goes away ends the tool with 141" with scenarios {
   with_tool(() => {
     process = start_command("check rook clean")
