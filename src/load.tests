@@ -38,6 +38,13 @@ test "the first bad line is named, whichever part it's in" {
     ..,
   }
 
+  titled = first + "game two a2-b2\n" + second + "\ngame a1-b1\noops"
+  expect cut_up(titled, part_size, 16) fails BadLine {
+    line: 10,
+    problem: :move_in_title,
+    word: "a2-b2",
+  }
+
   expect cut_up("\ngame\n" + first, part_size, 16) fails BadLine { line: 2, problem: :no_setup, .. }
   expect cut_up(each("", "setup 1\ngame\ngame\ngame"), part_size, 16) fails parser.NoRecords {}
 }

@@ -13,6 +13,7 @@ pub table Problem | message: Str {
   other_shape     | "this board isn't the same size as the first one"
   no_setup        | "expected a `setup` line before the first game"
   no_game         | "expected a `game` line between a setup and its moves"
+  move_in_title   | "expected a title with no moves in it (put them on the next line, or after a #)"
   bad_move        | "expected a move, such as e2-e4, e4xd5, c3-e5xd4 or a7-a8=Q"
 }
 
@@ -33,7 +34,7 @@ pub spec fn written(text: [u8], at: Int) -> [Cue] {
   cues_at(text, at) + written(text, max(after_word(text, at), at + 1))
 }
 
-// Any other word is a setup, a comment or a move's number, or else is refused.
+// Any other word is a setup, a comment, a move's number or part of a title, or else is refused.
 spec fn cues_at(text: [u8], at: Int) -> [Cue] {
   if is_keyword(text, at, "game") { return [Cue.game] }
   if notation.move_at(text, at) is some(found) and found.end == end_of_word(text, at) {
@@ -43,10 +44,10 @@ spec fn cues_at(text: [u8], at: Int) -> [Cue] {
   }
 }
 
-// A title, a setup and a comment each take the rest of their line.
+// Only a setup and a comment take the rest of their line, so a move in a title is written too.
 spec fn after_word(text: [u8], at: Int) -> Int {
   end = end_of_word(text, at)
-  takes_line = is_keyword(text, at, "game") or is_keyword(text, at, "setup") or text.get(end) == '#'
+  takes_line = is_keyword(text, at, "setup") or text.get(end) == '#'
   if takes_line and 0 <= end <= text.size {
     end + text[end..].find_in_or_end(line_ends)
   } else {

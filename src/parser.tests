@@ -29,6 +29,8 @@ test "a line that can't be read is named" {
   expect records_of("setup K.\nsetup K..") fails BadLine { line: 2, problem: :other_shape, .. }
   expect records_of(each("\ngame", "\na1-b1")) fails BadLine { line: 2, problem: :no_setup, .. }
   expect records_of("setup K.\ngame\nsetup .K\na1-b1") fails BadLine { problem: :no_game, .. }
+  expect records_of("game a1-b1") fails BadLine { line: 1, problem: :no_setup, .. }
+  expect records_of("setup K.\ngame a1-b1") fails BadLine { line: 2, problem: :move_in_title, .. }
   expect records_of("setup K.\ngame\na1-b1 Kb1") fails BadLine {
     line: 3,
     problem: :bad_move,
@@ -61,6 +63,10 @@ fn plain_games(all: [u8]) -> List<Game> {
         start: setup else fail bad_line(line, :no_setup, keyword),
         moves: [],
       })
+
+      if text.words().first_where(word => notation.parse_move(word) is not none) is some(word) {
+        fail bad_line(line, :move_in_title, word)
+      }
 
       is_in_game = true
     } else if not is_in_game {
@@ -113,6 +119,33 @@ const gaps: List<Text> = [
   " # \r",
 ]
 
+const title_words: List<Text> = [
+  "Paris",
+  "12.",
+  "1-0",
+  "(a1-b3)",
+  "a1-b3,",
+  "A1-B3",
+  "a27-a1",
+  "a1-b3x",
+  "ba1-b3",
+  "\u{b}a1-b3",
+  "é",
+  "game",
+  "setup",
+]
+
+// It has no moves, and now and then it's longer than one of the lexer's batches.
+fn random_title(edit rng: Rng) -> Text {
+  var title = ""
+  for _ in 0..rng.below(if rng.chance(0.05) { 1200 } else { 6 }) {
+    title.add([" ", "  ", "\t", "\u{c}"][rng.below(4)])
+    title.add(title_words[rng.below(title_words.size)])
+  }
+
+  title + ["", "", "#", "# a1-a2", " #a1-a2 b1-b2"][rng.below(5)]
+}
+
 fn random_text(edit rng: Rng) -> List<u8> {
   side = if rng.chance(0.7) { 12 } else { 26 }
   shape = Shape { width: rng.between(1, side), height: rng.between(1, side) }
@@ -125,7 +158,8 @@ fn random_text(edit rng: Rng) -> List<u8> {
       text.add("setup {positions[rng.below(2)].rows().join("/")}{gaps[rng.below(3)]}")
     }
 
-    text.add(["game", " game a1-a2 setup", "game#"][rng.below(3)] + gaps[rng.below(3)])
+    text.add(["game", " game"][rng.below(2)] + random_title(edit rng))
+    text.add(gaps[rng.below(3)])
     for _ in 0..rng.below(if rng.chance(0.1) { 900 } else { 60 }) {
       text.add(moves[rng.below(moves.size)])
       text.add(if rng.chance(0.8) { " " } else { gaps[rng.below(gaps.size)] })
@@ -144,6 +178,44 @@ test "it reads what the plain version does, however the text is cut or damaged" 
     cut = (text[..rng.below(text.size)].find_last('\n') else -1) + 1
     expect outcome([text[..cut], text[cut..]], rng.below(200)) == plain_outcome(text)
     text[rng.below(text.size)] = rng.choice("\n\r #-x01az=.\u{b}".bytes) else ' '
+  }
+}
+
+fn move_count(read: Outcome) -> Int {
+  if read is :games(games) { games.sum(game => game.moves.size) } else { 0 }
+}
+
+test "a move that's added outside a comment is read, or else its line is refused" (seed: u64) {
+  var rng = random.new(seed)
+  text = random_text(edit rng)
+  before = move_count(outcome([text[..]], 100))
+  var line = 1, is_in_comment = false
+  for at, byte in text {
+    is_line_end = byte == '\r' or (byte == '\n' and text.get(at - 1) != '\r')
+    is_gap = is_line_end or (byte != '\n' and byte.is_space())
+    if is_gap and not is_in_comment and rng.chance(20.0 / F64(text.size)) {
+      move = [" a1-a2", "\tz26xa1", " b1-b2xb3=Q"][rng.below(3)]
+      changed = concat([text[..at], move, text[at..]])
+      match outcome([changed[..]], 100) {
+        :refused(bad) => expect bad.line == line
+        read => expect move_count(read) == before + 1
+      }
+    }
+
+    is_in_comment = byte == '#' or (is_in_comment and not is_line_end)
+    line += Int(is_line_end)
+  }
+}
+
+test "any byte in a title is read as the plain version reads it" {
+  moves = "a1-a2 ".repeat(each(1, 24))
+  for at in 0..10 {
+    for byte in 0..256 {
+      var title = copy " b2-c3 a1.".bytes
+      title[at] = u8(byte)
+      text = concat(["setup 3/3/3\ngame", title, "\n", moves])
+      expect outcome([text[..]], 100) == plain_outcome(text)
+    }
   }
 }
 
