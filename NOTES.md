@@ -15,8 +15,6 @@
   with one in a thousand miscopied (`tmp/play xiangqi 12500`), that adds 8 false rules to the 9 true
   ones, even with errors to spare. Each explains only 4 to 41 moves. The alternative is to give
   a game less weight after its first error.
-- **Should a move on a `game` line be refused?** Here `game e2-e4 e7-e5` is a game with a title and
-  no moves, and there's no warning. Refusing it would also refuse a title that names an opening.
 
 ## Rules that must always hold
 1. A proposed rule set explains every recorded move, except those that it lists as errors.
@@ -26,6 +24,7 @@
 4. Each distinguishing position has a move that one reading permits and the other forbids.
 5. I'm never told that no rule set fits when the catalog has one that's small enough.
 6. No rule explains nonsense, such as a move from an empty square or the capture of one's own piece.
+7. Every move that I write outside a comment is judged, or else the run stops and tells me the line.
 
 ## Other rules
 - A move is replayed as it's written, even if it's an error. It changes nothing if it has no piece to
@@ -33,6 +32,8 @@
 - Landing on an enemy captures it, with or without an x. An x with no enemy there is an error, and so
   is capturing one piece twice.
 - A word that isn't a move stops the run, and so do records with no moves. Neither is a copying error.
+- If the records have several problems, the first in the file is reported. So a `game` line that comes
+  before any setup is refused for that, whatever its title has.
 - Turn order, promotion, check and compulsory capture aren't inferred. Write a chain of jumps or a
   castling as separate moves. Capture en passant isn't in the catalog, so it's an error.
 - A move captures in one style, and needn't take every enemy that the style reaches. A capture by

@@ -63,8 +63,10 @@ Input that can't be read gives 2, and lost output 3.
 - `game` starts again from the latest setup. Move numbers are optional.
 - `e2-e4` is a move, and `e4xd5` captures by landing. `c3-e5xd4` captures on another square, and may
   name several. `a7-a8=Q` promotes.
-- A title or a comment takes the rest of its line, so moves that are written there aren't read. Here
-  and in a file of rules, a line may end in LF, CR LF or CR.
+- A title is the rest of a `game` line, up to any `#`. If one of its words would be read as a move on
+  the line below, the run stops. To name an opening, use a comment: `game Paris # opens e2-e4`.
+- A comment takes the rest of its line, and may hold anything. Here and in a file of rules, a line may
+  end in LF, CR LF or CR.
 
 ## Rules
 
@@ -124,8 +126,8 @@ change the report.
 These hold for every run that comes to an answer. They cover the work between reading the input and
 wording the report, both of which are only tested.
 
-- The games and moves that are judged are those written in the records, in order, outside titles and
-  comments. None is lost, added or changed.
+- The games and moves that are judged are those written in the records, in order, outside setups and
+  comments. None is lost, added or changed. So records with a move in a title never get an answer.
 - The errors that `infer` and `check` list are just the moves that a plain replay can't explain by the
   rules, in order, and none twice. Each has the right game, number, move, piece and fault. For
   `infer`, the rules are those of its findings.
@@ -162,7 +164,9 @@ and exit with 101, without printing a report.
 - Reading the options and a file of rules. Reading the records, cutting them into pieces at the ends
   of lines, and handing on every piece in order.
 - Which setup a game starts from, how a setup is read, and the numbers of lines.
-- That good records are accepted, and that a word which isn't a move or a move's number is refused.
+- That good records are accepted, whatever else their titles hold. That a move in a setup's line is
+  refused, and so is a word among the moves which isn't one or a move's number. That a refusal names
+  the first problem, and its line.
 - The report's text and its counts, and that a diagram has the right piece on the right size of board.
   Tests read the rules, counts, errors, rivals and diagrams back, and replay them.
 - That a run ends, and passes the checks above. So it's only tested that a rule set is found whenever

@@ -301,6 +301,37 @@ inline fn joined(from: u16, to: u16, has_mark: Bool) -> u16 {
   (if has_mark { tape.marked_short } else { 0 }) | from <<% 7 | to
 }
 
+// Passes over the words of a title that can't be moves. It stops at the title's end, or at the
+// space before a word that begins with a letter and a digit.
+pub simd fn skip_prose(text: [u8], start: Size) -> Size {
+  require start <= text.size
+  claim start <= result <= text.size and (result == text.size or stops_at(text, result))
+  claim every at in start..result { not stops_at(text, at) }
+
+  var at = start
+  while at + 66 <= text.size {
+    invariant every passed in start..at { not stops_at(text, passed) }
+
+    bytes = text[at..at + 66]
+    stops = masks.bitmask_x64(k => stops_prose(bytes[k], bytes[k + 1], bytes[k + 2]))
+    if stops != 0 { return at + stops.trailing_zeros() }
+    at += 64
+  }
+
+  while at < text.size and not stops_at(text, at) { at += 1 }
+  at
+}
+
+pub inline fn stops_at(text: [u8], at: Size) -> Bool {
+  stops_prose(text[at], text.get(at + 1) else 0, text.get(at + 2) else 0)
+}
+
+inline fn stops_prose(byte: u8, second: u8, third: u8) -> Bool {
+  ends_title(byte) | (is_blank(byte) & (second -% 'a' < 26) & (third -% '1' < 9))
+}
+
+pub inline fn ends_title(byte: u8) -> Bool { (byte == '\n') | (byte == '\r') | (byte == '#') }
+
 // Counts the lines that end in the text, which mustn't be cut between a CR and its LF.
 pub simd fn count_lines(text: [u8]) -> Int {
   last = text.last() else return 0

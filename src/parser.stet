@@ -302,9 +302,7 @@ inline fn Parser.add_move(edit self) {
 fn Parser.add_other_word(edit self, text: [u8], at: Size) -> Size {
   proved require lexer.starts_word(text, at)
   claim if succeeds {
-    at < result
-      and result == after_word(text, at)
-      and @script() == (old self).script() + cues_at(text, at)
+    at < result and @script() + written(text, result) == (old self).script() + written(text, at)
   }
 
   claim if old @setup is some(earlier) { @setup?.shape == earlier.shape }
@@ -316,7 +314,9 @@ fn Parser.add_other_word(edit self, text: [u8], at: Size) -> Size {
     if @setup is none { fail @refusal(text, at, :no_setup, word) }
     line = @line_at(text, at)
     @add_game(line)
-    return end_of_line(text, end)
+    title_end = @skip_title(text, end)
+    proof if text.get(end) != '#' { title_is_skipped(text, end, title_end) }
+    return end_of_line(text, title_end)
   }
 
   if word == "setup" and starts_line(text, at) {
@@ -344,6 +344,27 @@ fn Parser.add_other_word(edit self, text: [u8], at: Size) -> Size {
   }
 
   if text.get(end) == '#' { end_of_line(text, end) } else { end }
+}
+
+// Refuses a title that has a move in it. Otherwise it returns where the title ends.
+fn Parser.skip_title(edit self, text: [u8], start: Size) -> Size {
+  proved require 0 < start <= text.size, not text[start - 1].is_space()
+  claim if succeeds { is_sound_title(text, start, result) }
+
+  var at = start
+  loop {
+    invariant start <= at <= text.size and has_no_move(text, start, at)
+
+    gap = lexer.skip_prose(text, at)
+    proof prose_has_no_move(text, at, gap)
+    if gap == text.size or lexer.ends_title(text[gap]) { return gap }
+    first = gap + 1
+    at = first + text[first..].find_in_or_end(word_ends)
+    proof word_ends_there(text, first)
+    if notation.read_move(text, first, edit @move) == at {
+      fail @refusal(text, first, :move_in_title, text[first..at])
+    }
+  }
 }
 
 inline fn Parser.add_game(edit self, line: Int) {

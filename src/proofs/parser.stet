@@ -22,6 +22,48 @@ proof fn move_is_written(text: [u8], at: Int) {
   }
 }
 
+spec fn is_sound_title(text: [u8], start: Int, end: Int) -> Bool {
+  start <= end
+    and has_no_move(text, start, end)
+    and (end == text.size or lexer.ends_title(text[end]))
+}
+
+// Says whether these bytes are all within one title, and no word that starts among them is a move.
+spec fn has_no_move(text: [u8], start: Int, end: Int) -> Bool {
+  0 <= start and end <= text.size and every at in start..end {
+    not lexer.ends_title(text[at]) and not (lexer.starts_word(text, at) and is_move(text, at))
+  }
+}
+
+spec fn is_move(text: [u8], at: Int) -> Bool {
+  notation.move_at(text, at)?.end == end_of_word(text, at)
+}
+
+proof fn prose_has_no_move(text: [u8], start: Int, end: Int) {
+  require 0 < start <= end <= text.size, text.size <= 1 << 48, not text[start - 1].is_space()
+  require every at in start..end { not lexer.stops_at(text, at) }
+  claim has_no_move(text, start, end)
+}
+
+// Nothing is written in a title that has no moves, or in the comment after it.
+proof fn title_is_skipped(text: [u8], at: Int, end: Int) {
+  require 0 < at, is_sound_title(text, at, end)
+  require not is_first_on_line(text, at),
+    at == text.size or text[at].is_space() or text[at - 1].is_space()
+  decreases end - at
+  claim written(text, at) == written(text, end + text[end..].find_in_or_end(line_ends))
+
+  if lexer.starts_word(text, at) {
+    word_ends_there(text, at)
+    next = end_of_word(text, at)
+    prove next <= end
+    prove cues_at(text, at) == []
+    if text.get(next) != '#' { title_is_skipped(text, next, end) } else { prove next == end }
+  } else if at < end {
+    title_is_skipped(text, at + 1, end)
+  }
+}
+
 proof fn words_only_add_up(text: [u8], first: Int, start: Int, end: Int) {
   require start <= end
   decreases end - start
