@@ -213,6 +213,37 @@ test "a title may have any other word, and its comment may have moves" with scen
   })
 }
 
+const not_a_move = "expected a move, such as e2-e4, e4xd5, c3-e5xd4 or a7-a8=Q"
+const not_a_setup = "expected a rectangle of up to 26 by 26, as in `setup k2/.p./2K`"
+const not_a_rule = "expected a letter, a colon and a rule from the catalog"
+
+test "a word is quoted whole up to 200 characters, and then cut short" with scenarios {
+  word = "é".repeat(197) + "END"
+  with_tool(() => {
+    opening = "setup 4/4/4/N3\ngame\na1-b3 "
+    expect run_command("infer", input: opening + word + "\n")
+      == refused("standard input:3: {not_a_move}, but found `{word}`")
+    expect run_command("infer", input: opening + word + "y".repeat(100) + "\n")
+      == refused("standard input:3: {not_a_move}, but found `{word}...`")
+  })
+}
+
+test "a long setup is cut short" with scenarios {
+  squares = "N".repeat(197) + "END"
+  with_tool(() => {
+    expect run_command("infer", input: "setup {squares}S\ngame\na1-b3\n")
+      == refused("standard input:1: {not_a_setup}, but found `{squares}...`")
+  })
+}
+
+test "a long rule is cut short" with scenarios {
+  rule = "N: " + "z".repeat(194) + "END"
+  with_tool(() => {
+    write_file("long", knight_rules + rule + "y".repeat(50) + "\n")
+    expect run_command("check long clean") == refused("long:2: {not_a_rule}, but found `{rule}...`")
+  })
+}
+
 test "a reader that goes away ends the tool with 141" with scenarios {
   with_tool(() => {
     process = start_command("check rook clean")
