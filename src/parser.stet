@@ -5,6 +5,7 @@ part proofs/parser
 import ./board { Board, Move, Shape }
 import ./lexer { Batch, is_mid_word }
 import ./notation
+import ./quote { Quote }
 import ./records { Cue, Heading, Records, Volume, cues_for, script_in }
 import ./tape
 
@@ -17,7 +18,7 @@ pub table Problem | message: Str {
   bad_move        | "expected a move, such as e2-e4, e4xd5, c3-e5xd4 or a7-a8=Q"
 }
 
-pub data BadLine { line: Int, problem: Problem, word: Text }
+pub data BadLine { line: Int, problem: Problem, word: Quote }
 pub data NoRecords {}
 
 const word_ends = ascii_set(" \t\n\r\u{c}#")

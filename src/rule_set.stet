@@ -1,9 +1,10 @@
 // Rules for all of a game's pieces. Both sides' pieces of one letter follow the same rules.
 import ./board { Board, Kind, Move, Piece, kind_count }
 import ./catalog { Rule }
+import ./quote { Quote }
 
 pub data RuleSet { by_kind: List<List<Rule>> } where by_kind.size == kind_count
-pub data BadRule { line: Int, text: Text }
+pub data BadRule { line: Int, text: Quote }
 
 pub fn RuleSet.empty() -> RuleSet {
   RuleSet { by_kind: List.filled_by(kind_count, _ => List<Rule>()) }
