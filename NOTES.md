@@ -25,6 +25,7 @@
 5. I'm never told that no rule set fits when the catalog has one that's small enough.
 6. No rule explains nonsense, such as a move from an empty square or the capture of one's own piece.
 7. Every move that I write outside a comment is judged, or else the run stops and tells me the line.
+8. No input makes a message quote more than 200 of its characters.
 
 ## Other rules
 - A move is replayed as it's written, even if it's an error. It changes nothing if it has no piece to
@@ -34,6 +35,10 @@
 - A word that isn't a move stops the run, and so do records with no moves. Neither is a copying error.
 - If the records have several problems, the first in the file is reported. So a `game` line that comes
   before any setup is refused for that, whatever its title has.
+- A quote's characters are counted before any are escaped. One of several bytes counts once and is
+  never split, and a byte that isn't valid text counts once.
+- That limit is for messages about what the records or the rules hold. It doesn't cut a file's name, a
+  word from the command line, or a move that a report lists.
 - Turn order, promotion, check and compulsory capture aren't inferred. Write a chain of jumps or a
   castling as separate moves. Capture en passant isn't in the catalog, so it's an error.
 - A move captures in one style, and needn't take every enemy that the style reaches. A capture by

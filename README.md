@@ -48,7 +48,8 @@ Each bit roughly halves the odds, so a rival that's within about 10 bits is wort
 
 Both commands read the records from standard input if no file is named. They exit with 0 if the
 rules fit and 1 if they don't. If no rule set fits, `infer` says how many errors it would take.
-Input that can't be read gives 2, and lost output 3.
+Input that can't be read gives 2, and lost output 3. A message quotes up to 200 characters of the
+word, setup or rule that it refuses, and then `...` if there are more.
 
 ## Records
 
@@ -157,6 +158,9 @@ and exit with 101, without printing a report.
 - A rival is set against the very rules that were proposed for its piece. In its position, one of the
   two readings permits the move and the other forbids it.
 
+A quote of a refused word, setup or rule is checked too, and would panic if it had more than 200
+characters before its `...`.
+
 ## What's only tested
 
 - That each rule permits what its words say, and that the notation means what it says above. The
@@ -166,7 +170,7 @@ and exit with 101, without printing a report.
 - Which setup a game starts from, how a setup is read, and the numbers of lines.
 - That good records are accepted, whatever else their titles hold. That a move in a setup's line is
   refused, and so is a word among the moves which isn't one or a move's number. That a refusal names
-  the first problem, and its line.
+  the first problem and its line, and that a long quote is cut in the right place.
 - The report's text and its counts, and that a diagram has the right piece on the right size of board.
   Tests read the rules, counts, errors, rivals and diagrams back, and replay them.
 - That a run ends, and passes the checks above. So it's only tested that a rule set is found whenever

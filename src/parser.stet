@@ -398,7 +398,7 @@ fn Parser.line_at(edit self, text: [u8], at: Size) -> Int {
 }
 
 fn Parser.refusal(edit self, text: [u8], at: Size, problem: Problem, word: [u8]) -> BadLine {
-  BadLine { line: @line_at(text, at), problem, word: word.utf8_lossy() }
+  BadLine { line: @line_at(text, at), problem, word: quote.of(word) }
 }
 
 fn starts_line(text: [u8], at: Size) -> Bool {

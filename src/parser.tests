@@ -86,7 +86,7 @@ fn plain_games(all: [u8]) -> List<Game> {
 }
 
 fn bad_line(line: Int, problem: Problem, word: [u8]) -> BadLine {
-  BadLine { line, problem, word: word.utf8_lossy() }
+  BadLine { line, problem, word: quote.of(word) }
 }
 
 type Outcome = games(List<Game>) | refused(BadLine) | no_moves

@@ -48,7 +48,8 @@ pub fn RuleSet.parse(text: Str) -> RuleSet {
   for index, line in text.replace("\r\n", "\n").replace("\r", "\n").lines() {
     content = line.cut('#').0.trim()
     if content.is_empty() { continue }
-    (kind, rule) = parse_line(content) else fail BadRule { line: index + 1, text: content }
+    (kind, rule) = parse_line(content)
+      else fail BadRule { line: index + 1, text: quote.of(content) }
     rules.by_kind[kind].push_unique(rule)
   }
 

@@ -26,5 +26,13 @@ expect_text out Accepted
 expect_exit 2 "$PROGRAM" check rules missing
 expect_text err 'no such file or folder'
 
+# A word of 5 MB is quoted only in part, at four bytes for each escape.
+head -c 5000000 /dev/zero > zeros
+for command in 'infer zeros' 'check zeros records'; do
+  expect_exit 2 "$PROGRAM" $command
+  expect_text err 'oldrules: zeros:1: '
+  expect_text err "but found \`$(printf '%0200d' 0 | sed 's/0/\\x00/g')...\`"
+done
+
 expect_exit 0 "$PROGRAM" --help
 expect_text out usage
