@@ -1,20 +1,7 @@
 # Notes
 
 ## Open questions
-- **What does a record look like?** SPEC.md gives no format. Here it's a starting position and a
-  list of moves, each with its two squares and what it captured. Squares are named a1 to z26, so
-  that's the largest board.
-- **Is a copying error one slip of the pen, or one move that doesn't fit?** Here it's a move that
-  doesn't fit, since SPEC.md says that every unexplained move is listed. A slip that leaves a piece
-  on the wrong square can spoil later moves of its game, and each of those counts too.
-- **Does a move that nobody plays count against a rule?** Records only show what's allowed, so here
-  it makes the rule less likely, and never rejects it. A legal move that players always avoid can
-  therefore look forbidden.
-- **Should the moves after a slip count as evidence?** Here they do. A slip can leave the wrong kind
-  of piece on a square, which is then credited with another's moves. In a million moves of xiangqi
-  with one in a thousand miscopied (`tmp/play xiangqi 12500`), that adds 8 false rules to the 9 true
-  ones, even with errors to spare. Each explains only 4 to 41 moves. The alternative is to give
-  a game less weight after its first error.
+None.
 
 ## Rules that must always hold
 1. A proposed rule set explains every recorded move, except those that it lists as errors.
@@ -28,6 +15,10 @@
 8. No input makes a message quote more than 200 of its characters.
 
 ## Other rules
+- An error is one move that doesn't fit. A slip that leaves a piece on the wrong square can spoil later
+  moves of its game, and each of those counts too.
+- The moves after an error count as evidence, at full weight.
+- A move that nobody plays makes a rule less likely, and never rejects it.
 - A move is replayed as it's written, even if it's an error. It changes nothing if it has no piece to
   move, or names a square that's off the board.
 - Landing on an enemy captures it, with or without an x. An x with no enemy there is an error, and so
