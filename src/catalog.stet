@@ -16,6 +16,7 @@ pub fn list_rules() -> List<Rule> {
   var rules = List<Rule>()
   for z, zone in Zone.all {
     for c, capture in Capture.all {
+      // Like the inner loop, this one has listed every rule that comes before its place.
       invariant has_those_before(rules, z, c, 0, 0)
 
       for g, gait in Gait.all {

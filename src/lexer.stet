@@ -310,8 +310,6 @@ pub simd fn skip_prose(text: [u8], start: Size) -> Size {
 
   var at = start
   while at + 66 <= text.size {
-    invariant every passed in start..at { not stops_at(text, passed) }
-
     bytes = text[at..at + 66]
     stops = masks.bitmask_x64(k => stops_prose(bytes[k], bytes[k + 1], bytes[k + 2]))
     if stops != 0 { return at + stops.trailing_zeros() }

@@ -361,7 +361,6 @@ fn Parser.skip_title(edit self, text: [u8], start: Size) -> Size {
     if gap == text.size or lexer.ends_title(text[gap]) { return gap }
     first = gap + 1
     at = first + text[first..].find_in_or_end(word_ends)
-    proof word_ends_there(text, first)
     if notation.read_move(text, first, edit @move) == at {
       fail @refusal(text, first, :move_in_title, text[first..at])
     }

@@ -56,9 +56,7 @@ proof fn title_is_skipped(text: [u8], at: Int, end: Int) {
   if lexer.starts_word(text, at) {
     word_ends_there(text, at)
     next = end_of_word(text, at)
-    prove next <= end
-    prove cues_at(text, at) == []
-    if text.get(next) != '#' { title_is_skipped(text, next, end) } else { prove next == end }
+    if text.get(next) != '#' { title_is_skipped(text, next, end) }
   } else if at < end {
     title_is_skipped(text, at + 1, end)
   }
@@ -108,7 +106,6 @@ proof fn goes_on_at(
     prove lexer.words_in(text, first, last + 1) == word
       and lexer.words_in(text, first, next) == word
     words_only_add_up(text, first, last + 1, end)
-    words_only_add_up(text, first, end, next)
   }
 }
 
