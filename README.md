@@ -128,7 +128,7 @@ These hold for every run that comes to an answer. They cover the work between re
 wording the report, both of which are only tested.
 
 - The games and moves that are judged are those written in the records, in order, outside setups and
-  comments. None is lost, added or changed. So records with a move in a title never get an answer.
+  comments. None is lost, added or changed, and a title can't hide one.
 - The errors that `infer` and `check` list are just the moves that a plain replay can't explain by the
   rules, in order, and none twice. Each has the right game, number, move, piece and fault. For
   `infer`, the rules are those of its findings.
@@ -168,9 +168,10 @@ characters before its `...`.
 - Reading the options and a file of rules. Reading the records, cutting them into pieces at the ends
   of lines, and handing on every piece in order.
 - Which setup a game starts from, how a setup is read, and the numbers of lines.
-- That good records are accepted, whatever else their titles hold. That a move in a setup's line is
-  refused, and so is a word among the moves which isn't one or a move's number. That a refusal names
-  the first problem and its line, and that a long quote is cut in the right place.
+- That good records are accepted, whatever else their titles hold.
+- That a move on a `game` or `setup` line is refused, and so is a word among the moves which isn't a
+  move or a move's number. That a refusal names the first problem and its line, and that a long quote
+  is cut in the right place.
 - The report's text and its counts, and that a diagram has the right piece on the right size of board.
   Tests read the rules, counts, errors, rivals and diagrams back, and replay them.
 - That a run ends, and passes the checks above. So it's only tested that a rule set is found whenever
