@@ -13,6 +13,10 @@ None.
 6. No rule explains nonsense, such as a move from an empty square or the capture of one's own piece.
 7. Every move that I write outside a comment is judged, or else the run stops and tells me the line.
 8. No input makes a message quote more than 200 of its characters.
+9. Every game that `emend` changes has fewer errors than before, and `check` finds just as many errors
+   in its output as the summary says remain.
+10. `emend` loses nothing of mine: putting back the noted moves and removing the new notes gives my
+    records, byte for byte.
 
 ## Other rules
 - An error is one move that doesn't fit. A slip that leaves a piece on the wrong square can spoil later
@@ -55,3 +59,14 @@ None.
   whether a rule set is found.
 - A rival differs from the likeliest reading in one rule, and keeps within the same limit on errors.
 - A distinguishing position shows the piece as a capital, and may not be reachable in play.
+- A corrected move keeps its `x` or `-` unless that's the correction, so it may land on an enemy with a
+  `-`. Its promotion keeps the letter's case, and so does a rival's.
+- A start may be corrected to a piece of either side. A square that's off the board may be corrected,
+  and the size is measured from where it would be.
+- A correction's rivals may be of any size, and at any move that hasn't been corrected yet. They aren't
+  counted again after later corrections. Their count has no commas, like the rest of a note.
+- A note goes after any spaces at the end of its line. A note from an earlier run is only a comment, so
+  a second run may correct that move again.
+- A game that's too long to correct is counted as such even with `--slips 0`. Its errors count toward
+  `--errors`.
+- `emend` prints its summary after the records, and leaves it out if they were lost.
