@@ -1,0 +1,26 @@
+// The plain version of emend, which tries every square and replays the whole game each time.
+import ./board { Move, Shape, Square }
+
+fn distance(a: Square, b: Square) -> Int {
+  (Int(a.file) - b.file).abs() + (Int(a.rank) - b.rank).abs()
+}
+
+// Lists the other moves that one change makes of this one, each once and with its size.
+pub fn variants(shape: Shape, move: Move) -> List<(Move, Int)> {
+  var all: List<(Move, Int)> = [(Move { ..move, is_marked_capture: false }, 1)]
+  for square in shape.squares() {
+    all.push((Move { ..move, from: square }, distance(move.from, square)))
+    all.push((Move { ..move, to: square }, distance(move.to, square)))
+    all.push((Move { ..move, taken: move.taken + [square] }, 1))
+    for at, victim in move.taken {
+      taken = move.taken[..at] + [square] + move.taken[at + 1..]
+      all.push((Move { ..move, taken }, distance(victim, square)))
+    }
+  }
+
+  for at in 0..move.taken.size {
+    all.push_unique((Move { ..move, taken: move.taken[..at] + move.taken[at + 1..] }, 1))
+  }
+
+  all.filter(((other, _)) => other != move)
+}
