@@ -145,7 +145,7 @@ pub inline fn Way.path(self, occupied: Bitboard, position: Position) -> Path {
   if count == 1 { :one_piece_earlier } else { :crowded }
 }
 
-inline fn each_passed_square(shape: Shape, from: Square, to: Square, visit: fn(Square)) {
+pub inline fn each_passed_square(shape: Shape, from: Square, to: Square, visit: fn(Square)) {
   stride = Stride.between(from, to)
   if not stride.is_line() {
     visit(stride.leg(shape, from) else panic("a leg is between two squares"))

@@ -1,10 +1,12 @@
 // What the tests of several modules share.
 import random { Rng }
 import ./board { Board, Move, Piece, Shape, Side, Square }
-import ./catalog { Rule }
+import ./catalog { Rule, all_rules }
+import ./movement { Style }
 import ./notation
 import ./parser { Parser }
 import ./records { Game, Heading, Records, Volume }
+import ./rule_set { RuleSet }
 import ./tape
 
 pub fn board_of(text: Str) -> Board { notation.parse_board(text) else panic("a bad board") }
@@ -146,4 +148,79 @@ pub fn turns_of(played: Records) -> List<(Board, Move)> {
   }
 
   turns
+}
+
+// Gives the kinds A and B a few rules each. Most have no zone, so that there are moves to play.
+pub fn random_rules(edit rng: Rng) -> RuleSet {
+  var rules = RuleSet.empty()
+  for kind in 0..2 {
+    rules.by_kind[kind].push(rule_of("steps orthogonally, never capturing"))
+    while rules.by_kind[kind].size < 4 {
+      rule = all_rules[rng.below(all_rules.size)]
+      is_roomy = rule.zone == :anywhere and rule.heading is :any_line | :orthogonal | :knight
+      if is_roomy or rng.chance(0.005) { rules.by_kind[kind].push(rule) }
+    }
+  }
+
+  rules
+}
+
+// Makes up a move that the rules permit, and leans toward one that captures beside its landing.
+fn random_legal_move(edit rng: Rng, rules: RuleSet, position: Board) -> Move? {
+  var found: Move? = none
+  for _ in 0..12 {
+    var move = random_move(edit rng, position)
+    move.taken.clear()
+    side = try position.at(move.from)?.side
+    style = Style.all[rng.below(Style.all.size)]
+    for _ in 0..2 {
+      for square in position.shape.squares() {
+        if not position.has_enemy(square, side) or move.taken.has(square) { continue }
+        move.taken.push(square)
+        if not style.reaches(position, side, move, square) { _ = move.taken.pop() }
+      }
+    }
+
+    move.is_marked_capture = position.at(move.to) is not none and rng.chance(0.8)
+    if rng.chance(0.05) { move.promotion = u8(rng.below(2)) }
+    if not rules.explains(position, move) { continue }
+    if not move.taken.is_empty() { return move }
+    found = move
+  }
+
+  found
+}
+
+// Gets one part of a move wrong. A square may end up off the board.
+fn miscopied(edit rng: Rng, shape: Shape, take move: Move) -> Move {
+  wider = Shape { width: min(shape.width + 1, board.max_side), height: shape.height }
+  match rng.below(6) {
+    0 => move.from = square_near(edit rng, wider, move.from, 1)
+    1 => move.is_marked_capture = true
+    2 => move.taken.push(rng.choice(move.taken) else square_near(edit rng, wider, move.to, 1))
+    3 if move.taken.pop() is some(victim) => if rng.chance(0.5) {
+      move.taken.insert(0, square_near(edit rng, wider, victim, 1))
+    }
+    else => move.to = square_near(edit rng, wider, move.to, 2)
+  }
+
+  move
+}
+
+// Plays up to so many moves by the rules, and writes a few of them down wrongly.
+pub fn miscopied_game(edit rng: Rng, rules: RuleSet, shape: Shape, length: Int) -> Game {
+  start = random_board(edit rng, shape)
+  var position = copy start, moves = List<Move>()
+  for _ in 0..length {
+    move = random_legal_move(edit rng, rules, position) else continue
+    position.play(move)
+    moves.push(move)
+  }
+
+  for _ in 0..min(rng.below(6), moves.size) {
+    at = rng.below(moves.size)
+    moves[at] = miscopied(edit rng, shape, moves[at])
+  }
+
+  Game { line: 0, start: Frozen.of(start), moves }
 }

@@ -1,5 +1,8 @@
 // The plain version of emend, which tries every square and replays the whole game each time.
-import ./board { Move, Shape, Square }
+import ./audit
+import ./board { Board, Move, Shape, Square }
+import ./records { Game }
+import ./rule_set { RuleSet }
 
 fn distance(a: Square, b: Square) -> Int {
   (Int(a.file) - b.file).abs() + (Int(a.rank) - b.rank).abs()
@@ -23,4 +26,21 @@ pub fn variants(shape: Shape, move: Move) -> List<(Move, Int)> {
   }
 
   all.filter(((other, _)) => other != move)
+}
+
+// Lists the places of the moves that the rules don't explain.
+pub fn errors(rules: RuleSet, game: Game) -> List<Int> {
+  audit.misses(rules, [game]).map(miss => miss.move)
+}
+
+pub fn with_move(take game: Game, at: Int, move: Move) -> Game {
+  game.moves[at] = move
+  game
+}
+
+// Lists the variants of a game's move that the rules permit where it's played.
+pub fn permitted_variants(rules: RuleSet, game: Game, at: Int) -> List<(Move, Int)> {
+  var position: Board = copy game.start
+  for move in game.moves[..at] { position.play(move) }
+  variants(position.shape, game.moves[at]).filter(((move, _)) => rules.explains(position, move))
 }
