@@ -1,6 +1,8 @@
 // The plain version of emend, which tries every square and replays the whole game each time.
 import ./audit
 import ./board { Board, Move, Shape, Square }
+import ./choice { Choice }
+import ./correction { Correction }
 import ./records { Game }
 import ./rule_set { RuleSet }
 
@@ -43,4 +45,27 @@ pub fn permitted_variants(rules: RuleSet, game: Game, at: Int) -> List<(Move, In
   var position: Board = copy game.start
   for move in game.moves[..at] { position.play(move) }
   variants(position.shape, game.moves[at]).filter(((move, _)) => rules.explains(position, move))
+}
+
+// Returns a game's corrections in the order of their moves.
+pub fn choices(rules: RuleSet, take game: Game, slips: Int) -> List<Choice> {
+  var made = List<Choice>()
+  for _ in 0..slips {
+    var all = List<(Correction, List<Int>)>()
+    for at in 0..game.moves.size {
+      if made.any(choice => choice.made.at == at) { continue }
+      for (move, size) in permitted_variants(rules, game, at) {
+        all.push((Correction { at, move, size }, errors(rules, with_move(game, at, move))))
+      }
+    }
+
+    all.sort_by(((one, left)) => (left.size, one.size, one.at, one.move.notation()))
+    (best, fewest) = all.first() else break
+    if fewest.size >= errors(rules, game).size { break }
+    rivals = all.filter(((other, left)) => other != best and left == fewest)
+    made.push(Choice { made: best, rival_count: rivals.size, first_rival: rivals.first()?.0 })
+    game.moves[best.at] = best.move
+  }
+
+  made.sorted_by(choice => choice.made.at)
 }
