@@ -38,6 +38,11 @@ fn from_stream(take input: io.Reader) -> Records {
   parser.join([reader.finish()], cores.count())
 }
 
+// The records begin after any byte-order mark.
+pub fn first_line_start(text: [u8]) -> Size {
+  if text.starts_with(byte_order_mark) { byte_order_mark.size } else { 0 }
+}
+
 fn whole_lines(text: [u8]) -> Size { (text.find_last('\n') else -1) + 1 }
 
 fn from_file(
@@ -48,7 +53,7 @@ fn from_file(
   size = file.size()
   if size >= huge_bytes { cores.use_huge_pages() }
   head = peek(file, 0, size)
-  start = if head.starts_with(byte_order_mark) { byte_order_mark.size } else { 0 }
+  start = first_line_start(head)
   shape = parser.opening_shape(head[start..max(start, whole_lines(head))])
   var cuts: List<Size> = [start]
   for at in 1..(if shape is none { 0 } else { size.ceil_div(part_size) }) {

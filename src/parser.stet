@@ -22,7 +22,7 @@ pub data BadLine { line: Int, problem: Problem, word: Quote }
 pub data NoRecords {}
 
 const word_ends = ascii_set(" \t\n\r\u{c}#")
-const line_ends = ascii_set("\n\r")
+pub const line_ends = ascii_set("\n\r")
 
 // The plain definition of the games and moves that are written in a text, from here on.
 pub spec fn written(text: [u8], at: Int) -> [Cue] {
@@ -268,6 +268,38 @@ pub fn find_game(lines: [u8]) -> Size? {
   }
 
   none
+}
+
+// Where a word starts and ends in a text.
+pub data Site { start: Size, end: Size }
+
+// Finds each move of some games, in a text that has been accepted from this offset on. The games
+// are counted from 0, and have to be in order.
+pub fn find_moves(text: [u8], first: Size, games: [Int]) -> List<List<Site>> {
+  var found = List<List<Site>>(), game = -1, is_wanted = false, at = first
+  while at < text.size {
+    if text[at].is_space() {
+      at += 1
+      continue
+    }
+
+    end = at + text[at..].find_in_or_end(word_ends)
+    word = text[at..end]
+    if word == "game" {
+      game += 1
+      is_wanted = games.get(found.size) == game
+      if is_wanted { found.push([]) }
+    }
+
+    if not is_wanted or word.is_empty() or word == "game" or word == "setup" {
+      at = end_of_line(text, end)
+    } else {
+      if not is_move_number(word) { found[found.size - 1].push(Site { start: at, end }) }
+      at = end
+    }
+  }
+
+  found
 }
 
 // Reads the word that starts here, and returns where to go on from.

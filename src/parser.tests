@@ -229,3 +229,17 @@ test "any byte in a move is read as the plain version reads it" {
     }
   }
 }
+
+test "each move of a game is found again in the text" (seed: u64) {
+  var rng = random.new(seed)
+  text = random_text(edit rng)
+  games = plain_games(text)
+  wanted = List.filled_by(games.size, index => index).filter(_ => rng.chance(0.5))
+  found = find_moves(text, 0, wanted)
+  expect found.size == wanted.size
+  for at, sites in found {
+    expect sites.map(
+      site => notation.parse_move(text[site.start..site.end]) else panic("not a move")
+    ) == games[wanted[at]].moves
+  }
+}
