@@ -20,21 +20,35 @@ pub fn records(path: Path?) -> Records {
     return from_file(file)
   }
 
-  from_stream(io.reader_or_stdin(path))
+  from_stream(io.reader_or_stdin(path), _ => {})
 }
 
-fn from_stream(take input: io.Reader) -> Records {
+// Some records, and every byte that they were read from.
+pub data Manuscript { text: List<u8>, played: Records }
+
+pub fn manuscript(path: Path?) -> Manuscript {
+  var text = List<u8>()
+  played = from_stream(io.reader_or_stdin(path), piece => text.extend(piece))
+  Manuscript { text, played }
+}
+
+// `keep` is given all of the input, a piece at a time.
+fn from_stream(take input: io.Reader, keep: fn([u8])) -> Records {
   _ = input.fill(byte_order_mark.size)
-  if input.buffered().starts_with(byte_order_mark) { input.skip(byte_order_mark.size) }
+  start = first_line_start(input.buffered())
+  keep(input.buffered()[..start])
+  input.skip(start)
   var reader = Parser.new(), wanted = 1
   while input.fill(wanted) >= wanted {
     whole = whole_lines(input.buffered())
     reader.add_lines(input.buffered()[..whole])
+    keep(input.buffered()[..whole])
     input.skip(whole)
     wanted = 2 * input.buffered().size + 1
   }
 
   reader.add_lines(input.buffered())
+  keep(input.buffered())
   parser.join([reader.finish()], cores.count())
 }
 

@@ -1,5 +1,6 @@
 // oldrules infer [RECORDS]
 // oldrules check RULES [RECORDS]
+// oldrules emend RULES [RECORDS]
 //
 // Exits with 0 if the rules fit the records, 1 if they don't, 2 if the input or the command line
 // can't be read, and 3 if output was lost.
@@ -7,10 +8,11 @@ import cli
 import io
 import system
 import ./audit
+import ./emend
 import ./floor
 import ./infer { Allowance }
 import ./ledger
-import ./load
+import ./load { Manuscript }
 import ./misses
 import ./parser
 import ./records { Records }
@@ -22,6 +24,7 @@ import ./rule_set { RuleSet }
 type Command =
   | infer(records: cli.File?, Infer)                   // print the likely rules
   | check(rules: cli.File, records: cli.File?, Check)  // test a file of rules against the records
+  | emend(rules: cli.File, records: cli.File?, Emend)  // print the records with slips corrected
 
 type Count = Int where it >= 0, "can't be negative"
 
@@ -37,6 +40,11 @@ data Check {
   errors: Count = 0,  // how many moves may be copying errors
 }
 
+data Emend {
+  errors: Count = 0,  // how many errors may remain
+  slips: Count = 3,   // how many moves of one game may be corrected
+}
+
 Command is cli.Cli
 
 Infer is cli.Cli {
@@ -45,13 +53,25 @@ Infer is cli.Cli {
 
 Check is cli.Cli { errors as "-e --errors N" }
 
-data Answer { pieces: List<Text>, is_fit: Bool }
+Emend is cli.Cli { errors as "-e --errors N", slips as "--slips N" }
+
+// The pieces are for standard output, and the summary is for standard error.
+data Answer { pieces: List<List<u8>>, is_fit: Bool, summary: Text? = none }
 data BadInput { message: Text }
 
 // Reads standard input if there's no file.
-fn read_records(file: cli.File?) -> Records {
+fn read_records(file: cli.File?) -> Records { read_input(file, path => load.records(path)) }
+
+fn read_manuscript(file: cli.File?) -> Manuscript {
+  read_input(file, path => load.manuscript(path))
+}
+
+fn read_input<T: Owned>(
+  file: cli.File?,
+  reader: fn(Path?) -> T fails io.Error | parser.BadLine | parser.NoRecords,
+) -> T {
   name = file?.text() else "standard input"
-  load.records(file?.path()) catch e {
+  reader(file?.path()) catch e {
     fail BadInput {
       message: match e {
         io.Error(error) => error.unquoted()
@@ -104,7 +124,7 @@ fn infer_rules(played: Records, options: Infer) -> Answer {
 
   found = infer.propose(played, allowance)
   Answer {
-    pieces: report.proposal(played, found, rivals.find(played, found), allowance),
+    pieces: as_bytes(report.proposal(played, found, rivals.find(played, found), allowance)),
     is_fit: found.is_fit,
   }
 }
@@ -123,7 +143,22 @@ fn check(rules: RuleSet, played: Records, options: Check) -> Answer {
 
   errors = misses.check(rules, played)
   is_fit = errors.size <= options.errors
-  Answer { pieces: report.verdict(played, errors, is_fit), is_fit }
+  Answer { pieces: as_bytes(report.verdict(played, errors, is_fit)), is_fit }
+}
+
+fn as_bytes(take pieces: List<Text>) -> List<List<u8>> {
+  var all = List<List<u8>>()
+  for piece in take pieces { all.push(piece.into_bytes()) }
+  all
+}
+
+fn emend_records(rules: RuleSet, source: Manuscript, options: Emend) -> Answer {
+  emend.Emended { text, counts } = emend.correct(rules, source, options.slips)
+  Answer {
+    pieces: [text],
+    is_fit: counts.errors_after <= options.errors,
+    summary: report.summary(counts),
+  }
 }
 
 fn run(command: Command) -> Answer {
@@ -148,6 +183,7 @@ fn run(command: Command) -> Answer {
   match command {
     :infer(file, options) => infer_rules(read_records(file), options)
     :check(rules, file, options) => check(read_rules(rules), read_records(file), options)
+    :emend(rules, file, options) => emend_records(read_rules(rules), read_manuscript(file), options)
   }
 }
 
@@ -169,5 +205,6 @@ fn main() -> u8 {
     return io.report(3, "oldrules: output was lost: {e}")
   }
 
+  if answer.summary is some(summary) { io.print_error(summary) }
   if answer.is_fit { 0 } else { 1 }
 }

@@ -144,6 +144,16 @@ pub fn Records.line_of(self, volume: Int, game: Int) -> Int {
   @volumes[volume].headings[game - @first_games[volume]].line
 }
 
+pub fn Records.game_at(self, volume: Int, game: Int) -> Game {
+  @volumes[volume].game(game - @first_games[volume])
+}
+
+// Counts a game's moves without unpacking them.
+pub fn Records.length_of(self, volume: Int, game: Int) -> Int {
+  (own, index) = (@volumes[volume], game - @first_games[volume])
+  tape.move_count(own.words[own.headings[index].first_word..own.end_of(index)])
+}
+
 pub fn Records.move_at(self, volume: Int, word: Size) -> Move {
   claim if @turn_at(volume, word) is some(turn) { result == turn.played }
 

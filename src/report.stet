@@ -3,6 +3,7 @@
 import parallel
 import ./board { Board }
 import ./catalog { all_rules }
+import ./emend { Tally }
 import ./infer { Allowance, Finding, Proposal }
 import ./ledger { Entry }
 import ./records { Records }
@@ -35,6 +36,18 @@ pub fn proposal(
   var pieces = with_errors(text, records, found.misses)
   for rival in rivals { pieces.push(describe_rival(records, rival)) }
   pieces
+}
+
+pub fn summary(counts: Tally) -> Text {
+  var text =
+    "{counted(counts.corrections, "correction")} in {counted(counts.changed_games, "game")}. "
+  text.add("Errors: {counts.errors_before.with_commas()} before, ")
+  text.add("{counts.errors_after.with_commas()} after.")
+  if counts.long_games > 0 {
+    text.add("\nToo long to correct: {counted(counts.long_games, "game")}.")
+  }
+
+  text
 }
 
 fn add_finding(edit text: Text, finding: Finding) {
