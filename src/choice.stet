@@ -17,10 +17,11 @@ pub fn Corrector.new(rules: RuleSet, shape: Shape) -> Corrector {
 
 // Makes up to so many corrections, one after another, and returns them in the order of their moves.
 pub fn Corrector.correct(self, take game: Game, slips: Int) -> List<Choice> {
-  var choices = List<Choice>()
+  var choices = List<Choice>(), is_corrected = List.filled(game.moves.size, false)
   while choices.size < slips {
-    choice = @choose(Course.new(@referee, game.start, game.moves), choices) else break
+    choice = @choose(Course.new(@referee, game.start, game.moves, is_corrected)) else break
     game.moves[choice.made.at] = choice.made.move
+    is_corrected[choice.made.at] = true
     choices.push(choice)
   }
 
@@ -31,9 +32,9 @@ pub fn Corrector.correct(self, take game: Game, slips: Int) -> List<Choice> {
 // Two corrections leave the same errors just if they flip the same moves.
 data Contender { correction: Correction, flipped: List<Size> }
 
-// Returns none if no correction helps. The moves that were corrected earlier are left alone.
-fn Corrector.choose(self, course: Course, earlier: [Choice]) -> Choice? {
-  var contenders = @contenders(course, earlier)
+// Returns none if no correction helps.
+fn Corrector.choose(self, course: Course) -> Choice? {
+  var contenders = @contenders(course)
   contenders.sort_by(contender => contender.correction.rank())
   best = try contenders.first()
   rivals = contenders[1..].filter(other => other.flipped == best.flipped)
@@ -45,7 +46,7 @@ fn Corrector.choose(self, course: Course, earlier: [Choice]) -> Choice? {
 }
 
 // Lists the corrections that leave the fewest errors, if that's fewer than the game has.
-fn Corrector.contenders(self, course: Course, earlier: [Choice]) -> List<Contender> {
+fn Corrector.contenders(self, course: Course) -> List<Contender> {
   var found = List<Contender>(), fewest = course.error_count() - 1
   var attempt = Trial.new(course.positions[0].shape)
 
@@ -55,7 +56,7 @@ fn Corrector.contenders(self, course: Course, earlier: [Choice]) -> List<Contend
   for step in 0..course.moves.size {
     at = if step <= first_error { first_error - step } else { step }
     if course.errors_before[at] > fewest { break }
-    if earlier.any(choice => choice.made.at == at) { continue }
+    if course.is_corrected[at] { continue }
     @reach.each_variant(course.moves[at], (move, size) => {
       if not @referee.permits(course.positions[at], move) { return }
       errors = attempt.count_errors(@referee, course, at, move, fewest) else return

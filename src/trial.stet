@@ -29,13 +29,14 @@ pub type Course {
   pub readonly moves: [Move],
   pub readonly positions: List<Position>,  // Each is the one before its move.
   pub readonly errors_before: List<Int>,
+  pub readonly is_corrected: [Bool],  // These can't be changed again.
 
   // For each block of 64 moves and each square, this has a bit for each move that depends on it.
   dependents: List<u64>,
   squares: Int,
 }
 
-pub fn Course.new(referee: Referee, start: Board, moves: [Move]) -> Course {
+pub fn Course.new(referee: Referee, start: Board, moves: [Move], is_corrected: [Bool]) -> Course {
   squares = start.shape.width * start.shape.height
   var position = Position.of(start), positions: List<Position> = [position]
   var errors_before: List<Int> = [0]
@@ -51,7 +52,7 @@ pub fn Course.new(referee: Referee, start: Board, moves: [Move]) -> Course {
     positions.push(position)
   }
 
-  Course { moves, positions, errors_before, dependents, squares }
+  Course { moves, positions, errors_before, is_corrected, dependents, squares }
 }
 
 pub fn Course.error_count(self) -> Int { @errors_before[@moves.size] }
@@ -94,7 +95,8 @@ pub type Trial {
 pub fn Trial.new(shape: Shape) -> Trial { Trial { position: Position { shape } } }
 
 // Returns how many errors the game would have with this move in place of one of its own, or none if
-// that's over the limit. The rules have to permit the new move.
+// that's over the limit. It may give up too if correcting a later move instead would leave fewer.
+// The rules have to permit the new move.
 pub fn Trial.count_errors(
   edit self,
   referee: Referee,
@@ -120,6 +122,7 @@ pub fn Trial.count_errors(
     at = @next_affected(course, at + 1)
     if course.errors_before[at] + gained > limit { return none }
     if at == course.moves.size { return course.error_count() + gained }
+    if gained >= 0 and @is_outdone(referee, course, at) { return none }
 
     @position.restart(course.positions[at])
     for difference in @differences { @position.cells[difference.square] = difference.cell }
@@ -132,6 +135,22 @@ pub fn Trial.count_errors(
     @position.play(course.moves[at])
     @compare(course.moves[at], course.positions[at + 1])
   }
+}
+
+// Most trials strand a piece, whose later moves are then errors. Suppose that this move's piece is
+// stranded, and nothing else differs. If the move could be corrected to land where the piece is,
+// that would lead to the same position without this error.
+inline fn Trial.is_outdone(self, referee: Referee, course: Course, at: Size) -> Bool {
+  [one, other] = @differences[..] else return false
+  (gap, stray) = if one.cell == 0 { (one, other) } else { (other, one) }
+  (move, standing) = (course.moves[at], course.positions[at])
+  is_stranded = gap.cell == 0
+    and gap.square == standing.shape.index(move.from)
+    and stray.cell == standing.cells[gap.square]
+  is_plain = move.taken.is_empty() and move.promotion is none
+  if not is_stranded or not is_plain or course.is_corrected[at] { return false }
+  to = standing.shape.square(stray.square)
+  to != move.to and referee.permits(standing, Move { ..move, to })
 }
 
 // Brings the differences up to date on the squares that a move names.

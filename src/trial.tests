@@ -7,7 +7,7 @@ fn flipped_by(first: Str, rule: Str, start: Str, played: Str) -> List<Size> {
   (position, moves) = (board_of(start), played.words().map(word => move_of(word)))
   referee = Referee.new(RuleSet.parse("A: {rule}"), position.shape)
   var trial = Trial.new(position.shape)
-  course = Course.new(referee, position, moves)
+  course = Course.new(referee, position, moves, moves.map(_ => true))
   _ = trial.count_errors(referee, course, 0, move_of(first), moves.size)
   trial.flipped
 }
@@ -34,7 +34,9 @@ test "a trial finds the errors of a plain replay, or that there are too many" (s
   rules = random_rules(edit rng)
   game = miscopied_game(edit rng, rules, shape, rng.below(150))
   referee = Referee.new(rules, shape)
-  course = Course.new(referee, game.start, game.moves)
+
+  // No other move can be corrected instead, so only the limit stops a trial.
+  course = Course.new(referee, game.start, game.moves, game.moves.map(_ => true))
   before = plain_emend.errors(rules, game)
   expect course.error_count() == before.size
 
@@ -48,4 +50,38 @@ test "a trial finds the errors of a plain replay, or that there are too many" (s
       expect trial.flipped == places.filter(place => before.has(place) != after.has(place))
     }
   }
+}
+
+test "a trial within its limit only gives up if a later correction leaves fewer errors" (
+  seed: u64,
+) {
+  var rng = random.new(seed)
+  shape = Shape { width: rng.between(2, 5), height: rng.between(2, 5) }
+  rules = random_rules(edit rng)
+  game = miscopied_game(edit rng, rules, shape, rng.below(40))
+  is_corrected = game.moves.map(_ => rng.chance(0.2))
+  referee = Referee.new(rules, shape)
+  course = Course.new(referee, game.start, game.moves, is_corrected)
+  var trial = Trial.new(shape), later = List<Int>()
+  for at in reverse 0..game.moves.size {
+    var counts = List<Int>()
+    for (move, _) in plain_emend.permitted_variants(rules, game, at) {
+      count = plain_emend.errors(rules, plain_emend.with_move(game, at, move)).size
+      found = trial.count_errors(referee, course, at, move, game.moves.size)
+      expect found == count or (found is none and later.any(other => other < count))
+      counts.push(count)
+    }
+
+    if not is_corrected[at] { later.extend(counts) }
+  }
+}
+
+test "a trial gives up on a stranded piece if its next move could have put it there" {
+  (start, moves) = (board_of("4/R3"), [move_of("a1-b1"), move_of("b1-c1")])
+  referee = Referee.new(RuleSet.parse("R: slides sideways, never capturing"), start.shape)
+  is_corrected = each(false, true)
+  course = Course.new(referee, start, moves, [false, is_corrected])
+  var trial = Trial.new(start.shape)
+  expect trial.count_errors(referee, course, 0, move_of("a1-d1"), 2)
+    == if is_corrected { 1 } else { none }
 }
