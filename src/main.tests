@@ -476,3 +476,10 @@ test "emend refuses what check does, and prints no records" with scenarios {
     expect run_command("emend rook clean --slips -1").exit_code == 2
   })
 }
+
+test "emend keeps a byte-order mark" with scenarios {
+  with_tool(() => {
+    expect run_command("emend rook", input: "\u{feff}setup R1\ngame\na1xb1").stdout
+      == "\u{feff}setup R1\ngame\na1-b1  # move 1 was a1xb1"
+  })
+}

@@ -26,9 +26,14 @@ expect_text out Accepted
 expect_exit 2 "$PROGRAM" check rules missing
 expect_text err 'no such file or folder'
 
+# There's no summary of records that were lost.
+expect_exit 3 sh -c '"$PROGRAM" emend rules records >&-'
+expect_text err 'output was lost'
+[ "$(wc -l < err)" -eq 1 ]
+
 # A word of 5 MB is quoted only in part, at four bytes for each escape.
 head -c 5000000 /dev/zero > zeros
-for command in 'infer zeros' 'check zeros records'; do
+for command in 'infer zeros' 'check zeros records' 'emend rules zeros'; do
   expect_exit 2 "$PROGRAM" $command
   expect_text err 'oldrules: zeros:1: '
   expect_text err "but found \`$(printf '%0200d' 0 | sed 's/0/\\x00/g')...\`"
