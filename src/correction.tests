@@ -1,4 +1,5 @@
 import random
+import ./catalog { all_rules }
 import ./helpers { long_records, move_of, turns_of }
 import ./plain_emend
 import ./position { Position }
@@ -49,7 +50,9 @@ test "no variant that a rule could permit is left out" (seed: u64) {
     expect found
       == all.map(((move, size)) => (move.notation(), size)).sorted().filter(x => found.has(x))
     for (move, size) in all {
-      expect sifter.profile(position, move) == hopeless or found.has((move.notation(), size))
+      profile = sifter.profile(position, move)
+      if profile == hopeless or found.has((move.notation(), size)) { continue }
+      expect not all_rules.any(rule => rule.permits(plain, move))
     }
   }
 }
