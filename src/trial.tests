@@ -85,3 +85,13 @@ test "a trial gives up on a stranded piece if its next move could have put it th
   expect trial.count_errors(referee, course, 0, move_of("a1-d1"), 2)
     == if is_corrected { 1 } else { none }
 }
+
+test "a trial goes on if a victim or a promotion would make the two positions differ" {
+  (first, second) = each(("c1-d1", "b1-c1xa1"), ("c1-d1", "b1-c1=Q"), ("c1-d1=Q", "b1-c1"))
+  (start, moves) = (board_of("r1R1"), [move_of("c1-b1"), move_of(second)])
+  rules = RuleSet.parse("R: slides sideways, moving or capturing by withdrawal")
+  referee = Referee.new(rules, start.shape)
+  course = Course.new(referee, start, moves, [false, false])
+  var trial = Trial.new(start.shape)
+  expect trial.count_errors(referee, course, 0, move_of(first), 2) == 1
+}
