@@ -17,8 +17,17 @@ pub fn Corrector.new(rules: RuleSet, shape: Shape) -> Corrector {
 
 // Makes up to so many corrections, one after another, and returns them in the order of their moves.
 pub fn Corrector.correct(self, take game: Game, slips: Int) -> List<Choice> {
+  claim result.size <= max(slips, 0)
+
+  // No move is corrected twice.
+  claim every at: Int { result.count(choice => choice.made.at == at) <= 1 }
+
   var choices = List<Choice>(), is_corrected = List.filled(game.moves.size, false)
   while choices.size < slips {
+    invariant every at: Int {
+      choices.count(choice => choice.made.at == at) <= Int(is_corrected.get(at) == true)
+    }
+
     choice = @choose(Course.new(@referee, game.start, game.moves, is_corrected)) else break
     game.moves[choice.made.at] = choice.made.move
     is_corrected[choice.made.at] = true
@@ -34,6 +43,8 @@ data Contender { correction: Correction, flipped: List<Size> }
 
 // Returns none if no correction helps.
 fn Corrector.choose(self, course: Course) -> Choice? {
+  claim if result is some(choice) { course.is_corrected.get(choice.made.at) == false }
+
   var contenders = @contenders(course)
   contenders.sort_by(contender => contender.correction.rank())
   best = try contenders.first()
@@ -47,6 +58,8 @@ fn Corrector.choose(self, course: Course) -> Choice? {
 
 // Lists the corrections that leave the fewest errors, if that's fewer than the game has.
 fn Corrector.contenders(self, course: Course) -> List<Contender> {
+  claim every one in result { course.is_corrected.get(one.correction.at) == false }
+
   var found = List<Contender>(), fewest = course.error_count() - 1
   var attempt = Trial.new(course.positions[0].shape)
 

@@ -1,5 +1,6 @@
 // Corrects the slips in all of the records, and then checks what it wrote.
 import parallel
+import ./audit { Miss }
 import ./choice { Corrector }
 import ./edition { Revision }
 import ./ledger { Entry }
@@ -22,10 +23,32 @@ pub data Tally {
   long_games: Int,  // These have errors, and are too long to correct.
 }
 
-pub data Emended { text: List<u8>, counts: Tally }
+pub data Emended { text: List<u8>, revisions: List<Revision>, counts: Tally }
+
+// Says whether it counts these errors, and each game that it revises has fewer than it had.
+pub spec fn Emended.is_true_to(self, before: [Miss], after: [Miss]) -> Bool {
+  @counts.errors_before == before.size
+    and @counts.errors_after == after.size
+    and @counts.changed_games == @revisions.size
+    and every revision in @revisions {
+      after.count(miss => miss.game == revision.game)
+        < before.count(miss => miss.game == revision.game)
+    }
+}
 
 // Makes up to so many corrections in each game.
 pub fn correct(rules: RuleSet, source: Manuscript, slips: Int) -> Emended {
+  // It's true to a plain replay of the input and of the output.
+  claim result.is_true_to(
+    audit.misses(rules, source.played.games()),
+    audit.misses(rules, read_back(result.text).games()),
+  )
+
+  // The output is the input with those revisions.
+  claim any edition.write(text, revisions) returned output {
+    text == source.text and revisions == result.revisions and output == result.text
+  }
+
   before = misses.check(rules, source.played)
   firsts = before.chunks_by(error => error.game).map(errors => errors[0])
   short = firsts.filter(first => source.played.length_of(first.volume, first.game) <= max_moves)
@@ -33,10 +56,9 @@ pub fn correct(rules: RuleSet, source: Manuscript, slips: Int) -> Emended {
   text = edition.write(source.text, revisions)
 
   after = misses.check(rules, read_back(text))
-  for revision in revisions {
-    if errors_in(after, revision.game) >= errors_in(before, revision.game) {
-      panic("a game that's changed has fewer errors")
-    }
+  (had, has) = (by_game(before, source.played.game_count), by_game(after, source.played.game_count))
+  if revisions.any(revision => has[revision.game] >= had[revision.game]) {
+    panic("a game that's changed has fewer errors")
   }
 
   counts = Tally {
@@ -47,7 +69,7 @@ pub fn correct(rules: RuleSet, source: Manuscript, slips: Int) -> Emended {
     long_games: firsts.size - short.size,
   }
 
-  Emended { text, counts }
+  Emended { text, revisions, counts }
 }
 
 // Each game is given by one of its errors. Those that no correction helps are left out.
@@ -63,7 +85,9 @@ fn revise(rules: RuleSet, played: Records, games: [Entry], slips: Int) -> List<R
 }
 
 // Reads the output as `check` would.
-fn read_back(text: [u8]) -> Records {
+pub fn read_back(text: [u8]) -> Records {
+  claim records.script_in(result.volumes) == parser.written(text[load.first_line_start(text)..], 0)
+
   var reader = Parser.new()
   {
     reader.add_lines(text[load.first_line_start(text)..])
@@ -73,8 +97,13 @@ fn read_back(text: [u8]) -> Records {
   }
 }
 
-// The errors have to be in order.
-fn errors_in(errors: [Entry], game: Int) -> Int {
-  errors.partition_point(error => error.game <= game)
-    - errors.partition_point(error => error.game < game)
+// Counts each game's errors.
+fn by_game(errors: [Entry], game_count: Int) -> List<Int> {
+  claim every game, count in result {
+    count == errors.map(error => error.miss()).count(miss => miss.game == game)
+  }
+
+  var counts = List.filled(game_count, 0)
+  for error in errors { counts[error.game] += 1 }
+  counts
 }

@@ -153,7 +153,21 @@ fn as_bytes(take pieces: List<Text>) -> List<List<u8>> {
 }
 
 fn emend_records(rules: RuleSet, source: Manuscript, options: Emend) -> Answer {
-  emend.Emended { text, counts } = emend.correct(rules, source, options.slips)
+  // The answer is yes just if a plain replay finds few enough errors in the records that it has.
+  claim result.pieces.size == 1
+    and result.is_fit
+      == (audit.misses(rules, emend.read_back(result.pieces[0]).games()).size <= options.errors)
+
+  // Those are the corrected records, and the summary is of their counts.
+  claim any emend.correct(used, given, slips) returned emended {
+    used == rules
+      and identical(given, source)
+      and slips == options.slips
+      and result.pieces[0] == emended.text
+      and result.summary == report.summary(emended.counts)
+  }
+
+  emend.Emended { text, counts, .. } = emend.correct(rules, source, options.slips)
   Answer {
     pieces: [text],
     is_fit: counts.errors_after <= options.errors,
@@ -177,6 +191,15 @@ fn run(command: Command) -> Answer {
         and answer == result
         and (any read_rules(_) returned loaded { loaded == rules })
         and any read_records(_) returned loaded { identical(loaded, played) }
+    }
+  }
+
+  claim if succeeds and command is :emend(_, _, options) {
+    any emend_records(rules, source, given) returned answer {
+      given == options
+        and answer == result
+        and (any read_rules(_) returned loaded { loaded == rules })
+        and any read_manuscript(_) returned loaded { identical(loaded, source) }
     }
   }
 

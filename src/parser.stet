@@ -271,7 +271,7 @@ pub fn find_game(lines: [u8]) -> Size? {
 }
 
 // Where a word starts and ends in a text.
-pub data Site { start: Size, end: Size }
+pub data Site { start: Size, end: Size } where start <= end
 
 // Finds each move of some games, in a text that has been accepted from this offset on. The games
 // are counted from 0, and have to be in order.
