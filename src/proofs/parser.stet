@@ -54,7 +54,6 @@ proof fn title_is_skipped(text: [u8], at: Int, end: Int) {
   claim written(text, at) == written(text, end + text[end..].find_in_or_end(line_ends))
 
   if lexer.starts_word(text, at) {
-    word_ends_there(text, at)
     next = end_of_word(text, at)
     if text.get(next) != '#' { title_is_skipped(text, next, end) }
   } else if at < end {
