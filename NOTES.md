@@ -69,4 +69,5 @@ None.
   a second run may correct that move again.
 - A game that's too long to correct is counted as such even with `--slips 0`. Its errors count toward
   `--errors`.
-- `emend` prints its summary after the records, and leaves it out if they were lost.
+- `emend` prints its summary after the records, and leaves it out if they were lost. If its reader
+  goes away, as with `| head`, it exits quietly with 141, as the other commands do.

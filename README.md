@@ -46,10 +46,50 @@ Each bit roughly halves the odds, so a rival that's within about 10 bits is wort
     tmp/main infer examples/chess.txt | grep '^[A-Z]:' > tmp/chess.rules
     tmp/main check tmp/chess.rules examples/chess.txt
 
-Both commands read the records from standard input if no file is named. They exit with 0 if the
+Every command reads the records from standard input if no file is named. It exits with 0 if the
 rules fit and 1 if they don't. If no rule set fits, `infer` says how many errors it would take.
 Input that can't be read gives 2, and lost output 3. A message quotes up to 200 characters of the
 word, setup or rule that it refuses, and then `...` if there are more.
+
+## Correcting slips
+
+One slip can spoil the rest of its game, and lead `infer` to false rules. `emend` prints the records
+with the slips corrected by a file of rules, so that you can infer again.
+
+    tmp/main infer examples/draughts.txt --errors 20 | grep '^[A-Z]:' > tmp/draughts.rules
+    tmp/main emend tmp/draughts.rules examples/draughts.txt > tmp/emended.txt
+    tmp/main infer tmp/emended.txt
+
+`emend` sums up on standard error, and the last run now finds the king's true rules.
+
+    2 corrections in 2 games. Errors: 16 before, 0 after.
+
+**Rules that lack a real move will get good moves changed,** so read the rules first, and keep your
+original records. **Missing moves and promotions aren't restored.**
+
+A correction changes one move, which needn't have been an error, into one that the rules permit:
+
+- Its start, its landing square or one victim becomes another square. The size of that change is the
+  files plus the ranks between the two.
+- One victim is dropped or is added after any others, or the `x` before its landing square becomes `-`.
+  Those have size 1.
+
+Each game gets the correction that leaves it the fewest errors, if that's fewer than it has. Ties go
+to the smallest size, then the earliest move, then the new move's text in ASCII order. That's repeated
+until none helps, and no move is corrected twice. A game of more than 1,000 moves is left as it is,
+and the summary counts those that have errors.
+
+| Option | What it sets | Default |
+|-|-|-|
+| `--slips N` | How many corrections one game may have | 3 |
+| `-e`, `--errors N` | How many errors may remain for an exit code of 0 | 0 |
+
+The records are printed however many errors remain. They're yours byte for byte, but for each
+corrected move and a note at the end of its line. If other corrections would have left the very same
+moves as errors, it was a guess. The note then counts them all, and names the next in line.
+
+    a1-a4 a4-d4 d4-d1  # move 1 was a1-a3
+    a1-a4 a4-a2  # move 1 was a1-a3 (1 of 2; next is move 2 as a3-a2)
 
 ## Records
 
@@ -98,10 +138,14 @@ A rule is written `GAIT HEADING, CAPTURE` or `GAIT HEADING, CAPTURE, ZONE`.
 5. src/misses.stet lists the errors from the labels. src/rivals.stet and src/contrast.stet find the
    rivals and their positions.
 6. Before `infer` says that no rule set fits, src/floor.stet confirms it by a second search.
+7. `emend` takes each game that has errors. src/correction.stet lists the changes to a move,
+   src/trial.stet replays just the later moves that one can affect, and src/choice.stet picks the best.
+   src/edition.stet writes the records, and src/emend.stet reads them back to count what errors remain.
 
 src/board.stet, src/movement.stet, src/catalog.stet and src/audit.stet have the plain definitions of
 a replay, a rule and an error. The claims about the commands are in src/main.stet, src/infer.stet,
-src/misses.stet, src/rivals.stet and src/parser.stet, and the longer proofs are in src/proofs/.
+src/misses.stet, src/rivals.stet, src/parser.stet, src/emend.stet, src/edition.stet and
+src/choice.stet, and the longer proofs are in src/proofs/.
 
 ## Speed
 
@@ -122,6 +166,10 @@ A board of more than 128 squares takes a few times as long. A pipe is read on on
 file whose lines all end in CR. A game is replayed on one. `STET_CORES` limits the cores, and doesn't
 change the report.
 
+`emend` corrects a million moves of those games, with a thousand slips, in about 0.1 s and 30 MB. Ten
+million take 1 s and 200 MB. If each game has 1,000 moves, a million take up to 1 s, or up to 5 s with
+queens on a board of 26 by 26. It reads and writes on one core, and corrects the games on all.
+
 ## What's proved
 
 These hold for every run that comes to an answer. They cover the work between reading the input and
@@ -134,8 +182,15 @@ wording the report, both of which are only tested.
   `infer`, the rules are those of its findings.
 - A move that starts on an empty square, stays put, lands off the board or on a friend, or names a
   victim that isn't an enemy is always listed, whatever the rules are.
-- Both commands count the rules as fitting just if that list is within the allowance. They then exit
-  with 0, and otherwise with 1. If output is lost, they exit with 3 instead.
+- `infer` and `check` count the rules as fitting just if that list is within the allowance, and `emend`
+  just if the errors in its output are. They then exit with 0, and otherwise with 1. If output is lost,
+  they exit with 3 instead.
+- The errors that `emend` counts before and after are those of a plain replay of the records, and of
+  its output when that's read again.
+- `emend` copies every byte that it read, in order, but for the stretches that it replaces. Each of
+  those has one note, which quotes it as it was, and nothing else is added. That those stretches are
+  the right moves, and that each note is on its move's line, is only tested.
+- No two of the corrections that are chosen for a game are of the same move.
 - With no errors allowed, a rule set that's rejected stays rejected when games are added, or moves
   are added to the end of a game.
 - A rival's disputed moves are just those that only one of the two readings explains, each on the
@@ -157,6 +212,9 @@ and exit with 101, without printing a report.
 - If the proposed rules fit, so does each rival when it's put in their place.
 - A rival is set against the very rules that were proposed for its piece. In its position, one of the
   two readings permits the move and the other forbids it.
+
+`emend` checks its output in the same way, before it prints any. The output can be read as records,
+and each game that it has corrected has fewer errors there than it had.
 
 A quote of a refused word, setup or rule is checked too, and would panic if it had more than 200
 characters before its `...`.
@@ -182,4 +240,7 @@ characters before its `...`.
 - The ranking. It recovers chess, xiangqi and tablut from the random games in examples/, and draughts
   but for one rule that a copying error disguises. Long records with many slips can gain false rules,
   so doubt one that explains very few moves.
+- That `emend` makes the corrections that are described above, and counts their rivals. That's compared
+  with trying every square for every move. Also that it keeps to `--slips`, leaves long games alone,
+  and words its notes and its summary rightly. Tests put the noted moves back, and get the records.
 - That any rivals are found, and that a distinguishing position is found whenever there is one.
