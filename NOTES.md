@@ -1,7 +1,10 @@
 # Notes
 
 ## Open questions
-None.
+- May a remark have a move in it, as in `1-0 after a1-b3`? The ticket on results says that a remark is
+  passed over, but rule 7 says that no move outside a comment is, and the ticket doesn't lift that rule.
+  So such a remark stops the run, as such a title does. `1-0 # after a1-b3` and `1-0 (a1-b3)` are
+  accepted. To pass over those moves too, rule 7 would need an exception for remarks.
 
 ## Rules that must always hold
 1. A proposed rule set explains every recorded move, except those that it lists as errors.
@@ -17,6 +20,7 @@ None.
    in its output as the summary says remain.
 10. `emend` loses nothing of mine: putting back the noted moves and removing the new notes gives my
     records, byte for byte.
+11. A result is never counted as a move, listed as an error or corrected.
 
 ## Other rules
 - An error is one move that doesn't fit. A slip that leaves a piece on the wrong square can spoil later
@@ -27,7 +31,10 @@ None.
   move, or names a square that's off the board.
 - Landing on an enemy captures it, with or without an x. An x with no enemy there is an error, and so
   is capturing one piece twice.
-- A word that isn't a move stops the run, and so do records with no moves. Neither is a copying error.
+- A word among the moves that isn't a move, a move's number or a result stops the run, and so do
+  records with no moves, even if they have results. Neither is a copying error.
+- A second result on a result's line is part of the remark. On a later line it stops the run, and so
+  does a move's number.
 - If the records have several problems, the first in the file is reported. So a `game` line that comes
   before any setup is refused for that, whatever its title has.
 - A quote's characters are counted before any are escaped. One of several bytes counts once and is
