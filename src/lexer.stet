@@ -301,7 +301,7 @@ inline fn joined(from: u16, to: u16, has_mark: Bool) -> u16 {
   (if has_mark { tape.marked_short } else { 0 }) | from <<% 7 | to
 }
 
-// Passes over the words of a title that can't be moves. It stops at the title's end, or at the
+// Passes over the words of some prose that can't be moves. It stops at the prose's end, or at the
 // space before a word that begins with a letter and a digit.
 pub simd fn skip_prose(text: [u8], start: Size) -> Size {
   require start <= text.size
@@ -325,10 +325,10 @@ pub inline fn stops_at(text: [u8], at: Size) -> Bool {
 }
 
 inline fn stops_prose(byte: u8, second: u8, third: u8) -> Bool {
-  ends_title(byte) | (is_blank(byte) & (second -% 'a' < 26) & (third -% '1' < 9))
+  ends_prose(byte) | (is_blank(byte) & (second -% 'a' < 26) & (third -% '1' < 9))
 }
 
-pub inline fn ends_title(byte: u8) -> Bool { (byte == '\n') | (byte == '\r') | (byte == '#') }
+pub inline fn ends_prose(byte: u8) -> Bool { (byte == '\n') | (byte == '\r') | (byte == '#') }
 
 // Counts the lines that end in the text, which mustn't be cut between a CR and its LF.
 pub simd fn count_lines(text: [u8]) -> Int {

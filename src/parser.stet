@@ -347,8 +347,8 @@ fn Parser.add_other_word(edit self, text: [u8], at: Size) -> Size {
     if @setup is none { fail @refusal(text, at, :no_setup, word) }
     line = @line_at(text, at)
     @add_game(line)
-    title_end = @skip_title(text, end)
-    proof if text.get(end) != '#' { title_is_skipped(text, end, title_end) }
+    title_end = @skip_prose(text, end, :move_in_title)
+    proof if text.get(end) != '#' { prose_is_skipped(text, end, title_end) }
     return end_of_line(text, title_end)
   }
 
@@ -379,10 +379,11 @@ fn Parser.add_other_word(edit self, text: [u8], at: Size) -> Size {
   if text.get(end) == '#' { end_of_line(text, end) } else { end }
 }
 
-// Refuses a title that has a move in it. Otherwise it returns where the title ends.
-fn Parser.skip_title(edit self, text: [u8], start: Size) -> Size {
+// *Prose* is any words up to a comment or the line's end, such as a title. If it has a move in it,
+// it's refused for this problem. Otherwise this returns where it ends.
+fn Parser.skip_prose(edit self, text: [u8], start: Size, problem: Problem) -> Size {
   proved require 0 < start <= text.size, not text[start - 1].is_space()
-  claim if succeeds { is_sound_title(text, start, result) }
+  claim if succeeds { is_sound_prose(text, start, result) }
 
   var at = start
   loop {
@@ -390,11 +391,11 @@ fn Parser.skip_title(edit self, text: [u8], start: Size) -> Size {
 
     gap = lexer.skip_prose(text, at)
     proof prose_has_no_move(text, at, gap)
-    if gap == text.size or lexer.ends_title(text[gap]) { return gap }
+    if gap == text.size or lexer.ends_prose(text[gap]) { return gap }
     first = gap + 1
     at = first + text[first..].find_in_or_end(word_ends)
     if notation.read_move(text, first, edit @move) == at {
-      fail @refusal(text, first, :move_in_title, text[first..at])
+      fail @refusal(text, first, problem, text[first..at])
     }
   }
 }

@@ -22,16 +22,16 @@ proof fn move_is_written(text: [u8], at: Int) {
   }
 }
 
-spec fn is_sound_title(text: [u8], start: Int, end: Int) -> Bool {
+spec fn is_sound_prose(text: [u8], start: Int, end: Int) -> Bool {
   start <= end
     and has_no_move(text, start, end)
-    and (end == text.size or lexer.ends_title(text[end]))
+    and (end == text.size or lexer.ends_prose(text[end]))
 }
 
-// Says whether these bytes are all within one title, and no word that starts among them is a move.
+// Says whether these bytes are on one line, before any #, and no word that starts there is a move.
 spec fn has_no_move(text: [u8], start: Int, end: Int) -> Bool {
   0 <= start and end <= text.size and every at in start..end {
-    not lexer.ends_title(text[at]) and not (lexer.starts_word(text, at) and is_move(text, at))
+    not lexer.ends_prose(text[at]) and not (lexer.starts_word(text, at) and is_move(text, at))
   }
 }
 
@@ -45,9 +45,9 @@ proof fn prose_has_no_move(text: [u8], start: Int, end: Int) {
   claim has_no_move(text, start, end)
 }
 
-// Nothing is written in a title that has no moves, or in the comment after it.
-proof fn title_is_skipped(text: [u8], at: Int, end: Int) {
-  require 0 < at, is_sound_title(text, at, end)
+// Nothing is written in prose that has no moves, or in the comment after it.
+proof fn prose_is_skipped(text: [u8], at: Int, end: Int) {
+  require 0 < at, is_sound_prose(text, at, end)
   require not is_first_on_line(text, at),
     at == text.size or text[at].is_space() or text[at - 1].is_space()
   decreases end - at
@@ -55,9 +55,9 @@ proof fn title_is_skipped(text: [u8], at: Int, end: Int) {
 
   if lexer.starts_word(text, at) {
     next = end_of_word(text, at)
-    if text.get(next) != '#' { title_is_skipped(text, next, end) }
+    if text.get(next) != '#' { prose_is_skipped(text, next, end) }
   } else if at < end {
-    title_is_skipped(text, at + 1, end)
+    prose_is_skipped(text, at + 1, end)
   }
 }
 
