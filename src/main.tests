@@ -218,6 +218,109 @@ const not_a_move = "expected a move, such as e2-e4, e4xd5, c3-e5xd4 or a7-a8=Q"
 const not_a_setup = "expected a rectangle of up to 26 by 26, as in `setup k2/.p./2K`"
 const not_a_rule = "expected a letter, a colon and a rule from the catalog"
 
+test "a game may end with a result, even if it has no moves" with scenarios {
+  played = """
+    setup 3n/4/4/N3
+    game Paris
+    1. a1-b3 d4-c2  2. b3-d2 1-0 Black resigns
+    game
+    a1-c2 d4xc2
+    0-1
+
+    # a new folio
+    game
+    1/2-1/2# agreed before play
+    setup 4/4/4/N3
+    game 1-0
+    a1-b3 2. *
+    """
+  with_tool(() => {
+    write_file("knight", knight_rules)
+    expect run_command("check knight", input: played)
+      == CommandResult { stdout: "Accepted: 6 moves in 4 games, with 0 errors.\n" }
+  })
+}
+
+test "a remark may have keywords, numbers and results in it" with scenarios {
+  played = """
+    setup 4/4/4/N3
+    game
+    a1-b3\t0-1 game lost on move 2. (some say 1-0), bad setup # folio 3
+    game
+    a1-b3 b3-b4 1/2-1/2 ½ each
+
+    """
+  expected = """
+    Rejected: 3 moves in 2 games, with 1 error.
+
+    Errors, in 1 game. One slip can spoil later moves, so start with a game's first.
+      game 2 (line 4), move 2, b3-b4: no rule for N permits it
+
+    """
+  with_tool(() => {
+    write_file("knight", knight_rules)
+    write_file("games.txt", played.replace("\n", "\r"))
+    expect run_command("check knight games.txt") == CommandResult { exit_code: 1, stdout: expected }
+  })
+}
+
+test "infer takes no notice of results" with scenarios {
+  played = """
+    setup 3n/4/4/N3
+    game
+    a1-b3 d4-c2 b3-d2 c2-a3 d2-b1 a3xb1 0-1 White has nothing left
+    game
+    a1-c2 d4-b3 c2-b4 b3-c1
+    * the page is torn
+
+    """
+  expected = """
+    Likely rules for 10 moves in 2 games, with 0 errors.
+
+    N made 10 moves. Of 13,040 rules, 156 fit some of them, and 2 fit all.
+    N: leaps 1 by 2, moving or capturing by landing  # 10 moves
+
+    """
+  with_tool(() => {
+    expect run_command("infer --rivals 0", input: played) == CommandResult { stdout: expected }
+  })
+}
+
+test "a word on a line after a result is refused" with scenarios {
+  no_game = "expected a `game` line after a result"
+  with_tool(() => {
+    write_file("knight", knight_rules)
+    write_file("games.txt", "setup 4/4/4/N3\ngame\na1-c2 1-0\na1-b3 b3-d4\n")
+    command = each("infer", "check knight", "emend knight")
+    expect run_command("{command} games.txt")
+      == refused("games.txt:4: {no_game}, but found `a1-b3`")
+    twice = "setup 4/4/4/N3\ngame\na1-c2 * unfinished\n# but see the margin\n\n  1-0\ngame\na1-b3\n"
+    expect run_command(command, input: twice)
+      == refused("standard input:6: {no_game}, but found `1-0`")
+  })
+}
+
+test "a near miss is refused, and so is a result outside a game" with scenarios {
+  with_tool(() => {
+    opening = "setup 4/4/4/N3\ngame\na1-b3 1-0\n"
+    expect run_command("infer", input: opening + "game\na1-c2 0-0\n")
+      == refused("standard input:5: {not_a_move}, but found `0-0`")
+    expect run_command("infer", input: opening + "setup 4/4/4/N3\n0-1\n") == refused(
+      "standard input:5: expected a `game` line between a setup and its moves, but found `0-1`"
+    )
+  })
+}
+
+test "a move in a remark is refused, and not passed over" with scenarios {
+  no_moves = "expected a remark with no moves in it (put them before the result, or after a #)"
+  with_tool(() => {
+    write_file("knight", knight_rules)
+    played = "setup 4/4/4/N3\ngame\na1-b3 1-0 after b3-d4" + each("", "# torn\n", " d4-c2\n")
+    expect run_command(each("infer", "check knight", "emend knight"), input: played)
+      == refused("standard input:3: {no_moves}, but found `b3-d4`")
+  })
+}
+
 test "a word is quoted whole up to 200 characters, and then cut short" with scenarios {
   word = "é".repeat(197) + "END"
   with_tool(() => {
@@ -283,10 +386,13 @@ test "every refusal quotes the first 200 characters, and says if there are more"
         :no_game => ("\nsetup K.\n", junk)
         :move_in_title => ("\nsetup K.\ngame ", ascii_chars("a1-b1" + "xa1".repeat(count / 3)))
         :bad_move => ("setup K.\ngame\n", junk)
+        :move_in_remark => ("setup K.\ngame\n* ", ascii_chars("a1-b1" + "xa1".repeat(count / 3)))
+        :after_result => ("setup K.\ngame\n*\n", junk)
       }
 
+      line = if problem is :after_result { 4 } else { 3 }
       expect run_command("infer", input: concat([before, chars.flat_map(char => char)]))
-        == refused("standard input:3: {problem.message}, but found {as_quoted(chars)}")
+        == refused("standard input:{line}: {problem.message}, but found {as_quoted(chars)}")
     }
 
     write_file("long", rule.flat_map(char => char))

@@ -16,6 +16,8 @@ pub table Problem | message: Str {
   no_game         | "expected a `game` line between a setup and its moves"
   move_in_title   | "expected a title with no moves in it (put them on the next line, or after a #)"
   bad_move        | "expected a move, such as e2-e4, e4xd5, c3-e5xd4 or a7-a8=Q"
+  move_in_remark  | "expected a remark with no moves in it (put them before the result, or after a #)"
+  after_result    | "expected a `game` line after a result"
 }
 
 pub data BadLine { line: Int, problem: Problem, word: Quote }
@@ -35,7 +37,7 @@ pub spec fn written(text: [u8], at: Int) -> [Cue] {
   cues_at(text, at) + written(text, max(after_word(text, at), at + 1))
 }
 
-// Any other word is a setup, a comment, a move's number or part of a title, or else is refused.
+// Any other word is a setup, a comment, a move's number, a result or prose, or else is refused.
 spec fn cues_at(text: [u8], at: Int) -> [Cue] {
   if is_keyword(text, at, "game") { return [Cue.game] }
   if notation.move_at(text, at) is some(found) and found.end == end_of_word(text, at) {
@@ -45,7 +47,8 @@ spec fn cues_at(text: [u8], at: Int) -> [Cue] {
   }
 }
 
-// Only a setup and a comment take the rest of their line, so a move in a title is written too.
+// Only a setup and a comment take the rest of their line, so a move in a title or a remark is
+// written too.
 spec fn after_word(text: [u8], at: Int) -> Int {
   end = end_of_word(text, at)
   takes_line = is_keyword(text, at, "setup") or text.get(end) == '#'
@@ -82,6 +85,7 @@ pub type Parser {
   // These are the volume that's being filled. There's no game to add moves to if it's empty.
   headings: List<Heading> = [],
   words: List<u16> = [],
+  has_result: Bool = false,  // There's been one since the last `game` or `setup` line.
 
   // So many lines have ended before this offset in the latest piece.
   lines: Int = 0,
@@ -138,6 +142,8 @@ pub simd fn Parser.add_lines(edit self, text: [u8]) {
   _ = @line_at(text, text.size)
 }
 
+inline fn Parser.is_in_game(self) -> Bool { not @headings.is_empty() and not @has_result }
+
 // Adds the words from `first` up to `stop`, and returns where to go on from.
 inline fn Parser.add_batch(edit self, text: [u8], batch: Batch, first: Size, stop: Size) -> Size {
   proved require first <= stop,
@@ -155,7 +161,7 @@ inline fn Parser.add_batch(edit self, text: [u8], batch: Batch, first: Size, sto
     invariant @script() + written(text, place_of(batch, first, word, at))
       == (old self).script() + written(text, first)
 
-    if not @headings.is_empty() {
+    if @is_in_game() {
       moves = batch.moves_from(word)
       proof if @setup is some(start) and word < batch.count {
         short_moves_are_written(text, batch, first, stop, start.shape, word, moves)
@@ -291,7 +297,7 @@ pub fn find_moves(text: [u8], first: Size, games: [Int]) -> List<List<Site>> {
       if is_wanted { found.push([]) }
     }
 
-    if not is_wanted or word.is_empty() or word == "game" or word == "setup" {
+    if not is_wanted or word.is_empty() or word == "game" or word == "setup" or is_result(word) {
       at = end_of_line(text, end)
     } else {
       if not is_move_number(word) { found[found.size - 1].push(Site { start: at, end }) }
@@ -314,7 +320,7 @@ inline fn Parser.add_word(edit self, text: [u8], at: Size) -> Size {
   if notation.read_move(text, at, edit @move) is some(end)
       and text.get(end) is some(next)
       and next.is_space()
-      and not @headings.is_empty() {
+      and @is_in_game() {
     @add_move()
     proof move_is_written(text, at)
     return end
@@ -362,16 +368,23 @@ fn Parser.add_other_word(edit self, text: [u8], at: Size) -> Size {
     @end_volume()
     @first_own_volume = @first_own_volume else @volumes.size
     @setup = Frozen.of(start)
+    @has_result = false
     return end_of_line(text, end)
   }
 
   if word.is_empty() { return end_of_line(text, end) }
+  if @has_result { fail @refusal(text, at, :after_result, word) }
   if @headings.is_empty() {
     fail @refusal(text, at, if @setup is none { :no_setup } else { :no_game }, word)
   }
 
   if notation.read_move(text, at, edit @move) == end {
     @add_move()
+  } else if is_result(word) {
+    @has_result = true
+    remark_end = @skip_prose(text, end, :move_in_remark)
+    proof if text.get(end) != '#' { prose_is_skipped(text, end, remark_end) }
+    return end_of_line(text, remark_end)
   } else if not is_move_number(word) {
     fail @refusal(text, at, :bad_move, word)
   }
@@ -379,8 +392,8 @@ fn Parser.add_other_word(edit self, text: [u8], at: Size) -> Size {
   if text.get(end) == '#' { end_of_line(text, end) } else { end }
 }
 
-// *Prose* is any words up to a comment or the line's end, such as a title. If it has a move in it,
-// it's refused for this problem. Otherwise this returns where it ends.
+// *Prose* is a title or a result's remark, up to a comment or the line's end. If it has a move in
+// it, it's refused for this problem. Otherwise this returns where it ends.
 fn Parser.skip_prose(edit self, text: [u8], start: Size, problem: Problem) -> Size {
   proved require 0 < start <= text.size, not text[start - 1].is_space()
   claim if succeeds { is_sound_prose(text, start, result) }
@@ -404,6 +417,7 @@ inline fn Parser.add_game(edit self, line: Int) {
   proved require @setup is not none
   claim @script() == (old self).script() + [Cue.game]
 
+  @has_result = false
   if @words.size >= @volume_words { @end_volume() }
   spec earlier = @headings
   @headings.push(Heading { line, first_word: @words.size })
@@ -446,6 +460,10 @@ fn starts_line(text: [u8], at: Size) -> Bool {
 
 inline fn end_of_line(text: [u8], at: Size) -> Size {
   if text.get(at) == '\n' { at } else { at + text[at..].find_in_or_end(line_ends) }
+}
+
+fn is_result(word: [u8]) -> Bool {
+  word == "1-0" or word == "0-1" or word == "1/2-1/2" or word == "*"
 }
 
 fn is_move_number(word: [u8]) -> Bool {

@@ -40,11 +40,45 @@ test "a line that can't be read is named" {
 
 test "records need a move" {
   expect records_of(each("", "setup K.", "setup K.\ngame\n1.")) fails NoRecords {}
+  expect records_of("setup K.\ngame\n1-0") fails NoRecords {}
+}
+
+const results: List<Text> = ["1-0", "0-1", "1/2-1/2", "*"]
+
+// Some moves in a comment, so that the lexer's batches reach all that comes before them.
+const padding = "\n#" + " a1-b1".repeat(24)
+
+test "a result and its remark change no game" {
+  ending = each(results) + each("", "#a1-b1", " ", "\tgame setup 2. 0-1 (a1-b1) ½ # a1-b1")
+  text = "setup K.\ngame\na1-b1 END\n\n# a1-b1\ngame 1-0\nEND\nsetup .K\ngame\nb1-a1 2. END"
+  expect records_of(text.replace("END", ending) + each("", padding)).games()
+    == records_of(text.replace("END", "")).games()
+}
+
+test "a result ends its game" {
+  word = each("a1-b1", "a1-b1=Q", "2.", "1-0", "resigns", "games")
+  rest = each("", " game", "#") + each("", padding)
+  expect records_of("setup K.\ngame\n* lost\n # torn\n {word}{rest}") fails BadLine(bad)
+    and bad == bad_line(5, :after_result, word)
+}
+
+test "a near miss isn't a result" {
+  word = each("0-0", "1-1", "1-0,", "1/2", "½-½", "**", "1.1-0", "a1-b1*", "1-0\u{b}")
+  expect records_of("setup K.\ngame\na1-b1 {word}") fails BadLine(bad)
+    and bad == bad_line(3, :bad_move, word)
+}
+
+test "a result outside a game is refused" {
+  word = each(results)
+  expect records_of(word) fails BadLine { line: 1, problem: :no_setup, .. }
+  expect records_of("setup K.\n{word}") fails BadLine { line: 2, problem: :no_game, .. }
+  expect records_of("setup K.\ngame\n*\nsetup K.\n{word}") fails BadLine { problem: :no_game, .. }
 }
 
 // This is the plain version, which reads a line at a time.
 fn plain_games(all: [u8]) -> List<Game> {
   var games = List<Game>(), setup: Frozen<Board>? = none, is_in_game = false
+  var is_over = false
   for index, whole in all.replace("\r\n", "\n").replace("\r", "\n").lines() {
     line = index + 1
     text = whole.cut('#').0
@@ -56,7 +90,7 @@ fn plain_games(all: [u8]) -> List<Game> {
         fail bad_line(line, :other_shape, squares)
       }
 
-      (setup, is_in_game) = (Frozen.of(start), false)
+      (setup, is_in_game, is_over) = (Frozen.of(start), false, false)
     } else if keyword == "game" {
       games.push(Game {
         line,
@@ -68,13 +102,18 @@ fn plain_games(all: [u8]) -> List<Game> {
         fail bad_line(line, :move_in_title, word)
       }
 
-      is_in_game = true
+      (is_in_game, is_over) = (true, false)
+    } else if is_over {
+      fail bad_line(line, :after_result, keyword)
     } else if not is_in_game {
       fail bad_line(line, if setup is none { :no_setup } else { :no_game }, keyword)
     } else {
       for word in text.words() {
         if notation.parse_move(word) is some(move) {
+          if is_over { fail bad_line(line, :move_in_remark, word) }
           games[games.size - 1].moves.push(move)
+        } else if is_over or results.any(known => known.bytes == word) {
+          is_over = true
         } else if not (word.strip_suffix(".") is some(n) and n.parse_digits(10) is not none) {
           fail bad_line(line, :bad_move, word)
         }
@@ -165,6 +204,12 @@ fn random_text(edit rng: Rng) -> List<u8> {
       text.add(if rng.chance(0.8) { " " } else { gaps[rng.below(gaps.size)] })
     }
 
+    // A remark may have whatever a title may.
+    if rng.chance(0.5) {
+      text.add(results[rng.below(results.size)] + random_title(edit rng))
+      text.add(["", "\n", "\r # a1-a2"][rng.below(3)])
+    }
+
     text.add(gaps[rng.below(3)])
   }
 
@@ -177,7 +222,7 @@ test "it reads what the plain version does, however the text is cut or damaged" 
   for _ in 0..4 {
     cut = (text[..rng.below(text.size)].find_last('\n') else -1) + 1
     expect outcome([text[..cut], text[cut..]], rng.below(200)) == plain_outcome(text)
-    text[rng.below(text.size)] = rng.choice("\n\r #-x01az=.\u{b}".bytes) else ' '
+    text[rng.below(text.size)] = rng.choice("\n\r #-x01az=.*\u{b}".bytes) else ' '
   }
 }
 
@@ -214,6 +259,19 @@ test "any byte in a title is read as the plain version reads it" {
       var title = copy " b2-c3 a1.".bytes
       title[at] = u8(byte)
       text = concat(["setup 3/3/3\ngame", title, "\n", moves])
+      expect outcome([text[..]], 100) == plain_outcome(text)
+    }
+  }
+}
+
+test "any byte in a result or its remark is read as the plain version reads it" {
+  ending = each("1-0 b2-c3 a1.", "1/2-1/2 a1.", "* a1.\n\n")
+  moves = "a1-a2 ".repeat(each(1, 24))
+  for at in 0..ending.size {
+    for byte in 0..256 {
+      var changed = copy ending.bytes
+      changed[at] = u8(byte)
+      text = concat(["setup 3/3/3\ngame\na1-a2 ", changed, "\ngame\n", moves])
       expect outcome([text[..]], 100) == plain_outcome(text)
     }
   }
