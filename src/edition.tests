@@ -37,6 +37,17 @@ test "only moves are counted, from the start of their own game" {
     == opening + "b1-c1  # move 2 was b1xc1"
 }
 
+test "the word game in a remark doesn't start one" {
+  text = "setup R2\ngame\na1xb1 1-0 a fine game \ngame\n* game\ngame\na1xc1"
+  revisions = [
+    Revision { game: 0, choices: [sure(1, "a1-b1")] },
+    Revision { game: 2, choices: [sure(1, "a1-c1")] },
+  ]
+
+  expect write(text, revisions).utf8_lossy()
+    == "setup R2\ngame\na1-b1 1-0 a fine game   # move 1 was a1xb1\ngame\n* game\ngame\na1-c1  # move 1 was a1xc1"
+}
+
 test "a promotion keeps its case, and so does a rival's" {
   (one, other) = (each("q", "Q"), each("n", "N"))
   choice = Choice {

@@ -9,6 +9,15 @@ const gaps: List<Text> = [
   " ", " ", "\t", " 7. ", "\n", "\r", " \r\n", "#a1-a2 game\n", " # é \r\n\n",
 ]
 
+const endings: List<Text> = [
+  "",
+  "",
+  "1-0",
+  "0-1 game lost (a1-a2) ",
+  "1/2-1/2# a1-a2",
+  "* 9. setup",
+]
+
 // Writes the games as a copyist might. A comment may not be valid text, or may be an earlier note.
 fn written_out(edit rng: Rng, games: [Game]) -> List<u8> {
   var text = copy ["", "\u{feff}"][rng.below(2)].bytes
@@ -23,6 +32,7 @@ fn written_out(edit rng: Rng, games: [Game]) -> List<u8> {
       text.extend(gaps[rng.below(gaps.size)])
     }
 
+    text.extend(endings[rng.below(endings.size)])
     text.push('\n')
   }
 

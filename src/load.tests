@@ -24,6 +24,18 @@ test "a file reads the same however its lines end" {
   expect loaded.games() == records_of(first + second).games()
 }
 
+test "a result ends its game, however the file is cut up" {
+  (part_size, piece_size) = (each(1, 7, 30, 1000), each(1, 16, 1000))
+  ended = first + "1-0 game over\n\n"
+  expect cut_up(ended + "game\na2-b2 *\n" + second, part_size, piece_size).games()
+    == records_of(first + "\n\ngame\na2-b2\n" + second).games()
+  expect cut_up(ended + "b1-c1\n" + second, part_size, piece_size) fails BadLine {
+    line: 12,
+    problem: :after_result,
+    word: "b1-c1",
+  }
+}
+
 test "the first bad line is named, whichever part it's in" {
   part_size = each(1, 30, 1000)
   expect cut_up(first + "oops\n" + second + " again", part_size, 16) fails BadLine {

@@ -583,6 +583,38 @@ test "emend refuses what check does, and prints no records" with scenarios {
   })
 }
 
+test "emend keeps results and remarks, and puts its notes after them" with scenarios {
+  played = """
+    setup 4/4/4/R3
+    game
+    a1-a3 a4-d4 d4-d1 1-0 by a long march # folio 9
+    game
+    * lost
+    game
+    a1-a3 a4-a2
+    0-1 on time
+
+    """
+  expected = """
+    setup 4/4/4/R3
+    game
+    a1-a4 a4-d4 d4-d1 1-0 by a long march # folio 9  # move 1 was a1-a3
+    game
+    * lost
+    game
+    a1-a4 a4-a2  # move 1 was a1-a3 (1 of 2; next is move 2 as a3-a2)
+    0-1 on time
+
+    """
+  end = each("\r\n", "\n", "\r")
+  with_tool(() => {
+    expect run_command("emend rook", input: played.replace("\n", end)) == emended(
+      expected.replace("\n", end),
+      "2 corrections in 2 games. Errors: 3 before, 0 after.",
+    )
+  })
+}
+
 test "emend keeps a byte-order mark" with scenarios {
   with_tool(() => {
     expect run_command("emend rook", input: "\u{feff}setup R1\ngame\na1xb1").stdout

@@ -45,3 +45,10 @@ done
 
 cat records | timeout 30 "$PROGRAM" infer --errors 100000 --rivals 3 > report
 expect_sum report "$plain_sum"
+
+# A result after every game makes no difference.
+awk 'BEGIN { split("1-0|0-1 Black wins the game|1/2-1/2 # agreed|*", endings, "|") }
+{ print $0 (/^(setup|game)/ ? "" : endings[1 + games++ % 4]) }' records > ended
+expect_sum ended '1479494896 64180326'
+timeout 30 "$PROGRAM" infer --errors 100000 --rivals 3 ended > report
+expect_sum report "$plain_sum"
