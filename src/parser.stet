@@ -59,6 +59,16 @@ spec fn after_word(text: [u8], at: Int) -> Int {
   }
 }
 
+// A result is neither a move nor a game, so it's never among those that are judged.
+pub proof fn result_is_no_move(text: [u8], at: Int) {
+  require 0 <= at <= text.size
+
+  spec word = text[at..end_of_word(text, at)]
+  claim if word == "1-0" or word == "0-1" or word == "1/2-1/2" or word == "*" {
+    cues_at(text, at) == []
+  }
+}
+
 spec fn end_of_word(text: [u8], at: Int) -> Int {
   if 0 <= at <= text.size { at + text[at..].find_in_or_end(word_ends) } else { at }
 }
