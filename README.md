@@ -96,7 +96,7 @@ moves as errors, it was a guess. The note then counts them all, and names the ne
     # A comment
     setup 2k1/m3/1M2/2K1
     game Any title
-    1. b2xa3 c4-b3  2. a3-a4=K
+    1. b2xa3 c4-b3  2. a3-a4=K 1-0 Black resigns
 
 - `setup` gives a position from the top rank down, for the games that follow. A letter is a piece, a
   period is an empty square, and a number is that many. Capitals move up the board and small letters
@@ -106,6 +106,11 @@ moves as errors, it was a guess. The note then counts them all, and names the ne
   name several. `a7-a8=Q` promotes.
 - A title is the rest of a `game` line, up to any `#`. If one of its words would be read as a move on
   the line below, the run stops. To name an opening, use a comment: `game Paris # opens e2-e4`.
+- A game may end with its result, which is `1-0`, `0-1`, `1/2-1/2` or `*`, wherever a move could stand.
+  Results have no bearing on any report, and `emend` prints them as they were. After that line, any
+  word outside a comment stops the run, until the next `game` or `setup` line.
+- The rest of a result's line, up to any `#`, is a remark, and is passed over. But a move in it stops
+  the run, as one in a title does. To name a move, use a comment: `1-0 resigns # after e2-e4`.
 - A comment takes the rest of its line, and may hold anything. Here and in a file of rules, a line may
   end in LF, CR LF or CR.
 
@@ -160,7 +165,7 @@ src/choice.stet, and the longer proofs are in src/proofs/.
 | Tablut | 75 to 90 ms | 75 MB |
 
 Those are the best and the median times on a shared machine. Confirming that no rule set fits takes
-up to 5 ms more.
+up to 5 ms more, and so does a result after every game.
 
 A board of more than 128 squares takes a few times as long. A pipe is read on one core, and so is a
 file whose lines all end in CR. A game is replayed on one. `STET_CORES` limits the cores, and doesn't
@@ -176,7 +181,8 @@ These hold for every run that comes to an answer. They cover the work between re
 wording the report, both of which are only tested.
 
 - The games and moves that are judged are those written in the records, in order, outside setups and
-  comments. None is lost, added or changed, and a title can't hide one.
+  comments. None is lost, added or changed, and a title or a remark can't hide one.
+- A result is never one of those moves, so it's never judged or listed as an error.
 - The errors that `infer` and `check` list are just the moves that a plain replay can't explain by the
   rules, in order, and none twice. Each has the right game, number, move, piece and fault. For
   `infer`, the rules are those of its findings.
@@ -226,10 +232,12 @@ characters before its `...`.
 - Reading the options and a file of rules. Reading the records, cutting them into pieces at the ends
   of lines, and handing on every piece in order.
 - Which setup a game starts from, how a setup is read, and the numbers of lines.
-- That good records are accepted, whatever else their titles hold.
-- That a move on a `game` or `setup` line is refused, and so is a word among the moves which isn't a
-  move or a move's number. That a refusal names the first problem and its line, and that a long quote
-  is cut in the right place.
+- That good records are accepted, whatever else their titles and remarks hold.
+- That a result ends its game, and that results and remarks change no report. That `emend` never
+  takes one for a move to correct.
+- That a move on a `game` or `setup` line or in a remark is refused, and so is a word among the moves
+  which isn't a move, a move's number or a result. That a refusal names the first problem and its line,
+  and that a long quote is cut in the right place.
 - The report's text and its counts, and that a diagram has the right piece on the right size of board.
   Tests read the rules, counts, errors, rivals and diagrams back, and replay them.
 - That a run ends, and passes the checks above. So it's only tested that a rule set is found whenever
