@@ -178,31 +178,36 @@ queens on a board of 26 by 26. It reads and writes on one core, and corrects the
 ## What's proved
 
 These hold for every run that comes to an answer. They cover the work between reading the input and
-wording the report, both of which are only tested.
+wording the report. Those two are only tested, and so is printing. A *plain replay* is the simple
+definition that the fast code has to match: it plays each game from its setup, and tries the piece's
+rules on each move.
 
 - The games and moves that are judged are those written in the records, in order, outside setups and
-  comments. None is lost, added or changed, and a title or a remark can't hide one.
+  comments. None is lost, added or changed, even in a title or a remark. But only a whole word counts
+  as a move, so `1.e2-e4` or `e2-e4,` in a title or a remark is passed over without warning.
 - A result is never one of those moves, so it's never judged or listed as an error.
 - The errors that `infer` and `check` list are just the moves that a plain replay can't explain by the
-  rules, in order, and none twice. Each has the right game, number, move, piece and fault. For
-  `infer`, the rules are those of its findings.
+  rules, in order, and none twice. Each has the right game, place in that game, move, piece and reason.
+  For `infer`, the rules are those that it proposes.
 - A move that starts on an empty square, stays put, lands off the board or on a friend, or names a
   victim that isn't an enemy is always listed, whatever the rules are.
-- `infer` and `check` count the rules as fitting just if that list is within the allowance, and `emend`
-  just if the errors in its output are. They then exit with 0, and otherwise with 1. If output is lost,
-  they exit with 3 instead.
+- `infer` and `check` exit with 0 if they list no more errors than `--errors` allows, and otherwise
+  with 1. `emend` does the same for the errors in its output. If writing to standard output fails, they
+  exit with 3 instead, though a closed pipe ends them first, with 141.
 - The errors that `emend` counts before and after are those of a plain replay of the records, and of
   its output when that's read again.
-- `emend` copies every byte that it read, in order, but for the stretches that it replaces. Each of
-  those has one note, which quotes it as it was, and nothing else is added. That those stretches are
-  the right moves, and that each note is on its move's line, is only tested.
+- `emend` copies every byte that it read, in order, but for the stretches that it replaces. It adds one
+  note for each, which quotes the stretch as it was. It's only tested that each stretch is the right
+  move and gets the right correction, and that its note is on its line and gives its number.
 - No two of the corrections that are chosen for a game are of the same move.
 - With no errors allowed, a rule set that's rejected stays rejected when games are added, or moves
   are added to the end of a game.
-- A rival's disputed moves are just those that only one of the two readings explains, each on the
-  right side.
-- A replayed move carries its piece, removes its victims and changes nothing else.
-- No text can crash the routines that read one position or one move.
+- A rival lists just the recorded moves on which it and the likeliest reading disagree, and is right
+  about which of the two explains each.
+- A replayed move carries its piece, promotes it if it says so, and removes its victims and whatever it
+  lands on. It changes nothing else.
+- No text can crash the code that reads one position, or one move by itself. Most moves are read in
+  bulk by other code. That this and the rest of the program never crash is only tested.
 
 ## What's checked on every run
 
@@ -215,12 +220,13 @@ and exit with 101, without printing a report.
 - So with no errors allowed and the same options, `infer` never finds a fit after games or moves are
   added to records that had none.
 - The proposed rules and each rival's are from the catalog, and within `--rules`.
-- If the proposed rules fit, so does each rival when it's put in their place.
-- A rival is set against the very rules that were proposed for its piece. In its position, one of the
-  two readings permits the move and the other forbids it.
+- If the proposed rules fit, they still do when any one rival takes the place of its piece's rules.
+- A rival is compared with the very rules that were proposed for its piece. In the position that's shown
+  with it, one of the two readings permits the move and the other forbids it.
 
 `emend` checks its output in the same way, before it prints any. The output can be read as records,
-and each game that it has corrected has fewer errors there than it had.
+and each game that it has corrected has fewer errors there than it had. That it drops no move, and
+changes no other game, is only tested.
 
 A quote of a refused word, setup or rule is checked too, and would panic if it had more than 200
 characters before its `...`.
