@@ -46,3 +46,60 @@
    of 1,000, take 3 s with a thousand slips. They take 30 s if the rules lack the diagonals, and 25 s
    with ten thousand slips (72 s with `--slips 20`). A million games on that board, each with its own
    setup, take 4.7 GB.
+
+## 2027-01-09, a second review, at fe8685b
+
+**Two bugs were found,** both in which rules `infer` calls likely. The seven cases above are still open.
+
+### Bugs, worst first
+1. **On clean records, a piece that slides like a rook and steps diagonally is often called a queen.**
+   That's shogi's dragon king. This plays chess with one in the queen's place, and with no slips:
+
+       sed '/diagonal\[at\], if/s/9/1/; s/below(1000) == 0/below(1000) < 0/' bench/play.stet > tmp/dragon.stet
+       stet build && stet build tmp/dragon.stet -o tmp/dragon
+       tmp/dragon chess 100 | tmp/main infer
+
+   - The right answer is `Q: slides orthogonally` and `Q: steps diagonally`, each moving or capturing by
+     landing. Q never goes two squares diagonally in its 1,055 moves. `--rules 2` and `--rules 3` give
+     that answer, and `--rules 2` rates a diagonal slide as 378 bits less likely than the step.
+   - With the default options it prints `Q: slides in all eight directions, moving or capturing by
+     landing`, shows no rival for Q even with `--rivals 50`, and exits with 0. So does `--rules 6`.
+   - That happens for 9 of the seeds from 1 to 20, and for 2 of them with a million moves. It happened in
+     chu shogi too, to the dragon king and the dragon horse.
+   - The report does say that the search was cut short, which NOTES.md allows. It's counted as a bug
+     since the run gives up within 0.1 s, on 100 clean games, and misses two plain rules by hundreds
+     of bits.
+2. **A slip that's in the records twice becomes a rule, with no warning.**
+
+       (cat examples/chess.txt; printf 'game\nb1-b3\n') > tmp/once.txt
+       tmp/main infer tmp/once.txt --errors 10
+       cat tmp/once.txt tmp/once.txt | tmp/main infer --errors 10
+
+   - The first run gives the knight's one rule, and lists `b1-b3` as an error. The second should give the
+     same rules and list it twice, since NOTES.md says "The ranking counts a repeated turn once".
+   - It reports 0 errors, and adds `N: hops over a neighbor straight forward, moving or capturing by
+     landing, from its rank 1`. `check` then accepts the slip by those rules. Repeating just the last
+     game does the same.
+   - `tmp/play xiangqi 1250` joined to itself, with `--errors 100000`, gives 17 rules in place of 13. One
+     lets the king step back outside its palace.
+
+### For the owner to decide
+1. **Clean records can give false limits, and README.md only warns of false rules from slips.** In 500
+   games of courier chess whose players capture whenever they can, the rook gets three rules, and one is
+   `slides up to 4 straight back, never capturing`. In 500 random games of chu shogi, a piece that only
+   slides along its file gets `slides up to 4 forward or back` and `slides orthogonally, only capturing
+   by landing, from its rank 3`. Neither search was cut short. Chess came out right when its players
+   preferred a capture on half of their turns.
+2. **Thousands of rivals can fill the memory.** On `tmp/play chess 12500` with `--errors 100000`,
+   `--rivals 1000` takes 0.1 s and `--rivals 3000` prints 520 MB. `--rivals 10000` had taken 12 GB and
+   printed nothing when it was stopped after a minute.
+
+### What else was tried, and held up
+- Fourteen more games, from a separate player: shogi, chu shogi, shatranj, halma, Turkish draughts and
+  others. Each was played at random, with captures first, and with slips and missing moves.
+- Those records mirrored, with the sides swapped, and with a setup for each game, which changed no rule
+  or rival's odds. They gave the same report on 1, 3 and 16 cores, and `check` listed `infer`'s errors.
+- The time that the searches take, with `--rules` from 4 to 30 and ten million moves, with the fewest
+  errors that fit, with one letter for all pieces, and with 26 kinds moving at random. None took 2 s.
+- A board of one square, an empty file of rules, one with a byte-order mark and one from a pipe. Standard
+  input that's partly read or closed, UTF-16, and ten million moves with CR alone through a pipe.
