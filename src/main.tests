@@ -118,6 +118,24 @@ test "infer prints the rules, the errors, and a position for each rival" with sc
   })
 }
 
+const dragons: Str = embed "../examples/dragons.txt"
+
+test "a dragon king isn't called a queen, and the search for it is finished" with scenarios {
+  expected = """
+    Likely rules for 1,000 moves in 11 games, with 0 errors.
+
+    D made 1,000 moves. Of 13,040 rules, 5,000 fit some of them, and 1 fit all.
+    D: slides orthogonally, moving or capturing by landing  # 716 moves
+    D: steps diagonally, moving or capturing by landing  # 284 moves
+
+    """
+  with_tool(() => {
+    options = each("", " --rules 2", " --rules 6", " --rules 1000000000")
+    expect run_command("infer --rivals 0{options}", input: dragons)
+      == CommandResult { stdout: expected }
+  })
+}
+
 test "no rule is said to fit all of a piece's moves if none permits one of them" with scenarios {
   with_tool(() => {
     leaps = "setup 5/5/5/5/N4\ngame\na1-b3 b3-d4 d4-b3 b3-a1 a1-b5\n"
