@@ -1,7 +1,8 @@
-import random
+import random { Rng }
 import ./board { Board, Move, Shape }
 import ./catalog { all_rules }
-import ./helpers { packed, random_games, random_records, records_of, turns_of }
+import ./helpers { board_of, packed, random_games, random_records, records_of, rule_of, turns_of }
+import ./records { Game }
 
 // Returns the fewest errors that so many rules for each piece can leave, by trying them all.
 fn plain_fewest_errors(turns: [(Board, Move)], rules_per_piece: Int) -> Int {
@@ -74,6 +75,45 @@ test "more records never need fewer errors" (seed: u64) {
   shorter = packed(games)
   allowance = Allowance { errors: 0, rules_per_piece: rng.between(1, 3) }
   expect propose(shorter, allowance).fewest_errors <= propose(longer, allowance).fewest_errors
+}
+
+// Clean games of a piece that has two ways to move, which one wide rule would also explain.
+fn compound_games(edit rng: Rng) -> Records {
+  short = ["steps", "steps", "slides up to 2", "slides up to 3"][rng.below(4)]
+  (long_way, short_way) =
+    [("orthogonally", "diagonally"), ("diagonally", "orthogonally")][rng.below(2)]
+  rules = ["slides {long_way}", "{short} {short_way}"].map(
+    way => rule_of("{way}, moving or capturing by landing")
+  )
+  start = board_of("aaaaaaaa/aaaaaaaa/8/8/8/8/AAAAAAAA/AAAAAAAA")
+  squares = start.shape.squares()
+  games = List.filled_by(rng.between(10, 25), line => {
+    var position = copy start, moves = List<Move>()
+    for _ in 0..2000 {
+      move = Move { from: squares[rng.below(squares.size)], to: squares[rng.below(squares.size)] }
+      if not rule_set.any_permits(rules, position, move) { continue }
+      position.play(move)
+      moves.push(move)
+    }
+
+    Game { line, start: Frozen.of(start), moves }
+  })
+
+  packed(games)
+}
+
+test "with no limit on errors, a smaller limit on rules never gives a likelier reading" (
+  seed: u64,
+) {
+  set_time_limit(120s)
+  var rng = random.new(seed)
+  played = compound_games(edit rng)
+  totals = [1, 2, 3, 4].map(rules_per_piece => {
+    found = propose(played, Allowance { errors: played.move_count, rules_per_piece })
+    found.findings[0].reading.total(error_price)
+  })
+
+  expect totals.reversed().is_sorted()
 }
 
 fn rule_lines(text: Str, errors: Int) -> List<Text> {
