@@ -21,6 +21,8 @@
 10. `emend` loses nothing of mine: putting back the noted moves and removing the new notes gives my
     records, byte for byte.
 11. A result is never counted as a move, listed as an error or corrected.
+12. With no limit on errors, the default never gives a piece a less likely reading than a smaller
+    `--rules` does.
 
 ## Other rules
 - An error is one move that doesn't fit. A slip that leaves a piece on the wrong square can spoil later
@@ -64,6 +66,8 @@
 - The search for the likeliest reading has a limit on its work, and the report says if it was reached.
   When errors are scarce, they may not be shared out in the very likeliest way. Neither affects
   whether a rule set is found.
+- With no limit on errors, a `--rules` above the default gives a reading that's at least as likely as the
+  default's. But if its search is cut short, one in between may do better.
 - A rival differs from the likeliest reading in one rule, and keeps within the same limit on errors.
 - A distinguishing position shows the piece as a capital, and may not be reachable in play.
 - A corrected move keeps its `x` or `-` unless that's the correction, so it may land on an enemy with a

@@ -29,6 +29,8 @@ pub fn Problem.new(take groups: List<Group>, max_chosen: Int) -> Problem {
   Problem { width: groups.size.ceil_div(64).round_up(row_words), groups, max_chosen }
 }
 
+pub fn Problem.with_max_chosen(self, max_chosen: Int) -> Problem { Problem { ..self, max_chosen } }
+
 pub simd fn Problem.add(edit self, covers: [u64], cost: F64) {
   require covers.size == @width
 

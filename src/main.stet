@@ -15,6 +15,7 @@ import ./ledger
 import ./load { Manuscript }
 import ./misses
 import ./parser
+import ./readings { default_max_rules }
 import ./records { Records }
 import ./report
 import ./rivals
@@ -31,9 +32,9 @@ type Count = Int where it >= 0, "can't be negative"
 type Positive = Int where it >= 1, "has to be at least 1"
 
 data Infer {
-  errors: Count = 0,    // how many moves may be copying errors
-  rules: Positive = 4,  // how many rules one piece may have
-  rivals: Count = 1,    // how many rival readings to show for each piece
+  errors: Count = 0,                    // how many moves may be copying errors
+  rules: Positive = default_max_rules,  // how many rules one piece may have
+  rivals: Count = 1,                    // how many rival readings to show for each piece
 }
 
 data Check {

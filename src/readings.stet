@@ -19,6 +19,9 @@ pub const error_price = 16.0
 // reading is found.
 const effort = 2_000_000
 
+// How many rules a piece may have, unless the user says otherwise.
+pub const default_max_rules = 4
+
 // All that's known of a piece. Its surviving rules are the problem's candidates, in the same order.
 pub type Dossier {
   pub readonly kind: Kind,
@@ -141,8 +144,8 @@ pub fn Dossier.survivor_count(self) -> Int { @rules.size }
 pub fn Dossier.fewest_errors(self) -> Cover { search.fewest_errors(@problem) }
 
 // Returns the likeliest reading, if errors had this price.
-pub fn Dossier.likeliest(self, price: F64, start: Cover) -> Found {
-  search.cheapest(@problem, price, start, effort)
+pub fn Dossier.likeliest(self, price: F64, fewest: Cover) -> Found {
+  search.cheapest_of_any_size(@problem, price, fewest, effort, default_max_rules)
 }
 
 // Returns a reading that's at least as likely, and that no change of one rule improves.

@@ -30,6 +30,25 @@ pub simd fn fewest_errors(problem: Problem) -> Cover {
 // If the search wasn't cut short, no cover has a lower total.
 pub data Found { cover: Cover, is_cut_short: Bool }
 
+// A search can spend all of its effort on long covers, and miss a short one that's far better. So
+// if it's cut short, this tries with fewer candidates to a cover, and starts again from any gain.
+// Its total is never above what it would be with a smaller `max_chosen` that's within
+// `always_tried`. `fewest` has to be the answer of `fewest_errors`.
+pub fn cheapest_of_any_size(
+  problem: Problem,
+  error_price: F64,
+  fewest: Cover,
+  effort: Int,
+  always_tried: Int,
+) -> Found {
+  found = cheapest(problem, error_price, fewest, effort)
+  if not found.is_cut_short or problem.max_chosen == 1 { return found }
+  smaller = problem.with_max_chosen(min(problem.max_chosen - 1, always_tried))
+  short = cheapest_of_any_size(smaller, error_price, fewest_errors(smaller), effort, always_tried)
+  if short.cover.total(error_price) >= found.cover.total(error_price) { return found }
+  cheapest(problem, error_price, short.cover, effort)
+}
+
 // Looks for the cover with the lowest total, and returns `start` unless it finds a better one. It
 // stops after weighing about `effort` candidates.
 pub simd fn cheapest(problem: Problem, error_price: F64, start: Cover, effort: Int) -> Found {

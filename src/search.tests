@@ -84,6 +84,21 @@ test "a search that's cut short says so, and is no worse than its start" (seed: 
   expect found.is_cut_short or covers.all(cover => cover.total(3.0) >= found.cover.total(3.0))
 }
 
+test "however little effort it has, room for more candidates never raises the total" (seed: u64) {
+  var rng = random.new(seed)
+  problem = fast(random_problem(edit rng, 120))
+  (price, effort) = ([1.0, 4.0, 16.0][rng.below(3)], rng.below(1000))
+  totals = [1, 2, 3, 4, rng.between(5, 7)].map(max_chosen => {
+    sized = problem.with_max_chosen(max_chosen)
+    found = cheapest_of_any_size(sized, price, fewest_errors(sized), effort, 4)
+    expect found.cover == sized.cover_of(found.cover.chosen)
+      and found.cover.chosen.size <= max_chosen
+    found.cover.total(price)
+  })
+
+  expect totals.reversed().is_sorted()
+}
+
 test "it finds what the plain version does, and is cut short when that is" (seed: u64) {
   set_time_limit(120s)
   var rng = random.new(seed)
