@@ -136,6 +136,35 @@ test "a dragon king isn't called a queen, and the search for it is finished" wit
   })
 }
 
+const knights = """
+  setup nn2nn/6/6/6/6/NN2NN
+  game
+  f1-d2 f6-e4 b1-c3 e6-d4 c3xe4 d4-b5 d2-b1 a6-c5 e4xc5 b6-a4 c5xa4 b5-d6
+  e1-c2 d6-e4 b1-d2 e4-c5 d2-b1 c5-e4 c2-e1 e4-f6 b1-c3 f6-e4 a4-b2 e4-c5
+  e1-c2 c5-e4 b2-d1 e4-c5 a1-b3 c5-e6 c3-b1 e6-d4 b1-d2 d4xc2 b3-c5 c2-b4
+  d2-b3 b4-c6 b3-c1 c6-e5 c1-b3 e5-c6 c5-e4 c6-e5 b3-c5 e5-c4 d1-c3 c4-b2
+  c5-d3 b2xd3 e4-d2 d3-b2 d2-f3 b2-d3 f3-d4 d3-b2 d4-f3 b2-d3 f3-e1 d3-b4
+
+  """
+
+const knight_slip = "game\na1-a3\n"
+
+test "infer says when the limit on errors forced its rules" with scenarios {
+  expected = """
+    Likely rules for 61 moves in 2 games, with 0 errors.
+    The limit on errors forced these rules. With no limit, the likely rules have 1 error.
+
+    N made 61 moves. Of 13,040 rules, 1,090 fit some of them, and 0 fit all.
+    N: leaps 1 by 2, moving or capturing by landing  # 60 moves
+    N: leaps exactly 2 straight forward, moving or capturing by landing, within its own half  # 1 move
+
+    """
+  with_tool(() => {
+    expect run_command("infer --rivals 0", input: knights + knight_slip)
+      == CommandResult { stdout: expected }
+  })
+}
+
 test "no rule is said to fit all of a piece's moves if none permits one of them" with scenarios {
   with_tool(() => {
     leaps = "setup 5/5/5/5/N4\ngame\na1-b3 b3-d4 d4-b3 b3-a1 a1-b5\n"
