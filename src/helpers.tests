@@ -224,3 +224,12 @@ pub fn miscopied_game(edit rng: Rng, rules: RuleSet, shape: Shape, length: Int) 
 
   Game { line: 0, start: Frozen.of(start), moves }
 }
+
+// Enough play by one set of rules for a slip to stand out. Some games are there more than once.
+pub fn miscopied_records(edit rng: Rng) -> Records {
+  rules = random_rules(edit rng)
+  shape = Shape { width: rng.between(5, 7), height: rng.between(5, 7) }
+  var games = List.filled_by(rng.between(3, 8), _ => miscopied_game(edit rng, rules, shape, 60))
+  for _ in 0..rng.below(4) { games.push(copy games[rng.below(games.size)]) }
+  packed(games)
+}

@@ -1,7 +1,7 @@
 // The proofs stop at what the report is given. These read its text back, as a user would.
 import random
 import ./audit { Miss }
-import ./helpers { board_of, move_of, random_records, turns_of }
+import ./helpers { board_of, miscopied_records, move_of, random_records, turns_of }
 import ./misses
 import ./rule_set { RuleSet }
 
@@ -65,6 +65,31 @@ test "the printed rules have just the printed errors, and each printed rival is 
     if errors.size <= allowance.errors { "Likely rules" } else { "No rule set fits" }
   )
   for section in sections[1..] { expect_true_rival(section, rules, played) }
+}
+
+fn report_with(played: Records, errors: Int, rules_per_piece: Int) -> Text {
+  allowance = Allowance { errors, rules_per_piece }
+  proposal(played, infer.propose(played, allowance), [], allowance).join("")
+}
+
+test "more errors change no rule, unless the report says how many there'd be with no limit" (
+  seed: u64,
+) {
+  set_time_limit(120s)
+  var rng = random.new(seed)
+  (played, rules_per_piece) = (miscopied_records(edit rng), rng.between(1, 4))
+  unlimited = report_with(played, Int.max_value(), rules_per_piece)
+  count = printed_errors(unlimited).size
+  for errors in [max(count - rng.between(2, 9), 0), max(count - 1, 0), count, count + 1] {
+    text = report_with(played, errors, rules_per_piece)
+    if errors < count and text.starts_with("Likely rules") {
+      expect text.lines()[1]
+        == "The limit on errors forced these rules. "
+          + "With no limit, the likely rules have {counted(count, "error")}."
+    } else {
+      expect not text.contains("forced") and printed_rules(text) == printed_rules(unlimited)
+    }
+  }
 }
 
 // Returns the lines of a piece's entry that have counts, by asking each rule about each move.
