@@ -23,6 +23,7 @@
 11. A result is never counted as a move, listed as an error or corrected.
 12. With no limit on errors, the default never gives a piece a less likely reading than a smaller
     `--rules` does.
+13. If a rule set fits and I'm not warned that the limit forced it, allowing more errors changes no rule.
 
 ## Other rules
 - An error is one move that doesn't fit. A slip that leaves a piece on the wrong square can spoil later

@@ -35,6 +35,11 @@ The second run prints this, among other things:
 
 Each bit roughly halves the odds, so a rival that's within about 10 bits is worth looking into.
 
+If you allow too few errors, slips have to be explained by rules, which can be absurd. When the rules
+fit but `infer` would list more errors with no limit, its second line says how many to allow:
+
+    The limit on errors forced these rules. With no limit, the likely rules have 3,981 errors.
+
 | Option | What it sets | Default |
 |-|-|-|
 | `-e`, `--errors N` | How many moves may be put down to copying errors | 0 |

@@ -27,7 +27,8 @@ pub data Proposal {
   is_fit: Bool,
   findings: List<Finding>,
   fewest_errors: Int,
-  spare_errors: Int,  // This many more would still be within the limit.
+  likeliest_errors: Int,  // The rules would have this many if there were no limit.
+  spare_errors: Int,      // This many more would still be within the limit.
 
   // These are for finding rivals. There are no scenes if none are wanted.
   allowance: Allowance,
@@ -67,11 +68,10 @@ pub fn propose(records: Records, allowance: Allowance) -> Proposal {
 
   var ladders = climbed
   fewest_errors = gathered.hopeless_moves + ladders.sum(ladder => ladder.fewest.errors)
+  likeliest_errors = gathered.hopeless_moves + ladders.sum(ladder => ladder.rungs[0].cover.errors)
   limit = if fewest_errors <= allowance.errors { allowance.errors } else { records.move_count }
   spare = limit - gathered.hopeless_moves
-  if ladders.sum(ladder => ladder.rungs[0].cover.errors) > spare {
-    ladders.parallel_each((_, edit ladder) => ladder.extend())
-  }
+  if likeliest_errors > limit { ladders.parallel_each((_, edit ladder) => ladder.extend()) }
 
   var fewest_by_kind = [0; kind_count]
   for ladder in ladders { fewest_by_kind[ladder.dossier.kind] = ladder.fewest.errors }
@@ -103,6 +103,7 @@ pub fn propose(records: Records, allowance: Allowance) -> Proposal {
     is_fit,
     findings,
     fewest_errors,
+    likeliest_errors,
     spare_errors: limit - errors.size,
     allowance,
     scenes,

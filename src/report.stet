@@ -25,6 +25,10 @@ pub fn proposal(
   var text = ""
   if found.is_fit {
     text.add("Likely rules for {tally(records, found.misses)}.\n")
+    if found.likeliest_errors > allowance.errors {
+      text.add("The limit on errors forced these rules. ")
+      text.add("With no limit, the likely rules have {counted(found.likeliest_errors, "error")}.\n")
+    }
   } else {
     rules = counted(allowance.rules_per_piece, "rule")
     text.add("No rule set fits with {counted(allowance.errors, "error")} allowed. ")
