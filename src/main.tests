@@ -165,6 +165,40 @@ test "infer says when the limit on errors forced its rules" with scenarios {
   })
 }
 
+test "a slip is still an error when its file is there twice" with scenarios {
+  expected = """
+    Likely rules for 122 moves in 4 games, with 2 errors.
+
+    N made 122 moves. Of 13,040 rules, 1,090 fit some of them, and 0 fit all.
+    N: leaps 1 by 2, moving or capturing by landing  # 120 moves
+
+    Errors, in 2 games. One slip can spoil later moves, so start with a game's first.
+      game 2 (line 8), move 1, a1-a3: no rule for N permits it
+      game 4 (line 17), move 1, a1-a3: no rule for N permits it
+
+    """
+  with_tool(() => {
+    expect run_command("infer --errors 2 --rivals 0", input: (knights + knight_slip).repeat(2))
+      == CommandResult { stdout: expected }
+  })
+}
+
+test "every copy of a slip counts toward the limit on errors" with scenarios {
+  expected = """
+    Likely rules for 62 moves in 3 games, with 0 errors.
+    The limit on errors forced these rules. With no limit, the likely rules have 2 errors.
+
+    N made 62 moves. Of 13,040 rules, 1,090 fit some of them, and 0 fit all.
+    N: leaps 1 by 2, moving or capturing by landing  # 60 moves
+    N: leaps exactly 2 straight forward, moving or capturing by landing, within its own half  # 2 moves
+
+    """
+  with_tool(() => {
+    expect run_command("infer --errors 1 --rivals 0", input: knights + knight_slip.repeat(2))
+      == CommandResult { stdout: expected }
+  })
+}
+
 test "no rule is said to fit all of a piece's moves if none permits one of them" with scenarios {
   with_tool(() => {
     leaps = "setup 5/5/5/5/N4\ngame\na1-b3 b3-d4 d4-b3 b3-a1 a1-b5\n"
