@@ -1,7 +1,9 @@
 import random { Rng }
 import ./board { Board, Move, Shape }
 import ./catalog { all_rules }
-import ./helpers { board_of, packed, random_games, random_records, records_of, rule_of, turns_of }
+import ./helpers {
+  board_of, miscopied_records, packed, random_games, random_records, records_of, rule_of, turns_of,
+}
 import ./records { Game }
 
 // Returns the fewest errors that so many rules for each piece can leave, by trying them all.
@@ -114,6 +116,35 @@ test "with no limit on errors, a smaller limit on rules never gives a likelier r
   })
 
   expect totals.reversed().is_sorted()
+}
+
+test "the records twice, with twice the errors allowed, give the same rules" (seed: u64) {
+  set_time_limit(120s)
+  var rng = random.new(seed)
+  (once, rules_per_piece) = (miscopied_records(edit rng), rng.between(1, 4))
+  twice = packed(once.games() + once.games())
+  unlimited = propose(once, Allowance { errors: once.move_count, rules_per_piece })
+  (fewest, most) = (unlimited.fewest_errors, unlimited.misses.size)
+  for errors in [0, fewest, rng.between(fewest, most), most] {
+    expect propose(twice, Allowance { errors: 2 * errors, rules_per_piece }).rules
+      == propose(once, Allowance { errors, rules_per_piece }).rules
+  }
+}
+
+test "with no limit on errors, copies of one game make no reading more or less likely" (seed: u64) {
+  set_time_limit(120s)
+  var rng = random.new(seed)
+  played = miscopied_records(edit rng)
+  games = played.games()
+  copied = packed(games + List.filled(rng.between(1, 20), games[rng.below(games.size)]))
+  allowance = Allowance { errors: copied.move_count, rules_per_piece: rng.between(1, 3) }
+  (before, after) = (propose(played, allowance).findings, propose(copied, allowance).findings)
+  for at, usual in before {
+    if usual.is_cut_short or after[at].is_cut_short { continue }
+
+    // Readings that tie may differ by rounding.
+    expect (after[at].reading.total(error_price) - usual.reading.total(error_price)).abs() < 1e-6
+  }
 }
 
 fn rule_lines(text: Str, errors: Int) -> List<Text> {
