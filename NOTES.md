@@ -24,6 +24,7 @@
 12. With no limit on errors, the default never gives a piece a less likely reading than a smaller
     `--rules` does.
 13. If a rule set fits and I'm not warned that the limit forced it, allowing more errors changes no rule.
+14. Giving the records twice, with twice the errors allowed, changes no rule.
 
 ## Other rules
 - An error is one move that doesn't fit. A slip that leaves a piece on the wrong square can spoil later
@@ -57,9 +58,9 @@
 - A piece gets no entry in the report unless it made a move that some rule permits. Its entry counts
   every move that starts on its square, errors included.
 - All pieces share the allowance of errors, and it's only used where an error is likelier than a rule.
-- Every move is used to eliminate rules. The ranking counts a repeated turn once, and estimates the
-  moves that were passed up from 2,048 turns of each piece. The same records give the same report,
-  on any number of cores.
+- Every move is used to eliminate rules. The ranking counts a repeated turn once, even if it's an error,
+  and estimates the moves that were passed up from 2,048 turns of each piece. The same records give the
+  same report, on any number of cores.
 - A turn is repeated if the same kind of piece makes the same move, with the same squares occupied
   and the same rules permitting it. Turns are compared by a 64-bit hash, so a run of ten million moves
   has a chance of a few in a million of counting two different turns as one. That only affects the

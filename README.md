@@ -40,6 +40,10 @@ fit but `infer` would list more errors with no limit, its second line says how m
 
     The limit on errors forced these rules. With no limit, the likely rules have 3,981 errors.
 
+A turn that's repeated counts once in the ranking, so a slip doesn't become a rule by being copied. Every
+copy is still listed, and counts toward `--errors`. So **a real move that's only ever played in one
+position may be taken for an error,** however often it's played there.
+
 | Option | What it sets | Default |
 |-|-|-|
 | `-e`, `--errors N` | How many moves may be put down to copying errors | 0 |

@@ -2,12 +2,20 @@
 // groups, and a rule is a cost and the set of groups that it covers.
 
 // A rule has to cost at least the sum of the floors of the groups that it covers. Floors of 0 will
-// do, but higher ones make the search quicker.
-pub data Group { moves: Int where it >= 1, floor: F64 }
+// do, but higher ones make the search quicker. `distinct` leaves out the moves that are repeats.
+pub data Group { moves: Int where it >= 1, distinct: Int, floor: F64 }
+
+// What errors cost. `per_distinct` is paid once for a move however often it's repeated, and
+// `per_copy` every time.
+pub data Price { per_distinct: F64 = 0.0, per_copy: F64 = 0.0 }
+
+pub inline fn Price.of(self, moves: Int, distinct: Int) -> F64 {
+  F64(distinct) * @per_distinct + F64(moves) * @per_copy
+}
 
 // Many candidates cover the same groups, so they share a numbered *reach*.
 pub data Candidate { reach: Int, cost: F64 }
-pub data Reach { moves: Int, cheapest: Int, first_member: Size, size: Size }
+pub data Reach { moves: Int, distinct: Int, cheapest: Int, first_member: Size, size: Size }
 
 // A set of groups has a bit for each, in a whole number of rows of this many words.
 const row_words = 8
@@ -46,15 +54,16 @@ pub simd fn Problem.add(edit self, covers: [u64], cost: F64) {
   }
 
   if reach == @reaches.size {
-    var moves = 0
+    var moves = 0, distinct = 0
     first_member = @members.size
     each_in(covers, group => {
       moves += @groups[group].moves
+      distinct += @groups[group].distinct
       @members.push(u32(group))
     })
 
     size = @members.size - first_member
-    @reaches.push(Reach { moves, cheapest: @candidates.size, first_member, size })
+    @reaches.push(Reach { moves, distinct, cheapest: @candidates.size, first_member, size })
     @sets.extend(covers)
   } else if cost < @candidates[@reaches[reach].cheapest].cost {
     @reaches[reach].cheapest = @candidates.size
@@ -112,24 +121,32 @@ pub inline fn remove_all(edit ours: [u64], theirs: [u64]) {
   for at, edit word in ours { word &= ~theirs[at] }
 }
 
-// Returns each group's moves if it's in the set, and otherwise 0.
-fn Problem.moves_in(self, set: [u64]) -> List<Int> {
-  List.filled_by(@groups.size, at => @groups[at].moves * Int((set[at / 64] >> (at % 64)) & 1))
+// Returns each group's moves, and then its distinct ones. Both are 0 if it isn't in the set.
+fn Problem.moves_in(self, set: [u64]) -> (List<Int>, List<Int>) {
+  var moves = List.filled(@groups.size, 0), distinct = List.filled(@groups.size, 0)
+  each_in(set, at => {
+    (moves[at], distinct[at]) = (@groups[at].moves, @groups[at].distinct)
+  })
+
+  (moves, distinct)
 }
 
 // `chosen` has positions in the problem's candidates. The cost is theirs alone, and the errors are
 // the moves that they leave uncovered.
-pub data Cover { chosen: List<Int>, cost: F64, errors: Int }
+pub data Cover { chosen: List<Int>, cost: F64, errors: Int, distinct_errors: Int }
 
-pub fn Cover.total(self, error_price: F64) -> F64 { @cost + F64(@errors) * error_price }
-
-pub fn Problem.cover_of(self, chosen: [Int]) -> Cover {
-  @cover_with(chosen, @moves_in(@left_open(chosen)).sum())
+pub fn Cover.total(self, error_price: Price) -> F64 {
+  @cost + error_price.of(@errors, @distinct_errors)
 }
 
-fn Problem.cover_with(self, take chosen: List<Int>, errors: Int) -> Cover {
+pub fn Problem.cover_of(self, chosen: [Int]) -> Cover {
+  (moves, distinct) = @moves_in(@left_open(chosen))
+  @cover_with(chosen, moves.sum(), distinct.sum())
+}
+
+fn Problem.cover_with(self, take chosen: List<Int>, errors: Int, distinct_errors: Int) -> Cover {
   chosen.sort()  // The same choice always adds up to exactly the same cost.
-  Cover { cost: chosen.sum(index => @candidates[index].cost), chosen, errors }
+  Cover { cost: chosen.sum(index => @candidates[index].cost), chosen, errors, distinct_errors }
 }
 
 pub fn Problem.left_open(self, chosen: [Int]) -> List<u64> {
@@ -146,7 +163,7 @@ pub fn Problem.left_open(self, chosen: [Int]) -> List<u64> {
 // Drops, swaps or adds one candidate at a time, for as long as that lowers the total and keeps
 // within max_errors. It gives the search a good cover to beat, and tidies what it leaves if it's
 // cut short.
-pub simd fn Problem.polish(self, start: Cover, error_price: F64, max_errors: Int) -> Cover {
+pub simd fn Problem.polish(self, start: Cover, error_price: Price, max_errors: Int) -> Cover {
   var best = start
   loop {
     before = best.total(error_price)
@@ -174,21 +191,24 @@ pub inline fn Problem.each_change(
   self,
   cover: Cover,
   slot: Int,
-  error_price: F64,
+  error_price: Price,
   first_ceiling: F64,
   visit: fn(Cover) -> F64,
 ) {
   var kept = copy cover.chosen
   if slot < kept.size { _ = kept.remove(slot) }
   if kept.size == @max_chosen { return }
-  open = @moves_in(@left_open(kept))
-  rest = @cover_with(kept, open.sum())
+  (open, open_distinct) = @moves_in(@left_open(kept))
+  rest = @cover_with(kept, open.sum(), open_distinct.sum())
   var room = with_margin(min(first_ceiling, visit(rest))) - rest.cost
   for index, candidate in @candidates {
-    fewest = max(rest.errors - @reaches[candidate.reach].moves, 0)
-    if candidate.cost + F64(fewest) * error_price > room { continue }
-    errors = rest.errors - @groups_of(candidate.reach).sum(group => open[group])
-    if errors == rest.errors or candidate.cost + F64(errors) * error_price > room { continue }
-    room = with_margin(visit(@cover_with(copy kept + [index], errors))) - rest.cost
+    (reach, groups) = (@reaches[candidate.reach], @groups_of(candidate.reach))
+    least = error_price.of(rest.errors - reach.moves, rest.distinct_errors - reach.distinct)
+    if candidate.cost + max(least, 0.0) > room { continue }
+    errors = rest.errors - groups.sum(group => open[group])
+    if errors == rest.errors { continue }
+    distinct = rest.distinct_errors - groups.sum(group => open_distinct[group])
+    if candidate.cost + error_price.of(errors, distinct) > room { continue }
+    room = with_margin(visit(@cover_with(copy kept + [index], errors, distinct))) - rest.cost
   }
 }

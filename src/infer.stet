@@ -168,10 +168,10 @@ fn Ladder.new(take dossier: Dossier) -> Ladder {
 // Raises the price of an error until the reading has as few as it can. That must happen by the time
 // that one error costs more than all of `fewest`'s rules, since each search starts from it.
 fn Ladder.extend(edit self) {
-  var price = error_price
+  var times = 1.0
   while @rungs[@rungs.size - 1].cover.errors > @fewest.errors {
-    price *= 4.0
-    @rungs.push(@dossier.likeliest(price, @fewest))
+    times *= 4.0
+    @rungs.push(@dossier.likeliest(@dossier.raised_price(times), @fewest))
   }
 }
 

@@ -157,7 +157,9 @@ fn rule_lines(text: Str, errors: Int) -> List<Text> {
   lines
 }
 
-fn option(errors: Int, cost: F64) -> Cover { Cover { chosen: [], cost, errors } }
+fn option(errors: Int, cost: F64) -> Cover {
+  Cover { chosen: [], cost, errors, distinct_errors: errors }
+}
 
 test "scarce errors go to the piece that needs them most" {
   choices = [[option(2, 10.0), option(0, 100.0)], [option(1, 10.0), option(0, 500.0)]].map(

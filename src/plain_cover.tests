@@ -1,6 +1,6 @@
 // The plain version of cover.stet and search.stet, which have to give just the same answers.
 import bitset { BitSet }
-import ./cover { Cover, Group }
+import ./cover { Cover, Group, Price }
 import ./search { Found }
 
 pub data Candidate { covers: BitSet, cost: F64 }
@@ -8,10 +8,19 @@ pub data Problem { groups: List<Group>, candidates: List<Candidate>, max_chosen:
 
 pub fn Problem.cover_of(self, chosen: [Int]) -> Cover {
   open = @left_open(chosen)
-  var errors = 0
-  for group in open.iter() { errors += @groups[group].moves }
+  var errors = 0, distinct_errors = 0
+  for group in open.iter() {
+    errors += @groups[group].moves
+    distinct_errors += @groups[group].distinct
+  }
+
   in_order = chosen.sorted()  // The same choice always adds up to exactly the same cost.
-  Cover { chosen: in_order, cost: in_order.sum(index => @candidates[index].cost), errors }
+  Cover {
+    chosen: in_order,
+    cost: in_order.sum(index => @candidates[index].cost),
+    errors,
+    distinct_errors,
+  }
 }
 
 fn Problem.left_open(self, chosen: [Int]) -> BitSet {
@@ -31,12 +40,12 @@ pub fn Problem.fewest_errors(self) -> Cover {
   }
 
   free = Problem {
-    groups: @groups.map(group => Group { moves: group.moves, floor: 0.0 }),
+    groups: @groups.map(group => Group { ..group, floor: 0.0 }),
     candidates: widest.map(index => Candidate { covers: @candidates[index].covers, cost: 0.0 }),
     max_chosen: @max_chosen,
   }
 
-  found = free.cheapest(1.0, free.cover_of([]), Int.max_value()).cover
+  found = free.cheapest(Price { per_copy: 1.0 }, free.cover_of([]), Int.max_value()).cover
   @cover_of(found.chosen.map(index => widest[index]))
 }
 
@@ -53,7 +62,7 @@ fn Problem.distinct_candidates(self) -> List<Int> {
 
 // Looks for the cover with the lowest total, and returns `start` unless it finds a better one. It
 // stops after weighing about `effort` candidates.
-pub fn Problem.cheapest(self, error_price: F64, start: Cover, effort: Int) -> Found {
+pub fn Problem.cheapest(self, error_price: Price, start: Cover, effort: Int) -> Found {
   live = @distinct_candidates()
   stakes = @stakes(live, error_price)
   var search = Search {
@@ -80,7 +89,7 @@ pub fn Problem.cheapest(self, error_price: F64, start: Cover, effort: Int) -> Fo
 // Drops, swaps or adds one candidate at a time, for as long as that lowers the total and keeps
 // within max_errors. It gives the search a good cover to beat, and tidies what it leaves if it's
 // cut short.
-pub fn Problem.polish(self, start: Cover, error_price: F64, max_errors: Int) -> Cover {
+pub fn Problem.polish(self, start: Cover, error_price: Price, max_errors: Int) -> Cover {
   var best = start
   loop {
     before = best.total(error_price)
@@ -112,9 +121,9 @@ pub inline fn Problem.each_change(self, cover: Cover, slot: Int, visit: fn(Cover
 data Stake { penalty: F64, floor: F64 }
 
 // Raises each floor in turn, as far as the candidates' costs leave room for. This is dual ascent.
-fn Problem.stakes(self, live: [Int], error_price: F64) -> List<Stake> {
+fn Problem.stakes(self, live: [Int], error_price: Price) -> List<Stake> {
   var stakes = @groups.map(group => {
-    penalty = F64(group.moves) * error_price
+    penalty = error_price.of(group.moves, group.distinct)
     Stake { penalty, floor: min(group.floor, penalty) }
   })
 
@@ -155,7 +164,7 @@ fn at_stake(stakes: [Stake], covers: BitSet, open: BitSet) -> Stake {
   Stake { penalty, floor }
 }
 
-type Search { stakes: List<Stake>, error_price: F64, best: Cover, effort: Int }
+type Search { stakes: List<Stake>, error_price: Price, best: Cover, effort: Int }
 
 // `total` is that of stopping here, and no cover that goes on from here is below `bound`.
 data Node { chosen: List<Int>, open: BitSet, total: F64, bound: F64 }

@@ -3,17 +3,17 @@
 //
 // Everything is priced in bits, and the cheapest reading is the likeliest. A rule costs what it
 // takes to describe, plus a little for each move that it permitted in the recorded positions. Each
-// move that's put down to a copying error has a price too.
+// move that's put down to a copying error has a price too, which a repeated turn only pays once.
 import ./board { Kind }
 import ./catalog { Rule, all_rules }
-import ./cover { Cover, Group, Problem }
+import ./cover { Cover, Group, Price, Problem }
 import ./evidence { PieceEvidence, Tally }
 import ./search { Found }
 import ./sieve { Profile, part_count }
 
 // It's a little more than a typical rule takes to describe. So one odd move is taken for an error,
 // unless the piece seldom had the chance to make it.
-pub const error_price = 16.0
+pub const error_price = Price { per_distinct: 16.0 }
 
 // How many candidates one search for the cheapest reading may weigh. This never affects whether a
 // reading is found.
@@ -43,8 +43,10 @@ pub simd fn Dossier.new(piece: PieceEvidence, max_rules: Int) -> Dossier {
   // likely to leave just these records.
   bits_per_chance = rate_of_play(records) / 2.0.ln()
   chances = Map.of(piece.chances, tally => (tally.profile, tally.count))
+  distinct = Map.of(piece.distinct, tally => (tally.profile, tally.count))
   groups = piece.played.map(tally => Group {
     moves: tally.count,
+    distinct: distinct.get(tally.profile) else 0,
     floor: bits_per_chance * F64(chances.get(tally.profile) else 0),
   })
 
@@ -143,8 +145,20 @@ pub fn Dossier.survivor_count(self) -> Int { @rules.size }
 
 pub fn Dossier.fewest_errors(self) -> Cover { search.fewest_errors(@problem) }
 
+// Returns a price that's so many times the usual one, for an error that's repeated as often as the
+// piece's average turn. The limit on errors counts every copy, so the extra is paid on each. That
+// way no reading's total changes when all of the records are doubled.
+pub fn Dossier.raised_price(self, times: F64) -> Price {
+  (moves, distinct) =
+    (@problem.groups.sum(group => group.moves), @problem.groups.sum(group => group.distinct))
+  Price {
+    ..error_price,
+    per_copy: (times - 1.0) * error_price.per_distinct * F64(distinct) / F64(moves),
+  }
+}
+
 // Returns the likeliest reading, if errors had this price.
-pub fn Dossier.likeliest(self, price: F64, fewest: Cover) -> Found {
+pub fn Dossier.likeliest(self, price: Price, fewest: Cover) -> Found {
   search.cheapest_of_any_size(@problem, price, fewest, effort, default_max_rules)
 }
 
@@ -162,7 +176,7 @@ pub inline fn Dossier.each_alternative(
   visit: fn(Cover) -> Bool,
 ) {
   dearest = @problem.candidates.map(candidate => candidate.cost).max() else 0.0
-  highest = cover.with_margin(reading.cost + dearest + F64(@move_count) * error_price)
+  highest = cover.with_margin(reading.cost + dearest + error_price.of(@move_count, @move_count))
   var floor = -F64.infinity(), gap = 16.0
   while floor < highest {
     ceiling = reading.total(error_price) + gap

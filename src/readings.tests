@@ -22,7 +22,8 @@ fn plain_dossier(piece: PieceEvidence, max_rules: Int) -> (List<Rule>, plain.Pro
   bits_per_chance = rate_of_play(survivors) / 2.0.ln()
   groups = piece.played.map(tally => {
     chances = piece.chances.first_where(other => other.profile == tally.profile)?.count else 0
-    Group { moves: tally.count, floor: bits_per_chance * F64(chances) }
+    distinct = piece.distinct.first_where(other => other.profile == tally.profile)?.count else 0
+    Group { moves: tally.count, distinct, floor: bits_per_chance * F64(chances) }
   })
 
   surcharge = F64(piece.distinct.sum(tally => tally.count)).log2() / 2.0

@@ -3,7 +3,9 @@
 // Which covers it tries, and so whether it's cut short, is part of the report. So it takes just the
 // steps of the plain version in plain_cover.tests, and adds up the same floats in the same order.
 import parallel
-import ./cover { Cover, Group, Problem, each_in, overlaps, remove_all, take_shared, with_margin }
+import ./cover {
+  Cover, Group, Price, Problem, each_in, overlaps, remove_all, take_shared, with_margin,
+}
 
 // Returns a cover with as few errors as any can have, whatever it costs. This search is always
 // carried to its end, so it decides whether the records can be explained.
@@ -20,10 +22,10 @@ pub simd fn fewest_errors(problem: Problem) -> Cover {
     }
   }
 
-  groups = problem.groups.map(group => Group { moves: group.moves, floor: 0.0 })
+  groups = problem.groups.map(group => Group { ..group, floor: 0.0 })
   var free = Problem.new(groups, problem.max_chosen)
   for reach in widest { free.add(problem.set(reach), 0.0) }
-  found = cheapest(free, 1.0, free.cover_of([]), Int.max_value()).cover
+  found = cheapest(free, Price { per_copy: 1.0 }, free.cover_of([]), Int.max_value()).cover
   problem.cover_of(found.chosen.map(index => problem.reaches[widest[index]].cheapest))
 }
 
@@ -36,7 +38,7 @@ pub data Found { cover: Cover, is_cut_short: Bool }
 // `always_tried`. `fewest` has to be the answer of `fewest_errors`.
 pub fn cheapest_of_any_size(
   problem: Problem,
-  error_price: F64,
+  error_price: Price,
   fewest: Cover,
   effort: Int,
   always_tried: Int,
@@ -51,7 +53,7 @@ pub fn cheapest_of_any_size(
 
 // Looks for the cover with the lowest total, and returns `start` unless it finds a better one. It
 // stops after weighing about `effort` candidates.
-pub simd fn cheapest(problem: Problem, error_price: F64, start: Cover, effort: Int) -> Found {
+pub simd fn cheapest(problem: Problem, error_price: Price, start: Cover, effort: Int) -> Found {
   terms = Terms { problem, error_price }
   var search = Search { best: problem.polish(start, error_price, Int.max_value()), effort }
   stakes = stakes_of(problem, error_price)
@@ -74,9 +76,9 @@ pub simd fn cheapest(problem: Problem, error_price: F64, start: Cover, effort: I
 data Stake { penalty: F64, floor: F64 }
 
 // Raises each floor in turn, as far as the candidates' costs leave room for. This is dual ascent.
-simd fn stakes_of(problem: Problem, error_price: F64) -> List<Stake> {
+simd fn stakes_of(problem: Problem, error_price: Price) -> List<Stake> {
   var stakes = problem.groups.map(group => {
-    penalty = F64(group.moves) * error_price
+    penalty = error_price.of(group.moves, group.distinct)
     Stake { penalty, floor: min(group.floor, penalty) }
   })
 
@@ -106,7 +108,7 @@ simd fn stakes_of(problem: Problem, error_price: F64) -> List<Stake> {
 }
 
 // What stays the same throughout a search.
-data Terms { problem: read Problem, error_price: F64 }
+data Terms { problem: read Problem, error_price: Price }
 
 // Adding a 0 changes nothing, and is quicker than skipping it.
 inline fn Terms.at_stake(self, reach: Int, stakes: [Stake]) -> Stake {

@@ -2,10 +2,21 @@ import bitset { BitSet }
 import random { Rng }
 import ./plain_cover as plain
 
+fn random_group(edit rng: Rng, most_moves: Int, floor: F64) -> Group {
+  moves = rng.between(1, most_moves)
+  Group { moves, distinct: rng.between(1, moves), floor }
+}
+
+// It may be paid on distinct errors, on every copy, or partly on each.
+fn random_price(edit rng: Rng, bits: F64) -> Price {
+  per_distinct = bits * F64(rng.below(3)) / 2.0
+  Price { per_distinct, per_copy: bits - per_distinct }
+}
+
 // Costs are whole numbers, so that totals are exact and ties are common.
 fn random_problem(edit rng: Rng, most_candidates: Int = 10) -> plain.Problem {
   size = if rng.chance(0.2) { 70 } else { rng.between(0, 9) }
-  groups = List.filled_by(size, _ => Group { moves: rng.between(1, 5), floor: F64(rng.below(3)) })
+  groups = List.filled_by(size, _ => random_group(edit rng, 5, F64(rng.below(3))))
   candidates = List.filled_by(rng.below(most_candidates), _ => {
     var covers = BitSet.new(), cost = F64(rng.below(8))
     for group in 0..size {
@@ -35,7 +46,7 @@ fn fast(problem: plain.Problem) -> Problem {
 fn every_cover(problem: plain.Problem) -> List<Cover> {
   var covers = List<Cover>()
   for subset in 0..(1 << problem.candidates.size) {
-    var chosen = List<Int>(), cost = 0.0, errors = 0
+    var chosen = List<Int>(), cost = 0.0, errors = 0, distinct_errors = 0
     for index, candidate in problem.candidates {
       if (subset >> index) & 1 == 1 {
         chosen.push(index)
@@ -45,10 +56,12 @@ fn every_cover(problem: plain.Problem) -> List<Cover> {
 
     if chosen.size > problem.max_chosen { continue }
     for at, group in problem.groups {
-      if not chosen.any(index => problem.candidates[index].covers.has(at)) { errors += group.moves }
+      if chosen.any(index => problem.candidates[index].covers.has(at)) { continue }
+      errors += group.moves
+      distinct_errors += group.distinct
     }
 
-    covers.push(Cover { chosen, cost, errors })
+    covers.push(Cover { chosen, cost, errors, distinct_errors })
   }
 
   covers
@@ -67,7 +80,8 @@ test "no cover has a lower total" (seed: u64) {
   var rng = random.new(seed)
   problem = random_problem(edit rng)
   covers = every_cover(problem)
-  for price in [1.0, 3.0, 1000.0] {
+  for bits in [1.0, 3.0, 1000.0] {
+    price = random_price(edit rng, bits)
     found = cheapest(fast(problem), price, covers[rng.below(covers.size)], 1_000_000)
     expect covers.has(found.cover) and not found.is_cut_short
     expect covers.all(cover => cover.total(price) >= found.cover.total(price))
@@ -79,15 +93,16 @@ test "a search that's cut short says so, and is no worse than its start" (seed: 
   problem = random_problem(edit rng)
   covers = every_cover(problem)
   start = covers[rng.below(covers.size)]
-  found = cheapest(fast(problem), 3.0, start, rng.below(20))
-  expect covers.has(found.cover) and found.cover.total(3.0) <= start.total(3.0)
-  expect found.is_cut_short or covers.all(cover => cover.total(3.0) >= found.cover.total(3.0))
+  price = random_price(edit rng, 3.0)
+  found = cheapest(fast(problem), price, start, rng.below(20))
+  expect covers.has(found.cover) and found.cover.total(price) <= start.total(price)
+  expect found.is_cut_short or covers.all(cover => cover.total(price) >= found.cover.total(price))
 }
 
 test "however little effort it has, room for more candidates never raises the total" (seed: u64) {
   var rng = random.new(seed)
   problem = fast(random_problem(edit rng, 120))
-  (price, effort) = ([1.0, 4.0, 16.0][rng.below(3)], rng.below(1000))
+  (price, effort) = (random_price(edit rng, [1.0, 4.0, 16.0][rng.below(3)]), rng.below(1000))
   totals = [1, 2, 3, 4, rng.between(5, 7)].map(max_chosen => {
     sized = problem.with_max_chosen(max_chosen)
     found = cheapest_of_any_size(sized, price, fewest_errors(sized), effort, 4)
@@ -109,7 +124,7 @@ test "it finds what the plain version does, and is cut short when that is" (seed
 
   start = problem.cover_of([])
   expect fewest_errors(fast(problem)) == problem.fewest_errors()
-  price = [1.0, 4.0, 16.0][rng.below(3)]
+  price = random_price(edit rng, [1.0, 4.0, 16.0][rng.below(3)])
   for effort in [rng.below(100), rng.below(1000), rng.below(10_000)] {
     expect cheapest(fast(problem), price, start, effort) == problem.cheapest(price, start, effort)
   }
@@ -118,7 +133,7 @@ test "it finds what the plain version does, and is cut short when that is" (seed
 test "so it does when its branches are tried in waves" (seed: u64) {
   set_time_limit(120s)
   var rng = random.new(seed)
-  groups = List.filled_by(24, _ => Group { moves: rng.between(1, 9), floor: 0.0 })
+  groups = List.filled_by(24, _ => random_group(edit rng, 9, 0.0))
   candidates = List.filled_by(2 * min_wave_steps + 60, _ => plain.Candidate {
     covers: BitSet.of(List.filled_by(5, _ => rng.below(24))),
     cost: 5.0 + 0.1 * F64(rng.below(30)),
@@ -126,5 +141,6 @@ test "so it does when its branches are tried in waves" (seed: u64) {
 
   problem = plain.Problem { groups, candidates, max_chosen: 4 }
   (start, effort) = (problem.cover_of([]), rng.below(3 * trial_effort))
-  expect cheapest(fast(problem), 4.0, start, effort) == problem.cheapest(4.0, start, effort)
+  price = random_price(edit rng, 4.0)
+  expect cheapest(fast(problem), price, start, effort) == problem.cheapest(price, start, effort)
 }
