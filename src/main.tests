@@ -402,6 +402,46 @@ test "a move in a remark is refused, and not passed over" with scenarios {
   })
 }
 
+const setup_on_own_line = "expected `setup` to start its own line"
+
+test "a setup that's joined to a remark is refused" with scenarios {
+  with_tool(() => {
+    write_file("both", knight_rules + rook_rules)
+    (first, second) =
+      ("setup 4/4/4/N3\ngame\na1-b3 1-0 resigns", "setup 4/4/4/R3\ngame\na1-a4 a4-d4\n")
+    write_file("games.txt", first + second)
+    expect run_command(each("infer", "check both", "emend both") + " games.txt")
+      == refused("games.txt:3: {setup_on_own_line}, but found `resignssetup`")
+  })
+}
+
+test "so is one in a title, even for another size of board" with scenarios {
+  played =
+    "setup 4/4/4/N3\r\ngame\r\na1-b3\r\ngame Lost, next setup\t.../R2# folio 2\r\ngame\r\na1-a2\r\n"
+  with_tool(() => {
+    expect run_command("infer", input: played)
+      == refused("standard input:4: {setup_on_own_line}, but found `setup`")
+  })
+}
+
+test "a title or a remark may speak of a setup, or have a position" with scenarios {
+  played = """
+    setup 4/4/4/N3
+    game Odd setup 1/2-1/2
+    a1-b3 1-0 bad setup again
+    game From 4/4/4/N3 # setup 4/4/4/R3
+    a1-c2 * the setup and/or 4/4/4/R3, a bad setup
+    game setups 4/4/4/R3
+    a1-b3
+
+    """
+  with_tool(() => {
+    write_file("knight", knight_rules.trim() + "  # n: moves likewise\n")
+    expect run_command("check knight", input: played)
+      == CommandResult { stdout: "Accepted: 3 moves in 3 games, with 0 errors.\n" }
+  })
+}
+
 test "a word is quoted whole up to 200 characters, and then cut short" with scenarios {
   word = "é".repeat(197) + "END"
   with_tool(() => {
