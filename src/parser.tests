@@ -252,6 +252,31 @@ test "a move that's added outside a comment is read, or else its line is refused
   }
 }
 
+fn starts_and_moves(games: [Game]) -> List<(Frozen<Board>, List<Move>)> {
+  games.map(game => (game.start, game.moves))
+}
+
+// A setup that's in a comment or has one rank can't be told from prose.
+test "two files that are joined in mid-line have the games of both, or that line is refused" (
+  seed: u64,
+) {
+  var rng = random.new(seed)
+  (whole, second) = (random_text(edit rng), random_text(edit rng))
+  if plain_games(second)[0].start.shape.height == 1 { return }
+  for _ in 0..20 {
+    first = whole[..rng.below(whole.size) + 1]
+    lines = concat([first, "."]).replace("\r\n", "\n").replace("\r", "\n").lines()
+    games = plain_games(first) catch _ { continue }
+    if lines[lines.size - 1].has('#') { continue }
+    joined = concat([first, second])
+    match outcome([joined[..]], 100) {
+      :refused(bad) => expect bad.line == lines.size
+      :games(both) => expect starts_and_moves(both) == starts_and_moves(games + plain_games(second))
+      :no_moves => expect (games + plain_games(second)).all(game => game.moves.is_empty())
+    }
+  }
+}
+
 test "any byte in a title is read as the plain version reads it" {
   moves = "a1-a2 ".repeat(each(1, 24))
   for at in 0..10 {
