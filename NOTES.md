@@ -39,6 +39,7 @@
   records with no moves, even if they have results. Neither is a copying error.
 - A second result on a result's line is part of the remark. On a later line it stops the run, and so
   does a move's number.
+- A word that ends in `setup` only stops the run if the position is in the same title or remark.
 - If the records have several problems, the first in the file is reported. So a `game` line that comes
   before any setup is refused for that, whatever its title has.
 - A quote's characters are counted before any are escaped. One of several bytes counts once and is

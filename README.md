@@ -120,6 +120,9 @@ moves as errors, it was a guess. The note then counts them all, and names the ne
   word outside a comment stops the run, until the next `game` or `setup` line.
 - The rest of a result's line, up to any `#`, is a remark, and is passed over. But a move in it stops
   the run, as one in a title does. To name a move, use a comment: `1-0 resigns # after e2-e4`.
+- In a title or a remark, a word that ends in `setup` stops the run if the next word is a position of
+  two or more ranks. That happens when a file with no final line end is joined to another. **A setup of
+  one rank, or one in a comment, is still passed over,** so end each file's last line.
 - A comment takes the rest of its line, and may hold anything. Here and in a file of rules, a line may
   end in LF, CR LF or CR.
 

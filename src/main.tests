@@ -509,10 +509,12 @@ test "every refusal quotes the first 200 characters, and says if there are more"
         :bad_move => ("setup K.\ngame\n", junk)
         :move_in_remark => ("setup K.\ngame\n* ", ascii_chars("a1-b1" + "xa1".repeat(count / 3)))
         :after_result => ("setup K.\ngame\n*\n", junk)
+        :setup_in_prose => ("setup K.\ngame\n* ", junk + ascii_chars("setup"))
       }
 
       line = if problem is :after_result { 4 } else { 3 }
-      expect run_command("infer", input: concat([before, chars.flat_map(char => char)]))
+      after = if problem is :setup_in_prose { " K/k" } else { "" }
+      expect run_command("infer", input: concat([before, chars.flat_map(char => char), after]))
         == refused("standard input:{line}: {problem.message}, but found {as_quoted(chars)}")
     }
 

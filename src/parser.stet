@@ -18,6 +18,7 @@ pub table Problem | message: Str {
   bad_move        | "expected a move, such as e2-e4, e4xd5, c3-e5xd4 or a7-a8=Q"
   move_in_remark  | "expected a remark with no moves in it (put them before the result, or after a #)"
   after_result    | "expected a `game` line after a result"
+  setup_in_prose  | "expected `setup` to start its own line"
 }
 
 pub data BadLine { line: Int, problem: Problem, word: Quote }
@@ -403,7 +404,8 @@ fn Parser.add_other_word(edit self, text: [u8], at: Size) -> Size {
 }
 
 // *Prose* is a title or a result's remark, up to a comment or the line's end. If it has a move in
-// it, it's refused for this problem. Otherwise this returns where it ends.
+// it, it's refused for this problem, and a setup is refused too. Otherwise this returns where it
+// ends.
 fn Parser.skip_prose(edit self, text: [u8], start: Size, problem: Problem) -> Size {
   proved require 0 < start <= text.size, not text[start - 1].is_space()
   claim if succeeds { is_sound_prose(text, start, result) }
@@ -414,12 +416,33 @@ fn Parser.skip_prose(edit self, text: [u8], start: Size, problem: Problem) -> Si
 
     gap = lexer.skip_prose(text, at)
     proof prose_has_no_move(text, at, gap)
-    if gap == text.size or lexer.ends_prose(text[gap]) { return gap }
+    if gap == text.size or lexer.ends_prose(text[gap]) {
+      @refuse_any_setup(text, start, gap)
+      return gap
+    }
+
     first = gap + 1
     at = first + text[first..].find_in_or_end(word_ends)
     if notation.read_move(text, first, edit @move) == at {
+      @refuse_any_setup(text, start, gap)
       fail @refusal(text, first, problem, text[first..at])
     }
+  }
+}
+
+// If a file doesn't end its last line, the next file's `setup` is joined to its last word. Any word
+// of letters is a position of one rank, so it takes two ranks to tell a setup from prose.
+fn Parser.refuse_any_setup(edit self, text: [u8], start: Size, end: Size) {
+  if not text[start..end].has('/') { return }
+  var last = text[..0]
+  for word in text[start..end].words() {
+    if last.ends_with("setup")
+        and notation.parse_board(word) is some(position)
+        and position.shape.height >= 2 {
+      fail @refusal(text, start, :setup_in_prose, last)
+    }
+
+    last = word
   }
 }
 

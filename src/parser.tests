@@ -98,22 +98,21 @@ fn plain_games(all: [u8]) -> List<Game> {
         moves: [],
       })
 
-      if text.words().first_where(word => notation.parse_move(word) is not none) is some(word) {
-        fail bad_line(line, :move_in_title, word)
-      }
-
+      check_prose(line, text.words().list()[1..], :move_in_title)
       (is_in_game, is_over) = (true, false)
     } else if is_over {
       fail bad_line(line, :after_result, keyword)
     } else if not is_in_game {
       fail bad_line(line, if setup is none { :no_setup } else { :no_game }, keyword)
     } else {
-      for word in text.words() {
+      words = text.words().list()
+      for at, word in words {
         if notation.parse_move(word) is some(move) {
-          if is_over { fail bad_line(line, :move_in_remark, word) }
           games[games.size - 1].moves.push(move)
-        } else if is_over or results.any(known => known.bytes == word) {
+        } else if results.any(known => known.bytes == word) {
+          check_prose(line, words[at + 1..], :move_in_remark)
           is_over = true
+          break
         } else if not (word.strip_suffix(".") is some(n) and n.parse_digits(10) is not none) {
           fail bad_line(line, :bad_move, word)
         }
@@ -122,6 +121,16 @@ fn plain_games(all: [u8]) -> List<Game> {
   }
 
   games
+}
+
+fn check_prose(line: Int, words: [[u8]], if_move: Problem) {
+  for at, word in words {
+    if notation.parse_move(word) is not none { fail bad_line(line, if_move, word) }
+    next = words.get(at + 1) else return
+    if word.ends_with("setup") and next.has('/') and notation.parse_board(next) is not none {
+      fail bad_line(line, :setup_in_prose, word)
+    }
+  }
 }
 
 fn bad_line(line: Int, problem: Problem, word: [u8]) -> BadLine {
@@ -261,7 +270,8 @@ test "two files that are joined in mid-line have the games of both, or that line
   seed: u64,
 ) {
   var rng = random.new(seed)
-  (whole, second) = (random_text(edit rng), random_text(edit rng))
+  whole = random_text(edit rng)
+  second = if rng.chance(0.5) { whole } else { random_text(edit rng) }
   if plain_games(second)[0].start.shape.height == 1 { return }
   for _ in 0..20 {
     first = whole[..rng.below(whole.size) + 1]
@@ -273,6 +283,19 @@ test "two files that are joined in mid-line have the games of both, or that line
       :refused(bad) => expect bad.line == lines.size
       :games(both) => expect starts_and_moves(both) == starts_and_moves(games + plain_games(second))
       :no_moves => expect (games + plain_games(second)).all(game => game.moves.is_empty())
+    }
+  }
+}
+
+test "any byte in or near a setup in prose is read as the plain version reads it" {
+  opening = "setup 3/3/3\ngame" + each("", "\na1-a2 1-0")
+  prose = each(" b2-c3 asetup 2/k1 ", " setup  b2/c2 b2-c3")
+  for at in 0..prose.size {
+    for byte in 0..256 {
+      var changed = copy prose.bytes
+      changed[at] = u8(byte)
+      text = concat([opening, changed, "\ngame\n", "a1-a2 ".repeat(24)])
+      expect outcome([text[..]], 100) == plain_outcome(text)
     }
   }
 }
