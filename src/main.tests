@@ -461,6 +461,17 @@ test "a long setup is cut short" with scenarios {
   })
 }
 
+const not_a_capital = "expected a capital letter, since both sides follow the same rules"
+
+test "a rule for a small letter is refused" with scenarios {
+  rule = "p: steps straight back, never capturing"
+  with_tool(() => {
+    write_file("my.rules", "P: steps straight forward, never capturing\n{rule}\n")
+    expect run_command(each("check", "emend") + " my.rules", input: "setup 4/4/P3/4\ngame\na2-a1\n")
+      == refused("my.rules:2: {not_a_capital}, but found `{rule}`")
+  })
+}
+
 test "a long rule is cut short" with scenarios {
   rule = "N: " + "z".repeat(194) + "END"
   with_tool(() => {
