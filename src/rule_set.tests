@@ -1,3 +1,4 @@
+import ./catalog { all_rules }
 import ./helpers { board_of, move_of }
 
 test "a move needs one rule, of its own piece" {
@@ -24,4 +25,21 @@ test "a line that isn't a rule is refused" {
   expect RuleSet.parse(
     "\n" + each(rule, "AB: {rule}", ": {rule}", "1: {rule}", "A: steps")
   ) fails BadRule { line: 2, .. }
+}
+
+test "a line is only accepted if it's printed back as it was written" (index: u16) {
+  description = all_rules[index % all_rules.size].description()
+  var accepted = 0
+  for name in 0..128 {
+    line = "{Char(u8(name))}: {description}"
+    rules = RuleSet.parse(line) catch _ { continue }
+    for kind, own in rules.by_kind {
+      for rule in own {
+        expect rule_line(u8(kind), rule) == line
+        accepted += 1
+      }
+    }
+  }
+
+  expect accepted == kind_count
 }
