@@ -128,7 +128,9 @@ moves as errors, it was a guess. The note then counts them all, and names the ne
 
 ## Rules
 
-A rule is written `GAIT HEADING, CAPTURE` or `GAIT HEADING, CAPTURE, ZONE`.
+A rule is written `GAIT HEADING, CAPTURE` or `GAIT HEADING, CAPTURE, ZONE`. In a file, it comes after its
+piece's capital letter and a colon. A small letter is refused, since both sides follow the same rules,
+and each has its own forward.
 
 | Part | Choices |
 |-|-|

@@ -87,7 +87,7 @@ fn read_rules(file: cli.File) -> RuleSet {
   text = io.read_text(file.path()) catch e { fail BadInput { message: e.unquoted() } }
   RuleSet.parse(text) catch bad {
     fail BadInput {
-      message: "{file.text()}:{bad.line}: expected a letter, a colon and a rule from the catalog, but found `{bad.text}`",
+      message: "{file.text()}:{bad.line}: {bad.problem.message}, but found `{bad.text}`",
     }
   }
 }

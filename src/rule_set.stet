@@ -4,7 +4,13 @@ import ./catalog { Rule }
 import ./quote { Quote }
 
 pub data RuleSet { by_kind: List<List<Rule>> } where by_kind.size == kind_count
-pub data BadRule { line: Int, text: Quote }
+
+pub table Problem | message: Str {
+  not_a_rule      | "expected a letter, a colon and a rule from the catalog"
+  small_letter    | "expected a capital letter, since both sides follow the same rules"
+}
+
+pub data BadRule { line: Int, problem: Problem, text: Quote }
 
 pub fn RuleSet.empty() -> RuleSet {
   RuleSet { by_kind: List.filled_by(kind_count, _ => List<Rule>()) }
@@ -48,16 +54,20 @@ pub fn RuleSet.parse(text: Str) -> RuleSet {
   for index, line in text.replace("\r\n", "\n").replace("\r", "\n").lines() {
     content = line.cut('#').0.trim()
     if content.is_empty() { continue }
-    (kind, rule) = parse_line(content)
-      else fail BadRule { line: index + 1, text: quote.of(content) }
-    rules.by_kind[kind].push_unique(rule)
+    (piece, rule) = parse_line(content)
+      else fail BadRule { line: index + 1, problem: :not_a_rule, text: quote.of(content) }
+    if piece.side != :south {
+      fail BadRule { line: index + 1, problem: :small_letter, text: quote.of(content) }
+    }
+
+    rules.by_kind[piece.kind].push_unique(rule)
   }
 
   rules
 }
 
-fn parse_line(line: Str) -> (Kind, Rule)? {
+fn parse_line(line: Str) -> (Piece, Rule)? {
   (name, some(description)) = line.cut(':') else return none
   [letter] = name.bytes else return none
-  ((try Piece.of_letter(letter)).kind, try Rule.parse(description.trim()))
+  (try Piece.of_letter(letter), try Rule.parse(description.trim()))
 }
