@@ -1,11 +1,5 @@
 # Notes
 
-## Open questions
-- May a remark have a move in it, as in `1-0 after a1-b3`? The ticket on results says that a remark is
-  passed over, but rule 7 says that no move outside a comment is, and the ticket doesn't lift that rule.
-  So such a remark stops the run, as such a title does. `1-0 # after a1-b3` and `1-0 (a1-b3)` are
-  accepted. To pass over those moves too, rule 7 would need an exception for remarks.
-
 ## Rules that must always hold
 1. A proposed rule set explains every recorded move, except those that it lists as errors.
 2. It never lists a move that it does explain. Nor does it list more errors than I allowed, unless
@@ -15,6 +9,7 @@
 5. I'm never told that no rule set fits when the catalog has one that's small enough.
 6. No rule explains nonsense, such as a move from an empty square or the capture of one's own piece.
 7. Every move that I write outside a comment is judged, or else the run stops and tells me the line.
+   In a title or a remark, only a whole word is a move.
 8. No input makes a message quote more than 200 of its characters.
 9. Every game that `emend` changes has fewer errors than before, and `check` finds just as many errors
    in its output as the summary says remain.
