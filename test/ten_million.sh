@@ -52,3 +52,17 @@ awk 'BEGIN { split("1-0|0-1 Black wins the game|1/2-1/2 # agreed|*", endings, "|
 expect_sum ended '1479494896 64180326'
 timeout 30 "$PROGRAM" infer --errors 100000 --rivals 3 ended > report
 expect_sum report "$plain_sum"
+
+# With just the errors that it takes, the rules are forced, and the report says how many it would list.
+count_in() { sed -n "$2"'s/.* \([0-9,]*\)'"$3"'\.$/\1/p' "$1" | tr -d ,; }
+likeliest=$(count_in report 1 ' errors')
+timeout 30 "$PROGRAM" infer records > report || [ $? = 1 ]
+fewest=$(count_in report 1 '')
+timeout 30 "$PROGRAM" infer --errors "$fewest" records > report
+sed -n 2p report | grep -q '^The limit on errors forced these rules\.'
+[ "$(count_in report 2 ' errors')" -eq "$likeliest" ]
+
+# Giving the records twice, with twice the errors, changes none of those rules.
+rules_in() { sed -n 's/^\([A-Z]: .*\)  #.*/\1/p' "$1"; }
+cat records records | timeout 30 "$PROGRAM" infer --errors $((2 * fewest)) > doubled
+[ "$(rules_in doubled)" = "$(rules_in report)" ]
