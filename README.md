@@ -153,7 +153,8 @@ and each has its own forward.
    picks some of the others, and src/chances.stet counts the moves that were passed up in them.
    src/evidence.stet adds all that up for each piece.
 4. src/readings.stet keeps a bitset of profiles for each surviving rule, and prices it.
-   src/search.stet looks for the cheapest few that cover the piece's moves.
+   src/search.stet looks for the cheapest few that cover the piece's moves. If that's cut short, it
+   tries with fewer rules, and starts again from any reading that's likelier.
 5. src/misses.stet lists the errors from the labels. src/rivals.stet and src/contrast.stet find the
    rivals and their positions.
 6. Before `infer` says that no rule set fits, src/floor.stet confirms it by a second search.
@@ -179,7 +180,8 @@ src/choice.stet, and the longer proofs are in src/proofs/.
 | Tablut | 75 to 90 ms | 75 MB |
 
 Those are the best and the median times on a shared machine. Confirming that no rule set fits takes
-up to 5 ms more, and so does a result after every game.
+up to 5 ms more, and so does a result after every game. If the limit on errors forces the rules, those
+games take about 0.25 s, and one with 24 kinds of piece about 0.7 s.
 
 A board of more than 128 squares takes a few times as long. A pipe is read on one core, and so is a
 file whose lines all end in CR. A game is replayed on one. `STET_CORES` limits the cores, and doesn't
@@ -249,9 +251,10 @@ characters before its `...`.
 
 - That each rule permits what its words say, and that the notation means what it says above. The
   proofs take those definitions as given.
-- Reading the options and a file of rules. Reading the records, cutting them into pieces at the ends
-  of lines, and handing on every piece in order.
-- Which setup a game starts from, how a setup is read, and the numbers of lines.
+- Reading the options and a file of rules, and refusing a small letter there. Reading the records,
+  cutting them into pieces at the ends of lines, and handing on every piece in order.
+- Which setup a game starts from, how a setup is read, and the numbers of lines. That a setup in a title
+  or a remark is refused, which is tried by joining random files in mid-line.
 - That good records are accepted, whatever else their titles and remarks hold.
 - That a result ends its game, and that results and remarks change no report. That `emend` never
   takes one for a move to correct.
@@ -265,9 +268,13 @@ characters before its `...`.
   are compared with trying every rule set, for up to 5 rules a piece on boards of up to 14 by 14.
 - That the repeated turns, the sample, the chances, the search and the rivals are those of the plain
   versions in the tests.
-- The ranking. It recovers chess, xiangqi and tablut from the random games in examples/, and draughts
-  but for one rule that a copying error disguises. Long records with many slips can gain false rules,
-  so doubt one that explains very few moves.
+- The ranking. It recovers chess, xiangqi, tablut and a dragon king from the random games in examples/,
+  and draughts but for one rule that a copying error disguises. Long records with many slips can gain
+  false rules, so doubt one that explains very few moves.
+- How two runs compare, which is tried on random records. With no limit on errors, a `--rules` below
+  the default never gives a likelier reading. If the rules fit and the report doesn't say that the limit
+  forced them, allowing more errors changes no rule. Nor does giving the records twice, with twice the
+  errors allowed.
 - That `emend` makes the corrections that are described above, and counts their rivals. That's compared
   with trying every square for every move. Also that it keeps to `--slips`, leaves long games alone,
   and words its notes and its summary rightly. Tests put the noted moves back, and get the records.
