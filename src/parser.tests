@@ -279,10 +279,13 @@ test "two files that are joined in mid-line have the games of both, or that line
     games = plain_games(first) catch _ { continue }
     if lines[lines.size - 1].has('#') { continue }
     joined = concat([first, second])
-    match outcome([joined[..]], 100) {
-      :refused(bad) => expect bad.line == lines.size
-      :games(both) => expect starts_and_moves(both) == starts_and_moves(games + plain_games(second))
-      :no_moves => expect (games + plain_games(second)).all(game => game.moves.is_empty())
+    read = outcome([joined[..]], 100)
+    if read is :refused(bad) {
+      expect bad.line == lines.size
+    } else {
+      apart = games + plain_games(second)
+      expect move_count(read) == apart.sum(game => game.moves.size)
+      if read is :games(both) { expect starts_and_moves(both) == starts_and_moves(apart) }
     }
   }
 }
