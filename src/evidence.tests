@@ -1,10 +1,5 @@
 import random
-import ./helpers { long_records, turns_of, records_of, rule_of }
-
-// Counts the moves that a rule permits, given its own profile.
-fn count_permitted(tallies: [Tally], rule: Profile) -> Int {
-  tallies.sum(tally => if tally.profile.includes(rule) { tally.count } else { 0 })
-}
+import ./helpers { count_permitted, long_records, turns_of, records_of, rule_of }
 
 fn count(counted: [Tally], rule: Str) -> Int {
   count_permitted(counted, Profile.of_rule(rule_of(rule)))

@@ -2,12 +2,20 @@
 import random { Rng }
 import ./board { Board, Move, Piece, Shape, Side, Square }
 import ./catalog { Rule, all_rules }
+import ./evidence { Tally }
 import ./movement { Style }
 import ./notation
 import ./parser { Parser }
 import ./records { Game, Heading, Records, Volume }
 import ./rule_set { RuleSet }
+import ./sieve { Profile }
 import ./tape
+
+// The examples were played by a separate program, which shares no code with this one.
+pub const chess: Str = embed "../examples/chess.txt"
+pub const xiangqi: Str = embed "../examples/xiangqi.txt"
+pub const tablut: Str = embed "../examples/tablut.txt"
+pub const draughts: Str = embed "../examples/draughts.txt"
 
 pub fn board_of(text: Str) -> Board { notation.parse_board(text) else panic("a bad board") }
 pub fn move_of(text: Str) -> Move { notation.parse_move(text) else panic("a bad move") }
@@ -17,6 +25,11 @@ pub fn records_of(text: Str) -> Records {
   var reader = Parser.new(volume_words: 300)
   reader.add_lines(text)
   parser.join([reader.finish()], 4)
+}
+
+// Counts the moves that a rule permits, given its own profile.
+pub fn count_permitted(tallies: [Tally], rule: Profile) -> Int {
+  tallies.sum(tally => if tally.profile.includes(rule) { tally.count } else { 0 })
 }
 
 // A volume has up to three games.

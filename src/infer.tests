@@ -2,7 +2,8 @@ import random { Rng }
 import ./board { Board, Move, Shape }
 import ./catalog { all_rules }
 import ./helpers {
-  board_of, miscopied_records, packed, random_games, random_records, records_of, rule_of, turns_of,
+  board_of, chess, draughts, miscopied_records, packed, random_games, random_records, records_of,
+  rule_of, tablut, turns_of, xiangqi,
 }
 import ./records { Game }
 
@@ -169,12 +170,6 @@ test "scarce errors go to the piece that needs them most" {
   expect share_errors(choices, each(1, 2)) == [1, 0]
   expect share_errors(choices, 0) == [1, 1]
 }
-
-// The examples were played by a separate program, which shares no code with this one.
-const chess: Str = embed "../examples/chess.txt"
-const xiangqi: Str = embed "../examples/xiangqi.txt"
-const tablut: Str = embed "../examples/tablut.txt"
-const draughts: Str = embed "../examples/draughts.txt"
 
 test "it recovers chess" {
   expect rule_lines(chess, each(0, 10)) == [

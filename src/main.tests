@@ -3,11 +3,13 @@ import random { Rng }
 import server/scenarios { CommandResult, run_command, start_command, write_file }
 
 const rook_rules = "# Just one piece\n\nR: slides orthogonally, moving or capturing by landing\n"
+const knight_rules = "N: leaps 1 by 2, moving or capturing by landing\n"
 const clean = "setup 2r/3/R2\ngame\na1-a3 c3-c1 a3-b3\n"
 const slipped = "setup 2r/3/R2\ngame\na1-a3\ngame\na1-b2 c3-c1 a2-a3\n"
 
+// The machine starts with a file for each of those.
 fn with_tool(scene: fn()) {
-  files = [("rook", rook_rules), ("clean", clean), ("slipped", slipped)]
+  files = [("rook", rook_rules), ("knight", knight_rules), ("clean", clean), ("slipped", slipped)]
   scenarios.run(main, autostart: false, files: files.map(x => (x.0, x.1.bytes)), scene)
 }
 
@@ -252,14 +254,11 @@ test "input that can't be read is refused" with scenarios {
   })
 }
 
-const knight_rules = "N: leaps 1 by 2, moving or capturing by landing\n"
-
 const no_moves_in_title =
   "expected a title with no moves in it (put them on the next line, or after a #)"
 
 test "a move on a game line is refused" with scenarios {
   with_tool(() => {
-    write_file("knight", knight_rules)
     write_file("games.txt", "setup 4/4/4/N3\ngame\na1-b3 b3-d4\ngame 1. a1-a4 2. a4-d4\n")
     expect run_command(each("check knight games.txt", "infer games.txt"))
       == refused("games.txt:4: {no_moves_in_title}, but found `a1-a4`")
@@ -272,7 +271,6 @@ test "a title's first move is named, even if it's off the board or runs into a c
     off_board = "setup 4/4/4/N3\ngame Paris 1858 z9xz10xy9=Q a1-b3\nb3-d4 oops\n"
     expect run_command("infer", input: off_board)
       == refused("standard input:2: {no_moves_in_title}, but found `z9xz10xy9=Q`")
-    write_file("knight", knight_rules)
     commented = "setup 4/4/4/N3\rgame one\ra1-b3\r  game\ta1-c2# two\r"
     expect run_command("check knight", input: commented)
       == refused("standard input:4: {no_moves_in_title}, but found `a1-c2`")
@@ -289,7 +287,6 @@ test "a title may have any other word, and its comment may have moves" with scen
 
     """
   with_tool(() => {
-    write_file("knight", knight_rules)
     expect run_command("check knight", input: played)
       == CommandResult { stdout: "Accepted: 3 moves in 2 games, with 0 errors.\n" }
   })
@@ -316,7 +313,6 @@ test "a game may end with a result, even if it has no moves" with scenarios {
     a1-b3 2. *
     """
   with_tool(() => {
-    write_file("knight", knight_rules)
     expect run_command("check knight", input: played)
       == CommandResult { stdout: "Accepted: 6 moves in 4 games, with 0 errors.\n" }
   })
@@ -339,7 +335,6 @@ test "a remark may have keywords, numbers and results in it" with scenarios {
 
     """
   with_tool(() => {
-    write_file("knight", knight_rules)
     write_file("games.txt", played.replace("\n", "\r"))
     expect run_command("check knight games.txt") == CommandResult { exit_code: 1, stdout: expected }
   })
@@ -370,7 +365,6 @@ test "infer takes no notice of results" with scenarios {
 test "a word on a line after a result is refused" with scenarios {
   no_game = "expected a `game` line after a result"
   with_tool(() => {
-    write_file("knight", knight_rules)
     write_file("games.txt", "setup 4/4/4/N3\ngame\na1-c2 1-0\na1-b3 b3-d4\n")
     command = each("infer", "check knight", "emend knight")
     expect run_command("{command} games.txt")
@@ -395,7 +389,6 @@ test "a near miss is refused, and so is a result outside a game" with scenarios 
 test "a move in a remark is refused, and not passed over" with scenarios {
   no_moves = "expected a remark with no moves in it (put them before the result, or after a #)"
   with_tool(() => {
-    write_file("knight", knight_rules)
     played = "setup 4/4/4/N3\ngame\na1-b3 1-0 after b3-d4" + each("", "# torn\n", " d4-c2\n")
     expect run_command(each("infer", "check knight", "emend knight"), input: played)
       == refused("standard input:3: {no_moves}, but found `b3-d4`")

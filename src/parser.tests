@@ -290,53 +290,35 @@ test "two files that are joined in mid-line have the games of both, or that line
   }
 }
 
-test "any byte in or near a setup in prose is read as the plain version reads it" {
-  opening = "setup 3/3/3\ngame" + each("", "\na1-a2 1-0")
-  prose = each(" b2-c3 asetup 2/k1 ", " setup  b2/c2 b2-c3")
-  for at in 0..prose.size {
+// Tries every value of each byte of the middle part, and compares with the plain version.
+fn try_any_byte(before: Str, middle: Str, after: Str) {
+  for at in 0..middle.size {
     for byte in 0..256 {
-      var changed = copy prose.bytes
-      changed[at] = u8(byte)
-      text = concat([opening, changed, "\ngame\n", "a1-a2 ".repeat(24)])
+      var text = concat([before, middle, after])
+      text[before.size + at] = u8(byte)
       expect outcome([text[..]], 100) == plain_outcome(text)
     }
   }
 }
 
+test "any byte in or near a setup in prose is read as the plain version reads it" {
+  opening = "setup 3/3/3\ngame" + each("", "\na1-a2 1-0")
+  prose = each(" b2-c3 asetup 2/k1 ", " setup  b2/c2 b2-c3")
+  try_any_byte(opening, prose, "\ngame\n" + "a1-a2 ".repeat(24))
+}
+
 test "any byte in a title is read as the plain version reads it" {
-  moves = "a1-a2 ".repeat(each(1, 24))
-  for at in 0..10 {
-    for byte in 0..256 {
-      var title = copy " b2-c3 a1.".bytes
-      title[at] = u8(byte)
-      text = concat(["setup 3/3/3\ngame", title, "\n", moves])
-      expect outcome([text[..]], 100) == plain_outcome(text)
-    }
-  }
+  try_any_byte("setup 3/3/3\ngame", " b2-c3 a1.", "\n" + "a1-a2 ".repeat(each(1, 24)))
 }
 
 test "any byte in a result or its remark is read as the plain version reads it" {
   ending = each("1-0 b2-c3 a1.", "1/2-1/2 a1.", "* a1.\n\n")
-  moves = "a1-a2 ".repeat(each(1, 24))
-  for at in 0..ending.size {
-    for byte in 0..256 {
-      var changed = copy ending.bytes
-      changed[at] = u8(byte)
-      text = concat(["setup 3/3/3\ngame\na1-a2 ", changed, "\ngame\n", moves])
-      expect outcome([text[..]], 100) == plain_outcome(text)
-    }
-  }
+  try_any_byte("setup 3/3/3\ngame\na1-a2 ", ending, "\ngame\n" + "a1-a2 ".repeat(each(1, 24)))
 }
 
 test "any byte in a move is read as the plain version reads it" {
-  move = each("b2-c3 ", "b10xc10 ")
-  for at in 0..move.size {
-    for byte in 0..256 {
-      var text = concat(["setup 11", "/11".repeat(10), "\ngame\n", move, "a1-a2 ".repeat(24)])
-      text[text.size - 24 * 6 - move.size + at] = u8(byte)
-      expect outcome([text[..]], 100) == plain_outcome(text)
-    }
-  }
+  opening = "setup 11" + "/11".repeat(10) + "\ngame\n"
+  try_any_byte(opening, each("b2-c3 ", "b10xc10 "), "a1-a2 ".repeat(24))
 }
 
 test "each move of a game is found again in the text" (seed: u64) {

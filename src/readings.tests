@@ -1,11 +1,7 @@
 import bitset { BitSet }
 import random
-import ./helpers { long_records, records_of }
+import ./helpers { count_permitted, draughts, long_records, records_of }
 import ./plain_cover as plain
-
-fn count_permitted(tallies: [Tally], rule: Profile) -> Int {
-  tallies.sum(tally => if tally.profile.includes(rule) { tally.count } else { 0 })
-}
 
 // This is the plain version, which tests each rule against each profile.
 fn plain_dossier(piece: PieceEvidence, max_rules: Int) -> (List<Rule>, plain.Problem) {
@@ -82,8 +78,6 @@ test "a piece's readings are the plain version's, down to their last bits" (seed
   pieces = evidence.gather(long_records(edit rng)).pieces
   if rng.choice(pieces) is some(piece) { compare(piece, rng.between(1, 3), rng.below(100)) }
 }
-
-const draughts: Str = embed "../examples/draughts.txt"
 
 test "so they are for draughts" {
   set_time_limit(120s)

@@ -1,6 +1,6 @@
 import random
 import ./audit
-import ./helpers { random_records, records_of, rule_of }
+import ./helpers { draughts, random_records, records_of, rule_of }
 import ./infer { Allowance, propose }
 
 test "each rival fits the records, and differs from the likeliest on its trial" (seed: u64) {
@@ -72,8 +72,6 @@ test "the rivals and their trials are the plain version's" (seed: u64) {
       plain_closest(finding, trials, proposal.spare_errors)
     })
 }
-
-const draughts: Str = embed "../examples/draughts.txt"
 
 test "where a copying error misleads it, the true rule is a close rival" {
   played = records_of(draughts)
