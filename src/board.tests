@@ -26,7 +26,7 @@ test "a faulty move is made if it can be" {
 
 fn fault_of(move: Str) -> Fault? { board_of("AB.c").fault(move_of(move)) }
 
-test "each fault is found" {
+test "each kind of faulty move is given its own fault" {
   expect fault_of(each("a1-c1", "a1-d1", "a1xd1", "a1-c1xd1")) is none
   expect fault_of(each("a1-e1", "a2-a1", "a1-c1xe1")) == :off_board
   expect fault_of("c1-a1") == :no_piece

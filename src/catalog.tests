@@ -16,7 +16,7 @@ fn reach(description: Str, start: Str, from: Str) -> Text {
 
 fn steps(heading: Str) -> Text { reach("steps {heading}, never capturing", "3/1A1/3", "b2") }
 
-test "each heading along a line" {
+test "each heading along a line allows just its own directions" {
   expect steps("in all eight directions") == "***/*A*/***"
   expect steps("orthogonally") == ".*./*A*/.*."
   expect steps("diagonally") == "*.*/.A./*.*"
@@ -36,7 +36,7 @@ test "the north side's forward is down" {
 
 fn leaps(how: Str) -> Text { reach("leaps {how}, never capturing", "4/4/4/AB2/4/4", "a3") }
 
-test "each oblique leap" {
+test "each oblique leap lands on just its own squares" {
   expect leaps("1 by 2") == "..../.*../..*./AB../..*./.*.."
   expect leaps("1 by 2 forward") == "..../.*../..*./AB../..../...."
   expect leaps("2 forward and 1 aside") == "..../.*../..../AB../..../...."
@@ -49,7 +49,7 @@ fn goes(gait: Str, row: Str) -> Text {
   reach("{gait} sideways, moving or capturing by landing", row, "a1")
 }
 
-test "each gait along a line" {
+test "each gait along a line goes as far as it says, and is blocked or hops as it says" {
   expect goes("slides", "A....b.") == "A*****."
   expect goes("slides", "A.B.") == "A*B."
   expect goes("slides up to 2", "A.....") == "A**..."
@@ -77,7 +77,7 @@ fn captures(gait: Gait, start: Str, move: Str) -> List<Capture> {
   })
 }
 
-test "each style of capture" {
+test "each capture is permitted by just the styles that reach its victims" {
   expect captures(:step, "A.", "a1-b1")
     == [:nothing, :may_land, :may_hop, :may_flank, :may_approach, :may_withdraw]
   expect captures(:step, "Ab", "a1xb1") == [:may_land, :must_land]
@@ -89,7 +89,7 @@ test "each style of capture" {
     == [:may_flank, :must_flank, :may_approach, :must_approach]
 }
 
-test "no style reaches these" {
+test "no style permits a capture that mixes styles, skips a piece or is out of line" {
   expect captures(:step, "Abb", "a1xb1xc1") == []          // This lands on one and takes another.
   expect captures(:step, "bA.b", "b1-c1xa1xd1") == []      // This mixes two styles.
   expect captures(:step, "A.b.b", "a1-b1xe1") == []        // The row is broken.
@@ -117,7 +117,7 @@ fn zone_map(zone: Zone, start: Str) -> Text {
     .join(" ")
 }
 
-test "each zone" {
+test "each zone has just its own squares, as either side sees the board" {
   expect zone_map(:anywhere, "1/1") == "*/* */*"
   expect zone_map(:from_rank_1, "1/1/1/1") == "./././* */*/*/*"
   expect zone_map(:from_rank_2, "1/1/1/1") == "././*/. */*/*/*"

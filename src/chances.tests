@@ -55,14 +55,21 @@ fn sieved(plain: Board, mover: Piece) -> Map<Profile, Int> {
   chances
 }
 
-test "each profile has the plain version's count" (shape: Shape, seed: u32, side: board.Side) {
+test "each profile has as many chances as the plain version counts" (
+  shape: Shape,
+  seed: u32,
+  side: board.Side,
+) {
   set_time_limit(120s)
   var rng = random.new(seed)
   (plain, mover) = (random_board(edit rng, shape), Piece { kind: 0, side })
   expect counted(plain, mover) == sieved(plain, mover)
 }
 
-test "so it has on a board that's thick with flanks and hops" (seed: u32, side: board.Side) {
+test "the chances are the plain version's on a board that's thick with flanks and hops" (
+  seed: u32,
+  side: board.Side,
+) {
   var rng = random.new(seed)
   shape = Shape { width: 7, height: 6 }
   (plain, mover) = (random_board(edit rng, shape), Piece { kind: 0, side })

@@ -44,7 +44,9 @@ test "a rule set is found whenever there is one, and its errors are what it leav
   expect_the_fewest_errors(played, rules_per_piece, rng.between(-1, 2))
 }
 
-test "so it is with up to five rules a piece, on boards of both sizes" (seed: u64) {
+test "the fewest errors are found with up to five rules a piece, on small and large boards" (
+  seed: u64,
+) {
   set_time_limit(120s)
   var rng = random.new(seed)
   (low, high) = [(6, 11), (12, 14)][rng.below(2)]
@@ -171,7 +173,7 @@ test "scarce errors go to the piece that needs them most" {
   expect share_errors(choices, 0) == [1, 1]
 }
 
-test "it recovers chess" {
+test "the rules of chess are recovered" {
   expect rule_lines(chess, each(0, 10)) == [
     "B: slides diagonally, moving or capturing by landing",
     "K: steps in all eight directions, moving or capturing by landing",
@@ -184,7 +186,7 @@ test "it recovers chess" {
   ]
 }
 
-test "it recovers xiangqi" {
+test "the rules of xiangqi are recovered" {
   expect rule_lines(xiangqi, 0) == [
     "A: steps diagonally, moving or capturing by landing, within its palace",
     "C: slides orthogonally, never capturing",
@@ -198,7 +200,7 @@ test "it recovers xiangqi" {
   ]
 }
 
-test "it recovers tablut" {
+test "the rules of tablut are recovered" {
   expect rule_lines(tablut, 0) == [
     "K: slides orthogonally, moving or capturing by flanking",
     "S: slides orthogonally, moving or capturing by flanking, not onto the center",
@@ -206,7 +208,7 @@ test "it recovers tablut" {
 }
 
 // One slip leaves a man on g5, which a king later steps onto. As written, that's a capture.
-test "it recovers draughts, but for what a copying error makes plausible" {
+test "the rules of draughts are recovered, but for what a copying error makes plausible" {
   expect rule_lines(draughts, 20) == [
     "K: steps diagonally, moving or capturing by landing",
     "K: hops over a neighbor diagonally, only capturing by hopping",

@@ -277,7 +277,7 @@ test "a title's first move is named, even if it's off the board or runs into a c
   })
 }
 
-test "a title may have any other word, and its comment may have moves" with scenarios {
+test "a title may have any word that isn't a move, and its comment may have moves" with scenarios {
   played = """
     setup 4/4/4/N3
     game 12. Paris 1-0 (a1-b3) a1-b3, A1-B3 a27-a1 # opens a1-a4
@@ -375,7 +375,7 @@ test "a word on a line after a result is refused" with scenarios {
   })
 }
 
-test "a near miss is refused, and so is a result outside a game" with scenarios {
+test "a word that's nearly a result is refused, and so is a result outside a game" with scenarios {
   with_tool(() => {
     opening = "setup 4/4/4/N3\ngame\na1-b3 1-0\n"
     expect run_command("infer", input: opening + "game\na1-c2 0-0\n")
@@ -408,7 +408,7 @@ test "a setup that's joined to a remark is refused" with scenarios {
   })
 }
 
-test "so is one in a title, even for another size of board" with scenarios {
+test "a setup in a title is refused, even for another size of board" with scenarios {
   played =
     "setup 4/4/4/N3\r\ngame\r\na1-b3\r\ngame Lost, next setup\t.../R2# folio 2\r\ngame\r\na1-a2\r\n"
   with_tool(() => {
@@ -446,7 +446,7 @@ test "a word is quoted whole up to 200 characters, and then cut short" with scen
   })
 }
 
-test "a long setup is cut short" with scenarios {
+test "the quote of a long setup is cut short" with scenarios {
   squares = "N".repeat(197) + "END"
   with_tool(() => {
     expect run_command("infer", input: "setup {squares}S\ngame\na1-b3\n")
@@ -465,7 +465,7 @@ test "a rule for a small letter is refused" with scenarios {
   })
 }
 
-test "a long rule is cut short" with scenarios {
+test "the quote of a long rule is cut short" with scenarios {
   rule = "N: " + "z".repeat(194) + "END"
   with_tool(() => {
     write_file("long", knight_rules + rule + "y".repeat(50) + "\n")

@@ -62,7 +62,7 @@ test "a result ends its game" {
     and bad == bad_line(5, :after_result, word)
 }
 
-test "a near miss isn't a result" {
+test "a word that's nearly a result is refused as a bad move" {
   word = each("0-0", "1-1", "1-0,", "1/2", "½-½", "**", "1.1-0", "a1-b1*", "1-0\u{b}")
   expect records_of("setup K.\ngame\na1-b1 {word}") fails BadLine(bad)
     and bad == bad_line(3, :bad_move, word)
@@ -225,7 +225,9 @@ fn random_text(edit rng: Rng) -> List<u8> {
   text.into_bytes()
 }
 
-test "it reads what the plain version does, however the text is cut or damaged" (seed: u64) {
+test "the parser reads what the plain version does, however the text is cut or damaged" (
+  seed: u64,
+) {
   var rng = random.new(seed)
   var text = random_text(edit rng)
   for _ in 0..4 {

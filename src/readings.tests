@@ -79,7 +79,7 @@ test "a piece's readings are the plain version's, down to their last bits" (seed
   if rng.choice(pieces) is some(piece) { compare(piece, rng.between(1, 3), rng.below(100)) }
 }
 
-test "so they are for draughts" {
+test "the readings of draughts are the plain version's" {
   set_time_limit(120s)
   for piece in evidence.gather(records_of(draughts)).pieces { compare(piece, 4, 1000) }
 }

@@ -73,7 +73,7 @@ test "the rivals and their trials are the plain version's" (seed: u64) {
     })
 }
 
-test "where a copying error misleads it, the true rule is a close rival" {
+test "where a copying error leads to a false rule, the true one is a close rival" {
   played = records_of(draughts)
   proposal = propose(played, Allowance { errors: 20, rules_per_piece: 4, rivals_per_piece: 5 })
   true_rule = rule_of("steps diagonally, never capturing")

@@ -67,7 +67,7 @@ fn every_cover(problem: plain.Problem) -> List<Cover> {
   covers
 }
 
-test "no cover has fewer errors" (seed: u64) {
+test "no cover has fewer errors than fewest_errors finds" (seed: u64) {
   var rng = random.new(seed)
   problem = random_problem(edit rng)
   covers = every_cover(problem)
@@ -76,7 +76,7 @@ test "no cover has fewer errors" (seed: u64) {
   expect covers.all(cover => cover.errors >= found.errors)
 }
 
-test "no cover has a lower total" (seed: u64) {
+test "no cover has a lower total than a finished search finds" (seed: u64) {
   var rng = random.new(seed)
   problem = random_problem(edit rng)
   covers = every_cover(problem)
@@ -99,7 +99,9 @@ test "a search that's cut short says so, and is no worse than its start" (seed: 
   expect found.is_cut_short or covers.all(cover => cover.total(price) >= found.cover.total(price))
 }
 
-test "however little effort it has, room for more candidates never raises the total" (seed: u64) {
+test "however little effort a search has, room for more candidates never raises its total" (
+  seed: u64,
+) {
   var rng = random.new(seed)
   problem = fast(random_problem(edit rng, 120))
   (price, effort) = (random_price(edit rng, [1.0, 4.0, 16.0][rng.below(3)]), rng.below(1000))
@@ -114,7 +116,7 @@ test "however little effort it has, room for more candidates never raises the to
   expect totals.reversed().is_sorted()
 }
 
-test "it finds what the plain version does, and is cut short when that is" (seed: u64) {
+test "the search finds what the plain version does, and is cut short when that is" (seed: u64) {
   set_time_limit(120s)
   var rng = random.new(seed)
   var problem = random_problem(edit rng, if rng.chance(0.5) { 120 } else { 400 })
@@ -130,7 +132,9 @@ test "it finds what the plain version does, and is cut short when that is" (seed
   }
 }
 
-test "so it does when its branches are tried in waves" (seed: u64) {
+test "the search finds what the plain version does when its branches are tried in waves" (
+  seed: u64,
+) {
   set_time_limit(120s)
   var rng = random.new(seed)
   groups = List.filled_by(24, _ => random_group(edit rng, 9, 0.0))
