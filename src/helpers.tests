@@ -16,6 +16,7 @@ pub const chess: Str = embed "../examples/chess.txt"
 pub const xiangqi: Str = embed "../examples/xiangqi.txt"
 pub const tablut: Str = embed "../examples/tablut.txt"
 pub const draughts: Str = embed "../examples/draughts.txt"
+pub const dragons: Str = embed "../examples/dragons.txt"
 
 pub fn board_of(text: Str) -> Board { notation.parse_board(text) else panic("a bad board") }
 pub fn move_of(text: Str) -> Move { notation.parse_move(text) else panic("a bad move") }
