@@ -60,3 +60,16 @@ test "the first bad line is named, whichever part it's in" {
   expect cut_up("\ngame\n" + first, part_size, 16) fails BadLine { line: 2, problem: :no_setup, .. }
   expect cut_up(each("", "setup 1\ngame\ngame\ngame"), part_size, 16) fails parser.NoRecords {}
 }
+
+test "a byte-order mark is only passed over at the very start of a file" {
+  (part_size, piece_size) = (each(1, 7, 1000), each(1, 16, 1000))
+  word = byte_order_mark + "setup"
+  expect cut_up(byte_order_mark.repeat(2) + first, part_size, piece_size) fails BadLine {
+    line: 1,
+    problem: :no_setup,
+    ..,
+  }
+
+  expect cut_up(first + byte_order_mark + second, part_size, piece_size) fails BadLine(bad)
+    and bad == BadLine { line: 10, problem: :bad_move, word }
+}

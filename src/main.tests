@@ -44,6 +44,80 @@ test "check lists the errors, and rejects the rules if there are too many" with 
   })
 }
 
+test "check gives each kind of error its own reason" with scenarios {
+  played = """
+    setup 3r/4/4/RR2
+    game
+    a1-a5 c3-c4 a1-a1
+    game
+    a1xa3 b1-b3xd3 a3-b3 b3-c4 c4xd4
+
+    """
+  expected = """
+    Rejected: 8 moves in 2 games, with 7 errors.
+
+    Errors, in 2 games. One slip can spoil later moves, so start with a game's first.
+      game 1 (line 2), move 1, a1-a5: it names a square that's off the board
+      game 1 (line 2), move 2, c3-c4: there's no piece to move
+      game 1 (line 2), move 3, a1-a1: it goes nowhere
+      game 2 (line 4), move 1, a1xa3: there's no enemy to capture
+      game 2 (line 4), move 2, b1-b3xd3: there's no enemy to capture
+      game 2 (line 4), move 3, a3-b3: it lands on a piece of its own side
+      game 2 (line 4), move 4, b3-c4: no rule for R permits it
+
+    """
+  with_tool(() => {
+    expect run_command("check rook --errors 6", input: played)
+      == CommandResult { exit_code: 1, stdout: expected }
+  })
+}
+
+test "check keeps to zones, blocked leaps, and captures by flanking, approach and withdrawal"
+    with scenarios {
+  rules = """
+    S: slides orthogonally, moving or capturing by flanking, not onto the center
+    F: steps in all eight directions, moving or capturing by approach
+    F: steps in all eight directions, only capturing by withdrawal
+    H: leaps unless blocked 1 by 2, never capturing, within its own half
+
+    """
+  played = """
+    setup 1S3/1s3/S4/5/5
+    game
+    a3-b3xb4
+    game
+    a3-c3
+    setup 5/5/5/5/fF1ff
+    game
+    b1-c1xd1xe1
+    game
+    b1-c1xa1
+    game
+    b1-c1xe1
+    setup h4/5/5/H4/H4
+    game
+    a1-c2 a5-b3 a2-b4
+    game
+    a1-b3
+
+    """
+  expected = """
+    Accepted: 9 moves in 7 games, with 4 errors.
+
+    Errors, in 4 games. One slip can spoil later moves, so start with a game's first.
+      game 2 (line 4), move 1, a3-c3: no rule for S permits it
+      game 5 (line 11), move 1, b1-c1xe1: no rule for F permits it
+      game 6 (line 14), move 3, a2-b4: no rule for H permits it
+      game 7 (line 16), move 1, a1-b3: no rule for H permits it
+
+    """
+  with_tool(() => {
+    write_file("my.rules", rules)
+    write_file("games.txt", played)
+    expect run_command("check my.rules games.txt -e 4") == CommandResult { stdout: expected }
+  })
+}
+
 test "check finds a bad move in a game whose lines end in carriage returns" with scenarios {
   with_tool(() => {
     verdict = run_command("check rook", input: clean + "# An old file\rgame\ra1-b2\r")

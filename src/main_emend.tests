@@ -214,3 +214,41 @@ test "emend keeps a byte-order mark" with scenarios {
       == "\u{feff}setup R1\ngame\na1-b1  # move 1 was a1xb1"
   })
 }
+
+test "emend only takes the word game for a game at the start of a line" with scenarios {
+  played = """
+    \u{feff}setup 4/4/4/R3
+    game The game of the setup
+    a1-d1 1-0 a short game
+    game
+    # game
+      game
+    1. a1xa4=q# game
+    2. a4-d1 * game over
+    """
+  expected = """
+    \u{feff}setup 4/4/4/R3
+    game The game of the setup
+    a1-d1 1-0 a short game
+    game
+    # game
+      game
+    1. a1-a4=q# game  # move 1 was a1xa4=q
+    2. a4-d1 * game over
+    """
+  with_tool(() => {
+    write_file(
+      "both",
+      rook_rules + "Q: slides in all eight directions, moving or capturing by landing\n",
+    )
+    expect run_command("emend both", input: played)
+      == emended(expected, "1 correction in 1 game. Errors: 1 before, 0 after.")
+  })
+}
+
+test "emend refuses records that have a result but no moves" with scenarios {
+  with_tool(() => {
+    expect run_command("emend rook", input: "setup 4/4/4/R3\ngame Lost # a1-a4\n1. *\n")
+      == refused("standard input: there are no moves")
+  })
+}

@@ -181,3 +181,60 @@ test "a piece has no entry if its only move captures in a style that its gait ca
     expect inferred.exit_code == 0 and not inferred.stdout.contains("N made")
   })
 }
+
+test "if no rule set fits, infer goes on to the likely rules with no limit" with scenarios {
+  played = """
+    setup 3n/4/4/N3
+    game
+    a1-b3 d4-c2 b3-d2 c2-a3 d2-b1 a3xb1
+    game
+    a1-c2 d4-b3 c2-b4 b3-c1 d1-b2
+
+    """
+  expected = """
+    No rule set fits with 0 errors allowed. With up to 2 rules for each piece, it takes 1.
+    With no limit, these are the likely rules for 11 moves in 2 games, with 1 error.
+
+    N made 10 moves. Of 13,040 rules, 156 fit some of them, and 2 fit all.
+    N: leaps 1 by 2, moving or capturing by landing  # 10 moves
+
+    Errors, in 1 game. One slip can spoil later moves, so start with a game's first.
+      game 2 (line 4), move 5, d1-b2: there's no piece to move
+
+    """
+  with_tool(() => {
+    expect run_command("infer --rules 2 --rivals 0", input: played)
+      == CommandResult { exit_code: 1, stdout: expected }
+  })
+}
+
+test "infer shows one rival for a piece unless it's told otherwise" with scenarios {
+  played = """
+    setup 4/4/4/W3
+    game
+    a1-a2 a2-a3 a3-a4 a4-b4 b4-b3 b3-b2 b2-b1 b1-c1 c1-c2 c2-c3 c3-c4 c4-d4 d4-d3 d3-d2 d2-d1
+    game
+    a1-b1 b1-b2 b2-c2 c2-d2 d2-d3 d3-c3 c3-b3 b3-a3 a3-a2 a2-b2
+
+    """
+  expected = """
+    Likely rules for 25 moves in 2 games, with 0 errors.
+
+    W made 25 moves. Of 13,040 rules, 1,925 fit some of them, and 50 fit all.
+    W: steps orthogonally, moving or capturing by landing  # 25 moves
+
+    Rival for W, 1.0 bits less likely
+      drops: steps orthogonally, moving or capturing by landing
+      adds:  steps orthogonally, never capturing
+      Unlike the likeliest reading, it forbids b2xb3 here:
+         4  . . . .
+         3  . w . .
+         2  . W . .
+         1  . . . .
+            a b c d
+
+    """
+  with_tool(() => {
+    expect run_command("infer", input: played) == CommandResult { stdout: expected }
+  })
+}

@@ -1,4 +1,4 @@
-// These tests run the commands on a simulated machine, on records with titles, results and remarks.
+// These tests run the commands on a simulated machine, to try setups, titles, results and remarks.
 import server/scenarios { CommandResult, run_command, write_file }
 import ./main { knight_rules, not_a_move, refused, rook_rules, with_tool }
 
@@ -176,5 +176,22 @@ test "a title or a remark may speak of a setup, or have a position" with scenari
     write_file("knight", knight_rules.trim() + "  # n: moves likewise\n")
     expect run_command("check knight", input: played)
       == CommandResult { stdout: "Accepted: 3 moves in 3 games, with 0 errors.\n" }
+  })
+}
+
+test "a setup that's in a remark is named before a move that follows it" with scenarios {
+  played = "setup 4/4/4/N3\ngame\na1-b3 0-1 next setup 4/4/4/R3 then a1-a4\n"
+  with_tool(() => {
+    expect run_command("infer", input: played)
+      == refused("standard input:3: {setup_on_own_line}, but found `setup`")
+  })
+}
+
+test "a setup of another size is named before a later problem" with scenarios {
+  played = "setup 4/4/4/N3\ngame\na1-b3\nsetup 5/5/5/N4 # wider\ngame\na1-b3 oops\n"
+  with_tool(() => {
+    expect run_command("infer", input: played) == refused(
+      "standard input:4: this board isn't the same size as the first one, but found `5/5/5/N4`"
+    )
   })
 }
