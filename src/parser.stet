@@ -86,6 +86,76 @@ spec fn is_first_on_line(text: [u8], at: Int) -> Bool {
     or (text[at - 1].is_space() and is_first_on_line(text, at - 1))
 }
 
+// What a word of the records is. Any word that's none of the others has to be a move.
+table Role    | takes_line: Bool {
+  game        | true
+  setup       | true
+  comment     | true
+  result      | true
+  move_number | false
+  move        | false
+}
+
+// A word and its role. A comment's word is empty, and stands at its #.
+data Token { role: Role, start: Size, end: Size } where start <= end
+
+// Reads the word that starts here. Everything that looks at the records' words goes by this, but
+// for the shortcuts that take a plain move at once.
+inline fn token_at(text: [u8], start: Size) -> Token {
+  end = start + text[start..].find_in_or_end(word_ends)
+  word = text[start..end]
+  role: Role = if is_move_number(word) {
+    :move_number
+  } else if word.is_empty() {
+    :comment
+  } else if word == "game" and starts_line(text, start) {
+    :game
+  } else if word == "setup" and starts_line(text, start) {
+    :setup
+  } else if is_result(word) {
+    :result
+  } else {
+    :move
+  }
+
+  Token { role, start, end }
+}
+
+// Passes over any spaces first.
+inline fn next_token(text: [u8], at: Size) -> Token? {
+  token_at(text, at + try text[at..].find_where(byte => not byte.is_space()))
+}
+
+inline fn Token.word(self, text: [u8]) -> [u8] { text[@start..@end] }
+
+// Returns where to look for the next token.
+inline fn Token.after(self, text: [u8]) -> Size {
+  if @role.takes_line or text.get(@end) == '#' { end_of_line(text, @end) } else { @end }
+}
+
+fn starts_line(text: [u8], at: Size) -> Bool {
+  claim result == is_first_on_line(text, at)
+
+  for byte in reverse text[..at] {
+    if line_ends.has(byte) { break }
+    if not byte.is_space() { return false }
+  }
+
+  true
+}
+
+inline fn end_of_line(text: [u8], at: Size) -> Size {
+  if text.get(at) == '\n' { at } else { at + text[at..].find_in_or_end(line_ends) }
+}
+
+fn is_result(word: [u8]) -> Bool {
+  word == "1-0" or word == "0-1" or word == "1/2-1/2" or word == "*"
+}
+
+fn is_move_number(word: [u8]) -> Bool {
+  word.strip_suffix(".") is some(number) and number.parse_digits(10) is not none
+}
+
 // Takes the text a piece at a time, so that it's never all in memory.
 pub type Parser {
   volume_words: Size,  // A volume ends with the game that takes it to this size.
@@ -275,16 +345,14 @@ pub fn opening_shape(lines: [u8]) -> Shape? {
   parser.setup?.shape
 }
 
-// Returns where a `game` line starts. The first line is passed over, since it may be cut off.
+// Returns where a game starts. The first line is passed over, since it may be cut off.
 pub fn find_game(lines: [u8]) -> Size? {
-  var at = (try lines.find('\n')) + 1
-  while at < lines.size {
-    end = end_of_line(lines, at)
-    if lines[at..end].cut('#').0.words().first() == "game".bytes { return at }
-    at = end + 1
+  var at = try lines.find('\n')
+  loop {
+    token = try next_token(lines, at)
+    if token.role is :game { return token.start }
+    at = end_of_line(lines, token.end)
   }
-
-  none
 }
 
 // Where a word starts and ends in a text.
@@ -294,26 +362,17 @@ pub data Site { start: Size, end: Size } where start <= end
 // are counted from 0, and have to be in order.
 pub fn find_moves(text: [u8], first: Size, games: [Int]) -> List<List<Site>> {
   var found = List<List<Site>>(), game = -1, is_wanted = false, at = first
-  while at < text.size {
-    if text[at].is_space() {
-      at += 1
-      continue
-    }
-
-    end = at + text[at..].find_in_or_end(word_ends)
-    word = text[at..end]
-    if word == "game" {
+  while next_token(text, at) is some(token) {
+    if token.role is :game {
       game += 1
       is_wanted = games.get(found.size) == game
       if is_wanted { found.push([]) }
+    } else if is_wanted and token.role is :move {
+      found[found.size - 1].push(Site { start: token.start, end: token.end })
     }
 
-    if not is_wanted or word.is_empty() or word == "game" or word == "setup" or is_result(word) {
-      at = end_of_line(text, end)
-    } else {
-      if not is_move_number(word) { found[found.size - 1].push(Site { start: at, end }) }
-      at = end
-    }
+    // Only a line's first word can start a game.
+    at = if is_wanted { token.after(text) } else { end_of_line(text, token.end) }
   }
 
   found
@@ -357,50 +416,71 @@ fn Parser.add_other_word(edit self, text: [u8], at: Size) -> Size {
 
   claim if old @setup is some(earlier) { @setup?.shape == earlier.shape }
 
-  end = at + text[at..].find_in_or_end(word_ends)
-  word = text[at..end]
+  token = token_at(text, at)
   proof word_ends_there(text, at)
-  if word == "game" and starts_line(text, at) {
-    if @setup is none { fail @refusal(text, at, :no_setup, word) }
-    line = @line_at(text, at)
-    @add_game(line)
-    title_end = @skip_prose(text, end, :move_in_title)
-    proof if text.get(end) != '#' { prose_is_skipped(text, end, title_end) }
-    return end_of_line(text, title_end)
+  match token.role {
+    :game => @read_game_line(text, token)
+    :setup => @read_setup_line(text, token)
+    :comment => {}
+    :result => @read_result(text, token)
+    :move_number => @refuse_outside_game(text, token)
+    :move => @read_move(text, token)
   }
 
-  if word == "setup" and starts_line(text, at) {
-    squares = text[end..end_of_line(text, end)].cut('#').0.trim()
-    start = notation.parse_board(squares) else fail @refusal(text, at, :bad_setup, squares)
-    if @setup is some(earlier) and earlier.shape != start.shape {
-      fail @refusal(text, at, :other_shape, squares)
-    }
+  token.after(text)
+}
 
-    @end_volume()
-    @first_own_volume = @first_own_volume else @volumes.size
-    @setup = Frozen.of(start)
-    @has_result = false
-    return end_of_line(text, end)
+inline fn Parser.read_game_line(edit self, text: [u8], keyword: Token) {
+  if @setup is none {
+    fail @refusal(text, keyword.start, :no_setup, keyword.word(text))
   }
 
-  if word.is_empty() { return end_of_line(text, end) }
-  if @has_result { fail @refusal(text, at, :after_result, word) }
-  if @headings.is_empty() {
-    fail @refusal(text, at, if @setup is none { :no_setup } else { :no_game }, word)
+  line = @line_at(text, keyword.start)
+  @add_game(line)
+  title_end = @skip_prose(text, keyword.end, :move_in_title)
+  proof if text.get(keyword.end) != '#' { prose_is_skipped(text, keyword.end, title_end) }
+}
+
+fn Parser.read_setup_line(edit self, text: [u8], keyword: Token) {
+  squares = text[keyword.end..end_of_line(text, keyword.end)].cut('#').0.trim()
+  start = notation.parse_board(squares) else fail @refusal(text, keyword.start, :bad_setup, squares)
+  if @setup is some(earlier) and earlier.shape != start.shape {
+    fail @refusal(text, keyword.start, :other_shape, squares)
   }
 
-  if notation.read_move(text, at, edit @move) == end {
-    @add_move()
-  } else if is_result(word) {
-    @has_result = true
-    remark_end = @skip_prose(text, end, :move_in_remark)
-    proof if text.get(end) != '#' { prose_is_skipped(text, end, remark_end) }
-    return end_of_line(text, remark_end)
-  } else if not is_move_number(word) {
-    fail @refusal(text, at, :bad_move, word)
+  @end_volume()
+  @first_own_volume = @first_own_volume else @volumes.size
+  @setup = Frozen.of(start)
+  @has_result = false
+}
+
+inline fn Parser.read_result(edit self, text: [u8], token: Token) {
+  @refuse_outside_game(text, token)
+  @has_result = true
+  remark_end = @skip_prose(text, token.end, :move_in_remark)
+  proof if text.get(token.end) != '#' { prose_is_skipped(text, token.end, remark_end) }
+}
+
+inline fn Parser.read_move(edit self, text: [u8], token: Token) {
+  @refuse_outside_game(text, token)
+  if notation.read_move(text, token.start, edit @move) != token.end {
+    fail @refusal(text, token.start, :bad_move, token.word(text))
   }
 
-  if text.get(end) == '#' { end_of_line(text, end) } else { end }
+  @add_move()
+}
+
+inline fn Parser.refuse_outside_game(edit self, text: [u8], token: Token) {
+  if @is_in_game() { return }
+  problem: Problem = if @has_result {
+    :after_result
+  } else if @setup is none {
+    :no_setup
+  } else {
+    :no_game
+  }
+
+  fail @refusal(text, token.start, problem, token.word(text))
 }
 
 // *Prose* is a title or a result's remark, up to a comment or the line's end. If it has a move in
@@ -478,27 +558,4 @@ fn Parser.line_at(edit self, text: [u8], at: Size) -> Int {
 
 fn Parser.refusal(edit self, text: [u8], at: Size, problem: Problem, word: [u8]) -> BadLine {
   BadLine { line: @line_at(text, at), problem, word: quote.of(word) }
-}
-
-fn starts_line(text: [u8], at: Size) -> Bool {
-  claim result == is_first_on_line(text, at)
-
-  for byte in reverse text[..at] {
-    if line_ends.has(byte) { break }
-    if not byte.is_space() { return false }
-  }
-
-  true
-}
-
-inline fn end_of_line(text: [u8], at: Size) -> Size {
-  if text.get(at) == '\n' { at } else { at + text[at..].find_in_or_end(line_ends) }
-}
-
-fn is_result(word: [u8]) -> Bool {
-  word == "1-0" or word == "0-1" or word == "1/2-1/2" or word == "*"
-}
-
-fn is_move_number(word: [u8]) -> Bool {
-  word.strip_suffix(".") is some(number) and number.parse_digits(10) is not none
 }
