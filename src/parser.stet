@@ -483,12 +483,30 @@ inline fn Parser.refuse_outside_game(edit self, text: [u8], token: Token) {
   fail @refusal(text, token.start, problem, token.word(text))
 }
 
-// *Prose* is a title or a result's remark, up to a comment or the line's end. If it has a move in
-// it, it's refused for this problem, and a setup is refused too. Otherwise this returns where it
-// ends.
-fn Parser.skip_prose(edit self, text: [u8], start: Size, problem: Problem) -> Size {
+// *Prose* is a title or a result's remark, up to a comment or the line's end. It's refused if it
+// has a setup or a move in it, and otherwise this returns where it ends.
+fn Parser.skip_prose(edit self, text: [u8], start: Size, if_move: Problem) -> Size {
   proved require 0 < start <= text.size, not text[start - 1].is_space()
   claim if succeeds { is_sound_prose(text, start, result) }
+
+  (end, move) = prose_before_move(text, start, edit @move)
+
+  // The first problem in the file is the one to report, and any setup here comes before the move.
+  if find_setup(text[start..end]) is some(word) {
+    fail @refusal(text, start, :setup_in_prose, word)
+  }
+
+  if move is some(site) {
+    fail @refusal(text, site.start, if_move, text[site.start..site.end])
+  }
+
+  end
+}
+
+// Goes as far as the prose's end or its first move, and returns where it stopped and any such move.
+inline fn prose_before_move(text: [u8], start: Size, edit scratch: Move) -> (Size, Site?) {
+  proved require 0 < start <= text.size, not text[start - 1].is_space()
+  claim if result.1 is none { is_sound_prose(text, start, result.0) }
 
   var at = start
   loop {
@@ -496,34 +514,32 @@ fn Parser.skip_prose(edit self, text: [u8], start: Size, problem: Problem) -> Si
 
     gap = lexer.skip_prose(text, at)
     proof prose_has_no_move(text, at, gap)
-    if gap == text.size or lexer.ends_prose(text[gap]) {
-      @refuse_any_setup(text, start, gap)
-      return gap
-    }
-
+    if gap == text.size or lexer.ends_prose(text[gap]) { return (gap, none) }
     first = gap + 1
     at = first + text[first..].find_in_or_end(word_ends)
-    if notation.read_move(text, first, edit @move) == at {
-      @refuse_any_setup(text, start, gap)
-      fail @refusal(text, first, problem, text[first..at])
+    if notation.read_move(text, first, edit scratch) == at {
+      return (gap, Site { start: first, end: at })
     }
   }
 }
 
-// If a file doesn't end its last line, the next file's `setup` is joined to its last word. Any word
-// of letters is a position of one rank, so it takes two ranks to tell a setup from prose.
-fn Parser.refuse_any_setup(edit self, text: [u8], start: Size, end: Size) {
-  if not text[start..end].has('/') { return }
-  var last = text[..0]
-  for word in text[start..end].words() {
+// Returns the first word that ends in `setup` and is followed by a position. If a file doesn't end
+// its last line, the next file's `setup` is joined to its last word. Any word of letters is a
+// position of one rank, so it takes two ranks to tell a setup from prose.
+fn find_setup(prose: [u8]) -> [u8]? {
+  if not prose.has('/') { return none }
+  var last = prose[..0]
+  for word in prose.words() {
     if last.ends_with("setup")
         and notation.parse_board(word) is some(position)
         and position.shape.height >= 2 {
-      fail @refusal(text, start, :setup_in_prose, last)
+      return last
     }
 
     last = word
   }
+
+  none
 }
 
 inline fn Parser.add_game(edit self, line: Int) {
