@@ -1,7 +1,6 @@
 // Writes the records out again, with their corrections and a note for each.
 import ./choice { Choice }
 import ./correction { Correction }
-import ./load
 import ./parser { Site, line_ends }
 
 // The corrections to one game, in the order of their moves. Games are counted from 0.
@@ -67,7 +66,7 @@ fn Span.printed(self, text: [u8]) -> List<u8> {
 fn slips_in(text: [u8], revisions: [Revision]) -> List<Slip> {
   games = revisions.map(revision => revision.game)
   var slips = List<Slip>()
-  for at, sites in parser.find_moves(text, load.first_line_start(text), games) {
+  for at, sites in parser.find_moves(text, games) {
     for choice in revisions[at].choices {
       doubt = if choice.first_rival is some(rival) {
         next = "move {rival.at + 1} as {spelled(rival, text, sites)}"

@@ -86,11 +86,11 @@ fn revise(rules: RuleSet, played: Records, games: [Entry], slips: Int) -> List<R
 
 // Reads the output as `check` would.
 pub fn read_back(text: [u8]) -> Records {
-  claim records.script_in(result.volumes) == parser.written(text[load.first_line_start(text)..], 0)
+  claim records.script_in(result.volumes) == parser.written_in_file(text)
 
   var reader = Parser.new()
   {
-    reader.add_lines(text[load.first_line_start(text)..])
+    reader.add_lines(text)
     parser.join([reader.finish()], stretch_count)
   } catch _ {
     panic("the corrected records can be read")

@@ -9,7 +9,6 @@ const part_bytes = 2 << 20
 const piece_bytes = 128 << 10  // This much is read at once, so that it's parsed from the cache.
 const peek_bytes = 4 << 10     // This much is searched for a place to cut.
 const huge_bytes = 32 << 20    // From here on, huge pages save more than they waste.
-const byte_order_mark = "\u{feff}"
 
 // Reads standard input if there's no path.
 pub fn records(path: Path?) -> Records {
@@ -34,10 +33,6 @@ pub fn manuscript(path: Path?) -> Manuscript {
 
 // `keep` is given all of the input, a piece at a time.
 fn from_stream(take input: io.Reader, keep: fn([u8])) -> Records {
-  _ = input.fill(byte_order_mark.size)
-  start = first_line_start(input.buffered())
-  keep(input.buffered()[..start])
-  input.skip(start)
   var reader = Parser.new(), wanted = 1
   while input.fill(wanted) >= wanted {
     whole = whole_lines(input.buffered())
@@ -52,11 +47,6 @@ fn from_stream(take input: io.Reader, keep: fn([u8])) -> Records {
   parser.join([reader.finish()], cores.count())
 }
 
-// The records begin after any byte-order mark.
-pub fn first_line_start(text: [u8]) -> Size {
-  if text.starts_with(byte_order_mark) { byte_order_mark.size } else { 0 }
-}
-
 fn whole_lines(text: [u8]) -> Size { (text.find_last('\n') else -1) + 1 }
 
 fn from_file(
@@ -67,9 +57,8 @@ fn from_file(
   size = file.size()
   if size >= huge_bytes { cores.use_huge_pages() }
   head = peek(file, 0, size)
-  start = first_line_start(head)
-  shape = parser.opening_shape(head[start..max(start, whole_lines(head))])
-  var cuts: List<Size> = [start]
+  shape = parser.opening_shape(head[..whole_lines(head)])
+  var cuts: List<Size> = [0]
   for at in 1..(if shape is none { 0 } else { size.ceil_div(part_size) }) {
     from = max(at * part_size, cuts[cuts.size - 1])
     text = peek(file, from, size)

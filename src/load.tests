@@ -1,6 +1,7 @@
 import system { FakeDisk }
 import ./helpers { records_of }
 
+const byte_order_mark = "\u{feff}"
 const first = "# Two setups\nsetup A2/3\ngame\na2-b2\nb2-c2\ngame one\n\n  game\na2-a1 a1-b1=Q\n"
 const second = "setup 3/B2\ngame\na1-c1\ngame\na1-b1 b1-b2 b2-c2 c2-c1 c1-a1\ngame\na1-a2"
 

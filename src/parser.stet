@@ -26,9 +26,15 @@ pub data NoRecords {}
 
 const word_ends = ascii_set(" \t\n\r\u{c}#")
 pub const line_ends = ascii_set("\n\r")
+const byte_order_mark = "\u{feff}"
+
+// The plain definition of the games and moves in a whole file, which follow any byte-order mark.
+pub spec fn written_in_file(text: [u8]) -> [Cue] {
+  written(if text.starts_with([0xef, 0xbb, 0xbf]) { text[3..] } else { text }, 0)
+}
 
 // The plain definition of the games and moves that are written in a text, from here on.
-pub spec fn written(text: [u8], at: Int) -> [Cue] {
+spec fn written(text: [u8], at: Int) -> [Cue] {
   opaque
 
   decreases text.size - at
@@ -159,6 +165,7 @@ fn is_move_number(word: [u8]) -> Bool {
 // Takes the text a piece at a time, so that it's never all in memory.
 pub type Parser {
   volume_words: Size,  // A volume ends with the game that takes it to this size.
+  pub readonly is_at_file_start: Bool = true,
   setup: Frozen<Board>? = none,
   volumes: List<Volume> = [],
   first_own_volume: Size? = none,  // It's the first that comes after a setup in this text.
@@ -188,21 +195,38 @@ pub spec fn Parser.script(self) -> [Cue] {
 }
 
 pub fn Parser.new(volume_words: Size = 60_000) -> Parser {
-  claim result.script() == []
+  claim result.script() == [] and result.is_at_file_start
 
   Parser { volume_words }
 }
 
 // Starts at a `game` line in the middle of a text. `join` fills in the setup that came before.
 pub fn Parser.resume(shape: Shape) -> Parser {
-  claim result.script() == []
+  claim result.script() == [] and not result.is_at_file_start
 
-  Parser { ..Parser.new(), setup: Frozen.of(Board.empty(shape)) }
+  Parser { ..Parser.new(), is_at_file_start: false, setup: Frozen.of(Board.empty(shape)) }
 }
 
 // The text has to end with a line feed, unless it's the last piece.
-pub simd fn Parser.add_lines(edit self, text: [u8]) {
+pub fn Parser.add_lines(edit self, text: [u8]) {
   // Unless it refuses the text, it adds just the games and moves that are written there, in order.
+  claim if succeeds {
+    @script()
+      == (old self).script()
+        + if old @is_at_file_start { written_in_file(text) } else { written(text, 0) }
+  }
+
+  // Only a file's first bytes are taken for a byte-order mark.
+  claim if succeeds {
+    @is_at_file_start == (old @is_at_file_start and text.is_empty())
+  }
+
+  has_mark = @is_at_file_start and text.starts_with(byte_order_mark)
+  @add_words(if has_mark { text[byte_order_mark.size..] } else { text })
+  if not text.is_empty() { @is_at_file_start = false }
+}
+
+simd fn Parser.add_words(edit self, text: [u8]) {
   claim if succeeds { @script() == (old self).script() + written(text, 0) }
 
   @counted = 0
@@ -358,10 +382,11 @@ pub fn find_game(lines: [u8]) -> Size? {
 // Where a word starts and ends in a text.
 pub data Site { start: Size, end: Size } where start <= end
 
-// Finds each move of some games, in a text that has been accepted from this offset on. The games
-// are counted from 0, and have to be in order.
-pub fn find_moves(text: [u8], first: Size, games: [Int]) -> List<List<Site>> {
-  var found = List<List<Site>>(), game = -1, is_wanted = false, at = first
+// Finds each move of some games, in a file that has been accepted. The games are counted from 0,
+// and have to be in order. A byte-order mark is passed over with the first line, which is never a
+// game's.
+pub fn find_moves(text: [u8], games: [Int]) -> List<List<Site>> {
+  var found = List<List<Site>>(), game = -1, is_wanted = false, at: Size = 0
   while next_token(text, at) is some(token) {
     if token.role is :game {
       game += 1

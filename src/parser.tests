@@ -328,7 +328,7 @@ test "each move of a game is found again in the text" (seed: u64) {
   text = random_text(edit rng)
   games = plain_games(text)
   wanted = List.filled_by(games.size, index => index).filter(_ => rng.chance(0.5))
-  found = find_moves(text, 0, wanted)
+  found = find_moves(text, wanted)
   expect found.size == wanted.size
   for at, sites in found {
     expect sites.map(
