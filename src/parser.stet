@@ -134,12 +134,12 @@ inline fn next_token(text: [u8], at: Size) -> Token? {
 
 inline fn Token.word(self, text: [u8]) -> [u8] { text[@start..@end] }
 
-// Returns where to look for the next token.
-inline fn Token.after(self, text: [u8]) -> Size {
-  if @role.takes_line or text.get(@end) == '#' { end_of_line(text, @end) } else { @end }
+// Returns where to look for the next token, after one that has been read this far.
+inline fn Role.go_on_from(self, text: [u8], end: Size) -> Size {
+  if @takes_line or text.get(end) == '#' { end_of_line(text, end) } else { end }
 }
 
-fn starts_line(text: [u8], at: Size) -> Bool {
+inline fn starts_line(text: [u8], at: Size) -> Bool {
   claim result == is_first_on_line(text, at)
 
   for byte in reverse text[..at] {
@@ -154,11 +154,11 @@ inline fn end_of_line(text: [u8], at: Size) -> Size {
   if text.get(at) == '\n' { at } else { at + text[at..].find_in_or_end(line_ends) }
 }
 
-fn is_result(word: [u8]) -> Bool {
+inline fn is_result(word: [u8]) -> Bool {
   word == "1-0" or word == "0-1" or word == "1/2-1/2" or word == "*"
 }
 
-fn is_move_number(word: [u8]) -> Bool {
+inline fn is_move_number(word: [u8]) -> Bool {
   word.strip_suffix(".") is some(number) and number.parse_digits(10) is not none
 }
 
@@ -397,7 +397,11 @@ pub fn find_moves(text: [u8], games: [Int]) -> List<List<Site>> {
     }
 
     // Only a line's first word can start a game.
-    at = if is_wanted { token.after(text) } else { end_of_line(text, token.end) }
+    at = if is_wanted {
+      token.role.go_on_from(text, token.end)
+    } else {
+      end_of_line(text, token.end)
+    }
   }
 
   found
@@ -443,19 +447,21 @@ fn Parser.add_other_word(edit self, text: [u8], at: Size) -> Size {
 
   token = token_at(text, at)
   proof word_ends_there(text, at)
+  var end = token.end
   match token.role {
-    :game => @read_game_line(text, token)
+    :game => end = @read_game_line(text, token)
     :setup => @read_setup_line(text, token)
     :comment => {}
-    :result => @read_result(text, token)
+    :result => end = @read_result(text, token)
     :move_number => @refuse_outside_game(text, token)
     :move => @read_move(text, token)
   }
 
-  token.after(text)
+  token.role.go_on_from(text, end)
 }
 
-inline fn Parser.read_game_line(edit self, text: [u8], keyword: Token) {
+// Returns where the title ends.
+inline fn Parser.read_game_line(edit self, text: [u8], keyword: Token) -> Size {
   if @setup is none {
     fail @refusal(text, keyword.start, :no_setup, keyword.word(text))
   }
@@ -464,6 +470,7 @@ inline fn Parser.read_game_line(edit self, text: [u8], keyword: Token) {
   @add_game(line)
   title_end = @skip_prose(text, keyword.end, :move_in_title)
   proof if text.get(keyword.end) != '#' { prose_is_skipped(text, keyword.end, title_end) }
+  title_end
 }
 
 fn Parser.read_setup_line(edit self, text: [u8], keyword: Token) {
@@ -479,11 +486,13 @@ fn Parser.read_setup_line(edit self, text: [u8], keyword: Token) {
   @has_result = false
 }
 
-inline fn Parser.read_result(edit self, text: [u8], token: Token) {
+// Returns where the remark ends.
+inline fn Parser.read_result(edit self, text: [u8], token: Token) -> Size {
   @refuse_outside_game(text, token)
   @has_result = true
   remark_end = @skip_prose(text, token.end, :move_in_remark)
   proof if text.get(token.end) != '#' { prose_is_skipped(text, token.end, remark_end) }
+  remark_end
 }
 
 inline fn Parser.read_move(edit self, text: [u8], token: Token) {
