@@ -1,42 +1,38 @@
 // Proposes rules for all of the pieces, which share one allowance of errors.
 import parallel
 import ./audit
-import ./board { kind_count }
+import ./board { Shape }
 import ./contrast { Scene }
-import ./cover { Cover }
-import ./evidence
+import ./evidence { Evidence }
 import ./floor
 import ./ledger { Entry, Ledger }
 import ./misses
-import ./readings { Dossier, error_price }
 import ./records { Records }
 import ./rule_set { RuleSet }
-import ./search { Found }
 import ./sieve { Profile }
+import ./survey { Finding, Outlook, Selection, Survey }
 
 pub data Allowance { errors: Int, rules_per_piece: Int, rivals_per_piece: Int = 0 }
 
-pub data Finding { dossier: Dossier, reading: Cover, is_cut_short: Bool }
-
-// No rule set has fewer errors than `fewest_errors`. If that's more than were allowed, these are
-// the likeliest rules when there's no limit on errors.
+// If no rule set fits the allowance, these are the likeliest rules when there's no limit on errors.
+// Each count of errors is for all of the records, and includes their hopeless moves.
 pub data Proposal {
-  rules: RuleSet,
-  misses: List<Entry>,
-  ledgers: List<Ledger>,
+  allowance: Allowance,
   is_fit: Bool,
+  rules: RuleSet,
   findings: List<Finding>,
-  fewest_errors: Int,
-  likeliest_errors: Int,  // The rules would have this many if there were no limit.
-  spare_errors: Int,      // This many more would still be within the limit.
+  misses: List<Entry>,
+  fewest_errors: Int,         // No rule set has fewer.
+  errors_with_no_limit: Int,  // The likeliest rules have this many.
 
   // These are for finding rivals. There are no scenes if none are wanted.
-  allowance: Allowance,
+  error_limit: Int,
+  ledgers: List<Ledger>,
   scenes: List<(Profile, Scene)>,
 }
 
-// The readings of one piece that have been found, from the likeliest to one with the fewest errors.
-data Ladder { dossier: Dossier, fewest: Cover, rungs: List<Found> }
+// A rival may have this many more errors than the proposed rules do.
+pub fn Proposal.spare_errors(self) -> Int { @error_limit - @misses.size }
 
 pub fn propose(records: Records, allowance: Allowance) -> Proposal {
   // However the search goes, the errors are those of a plain replay.
@@ -46,9 +42,9 @@ pub fn propose(records: Records, allowance: Allowance) -> Proposal {
 
   claim result.is_fit == (result.misses.size <= allowance.errors)
   claim result.allowance == allowance and are_the_rules_of(result.rules, result.findings)
-  claim not result.is_fit or result.misses.size + result.spare_errors == allowance.errors
+  claim not result.is_fit or result.error_limit == allowance.errors
 
-  // These hold because of the checks at the end. The rules are from the catalog and few enough, and
+  // These hold because they're checked. The rules are from the catalog and few enough, and
   // they only fail to fit if no such rules do.
   claim result.rules.is_within(allowance.rules_per_piece)
   claim result.is_fit
@@ -56,57 +52,71 @@ pub fn propose(records: Records, allowance: Allowance) -> Proposal {
       and floor.is_floor(result.fewest_errors, records.turns(), allowance.rules_per_piece))
 
   var gathered = evidence.gather(records)
+  (surveyed, scenes) = survey_and_scenes(gathered, records.shape, allowance)
+  outlook = surveyed.outlook()
+  is_fit = outlook.fewest_errors <= allowance.errors
+  error_limit = if is_fit { allowance.errors } else { records.move_count }
+  var selection = surveyed.select(error_limit)
+  rules = rules_of(selection.findings)
 
-  // The searches seldom keep every core busy, so this is the time to make the scenes.
-  (climbed, scenes) = parallel.both_complete(
-    () => parallel.map(
-      gathered.pieces,
-      piece => Ladder.new(Dossier.new(piece, allowance.rules_per_piece)),
-    ),
-    () => if allowance.rivals_per_piece == 0 { [] } else { contrast.scenes(records.shape) },
-  )
-
-  var ladders = climbed
-  fewest_errors = gathered.hopeless_moves + ladders.sum(ladder => ladder.fewest.errors)
-  likeliest_errors = gathered.hopeless_moves + ladders.sum(ladder => ladder.rungs[0].cover.errors)
-  limit = if fewest_errors <= allowance.errors { allowance.errors } else { records.move_count }
-  spare = limit - gathered.hopeless_moves
-  if likeliest_errors > limit { ladders.parallel_each((_, edit ladder) => ladder.extend()) }
-
-  var fewest_by_kind = [0; kind_count]
-  for ladder in ladders { fewest_by_kind[ladder.dossier.kind] = ladder.fewest.errors }
-  var findings = choose(ladders, spare)
-  spend_spare_errors(edit findings, spare)
-  rules = rules_of(findings)
   ledgers = gathered.ledgers.take()
   errors = misses.unexplained(rules, records, ledgers)
-  if errors.size != gathered.hopeless_moves + error_count(findings) {
-    panic("the search and the ledgers disagree")
-  }
-
-  is_fit = errors.size <= allowance.errors
-  if is_fit != (fewest_errors <= allowance.errors)
-      or not rules.is_within(allowance.rules_per_piece) {
-    panic("the readings don't keep within the allowance")
-  }
-
-  if not is_fit
-      and floor.confirm(records, ledgers, fewest_by_kind, allowance.rules_per_piece)
-        != fewest_errors {
-    panic("the search missed a rule set that has fewer errors")
+  check_rules(rules, errors, selection, allowance, is_fit)
+  if not is_fit {
+    check_refusal(records, ledgers, outlook, allowance.rules_per_piece)
   }
 
   Proposal {
-    rules,
-    misses: errors,
-    ledgers,
-    is_fit,
-    findings,
-    fewest_errors,
-    likeliest_errors,
-    spare_errors: limit - errors.size,
     allowance,
+    is_fit,
+    rules,
+    findings: take selection.findings,
+    misses: errors,
+    fewest_errors: outlook.fewest_errors,
+    errors_with_no_limit: outlook.errors_with_no_limit,
+    error_limit,
+    ledgers,
     scenes,
+  }
+}
+
+// The searches seldom keep every core busy, so this is the time to make the rivals' scenes.
+fn survey_and_scenes(
+  gathered: Evidence,
+  shape: Shape,
+  allowance: Allowance,
+) -> (Survey, List<(Profile, Scene)>) {
+  parallel.both_complete(
+    () => Survey.new(gathered, allowance.rules_per_piece),
+    () => if allowance.rivals_per_piece == 0 { [] } else { contrast.scenes(shape) },
+  )
+}
+
+// The searches aren't proved, so what they say of their rules is checked against the rules' errors.
+fn check_rules(
+  rules: RuleSet,
+  errors: [Entry],
+  selection: Selection,
+  allowance: Allowance,
+  is_fit: Bool,
+) {
+  claim is_fit == (errors.size <= allowance.errors) and rules.is_within(allowance.rules_per_piece)
+
+  if errors.size != selection.errors { panic("the search and the ledgers disagree") }
+  if is_fit != (errors.size <= allowance.errors) or not rules.is_within(allowance.rules_per_piece) {
+    panic("the readings don't keep within the allowance")
+  }
+}
+
+// Before the report says that no rule set fits, a proved search confirms that none has fewer
+// errors.
+fn check_refusal(records: Records, ledgers: [Ledger], outlook: Outlook, rules_per_piece: Int) {
+  proved require ledger.are_true_to(ledgers, records)
+  claim floor.is_floor(outlook.fewest_errors, records.turns(), rules_per_piece)
+
+  confirmed = floor.confirm(records, ledgers, outlook.fewest_by_kind, rules_per_piece)
+  if confirmed != outlook.fewest_errors {
+    panic("the search missed a rule set that has fewer errors")
   }
 }
 
@@ -157,82 +167,4 @@ pub proof fn refusal_is_final(records: Records, more: Records, allowance: Allowa
     refusal_is_true(records, allowance, later.rules)
     audit.errors_stay(later.rules, records.games(), more.games())
   }
-}
-
-fn Ladder.new(take dossier: Dossier) -> Ladder {
-  fewest = dossier.fewest_errors()
-  likeliest = dossier.likeliest(error_price, fewest)
-  Ladder { dossier, fewest, rungs: [likeliest] }
-}
-
-// Raises the price of an error until the reading has as few as it can. That must happen by the time
-// that one error costs more than all of `fewest`'s rules, since each search starts from it.
-fn Ladder.extend(edit self) {
-  var times = 1.0
-  while @rungs[@rungs.size - 1].cover.errors > @fewest.errors {
-    times *= 4.0
-    @rungs.push(@dossier.likeliest(@dossier.raised_price(times), @fewest))
-  }
-}
-
-fn choose(take ladders: List<Ladder>, allowed: Int) -> List<Finding> {
-  picks = share_errors(ladders.map(ladder => ladder.rungs.map(rung => rung.cover)), allowed)
-  var findings = List<Finding>()
-  for at, ladder in take ladders {
-    rung = copy ladder.rungs[picks[at]]
-    findings.push(Finding {
-      dossier: take ladder.dossier,
-      reading: rung.cover,
-      is_cut_short: rung.is_cut_short,
-    })
-  }
-
-  findings
-}
-
-// A ladder has gaps, so some errors may be left over that would buy a piece a likelier reading.
-fn spend_spare_errors(edit findings: [Finding], allowed: Int) {
-  var spare = allowed - error_count(findings), is_settled = false
-  while not is_settled {
-    is_settled = true
-    for edit finding in findings {
-      polished = finding.dossier.polish(finding.reading, finding.reading.errors + spare)
-      if polished == finding.reading { continue }
-      spare -= polished.errors - finding.reading.errors
-      finding.reading = polished
-      is_settled = false
-    }
-  }
-}
-
-fn error_count(findings: [Finding]) -> Int { findings.sum(finding => finding.reading.errors) }
-
-data Share { picks: List<Int>, errors: Int, total: F64 }
-
-// Picks one of each piece's readings, for the lowest total within the allowance. There has to be a
-// way to keep within it.
-fn share_errors(choices: [List<Cover>], allowed: Int) -> List<Int> {
-  var shares: List<Share> = [Share { picks: [], errors: 0, total: 0.0 }]
-  for readings in choices {
-    var longer = List<Share>()
-    for share in shares {
-      for pick, reading in readings {
-        errors = share.errors + reading.errors
-        total = share.total + reading.total(error_price)
-        if errors <= allowed {
-          longer.push(Share { picks: share.picks + [pick], errors, total })
-        }
-      }
-    }
-
-    // A share is only worth its errors if it's cheaper than all that have fewer.
-    longer.sort_by(share => (share.errors, share.total))
-    shares.clear()
-    for share in take longer {
-      if shares.last() is some(last) and last.total <= share.total { continue }
-      shares.push(share)
-    }
-  }
-
-  shares.last()?.picks else panic("the allowance is below the fewest errors")
 }

@@ -5,6 +5,7 @@ import ./helpers {
   board_of, chess, draughts, miscopied_records, packed, random_games, random_records, records_of,
   rule_of, tablut, turns_of, xiangqi,
 }
+import ./readings { error_price }
 import ./records { Game }
 
 // Returns the fewest errors that so many rules for each piece can leave, by trying them all.
@@ -158,19 +159,6 @@ fn rule_lines(text: Str, errors: Int) -> List<Text> {
   }
 
   lines
-}
-
-fn option(errors: Int, cost: F64) -> Cover {
-  Cover { chosen: [], cost, errors, distinct_errors: errors }
-}
-
-test "scarce errors go to the piece that needs them most" {
-  choices = [[option(2, 10.0), option(0, 100.0)], [option(1, 10.0), option(0, 500.0)]].map(
-    pair => copy pair[..]
-  )
-  expect share_errors(choices, 3) == [0, 0]
-  expect share_errors(choices, each(1, 2)) == [1, 0]
-  expect share_errors(choices, 0) == [1, 1]
 }
 
 test "the rules of chess are recovered" {

@@ -102,9 +102,10 @@ fn infer_rules(played: Records, options: Infer) -> Answer {
 
   // The report is given the proposal, and rivals that keep within the same options.
   claim report.proposal called
-  claim before report.proposal(records, found, others, allowed) {
+  claim before report.proposal(records, found, others) {
     identical(records, played)
-      and (allowed.errors, allowed.rules_per_piece) == (options.errors, options.rules)
+      and (found.allowance.errors, found.allowance.rules_per_piece)
+        == (options.errors, options.rules)
       and found.rules.is_within(options.rules)
       and (found.is_fit or floor.is_floor(found.fewest_errors, played.turns(), options.rules))
       and infer.are_the_rules_of(found.rules, found.findings)
@@ -125,7 +126,7 @@ fn infer_rules(played: Records, options: Infer) -> Answer {
 
   found = infer.propose(played, allowance)
   Answer {
-    pieces: as_bytes(report.proposal(played, found, rivals.find(played, found), allowance)),
+    pieces: as_bytes(report.proposal(played, found, rivals.find(played, found))),
     is_fit: found.is_fit,
   }
 }

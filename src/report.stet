@@ -4,11 +4,12 @@ import parallel
 import ./board { Board }
 import ./catalog { all_rules }
 import ./emend { Tally }
-import ./infer { Allowance, Finding, Proposal }
+import ./infer { Proposal }
 import ./ledger { Entry }
 import ./records { Records }
 import ./rivals { Rival }
 import ./rule_set { rule_line }
+import ./survey { Finding }
 
 pub fn verdict(records: Records, misses: [Entry], is_accepted: Bool) -> List<Text> {
   var text = if is_accepted { "Accepted" } else { "Rejected" }
@@ -16,18 +17,15 @@ pub fn verdict(records: Records, misses: [Entry], is_accepted: Bool) -> List<Tex
   with_errors(text, records, misses)
 }
 
-pub fn proposal(
-  records: Records,
-  found: Proposal,
-  rivals: [Rival],
-  allowance: Allowance,
-) -> List<Text> {
+pub fn proposal(records: Records, found: Proposal, rivals: [Rival]) -> List<Text> {
+  allowance = found.allowance
   var text = ""
   if found.is_fit {
     text.add("Likely rules for {tally(records, found.misses)}.\n")
-    if found.likeliest_errors > allowance.errors {
+    if found.errors_with_no_limit > allowance.errors {
       text.add("The limit on errors forced these rules. ")
-      text.add("With no limit, the likely rules have {counted(found.likeliest_errors, "error")}.\n")
+      errors = counted(found.errors_with_no_limit, "error")
+      text.add("With no limit, the likely rules have {errors}.\n")
     }
   } else {
     rules = counted(allowance.rules_per_piece, "rule")

@@ -2,6 +2,7 @@
 import random
 import ./audit { Miss }
 import ./helpers { board_of, miscopied_records, move_of, random_records, turns_of }
+import ./infer { Allowance }
 import ./misses
 import ./rule_set { RuleSet }
 
@@ -54,7 +55,7 @@ test "the printed rules have just the printed errors, and each printed rival is 
   }
 
   found = infer.propose(played, allowance)
-  sections = proposal(played, found, rivals.find(played, found), allowance)
+  sections = proposal(played, found, rivals.find(played, found))
     .join("")
     .split_text("\nRival for ")
     .map(part => "{part}")
@@ -69,7 +70,7 @@ test "the printed rules have just the printed errors, and each printed rival is 
 
 fn report_with(played: Records, errors: Int, rules_per_piece: Int) -> Text {
   allowance = Allowance { errors, rules_per_piece }
-  proposal(played, infer.propose(played, allowance), [], allowance).join("")
+  proposal(played, infer.propose(played, allowance), []).join("")
 }
 
 test "more errors change no rule, unless the report says how many there'd be with no limit" (
@@ -116,7 +117,7 @@ test "each piece's counts are those of all the moves that it made" (seed: u64) {
   var rng = random.new(seed)
   played = random_records(edit rng)
   allowance = Allowance { errors: rng.between(0, 8), rules_per_piece: rng.between(1, 4) }
-  text = proposal(played, infer.propose(played, allowance), [], allowance).join("")
+  text = proposal(played, infer.propose(played, allowance), []).join("")
   rules = printed_rules(text)
   expect text.lines().filter(line => line.contains(" made ") or line.contains("  # ")).join("\n")
     == (plain_counts(0, rules, played) + plain_counts(1, rules, played)).join("\n")

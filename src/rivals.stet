@@ -6,13 +6,14 @@ import ./audit { Turn }
 import ./board { Board, Kind }
 import ./catalog { Rule }
 import ./contrast { Scene, Trial, distinguish }
-import ./infer { Finding, Proposal }
+import ./infer { Proposal }
 import ./ledger { Entry, Verdict, verdict_for }
 import ./misses
 import ./readings { error_price }
 import ./records { Records }
 import ./rule_set { RuleSet, any_permits }
 import ./sieve { Profile }
+import ./survey { Finding }
 
 pub type Rival {
   pub readonly kind: Kind,
@@ -74,7 +75,7 @@ pub fn find(records: Records, proposal: Proposal) -> List<Rival> {
     closest(
       finding,
       scenes,
-      proposal.spare_errors,
+      proposal.spare_errors(),
       count,
       scene => scene.stage(records.shape, kind, bystander else kind),
     )
@@ -101,7 +102,7 @@ pub fn find(records: Records, proposal: Proposal) -> List<Rival> {
 spec fn Rival.keeps_within(self, records: Records, proposal: Proposal) -> Bool {
   rule_set.are_within(@rules, proposal.allowance.rules_per_piece)
     and @error_count(records, proposal.rules)
-      <= audit.unexplained(proposal.rules, records.turns()).size + proposal.spare_errors
+      <= audit.unexplained(proposal.rules, records.turns()).size + proposal.spare_errors()
 }
 
 // Picks its own out of the moves that any rival disputes, and counts its errors again from those.
@@ -128,7 +129,7 @@ fn Rival.finish(
     more_errors += if @explains(entry.verdict) { -1 } else { 1 }
   }
 
-  if more_errors > proposal.spare_errors
+  if more_errors > proposal.spare_errors()
       or not rule_set.are_within(@rules, proposal.allowance.rules_per_piece) {
     panic("a rival doesn't keep within the allowance")
   }

@@ -69,7 +69,7 @@ test "the rivals and their trials are the plain version's" (seed: u64) {
       kind = finding.dossier.kind
       trials =
         proposal.scenes.map(((_, scene)) => scene.stage(played.shape, kind, bystander else kind))
-      plain_closest(finding, trials, proposal.spare_errors)
+      plain_closest(finding, trials, proposal.spare_errors())
     })
 }
 
