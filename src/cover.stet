@@ -1,21 +1,38 @@
 // Covers of a piece's moves by a few rules. It knows nothing of boards: moves come in numbered
 // groups, and a rule is a cost and the set of groups that it covers.
 
+// Counts some moves in two ways. `all` has every copy of a repeated turn, and `distinct` has one.
+pub data MoveCount { all: Int = 0, distinct: Int = 0 }
+
+pub inline fn MoveCount.plus(self, other: MoveCount) -> MoveCount {
+  MoveCount { all: @all + other.all, distinct: @distinct + other.distinct }
+}
+
+pub inline fn MoveCount.minus(self, other: MoveCount) -> MoveCount {
+  MoveCount { all: @all - other.all, distinct: @distinct - other.distinct }
+}
+
+inline fn moves_of<T: Any>(items: [T], moves: fn(T) -> MoveCount) -> MoveCount {
+  var sum = MoveCount {}
+  for item in items { sum = sum.plus(moves(item)) }
+  sum
+}
+
 // A rule has to cost at least the sum of the floors of the groups that it covers. Floors of 0 will
-// do, but higher ones make the search quicker. `distinct` leaves out the moves that are repeats.
-pub data Group { moves: Int where it >= 1, distinct: Int, floor: F64 }
+// do, but higher ones make the search quicker.
+pub data Group { moves: MoveCount, floor: F64 } where moves.all >= 1
 
 // What errors cost. `per_distinct` is paid once for a move however often it's repeated, and
 // `per_copy` every time.
 pub data Price { per_distinct: F64 = 0.0, per_copy: F64 = 0.0 }
 
-pub inline fn Price.of(self, moves: Int, distinct: Int) -> F64 {
-  F64(distinct) * @per_distinct + F64(moves) * @per_copy
+pub inline fn Price.of(self, errors: MoveCount) -> F64 {
+  F64(errors.distinct) * @per_distinct + F64(errors.all) * @per_copy
 }
 
 // Many candidates cover the same groups, so they share a numbered *reach*.
 pub data Candidate { reach: Int, cost: F64 }
-pub data Reach { moves: Int, distinct: Int, cheapest: Int, first_member: Size, size: Size }
+pub data Reach { moves: MoveCount, cheapest: Int, first_member: Size, size: Size }
 
 // A set of groups has a bit for each, in a whole number of rows of this many words.
 const row_words = 8
@@ -54,16 +71,15 @@ pub simd fn Problem.add(edit self, covers: [u64], cost: F64) {
   }
 
   if reach == @reaches.size {
-    var moves = 0, distinct = 0
+    var moves = MoveCount {}
     first_member = @members.size
     each_in(covers, group => {
-      moves += @groups[group].moves
-      distinct += @groups[group].distinct
+      moves = moves.plus(@groups[group].moves)
       @members.push(u32(group))
     })
 
     size = @members.size - first_member
-    @reaches.push(Reach { moves, distinct, cheapest: @candidates.size, first_member, size })
+    @reaches.push(Reach { moves, cheapest: @candidates.size, first_member, size })
     @sets.extend(covers)
   } else if cost < @candidates[@reaches[reach].cheapest].cost {
     @reaches[reach].cheapest = @candidates.size
@@ -121,32 +137,28 @@ pub inline fn remove_all(edit ours: [u64], theirs: [u64]) {
   for at, edit word in ours { word &= ~theirs[at] }
 }
 
-// Returns each group's moves, and then its distinct ones. Both are 0 if it isn't in the set.
-fn Problem.moves_in(self, set: [u64]) -> (List<Int>, List<Int>) {
-  var moves = List.filled(@groups.size, 0), distinct = List.filled(@groups.size, 0)
-  each_in(set, at => {
-    (moves[at], distinct[at]) = (@groups[at].moves, @groups[at].distinct)
-  })
+pub fn Problem.total_moves(self) -> MoveCount { moves_of(@groups, group => group.moves) }
 
-  (moves, distinct)
+// Returns each group's moves, or a count of 0 if it isn't in the set.
+fn Problem.moves_in(self, set: [u64]) -> List<MoveCount> {
+  var moves = List.filled(@groups.size, MoveCount {})
+  each_in(set, at => { moves[at] = @groups[at].moves })
+  moves
 }
 
 // `chosen` has positions in the problem's candidates. The cost is theirs alone, and the errors are
 // the moves that they leave uncovered.
-pub data Cover { chosen: List<Int>, cost: F64, errors: Int, distinct_errors: Int }
+pub data Cover { chosen: List<Int>, cost: F64, errors: MoveCount }
 
-pub fn Cover.total(self, error_price: Price) -> F64 {
-  @cost + error_price.of(@errors, @distinct_errors)
-}
+pub fn Cover.total(self, error_price: Price) -> F64 { @cost + error_price.of(@errors) }
 
 pub fn Problem.cover_of(self, chosen: [Int]) -> Cover {
-  (moves, distinct) = @moves_in(@left_open(chosen))
-  @cover_with(chosen, moves.sum(), distinct.sum())
+  @cover_with(chosen, moves_of(@moves_in(@left_open(chosen)), moves => moves))
 }
 
-fn Problem.cover_with(self, take chosen: List<Int>, errors: Int, distinct_errors: Int) -> Cover {
+fn Problem.cover_with(self, take chosen: List<Int>, errors: MoveCount) -> Cover {
   chosen.sort()  // The same choice always adds up to exactly the same cost.
-  Cover { cost: chosen.sum(index => @candidates[index].cost), chosen, errors, distinct_errors }
+  Cover { cost: chosen.sum(index => @candidates[index].cost), chosen, errors }
 }
 
 pub fn Problem.left_open(self, chosen: [Int]) -> List<u64> {
@@ -169,7 +181,8 @@ pub simd fn Problem.polish(self, start: Cover, error_price: Price, max_errors: I
     before = best.total(error_price)
     for slot in reverse 0..=best.chosen.size {
       @each_change(copy best, slot, error_price, best.total(error_price), changed => {
-        if changed.errors <= max_errors and changed.total(error_price) < best.total(error_price) {
+        if changed.errors.all <= max_errors
+            and changed.total(error_price) < best.total(error_price) {
           best = changed
         }
 
@@ -198,17 +211,16 @@ pub inline fn Problem.each_change(
   var kept = copy cover.chosen
   if slot < kept.size { _ = kept.remove(slot) }
   if kept.size == @max_chosen { return }
-  (open, open_distinct) = @moves_in(@left_open(kept))
-  rest = @cover_with(kept, open.sum(), open_distinct.sum())
+  open = @left_open(kept)
+  open_moves = @moves_in(open)
+  rest = @cover_with(kept, moves_of(open_moves, moves => moves))
   var room = with_margin(min(first_ceiling, visit(rest))) - rest.cost
   for index, candidate in @candidates {
-    (reach, groups) = (@reaches[candidate.reach], @groups_of(candidate.reach))
-    least = error_price.of(rest.errors - reach.moves, rest.distinct_errors - reach.distinct)
+    least = error_price.of(rest.errors.minus(@reaches[candidate.reach].moves))
     if candidate.cost + max(least, 0.0) > room { continue }
-    errors = rest.errors - groups.sum(group => open[group])
-    if errors == rest.errors { continue }
-    distinct = rest.distinct_errors - groups.sum(group => open_distinct[group])
-    if candidate.cost + error_price.of(errors, distinct) > room { continue }
-    room = with_margin(visit(@cover_with(copy kept + [index], errors, distinct))) - rest.cost
+    if not overlaps(@set(candidate.reach), open) { continue }
+    errors = rest.errors.minus(moves_of(@groups_of(candidate.reach), group => open_moves[group]))
+    if candidate.cost + error_price.of(errors) > room { continue }
+    room = with_margin(visit(@cover_with(copy kept + [index], errors))) - rest.cost
   }
 }

@@ -26,7 +26,7 @@ test "the search's fewest errors are confirmed, and no more" (seed: u64) {
   (found, rules) = (evidence.gather(played), rng.between(1, 4))
   var by_kind = [0; kind_count]
   for piece in found.pieces {
-    by_kind[piece.kind] = Dossier.new(piece, rules).fewest_errors().errors
+    by_kind[piece.kind] = Dossier.new(piece, rules).fewest_errors().errors.all
   }
 
   expect confirm(played, found.ledgers, by_kind, rules) == found.hopeless_moves + by_kind.sum()

@@ -1,6 +1,6 @@
 // The plain version of cover.stet and search.stet, which have to give just the same answers.
 import bitset { BitSet }
-import ./cover { Cover, Group, Price }
+import ./cover { Cover, Group, MoveCount, Price }
 import ./search { Found }
 
 pub data Candidate { covers: BitSet, cost: F64 }
@@ -8,19 +8,14 @@ pub data Problem { groups: List<Group>, candidates: List<Candidate>, max_chosen:
 
 pub fn Problem.cover_of(self, chosen: [Int]) -> Cover {
   open = @left_open(chosen)
-  var errors = 0, distinct_errors = 0
+  var errors = MoveCount {}
   for group in open.iter() {
-    errors += @groups[group].moves
-    distinct_errors += @groups[group].distinct
+    errors.all += @groups[group].moves.all
+    errors.distinct += @groups[group].moves.distinct
   }
 
   in_order = chosen.sorted()  // The same choice always adds up to exactly the same cost.
-  Cover {
-    chosen: in_order,
-    cost: in_order.sum(index => @candidates[index].cost),
-    errors,
-    distinct_errors,
-  }
+  Cover { chosen: in_order, cost: in_order.sum(index => @candidates[index].cost), errors }
 }
 
 fn Problem.left_open(self, chosen: [Int]) -> BitSet {
@@ -95,7 +90,7 @@ pub fn Problem.polish(self, start: Cover, error_price: Price, max_errors: Int) -
     before = best.total(error_price)
     for slot in reverse 0..=best.chosen.size {
       @each_change(copy best, slot, changed => {
-        if changed.errors > max_errors { return }
+        if changed.errors.all > max_errors { return }
         if changed.total(error_price) < best.total(error_price) { best = changed }
       })
     }
@@ -123,7 +118,7 @@ data Stake { penalty: F64, floor: F64 }
 // Raises each floor in turn, as far as the candidates' costs leave room for. This is dual ascent.
 fn Problem.stakes(self, live: [Int], error_price: Price) -> List<Stake> {
   var stakes = @groups.map(group => {
-    penalty = error_price.of(group.moves, group.distinct)
+    penalty = error_price.of(group.moves)
     Stake { penalty, floor: min(group.floor, penalty) }
   })
 

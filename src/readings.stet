@@ -6,7 +6,7 @@
 // move that's put down to a copying error has a price too, which a repeated turn only pays once.
 import ./board { Kind }
 import ./catalog { Rule, all_rules }
-import ./cover { Cover, Group, Price, Problem }
+import ./cover { Cover, Group, MoveCount, Price, Problem }
 import ./evidence { PieceEvidence, Tally }
 import ./search { Found }
 import ./sieve { Profile, part_count }
@@ -45,8 +45,7 @@ pub simd fn Dossier.new(piece: PieceEvidence, max_rules: Int) -> Dossier {
   chances = Map.of(piece.chances, tally => (tally.profile, tally.count))
   distinct = Map.of(piece.distinct, tally => (tally.profile, tally.count))
   groups = piece.played.map(tally => Group {
-    moves: tally.count,
-    distinct: distinct.get(tally.profile) else 0,
+    moves: MoveCount { all: tally.count, distinct: distinct.get(tally.profile) else 0 },
     floor: bits_per_chance * F64(chances.get(tally.profile) else 0),
   })
 
@@ -129,7 +128,7 @@ pub fn Dossier.survivors_in(self, reading: Cover) -> List<Survivor> {
 }
 
 fn Dossier.played(self, index: Int) -> Int {
-  @problem.reaches[@problem.candidates[index].reach].moves
+  @problem.reaches[@problem.candidates[index].reach].moves.all
 }
 
 pub fn Dossier.rules_of(self, reading: Cover) -> List<Rule> {
@@ -138,7 +137,7 @@ pub fn Dossier.rules_of(self, reading: Cover) -> List<Rule> {
 
 // Counts the rules that explain all of the piece's moves with no help from another.
 pub fn Dossier.sufficient_rule_count(self) -> Int {
-  @problem.candidates.count(candidate => @problem.reaches[candidate.reach].moves == @move_count)
+  @problem.candidates.count(candidate => @problem.reaches[candidate.reach].moves.all == @move_count)
 }
 
 pub fn Dossier.survivor_count(self) -> Int { @rules.size }
@@ -149,11 +148,10 @@ pub fn Dossier.fewest_errors(self) -> Cover { search.fewest_errors(@problem) }
 // piece's average turn. The limit on errors counts every copy, so the extra is paid on each. That
 // way no reading's total changes when all of the records are doubled.
 pub fn Dossier.raised_price(self, times: F64) -> Price {
-  (moves, distinct) =
-    (@problem.groups.sum(group => group.moves), @problem.groups.sum(group => group.distinct))
+  moves = @problem.total_moves()
   Price {
     ..error_price,
-    per_copy: (times - 1.0) * error_price.per_distinct * F64(distinct) / F64(moves),
+    per_copy: (times - 1.0) * error_price.per_distinct * F64(moves.distinct) / F64(moves.all),
   }
 }
 
@@ -176,7 +174,8 @@ pub inline fn Dossier.each_alternative(
   visit: fn(Cover) -> Bool,
 ) {
   dearest = @problem.candidates.map(candidate => candidate.cost).max() else 0.0
-  highest = cover.with_margin(reading.cost + dearest + error_price.of(@move_count, @move_count))
+  most_errors = MoveCount { all: @move_count, distinct: @move_count }
+  highest = cover.with_margin(reading.cost + dearest + error_price.of(most_errors))
   var floor = -F64.infinity(), gap = 16.0
   while floor < highest {
     ceiling = reading.total(error_price) + gap
@@ -199,7 +198,7 @@ simd fn Dossier.alternatives_between(
   for slot in 0..=reading.chosen.size {
     @problem.each_change(reading, slot, error_price, ceiling, changed => {
       is_in_range = floor < changed.total(error_price) <= ceiling
-      if is_in_range and changed.errors <= max_errors and changed.chosen != reading.chosen {
+      if is_in_range and changed.errors.all <= max_errors and changed.chosen != reading.chosen {
         found.push(changed)
       }
 

@@ -19,7 +19,7 @@ fn plain_dossier(piece: PieceEvidence, max_rules: Int) -> (List<Rule>, plain.Pro
   groups = piece.played.map(tally => {
     chances = piece.chances.first_where(other => other.profile == tally.profile)?.count else 0
     distinct = piece.distinct.first_where(other => other.profile == tally.profile)?.count else 0
-    Group { moves: tally.count, distinct, floor: bits_per_chance * F64(chances) }
+    Group { moves: MoveCount { all: tally.count, distinct }, floor: bits_per_chance * F64(chances) }
   })
 
   surcharge = F64(piece.distinct.sum(tally => tally.count)).log2() / 2.0
@@ -43,7 +43,9 @@ fn plain_alternatives(problem: plain.Problem, reading: Cover, max_errors: Int) -
   var found = List<Cover>()
   for slot in 0..=reading.chosen.size {
     problem.each_change(reading, slot, changed => {
-      if changed.errors <= max_errors and changed.chosen != reading.chosen { found.push(changed) }
+      if changed.errors.all <= max_errors and changed.chosen != reading.chosen {
+        found.push(changed)
+      }
     })
   }
 
@@ -55,7 +57,7 @@ fn compare(piece: PieceEvidence, max_rules: Int, spare_errors: Int) {
   (rules, problem) = plain_dossier(piece, max_rules)
   expect dossier.rules == rules and dossier.problem.groups == problem.groups
   expect dossier.sufficient_rule_count() == problem.candidates.count(candidate => {
-    candidate.covers.iter().list().sum(group => problem.groups[group].moves) == piece.move_count
+    candidate.covers.iter().list().sum(group => problem.groups[group].moves.all) == piece.move_count
   })
 
   fewest = dossier.fewest_errors()
@@ -64,12 +66,13 @@ fn compare(piece: PieceEvidence, max_rules: Int, spare_errors: Int) {
   expect found == problem.cheapest(error_price, fewest, 20_000)
 
   var alternatives = List<Cover>()
-  dossier.each_alternative(found.cover, found.cover.errors + spare_errors, changed => {
+  dossier.each_alternative(found.cover, found.cover.errors.all + spare_errors, changed => {
     alternatives.push(changed)
     true
   })
 
-  expect alternatives == plain_alternatives(problem, found.cover, found.cover.errors + spare_errors)
+  expect alternatives
+    == plain_alternatives(problem, found.cover, found.cover.errors.all + spare_errors)
 }
 
 test "a piece's readings are the plain version's, down to their last bits" (seed: u64) {

@@ -168,7 +168,7 @@ inline fn closest(
   profiles = scenes.map(((profile, _)) => profile)
   usual = behavior(likeliest, profiles)
   var rivals = List<Rival>(), behaviors = Set.of([usual])
-  dossier.each_alternative(finding.reading, finding.reading.errors + spare_errors, reading => {
+  dossier.each_alternative(finding.reading, finding.reading.errors.all + spare_errors, reading => {
     rules = dossier.rules_of(reading)
     unusual = behavior(rules, profiles)
     if not behaviors.add(unusual) { return true }

@@ -45,7 +45,7 @@ fn plain_closest(
 ) -> List<(List<Rule>, Trial)> {
   (dossier, reading) = (finding.dossier, finding.reading)
   var found = List<(List<Rule>, Trial)>(), behaviors = Set<List<Bool>>()
-  dossier.each_alternative(reading, reading.errors + spare_errors, other => {
+  dossier.each_alternative(reading, reading.errors.all + spare_errors, other => {
     rules = dossier.rules_of(other)
     trial = distinguish(trials, dossier.rules_of(reading), rules) else return true
     if behaviors.add(trials.map(one => any_permits(rules, one.position, one.move))) {

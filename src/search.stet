@@ -78,7 +78,7 @@ data Stake { penalty: F64, floor: F64 }
 // Raises each floor in turn, as far as the candidates' costs leave room for. This is dual ascent.
 simd fn stakes_of(problem: Problem, error_price: Price) -> List<Stake> {
   var stakes = problem.groups.map(group => {
-    penalty = error_price.of(group.moves, group.distinct)
+    penalty = error_price.of(group.moves)
     Stake { penalty, floor: min(group.floor, penalty) }
   })
 

@@ -1,10 +1,11 @@
 import bitset { BitSet }
 import random { Rng }
+import ./cover { MoveCount }
 import ./plain_cover as plain
 
 fn random_group(edit rng: Rng, most_moves: Int, floor: F64) -> Group {
-  moves = rng.between(1, most_moves)
-  Group { moves, distinct: rng.between(1, moves), floor }
+  all = rng.between(1, most_moves)
+  Group { moves: MoveCount { all, distinct: rng.between(1, all) }, floor }
 }
 
 // It may be paid on distinct errors, on every copy, or partly on each.
@@ -46,7 +47,7 @@ fn fast(problem: plain.Problem) -> Problem {
 fn every_cover(problem: plain.Problem) -> List<Cover> {
   var covers = List<Cover>()
   for subset in 0..(1 << problem.candidates.size) {
-    var chosen = List<Int>(), cost = 0.0, errors = 0, distinct_errors = 0
+    var chosen = List<Int>(), cost = 0.0, errors = MoveCount {}
     for index, candidate in problem.candidates {
       if (subset >> index) & 1 == 1 {
         chosen.push(index)
@@ -57,11 +58,11 @@ fn every_cover(problem: plain.Problem) -> List<Cover> {
     if chosen.size > problem.max_chosen { continue }
     for at, group in problem.groups {
       if chosen.any(index => problem.candidates[index].covers.has(at)) { continue }
-      errors += group.moves
-      distinct_errors += group.distinct
+      errors.all += group.moves.all
+      errors.distinct += group.moves.distinct
     }
 
-    covers.push(Cover { chosen, cost, errors, distinct_errors })
+    covers.push(Cover { chosen, cost, errors })
   }
 
   covers
@@ -73,7 +74,7 @@ test "no cover has fewer errors than fewest_errors finds" (seed: u64) {
   covers = every_cover(problem)
   found = fewest_errors(fast(problem))
   expect covers.has(found)
-  expect covers.all(cover => cover.errors >= found.errors)
+  expect covers.all(cover => cover.errors.all >= found.errors.all)
 }
 
 test "no cover has a lower total than a finished search finds" (seed: u64) {

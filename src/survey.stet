@@ -33,7 +33,10 @@ pub fn Survey.new(gathered: Evidence, rules_per_piece: Int) -> Survey {
 
 pub fn Survey.outlook(self) -> Outlook {
   var fewest_by_kind = [0; kind_count]
-  for ladder in @ladders { fewest_by_kind[ladder.dossier.kind] = ladder.fewest.errors }
+  for ladder in @ladders {
+    fewest_by_kind[ladder.dossier.kind] = ladder.fewest.errors.all
+  }
+
   Outlook {
     fewest_errors: @hopeless_moves + fewest_by_kind.sum(),
     errors_with_no_limit: @errors_with_no_limit(),
@@ -42,7 +45,7 @@ pub fn Survey.outlook(self) -> Outlook {
 }
 
 fn Survey.errors_with_no_limit(self) -> Int {
-  @hopeless_moves + @ladders.sum(ladder => ladder.rungs[0].cover.errors)
+  @hopeless_moves + @ladders.sum(ladder => ladder.rungs[0].cover.errors.all)
 }
 
 // The limit mustn't be below the fewest errors.
@@ -66,7 +69,7 @@ fn Ladder.new(take dossier: Dossier) -> Ladder {
 // that one error costs more than all of `fewest`'s rules, since each search starts from it.
 fn Ladder.extend(edit self) {
   var times = 1.0
-  while @rungs[@rungs.size - 1].cover.errors > @fewest.errors {
+  while @rungs[@rungs.size - 1].cover.errors.all > @fewest.errors.all {
     times *= 4.0
     @rungs.push(@dossier.likeliest(@dossier.raised_price(times), @fewest))
   }
@@ -83,10 +86,10 @@ fn Selection.spend_spare_errors(edit self, limit: Int) {
   while not is_settled {
     is_settled = true
     for edit finding in @findings {
-      other_errors = @errors - finding.reading.errors
+      other_errors = @errors - finding.reading.errors.all
       polished = finding.dossier.polish(finding.reading, limit - other_errors)
       if polished == finding.reading { continue }
-      @errors = other_errors + polished.errors
+      @errors = other_errors + polished.errors.all
       finding.reading = polished
       is_settled = false
     }
@@ -103,7 +106,7 @@ fn share_errors(choices: [List<Cover>], hopeless_moves: Int, limit: Int) -> Shar
     var longer = List<Share>()
     for share in shares {
       for pick, reading in readings {
-        errors = share.errors + reading.errors
+        errors = share.errors + reading.errors.all
         total = share.total + reading.total(error_price)
         if errors <= limit {
           longer.push(Share { picks: share.picks + [pick], errors, total })

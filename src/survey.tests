@@ -1,5 +1,7 @@
+import ./cover { MoveCount }
+
 fn option(errors: Int, cost: F64) -> Cover {
-  Cover { chosen: [], cost, errors, distinct_errors: errors }
+  Cover { chosen: [], cost, errors: MoveCount { all: errors, distinct: errors } }
 }
 
 test "scarce errors go to the piece that needs them most" {
