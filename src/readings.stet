@@ -155,9 +155,11 @@ pub fn Dossier.raised_price(self, times: F64) -> Price {
   }
 }
 
-// Returns the likeliest reading, if errors had this price.
+// Returns the likeliest reading, if errors had this price. The retries start from the default limit
+// on rules, since users compare other limits with that one. So the default is never worse than a
+// smaller limit, and a larger limit is never worse than the default.
 pub fn Dossier.likeliest(self, price: Price, fewest: Cover) -> Found {
-  search.cheapest_of_any_size(@problem, price, fewest, effort, default_max_rules)
+  search.cheapest_with_retries(@problem, price, fewest, effort, default_max_rules)
 }
 
 // Returns a reading that's at least as likely, and that no change of one rule improves.

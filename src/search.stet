@@ -34,19 +34,20 @@ pub data Found { cover: Cover, is_cut_short: Bool }
 
 // A search can spend all of its effort on long covers, and miss a short one that's far better. So
 // if it's cut short, this tries with fewer candidates to a cover, and starts again from any gain.
-// Its total is never above what it would be with a smaller `max_chosen` that's within
-// `always_tried`. `fewest` has to be the answer of `fewest_errors`.
-pub fn cheapest_of_any_size(
+// The retries count down from `largest_retry` at most, so a huge `max_chosen` takes just a few. Its
+// total is never above what it would be with a smaller `max_chosen` that's within `largest_retry`.
+// `fewest` has to be the answer of `fewest_errors`.
+pub fn cheapest_with_retries(
   problem: Problem,
   error_price: Price,
   fewest: Cover,
   effort: Int,
-  always_tried: Int,
+  largest_retry: Int,
 ) -> Found {
   found = cheapest(problem, error_price, fewest, effort)
   if not found.is_cut_short or problem.max_chosen == 1 { return found }
-  smaller = problem.with_max_chosen(min(problem.max_chosen - 1, always_tried))
-  short = cheapest_of_any_size(smaller, error_price, fewest_errors(smaller), effort, always_tried)
+  smaller = problem.with_max_chosen(min(problem.max_chosen - 1, largest_retry))
+  short = cheapest_with_retries(smaller, error_price, fewest_errors(smaller), effort, largest_retry)
   if short.cover.total(error_price) >= found.cover.total(error_price) { return found }
   cheapest(problem, error_price, short.cover, effort)
 }

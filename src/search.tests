@@ -108,7 +108,7 @@ test "however little effort a search has, room for more candidates never raises 
   (price, effort) = (random_price(edit rng, [1.0, 4.0, 16.0][rng.below(3)]), rng.below(1000))
   totals = [1, 2, 3, 4, rng.between(5, 7)].map(max_chosen => {
     sized = problem.with_max_chosen(max_chosen)
-    found = cheapest_of_any_size(sized, price, fewest_errors(sized), effort, 4)
+    found = cheapest_with_retries(sized, price, fewest_errors(sized), effort, 4)
     expect found.cover == sized.cover_of(found.cover.chosen)
       and found.cover.chosen.size <= max_chosen
     found.cover.total(price)
