@@ -13,37 +13,37 @@ import ./sieve { Profile, Sieve, hopeless }
 pub data Scene { move: Move, others: List<(Square, Side)> }
 
 // A position and a move to try in it.
-pub data Trial { position: Board, move: Move }
+pub data Diagram { position: Board, move: Move }
 
-// Returns a trial whose move one reading permits and the other forbids.
-pub fn distinguish(trials: [Trial], first: [Rule], second: [Rule]) -> Trial? {
-  claim if result is some(trial) {
-    any_permits(first, trial.position, trial.move)
-      != any_permits(second, trial.position, trial.move)
+// Returns a diagram whose move one reading permits and the other forbids.
+pub fn distinguish(diagrams: [Diagram], first: [Rule], second: [Rule]) -> Diagram? {
+  claim if result is some(diagram) {
+    any_permits(first, diagram.position, diagram.move)
+      != any_permits(second, diagram.position, diagram.move)
   }
 
   claim if result is none {
-    every trial in trials {
-      any_permits(first, trial.position, trial.move)
-        == any_permits(second, trial.position, trial.move)
+    every diagram in diagrams {
+      any_permits(first, diagram.position, diagram.move)
+        == any_permits(second, diagram.position, diagram.move)
     }
   }
 
-  for trial in trials {
-    if any_permits(first, trial.position, trial.move)
-        != any_permits(second, trial.position, trial.move) {
-      return trial
+  for diagram in diagrams {
+    if any_permits(first, diagram.position, diagram.move)
+        != any_permits(second, diagram.position, diagram.move) {
+      return diagram
     }
   }
 
   none
 }
 
-pub fn Scene.stage(self, shape: Shape, mover: Kind, bystander: Kind) -> Trial {
+pub fn Scene.stage(self, shape: Shape, mover: Kind, bystander: Kind) -> Diagram {
   var position = Board.empty(shape)
   position.put(@move.from, Piece { kind: mover, side: :south })
   for (square, side) in @others { position.put(square, Piece { kind: bystander, side }) }
-  Trial { position, move: @move }
+  Diagram { position, move: @move }
 }
 
 // Returns one scene for each profile that it finds, with the emptiest first.

@@ -2,19 +2,19 @@ import random
 import ./catalog { all_rules }
 import ./helpers { random_board, random_move, rule_of }
 
-fn trials_on(shape: Shape) -> List<Trial> {
+fn diagrams_on(shape: Shape) -> List<Diagram> {
   scenes(shape).map(((_, scene)) => scene.stage(shape, 0, 1))
 }
 
 // Shows how two readings of A differ on a 5 by 5 board. Each has its rules joined by " + ".
 fn difference(first: Str, second: Str) -> Text? {
-  trial = try distinguish(
-    trials_on(Shape { width: 5, height: 5 }),
+  diagram = try distinguish(
+    diagrams_on(Shape { width: 5, height: 5 }),
     first.split_text(" + ").map(text => rule_of(text)),
     second.split_text(" + ").map(text => rule_of(text)),
   )
 
-  "{trial.position.rows().join("/")} {trial.move.notation()}"
+  "{diagram.position.rows().join("/")} {diagram.move.notation()}"
 }
 
 test "a distinguishing position has no more pieces than it needs" {
@@ -49,8 +49,8 @@ test "if any position distinguishes two readings, one is found" (seed: u64) {
   shape = Shape { width: rng.between(1, 7), height: rng.between(1, 7) }
   sifter = Sieve.new(shape)
   staged = scenes(shape).map(((_, scene)) => {
-    trial = scene.stage(shape, 0, 1)
-    sifter.profile(Position.of(trial.position), trial.move)
+    diagram = scene.stage(shape, 0, 1)
+    sifter.profile(Position.of(diagram.position), diagram.move)
   })
 
   expect staged == scenes(shape).map(((profile, _)) => profile)

@@ -94,9 +94,9 @@ fn describe_rival(records: Records, rival: Rival) -> Text {
     }
   }
 
-  stance = if rival.permits_trial { "permits" } else { "forbids" }
-  text.add("  Unlike the likeliest reading, it {stance} {rival.trial.move.notation()} here:\n")
-  add_diagram(edit text, rival.trial.position)
+  stance = if rival.permits_move { "permits" } else { "forbids" }
+  text.add("  Unlike the likeliest reading, it {stance} {rival.diagram.move.notation()} here:\n")
+  add_diagram(edit text, rival.diagram.position)
   text
 }
 

@@ -5,7 +5,7 @@ import parallel
 import ./audit { Turn }
 import ./board { Board, Kind }
 import ./catalog { Rule }
-import ./contrast { Scene, Trial, distinguish }
+import ./contrast { Diagram, Scene, distinguish }
 import ./infer { Proposal }
 import ./ledger { Entry, Verdict, verdict_for }
 import ./misses
@@ -20,15 +20,15 @@ pub type Rival {
   pub readonly likeliest: List<Rule>,
   pub readonly rules: List<Rule>,
   pub readonly bits_behind: F64,
-  pub readonly trial: Trial,
-  pub readonly permits_trial: Bool,
+  pub readonly diagram: Diagram,
+  pub readonly permits_move: Bool,
 
   // These are the recorded moves that only one of the two readings explains.
   pub readonly disputed: List<Entry> = [],
 }
-  // One reading permits the trial's move, and the other forbids it.
-  claim any_permits(@rules, @trial.position, @trial.move) == @permits_trial
-  claim any_permits(@likeliest, @trial.position, @trial.move) != @permits_trial
+  // One reading permits the diagram's move, and the other forbids it.
+  claim any_permits(@rules, @diagram.position, @diagram.move) == @permits_move
+  claim any_permits(@likeliest, @diagram.position, @diagram.move) != @permits_move
 
 // The proposed rules, with this reading in its piece's place.
 pub spec fn Rival.put_in(self, proposed: RuleSet) -> RuleSet {
@@ -161,7 +161,7 @@ inline fn closest(
   scenes: [(Profile, Scene)],
   spare_errors: Int,
   count: Int,
-  stage: fn(Scene) -> Trial,
+  stage: fn(Scene) -> Diagram,
 ) -> List<Rival> {
   dossier = finding.dossier
   likeliest = dossier.rules_of(finding.reading)
@@ -173,15 +173,15 @@ inline fn closest(
     unusual = behavior(rules, profiles)
     if not behaviors.add(unusual) { return true }
     (_, scene) = scenes[usual.common_prefix(unusual).size]
-    trial =
+    diagram =
       distinguish([stage(scene)], likeliest, rules) else panic("the sieve and the rules disagree")
     rivals.push(Rival {
       kind: dossier.kind,
       likeliest,
       rules,
       bits_behind: reading.total(error_price) - finding.reading.total(error_price),
-      trial,
-      permits_trial: any_permits(rules, trial.position, trial.move),
+      diagram,
+      permits_move: any_permits(rules, diagram.position, diagram.move),
     })
 
     rivals.size < count

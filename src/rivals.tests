@@ -3,7 +3,7 @@ import ./audit
 import ./helpers { draughts, random_records, records_of, rule_of }
 import ./infer { Allowance, propose }
 
-test "each rival fits the records, and differs from the likeliest on its trial" (seed: u64) {
+test "each rival fits the records, and differs from the likeliest on its diagram" (seed: u64) {
   set_time_limit(120s)
   var rng = random.new(seed)
   played = random_records(edit rng)
@@ -30,26 +30,26 @@ test "each rival fits the records, and differs from the likeliest on its trial" 
     expect rival.rules.size <= allowance.rules_per_piece
     expect rival.bits_behind >= 0.0
 
-    trial = rival.trial
-    expect trial.position.shape == played.shape
-    expect rules.explains(trial.position, trial.move) == rival.permits_trial
-    expect proposal.rules.explains(trial.position, trial.move) != rival.permits_trial
+    diagram = rival.diagram
+    expect diagram.position.shape == played.shape
+    expect rules.explains(diagram.position, diagram.move) == rival.permits_move
+    expect proposal.rules.explains(diagram.position, diagram.move) != rival.permits_move
   }
 }
 
 // This is the plain version, which stages every scene and asks the rules themselves.
 fn plain_closest(
   finding: Finding,
-  trials: [Trial],
+  diagrams: [Diagram],
   spare_errors: Int,
-) -> List<(List<Rule>, Trial)> {
+) -> List<(List<Rule>, Diagram)> {
   (dossier, reading) = (finding.dossier, finding.reading)
-  var found = List<(List<Rule>, Trial)>(), behaviors = Set<List<Bool>>()
+  var found = List<(List<Rule>, Diagram)>(), behaviors = Set<List<Bool>>()
   dossier.each_alternative(reading, reading.errors.all + spare_errors, other => {
     rules = dossier.rules_of(other)
-    trial = distinguish(trials, dossier.rules_of(reading), rules) else return true
-    if behaviors.add(trials.map(one => any_permits(rules, one.position, one.move))) {
-      found.push((rules, trial))
+    diagram = distinguish(diagrams, dossier.rules_of(reading), rules) else return true
+    if behaviors.add(diagrams.map(one => any_permits(rules, one.position, one.move))) {
+      found.push((rules, diagram))
     }
 
     found.size < 3
@@ -58,18 +58,18 @@ fn plain_closest(
   found
 }
 
-test "the rivals and their trials are the plain version's" (seed: u64) {
+test "the rivals and their diagrams are the plain version's" (seed: u64) {
   set_time_limit(120s)
   var rng = random.new(seed)
   played = random_records(edit rng)
   proposal = propose(played, Allowance { errors: 5, rules_per_piece: 2, rivals_per_piece: 3 })
   bystander = commonest_kind(played.volumes[0].start)
-  expect find(played, proposal).map(rival => (rival.rules, rival.trial))
+  expect find(played, proposal).map(rival => (rival.rules, rival.diagram))
     == proposal.findings.flat_map(finding => {
       kind = finding.dossier.kind
-      trials =
+      diagrams =
         proposal.scenes.map(((_, scene)) => scene.stage(played.shape, kind, bystander else kind))
-      plain_closest(finding, trials, proposal.spare_errors())
+      plain_closest(finding, diagrams, proposal.spare_errors())
     })
 }
 

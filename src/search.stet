@@ -148,7 +148,7 @@ inline fn Step.is_useful(self, node: Node, to_beat: F64) -> Bool {
   @gain > 0.0 and node.bound + @waste < to_beat
 }
 
-data Search { best: Cover, effort: Int, is_trial: Bool = false }
+data Search { best: Cover, effort: Int, is_speculative: Bool = false }
 
 inline fn Search.to_beat(self, terms: Terms) -> F64 { @best.total(terms.error_price) }
 
@@ -182,46 +182,52 @@ simd fn Search.descend(edit self, terms: Terms, node: Node, steps: [Step], slots
   var at = 0, width = 1
   while at < steps.size and @effort >= 0 and bounds[at] < @to_beat(terms) {
     (first, effort, to_beat) = (at, @effort, @to_beat(terms))
-    if width == 1 or @is_trial or steps.size - at < min_wave_steps {
+    if width == 1 or @is_speculative or steps.size - at < min_wave_steps {
       @branch(terms, node, steps[at..])
       at += 1
     } else {
       at += @branch_in_wave(terms, node, steps[at..], bounds[at..].first_items(width))
     }
 
-    // Trials are wasted while better covers are still turning up, or branches are too large for
-    // them.
-    is_calm = @to_beat(terms) == to_beat and effort - @effort < (at - first) * trial_effort / 2
+    // Speculation is wasted while better covers are still turning up, or branches are too large
+    // for it.
+    is_calm =
+      @to_beat(terms) == to_beat and effort - @effort < (at - first) * speculative_effort / 2
     width = if is_calm { min(4 * width, max_wave_width) } else { 1 }
   }
 }
 
 const max_wave_width = 256
-const min_wave_steps = 100   // A branch with fewer steps isn't worth another core.
-const trial_effort = 20_000  // A larger branch is done over, with waves of its own.
+const min_wave_steps = 100         // A branch with fewer steps isn't worth another core.
+const speculative_effort = 20_000  // A larger branch is done over, with waves of its own.
 
-// Tries some branches on all cores, and returns how many it settled. A trial only counts if those
-// before it left the best cover alone, and left it enough effort.
+// Speculates on some branches on all cores, and returns how many it settled. An attempt only counts
+// if those before it left the best cover alone, and left it enough effort.
 fn Search.branch_in_wave(edit self, terms: Terms, node: Node, steps: [Step], bounds: [F64]) -> Int {
-  before = Search { best: copy @best, effort: min(@effort, trial_effort), is_trial: true }
+  before = Search {
+    best: copy @best,
+    effort: min(@effort, speculative_effort),
+    is_speculative: true,
+  }
+
   promising = bounds.count(bound => bound < @to_beat(terms))
-  trials = parallel.filled_by(promising, at => {
-    var trial = copy before
-    trial.branch(terms, node, steps[at..])
-    trial
+  attempts = parallel.filled_by(promising, at => {
+    var attempt = copy before
+    attempt.branch(terms, node, steps[at..])
+    attempt
   })
 
-  for at, trial in trials {
+  for at, attempt in attempts {
     if @effort < 0 or @best != before.best or not (bounds[at] < @to_beat(terms)) { return at }
-    spent = before.effort - trial.effort
-    if trial.effort >= 0 and spent <= @effort {
-      (@best, @effort) = (trial.best, @effort - spent)
+    spent = before.effort - attempt.effort
+    if attempt.effort >= 0 and spent <= @effort {
+      (@best, @effort) = (attempt.best, @effort - spent)
     } else {
       @branch(terms, node, steps[at..])
     }
   }
 
-  trials.size
+  attempts.size
 }
 
 // Tries the covers that add the first of these steps to the parent's, and then some of the others.

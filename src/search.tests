@@ -145,7 +145,7 @@ test "the search finds what the plain version does when its branches are tried i
   })
 
   problem = plain.Problem { groups, candidates, max_chosen: 4 }
-  (start, effort) = (problem.cover_of([]), rng.below(3 * trial_effort))
+  (start, effort) = (problem.cover_of([]), rng.below(3 * speculative_effort))
   price = random_price(edit rng, 4.0)
   expect cheapest(fast(problem), price, start, effort) == problem.cheapest(price, start, effort)
 }
