@@ -6,7 +6,7 @@ import ./evidence { Tally }
 import ./movement { Style }
 import ./notation
 import ./parser { Parser }
-import ./records { Game, Heading, Records, Volume }
+import ./records { Game, GameStart, Records, Volume }
 import ./rule_set { RuleSet }
 import ./sieve { Profile }
 import ./tape
@@ -39,13 +39,13 @@ pub fn packed(games: [Game]) -> Records {
   var volumes = List<Volume>()
   for run in games.chunks_by(game => game.start) {
     for few in run.chunks(3) {
-      var headings = List<Heading>(), words = List<u16>()
+      var game_starts = List<GameStart>(), words = List<u16>()
       for game in few {
-        headings.push(Heading { line: game.line, first_word: words.size })
+        game_starts.push(GameStart { line: game.line, first_word: words.size })
         for move in game.moves { tape.push_move(edit words, shape, move) }
       }
 
-      volumes.push(Volume.new(few[0].start, headings, words))
+      volumes.push(Volume.new(few[0].start, game_starts, words))
     }
   }
 

@@ -6,7 +6,7 @@ import ./board { Board, Move, Shape }
 import ./lexer { Batch, is_mid_word }
 import ./notation
 import ./quote { Quote }
-import ./records { Cue, Heading, Records, Volume, cues_for, script_in }
+import ./records { Cue, GameStart, Records, Volume, cues_for, script_in }
 import ./tape
 
 pub table Problem | message: Str {
@@ -171,7 +171,7 @@ pub type Parser {
   first_own_volume: Size? = none,  // It's the first that comes after a setup in this text.
 
   // These are the volume that's being filled. There's no game to add moves to if it's empty.
-  headings: List<Heading> = [],
+  game_starts: List<GameStart> = [],
   words: List<u16> = [],
   has_result: Bool = false,  // There's been one since the last `game` or `setup` line.
 
@@ -181,17 +181,21 @@ pub type Parser {
 
   move: Move = Move.blank(),
 }
-  claim records.divide(@headings, @words)
+  claim records.divide(@game_starts, @words)
   claim if @setup is some(start) {
     tape.is_sound(@words, start.shape)
   } else {
-    @headings.is_empty()
+    @game_starts.is_empty()
   }
 
 // All of the games and moves that it has read.
 pub spec fn Parser.script(self) -> [Cue] {
   script_in(@volumes)
-    + if @setup is some(start) { records.packed_script(@headings, @words, start.shape) } else { [] }
+    + if @setup is some(start) {
+      records.packed_script(@game_starts, @words, start.shape)
+    } else {
+      []
+    }
 }
 
 pub fn Parser.new(volume_words: Size = 60_000) -> Parser {
@@ -247,7 +251,7 @@ simd fn Parser.add_words(edit self, text: [u8]) {
   _ = @line_at(text, text.size)
 }
 
-inline fn Parser.is_in_game(self) -> Bool { not @headings.is_empty() and not @has_result }
+inline fn Parser.is_in_game(self) -> Bool { not @game_starts.is_empty() and not @has_result }
 
 // Adds the words from `first` up to `stop`, and returns where to go on from.
 inline fn Parser.add_batch(edit self, text: [u8], batch: Batch, first: Size, stop: Size) -> Size {
@@ -287,7 +291,7 @@ inline fn Parser.add_batch(edit self, text: [u8], batch: Batch, first: Size, sto
 }
 
 inline fn Parser.add_short_moves(edit self, moves: [u16]) {
-  proved require @headings.size > 0
+  proved require @game_starts.size > 0
   proved require @setup is some(start)
     and every word in moves { tape.is_short_move(word, start.shape) }
 
@@ -299,7 +303,7 @@ inline fn Parser.add_short_moves(edit self, moves: [u16]) {
   proof if @setup is some(start) {
     tape.adds_short_moves(old @words, moves, start.shape)
     records.script_goes_on(
-      @headings,
+      @game_starts,
       old @words,
       @words,
       start.shape,
@@ -429,12 +433,12 @@ inline fn Parser.add_word(edit self, text: [u8], at: Size) -> Size {
 }
 
 inline fn Parser.add_move(edit self) {
-  proved require @headings.size > 0
+  proved require @game_starts.size > 0
   claim @script() == (old self).script() + [Cue.move(@move)]
 
   shape = @setup?.shape else panic("a game has a setup")
   tape.push_move(edit @words, shape, @move)
-  proof records.script_goes_on(@headings, old @words, @words, shape, [@move])
+  proof records.script_goes_on(@game_starts, old @words, @words, shape, [@move])
 }
 
 fn Parser.add_other_word(edit self, text: [u8], at: Size) -> Size {
@@ -582,20 +586,20 @@ inline fn Parser.add_game(edit self, line: Int) {
 
   @has_result = false
   if @words.size >= @volume_words { @end_volume() }
-  spec earlier = @headings
-  @headings.push(Heading { line, first_word: @words.size })
-  prove @headings[..earlier.size] == earlier
+  spec earlier = @game_starts
+  @game_starts.push(GameStart { line, first_word: @words.size })
+  prove @game_starts[..earlier.size] == earlier
 }
 
 fn Parser.end_volume(edit self) {
-  claim @headings.is_empty() and @script() == (old self).script()
+  claim @game_starts.is_empty() and @script() == (old self).script()
 
-  if @headings.is_empty() { return }
+  if @game_starts.is_empty() { return }
   start = @setup else panic("a game has a setup")
 
   // The copies have no spare room.
-  @volumes.push(Volume.new(start, @headings, @words))
-  @headings.clear()
+  @volumes.push(Volume.new(start, @game_starts, @words))
+  @game_starts.clear()
   @words.clear()
 }
 

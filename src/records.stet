@@ -21,16 +21,16 @@ pub spec fn script_of(games: [Game]) -> [Cue] {
 // Some games in a row that start from one position.
 pub type Volume {
   pub readonly start: Frozen<Board>,
-  pub readonly headings: List<Heading>,  // There's one for each game.
+  pub readonly game_starts: List<GameStart>,  // There's one for each game.
   pub readonly words: List<u16>,
   pub readonly move_count: Int,
 }
   claim tape.is_sound(@words, @start.shape)
-  claim @headings.size > 0 and divide(@headings, @words)
+  claim @game_starts.size > 0 and divide(@game_starts, @words)
   claim @move_count == @words.count(word => tape.starts_move(word))
 
 // The line that a game starts on, and its first word in the volume.
-pub data Heading { line: Int, first_word: Size }
+pub data GameStart { line: Int, first_word: Size }
 
 pub type Records {
   pub readonly shape: Shape,
@@ -46,16 +46,16 @@ pub type Records {
   claim @game_count == games_in(@volumes)
   claim @move_count == @volumes.sum(volume => volume.move_count)
 
-// Says whether the headings divide all of the words into games, without splitting a move.
-pub spec fn divide(headings: [Heading], words: [u16]) -> Bool {
-  (if headings.first() is some(first) { first.first_word == 0 } else { words.is_empty() })
-    and every later, heading in headings {
-      tape.is_cut(words, heading.first_word)
-        and every earlier in 0..later { headings[earlier].first_word <= heading.first_word }
+// Says whether these starts divide all of the words into games, without splitting a move.
+pub spec fn divide(game_starts: [GameStart], words: [u16]) -> Bool {
+  (if game_starts.first() is some(first) { first.first_word == 0 } else { words.is_empty() })
+    and every later, game_start in game_starts {
+      tape.is_cut(words, game_start.first_word)
+        and every earlier in 0..later { game_starts[earlier].first_word <= game_start.first_word }
     }
 }
 
-pub spec fn games_in(volumes: [Volume]) -> Int { volumes.sum(volume => volume.headings.size) }
+pub spec fn games_in(volumes: [Volume]) -> Int { volumes.sum(volume => volume.game_starts.size) }
 
 // The work is cut into about `stretch_count` stretches. No answer depends on that.
 pub fn Records.new(shape: Shape, take volumes: List<Volume>, stretch_count: Int) -> Records {
@@ -65,19 +65,19 @@ pub fn Records.new(shape: Shape, take volumes: List<Volume>, stretch_count: Int)
   var first_games = List<Int>(), game_count = 0
   for volume in volumes {
     first_games.push(game_count)
-    game_count += volume.headings.size
+    game_count += volume.game_starts.size
   }
 
   move_count = volumes.sum(volume => volume.move_count)
   Records { shape, volumes, game_count, move_count, stretch_count, first_games }
 }
 
-pub fn Volume.new(start: Frozen<Board>, headings: [Heading], words: [u16]) -> Volume {
-  proved require tape.is_sound(words, start.shape), headings.size > 0, divide(headings, words)
+pub fn Volume.new(start: Frozen<Board>, game_starts: [GameStart], words: [u16]) -> Volume {
+  proved require tape.is_sound(words, start.shape), game_starts.size > 0, divide(game_starts, words)
 
-  claim result.script() == packed_script(headings, words, start.shape)
+  claim result.script() == packed_script(game_starts, words, start.shape)
 
-  Volume { start, headings, words, move_count: tape.move_count(words) }
+  Volume { start, game_starts, words, move_count: tape.move_count(words) }
 }
 
 pub fn Volume.start_from(edit self, start: Frozen<Board>) {
@@ -90,21 +90,21 @@ pub fn Volume.start_from(edit self, start: Frozen<Board>) {
 pub fn Volume.shift_lines(edit self, lines: Int) {
   claim @script() == (old self).script()
 
-  for edit heading in @headings { heading.line += lines }
+  for edit game_start in @game_starts { game_start.line += lines }
 
-  proof lines_dont_matter(old @headings, @headings, @words, @start.shape)
+  proof lines_dont_matter(old @game_starts, @game_starts, @words, @start.shape)
 }
 
 pub inline fn Volume.end_of(self, game: Int) -> Size {
-  @headings.get(game + 1)?.first_word else @words.size
+  @game_starts.get(game + 1)?.first_word else @words.size
 }
 
 pub fn Volume.game(self, index: Int) -> Game {
   claim result.start == @start and result.moves == @moves_before(index, @end_of(index))
 
-  heading = @headings[index]
-  moves = tape.moves_in(@words[heading.first_word..@end_of(index)], @start.shape)
-  Game { line: heading.line, start: @start, moves }
+  game_start = @game_starts[index]
+  moves = tape.moves_in(@words[game_start.first_word..@end_of(index)], @start.shape)
+  Game { line: game_start.line, start: @start, moves }
 }
 
 pub fn Records.games(self) -> List<Game> {
@@ -118,7 +118,7 @@ pub fn Records.games(self) -> List<Game> {
     invariant script_of(games) == script_in(@volumes[..at])
 
     spec earlier = audit.turns_of(games)
-    for index in 0..volume.headings.size {
+    for index in 0..volume.game_starts.size {
       invariant script_of(games) == script_in(@volumes[..at]) + volume.script_before(index)
       invariant audit.turns_of(games)
         == earlier + turns_among(volume.turns_by_word(@first_games[at], volume.end_of(index - 1)))
@@ -128,7 +128,11 @@ pub fn Records.games(self) -> List<Game> {
       prove games[..before.size] == before
       proof volume.starts_afresh(index)
       proof volume.one_more_game(index)
-      proof volume.has_the_games_turns(@first_games[at], index, volume.headings[index].first_word)
+      proof volume.has_the_games_turns(
+        @first_games[at],
+        index,
+        volume.game_starts[index].first_word,
+      )
     }
 
     proof turns_among_both(
@@ -141,7 +145,7 @@ pub fn Records.games(self) -> List<Game> {
 }
 
 pub fn Records.line_of(self, volume: Int, game: Int) -> Int {
-  @volumes[volume].headings[game - @first_games[volume]].line
+  @volumes[volume].game_starts[game - @first_games[volume]].line
 }
 
 pub fn Records.game_at(self, volume: Int, game: Int) -> Game {
@@ -151,7 +155,7 @@ pub fn Records.game_at(self, volume: Int, game: Int) -> Game {
 // Counts a game's moves without unpacking them.
 pub fn Records.length_of(self, volume: Int, game: Int) -> Int {
   (own, index) = (@volumes[volume], game - @first_games[volume])
-  tape.move_count(own.words[own.headings[index].first_word..own.end_of(index)])
+  tape.move_count(own.words[own.game_starts[index].first_word..own.end_of(index)])
 }
 
 pub fn Records.move_at(self, volume: Int, word: Size) -> Move {
@@ -245,7 +249,7 @@ pub inline fn Records.place_of(self, words: [Size], at: Size, edit bookmark: Boo
   Place {
     volume: bookmark.volume,
     game: @first_games[bookmark.volume] + game,
-    game_start: volume.headings[game].first_word,
+    game_start: volume.game_starts[game].first_word,
     word: word - bookmark.base,
   }
 }

@@ -7,7 +7,7 @@ test "the tests' own records are sound" (seed: u64) {
   played = if rng.chance(0.5) { long_records(edit rng) } else { random_records(edit rng) }
   expect played.volumes.size > 0
   claim every volume in played.volumes {
-    tape.is_sound(volume.words, played.shape) and divide(volume.headings, volume.words)
+    tape.is_sound(volume.words, played.shape) and divide(volume.game_starts, volume.words)
   }
 }
 
@@ -17,5 +17,8 @@ test "a volume that splits a move, or names a square that the board lacks, isn't
   tape.push_move(edit words, shape, helpers.move_of("a1-b1=Q"))
   claim tape.is_sound(words, shape) and not tape.is_sound(words[1..], shape)
   claim not tape.is_sound(words[..1], shape) and not tape.is_sound([4], shape)
-  claim not divide([Heading { line: 1, first_word: 0 }, Heading { line: 2, first_word: 1 }], words)
+  claim not divide(
+    [GameStart { line: 1, first_word: 0 }, GameStart { line: 2, first_word: 1 }],
+    words,
+  )
 }

@@ -103,7 +103,7 @@ pub inline fn Cursor.enter_game(edit self, volume: Volume) -> Bool {
   claim if (old self).is_in(volume) and @word < volume.words.size {
     @is_in(volume)
       and @word < @game_end
-      and (not result or @word == volume.headings[@game()].first_word)
+      and (not result or @word == volume.game_starts[@game()].first_word)
   }
 
   if @word < @game_end { return false }

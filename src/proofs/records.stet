@@ -3,20 +3,21 @@ part of records
 
 // The game that a word is in.
 pub spec fn Volume.game_of(self, word: Int) -> Int {
-  claim 0 <= result < @headings.size
-  claim if 0 <= word < @words.size { @headings[result].first_word <= word < @end_of(result) }
+  claim 0 <= result < @game_starts.size
+  claim if 0 <= word < @words.size { @game_starts[result].first_word <= word < @end_of(result) }
 
-  @headings.find_last_where(heading => heading.first_word <= word) else 0
+  @game_starts.find_last_where(game_start => game_start.first_word <= word) else 0
 }
 
 // Says whether this is one of a game's words, or the end of them.
 pub spec fn Volume.is_in(self, game: Int, word: Int) -> Bool {
-  0 <= game < @headings.size and @headings[game].first_word <= word <= @end_of(game) <= @words.size
+  0 <= game < @game_starts.size
+    and @game_starts[game].first_word <= word <= @end_of(game) <= @words.size
 }
 
 pub spec fn Volume.moves_before(self, game: Int, word: Int) -> [Move] {
   if @is_in(game, word) {
-    tape.moves_of(@words[@headings[game].first_word..word], @start.shape)
+    tape.moves_of(@words[@game_starts[game].first_word..word], @start.shape)
   } else {
     []
   }
@@ -32,10 +33,10 @@ pub spec fn Volume.board_at(self, game: Int, word: Int) -> Board {
 pub spec fn Volume.move_at(self, word: Int) -> Move { tape.move_at(@words, word, @start.shape) }
 
 pub proof fn Volume.starts_afresh(self, game: Int) {
-  require 0 <= game < @headings.size
-  claim @is_in(game, @headings[game].first_word) and tape.is_cut(@words, @end_of(game))
-  claim @moves_before(game, @headings[game].first_word) == []
-  claim @board_at(game, @headings[game].first_word) == @start
+  require 0 <= game < @game_starts.size
+  claim @is_in(game, @game_starts[game].first_word) and tape.is_cut(@words, @end_of(game))
+  claim @moves_before(game, @game_starts[game].first_word) == []
+  claim @board_at(game, @game_starts[game].first_word) == @start
 }
 
 pub proof fn Volume.plays_on(self, game: Int, word: Int) {
@@ -46,7 +47,7 @@ pub proof fn Volume.plays_on(self, game: Int, word: Int) {
   claim @moves_before(game, next) == @moves_before(game, word) + [@move_at(word)]
   claim @board_at(game, next) == board.after_move(@board_at(game, word), @move_at(word))
 
-  tape.one_more_move(@words, @headings[game].first_word, word, @start.shape)
+  tape.one_more_move(@words, @game_starts[game].first_word, word, @start.shape)
 }
 
 // All of the records' moves, in order.
@@ -103,7 +104,7 @@ pub spec fn Volume.turn_at(self, first_game: Int, word: Int) -> Turn? {
 proof fn Volume.has_the_games_turns(self, first_game: Int, game: Int, word: Int) {
   require @is_in(game, word), tape.is_cut(@words, word)
 
-  spec earlier = turns_among(@turns_by_word(first_game, @headings[game].first_word))
+  spec earlier = turns_among(@turns_by_word(first_game, @game_starts[game].first_word))
 
   require turns_among(@turns_by_word(first_game, word))
     == earlier + audit.turns_in(first_game + game, @start, @moves_before(game, word))
@@ -163,8 +164,8 @@ pub spec fn Bookmark.is_before(self, records: Records, stretch: Stretch, word: I
     and @first_volume <= @volume
     and (@volume >= records.volumes.size
       or (@base == records.turns_by_word(@first_volume, @volume).size
-        and 0 <= @game < records.volumes[@volume].headings.size
-        and @base + records.volumes[@volume].headings[@game].first_word <= word))
+        and 0 <= @game < records.volumes[@volume].game_starts.size
+        and @base + records.volumes[@volume].game_starts[@game].first_word <= word))
 }
 
 // Says whether this is where one of the stretch's words is.
@@ -177,8 +178,8 @@ pub spec fn Place.is_of(self, records: Records, stretch: Stretch, word: Int) -> 
 pub spec fn Place.is_in(self, records: Records) -> Bool {
   if @volume >= records.volumes.size { return false }
   (volume, game) = (records.volumes[@volume], @game - records.first_games[@volume])
-  0 <= game < volume.headings.size
-    and @game_start == volume.headings[game].first_word
+  0 <= game < volume.game_starts.size
+    and @game_start == volume.game_starts[game].first_word
     and @game_start <= @word < volume.end_of(game)
 }
 
@@ -219,43 +220,48 @@ pub proof fn Records.counts_on(self, place: Place, word: Int) {
   tape.moves_are_counted(words[place.game_start..word], volume.start.shape)
 }
 
-pub spec fn packed_script(headings: [Heading], words: [u16], shape: Shape) -> [Cue] {
-  decreases headings.size
+pub spec fn packed_script(game_starts: [GameStart], words: [u16], shape: Shape) -> [Cue] {
+  decreases game_starts.size
 
-  last = headings.last() else return []
+  last = game_starts.last() else return []
   if last.first_word > words.size { return [] }
-  packed_script(headings[..headings.size - 1], words[..last.first_word], shape)
+  packed_script(game_starts[..game_starts.size - 1], words[..last.first_word], shape)
     + [Cue.game]
     + cues_for(tape.moves_of(words[last.first_word..], shape))
 }
 
-pub spec fn Volume.script(self) -> [Cue] { packed_script(@headings, @words, @start.shape) }
+pub spec fn Volume.script(self) -> [Cue] { packed_script(@game_starts, @words, @start.shape) }
 
 pub spec fn script_in(volumes: [Volume]) -> [Cue] { volumes.flat_map(volume => volume.script()) }
 
 spec fn Volume.script_before(self, game: Int) -> [Cue] {
-  if 0 < game <= @headings.size and @end_of(game - 1) <= @words.size {
-    packed_script(@headings[..game], @words[..@end_of(game - 1)], @start.shape)
+  if 0 < game <= @game_starts.size and @end_of(game - 1) <= @words.size {
+    packed_script(@game_starts[..game], @words[..@end_of(game - 1)], @start.shape)
   } else {
     []
   }
 }
 
 proof fn Volume.one_more_game(self, game: Int) {
-  require 0 <= game < @headings.size
+  require 0 <= game < @game_starts.size
   claim @script_before(game + 1)
     == @script_before(game) + [Cue.game] + cues_for(@moves_before(game, @end_of(game)))
 }
 
-proof fn lines_dont_matter(headings: [Heading], others: [Heading], words: [u16], shape: Shape) {
-  require headings.size == others.size,
-    every at, heading in headings { others[at].first_word == heading.first_word }
-  decreases headings.size
-  claim packed_script(headings, words, shape) == packed_script(others, words, shape)
+proof fn lines_dont_matter(
+  game_starts: [GameStart],
+  others: [GameStart],
+  words: [u16],
+  shape: Shape,
+) {
+  require game_starts.size == others.size,
+    every at, game_start in game_starts { others[at].first_word == game_start.first_word }
+  decreases game_starts.size
+  claim packed_script(game_starts, words, shape) == packed_script(others, words, shape)
 
-  if headings.last() is some(last) and last.first_word <= words.size {
+  if game_starts.last() is some(last) and last.first_word <= words.size {
     lines_dont_matter(
-      headings[..headings.size - 1],
+      game_starts[..game_starts.size - 1],
       others[..others.size - 1],
       words[..last.first_word],
       shape,
@@ -265,20 +271,20 @@ proof fn lines_dont_matter(headings: [Heading], others: [Heading], words: [u16],
 
 // Moves that are added to the words go to the last game.
 pub proof fn script_goes_on(
-  headings: [Heading],
+  game_starts: [GameStart],
   words: [u16],
   more: [u16],
   shape: Shape,
   moves: [Move],
 ) {
-  require headings.size > 0,
-    divide(headings, words),
-    divide(headings, more),
+  require game_starts.size > 0,
+    divide(game_starts, words),
+    divide(game_starts, more),
     words.is_prefix_of(more)
   require tape.moves_of(more, shape) == tape.moves_of(words, shape) + moves
-  claim packed_script(headings, more, shape)
-    == packed_script(headings, words, shape) + cues_for(moves)
+  claim packed_script(game_starts, more, shape)
+    == packed_script(game_starts, words, shape) + cues_for(moves)
 
-  cut = headings[headings.size - 1].first_word
+  cut = game_starts[game_starts.size - 1].first_word
   tape.moves_join(words, cut, shape)
 }
