@@ -1,7 +1,7 @@
 import ./helpers { board_of, move_of, rule_of }
 
 // Draws the board, with a * on each square that the piece on `from` can move to.
-fn reach(description: Str, start: Str, from: Str) -> Text {
+fn destinations(description: Str, start: Str, from: Str) -> Text {
   position = board_of(start)
   rule = rule_of(description)
   var rows = position.rows().map(row => copy row.bytes)
@@ -14,7 +14,9 @@ fn reach(description: Str, start: Str, from: Str) -> Text {
   rows.map(row => row.utf8_lossy()).join("/")
 }
 
-fn steps(heading: Str) -> Text { reach("steps {heading}, never capturing", "3/1A1/3", "b2") }
+fn steps(heading: Str) -> Text {
+  destinations("steps {heading}, never capturing", "3/1A1/3", "b2")
+}
 
 test "each heading along a line allows just its own directions" {
   expect steps("in all eight directions") == "***/*A*/***"
@@ -31,10 +33,12 @@ test "each heading along a line allows just its own directions" {
 }
 
 test "the north side's forward is down" {
-  expect reach("steps straight forward, never capturing", "./a/.", "a2") == "./a/*"
+  expect destinations("steps straight forward, never capturing", "./a/.", "a2") == "./a/*"
 }
 
-fn leaps(how: Str) -> Text { reach("leaps {how}, never capturing", "4/4/4/AB2/4/4", "a3") }
+fn leaps(how: Str) -> Text {
+  destinations("leaps {how}, never capturing", "4/4/4/AB2/4/4", "a3")
+}
 
 test "each oblique leap lands on just its own squares" {
   expect leaps("1 by 2") == "..../.*../..*./AB../..*./.*.."
@@ -46,7 +50,7 @@ test "each oblique leap lands on just its own squares" {
 }
 
 fn goes(gait: Str, row: Str) -> Text {
-  reach("{gait} sideways, moving or capturing by landing", row, "a1")
+  destinations("{gait} sideways, moving or capturing by landing", row, "a1")
 }
 
 test "each gait along a line goes as far as it says, and is blocked or hops as it says" {
@@ -135,8 +139,8 @@ test "each zone has just its own squares, as either side sees the board" {
 
 test "a rule keeps to its zone at both ends of a move" {
   rule = "slides forward or back, never capturing, within its own half"
-  expect reach(rule, "./././A", "a1") == "././*/A"
-  expect reach(rule, "./A/./.", "a3") == "./A/./."
+  expect destinations(rule, "./././A", "a1") == "././*/A"
+  expect destinations(rule, "./A/./.", "a3") == "./A/./."
 }
 
 test "each rule has a description of its own" {

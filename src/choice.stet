@@ -1,6 +1,6 @@
 // Chooses the corrections for one game.
 import ./board { Shape }
-import ./correction { Correction, Reach }
+import ./correction { Correction, Vicinity }
 import ./records { Game }
 import ./rule_set { RuleSet }
 import ./trial { Course, Referee, Trial }
@@ -9,10 +9,10 @@ import ./trial { Course, Referee, Trial }
 pub data Choice { made: Correction, rival_count: Int, first_rival: Correction? }
 
 // What all of the games share.
-pub type Corrector { referee: Referee, reach: Reach }
+pub type Corrector { referee: Referee, vicinity: Vicinity }
 
 pub fn Corrector.new(rules: RuleSet, shape: Shape) -> Corrector {
-  Corrector { referee: Referee.new(rules, shape), reach: Reach.new(shape) }
+  Corrector { referee: Referee.new(rules, shape), vicinity: Vicinity.new(shape) }
 }
 
 // Makes up to so many corrections, one after another, and returns them in the order of their moves.
@@ -70,7 +70,7 @@ fn Corrector.contenders(self, course: Course) -> List<Contender> {
     at = if step <= first_error { first_error - step } else { step }
     if course.errors_before[at] > fewest { break }
     if course.is_corrected[at] { continue }
-    @reach.each_variant(course.moves[at], (move, size) => {
+    @vicinity.each_variant(course.moves[at], (move, size) => {
       if not @referee.permits(course.positions[at], move) { return }
       errors = attempt.count_errors(@referee, course, at, move, fewest) else return
       if errors < fewest { found.clear() }

@@ -11,24 +11,24 @@ pub fn Correction.rank(self) -> (Int, Int, Text) { (@size, @at, @move.notation()
 
 // The squares that are worth trying on one shape of board. Whatever the rules are, a move's start
 // and its victims are each one of the catalog's strides from where it lands.
-pub type Reach { shape: Shape, by_square: List<List<Square>> }
+pub type Vicinity { shape: Shape, by_square: List<List<Square>> }
 
-pub fn Reach.new(shape: Shape) -> Reach {
+pub fn Vicinity.new(shape: Shape) -> Vicinity {
   strides = sieve.strides(shape)
   by_square = shape.squares().map(square => {
     strides.filter_map(stride => shape.offset(square, stride.files, stride.ranks))
   })
 
-  Reach { shape, by_square }
+  Vicinity { shape, by_square }
 }
 
-inline fn Reach.around(self, square: Square) -> [Square] {
+inline fn Vicinity.around(self, square: Square) -> [Square] {
   if @shape.has(square) { @by_square[@shape.index(square)] } else { [] }
 }
 
 // Visits each new move that one correction could make of this one, with the size of the change. It
 // visits none twice, and leaves out some that no rule could permit.
-pub inline fn Reach.each_variant(self, written: Move, visit: fn(Move, Int)) {
+pub inline fn Vicinity.each_variant(self, written: Move, visit: fn(Move, Int)) {
   // No move has victims on more squares than one line has, so dropping one wouldn't be enough.
   if written.taken.size > max_side { return }
 

@@ -7,7 +7,7 @@ import ./sieve { Sieve, hopeless }
 
 fn variants(shape: Shape, written: Move) -> List<(Text, Int)> {
   var found = List<(Text, Int)>()
-  Reach.new(shape).each_variant(written, (move, size) => found.push((move.notation(), size)))
+  Vicinity.new(shape).each_variant(written, (move, size) => found.push((move.notation(), size)))
   found.sorted()
 }
 

@@ -15,7 +15,7 @@ const max_moves = 1000
 
 const stretch_count = 8
 
-pub data Tally {
+pub data Totals {
   corrections: Int,
   changed_games: Int,
   errors_before: Int,
@@ -23,7 +23,7 @@ pub data Tally {
   long_games: Int,  // These have errors, and are too long to correct.
 }
 
-pub data Emended { text: List<u8>, revisions: List<Revision>, counts: Tally }
+pub data Emended { text: List<u8>, revisions: List<Revision>, counts: Totals }
 
 // Says whether it counts these errors, and each game that it revises has fewer than it had.
 pub spec fn Emended.is_true_to(self, before: [Miss], after: [Miss]) -> Bool {
@@ -61,7 +61,7 @@ pub fn correct(rules: RuleSet, source: Manuscript, slips: Int) -> Emended {
     panic("a game that's changed has fewer errors")
   }
 
-  counts = Tally {
+  counts = Totals {
     corrections: revisions.sum(revision => revision.choices.size),
     changed_games: revisions.size,
     errors_before: before.size,

@@ -85,7 +85,7 @@ test "the output has the plain version's games and counts, and nothing is lost" 
   emended = correct(rules, Manuscript { text, played: read_back(text) }, slips)
   expect restored(emended.text) == text
 
-  var counts = Tally {
+  var counts = Totals {
     corrections: 0,
     changed_games: 0,
     errors_before: 0,

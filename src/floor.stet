@@ -198,21 +198,21 @@ fn Step.new(open: [Group], rule: Rule) -> Step {
 }
 
 // A rule, how many profiles it survives, and the parts that survive all of those.
-data Span { rule: Rule, size: Int, common: Profile }
+data Breadth { rule: Rule, size: Int, common: Profile }
 
-simd fn Span.new(profiles: [Profile], rule: Rule) -> Span {
+simd fn Breadth.new(profiles: [Profile], rule: Rule) -> Breadth {
   claim result.rule == rule and result.is_true_to(profiles)
 
   own = Profile.of_rule(rule)
   var size = 0, common = u64.max_value()
   for at, profile in profiles {
-    invariant Span { rule, size, common: Profile { bits: common } }.is_true_to(profiles[..at])
+    invariant Breadth { rule, size, common: Profile { bits: common } }.is_true_to(profiles[..at])
 
     size += Int(profile.includes(own))
     common &= if profile.includes(own) { profile.bits } else { u64.max_value() }
   }
 
-  Span { rule, size, common: Profile { bits: common } }
+  Breadth { rule, size, common: Profile { bits: common } }
 }
 
 // Leaves out each rule that explains nothing beyond what another does.
@@ -222,23 +222,23 @@ fn widest(open: [Group], rules: [Rule]) -> List<Rule> {
   }
 
   profiles = open.map(group => group.profile)
-  var spans = rules.map(rule => Span.new(profiles, rule))
-  spec unsorted = spans
-  spans.sort_by_int(span => -span.size)
-  prove every at, rule in rules { spans.has(unsorted[at]) and unsorted[at].rule == rule }
+  var breadths = rules.map(rule => Breadth.new(profiles, rule))
+  spec unsorted = breadths
+  breadths.sort_by_int(breadth => -breadth.size)
+  prove every at, rule in rules { breadths.has(unsorted[at]) and unsorted[at].rule == rule }
   var kept = List<Rule>(), own = List<Profile>()
-  for at, span in spans {
+  for at, breadth in breadths {
     invariant own.size == kept.size and every k, rule in kept { own[k] == Profile.of_rule(rule) }
-    invariant every earlier in spans[..at] {
+    invariant every earlier in breadths[..at] {
       any wider in kept { covers(open, wider, earlier.rule) }
     }
 
-    if own.find_where(profile => span.common.includes(profile)) is some(wider) {
-      proof common_covers(open, span, kept[wider])
+    if own.find_where(profile => breadth.common.includes(profile)) is some(wider) {
+      proof common_covers(open, breadth, kept[wider])
     } else {
-      kept.push(span.rule)
-      own.push(Profile.of_rule(span.rule))
-      prove covers(open, kept[kept.size - 1], span.rule)
+      kept.push(breadth.rule)
+      own.push(Profile.of_rule(breadth.rule))
+      prove covers(open, kept[kept.size - 1], breadth.rule)
     }
   }
 

@@ -34,14 +34,14 @@ pub type Dossier {
 pub data Survivor { rule: Rule, played: Int }
 
 // How many of the distinct turns and of the chances a rule permits.
-data Record { rule: Rule, distinct: Int, chances: Int }
+data Support { rule: Rule, distinct: Int, chances: Int }
 
 pub simd fn Dossier.new(piece: PieceEvidence, max_rules: Int) -> Dossier {
-  records = surviving_rules(piece)
+  supports = surviving_rules(piece)
 
   // If each chance is taken at this rate, a rule that offers n of them is e^(-rate * n) times as
   // likely to leave just these records.
-  bits_per_chance = rate_of_play(records) / 2.0.ln()
+  bits_per_chance = rate_of_play(supports) / 2.0.ln()
   chances = Map.of(piece.chances, tally => (tally.profile, tally.count))
   distinct = Map.of(piece.distinct, tally => (tally.profile, tally.count))
   groups = piece.played.map(tally => Group {
@@ -62,8 +62,8 @@ pub simd fn Dossier.new(piece: PieceEvidence, max_rules: Int) -> Dossier {
   // Long records hold more coincidences, so a rule has to do more to earn its place.
   surcharge = F64(piece.distinct.sum(tally => tally.count)).log2() / 2.0
   var covers = List.filled(width, u64(0))
-  for record in records {
-    [a, b, c, d] = sieve.parts_of(record.rule)
+  for support in supports {
+    [a, b, c, d] = sieve.parts_of(support.rule)
     for at, edit word in covers {
       word = by_part[a * width + at]
         & by_part[b * width + at]
@@ -73,30 +73,30 @@ pub simd fn Dossier.new(piece: PieceEvidence, max_rules: Int) -> Dossier {
 
     problem.add(
       covers,
-      F64(record.rule.price()) + surcharge + bits_per_chance * F64(record.chances),
+      F64(support.rule.price()) + surcharge + bits_per_chance * F64(support.chances),
     )
   }
 
   Dossier {
     kind: piece.kind,
     move_count: piece.move_count,
-    rules: records.map(record => record.rule),
+    rules: supports.map(support => support.rule),
     problem,
   }
 }
 
-fn surviving_rules(piece: PieceEvidence) -> List<Record> {
+fn surviving_rules(piece: PieceEvidence) -> List<Support> {
   played = permitted_counts(piece.played)
   distinct = permitted_counts(piece.distinct)
   chances = permitted_counts(piece.chances)
-  var records = List<Record>()
+  var supports = List<Support>()
   for at, rule in all_rules {
     if played[at] != 0 {
-      records.push(Record { rule, distinct: distinct[at], chances: chances[at] })
+      supports.push(Support { rule, distinct: distinct[at], chances: chances[at] })
     }
   }
 
-  records
+  supports
 }
 
 fn permitted_counts(tallies: [Tally]) -> List<Int> {
@@ -108,12 +108,12 @@ fn permitted_counts(tallies: [Tally]) -> List<Int> {
 // Estimates how often the piece makes a move that's open to it, from the tightest of the rules that
 // explain a good share of its moves. A few chances are added, so that a lone move isn't taken as
 // proof that it had no others.
-fn rate_of_play(survivors: [Record]) -> F64 {
-  most = survivors.map(survivor => survivor.distinct).max() else 0
+fn rate_of_play(supports: [Support]) -> F64 {
+  most = supports.map(support => support.distinct).max() else 0
   var rate = 0.0
-  for survivor in survivors {
-    if 4 * survivor.distinct >= 3 * most {
-      rate = max(rate, F64(survivor.distinct) / F64(max(survivor.chances, survivor.distinct) + 8))
+  for support in supports {
+    if 4 * support.distinct >= 3 * most {
+      rate = max(rate, F64(support.distinct) / F64(max(support.chances, support.distinct) + 8))
     }
   }
 

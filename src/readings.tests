@@ -8,7 +8,7 @@ fn plain_dossier(piece: PieceEvidence, max_rules: Int) -> (List<Rule>, plain.Pro
   survivors = all_rules.filter_map(rule => {
     profile = Profile.of_rule(rule)
     if count_permitted(piece.played, profile) == 0 { return none }
-    Record {
+    Support {
       rule,
       distinct: count_permitted(piece.distinct, profile),
       chances: count_permitted(piece.chances, profile),

@@ -170,7 +170,7 @@ pub fn Records.move_at(self, volume: Int, word: Size) -> Move {
 pub data Stretch { first_volume: Size, end_volume: Size, words: Size }
 
 // Says whether the stretches follow each other from the first volume up to this one.
-pub spec fn reach(stretches: [Stretch], end: Int) -> Bool {
+pub spec fn run_up_to(stretches: [Stretch], end: Int) -> Bool {
   end == (stretches.last()?.end_volume else 0) and every at, stretch in stretches {
     stretch.first_volume == if at == 0 { 0 } else { stretches[at - 1].end_volume }
   }
@@ -178,12 +178,12 @@ pub spec fn reach(stretches: [Stretch], end: Int) -> Bool {
 
 // Cuts the records into stretches of about one size.
 pub fn Records.stretches(self) -> List<Stretch> {
-  claim reach(result, @volumes.size)
+  claim run_up_to(result, @volumes.size)
 
   total = @volumes.sum(volume => volume.words.size)
   var stretches = List<Stretch>(), first_volume: Size = 0, words: Size = 0, done = 0
   for at, volume in @volumes {
-    invariant reach(stretches, first_volume) and first_volume <= at
+    invariant run_up_to(stretches, first_volume) and first_volume <= at
     invariant at < @volumes.size or first_volume == at
 
     words += volume.words.size

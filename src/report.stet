@@ -3,7 +3,7 @@
 import parallel
 import ./board { Board }
 import ./catalog { all_rules }
-import ./emend { Tally }
+import ./emend { Totals }
 import ./infer { Proposal }
 import ./ledger { Entry }
 import ./records { Records }
@@ -13,7 +13,7 @@ import ./survey { Finding }
 
 pub fn verdict(records: Records, misses: [Entry], is_accepted: Bool) -> List<Text> {
   var text = if is_accepted { "Accepted" } else { "Rejected" }
-  text.add(": {tally(records, misses)}.\n")
+  text.add(": {overview(records, misses)}.\n")
   with_errors(text, records, misses)
 }
 
@@ -21,7 +21,7 @@ pub fn proposal(records: Records, found: Proposal, rivals: [Rival]) -> List<Text
   allowance = found.allowance
   var text = ""
   if found.is_fit {
-    text.add("Likely rules for {tally(records, found.misses)}.\n")
+    text.add("Likely rules for {overview(records, found.misses)}.\n")
     if found.errors_with_no_limit > allowance.errors {
       text.add("The limit on errors forced these rules. ")
       errors = counted(found.errors_with_no_limit, "error")
@@ -31,7 +31,7 @@ pub fn proposal(records: Records, found: Proposal, rivals: [Rival]) -> List<Text
     rules = counted(allowance.rules_per_piece, "rule")
     text.add("No rule set fits with {counted(allowance.errors, "error")} allowed. ")
     text.add("With up to {rules} for each piece, it takes {found.fewest_errors.with_commas()}.\n")
-    text.add("With no limit, these are the likely rules for {tally(records, found.misses)}.\n")
+    text.add("With no limit, these are the likely rules for {overview(records, found.misses)}.\n")
   }
 
   for finding in found.findings { add_finding(edit text, finding) }
@@ -40,7 +40,7 @@ pub fn proposal(records: Records, found: Proposal, rivals: [Rival]) -> List<Text
   pieces
 }
 
-pub fn summary(counts: Tally) -> Text {
+pub fn summary(counts: Totals) -> Text {
   var text =
     "{counted(counts.corrections, "correction")} in {counted(counts.changed_games, "game")}. "
   text.add("Errors: {counts.errors_before.with_commas()} before, ")
@@ -110,7 +110,7 @@ fn add_diagram(edit text: Text, position: Board) {
   text.add("        {files.join(" ")}\n")
 }
 
-fn tally(records: Records, misses: [Entry]) -> Text {
+fn overview(records: Records, misses: [Entry]) -> Text {
   moves = counted(records.move_count, "move")
   games = counted(records.game_count, "game")
   "{moves} in {games}, with {counted(misses.size, "error")}"

@@ -126,7 +126,7 @@ spec fn Step.is_true_to(self, open: [Group]) -> Bool {
   @gain == gain_of(open, @rule) and @gain >= 0
 }
 
-spec fn Span.is_true_to(self, profiles: [Profile]) -> Bool {
+spec fn Breadth.is_true_to(self, profiles: [Profile]) -> Bool {
   every profile in profiles { not profile.admits(@rule) or profile.includes(@common) }
 }
 
@@ -136,10 +136,10 @@ spec fn are_in_order(steps: [Step]) -> Bool {
   }
 }
 
-proof fn common_covers(open: [Group], span: Span, wider: Rule) {
-  require span.is_true_to(open.map(group => group.profile)),
-    span.common.includes(Profile.of_rule(wider))
-  claim covers(open, wider, span.rule)
+proof fn common_covers(open: [Group], breadth: Breadth, wider: Rule) {
+  require breadth.is_true_to(open.map(group => group.profile)),
+    breadth.common.includes(Profile.of_rule(wider))
+  claim covers(open, wider, breadth.rule)
 }
 
 spec fn Picks.less(self, rule: Rule) -> Picks {

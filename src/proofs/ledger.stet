@@ -135,7 +135,7 @@ pub spec fn verdict_for(turn: Turn) -> Verdict { verdict_on(turn.position, turn.
 
 // Says whether the ledgers have the plain verdict on each of the records' moves.
 pub spec fn are_true_to(all: [Ledger], played: Records) -> Bool {
-  records.reach(all.map(ledger => ledger.stretch), played.volumes.size)
+  records.run_up_to(all.map(ledger => ledger.stretch), played.volumes.size)
     and every ledger in all { ledger.is_true_to(played) }
 }
 
