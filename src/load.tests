@@ -32,7 +32,7 @@ test "a result ends its game, however the file is cut up" {
     == records_of(first + "\n\ngame\na2-b2\n" + second).games()
   expect cut_up(ended + "b1-c1\n" + second, part_size, piece_size) fails BadLine {
     line: 12,
-    problem: :after_result,
+    reason: :after_result,
     word: "b1-c1",
   }
 }
@@ -41,24 +41,24 @@ test "the first bad line is named, whichever part it's in" {
   part_size = each(1, 30, 1000)
   expect cut_up(first + "oops\n" + second + " again", part_size, 16) fails BadLine {
     line: 10,
-    problem: :bad_move,
+    reason: :bad_move,
     word: "oops",
   }
 
   expect cut_up(first + second + "\nsetup 4", part_size, 16) fails BadLine {
     line: 17,
-    problem: :other_shape,
+    reason: :other_shape,
     ..,
   }
 
   titled = first + "game two a2-b2\n" + second + "\ngame a1-b1\noops"
   expect cut_up(titled, part_size, 16) fails BadLine {
     line: 10,
-    problem: :move_in_title,
+    reason: :move_in_title,
     word: "a2-b2",
   }
 
-  expect cut_up("\ngame\n" + first, part_size, 16) fails BadLine { line: 2, problem: :no_setup, .. }
+  expect cut_up("\ngame\n" + first, part_size, 16) fails BadLine { line: 2, reason: :no_setup, .. }
   expect cut_up(each("", "setup 1\ngame\ngame\ngame"), part_size, 16) fails parser.NoRecords {}
 }
 
@@ -67,10 +67,10 @@ test "a byte-order mark is only passed over at the very start of a file" {
   word = byte_order_mark + "setup"
   expect cut_up(byte_order_mark.repeat(2) + first, part_size, piece_size) fails BadLine {
     line: 1,
-    problem: :no_setup,
+    reason: :no_setup,
     ..,
   }
 
   expect cut_up(first + byte_order_mark + second, part_size, piece_size) fails BadLine(bad)
-    and bad == BadLine { line: 10, problem: :bad_move, word }
+    and bad == BadLine { line: 10, reason: :bad_move, word }
 }

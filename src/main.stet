@@ -76,7 +76,7 @@ fn read_input<T: Owned>(
     fail BadInput {
       message: match e {
         io.Error(error) => error.unquoted()
-        parser.BadLine(bad) => "{name}:{bad.line}: {bad.problem.message}, but found `{bad.word}`"
+        parser.BadLine(bad) => "{name}:{bad.line}: {bad.reason.message}, but found `{bad.word}`"
         parser.NoRecords(_) => "{name}: there are no moves"
       },
     }
@@ -87,7 +87,7 @@ fn read_rules(file: cli.File) -> RuleSet {
   text = io.read_text(file.path()) catch e { fail BadInput { message: e.unquoted() } }
   RuleSet.parse(text) catch bad {
     fail BadInput {
-      message: "{file.text()}:{bad.line}: {bad.problem.message}, but found `{bad.text}`",
+      message: "{file.text()}:{bad.line}: {bad.reason.message}, but found `{bad.text}`",
     }
   }
 }

@@ -64,8 +64,8 @@ test "every refusal quotes the first 200 characters, and says if there are more"
   count = if rng.chance(0.7) { rng.between(197, 203) } else { rng.between(1, 700) }
   (junk, rule) = (random_chars(edit rng, count, false), random_chars(edit rng, count, true))
   with_tool(() => {
-    for problem in parser.Problem.all {
-      (before, chars) = match problem {
+    for reason in parser.Reason.all {
+      (before, chars) = match reason {
         :bad_setup => ("\n\nsetup ", junk)
         :other_shape => ("\nsetup K.\nsetup ", ascii_chars("0".repeat(count - 1) + "3"))
         :no_setup => ("\n\n", junk)
@@ -77,10 +77,10 @@ test "every refusal quotes the first 200 characters, and says if there are more"
         :setup_in_prose => ("setup K.\ngame\n* ", junk + ascii_chars("setup"))
       }
 
-      line = if problem is :after_result { 4 } else { 3 }
-      after = if problem is :setup_in_prose { " K/k" } else { "" }
+      line = if reason is :after_result { 4 } else { 3 }
+      after = if reason is :setup_in_prose { " K/k" } else { "" }
       expect run_command("infer", input: concat([before, chars.flat_map(char => char), after]))
-        == refused("standard input:{line}: {problem.message}, but found {as_quoted(chars)}")
+        == refused("standard input:{line}: {reason.message}, but found {as_quoted(chars)}")
     }
 
     write_file("long", rule.flat_map(char => char))

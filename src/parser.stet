@@ -9,19 +9,19 @@ import ./quote { Quote }
 import ./records { Cue, GameStart, Records, Volume, cues_for, script_in }
 import ./tape
 
-pub table Problem | message: Str {
-  bad_setup       | "expected a rectangle of up to 26 by 26, as in `setup k2/.p./2K`"
-  other_shape     | "this board isn't the same size as the first one"
-  no_setup        | "expected a `setup` line before the first game"
-  no_game         | "expected a `game` line between a setup and its moves"
-  move_in_title   | "expected a title with no moves in it (put them on the next line, or after a #)"
-  bad_move        | "expected a move, such as e2-e4, e4xd5, c3-e5xd4 or a7-a8=Q"
-  move_in_remark  | "expected a remark with no moves in it (put them before the result, or after a #)"
-  after_result    | "expected a `game` line after a result"
-  setup_in_prose  | "expected `setup` to start its own line"
+pub table Reason | message: Str {
+  bad_setup      | "expected a rectangle of up to 26 by 26, as in `setup k2/.p./2K`"
+  other_shape    | "this board isn't the same size as the first one"
+  no_setup       | "expected a `setup` line before the first game"
+  no_game        | "expected a `game` line between a setup and its moves"
+  move_in_title  | "expected a title with no moves in it (put them on the next line, or after a #)"
+  bad_move       | "expected a move, such as e2-e4, e4xd5, c3-e5xd4 or a7-a8=Q"
+  move_in_remark | "expected a remark with no moves in it (put them before the result, or after a #)"
+  after_result   | "expected a `game` line after a result"
+  setup_in_prose | "expected `setup` to start its own line"
 }
 
-pub data BadLine { line: Int, problem: Problem, word: Quote }
+pub data BadLine { line: Int, reason: Reason, word: Quote }
 pub data NoRecords {}
 
 const word_ends = ascii_set(" \t\n\r\u{c}#")
@@ -510,7 +510,7 @@ inline fn Parser.read_move(edit self, text: [u8], token: Token) {
 
 inline fn Parser.refuse_outside_game(edit self, text: [u8], token: Token) {
   if @is_in_game() { return }
-  problem: Problem = if @has_result {
+  reason: Reason = if @has_result {
     :after_result
   } else if @setup is none {
     :no_setup
@@ -518,12 +518,12 @@ inline fn Parser.refuse_outside_game(edit self, text: [u8], token: Token) {
     :no_game
   }
 
-  fail @refusal(text, token.start, problem, token.word(text))
+  fail @refusal(text, token.start, reason, token.word(text))
 }
 
 // *Prose* is a title or a result's remark, up to a comment or the line's end. It's refused if it
 // has a setup or a move in it, and otherwise this returns where it ends.
-fn Parser.skip_prose(edit self, text: [u8], start: Size, if_move: Problem) -> Size {
+fn Parser.skip_prose(edit self, text: [u8], start: Size, if_move: Reason) -> Size {
   proved require 0 < start <= text.size, not text[start - 1].is_space()
   claim if succeeds { is_sound_prose(text, start, result) }
 
@@ -610,6 +610,6 @@ fn Parser.line_at(edit self, text: [u8], at: Size) -> Int {
   @lines + 1
 }
 
-fn Parser.refusal(edit self, text: [u8], at: Size, problem: Problem, word: [u8]) -> BadLine {
-  BadLine { line: @line_at(text, at), problem, word: quote.of(word) }
+fn Parser.refusal(edit self, text: [u8], at: Size, reason: Reason, word: [u8]) -> BadLine {
+  BadLine { line: @line_at(text, at), reason, word: quote.of(word) }
 }

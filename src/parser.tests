@@ -24,16 +24,16 @@ test "each game begins from the latest setup" {
 }
 
 test "a line that can't be read is named" {
-  expect records_of("setup") fails BadLine { line: 1, problem: :bad_setup, .. }
-  expect records_of("setup K. K.") fails BadLine { line: 1, problem: :bad_setup, .. }
-  expect records_of("setup K.\nsetup K..") fails BadLine { line: 2, problem: :other_shape, .. }
-  expect records_of(each("\ngame", "\na1-b1")) fails BadLine { line: 2, problem: :no_setup, .. }
-  expect records_of("setup K.\ngame\nsetup .K\na1-b1") fails BadLine { problem: :no_game, .. }
-  expect records_of("game a1-b1") fails BadLine { line: 1, problem: :no_setup, .. }
-  expect records_of("setup K.\ngame a1-b1") fails BadLine { line: 2, problem: :move_in_title, .. }
+  expect records_of("setup") fails BadLine { line: 1, reason: :bad_setup, .. }
+  expect records_of("setup K. K.") fails BadLine { line: 1, reason: :bad_setup, .. }
+  expect records_of("setup K.\nsetup K..") fails BadLine { line: 2, reason: :other_shape, .. }
+  expect records_of(each("\ngame", "\na1-b1")) fails BadLine { line: 2, reason: :no_setup, .. }
+  expect records_of("setup K.\ngame\nsetup .K\na1-b1") fails BadLine { reason: :no_game, .. }
+  expect records_of("game a1-b1") fails BadLine { line: 1, reason: :no_setup, .. }
+  expect records_of("setup K.\ngame a1-b1") fails BadLine { line: 2, reason: :move_in_title, .. }
   expect records_of("setup K.\ngame\na1-b1 Kb1") fails BadLine {
     line: 3,
-    problem: :bad_move,
+    reason: :bad_move,
     word: "Kb1",
   }
 }
@@ -70,9 +70,9 @@ test "a word that's nearly a result is refused as a bad move" {
 
 test "a result outside a game is refused" {
   word = each(results)
-  expect records_of(word) fails BadLine { line: 1, problem: :no_setup, .. }
-  expect records_of("setup K.\n{word}") fails BadLine { line: 2, problem: :no_game, .. }
-  expect records_of("setup K.\ngame\n*\nsetup K.\n{word}") fails BadLine { problem: :no_game, .. }
+  expect records_of(word) fails BadLine { line: 1, reason: :no_setup, .. }
+  expect records_of("setup K.\n{word}") fails BadLine { line: 2, reason: :no_game, .. }
+  expect records_of("setup K.\ngame\n*\nsetup K.\n{word}") fails BadLine { reason: :no_game, .. }
 }
 
 // This is the plain version, which reads a line at a time.
@@ -123,7 +123,7 @@ fn plain_games(all: [u8]) -> List<Game> {
   games
 }
 
-fn check_prose(line: Int, words: [[u8]], if_move: Problem) {
+fn check_prose(line: Int, words: [[u8]], if_move: Reason) {
   for at, word in words {
     if notation.parse_move(word) is not none { fail bad_line(line, if_move, word) }
     next = words.get(at + 1) else return
@@ -133,8 +133,8 @@ fn check_prose(line: Int, words: [[u8]], if_move: Problem) {
   }
 }
 
-fn bad_line(line: Int, problem: Problem, word: [u8]) -> BadLine {
-  BadLine { line, problem, word: quote.of(word) }
+fn bad_line(line: Int, reason: Reason, word: [u8]) -> BadLine {
+  BadLine { line, reason, word: quote.of(word) }
 }
 
 type Outcome = games(List<Game>) | refused(BadLine) | no_moves

@@ -5,12 +5,12 @@ import ./quote { Quote }
 
 pub data RuleSet { by_kind: List<List<Rule>> } where by_kind.size == kind_count
 
-pub table Problem | message: Str {
-  not_a_rule      | "expected a letter, a colon and a rule from the catalog"
-  small_letter    | "expected a capital letter, since both sides follow the same rules"
+pub table Reason | message: Str {
+  not_a_rule     | "expected a letter, a colon and a rule from the catalog"
+  small_letter   | "expected a capital letter, since both sides follow the same rules"
 }
 
-pub data BadRule { line: Int, problem: Problem, text: Quote }
+pub data BadRule { line: Int, reason: Reason, text: Quote }
 
 pub fn RuleSet.empty() -> RuleSet {
   RuleSet { by_kind: List.filled_by(kind_count, _ => List<Rule>()) }
@@ -55,9 +55,9 @@ pub fn RuleSet.parse(text: Str) -> RuleSet {
     content = line.cut('#').0.trim()
     if content.is_empty() { continue }
     (piece, rule) = parse_line(content)
-      else fail BadRule { line: index + 1, problem: :not_a_rule, text: quote.of(content) }
+      else fail BadRule { line: index + 1, reason: :not_a_rule, text: quote.of(content) }
     if piece.side != :south {
-      fail BadRule { line: index + 1, problem: :small_letter, text: quote.of(content) }
+      fail BadRule { line: index + 1, reason: :small_letter, text: quote.of(content) }
     }
 
     rules.by_kind[piece.kind].push_unique(rule)

@@ -17,14 +17,14 @@ test "rules read the same however their lines end" {
   (a, b) = ("A: steps sideways, never capturing", "B: slides sideways, never capturing")
   text = "# Two rules{line_end()}{a}  # A comment{line_end()}{b}{line_end()}"
   expect RuleSet.parse(text) == RuleSet.parse("{a}\n{b}")
-  expect RuleSet.parse(text + "oops") fails BadRule { line: 4, problem: :not_a_rule, text: "oops" }
+  expect RuleSet.parse(text + "oops") fails BadRule { line: 4, reason: :not_a_rule, text: "oops" }
 }
 
 test "a line that isn't a rule is refused" {
   rule = "steps sideways, never capturing"
   expect RuleSet.parse(
     "\n" + each(rule, "AB: {rule}", ": {rule}", "1: {rule}", "A: steps", "a: steps")
-  ) fails BadRule { line: 2, problem: :not_a_rule, .. }
+  ) fails BadRule { line: 2, reason: :not_a_rule, .. }
 }
 
 test "a line is only accepted if it's printed back as it was written" (index: u16) {
