@@ -1,7 +1,6 @@
 import random { Rng }
 import ./board { Move, Shape }
-import ./helpers { miscopied_game, random_rules }
-import ./notation
+import ./helpers { miscopied_game, parse_move, random_rules }
 import ./plain_emend
 import ./records { Game }
 
@@ -60,7 +59,7 @@ fn restored(output: [u8]) -> List<u8> {
     for word in line.cut('#').0.words() {
       start = done + (line[done..].find_bytes(word) else panic("the word is in its line"))
       text.extend(line[done..start])
-      is_move = notation.parse_move(word) is not none
+      is_move = parse_move(word) is not none
       number += Int(is_move)
       if is_move and slips.get(number) is some(was) { text.extend(was) } else { text.extend(word) }
       done = start + word.size

@@ -59,9 +59,7 @@ fn confirm_kind(records: Records, ledgers: [Ledger], kind: Kind, errors: Int, sl
   if errors <= 0 { return true }
   groups = groups_of(records, ledgers, kind)
   rules = catalog.list_rules()
-  is_confirmed = must_miss(groups, rules, slots, errors)
-
-  is_confirmed
+  must_miss(groups, rules, slots, errors)
 }
 
 // Some moves that have one profile.

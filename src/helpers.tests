@@ -18,8 +18,14 @@ pub const tablut: Str = embed "../examples/tablut.txt"
 pub const draughts: Str = embed "../examples/draughts.txt"
 pub const dragons: Str = embed "../examples/dragons.txt"
 
+// Returns none unless all of the text is one move.
+pub fn parse_move(text: [u8]) -> Move? {
+  var move = Move.blank()
+  if notation.read_move(text, 0, edit move) == text.size { move } else { none }
+}
+
 pub fn board_of(text: Str) -> Board { notation.parse_board(text) else panic("a bad board") }
-pub fn move_of(text: Str) -> Move { notation.parse_move(text) else panic("a bad move") }
+pub fn move_of(text: Str) -> Move { parse_move(text) else panic("a bad move") }
 pub fn rule_of(text: Str) -> Rule { Rule.parse(text) else panic("a bad rule") }
 
 pub fn records_of(text: Str) -> Records {

@@ -46,14 +46,6 @@ fn parse_row(text: [u8]) -> List<Piece?>? {
   row
 }
 
-// Reads a move such as e2-e4, e4xd5, c3-e5xd4 or a7-a8=Q.
-pub fn parse_move(text: [u8]) -> Move? {
-  claim never panics
-
-  var move = Move.blank()
-  if read_move(text, 0, edit move) == text.size { move } else { none }
-}
-
 // Something that's written in a text, and where it ends.
 pub spec data WrittenMove { move: Move, end: Int }
 pub spec data WrittenSquare { square: Square, end: Int }
@@ -122,7 +114,8 @@ pub spec fn is_solid(text: [u8], start: Int, end: Int) -> Bool {
   }
 }
 
-// Overwrites `move` with the one that starts here, and returns where it ends.
+// Reads a move such as e2-e4, e4xd5, c3-e5xd4 or a7-a8=Q. It overwrites `move` with the one that
+// starts here, and returns where it ends.
 pub inline fn read_move(text: [u8], start: Size, edit move: Move) -> Size? {
   claim never panics
   claim if result is some(end) {

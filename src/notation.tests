@@ -1,3 +1,5 @@
+import ./helpers { parse_move }
+
 test "a board is read from the top down" {
   position = parse_board("k2/.p./2K") else panic("refused")
   expect position.rows() == ["k..", ".p.", "..K"]

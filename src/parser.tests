@@ -1,7 +1,7 @@
 import random { Rng }
 import ./board { Shape }
 import ./records { Game }
-import ./helpers { board_of, move_of, random_board, random_move, records_of }
+import ./helpers { board_of, move_of, parse_move, random_board, random_move, records_of }
 
 test "each game begins from the latest setup" {
   records = records_of("""
@@ -107,7 +107,7 @@ fn plain_games(all: [u8]) -> List<Game> {
     } else {
       words = text.words().list()
       for at, word in words {
-        if notation.parse_move(word) is some(move) {
+        if parse_move(word) is some(move) {
           games[games.size - 1].moves.push(move)
         } else if results.any(known => known.bytes == word) {
           check_prose(line, words[at + 1..], :move_in_remark)
@@ -125,7 +125,7 @@ fn plain_games(all: [u8]) -> List<Game> {
 
 fn check_prose(line: Int, words: [[u8]], if_move: Reason) {
   for at, word in words {
-    if notation.parse_move(word) is not none { fail bad_line(line, if_move, word) }
+    if parse_move(word) is not none { fail bad_line(line, if_move, word) }
     next = words.get(at + 1) else return
     if word.ends_with("setup") and next.has('/') and notation.parse_board(next) is not none {
       fail bad_line(line, :setup_in_prose, word)
@@ -331,8 +331,7 @@ test "each move of a game is found again in the text" (seed: u64) {
   found = find_moves(text, wanted)
   expect found.size == wanted.size
   for at, sites in found {
-    expect sites.map(
-      site => notation.parse_move(text[site.start..site.end]) else panic("not a move")
-    ) == games[wanted[at]].moves
+    expect sites.map(site => parse_move(text[site.start..site.end]) else panic("not a move"))
+      == games[wanted[at]].moves
   }
 }

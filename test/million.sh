@@ -1,5 +1,6 @@
 #!/bin/sh
-# Runs a million moves through both commands of the built program, $PROGRAM.
+# Runs a million moves through `infer` and `check` in the built program, $PROGRAM. emend.sh does the
+# same for `emend`.
 set -eu
 examples=$(dirname "$0")/../examples
 

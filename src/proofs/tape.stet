@@ -29,14 +29,6 @@ pub proof fn moves_are_counted(words: [u16], shape: Shape) {
   }
 }
 
-pub proof fn cuts_keep_it_sound(words: [u16], first: Int, end: Int, shape: Shape) {
-  require is_sound(words, shape),
-    0 <= first <= end <= words.size,
-    is_cut(words, first),
-    is_cut(words, end)
-  claim is_sound(words[first..end], shape)
-}
-
 pub proof fn moves_join(words: [u16], cut: Int, shape: Shape) {
   require is_cut(words, cut)
   decreases words.size
