@@ -466,6 +466,8 @@ fn Parser.add_other_word(edit self, text: [u8], at: Size) -> Size {
 
 // Returns where the title ends.
 inline fn Parser.read_game_line(edit self, text: [u8], keyword: Token) -> Size {
+  proved require keyword.is_word_of(text)
+
   if @setup is none {
     fail @refusal(text, keyword.start, :no_setup, keyword.word(text))
   }
@@ -492,6 +494,8 @@ fn Parser.read_setup_line(edit self, text: [u8], keyword: Token) {
 
 // Returns where the remark ends.
 inline fn Parser.read_result(edit self, text: [u8], token: Token) -> Size {
+  proved require token.is_word_of(text)
+
   @refuse_outside_game(text, token)
   @has_result = true
   remark_end = @skip_prose(text, token.end, :move_in_remark)

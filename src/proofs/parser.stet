@@ -12,6 +12,12 @@ proof fn word_ends_there(text: [u8], at: Int) {
   }
 }
 
+spec fn Token.is_word_of(self, text: [u8]) -> Bool {
+  @start < @end <= text.size
+    and notation.is_solid(text, @start, @end)
+    and (@end == text.size or text[@end].is_space() or text[@end] == '#')
+}
+
 // A move that's followed by a space is the whole of its word.
 proof fn move_is_written(text: [u8], at: Int) {
   require lexer.starts_word(text, at)
