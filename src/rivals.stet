@@ -123,7 +123,6 @@ fn Rival.finish(
     invariant ledger.lists(disputed, records, @disputes_among(turns[..at]))
     invariant more_errors == @errors_added(turns[..at])
 
-    prove turns[..at + 1][..at] == turns[..at]
     if not @disputes(entry.verdict) { continue }
     disputed.push(entry)
     more_errors += if @explains(entry.verdict) { -1 } else { 1 }
