@@ -28,6 +28,7 @@
 ### Reading records
 - A word among the moves that isn't a move, a move's number or a result stops the run, and so do
   records with no moves. Neither is a copying error.
+- A byte-order mark at the very start of the records is passed over.
 - A second result on a result's line is part of the remark.
 - A word that ends in `setup` only stops the run if the position is in the same title or remark.
 - If the records have several problems, the first in the file is reported.

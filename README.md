@@ -1,104 +1,114 @@
 # oldrules
 
-Works out how an unknown board game's pieces move, from records of its play. It tests 13,040
-candidate rules against every recorded move, picks a few for each piece, and prints positions that
-would settle what's still in doubt. Ten million moves of chess take about 75 ms on four cores,
-and 75 MB.
+`oldrules` works out how an unknown board game's pieces move, from records of its play. It's for anyone
+who has lists of moves and no rulebook. It tests 13,040 candidate rules against every move, picks the
+likeliest few for each piece, and prints positions that would settle what's still in doubt.
 
-    stet build                                           # writes tmp/main
-    tmp/main infer examples/xiangqi.txt
-    tmp/main infer examples/draughts.txt --errors 20 --rivals 2
+## A first run
 
-The second run prints this, among other things:
+Records are plain text. These have two games on a board of 4 by 4, with a piece called N for each side.
+From the top of the project, build the program, save the records, and infer the rules:
 
-    M made 753 moves. Of 13,040 rules, 1,240 fit some of them, and 0 fit all.
-    M: steps diagonally forward, never capturing  # 490 moves
-    M: hops over a neighbor diagonally forward, only capturing by hopping  # 263 moves
+    stet build
+    cat > tmp/games.txt <<END
+    setup 3n/4/4/N3
+    game
+    a1-b3 d4-c2 b3-d2 c2-a3 d2-b1 a3xb1
+    game
+    a1-c2 d4-b3 c2-b4 b3-c1
+    END
+    tmp/main infer tmp/games.txt
 
-    Errors, in 2 games. One slip can spoil later moves, so start with a game's first.
-      game 3 (line 19), move 85, a7-c8: no rule for K permits it
+It prints this report:
 
-    Rival for K, 8.8 bits less likely
-      drops: steps diagonally, moving or capturing by landing
-      adds:  steps diagonally, never capturing
-      takes for an error: game 4 (line 29), move 84, h6-g5
-      Unlike the likeliest reading, it forbids d4xe5 here:
-         8  . . . . . . . .
-         7  . . . . . . . .
-         6  . . . . . . . .
-         5  . . . . m . . .
-         4  . . . K . . . .
-         3  . . . . . . . .
-         2  . . . . . . . .
-         1  . . . . . . . .
-            a b c d e f g h
+    Likely rules for 10 moves in 2 games, with 0 errors.
 
+    N made 10 moves. Of 13,040 rules, 156 fit some of them, and 2 fit all.
+    N: leaps 1 by 2, moving or capturing by landing  # 10 moves
+
+    Rival for N, 2.0 bits less likely
+      drops: leaps 1 by 2, moving or capturing by landing
+      adds:  leaps unless blocked 1 by 2, moving or capturing by landing
+      Unlike the likeliest reading, it forbids b2-c4 here:
+         4  . . . .
+         3  . N . .
+         2  . N . .
+         1  . . . .
+            a b c d
+
+So N probably moves as a knight does in chess. A *rival* is another reading that fits the records. These
+games never show whether N can jump over a neighbor, and the diagram has a move that would tell you.
 Each bit roughly halves the odds, so a rival that's within about 10 bits is worth looking into.
 
-If you allow too few errors, slips have to be explained by rules, which can be absurd. When the rules
-fit but `infer` would list more errors with no limit, its second line says how many to allow:
+## Records with slips
 
-    The limit on errors forced these rules. With no limit, the likely rules have 3,981 errors.
+Old records have copying slips, and one slip can spoil the rest of its game. examples/draughts.txt has
+two. An *error* is a move that the rules don't explain, and `infer` allows none unless you tell it to:
 
-A turn that's repeated counts once in the ranking, so a slip doesn't become a rule by being copied. Every
-copy is still listed, and counts toward `--errors`. So **a real move that's only ever played in one
-position may be taken for an error,** however often it's played there.
+    tmp/main infer examples/draughts.txt --errors 20 > tmp/report.txt
 
-| Option | What it sets | Default |
-|-|-|-|
-| `-e`, `--errors N` | How many moves may be put down to copying errors | 0 |
-| `--rules N` | How many rules one piece may have | 4 |
-| `--rivals N` | How many rival readings to show for each piece | 1 |
+The report lists 16 errors, and the slips have misled it about how the king captures. It has these lines:
 
-`check` tests a file of rules, which you can edit, against records. It takes `--errors` too.
+    K: steps diagonally, moving or capturing by landing  # 218 moves
+      game 3 (line 19), move 85, a7-c8: no rule for K permits it
+      game 3 (line 19), move 93, b8-a7: there's no piece to move
 
-    tmp/main infer examples/chess.txt | grep '^[A-Z]:' > tmp/chess.rules
-    tmp/main check tmp/chess.rules examples/chess.txt
+Save its rules, and have `emend` print the records with the slips corrected by them:
 
-Every command reads the records from standard input if no file is named. It exits with 0 if the
-rules fit and 1 if they don't. If no rule set fits, `infer` says how many errors it would take.
-Input that can't be read gives 2, and lost output 3. A message quotes up to 200 characters of the
-word, setup or rule that it refuses, and then `...` if there are more.
-
-## Correcting slips
-
-One slip can spoil the rest of its game, and lead `infer` to false rules. `emend` prints the records
-with the slips corrected by a file of rules, so that you can infer again.
-
-    tmp/main infer examples/draughts.txt --errors 20 | grep '^[A-Z]:' > tmp/draughts.rules
+    grep '^[A-Z]:' tmp/report.txt > tmp/draughts.rules
     tmp/main emend tmp/draughts.rules examples/draughts.txt > tmp/emended.txt
-    tmp/main infer tmp/emended.txt
 
-`emend` sums up on standard error, and the last run now finds the king's true rules.
+It notes each correction at the end of its line, and sums up on standard error:
 
     2 corrections in 2 games. Errors: 16 before, 0 after.
 
-**Rules that lack a real move will get good moves changed,** so read the rules first, and keep your
-original records. **Missing moves and promotions aren't restored.**
+Now infer again, from the corrected records:
 
-A correction changes one move, which needn't have been an error, into one that the rules permit:
+    tmp/main infer tmp/emended.txt
 
-- Its start, its landing square or one victim becomes another square. The size of that change is the
-  files plus the ranks between the two.
-- One victim is dropped or is added after any others, or the `x` before its landing square becomes `-`.
-  Those have size 1.
+This time there are no errors, and the king has its true rules:
 
-Each game gets the correction that leaves it the fewest errors, if that's fewer than it has. Ties go
-to the smallest size, then the earliest move, then the new move's text in ASCII order. That's repeated
-until none helps, and no move is corrected twice. A game of more than 1,000 moves is left as it is,
-and the summary counts those that have errors.
+    K: steps diagonally, never capturing  # 227 moves
+    K: hops over a neighbor diagonally, only capturing by hopping  # 16 moves
 
-| Option | What it sets | Default |
-|-|-|-|
-| `--slips N` | How many corrections one game may have | 3 |
-| `-e`, `--errors N` | How many errors may remain for an exit code of 0 | 0 |
+You can also edit a file of rules, and have `check` list the moves that they don't explain:
 
-The records are printed however many errors remain. They're yours byte for byte, but for each
-corrected move and a note at the end of its line. If other corrections would have left the very same
-moves as errors, it was a guess. The note then counts them all, and names the next in line.
+    tmp/main check tmp/draughts.rules tmp/emended.txt
 
-    a1-a4 a4-d4 d4-d1  # move 1 was a1-a3
-    a1-a4 a4-a2  # move 1 was a1-a3 (1 of 2; next is move 2 as a3-a2)
+## What to watch for
+
+- **Clean records can give false limits on a piece's moves,** mostly when the players always capture if
+  they can. A rook may then be said to slide only up to 4 squares backward.
+- **Slips can become false rules.** If you allow too few errors, slips have to be explained by rules, which
+  can be absurd. The report's second line then says that the limit forced them, and how many errors there
+  would be with no limit. Long records with many slips can gain false rules anyway, so doubt one that
+  explains very few moves.
+- **A real move that's only ever played in one position may be taken for an error,** however often it's
+  played there. A repeated turn counts once in the ranking, so that a slip doesn't become a rule by being
+  copied. Every copy is still listed, and counts toward `--errors`.
+- **Rules that lack a real move will get good moves changed** by `emend`, and make it far slower. So read
+  the rules first, and keep your original records.
+- **`emend` doesn't restore a missing move or promotion.** After a missing move, it may change a good one
+  and not call that a guess.
+- **Thousands of rivals can fill the memory.** On a million moves, `--rivals 10000` has taken 12 GB.
+
+## Commands
+
+    tmp/main infer [RECORDS]
+    tmp/main check RULES [RECORDS]
+    tmp/main emend RULES [RECORDS]
+
+| Option | Commands | What it sets | Default |
+|-|-|-|-|
+| `-e`, `--errors N` | All | How many errors are allowed, or may remain after `emend` | 0 |
+| `--rules N` | `infer` | How many rules one piece may have | 4 |
+| `--rivals N` | `infer` | How many rivals to show for each piece | 1 |
+| `--slips N` | `emend` | How many corrections one game may have | 3 |
+
+Every command reads the records from standard input if no file is named. It exits with 0 if the errors
+are within `--errors`, and with 1 if they aren't. If no rule set fits, `infer` says how many errors it
+would take. Input that can't be read gives 2, lost output gives 3, and a closed pipe gives 141. A message
+quotes up to 200 characters of the word, setup or rule that it refuses, and then `...` if there are more.
 
 ## Records
 
@@ -115,6 +125,7 @@ moves as errors, it was a guess. The note then counts them all, and names the ne
   name several. `a7-a8=Q` promotes.
 - A title is the rest of a `game` line, up to any `#`. If one of its words would be read as a move on
   the line below, the run stops. To name an opening, use a comment: `game Paris # opens e2-e4`.
+  Only a whole word is a move, so `1.e2-e4` or `e2-e4,` in a title or a remark is passed over in silence.
 - A game may end with its result, which is `1-0`, `0-1`, `1/2-1/2` or `*`, wherever a move could stand.
   Results have no bearing on any report, and `emend` prints them as they were. After that line, any
   word outside a comment stops the run, until the next `game` or `setup` line.
@@ -130,7 +141,7 @@ moves as errors, it was a guess. The note then counts them all, and names the ne
 
 A rule is written `GAIT HEADING, CAPTURE` or `GAIT HEADING, CAPTURE, ZONE`. In a file, it comes after its
 piece's capital letter and a colon. A small letter is refused, since both sides follow the same rules,
-and each has its own forward.
+and each has its own forward. A `#` starts a comment. **The file has to be UTF-8, even in its comments.**
 
 | Part | Choices |
 |-|-|
@@ -142,32 +153,65 @@ and each has its own forward.
 | Style | `landing`, `hopping` (for a hop), `flanking` as in tafl, and `approach` or `withdrawal` (along a line) as in fanorona |
 | Zone | `from its rank 1` (to 4), `from the far half`, `within its own half`, `within its palace`, `not onto the center`, `not onto the center or a corner` |
 
-## How it works
+## Corrections
 
-1. src/load.stet reads the parts of a long file on all cores. src/lexer.stet and src/parser.stet pack
-   most moves into two bytes (src/tape.stet).
-2. src/sieve.stet tests a move against the whole catalog at once, by bitboards. The rules that survive
-   it fit in one word. src/clerk.stet replays the games, and labels each move with that verdict
-   (src/ledger.stet).
-3. src/suspects.stet and src/repeats.stet mark the turns that have come up before. src/sample.stet
-   picks some of the others, and src/chances.stet counts the moves that were passed up in them.
-   src/evidence.stet adds all that up for each piece.
-4. src/readings.stet keeps a bitset of profiles for each surviving rule, and prices it.
-   src/search.stet looks for the cheapest few that cover the piece's moves. If that's cut short, it
-   tries with fewer rules, and starts again from any reading that's likelier.
-5. src/misses.stet lists the errors from the labels. src/rivals.stet and src/contrast.stet find the
-   rivals and their positions.
-6. Before `infer` says that no rule set fits, src/floor.stet confirms it by a second search.
-7. `emend` takes each game that has errors. src/correction.stet lists the changes to a move,
-   src/trial.stet replays just the later moves that one can affect, and src/choice.stet picks the best.
-   src/edition.stet writes the records, and src/emend.stet reads them back to count what errors remain.
+Each of `emend`'s corrections changes one move, which needn't have been an error, into one that the rules
+permit:
 
-src/board.stet, src/movement.stet, src/catalog.stet and src/audit.stet have the plain definitions of
-a replay, a rule and an error. The claims about the commands are in src/main.stet, src/infer.stet,
-src/misses.stet, src/rivals.stet, src/parser.stet, src/emend.stet, src/edition.stet and
-src/choice.stet, and the longer proofs are in src/proofs/.
+- Its start, its landing square or one victim becomes another square. The size of that change is the
+  files plus the ranks between the two.
+- One victim is dropped or is added after any others, or the `x` before its landing square becomes `-`.
+  Those have size 1.
+
+Each game gets the correction that leaves it the fewest errors, if that's fewer than it has. Ties go
+to the smallest size, then the earliest move, then the new move's text in ASCII order. That's repeated
+until none helps, and no move is corrected twice. A game of more than 1,000 moves is left as it is,
+and the summary counts those that have errors.
+
+The records are printed however many errors remain. They're yours byte for byte, but for each
+corrected move and a note at the end of its line. If other corrections would have left the very same
+moves as errors, it was a guess. The note then counts them all, and names the next in line.
+
+    a1-a4 a4-d4 d4-d1  # move 1 was a1-a3
+    a1-a4 a4-a2  # move 1 was a1-a3 (1 of 2; next is move 2 as a3-a2)
+
+## What's proved and what's tested
+
+A *plain replay* is the simple definition that the fast code has to match. It plays each game from its
+setup, and tries the piece's rules on each move. **These are proved,** for every run that comes to an answer:
+
+- The parser gives just the games and moves that are written in the text it's handed, in order, outside
+  setups and comments. A result is never among them.
+- The errors that `infer` and `check` list are just the moves that a plain replay can't explain by the
+  rules, each with the right game, place and reason. Nonsense, such as a move from an empty square, is
+  always one. A rival lists just the moves on which it and the likeliest reading disagree.
+- Unless its output is lost, a command exits with 0 if its errors are within `--errors`, and otherwise 1.
+- With no errors allowed, a rejected rule set stays rejected when you add games, or moves at a game's end.
+- `emend`'s counts of errors are those of a plain replay. It chooses no move twice, and copies every byte
+  but for the stretches that it replaces, each of which it quotes in a note.
+
+The searches aren't proved, so **these are checked on every run.** If a check failed, the run would panic
+and exit with 101, without printing its answer.
+
+- "No rule set fits" is only said if every rule set within `--rules` has too many errors, and none has
+  fewer than the number that's given.
+- The proposed rules and each rival's are from the catalog, and within `--rules`. If the proposed rules
+  fit, they still do with any one rival. One reading permits a diagram's move, and the other forbids it.
+- `emend`'s output can be read as records, and each game that it corrected has fewer errors than it had.
+
+**Everything else is only tested,** mostly against slow and simple versions on random records. That includes:
+
+- That each rule permits what its words say, and that the notation means what this page says.
+- Reading the files, options and setups, refusing bad input, and wording and printing the report.
+- That a rule set is found whenever one fits, that it's the likeliest, and that its rivals are found. The
+  tests recover chess, xiangqi, tablut and a dragon king from examples/, and draughts as it's shown above.
+- That a smaller `--rules`, more errors or doubled records change the rules only as NOTES.md allows.
+- That `emend` picks the right corrections, puts them in the right places and changes nothing else.
+- That a run ends, passes its checks and doesn't crash.
 
 ## Speed
+
+These commands play ten million random moves, and infer their rules:
 
     stet build && stet build bench/play.stet -o tmp/play
     tmp/play chess 125000 > tmp/chess.txt            # or xiangqi, or tablut
@@ -189,93 +233,31 @@ change the report.
 
 `emend` corrects a million moves of those games, with a thousand slips, in about 0.1 s and 30 MB. Ten
 million take 1 s and 200 MB. If each game has 1,000 moves, a million take up to 1 s, or up to 5 s with
-queens on a board of 26 by 26. It reads and writes on one core, and corrects the games on all.
+queens on a board of 26 by 26. That rises to 30 s if the rules lack the queens' diagonal moves. `emend`
+reads and writes on one core, and corrects the games on all.
 
-## What's proved
+## How it works
 
-These hold for every run that comes to an answer. They cover the work between reading the input and
-wording the report. Those two are only tested, and so is printing. A *plain replay* is the simple
-definition that the fast code has to match: it plays each game from its setup, and tries the piece's
-rules on each move.
+1. src/load.stet reads the parts of a long file on all cores. src/lexer.stet and src/parser.stet pack
+   most moves into two bytes (src/tape.stet).
+2. src/sieve.stet tests a move against the whole catalog at once, by bitboards. The rules that survive
+   it fit in one word. src/clerk.stet replays the games, and labels each move with that verdict
+   (src/ledger.stet).
+3. src/suspects.stet and src/repeats.stet mark the turns that have come up before. src/sample.stet
+   picks some of the others, and src/chances.stet counts the moves that were passed up in them.
+   src/evidence.stet adds all that up for each piece.
+4. src/readings.stet keeps a bitset of profiles for each surviving rule, and prices it.
+   src/search.stet looks for the cheapest few that cover the piece's moves. If that's cut short, it
+   tries with fewer rules, and starts again from any reading that's likelier. src/survey.stet shares the
+   allowed errors among the pieces, and src/infer.stet checks the result.
+5. src/misses.stet lists the errors from the labels. src/rivals.stet and src/contrast.stet find the
+   rivals and their positions.
+6. Before `infer` says that no rule set fits, src/floor.stet confirms it by a second search.
+7. `emend` takes each game that has errors. src/correction.stet lists the changes to a move,
+   src/trial.stet replays just the later moves that one can affect, and src/choice.stet picks the best.
+   src/edition.stet writes the records, and src/emend.stet reads them back to count what errors remain.
 
-- The games and moves that are judged are those written in the records, in order, outside setups and
-  comments. None is lost, added or changed, even in a title or a remark. But only a whole word counts
-  as a move, so `1.e2-e4` or `e2-e4,` in a title or a remark is passed over without warning.
-- A result is never one of those moves, so it's never judged or listed as an error.
-- The errors that `infer` and `check` list are just the moves that a plain replay can't explain by the
-  rules, in order, and none twice. Each has the right game, place in that game, move, piece and reason.
-  For `infer`, the rules are those that it proposes.
-- A move that starts on an empty square, stays put, lands off the board or on a friend, or names a
-  victim that isn't an enemy is always listed, whatever the rules are.
-- `infer` and `check` exit with 0 if they list no more errors than `--errors` allows, and otherwise
-  with 1. `emend` does the same for the errors in its output. If writing to standard output fails, they
-  exit with 3 instead, though a closed pipe ends them first, with 141.
-- The errors that `emend` counts before and after are those of a plain replay of the records, and of
-  its output when that's read again.
-- `emend` copies every byte that it read, in order, but for the stretches that it replaces. It adds one
-  note for each, which quotes the stretch as it was. It's only tested that each stretch is the right
-  move and gets the right correction, and that its note is on its line and gives its number.
-- No two of the corrections that are chosen for a game are of the same move.
-- With no errors allowed, a rule set that's rejected stays rejected when games are added, or moves
-  are added to the end of a game.
-- A rival lists just the recorded moves on which it and the likeliest reading disagree, and is right
-  about which of the two explains each.
-- A replayed move carries its piece, promotes it if it says so, and removes its victims and whatever it
-  lands on. It changes nothing else.
-- No text can crash the code that reads one position, or one move by itself. Most moves are read in
-  bulk by other code. That this and the rest of the program never crash is only tested.
-
-## What's checked on every run
-
-The searches for readings and rivals aren't proved. Their answers are checked, and it's proved that
-one which passes the checks keeps these rules. If one didn't pass, the run would stop with a panic
-and exit with 101, without printing a report.
-
-- "No rule set fits" is only said if every rule set from the catalog that's within `--rules` has too
-  many errors. None has fewer than the number that it gives.
-- So with no errors allowed and the same options, `infer` never finds a fit after games or moves are
-  added to records that had none.
-- The proposed rules and each rival's are from the catalog, and within `--rules`.
-- If the proposed rules fit, they still do when any one rival takes the place of its piece's rules.
-- A rival is compared with the very rules that were proposed for its piece. In the position that's shown
-  with it, one of the two readings permits the move and the other forbids it.
-
-`emend` checks its output in the same way, before it prints any. The output can be read as records,
-and each game that it has corrected has fewer errors there than it had. That it drops no move, and
-changes no other game, is only tested.
-
-A quote of a refused word, setup or rule is checked too, and would panic if it had more than 200
-characters before its `...`.
-
-## What's only tested
-
-- That each rule permits what its words say, and that the notation means what it says above. The
-  proofs take those definitions as given.
-- Reading the options and a file of rules, and refusing a small letter there. Reading the records,
-  cutting them into pieces at the ends of lines, and handing on every piece in order.
-- Which setup a game starts from, how a setup is read, and the numbers of lines. That a setup in a title
-  or a remark is refused, which is tried by joining random files in mid-line.
-- That good records are accepted, whatever else their titles and remarks hold.
-- That a result ends its game, and that results and remarks change no report. That `emend` never
-  takes one for a move to correct.
-- That a move on a `game` or `setup` line or in a remark is refused, and so is a word among the moves
-  which isn't a move, a move's number or a result. That a refusal names the first problem and its line,
-  and that a long quote is cut in the right place.
-- The report's text and its counts, and that a diagram has the right piece on the right size of board.
-  Tests read the rules, counts, errors, rivals and diagrams back, and replay them.
-- That a run ends, and passes the checks above. So it's only tested that a rule set is found whenever
-  the catalog has one, and that the number of errors which it would take can really be reached. Both
-  are compared with trying every rule set, for up to 5 rules a piece on boards of up to 14 by 14.
-- That the repeated turns, the sample, the chances, the search and the rivals are those of the plain
-  versions in the tests.
-- The ranking. It recovers chess, xiangqi, tablut and a dragon king from the random games in examples/,
-  and draughts but for one rule that a copying error disguises. Long records with many slips can gain
-  false rules, so doubt one that explains very few moves.
-- How two runs compare, which is tried on random records. With no limit on errors, a `--rules` below
-  the default never gives a likelier reading. If the rules fit and the report doesn't say that the limit
-  forced them, allowing more errors changes no rule. Nor does giving the records twice, with twice the
-  errors allowed.
-- That `emend` makes the corrections that are described above, and counts their rivals. That's compared
-  with trying every square for every move. Also that it keeps to `--slips`, leaves long games alone,
-  and words its notes and its summary rightly. Tests put the noted moves back, and get the records.
-- That any rivals are found, and that a distinguishing position is found whenever there is one.
+src/board.stet, src/movement.stet, src/catalog.stet and src/audit.stet have the plain definitions of
+a replay, a rule and an error. The claims about the commands are in src/main.stet, src/infer.stet,
+src/misses.stet, src/rivals.stet, src/parser.stet, src/emend.stet, src/edition.stet and
+src/choice.stet, and the longer proofs are in src/proofs/.

@@ -1,5 +1,6 @@
 // These tests run `emend` on a simulated machine.
 import server/scenarios { CommandResult, run_command, write_file }
+import ./helpers { draughts }
 import ./main { knight_rules, not_a_move, refused, rook_rules, with_tool }
 
 fn emended(stdout: Str, summary: Str, exit_code: u8 = 0) -> CommandResult {
@@ -250,5 +251,22 @@ test "emend refuses records that have a result but no moves" with scenarios {
   with_tool(() => {
     expect run_command("emend rook", input: "setup 4/4/4/R3\ngame Lost # a1-a4\n1. *\n")
       == refused("standard input: there are no moves")
+  })
+}
+
+test "draughts gets its true rules by infer, emend and infer again, as README.md shows"
+    with scenarios {
+  with_tool(() => {
+    write_file("draughts.txt", draughts)
+    report = run_command("infer draughts.txt --errors 20").stdout
+    write_file("draughts.rules", report.lines().filter(line => line.get(1) == ':').join("\n"))
+    corrected = run_command("emend draughts.rules draughts.txt")
+    expect corrected.stderr == "2 corrections in 2 games. Errors: 16 before, 0 after.\n"
+    again = run_command("infer", input: corrected.stdout)
+    expect again.exit_code == 0
+    expect again.stdout.lines().filter(line => line.starts_with("K:")) == [
+      "K: steps diagonally, never capturing  # 227 moves",
+      "K: hops over a neighbor diagonally, only capturing by hopping  # 16 moves",
+    ]
   })
 }
